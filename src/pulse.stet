@@ -1,0 +1,61 @@
+// Cuts the test pulse out of the reference. Its shape is what's searched for, and its position is
+// distance zero.
+import ./trace { Level }
+
+// With a longer shape, the sums of the search might not fit in 64 bits.
+const max_size = 65_536
+
+// A sample is quiet if it's under 1/20 of the tallest one.
+const quiet_ratio = 20
+
+pub type Shape = List<Level> where 1 <= it.size <= max_size and it.any(level => level != 0)
+
+pub data Pulse {
+  start: Size,  // The sample at which the pulse is sent.
+  shape: Shape,
+  width: Size,  // How many of its samples reach half of its height.
+}
+
+pub table Missing | message: LogLine {
+  flat            | "there's no pulse, just a flat line"
+  cut_off         | "the pulse has begun by the first sample, so start the capture earlier"
+  no_room         | "the capture ends too soon after the pulse to hold an echo"
+  too_long        | "the pulse lasts for more than 65536 samples"
+}
+
+// The pulse is the first thing to reach half of the greatest height. It needn't be the tallest,
+// since noise can lift the echo of an open end above it.
+pub fn find(reference: [Level]) -> Pulse {
+  var height = 0
+  for level in reference { height = max(height, Int(level).abs()) }
+  if height == 0 { fail Missing.flat }
+
+  rise = reference.find_where(level => is_tall(level, height)) else panic("the tallest is tall")
+  start = edge(reference, rise, -1, height)
+  end = edge(reference, rise, 1, height) + 1
+  if start == 0 { fail Missing.cut_off }
+  if end - start > max_size { fail Missing.too_long }
+  if reference.size - end <= end - start { fail Missing.no_room }
+
+  shape = reference[start..end]
+  Pulse { start, shape, width: shape.count(level => is_tall(level, height)) }
+}
+
+fn is_tall(level: Level, height: Int) -> Bool { 2 * Int(level).abs() >= height }
+
+// Walks from a tall sample in one direction, and returns the pulse's last loud sample. A pulse that
+// rings is quiet each time it crosses zero, so a gap that's short for the pulse doesn't end it.
+fn edge(reference: [Level], from: Int, step: Int, height: Int) -> Int {
+  var last_loud = from, at = from + step
+  while reference.get(at) is some(level) {
+    if quiet_ratio * Int(level).abs() >= height {
+      last_loud = at
+    } else if (at - last_loud).abs() > 1 + (last_loud - from).abs() / 4 {
+      break
+    }
+
+    at += step
+  }
+
+  last_loud
+}
