@@ -1,5 +1,6 @@
 // The search, written in the slow and obvious way. The program never runs this. It's what the fast
 // code is compared with, so it mustn't share any of that code.
+import ./echoes { Echo, Threshold, TooMuchEnergy }
 import ./pulse { Shape }
 import ./trace { Level }
 
@@ -14,4 +15,26 @@ pub fn scores(signal: [Level], shape: Shape) -> List<Int> {
   }
 
   found
+}
+
+// Really subtracts each echo from the signal, and slides the shape along all that's left.
+pub fn echoes(signal: [Level], shape: Shape, threshold: Threshold) -> List<Echo> {
+  require shape.size <= signal.size
+
+  shape_energy = shape.sum(weight => Int(weight) * weight)
+  var left = signal.map(level => 1000 * Int(level)), found = List<Echo>()
+  loop {
+    var best_at = 0, best_score = 0
+    for at in 0..left.size - shape.size + 1 {
+      var score = 0
+      for k, weight in shape { score += weight * left[at + k] }
+      if score.abs() > best_score.abs() { (best_at, best_score) = (at, score) }
+    }
+
+    strength = best_score / shape_energy
+    if strength.abs() < threshold { return found }
+    found.push(Echo { at: best_at, strength })
+    if found.sum(echo => echo.strength * echo.strength) > 5_000_000 { fail TooMuchEnergy {} }
+    for k, weight in shape { left[best_at + k] -= strength * weight }
+  }
 }

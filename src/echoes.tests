@@ -1,0 +1,75 @@
+import random
+
+const bump: Shape = [100, 600, 1000, 600, 100]
+
+fn signal_with(size: Size, shape: Shape, planted: [Echo]) -> List<Level> {
+  var signal = List.filled(size, Level(0))
+  for echo in planted {
+    for k, weight in shape { signal[echo.at + k] += i32(echo.strength * weight / 1000) }
+  }
+
+  signal
+}
+
+test "echoes come out strongest first, from the first position to the last" {
+  planted = [
+    Echo { at: 195, strength: -900 },
+    Echo { at: 70, strength: 300 },
+    Echo { at: 0, strength: 60 },
+  ]
+  expect find(signal_with(200, bump, planted), bump, 50) == planted
+}
+
+test "of two equal echoes the earlier is first" {
+  planted = [Echo { at: 10, strength: -400 }, Echo { at: each(15, 150), strength: 400 }]
+  expect find(signal_with(200, bump, planted), bump, 50) == planted
+}
+
+test "an echo has to reach the threshold" {
+  signal = signal_with(50, bump, [Echo { at: 20, strength: each(50, -50) }])
+  expect find(signal, bump, 50).size == 1
+  expect find(signal, bump, 51) == []
+}
+
+test "subtracting a strong echo uncovers a weak one" {
+  signal = signal_with(50, bump, [Echo { at: 20, strength: 900 }, Echo { at: 23, strength: 100 }])
+  expect find(signal, bump, 50).map(echo => echo.at) == [20, 23]
+}
+
+test "an open end that becomes a short is possible, but more than that isn't" {
+  expect find(signal_with(50, bump, [Echo { at: 9, strength: -2000 }]), bump, 50).size == 1
+  expect find(
+    signal_with(50, bump, [Echo { at: 9, strength: 2300 }]),
+    bump,
+    50,
+  ) fails TooMuchEnergy {}
+}
+
+test "the tallest signal against the faintest shape is refused, and doesn't overflow" {
+  expect find(List.filled(100, Level(196_606)), [1], 10) fails TooMuchEnergy {}
+}
+
+// Small heights make ties common, and large ones need wide lanes.
+test "overlapping echoes in noise match the plain version" (seed: Int) {
+  var rng = random.new(seed)
+  tallest = rng.choice([2, 100, 2000, 40_000]) else panic("there's a choice")
+  shape =
+    [Level(tallest)] + List.filled_by(rng.below(12), _ => Level(rng.below(tallest) - tallest / 3))
+  positions = 1 + rng.below(300)
+  planted = List.filled_by(rng.below(5), _ => Echo {
+    at: rng.below(positions),
+    strength: 300 * (rng.below(9) - 4),
+  })
+
+  noise = tallest / 25
+  signal = signal_with(positions + shape.size - 1, shape, planted)
+    .map(level => Level(level + rng.below(2 * noise + 1) - noise))
+
+  threshold = 30 + rng.below(100)
+  found = find(signal, shape, threshold) catch _ {
+    expect plain.echoes(signal, shape, threshold) fails TooMuchEnergy {}
+    return
+  }
+
+  expect found == plain.echoes(signal, shape, threshold)
+}
