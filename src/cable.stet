@@ -1,0 +1,57 @@
+// Turns an echo's delay into a distance along the cable.
+
+pub type Metres = Decimal(2)
+
+// Millions of samples a second.
+pub type Rate = Decimal(3) where it > 0, "has to be above 0"
+
+// The pulse's speed in the cable, as a share of the speed of light.
+pub type Velocity = Decimal(3) where 0 < it <= 1, "has to be above 0 and at most 1"
+
+// Decibels that the pulse loses in each metre.
+pub type Loss = Decimal(3) where it >= 0, "can't be negative"
+
+pub data Cable { rate: Rate, velocity: Velocity, loss: Loss }
+
+pub data Range { near: Metres, far: Metres }
+
+type Rounding = down | nearest | up
+
+const light_metres_per_second = 299_792_458
+
+// The velocity varies with the twist, the insulation and the temperature.
+const velocity_tolerance_percent = 3
+
+// The distance of an echo that comes `delay` samples after the pulse.
+pub fn Cable.distance(self, delay: Int) -> Metres { @scaled(delay, 100, :nearest) }
+
+// The distances that an echo could have come from, if its delay is between these two.
+pub fn Cable.range(self, earliest: Int, latest: Int) -> Range {
+  Range {
+    near: @scaled(earliest, 100 - velocity_tolerance_percent, :down),
+    far: @scaled(latest, 100 + velocity_tolerance_percent, :up),
+  }
+}
+
+// The pulse goes there and back, so it gets half as far as it travels. An echo that seems to come
+// before the pulse is at the tester.
+fn Cable.scaled(self, delay: Int, percent: Int, rounding: Rounding) -> Metres {
+  // The rate's units are thousands of samples a second, and the velocity's are thousandths.
+  travelled = i128(max(delay, 0)) * light_metres_per_second * @velocity.units * percent
+  divisor = i128(@rate.units) * 2_000_000
+  bias = match rounding {
+    :down => 0
+    :up => divisor - 1
+    :nearest => divisor / 2
+  }
+
+  Metres.units(Int((travelled + bias) / divisor))
+}
+
+// The share of the pulse's height that survives the trip to this distance and back.
+pub fn Cable.round_trip_share(self, distance: Metres) -> F64 {
+  decibels = 2.0 * (F64(@loss.units) / 1000.0) * (F64(distance.units) / 100.0)
+  F64(10.0).pow(-decibels / 20.0)
+}
+
+pub fn Range.has(self, distance: Metres) -> Bool { @near <= distance <= @far }
