@@ -54,4 +54,14 @@ pub fn Cable.round_trip_share(self, distance: Metres) -> F64 {
   F64(10.0).pow(-decibels / 20.0)
 }
 
+// The distance at which `round_trip_share` falls to `share`, or none if it never does.
+pub fn Cable.fades_at(self, share: F64) -> Metres? {
+  require 0.0 < share <= 1.0
+
+  if @loss == 0 { return none }
+  decibels = -20.0 * share.log10()
+  Metres.from_float(decibels / (2.0 * F64(@loss.units) / 1000.0), :down)
+    else panic("even the least loss uses up any share within range")
+}
+
 pub fn Range.has(self, distance: Metres) -> Bool { @near <= distance <= @far }

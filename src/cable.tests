@@ -14,3 +14,6 @@ test "losing 3 dB each way halves the pulse" {
   expect twisted_pair.round_trip_share(10) == 1.0
   expect Cable { ..twisted_pair, loss: 0.301 }.round_trip_share(10).to_fixed(3) == "0.500"
 }
+
+expect twisted_pair.fades_at(0.5) is none
+expect Cable { ..twisted_pair, loss: 0.3 }.fades_at(0.5) == 10.03

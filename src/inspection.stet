@@ -1,0 +1,118 @@
+// The whole test of one cable: from two traces to its faults, and a verdict on each connector.
+import ./cable { Cable, Metres }
+import ./connectors { Connector, Connectors }
+import ./echoes { Threshold }
+import ./faults { Fault, Setup }
+import ./pulse { Pulse }
+import ./reflections { Reflection }
+import ./trace { Level, Trace }
+
+pub table Verdict | label: Str {
+  healthy         | "healthy"
+  suspect         | "suspect"
+  behind_fault    | "behind a fault"
+  blocked         | "not tested"
+  out_of_reach    | "out of reach"
+}
+
+// How far a full break would have shown, and what sets that limit.
+pub data Reach { distance: Metres, limit: Limit }
+
+pub table Limit  | label: Str {
+  capture_ends   | "the capture ends"
+  reference_ends | "the reference has an open or shorted end"
+  pulse_fades    | "the pulse gets too faint"
+}
+
+pub data Check { connector: Connector, verdict: Verdict }
+
+pub type Inspection {
+  pub readonly faults: List<Fault>,
+  pub readonly reach: Reach,
+  pub readonly checks: List<Check>,
+}
+  // This doesn't depend on a fault's kind, so it holds for a break that was taken for less.
+  claim every check in @checks {
+    if check.verdict is :healthy {
+      check.connector.distance < @reach.distance
+        and every fault in @faults { check.connector.distance < fault.range.near }
+    }
+  }
+
+pub table Refusal | message: LogLine {
+  sizes_differ    | "the trace and the reference have different numbers of samples"
+  noisy_reference | "the reference has more echoes than one pulse can cause, so check for noise or a second pulse"
+  too_different   | "the traces differ by more than a fault can explain, so check for noise or a change of gain"
+  misaligned      | "the traces differ before the pulse is sent, so check for noise or a change of trigger"
+  echo_cut_off    | "there's an echo too near the end of the capture to read, so capture for longer"
+}
+
+pub fn inspect(
+  trace: Trace,
+  reference: Trace,
+  connectors: Connectors,
+  cable: Cable,
+  threshold: Threshold,
+) -> Inspection {
+  claim if succeeds and trace == reference { result.faults.is_empty() }
+
+  if trace.samples.size != reference.samples.size { fail Refusal.sizes_differ }
+  var levels = reference.levels()
+  sent = pulse.find(levels)
+  levels[sent.start..sent.start + sent.shape.size].fill(0)  // Leave only its echoes.
+
+  healthy = search(levels, sent, threshold) catch _ { fail Refusal.noisy_reference }
+  changes = search(trace.minus(reference), sent, threshold) catch _ { fail Refusal.too_different }
+
+  // An echo that runs off the end is misread, and leaves scraps up to a pulse's size before it.
+  horizon = levels.size - 2 * sent.shape.size
+  if changes.first() is some(first) {
+    if first.echo.at < sent.start - sent.width / 4 { fail Refusal.misaligned }
+    if first.echo.at > horizon { fail Refusal.echo_cut_off }
+  }
+
+  setup = Setup { cable, pulse: sent, connectors }
+  found = faults.diagnose(changes.filter(change => change.echo.at <= horizon), healthy, setup)
+  Inspection(found, find_reach(horizon, healthy, setup, threshold), connectors)
+}
+
+fn search(signal: [Level], sent: Pulse, threshold: Threshold) -> List<Reflection> {
+  reflections.gather(echoes.find(signal, sent.shape, threshold), sent.width)
+}
+
+fn find_reach(horizon: Int, healthy: [Reflection], setup: Setup, threshold: Threshold) -> Reach {
+  delay = horizon - setup.pulse.start
+  var reach = Reach { distance: setup.cable.range(delay, delay).near, limit: :capture_ends }
+  if faults.far_end(healthy, setup) is some(end) {
+    reach.shorten(setup.range(end).near, :reference_ends)
+  }
+
+  needed_share = F64(threshold) / F64(echoes.full_strength) / faults.blocking_share
+  if setup.cable.fades_at(needed_share) is some(distance) { reach.shorten(distance, :pulse_fades) }
+
+  reach
+}
+
+fn Reach.shorten(edit self, distance: Metres, limit: Limit) {
+  if distance < @distance { self = Reach { distance, limit } }
+}
+
+fn Inspection.new(take found: List<Fault>, reach: Reach, connectors: [Connector]) -> Inspection {
+  checks = connectors.map(connector => Check {
+    connector,
+    verdict: judge(connector.distance, found, reach.distance),
+  })
+
+  Inspection { faults: found, reach, checks }
+}
+
+// Even a lesser fault dims and muddles the echoes behind it, so nothing there is called healthy.
+fn judge(distance: Metres, found: [Fault], reach: Metres) -> Verdict {
+  claim (result is :healthy)
+    == (distance < reach and every fault in found { distance < fault.range.near })
+
+  if found.any(fault => fault.range.has(distance)) { return :suspect }
+  if found.any(fault => fault.kind.blocks and fault.range.near <= distance) { return :blocked }
+  if found.any(fault => fault.range.near <= distance) { return :behind_fault }
+  if distance < reach { :healthy } else { :out_of_reach }
+}

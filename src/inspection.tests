@@ -1,0 +1,80 @@
+import ./cable { Loss }
+import ./trace { Sample }
+
+// A capture in which each sample is 10 cm, and a pulse is sent at sample 10. Each echo is a
+// distance in samples and a percentage.
+fn capture(planted: [(Int, Int)]) -> Trace {
+  var samples = List.filled(150, Sample(0))
+  for (delay, percent) in [(0, 100)] + planted {
+    for k, weight in [2, 7, 10, 7, 2] {
+      if 10 + delay + k < samples.size { samples[10 + delay + k] += i32(percent * weight) }
+    }
+  }
+
+  Trace(samples)
+}
+
+fn run(trace: Trace, reference: Trace = capture([]), loss: Loss = 0) -> Inspection {
+  list = connectors.parse("2\n4\n6\n11\n20")
+  inspect(trace, reference, list, Cable { rate: 1000, velocity: 0.667, loss }, 50)
+}
+
+fn verdicts(inspection: Inspection) -> List<Verdict> {
+  inspection.checks.map(check => check.verdict)
+}
+
+test "a healthy cable is healthy as far as the capture goes" {
+  inspection = run(capture([(20, 8)]), capture([(20, 8)]))
+  expect inspection.faults.is_empty()
+  expect inspection.reach == Reach { distance: 12.60, limit: :capture_ends }
+  expect verdicts(inspection) == [:healthy, :healthy, :healthy, :healthy, :out_of_reach]
+}
+
+test "nothing beyond a break or a short is tested" {
+  expect verdicts(run(capture([(40, each(95, -95))])))
+    == [:healthy, :suspect, :blocked, :blocked, :blocked]
+}
+
+test "nothing behind a lesser fault is healthy" {
+  expect verdicts(run(capture([(30, 20), (80, 60)])))
+    == [:healthy, :behind_fault, :behind_fault, :blocked, :blocked]
+}
+
+test "a break that's in the reference too doesn't make what's beyond it healthy" {
+  broken = capture([(50, 95)])
+  inspection = run(broken, broken)
+  expect inspection.faults.is_empty()
+  expect inspection.reach == Reach { distance: 4.65, limit: :reference_ends }
+  expect verdicts(inspection) == [:healthy, :healthy, :out_of_reach, :out_of_reach, :out_of_reach]
+}
+
+test "a break that's too far off to hear doesn't make what's beyond it healthy" {
+  inspection = run(capture([(100, 1)]), loss: 2)
+  expect inspection.faults.is_empty()
+  expect inspection.reach.limit == :pulse_fades
+  expect verdicts(inspection) == [:healthy, :healthy, :out_of_reach, :out_of_reach, :out_of_reach]
+}
+
+test "a fault at the tester's own plug is at zero" {
+  inspection = run(capture([(0, each(100, -100))]))
+  expect inspection.faults.map(fault => fault.distance) == [0]
+  expect verdicts(inspection).all(verdict => verdict is :blocked)
+}
+
+expect run(Trace([0, 0])) fails Refusal.sizes_differ
+expect run(capture([(0, 300)])) fails Refusal.too_different
+expect run(capture([(0, -100), (each(1, 2), 100)])) fails Refusal.misaligned
+expect run(capture([(0, -100), (each(-2, -1), 100)])) fails Refusal.misaligned
+expect run(capture([(each(131..139), 100)])) fails Refusal.echo_cut_off
+
+test "a reference with a train of pulses is refused" {
+  train = capture(List.filled_by(6, i => (20 + 20 * i, 100)))
+  expect run(train, train) fails Refusal.noisy_reference
+}
+
+test "any two traces are inspected or refused" (pairs: List<(Sample, Sample)>, cable: Cable) {
+  quiet = List.filled(2 * pairs.size + 1, Sample(0))
+  trace = Trace([Sample(0)] + pairs.map(pair => pair.0) + quiet)
+  reference = Trace([Sample(0)] + pairs.map(pair => pair.1) + quiet)
+  _ = inspect(trace, reference, connectors.parse("1"), cable, 10) catch _ { return }
+}
