@@ -1,0 +1,46 @@
+// Writes an inspection out for the mechanic.
+import printf
+import ./connectors { Connector }
+import ./faults { Fault }
+import ./inspection { Inspection }
+
+type Percent = Decimal(1)
+
+pub fn text(inspection: Inspection) -> Text {
+  var out = ""
+  if inspection.faults.is_empty() { out.add("No faults found.\n\n") }
+  for index, fault in inspection.faults { out.add("Fault {index + 1}: {describe(fault)}\n") }
+
+  out.add("Connectors:\n")
+  for check in inspection.checks {
+    distance = "{check.connector.distance}".pad_start(7)
+    out.add("{distance} m  {check.verdict.label.pad_end(14)}  {name(check.connector)}\n")
+  }
+
+  out.add("\n{conclusion(inspection)}\n")
+  out
+}
+
+fn describe(fault: Fault) -> Text {
+  echo = fault.reflection.echo
+  percent = Percent.units(fault.reflection.strength)
+  """
+    {fault.kind.label}
+      Distance      {fault.range.near} to {fault.range.far} m, most likely {fault.distance} m
+      Access point  {name(fault.access_point)}, at {fault.access_point.distance} m
+      Echo          {echo.polarity().name}, {percent}% of the pulse, at sample {echo.at}
+
+    """
+}
+
+fn name(connector: Connector) -> Text { printf.replace_control_chars(connector.name) }
+
+fn conclusion(inspection: Inspection) -> Text {
+  if inspection.faults.first_where(fault => fault.kind.blocks) is some(fault) {
+    return "Nothing beyond the {fault.kind.label} was tested. Repair it, and test again."
+  }
+
+  reach = "The test reaches {inspection.reach.distance} m, where {inspection.reach.limit.label}."
+  if inspection.faults.is_empty() { return reach }
+  "A fault can hide others behind it, so test again after the repair.\n{reach}"
+}
