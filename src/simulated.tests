@@ -1,0 +1,143 @@
+// Tests the whole inspection on simulated cables, whose echoes bounce, blur, fall between samples
+// and come with noise. The simulation works from the physics, and calls none of the program's code.
+import random
+import ./cable { Cable, Metres }
+import ./connectors { Connector }
+import ./inspection { Inspection }
+import ./trace { Sample, Trace }
+
+// A resistance in the wire, or across the pair. It returns `share` of a wave, and passes the rest.
+data Defect { metres: F64, share: F64 }
+
+data Arrival { metres: F64, height: F64 }
+
+data Rig {
+  metres_per_sample: F64,
+  spread: F64,  // The pulse's standard deviation, in samples.
+  height: F64,
+  healthy: List<Defect>,
+}
+
+const stated_cable = Cable { rate: 1000, velocity: 0.66, loss: 0 }
+const connector_metres = [1.0, 3.5, 6.0, 8.5, 11.0]
+const end_metres = 14.0
+
+fn uniform(edit rng: random.Rng, low: F64, high: F64) -> F64 { low + (high - low) * rng.float() }
+
+// The real velocity is up to 2% off, the pulse may point down, and the far end may be left open.
+fn any_rig(edit rng: random.Rng) -> Rig {
+  var healthy = List<Defect>()
+  for metres in connector_metres {
+    healthy.push(Defect { metres, share: uniform(edit rng, 0.0, 0.01) })
+  }
+
+  if rng.chance(0.5) { healthy.push(Defect { metres: end_metres, share: 1.0 }) }
+  Rig {
+    metres_per_sample: 0.299_792_458 * 0.66 / 2.0 * uniform(edit rng, 0.98, 1.02),
+    spread: uniform(edit rng, 0.9, 2.5),
+    height: rng.choice([1500.0, -1500.0, 14_000.0]) else panic("there's a choice"),
+    healthy,
+  }
+}
+
+// Follows a wave that arrives at a defect, having gone `path` metres, and every wave that it
+// causes.
+fn follow(defects: [Defect], at: Int, step: Int, path: F64, height: F64, edit out: List<Arrival>) {
+  here = defects.get(at) else return
+  for (direction, share) in [(-step, here.share), (step, 1.0 - here.share.abs())] {
+    if (height * share).abs() < 0.002 or path > 60.0 { continue }
+    if at + direction < 0 {
+      out.push(Arrival { metres: (path + here.metres) / 2.0, height: height * share })
+    } else if defects.get(at + direction) is some(next) {
+      further = path + (next.metres - here.metres).abs()
+      follow(defects, at + direction, direction, further, height * share, edit out)
+    }
+  }
+}
+
+fn Rig.capture(self, added: [Defect], edit rng: random.Rng) -> Trace {
+  defects = (@healthy + added).sorted_by(defect => defect.metres)
+  var arrivals: List<Arrival> = [Arrival { metres: 0.0, height: 1.0 }]
+  follow(defects, 0, 1, defects[0].metres, 1.0, edit arrivals)
+
+  baseline = uniform(edit rng, -50.0, 50.0)
+  Trace(List.filled_by(300, i => {
+    var level = 0.004 * rng.normal()
+    for arrival in arrivals {
+      blur = 1.0 + 0.02 * arrival.metres
+      x = (F64(i - 20) - arrival.metres / @metres_per_sample) / (@spread * blur)
+      if x.abs() < 5.0 { level += arrival.height / blur * (-x * x / 2.0).exp() }
+    }
+
+    Sample((baseline + level * @height).round().to_int() else panic("it's a small number"))
+  }))
+}
+
+fn to_metres(metres: F64) -> Metres {
+  Metres.from_float(metres, :half_up) else panic("it's a small number")
+}
+
+fn examine(added: [Defect], edit rng: random.Rng) -> Inspection {
+  rig = any_rig(edit rng)
+  list = connector_metres.map(metres => Connector { distance: to_metres(metres), name: "" })
+  inspection.inspect(
+    rig.capture(added, edit rng),
+    rig.capture([], edit rng),
+    list,
+    stated_cable,
+    50,
+  )
+}
+
+test "two captures of a healthy cable show no fault" (seed: Int) {
+  var rng = random.new(seed)
+  found = examine([], edit rng)
+  expect found.faults.is_empty()
+  expect found.checks.all(check => check.verdict is :healthy)
+}
+
+table Damage | share: F64 | kinds: Str {
+  cut        | 1.0        | "full_break"
+  crushed    | -1.0       | "full_short"
+  corroded   | 0.3        | "poor_connector damaged_wire"
+  loose      | 0.12       | "poor_connector damaged_wire"
+  wet        | -0.25      | "partial_short"
+}
+
+test "one defect is one fault of its kind, whose range holds it" (damage: Damage, seed: Int) {
+  var rng = random.new(seed)
+  metres = uniform(edit rng, 0.0, 12.0)
+  found = examine([Defect { metres, share: damage.share }], edit rng)
+  expect found.faults.size == 1
+  expect damage.kinds.contains(found.faults[0].kind.name)
+  expect found.faults[0].range.has(to_metres(metres))
+}
+
+test "a break is found behind a lesser fault" (seed: Int) {
+  var rng = random.new(seed)
+  lesser = Defect { metres: uniform(edit rng, 0.5, 5.0), share: each(0.35, -0.35, 0.15) }
+  metres = uniform(edit rng, lesser.metres + 2.0, 12.0)
+  found = examine([lesser, Defect { metres, share: 1.0 }], edit rng)
+  expect found.faults.map(fault => fault.kind.blocks) == [false, true]
+  expect found.faults[1].kind == :full_break
+  expect found.faults[1].range.has(to_metres(metres))
+}
+
+test "whatever else is wrong, nothing beyond a break is healthy" (seed: Int) {
+  var rng = random.new(seed)
+  metres = uniform(edit rng, 0.0, 11.0)
+  others = List.filled_by(rng.below(4), _ => Defect {
+    metres: uniform(edit rng, 0.0, 12.0),
+    share: uniform(edit rng, -0.7, 0.7),
+  })
+
+  // A leak just ahead of a break can match the cable, and absorb the pulse as a terminator does.
+  // Then nothing comes back, and no program could tell.
+  if others.any(other => other.share < 0.0 and metres - 0.5 < other.metres <= metres) { return }
+
+  found = examine(others + [Defect { metres, share: 1.0 }], edit rng)
+  expect not found.faults.is_empty()
+  for check in found.checks {
+    if check.connector.distance >= to_metres(metres) { expect check.verdict != :healthy }
+  }
+}
