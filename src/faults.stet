@@ -86,6 +86,15 @@ pub fn far_end(healthy: [Reflection], setup: Setup) -> read Reflection? {
   healthy.first_where(reflection => returned_share(reflection, 1.0, setup) >= blocking_share)
 }
 
+// Whether a change just cancels the echo of the reference's far end. Something now absorbs the
+// pulse without an echo of its own, and that could be anywhere along the cable.
+pub fn is_lost_end(change: Reflection, healthy: [Reflection], setup: Setup) -> Bool {
+  end = far_end(healthy, setup) else return false
+  (change.echo.at - end.echo.at).abs() <= setup.pulse.width / 4 + 1
+    and change.echo.polarity() != end.echo.polarity()
+    and (change.strength - end.strength).abs() <= end.strength / 4
+}
+
 // How much of the pulse that reached this place came back from it.
 fn returned_share(reflection: Reflection, passing: F64, setup: Setup) -> F64 {
   of_all_sent = F64(reflection.strength) / F64(echoes.full_strength)

@@ -45,6 +45,7 @@ pub table Refusal | message: LogLine {
   too_different   | "the traces differ by more than a fault can explain, so check for noise or a change of gain"
   misaligned      | "the traces differ before the pulse is sent, so check for noise or a change of trigger"
   echo_cut_off    | "there's an echo too near the end of the capture to read, so capture for longer"
+  end_lost        | "the echo of the reference's far end is gone, so check for a terminator or a leak that absorbs the pulse"
 }
 
 pub fn inspect(
@@ -64,14 +65,16 @@ pub fn inspect(
   healthy = search(levels, sent, threshold) catch _ { fail Refusal.noisy_reference }
   changes = search(trace.minus(reference), sent, threshold) catch _ { fail Refusal.too_different }
 
+  setup = Setup { cable, pulse: sent, connectors }
+
   // An echo that runs off the end is misread, and leaves scraps up to a pulse's size before it.
   horizon = levels.size - 2 * sent.shape.size
   if changes.first() is some(first) {
     if first.echo.at < sent.start - sent.width / 4 { fail Refusal.misaligned }
     if first.echo.at > horizon { fail Refusal.echo_cut_off }
+    if faults.is_lost_end(first, healthy, setup) { fail Refusal.end_lost }
   }
 
-  setup = Setup { cable, pulse: sent, connectors }
   found = faults.diagnose(changes.filter(change => change.echo.at <= horizon), healthy, setup)
   Inspection(found, find_reach(horizon, healthy, setup, threshold), connectors)
 }

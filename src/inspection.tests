@@ -55,6 +55,13 @@ test "a break that's too far off to hear doesn't make what's beyond it healthy" 
   expect verdicts(inspection) == [:healthy, :healthy, :out_of_reach, :out_of_reach, :out_of_reach]
 }
 
+test "a break that absorbs the pulse isn't taken for a short at the open end" {
+  open_ended = capture([(120, 90)])
+  expect run(capture([]), open_ended) fails Refusal.end_lost
+  expect run(capture([(120, -90)]), open_ended).faults.map(fault => fault.kind) == [:full_short]
+  expect run(capture([(120, 50)]), open_ended).faults.map(fault => fault.kind) == [:partial_short]
+}
+
 test "a fault at the tester's own plug is at zero" {
   inspection = run(capture([(0, each(100, -100))]))
   expect inspection.faults.map(fault => fault.distance) == [0]
