@@ -30,6 +30,8 @@ pub type Inspection {
   pub readonly faults: List<Fault>,
   pub readonly reach: Reach,
   pub readonly checks: List<Check>,
+  // How strong an echo noise could fake, if that's enough to be reported.
+  pub readonly noise: Int?,
 }
   // This doesn't depend on a fault's kind, so it holds for a break that was taken for less.
   claim every check in @checks {
@@ -63,7 +65,8 @@ pub fn inspect(
   levels[sent.start..sent.start + sent.shape.size].fill(0)  // Leave only its echoes.
 
   healthy = search(levels, sent, threshold) catch _ { fail Refusal.noisy_reference }
-  changes = search(trace.minus(reference), sent, threshold) catch _ { fail Refusal.too_different }
+  difference = trace.minus(reference)
+  changes = search(difference, sent, threshold) catch _ { fail Refusal.too_different }
 
   setup = Setup { cable, pulse: sent, connectors }
 
@@ -76,7 +79,28 @@ pub fn inspect(
   }
 
   found = faults.diagnose(changes.filter(change => change.echo.at <= horizon), healthy, setup)
-  Inspection(found, find_reach(horizon, healthy, setup, threshold), connectors)
+  reach = find_reach(horizon, healthy, setup, threshold)
+  checks = connectors.map(connector => Check {
+    connector,
+    verdict: judge(connector.distance, found, reach.distance),
+  })
+
+  noise = noise_strength(difference, sent)
+  Inspection { faults: found, reach, checks, noise: if noise >= threshold { noise } else { none } }
+}
+
+// Before the pulse is sent, the difference holds only noise. Returns the strength of an echo at
+// four of its standard deviations, which it reaches at about one position in 16,000.
+fn noise_strength(difference: [Level], sent: Pulse) -> Int {
+  variance = energy(difference[..sent.start]) / F64(sent.start)
+  share = 4.0 * (variance / energy(sent.shape)).sqrt()
+  (share * F64(echoes.full_strength)).to_int() else panic("a pulse has energy, and a lead-in")
+}
+
+fn energy(levels: [Level]) -> F64 {
+  var sum = 0.0
+  for level in levels { sum += F64(level) * F64(level) }
+  sum
 }
 
 fn search(signal: [Level], sent: Pulse, threshold: Threshold) -> List<Reflection> {
@@ -98,15 +122,6 @@ fn find_reach(horizon: Int, healthy: [Reflection], setup: Setup, threshold: Thre
 
 fn Reach.shorten(edit self, distance: Metres, limit: Limit) {
   if distance < @distance { self = Reach { distance, limit } }
-}
-
-fn Inspection.new(take found: List<Fault>, reach: Reach, connectors: [Connector]) -> Inspection {
-  checks = connectors.map(connector => Check {
-    connector,
-    verdict: judge(connector.distance, found, reach.distance),
-  })
-
-  Inspection { faults: found, reach, checks }
 }
 
 // Even a lesser fault dims and muddles the echoes behind it, so nothing there is called healthy.

@@ -16,6 +16,9 @@ fn with_tool(scene: fn()) {
     ("good", capture([])),
     ("broken", capture([(20, 20), (50, 60)])),
     ("chafed", capture([(35, -12)])),
+    ("open", capture([(90, 95)])),
+    ("cut_near_end", capture([(89, 95)])),
+    ("noisy", "40\n-40\n".repeat(5) + capture([])["0\n".size * 10..]),
     ("list", "0,5 Sikringsboks\n2 Venstre dør\n4 Sete\n8 Bakluke\n"),
     ("flat", "0\n".repeat(150)),
     ("short", "0\n"),
@@ -80,6 +83,16 @@ test "each option changes the result" with scenarios {
     expect run_command("{chafed} 1000 --loss 2").stdout.starts_with("Fault 1: full short\n")
     expect run_command("{chafed} 1000 --threshold 12").exit_code == 1
     expect run_command("{chafed} 1000 --threshold 12.1").exit_code == 0
+  })
+}
+
+test "a doubtful result comes with a caution" with scenarios {
+  with_tool(() => {
+    expect run_command("noisy good list --rate 1000").stdout
+      .contains("Caution: noise could pass for an echo of 11.1%.")
+    expect not run_command("noisy good list --rate 1000 --threshold 12").stdout.contains("Caution")
+    expect run_command("cut_near_end open list --rate 1000").stdout.contains("its kind is unsure")
+    expect not run_command("broken open list --rate 1000").stdout.contains("Caution")
   })
 }
 

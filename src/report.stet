@@ -11,6 +11,8 @@ pub fn text(inspection: Inspection) -> Text {
   if inspection.faults.is_empty() { out.add("No faults found.\n\n") }
   for index, fault in inspection.faults { out.add("Fault {index + 1}: {describe(fault)}\n") }
 
+  for caution in cautions(inspection) { out.add("Caution: {caution}\n\n") }
+
   out.add("Connectors:\n")
   for check in inspection.checks {
     distance = "{check.connector.distance}".pad_start(7)
@@ -31,6 +33,21 @@ fn describe(fault: Fault) -> Text {
       Echo          {echo.polarity().name}, {percent}% of the pulse, at sample {echo.at}
 
     """
+}
+
+fn cautions(inspection: Inspection) -> List<Text> {
+  var found = List<Text>()
+  if inspection.noise is some(strength) {
+    found.push("noise could pass for an echo of {Percent.units(strength)}%. Average more captures.")
+  }
+
+  reach = inspection.reach
+  is_near_end = inspection.faults.any(fault => fault.range.far >= reach.distance)
+  if reach.limit is :reference_ends and is_near_end {
+    found.push("a fault's echo overlaps the far end's, so its kind is unsure. Terminate that end.")
+  }
+
+  found
 }
 
 fn name(connector: Connector) -> Text { printf.replace_control_chars(connector.name) }
