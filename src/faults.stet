@@ -35,8 +35,10 @@ pub type Fault {
 }
   claim @kind.polarity == @reflection.echo.polarity()
 
-pub proof fn opposite_echoes_never_share_a_kind(a: Fault, b: Fault) {
-  claim if a.reflection.echo.strength > 0 and b.reflection.echo.strength < 0 { a.kind != b.kind }
+pub proof fn opposite_echoes_never_share_a_diagnosis(a: Fault, b: Fault) {
+  claim if a.reflection.echo.strength > 0 and b.reflection.echo.strength < 0 {
+    a.kind.label != b.kind.label
+  }
 }
 
 // All that's known about the cable, apart from its reflections.
