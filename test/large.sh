@@ -1,0 +1,32 @@
+#!/bin/sh
+# Runs the built program's real vector code on two million samples. A pulse of 1,500 counts takes
+# the narrow lanes, and one of 30,000 takes the wide ones.
+set -eu
+
+# Prints a capture with a pulse of height $1 at sample 50, and then echoes given as SAMPLE:SHARE.
+capture() {
+  awk -v height="$1" -v echoes="50:1 $2" 'BEGIN {
+    count = split(echoes, list, " ")
+    for (e = 1; e <= count; e++) {
+      split(list[e], echo, ":")
+      for (k = 0; k < 19; k++) level[echo[1] + k] += echo[2] * height * (k < 10 ? k + 1 : 19 - k) / 10
+    }
+    for (i = 0; i < 2000000; i++) printf "%d\n", (i in level) ? level[i] : 0
+  }'
+}
+
+echo '1 door' > connectors
+cat > expected <<'END'
+  Echo          upright, 20.0% of the pulse, at sample 700001
+  Echo          inverted, 10.0% of the pulse, at sample 1234566
+  Echo          upright, 60.0% of the pulse, at sample 1999960
+END
+
+for height in 1500 30000; do
+  capture "$height" '' > reference
+  capture "$height" '700001:0.2 1234566:-0.1 1999960:0.6' > trace
+  code=0
+  "$PROGRAM" trace reference connectors --rate 1000 > out || code=$?
+  [ "$code" = 1 ] || { echo "expected exit code 1, but got $code"; exit 1; }
+  grep Echo out | diff expected -
+done
