@@ -15,3 +15,28 @@
 4. Echo positions in samples match a plain version exactly.
 5. The access point that I'm sent to is the nearest one on my list.
 6. A fault lies inside the distance range that's reported for it.
+
+## Other rules
+- The pulse is the first thing in the reference to reach half of its greatest height, out to where it
+  falls under 5%. It may point either way, and "upright" means the same way as the pulse.
+- A pulse may last for at most 65,536 samples, which keeps the search's sums within 64 bits.
+- Each trace is measured from its own median, so a drifting baseline isn't a fault.
+- An echo's sample is where its shape starts, counted from 0. Of equal echoes, the earlier is
+  subtracted first.
+- A range allows for half of the pulse's width plus a sample, and for a velocity that's 3% off.
+- An echo within a pulse's width plus a sample of one that was found before it joins that one's fault,
+  and widens its range. If their polarities differ, it only does so at a third of the strength or
+  less, and then it gets no diagnosis and adds no strength.
+- A fault's kind allows for what the faults before it took from the pulse. Its percentage doesn't.
+- No fault is listed behind a full break or short. Behind a lesser fault, the reference's own echoes
+  growing fainter aren't faults, and nor is anything past the reference's open or shorted end.
+- The test's reach ends at the first of: two pulse lengths before the end of the capture, an open or
+  shorted end in the reference, and where `--loss` would put a full break under the threshold.
+- Connectors that are out of reach don't change the exit code.
+- Connector distances are rounded to the centimetre, and the list can't be empty. Of two connectors
+  that are equally near a fault, the one on the tester's side is its access point.
+- There's no diagnosis, and the exit code is 2, if the traces have different sizes, differ before the
+  pulse is sent, or hold over five times the pulse's energy in echoes. The same goes if the first
+  echo is within two pulse lengths of the capture's end, or just cancels the reference's far end.
+- The report has a caution if the noise before the pulse could reach the threshold, or if a fault's
+  range overlaps the reference's open or shorted end.
