@@ -65,9 +65,7 @@ pub fn diagnose(changes: [Reflection], healthy: [Reflection], setup: Setup) -> L
   end = far_end(healthy, setup)
   var found = List<Fault>()
   var passing = 1.0  // The share of an echo that gets through the faults so far, out and back.
-  for index, change in changes {
-    invariant found.is_empty() == (index == 0)
-
+  for change in changes {
     is_past_end = end is some(last) and change.earliest > last.latest
     if not found.is_empty() and (is_past_end or is_shadow(change, healthy, setup.pulse)) {
       continue

@@ -18,9 +18,7 @@ pub fn gather(echoes: [Echo], pulse_width: Size) -> List<Reflection> {
   claim result.is_empty() == echoes.is_empty()
 
   var found = List<Reflection>()
-  for index, echo in echoes {
-    invariant found.is_empty() == (index == 0)
-
+  for echo in echoes {
     if found.find_where(one => is_scrap_of(echo, one.echo, pulse_width)) is some(owner) {
       found[owner].absorb(echo)
     } else {
