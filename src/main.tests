@@ -135,3 +135,145 @@ test "lost output isn't taken for a verdict" with scenarios {
     expect process.wait_for_exit(1m) == 3
   })
 }
+
+// A pulse at sample 5, and its echoes, each as a delay in samples and a strength in thousandths.
+fn bus_capture(planted: [(Int, Int)]) -> Text {
+  var samples = List.filled(130, 0)
+  for (delay, strength) in [(0, 1000)] + planted {
+    for k, weight in [1, 2, 1] { samples[5 + delay + k] += strength * weight }
+  }
+
+  samples.map(sample => "{sample}\n").join("")
+}
+
+// Examines a car's bus, on which each sample is 10 cm.
+fn expect_on_bus(
+  faulty: [(Int, Int)],
+  healthy: [(Int, Int)],
+  expected: CommandResult,
+  options: Str = "",
+) {
+  files: List<(Text, Text)> = [
+    ("trace", bus_capture(faulty)),
+    ("reference", bus_capture(healthy)),
+    ("list", "0,5 Sikringsboks\n2 A-stolpe\n3 Skjøt\n6 C-stolpe\n8 Bakluke\n10,5 Tilhenger\n"),
+  ]
+  scenarios.run(
+    main,
+    autostart: false,
+    files: files.map(file => (file.0[..], file.1.bytes)),
+    () => {
+      expect run_command("trace reference list --rate 1000 --velocity 0.667 {options}") == expected
+    },
+  )
+}
+
+test "a cut behind a splice is one full break" with scenarios {
+  stdout = """
+    Fault 1: full break
+      Distance      5.62 to 6.39 m, most likely 6.00 m
+      Access point  C-stolpe, at 6.00 m
+      Echo          upright, 44.4% of the pulse, at sample 65
+
+    Connectors:
+       0.50 m  healthy         Sikringsboks
+       2.00 m  healthy         A-stolpe
+       3.00 m  healthy         Skjøt
+       6.00 m  suspect         C-stolpe
+       8.00 m  not tested      Bakluke
+      10.50 m  not tested      Tilhenger
+
+    Nothing beyond the full break was tested. Repair it, and test again.
+
+    """
+  expect_on_bus([(30, -333), (60, 444), (90, -148)], [(30, -333)], CommandResult {
+    exit_code: 1,
+    stdout,
+  })
+}
+
+test "an open end behind a splice ends the reach" with scenarios {
+  stdout = """
+    No faults found.
+
+    Connectors:
+       0.50 m  healthy         Sikringsboks
+       2.00 m  healthy         A-stolpe
+       3.00 m  healthy         Skjøt
+       6.00 m  healthy         C-stolpe
+       8.00 m  healthy         Bakluke
+      10.50 m  out of reach    Tilhenger
+
+    The test reaches 8.53 m, where the reference has an open or shorted end.
+
+    """
+  expect_on_bus([(30, -333), (90, 444)], [(30, -333), (90, 444)], CommandResult { stdout })
+}
+
+test "a dead short behind a splice is one full short" with scenarios {
+  stdout = """
+    Fault 1: full short
+      Distance      5.62 to 6.39 m, most likely 6.00 m
+      Access point  C-stolpe, at 6.00 m
+      Echo          inverted, 44.4% of the pulse, at sample 65
+
+    Connectors:
+       0.50 m  healthy         Sikringsboks
+       2.00 m  healthy         A-stolpe
+       3.00 m  healthy         Skjøt
+       6.00 m  suspect         C-stolpe
+       8.00 m  not tested      Bakluke
+      10.50 m  not tested      Tilhenger
+
+    Nothing beyond the full short was tested. Repair it, and test again.
+
+    """
+  expect_on_bus([(30, -333), (60, -444), (90, -148)], [(30, -333)], CommandResult {
+    exit_code: 1,
+    stdout,
+  })
+}
+
+test "a poor connector behind a splice is still a poor connector" with scenarios {
+  stdout = """
+    Fault 1: poor connector
+      Distance      5.62 to 6.39 m, most likely 6.00 m
+      Access point  C-stolpe, at 6.00 m
+      Echo          upright, 13.0% of the pulse, at sample 65
+
+    Connectors:
+       0.50 m  healthy         Sikringsboks
+       2.00 m  healthy         A-stolpe
+       3.00 m  healthy         Skjøt
+       6.00 m  suspect         C-stolpe
+       8.00 m  behind a fault  Bakluke
+      10.50 m  behind a fault  Tilhenger
+
+    A fault can hide others behind it, so test again after the repair.
+    The test reaches 11.54 m, where the capture ends.
+
+    """
+  expect_on_bus([(30, -333), (60, 130)], [(30, -333)], CommandResult { exit_code: 1, stdout })
+}
+
+test "a fault at a splice isn't dimmed by it" with scenarios {
+  stdout = """
+    Fault 1: poor connector
+      Distance      2.71 to 3.30 m, most likely 3.00 m
+      Access point  Skjøt, at 3.00 m
+      Echo          upright, 40.0% of the pulse, at sample 35
+
+    Connectors:
+       0.50 m  healthy         Sikringsboks
+       2.00 m  healthy         A-stolpe
+       3.00 m  suspect         Skjøt
+       6.00 m  behind a fault  C-stolpe
+       8.00 m  behind a fault  Bakluke
+      10.50 m  behind a fault  Tilhenger
+
+    A fault can hide others behind it, so test again after the repair.
+    The test reaches 11.54 m, where the capture ends.
+
+    """
+  expect_on_bus([(30, 67)], [(30, -333)], CommandResult { exit_code: 1, stdout })
+}
