@@ -77,8 +77,10 @@ fn to_metres(metres: F64) -> Metres {
   Metres.from_float(metres, :half_up) else panic("it's a small number")
 }
 
-fn examine(added: [Defect], edit rng: random.Rng) -> Inspection {
-  rig = any_rig(edit rng)
+// The splices are in the reference too.
+fn examine(added: [Defect], edit rng: random.Rng, splices: [Defect] = []) -> Inspection {
+  var rig = any_rig(edit rng)
+  rig.healthy.extend(splices)
   list = connector_metres.map(metres => Connector { distance: to_metres(metres), name: "" })
   inspection.inspect(
     rig.capture(added, edit rng),
@@ -140,4 +142,17 @@ test "whatever else is wrong, nothing beyond a break is healthy" (seed: Int) {
   for check in found.checks {
     if check.connector.distance >= to_metres(metres) { expect check.verdict != :healthy }
   }
+}
+
+// A branch halves the impedance, which returns a third of the wave.
+fn splice_at(metres: F64) -> Defect { Defect { metres, share: -1.0 / 3.0 } }
+
+test "a cut or a dead short behind a splice is one full fault" (seed: Int) {
+  var rng = random.new(seed)
+  splice = splice_at(uniform(edit rng, 2.0, 8.0))
+  metres = uniform(edit rng, splice.metres + 2.0, 12.0)
+  damage = each(Damage.cut, Damage.crushed)
+  found = examine([Defect { metres, share: damage.share }], edit rng, [splice])
+  expect found.faults.map(fault => fault.kind.name) == [damage.kinds]
+  expect found.faults[0].range.has(to_metres(metres))
 }

@@ -1,0 +1,99 @@
+// Tests the inspection on buses with any number of splices. Each echo has just the strength that
+// the physics gives it, with no noise, blur or bounce, so the answers can be checked closely. The
+// model calls none of the program's code.
+import random
+import ./cable { Cable, Loss }
+import ./echoes { Threshold }
+import ./inspection { Inspection }
+import ./trace { Sample, Trace }
+import ./connectors
+
+// Something that returns `share` of a wave, and passes the rest. Each sample of delay is 10 cm.
+data Joint { delay: Size, share: F64 }
+
+data Bus { joints: List<Joint>, loss: Loss, threshold: Threshold }
+
+const height = 30_000.0
+
+// The signed share of the pulse that the tester hears from a joint.
+fn Bus.echo(self, joint: Joint) -> F64 {
+  decibels_each_way = F64(@loss.units) / 1000.0 * F64(joint.delay) / 10.0
+  var wave = F64(10.0).pow(-decibels_each_way / 20.0)
+  for other in @joints {
+    if other.delay < joint.delay { wave *= 1.0 - other.share.abs() }
+  }
+
+  wave * joint.share * wave
+}
+
+// Whether a joint's echo is surely as strong as this many thousandths, once it's been rounded.
+fn Bus.is_heard(self, joint: Joint, weakest: Int) -> Bool {
+  1000.0 * @echo(joint).abs() > F64(weakest) + 0.1
+}
+
+fn Bus.plus(self, joint: Joint) -> Bus { Bus { ..self, joints: @joints + [joint] } }
+
+fn Bus.capture(self) -> Trace {
+  var levels = List.filled(200, 0.0)
+  for (delay, echo) in [(0, 1.0)] + @joints.map(joint => (Int(joint.delay), @echo(joint))) {
+    for k, weight in [0.5, 1.0, 0.5] { levels[5 + delay + k] += echo * weight * height }
+  }
+
+  Trace(levels.map(level => Sample(level.round().to_int() else panic("it's a small number"))))
+}
+
+// There's a connector every half metre.
+fn Bus.examine(self, faulty: Bus) -> Inspection {
+  list = connectors.parse(List.filled_by(36, i => "{i / 2}.{i % 2 * 5}\n").join(""))
+  wire = Cable { rate: 1000, velocity: 0.667, loss: @loss }
+  inspection.inspect(faulty.capture(), @capture(), list, wire, @threshold)
+}
+
+// A delay behind the last joint, and far enough from it for the pulse to tell them apart.
+fn Bus.further_on(self, edit rng: random.Rng) -> Size {
+  (@joints.last()?.delay else 0) + 5 + rng.below(15)
+}
+
+// Up to six splices, of either polarity, whose echoes all reach the threshold.
+fn any_bus(edit rng: random.Rng) -> Bus {
+  var bus = Bus {
+    joints: [],
+    loss: Loss.units(if rng.chance(0.5) { 0 } else { rng.below(600) }),
+    threshold: if rng.chance(0.7) { 10 + rng.below(60) } else { 10 + rng.below(491) },
+  }
+
+  for _ in 0..rng.below(7) {
+    size = 0.02 + 0.38 * rng.float()
+    splice = Joint {
+      delay: bus.further_on(edit rng),
+      share: if rng.chance(0.7) { -size } else { size },
+    }
+
+    if bus.is_heard(splice, bus.threshold) { bus = bus.plus(splice) }
+  }
+
+  bus
+}
+
+test "a fault's kind goes by its own share, whatever lies before it" (seed: Int) {
+  var rng = random.new(seed)
+  bus = any_bus(edit rng)
+  fault = Joint { delay: bus.further_on(edit rng), share: each(1.0, 0.6, 0.4, -0.4, -0.6, -1.0) }
+  found = bus.examine(bus.plus(fault)).faults
+  if bus.is_heard(fault, bus.threshold) {
+    expect found.map(one => one.kind.blocks) == [fault.share.abs() > 0.5]
+  }
+}
+
+test "nothing beyond an open or shorted end is healthy" (seed: Int) {
+  var rng = random.new(seed)
+  bus = any_bus(edit rng)
+  end = Joint { delay: bus.further_on(edit rng), share: each(1.0, 0.6, -1.0) }
+  found = bus.plus(end).examine(bus.plus(end))
+  expect found.faults.is_empty()
+  if bus.is_heard(end, bus.threshold) {
+    for check in found.checks {
+      if check.connector.distance.units >= 10 * end.delay { expect check.verdict == :out_of_reach }
+    }
+  }
+}
