@@ -27,7 +27,13 @@
 - An echo within a pulse's width plus a sample of one that was found before it joins that one's fault,
   and widens its range. If their polarities differ, it only does so at a third of the strength or
   less, and then it gets no diagnosis and adds no strength.
-- A fault's kind allows for what the faults before it took from the pulse. Its percentage doesn't.
+- Each of the reference's own echoes, from the pulse's start up to but not including its open or
+  shorted end, dims what lies behind it. One that returns a share s of what reaches it leaves
+  (1 − s)². It only dims echoes that start more than a pulse's width plus a sample after it.
+- A fault's kind allows for that dimming, for `--loss` and for the faults before it. Its percentage
+  allows for nothing.
+- The reference's open or shorted end is the first of its echoes to return half of what reaches it,
+  allowing for the same dimming and `--loss`.
 - No fault is listed behind a full break or short. Behind a lesser fault, the reference's own echoes
   growing fainter aren't faults, and nor is anything past the reference's open or shorted end.
 - The test's reach ends at the first of: two pulse lengths before the end of the capture, an open or

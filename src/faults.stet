@@ -4,6 +4,7 @@ import ./connectors { Connector, Connectors }
 import ./echoes { Polarity }
 import ./pulse { Pulse }
 import ./reflections { Reflection }
+import ./survey { Survey }
 
 // An upright echo means that the impedance rises, and an inverted one that it falls. A fault blocks
 // the cable if too little of the pulse gets past it to test the rest.
@@ -52,26 +53,30 @@ pub fn Setup.range(self, reflection: Reflection) -> Range {
   @cable.range(reflection.earliest - @pulse.start, reflection.latest - @pulse.start)
 }
 
+// The share of a reflection's echo that the cable's own loss leaves.
+pub fn Setup.round_trip_share(self, reflection: Reflection) -> F64 {
+  @cable.round_trip_share(@distance(reflection))
+}
+
 // Returns the faults in order of distance, as far as the first that blocks the cable. What comes
 // back after that is the pulse bouncing, or the lack of an echo that the reference had.
 //
-// `changes` are the reflections in the difference, and `healthy` are the reference's own.
-pub fn diagnose(changes: [Reflection], healthy: [Reflection], setup: Setup) -> List<Fault> {
+// `changes` are the reflections in the difference, and `healthy` has the reference's own.
+pub fn diagnose(changes: [Reflection], healthy: Survey, setup: Setup) -> List<Fault> {
   claim result.is_empty() == changes.is_empty()
   claim every fault in result {
     fault.access_point == connectors.nearest(setup.connectors, fault.distance)
   }
 
-  end = far_end(healthy, setup)
   var found = List<Fault>()
   var passing = 1.0  // The share of an echo that gets through the faults so far, out and back.
   for change in changes {
-    is_past_end = end is some(last) and change.earliest > last.latest
+    is_past_end = healthy.end is some(end) and change.earliest > end.latest
     if not found.is_empty() and (is_past_end or is_shadow(change, healthy, setup.pulse)) {
       continue
     }
 
-    share = returned_share(change, passing, setup)
+    share = returned_share(change, passing, healthy, setup)
     fault = describe(change, share >= blocking_share, setup)
     found.push(fault)
     if fault.kind.blocks { break }
@@ -81,29 +86,24 @@ pub fn diagnose(changes: [Reflection], healthy: [Reflection], setup: Setup) -> L
   found
 }
 
-// Returns the open or shorted end that stops the pulse even in the reference, if there is one.
-pub fn far_end(healthy: [Reflection], setup: Setup) -> read Reflection? {
-  healthy.first_where(reflection => returned_share(reflection, 1.0, setup) >= blocking_share)
-}
-
 // Whether a change just cancels the echo of the reference's far end. Something now absorbs the
 // pulse without an echo of its own, and that could be anywhere along the cable.
-pub fn is_lost_end(change: Reflection, healthy: [Reflection], setup: Setup) -> Bool {
-  end = far_end(healthy, setup) else return false
+pub fn is_lost_end(change: Reflection, healthy: Survey, setup: Setup) -> Bool {
+  end = healthy.end else return false
   (change.echo.at - end.echo.at).abs() <= setup.pulse.width / 4 + 1
     and change.echo.polarity() != end.echo.polarity()
     and (change.strength - end.strength).abs() <= end.strength / 4
 }
 
 // How much of the pulse that reached this place came back from it.
-fn returned_share(reflection: Reflection, passing: F64, setup: Setup) -> F64 {
-  of_all_sent = F64(reflection.strength) / F64(echoes.full_strength)
-  of_all_sent / (passing * setup.cable.round_trip_share(setup.distance(reflection)))
+fn returned_share(change: Reflection, passing: F64, healthy: Survey, setup: Setup) -> F64 {
+  of_what_splices_leave = F64(change.strength) / healthy.strength_at(change.echo, setup)
+  of_what_splices_leave / (passing * setup.round_trip_share(change))
 }
 
 // A fault dims the healthy echoes behind it, and each then shows in the difference, upside down.
-fn is_shadow(change: Reflection, healthy: [Reflection], pulse: Pulse) -> Bool {
-  healthy.any(
+fn is_shadow(change: Reflection, healthy: Survey, pulse: Pulse) -> Bool {
+  healthy.reflections.any(
     original => reflections.are_close(change.echo, original.echo, pulse.width)
       and change.echo.polarity() != original.echo.polarity()
       and change.strength <= original.strength

@@ -15,7 +15,7 @@ fn at(metres: Size, strength: Int) -> Reflection {
 }
 
 fn kinds(changes: [Reflection], healthy: [Reflection] = [], setup: Setup = car()) -> List<Kind> {
-  diagnose(changes, healthy, setup).map(fault => fault.kind)
+  diagnose(changes, Survey(healthy, setup), setup).map(fault => fault.kind)
 }
 
 expect kinds([at(2, 500)]) == [:full_break]
@@ -25,7 +25,7 @@ expect kinds([at(2, -500)]) == [:full_short]
 expect kinds([at(2, -499)]) == [:partial_short]
 
 test "a fault has a distance, a range and an access point" {
-  fault = diagnose([at(5, 900)], [], car())[0]
+  fault = diagnose([at(5, 900)], Survey([], car()), car())[0]
   expect fault.distance == 5
   expect fault.range == Range { near: 4.65, far: 5.36 }
   expect fault.access_point.name == "seat"
@@ -52,4 +52,18 @@ test "a fault where the reference has an echo is reported if dimming can't expla
   expect kinds([at(6, -60)], [at(6, 80)]) == [:partial_short]
   expect kinds([at(2, 300), at(6, 60)], [at(6, 80)]) == [:poor_connector, :poor_connector]
   expect kinds([at(2, 300), at(6, -490)], [at(6, 80)]) == [:poor_connector, :full_short]
+}
+
+test "behind a splice, the line is still at half" {
+  (splice, half) = each((200, 320), (-300, 245), (-100, 405))
+  expect kinds([at(6, half)], [at(3, splice)]) == [:full_break]
+  expect kinds([at(6, half - 1)], [at(3, splice)]) == [:poor_connector]
+}
+
+test "splices, lesser faults and the cable's loss dim a break together" {
+  // The splice returns a third and the poor connector 0.3, so 12.5% of the pulse is left at 6 m.
+  splices = [at(1, -304)]
+  expect kinds([at(2, 111), at(6, 64)], splices, car(loss: 0.4)) == [:poor_connector, :full_break]
+  expect kinds([at(2, 111), at(6, 61)], splices, car(loss: 0.4))
+    == [:poor_connector, :poor_connector]
 }

@@ -5,6 +5,7 @@ import ./echoes { Threshold }
 import ./faults { Fault, Setup }
 import ./pulse { Pulse }
 import ./reflections { Reflection }
+import ./survey { Survey }
 import ./trace { Level, Trace }
 
 pub table Verdict | label: Str {
@@ -64,11 +65,11 @@ pub fn inspect(
   sent = pulse.find(levels)
   levels[sent.start..sent.start + sent.shape.size].fill(0)  // Leave only its echoes.
 
-  healthy = search(levels, sent, threshold) catch _ { fail Refusal.noisy_reference }
+  setup = Setup { cable, pulse: sent, connectors }
+  own = search(levels, sent, threshold) catch _ { fail Refusal.noisy_reference }
+  healthy = Survey(own, setup)
   difference = trace.minus(reference)
   changes = search(difference, sent, threshold) catch _ { fail Refusal.too_different }
-
-  setup = Setup { cable, pulse: sent, connectors }
 
   // An echo that runs off the end is misread, and leaves scraps up to a pulse's size before it.
   horizon = levels.size - 2 * sent.shape.size
@@ -107,12 +108,10 @@ fn search(signal: [Level], sent: Pulse, threshold: Threshold) -> List<Reflection
   reflections.gather(echoes.find(signal, sent.shape, threshold), sent.width)
 }
 
-fn find_reach(horizon: Int, healthy: [Reflection], setup: Setup, threshold: Threshold) -> Reach {
+fn find_reach(horizon: Int, healthy: Survey, setup: Setup, threshold: Threshold) -> Reach {
   delay = horizon - setup.pulse.start
   var reach = Reach { distance: setup.cable.range(delay, delay).near, limit: :capture_ends }
-  if faults.far_end(healthy, setup) is some(end) {
-    reach.shorten(setup.range(end).near, :reference_ends)
-  }
+  if healthy.end is some(end) { reach.shorten(setup.range(end).near, :reference_ends) }
 
   needed_share = F64(threshold) / F64(echoes.full_strength) / faults.blocking_share
   if setup.cable.fades_at(needed_share) is some(distance) { reach.shorten(distance, :pulse_fades) }

@@ -1,0 +1,46 @@
+import ./cable { Cable, Loss }
+import ./pulse { Pulse }
+import ./connectors
+
+// Each sample is just about 10 cm, and the pulse is sent at sample 10.
+fn car(loss: Loss = 0) -> Setup {
+  Setup {
+    cable: Cable { rate: 1000, velocity: 0.667, loss },
+    pulse: Pulse { start: 10, shape: [50, 100, 50], width: 3 },
+    connectors: connectors.parse("2 door") catch _ { panic("the list is valid") },
+  }
+}
+
+// Each echo is a sample and a strength.
+fn survey_of(planted: [(Size, Int)], setup: Setup = car()) -> Survey {
+  Survey(planted.map(((at, strength)) => Reflection(Echo { at, strength }, 3)), setup)
+}
+
+fn left_at(at: Size, planted: [(Size, Int)]) -> F64 {
+  survey_of(planted).strength_at(Echo { at, strength: 100 }, car())
+}
+
+test "a splice only dims echoes that start over a width and a sample after it" {
+  splice = (40, each(200, -200))
+  expect left_at(each(20, 40, 44), [splice]) == 1000.0
+  expect left_at(45, [splice]) == 640.0
+}
+
+test "a splice's share is of what reaches it" {
+  expect left_at(90, [(40, -200), (45, 160)]) == 360.0
+  expect left_at(90, [(40, -200), (44, 250)]) == 360.0
+}
+
+test "an echo before the pulse dims nothing" {
+  expect left_at(90, [(9, 200)]) == 1000.0
+  expect left_at(90, [(10, 200)]) == 640.0
+}
+
+test "the end returns half of what reaches it" {
+  expect survey_of([(40, -300), (70, each(245, -245))]).end?.echo.at == 70
+  expect survey_of([(40, -300), (70, each(244, -244))]).end is none
+}
+
+test "the end and what follows it dim nothing" {
+  expect left_at(120, [(40, -200), (70, 400), (100, 50)]) == 640.0
+}
