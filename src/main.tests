@@ -277,3 +277,66 @@ test "a fault at a splice isn't dimmed by it" with scenarios {
     """
   expect_on_bus([(30, 67)], [(30, -333)], CommandResult { exit_code: 1, stdout })
 }
+
+test "a break that four splices hide leaves what's beyond it out of reach" with scenarios {
+  stdout = """
+    No faults found.
+
+    Connectors:
+       0.50 m  healthy         Sikringsboks
+       2.00 m  healthy         A-stolpe
+       3.00 m  healthy         Skjøt
+       6.00 m  out of reach    C-stolpe
+       8.00 m  out of reach    Bakluke
+      10.50 m  out of reach    Tilhenger
+
+    The test reaches 3.39 m, where the pulse gets too faint.
+
+    """
+  expect_on_bus(
+    [(10, -333), (22, -148), (37, -66), (50, -29), (70, 39)],
+    [(10, -333), (22, -148), (37, -66), (50, -29)],
+    CommandResult { stdout },
+  )
+}
+
+test "splices and the cable's loss end the reach together" with scenarios {
+  stdout = """
+    No faults found.
+
+    Connectors:
+       0.50 m  healthy         Sikringsboks
+       2.00 m  healthy         A-stolpe
+       3.00 m  healthy         Skjøt
+       6.00 m  healthy         C-stolpe
+       8.00 m  out of reach    Bakluke
+      10.50 m  out of reach    Tilhenger
+
+    The test reaches 7.38 m, where the pulse gets too faint.
+
+    """
+  expect_on_bus(
+    [(10, -304), (22, -121)],
+    [(10, -304), (22, -121)],
+    CommandResult { stdout },
+    "--loss 0.4",
+  )
+}
+
+test "at a high threshold, one splice ends the reach" with scenarios {
+  stdout = """
+    No faults found.
+
+    Connectors:
+       0.50 m  healthy         Sikringsboks
+       2.00 m  healthy         A-stolpe
+       3.00 m  out of reach    Skjøt
+       6.00 m  out of reach    C-stolpe
+       8.00 m  out of reach    Bakluke
+      10.50 m  out of reach    Tilhenger
+
+    The test reaches 2.71 m, where the pulse gets too faint.
+
+    """
+  expect_on_bus([(30, -333), (60, 444)], [(30, -333)], CommandResult { stdout }, "--threshold 45")
+}
