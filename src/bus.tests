@@ -54,7 +54,7 @@ fn Bus.further_on(self, edit rng: random.Rng) -> Size {
   (@joints.last()?.delay else 0) + 5 + rng.below(15)
 }
 
-// Up to six splices, of either polarity, whose echoes all reach the threshold.
+// Up to six splices, of either polarity, whose echoes all reach 2% or the threshold.
 fn any_bus(edit rng: random.Rng) -> Bus {
   var bus = Bus {
     joints: [],
@@ -69,7 +69,7 @@ fn any_bus(edit rng: random.Rng) -> Bus {
       share: if rng.chance(0.7) { -size } else { size },
     }
 
-    if bus.is_heard(splice, bus.threshold) { bus = bus.plus(splice) }
+    if bus.is_heard(splice, min(bus.threshold, 20)) { bus = bus.plus(splice) }
   }
 
   bus
@@ -91,9 +91,30 @@ test "nothing beyond an open or shorted end is healthy" (seed: Int) {
   end = Joint { delay: bus.further_on(edit rng), share: each(1.0, 0.6, -1.0) }
   found = bus.plus(end).examine(bus.plus(end))
   expect found.faults.is_empty()
-  if bus.is_heard(end, bus.threshold) {
-    for check in found.checks {
-      if check.connector.distance.units >= 10 * end.delay { expect check.verdict == :out_of_reach }
-    }
+  for check in found.checks {
+    if check.connector.distance.units >= 10 * end.delay { expect check.verdict == :out_of_reach }
+  }
+}
+
+// The break may lie anywhere among the splices, and it hides those behind it.
+test "nothing beyond a break or a short is healthy, however faint its echo is" (seed: Int) {
+  var rng = random.new(seed)
+  bus = any_bus(edit rng)
+  delay = 1 + rng.below(bus.further_on(edit rng) + 20)
+  fault = Joint { delay, share: each(1.0, 0.6, -0.6, -1.0) }
+  faulty = Bus { ..bus, joints: bus.joints.filter(joint => joint.delay < delay) + [fault] }
+  for check in bus.examine(faulty).checks {
+    if check.connector.distance.units >= 10 * delay { expect check.verdict != :healthy }
+  }
+}
+
+// A reach of zero would pass the test above.
+test "a healthy bus is healthy as far as a break's echo is well over the threshold" (seed: Int) {
+  var rng = random.new(seed)
+  bus = any_bus(edit rng)
+  for check in bus.examine(bus).checks {
+    // A splice counts from the near end of its range, which is up to 70 cm early.
+    cut = Joint { delay: check.connector.distance.units / 10 + 8, share: 1.0 }
+    if bus.is_heard(cut, bus.threshold * 21 / 10) { expect check.verdict == :healthy }
   }
 }

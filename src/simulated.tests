@@ -156,3 +156,12 @@ test "a cut or a dead short behind a splice is one full fault" (seed: Int) {
   expect found.faults.map(fault => fault.kind.name) == [damage.kinds]
   expect found.faults[0].range.has(to_metres(metres))
 }
+
+test "however many splices there are, nothing beyond a break is healthy" (seed: Int) {
+  var rng = random.new(seed)
+  splices = List.filled_by(rng.below(6), i => splice_at(1.5 * F64(i) + uniform(edit rng, 1.5, 2.0)))
+  metres = uniform(edit rng, 1.5 * F64(splices.size) + 1.5, 11.0)
+  for check in examine([Defect { metres, share: 1.0 }], edit rng, splices).checks {
+    if check.connector.distance >= to_metres(metres) { expect check.verdict != :healthy }
+  }
+}
