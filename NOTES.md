@@ -27,6 +27,9 @@
 - An echo within a pulse's width plus a sample of one that was found before it joins that one's fault,
   and widens its range. If their polarities differ, it only does so at a third of the strength or
   less, and then it gets no diagnosis and adds no strength.
+- The reference's own echoes count down to 2% of the pulse, or to the threshold if that's lower. Those
+  under the threshold never cause a refusal. If they would use up the energy limit, the rest go
+  uncounted, and they're left out when a change is compared with the far end that it may cancel.
 - Each of the reference's own echoes, from the pulse's start up to but not including its open or
   shorted end, dims what lies behind it. One that returns a share s of what reaches it leaves
   (1 − s)². It only dims echoes that start more than a pulse's width plus a sample after it.

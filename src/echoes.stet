@@ -33,7 +33,15 @@ pub data TooMuchEnergy {}
 
 // Returns the echoes in the order that they were subtracted. Of two equal ones, the earlier is
 // first.
-pub fn find(signal: [Level], shape: Shape, threshold: Threshold) -> List<Echo> {
+//
+// If `faintest` is under the threshold, the search goes on down to it. That never makes it fail:
+// once it has gone under the threshold, running out of energy just ends it.
+pub fn find(
+  signal: [Level],
+  shape: Shape,
+  threshold: Threshold,
+  faintest: Threshold? = none,
+) -> List<Echo> {
   require shape.size <= signal.size
   claim if signal.all(level => level == 0) { succeeds and result.is_empty() }
   tested claim same as plain.echoes
@@ -43,13 +51,18 @@ pub fn find(signal: [Level], shape: Shape, threshold: Threshold) -> List<Echo> {
   var scores = Scores(slide.scores(signal, shape))
   overlaps = self_overlaps(shape)
   shape_energy = overlaps[shape.size - 1]
-  var found = List<Echo>(), energy_left = max_energy
+  weakest = min(threshold, faintest else threshold)
+  var found = List<Echo>(), energy_left = max_energy, has_gone_under = false
   loop {
     at = scores.strongest()
     strength = scores.values[at] / shape_energy
-    if strength.abs() < threshold { return found }
+    if strength.abs() < weakest { return found }
+    if strength.abs() < threshold { has_gone_under = true }
     energy_left -= strength * strength
-    if energy_left < 0 { fail TooMuchEnergy {} }
+    if energy_left < 0 {
+      if has_gone_under { return found }
+      fail TooMuchEnergy {}
+    }
 
     found.push(Echo { at, strength })
     scores.subtract(overlaps, at - (shape.size - 1), strength)

@@ -45,6 +45,20 @@ test "an open end that becomes a short is possible, but more than that isn't" {
   ) fails TooMuchEnergy {}
 }
 
+test "the search can go on under the threshold" {
+  signal = signal_with(50, bump, [Echo { at: 20, strength: each(20, -20) }])
+  expect find(signal, bump, 50, faintest: 20).size == 1
+  expect find(signal, bump, 50, faintest: 21) == []
+  expect find(signal, bump, 20, faintest: 21).size == 1
+}
+
+test "echoes under the threshold go uncounted when the energy is used up" {
+  planted = List.filled_by(40, i => Echo { at: 10 * i, strength: 400 })
+  signal = signal_with(400, bump, planted)
+  expect find(signal, bump, 401, faintest: 20) == planted[..31]
+  expect find(signal, bump, 400, faintest: 20) fails TooMuchEnergy {}
+}
+
 test "the tallest signal against the faintest shape is refused, and doesn't overflow" {
   expect find(List.filled(100, Level(196_606)), [1], 10) fails TooMuchEnergy {}
 }
@@ -66,10 +80,11 @@ test "overlapping echoes in noise match the plain version" (seed: Int) {
     .map(level => Level(level + rng.below(2 * noise + 1) - noise))
 
   threshold = 30 + rng.below(100)
-  found = find(signal, shape, threshold) catch _ {
-    expect plain.echoes(signal, shape, threshold) fails TooMuchEnergy {}
+  faintest: Threshold? = each(none, 20)
+  found = find(signal, shape, threshold, faintest) catch _ {
+    expect plain.echoes(signal, shape, threshold, faintest) fails TooMuchEnergy {}
     return
   }
 
-  expect found == plain.echoes(signal, shape, threshold)
+  expect found == plain.echoes(signal, shape, threshold, faintest)
 }

@@ -86,15 +86,6 @@ pub fn diagnose(changes: [Reflection], healthy: Survey, setup: Setup) -> List<Fa
   found
 }
 
-// Whether a change just cancels the echo of the reference's far end. Something now absorbs the
-// pulse without an echo of its own, and that could be anywhere along the cable.
-pub fn is_lost_end(change: Reflection, healthy: Survey, setup: Setup) -> Bool {
-  end = healthy.end else return false
-  (change.echo.at - end.echo.at).abs() <= setup.pulse.width / 4 + 1
-    and change.echo.polarity() != end.echo.polarity()
-    and (change.strength - end.strength).abs() <= end.strength / 4
-}
-
 // How much of the pulse that reached this place came back from it.
 fn returned_share(change: Reflection, passing: F64, healthy: Survey, setup: Setup) -> F64 {
   of_what_splices_leave = F64(change.strength) / healthy.strength_at(change.echo, setup)

@@ -1,7 +1,7 @@
 // The whole test of one cable: from two traces to its faults, and a verdict on each connector.
 import ./cable { Cable, Metres }
 import ./connectors { Connector, Connectors }
-import ./echoes { Threshold }
+import ./echoes { Echo, Threshold }
 import ./faults { Fault, Setup }
 import ./pulse { Pulse }
 import ./reflections { Reflection }
@@ -51,6 +51,9 @@ pub table Refusal | message: LogLine {
   end_lost        | "the echo of the reference's far end is gone, so check for a terminator or a leak that absorbs the pulse"
 }
 
+// The reference's own echoes count down to this strength, or to the threshold if that's lower.
+const faintest_own_echo: Threshold = 20
+
 pub fn inspect(
   trace: Trace,
   reference: Trace,
@@ -66,8 +69,11 @@ pub fn inspect(
   levels[sent.start..sent.start + sent.shape.size].fill(0)  // Leave only its echoes.
 
   setup = Setup { cable, pulse: sent, connectors }
-  own = search(levels, sent, threshold) catch _ { fail Refusal.noisy_reference }
-  healthy = Survey(own, setup)
+  own = echoes.find(levels, sent.shape, threshold, faintest_own_echo) catch _ {
+    fail Refusal.noisy_reference
+  }
+
+  healthy = Survey(reflections.gather(own, sent.width), setup)
   difference = trace.minus(reference)
   changes = search(difference, sent, threshold) catch _ { fail Refusal.too_different }
 
@@ -76,7 +82,7 @@ pub fn inspect(
   if changes.first() is some(first) {
     if first.echo.at < sent.start - sent.width / 4 { fail Refusal.misaligned }
     if first.echo.at > horizon { fail Refusal.echo_cut_off }
-    if faults.is_lost_end(first, healthy, setup) { fail Refusal.end_lost }
+    if is_lost_end(first, own, healthy, sent, threshold) { fail Refusal.end_lost }
   }
 
   found = faults.diagnose(changes.filter(change => change.echo.at <= horizon), healthy, setup)
@@ -88,6 +94,23 @@ pub fn inspect(
 
   noise = noise_strength(difference, sent)
   Inspection { faults: found, reach, checks, noise: if noise >= threshold { noise } else { none } }
+}
+
+// Whether a change just cancels the echo of the reference's far end. Something now absorbs the
+// pulse without an echo of its own, and that could be anywhere along the cable.
+fn is_lost_end(
+  change: Reflection,
+  own: [Echo],
+  healthy: Survey,
+  sent: Pulse,
+  threshold: Threshold,
+) -> Bool {
+  // The change has no scraps under the threshold, so the end is measured without them too.
+  heard = reflections.gather(own.filter(echo => echo.strength.abs() >= threshold), sent.width)
+  end = heard.first_where(one => one.echo == healthy.end?.echo) else return false
+  (change.echo.at - end.echo.at).abs() <= sent.width / 4 + 1
+    and change.echo.polarity() != end.echo.polarity()
+    and (change.strength - end.strength).abs() <= end.strength / 4
 }
 
 // Before the pulse is sent, the difference holds only noise. Returns the strength of an echo at

@@ -14,9 +14,14 @@ fn capture(planted: [(Int, Int)]) -> Trace {
   Trace(samples)
 }
 
-fn run(trace: Trace, reference: Trace = capture([]), loss: Loss = 0) -> Inspection {
+fn run(
+  trace: Trace,
+  reference: Trace = capture([]),
+  loss: Loss = 0,
+  threshold: Threshold = 50,
+) -> Inspection {
   list = connectors.parse("2\n4\n6\n11\n20")
-  inspect(trace, reference, list, Cable { rate: 1000, velocity: 0.667, loss }, 50)
+  inspect(trace, reference, list, Cable { rate: 1000, velocity: 0.667, loss }, threshold)
 }
 
 fn verdicts(inspection: Inspection) -> List<Verdict> {
@@ -62,6 +67,28 @@ test "a break that absorbs the pulse isn't taken for a short at the open end" {
   expect run(capture([(120, 50)]), open_ended).faults.map(fault => fault.kind) == [:partial_short]
 }
 
+test "the reference's echoes count down to 2%, or to a lower threshold" {
+  (percent, threshold, kind) =
+    each((2, 50, "full break"), (1, 50, "poor connector"), (1, 10, "full break"))
+  splices = [(10, percent), (20, percent)]
+  inspection = run(capture(splices + [(60, 49)]), capture(splices), threshold: threshold)
+  expect inspection.faults.map(fault => fault.kind.label) == [kind]
+}
+
+test "an open end behind a splice can be lost too" {
+  expect run(capture([(30, -33)]), capture([(30, -33), (90, 44)])) fails Refusal.end_lost
+}
+
+test "an end's scraps under the threshold don't hide that it's lost" {
+  blurred = capture([(120, 60), (124, 25)])
+  expect run(capture([]), blurred, threshold: 300) fails Refusal.end_lost
+}
+
+test "an end under the threshold causes no refusal" {
+  inspection = run(capture([(30, -33), (90, -2)]), capture([(30, -33), (90, 44)]), threshold: 450)
+  expect inspection.faults.size == 1
+}
+
 test "a fault at the tester's own plug is at zero" {
   inspection = run(capture([(0, each(100, -100))]))
   expect inspection.faults.map(fault => fault.distance) == [0]
@@ -77,6 +104,12 @@ expect run(capture([(each(131..139), 100)])) fails Refusal.echo_cut_off
 test "a reference with a train of pulses is refused" {
   train = capture(List.filled_by(6, i => (20 + 20 * i, 100)))
   expect run(train, train) fails Refusal.noisy_reference
+}
+
+test "a train of echoes under the threshold isn't refused" {
+  train = capture(List.filled_by(5, i => (10 + 10 * i, if i < 4 { 100 } else { 95 })) + [(60, 40)])
+  expect run(train, train, threshold: 410).faults.is_empty()
+  expect run(train, train, threshold: 400) fails Refusal.noisy_reference
 }
 
 test "any two traces are inspected or refused" (pairs: List<(Sample, Sample)>, cable: Cable) {

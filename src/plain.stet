@@ -18,7 +18,12 @@ pub fn scores(signal: [Level], shape: Shape) -> List<Int> {
 }
 
 // Really subtracts each echo from the signal, and slides the shape along all that's left.
-pub fn echoes(signal: [Level], shape: Shape, threshold: Threshold) -> List<Echo> {
+pub fn echoes(
+  signal: [Level],
+  shape: Shape,
+  threshold: Threshold,
+  faintest: Threshold?,
+) -> List<Echo> {
   require shape.size <= signal.size
 
   shape_energy = shape.sum(weight => Int(weight) * weight)
@@ -32,9 +37,14 @@ pub fn echoes(signal: [Level], shape: Shape, threshold: Threshold) -> List<Echo>
     }
 
     strength = best_score / shape_energy
-    if strength.abs() < threshold { return found }
+    counts = strength.abs() >= threshold or (faintest is some(least) and strength.abs() >= least)
+    if not counts { return found }
     found.push(Echo { at: best_at, strength })
-    if found.sum(echo => echo.strength * echo.strength) > 5_000_000 { fail TooMuchEnergy {} }
+    if found.sum(echo => echo.strength * echo.strength) > 5_000_000 {
+      if found.all(echo => echo.strength.abs() >= threshold) { fail TooMuchEnergy {} }
+      return found[..found.size - 1]
+    }
+
     for k, weight in shape { left[best_at + k] -= strength * weight }
   }
 }
