@@ -15,6 +15,8 @@
 4. Echo positions in samples match a plain version exactly.
 5. The access point that I'm sent to is the nearest one on my list.
 6. A fault lies inside the distance range that's reported for it.
+7. A connector beyond a full break is never called healthy because the reference's counted echoes
+   made that break too faint to show.
 
 ## Other rules
 - The pulse is the first thing in the reference to reach half of its greatest height, out to where it
@@ -40,7 +42,8 @@
 - No fault is listed behind a full break or short. Behind a lesser fault, the reference's own echoes
   growing fainter aren't faults, and nor is anything past the reference's open or shorted end.
 - The test's reach ends at the first of: two pulse lengths before the end of the capture, an open or
-  shorted end in the reference, and where `--loss` would put a full break under the threshold.
+  shorted end in the reference, and where the reference's echoes and `--loss` together leave less than
+  twice the threshold, rounded down to the centimetre. Each echo counts from the near end of its range.
 - Connectors that are out of reach don't change the exit code.
 - Connector distances are rounded to the centimetre, and the list can't be empty. Of two connectors
   that are equally near a fault, the one on the tester's side is its access point.

@@ -136,8 +136,7 @@ fn find_reach(horizon: Int, healthy: Survey, setup: Setup, threshold: Threshold)
   var reach = Reach { distance: setup.cable.range(delay, delay).near, limit: :capture_ends }
   if healthy.end is some(end) { reach.shorten(setup.range(end).near, :reference_ends) }
 
-  needed_share = F64(threshold) / F64(echoes.full_strength) / faults.blocking_share
-  if setup.cable.fades_at(needed_share) is some(distance) { reach.shorten(distance, :pulse_fades) }
+  if healthy.fades_at(threshold, setup) is some(distance) { reach.shorten(distance, :pulse_fades) }
 
   reach
 }

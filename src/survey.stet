@@ -1,6 +1,7 @@
 // What the reference says about the healthy cable: where its splices dim the pulse, and where an
 // open or shorted end stops it.
-import ./echoes { Echo }
+import ./cable { Metres }
+import ./echoes { Echo, Threshold }
 import ./faults { Setup }
 import ./reflections { Reflection }
 
@@ -52,4 +53,21 @@ pub fn Survey.strength_at(self, echo: Echo, setup: Setup) -> F64 {
   }
 
   strength
+}
+
+// The first distance at which the splices and the cable's loss could put a full break under the
+// threshold, or none if they never do. Each splice counts from the near end of its range.
+pub fn Survey.fades_at(self, threshold: Threshold, setup: Setup) -> Metres? {
+  needed = F64(threshold) / faults.blocking_share
+  var strength = F64(echoes.full_strength)
+  var distance = setup.cable.fades_at(needed / strength)
+  for splice in @splices.sorted_by(one => one.reflection.earliest) {
+    near = setup.range(splice.reflection).near
+    if distance is some(faded) and faded < near { break }
+    strength = splice.dim(strength)
+    if strength < needed { return near }
+    distance = setup.cable.fades_at(needed / strength).map(faded => max(faded, near))
+  }
+
+  distance
 }

@@ -44,3 +44,24 @@ test "the end returns half of what reaches it" {
 test "the end and what follows it dim nothing" {
   expect left_at(120, [(40, -200), (70, 400), (100, 50)]) == 640.0
 }
+
+test "the pulse fades at the splice that leaves less than twice the threshold" {
+  spliced = survey_of([(40, -300)])
+  expect spliced.fades_at(245, car()) is none
+  expect spliced.fades_at(246, car()) == 2.71
+}
+
+test "with loss, the pulse can fade before a splice, at it or behind it" {
+  lossy = car(loss: 1)
+  spliced = survey_of([(40, -150)], lossy)
+  expect spliced.fades_at(400, lossy) == 0.96
+  expect spliced.fades_at(200, lossy) == 2.71
+  expect spliced.fades_at(50, lossy) == 6.91
+}
+
+test "splices count in the order of their ranges, which a scrap can change" {
+  widened = Reflection { ..Reflection(Echo { at: 41, strength: 300 }, 3), earliest: 37 }
+  spliced = Survey([Reflection(Echo { at: 40, strength: -200 }, 3), widened], car())
+  expect spliced.fades_at(300, car()) == 2.61
+  expect spliced.fades_at(200, car()) == 2.71
+}
