@@ -18,6 +18,8 @@ fn with_tool(scene: fn()) {
     ("chafed", capture([(35, -12)])),
     ("open", capture([(90, 95)])),
     ("cut_near_end", capture([(89, 95)])),
+    ("spliced_open", capture([(30, -20), (90, 60)])),
+    ("spliced_shorted", capture([(30, -20), (90, -60)])),
     ("noisy", "40\n-40\n".repeat(5) + capture([])["0\n".size * 10..]),
     ("list", "0,5 Sikringsboks\n2 Venstre dør\n4 Sete\n8 Bakluke\n"),
     ("flat", "0\n".repeat(150)),
@@ -93,6 +95,14 @@ test "a doubtful result comes with a caution" with scenarios {
     expect not run_command("noisy good list --rate 1000 --threshold 12").stdout.contains("Caution")
     expect run_command("cut_near_end open list --rate 1000").stdout.contains("its kind is unsure")
     expect not run_command("broken open list --rate 1000").stdout.contains("Caution")
+  })
+}
+
+test "a fault at the far end has its caution wherever the reach ends" with scenarios {
+  options = each("", "--threshold 35", "--threshold 30 --loss 0.1")
+  with_tool(() => {
+    expect run_command("spliced_shorted spliced_open list --rate 1000 {options}").stdout
+      .contains("its kind is unsure")
   })
 }
 
