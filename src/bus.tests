@@ -7,6 +7,7 @@ import ./echoes { Threshold }
 import ./inspection { Inspection }
 import ./trace { Sample, Trace }
 import ./connectors
+import ./report
 
 // Something that returns `share` of a wave, and passes the rest. Each sample of delay is 10 cm.
 data Joint { delay: Size, share: F64 }
@@ -116,5 +117,16 @@ test "a healthy bus is healthy as far as a break's echo is well over the thresho
     // A splice counts from the near end of its range, which is up to 70 cm early.
     cut = Joint { delay: check.connector.distance.units / 10 + 8, share: 1.0 }
     if bus.is_heard(cut, bus.threshold * 21 / 10) { expect check.verdict == :healthy }
+  }
+}
+
+test "a report has a caution just when a fault is at the reference's end" (seed: Int) {
+  var rng = random.new(seed)
+  bus = any_bus(edit rng)
+  delay = bus.further_on(edit rng)
+  end = Joint { delay: delay + each(0, 20), share: 1.0 }
+  found = bus.plus(end).examine(bus.plus(Joint { delay, share: -1.0 }))
+  if not found.faults.is_empty() and bus.is_heard(end, min(bus.threshold, 20)) {
+    expect report.text(found).contains("its kind is unsure") == (end.delay == delay)
   }
 }
