@@ -33,6 +33,8 @@ pub type Inspection {
   pub readonly checks: List<Check>,
   // How strong an echo noise could fake, if that's enough to be reported.
   pub readonly noise: Int?,
+  // Where the range of the reference's open or shorted end begins. The reach may stop before it.
+  pub readonly far_end: Metres?,
 }
   // This doesn't depend on a fault's kind, so it holds for a break that was taken for less.
   claim every check in @checks {
@@ -93,7 +95,13 @@ pub fn inspect(
   })
 
   noise = noise_strength(difference, sent)
-  Inspection { faults: found, reach, checks, noise: if noise >= threshold { noise } else { none } }
+  Inspection {
+    faults: found,
+    reach,
+    checks,
+    noise: if noise >= threshold { noise } else { none },
+    far_end: healthy.end.map(end => setup.range(end).near),
+  }
 }
 
 // Whether a change just cancels the echo of the reference's far end. Something now absorbs the

@@ -41,9 +41,7 @@ fn cautions(inspection: Inspection) -> List<Text> {
     found.push("noise could pass for an echo of {Percent.units(strength)}%. Average more captures.")
   }
 
-  reach = inspection.reach
-  is_near_end = inspection.faults.any(fault => fault.range.far >= reach.distance)
-  if reach.limit is :reference_ends and is_near_end {
+  if inspection.far_end is some(end) and inspection.faults.any(fault => fault.range.far >= end) {
     found.push("a fault's echo overlaps the far end's, so its kind is unsure. Terminate that end.")
   }
 
