@@ -77,7 +77,8 @@ pub fn inspect(
 
   healthy = Survey(reflections.gather(own, sent.width), setup)
   difference = trace.minus(reference)
-  changes = search(difference, sent, threshold) catch _ { fail Refusal.too_different }
+  changed = echoes.find(difference, sent.shape, threshold) catch _ { fail Refusal.too_different }
+  changes = reflections.gather(changed, sent.width)
 
   // An echo that runs off the end is misread, and leaves scraps up to a pulse's size before it.
   horizon = levels.size - 2 * sent.shape.size
@@ -135,15 +136,10 @@ fn energy(levels: [Level]) -> F64 {
   sum
 }
 
-fn search(signal: [Level], sent: Pulse, threshold: Threshold) -> List<Reflection> {
-  reflections.gather(echoes.find(signal, sent.shape, threshold), sent.width)
-}
-
 fn find_reach(horizon: Int, healthy: Survey, setup: Setup, threshold: Threshold) -> Reach {
   delay = horizon - setup.pulse.start
   var reach = Reach { distance: setup.cable.range(delay, delay).near, limit: :capture_ends }
   if healthy.end is some(end) { reach.shorten(setup.range(end).near, :reference_ends) }
-
   if healthy.fades_at(threshold, setup) is some(distance) { reach.shorten(distance, :pulse_fades) }
 
   reach
