@@ -30,3 +30,15 @@ for height in 1500 30000; do
   [ "$code" = 1 ] || { echo "expected exit code 1, but got $code"; exit 1; }
   grep Echo out | diff expected -
 done
+
+# Behind a splice, a reference has 14,000 echoes of over 2%, too many for the energy limit.
+ripples() {
+  awk '{ print (NR > 500000 && NR <= 1900000 && NR % 100 < 19) ? 500 : $1 }'
+}
+
+capture 30000 '1000:-0.333' | ripples > reference
+capture 30000 '1000:-0.333 2000:0.444' | ripples > trace
+code=0
+"$PROGRAM" trace reference connectors --rate 1000 > out || code=$?
+[ "$code" = 1 ] || { echo "expected exit code 1, but got $code"; exit 1; }
+[ "$(grep '^Fault' out)" = 'Fault 1: full break' ] || { cat out; exit 1; }
