@@ -1,12 +1,7 @@
 # Notes
 
 ## Open questions
-- **Which instrument?** The spec names no file format. A trace is taken to be text with one whole
-  number on each line, from a digitiser of up to 16 bits, and the sample rate is an option.
-- **Where does the pulse shape come from?** The spec lists three inputs, and the pulse isn't one.
-  It's cut out of the reference, so both captures have to show the pulse as it's sent.
-- **How strong is a "full" break?** It's taken to be a fault that returns at least half of what
-  reaches it. The shop should try that, and the 5% threshold, on cables with known faults.
+None.
 
 ## Rules that must always hold
 1. A trace that's identical to the reference yields no faults.
@@ -19,8 +14,9 @@
    made that break too faint to show.
 
 ## Other rules
-- The pulse is the first thing in the reference to reach half of its greatest height, out to where it
-  falls under 5%. It may point either way, and "upright" means the same way as the pulse.
+- The pulse is cut out of the reference. It's the first thing there to reach half of the greatest
+  height, out to where it falls under 5%. It may point either way, and "upright" means the same way
+  as the pulse.
 - A pulse may last for at most 65,536 samples, which keeps the search's sums within 64 bits.
 - Each trace is measured from its own median, so a drifting baseline isn't a fault.
 - An echo's sample is where its shape starts, counted from 0. Of equal echoes, the earlier is
@@ -29,9 +25,9 @@
 - An echo within a pulse's width plus a sample of one that was found before it joins that one's fault,
   and widens its range. If their polarities differ, it only does so at a third of the strength or
   less, and then it gets no diagnosis and adds no strength.
-- The reference's own echoes count down to 2% of the pulse, or to the threshold if that's lower. Those
-  under the threshold never cause a refusal. If they would use up the energy limit, the rest go
-  uncounted, and they're left out when a change is compared with the far end that it may cancel.
+- The reference's echoes that are under the threshold never cause a refusal. If they would use up the
+  energy limit, the rest go uncounted. They're also left out in deciding whether a change just cancels
+  the far end, so an end that's under the threshold is never taken to be lost.
 - Each of the reference's own echoes, from the pulse's start up to but not including its open or
   shorted end, dims what lies behind it. One that returns a share s of what reaches it leaves
   (1 − s)². It only dims echoes that start more than a pulse's width plus a sample after it.
@@ -43,7 +39,7 @@
   growing fainter aren't faults, and nor is anything past the reference's open or shorted end.
 - The test's reach ends at the first of: two pulse lengths before the end of the capture, an open or
   shorted end in the reference, and where the reference's echoes and `--loss` together leave less than
-  twice the threshold, rounded down to the centimetre. Each echo counts from the near end of its range.
+  twice the threshold, rounded down to the centimetre. Each echo counts from its range's near end.
 - Connectors that are out of reach don't change the exit code.
 - Connector distances are rounded to the centimetre, and the list can't be empty. Of two connectors
   that are equally near a fault, the one on the tester's side is its access point.
