@@ -5,7 +5,8 @@ import random
 import ./cable { Cable, Loss }
 import ./echoes { Threshold }
 import ./inspection { Inspection }
-import ./trace { Sample, Trace }
+import ./lines { Sample }
+import ./trace { Trace }
 import ./connectors
 import ./report
 

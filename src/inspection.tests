@@ -1,5 +1,5 @@
 import ./cable { Loss }
-import ./trace { Sample }
+import ./lines { Sample }
 
 // A capture in which each sample is 10 cm, and a pulse is sent at sample 10. Each echo is a
 // distance in samples and a percentage.

@@ -4,7 +4,8 @@ import random
 import ./cable { Cable, Metres }
 import ./connectors { Connector }
 import ./inspection { Inspection }
-import ./trace { Sample, Trace }
+import ./lines { Sample }
+import ./trace { Trace }
 
 // A resistance in the wire, or across the pair. It returns `share` of a wave, and passes the rest.
 data Defect { metres: F64, share: F64 }

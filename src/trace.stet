@@ -1,7 +1,6 @@
 // A trace is what the digitiser captured: one sample on each line of a text file.
-
-// A reading from a digitiser of up to 16 bits, signed or unsigned.
-pub type Sample = i32 where -32_768 <= it <= 65_535
+import ./digits { Decoder }
+import ./lines { Sample }
 
 // A sample's height above its trace's baseline, or the difference between two such heights.
 pub type Level = i32 where -196_606 <= it <= 196_606
@@ -47,20 +46,26 @@ fn median(samples: [Sample]) -> Sample {
   panic("the counts add up to the number of samples")
 }
 
+// Text is decoded in pieces of about this size, which stay in the processor's nearest cache.
+const piece_bytes = 16_384
+
 // Skips blank lines, and comments that begin with #.
 pub fn parse(text: [u8]) -> Trace {
-  var samples = List<Sample>(), line_number = 0
-  body = text.strip_prefix("\u{feff}") else text
-  for padded in body.split('\n') {
-    line_number += 1
-    line = padded.trim()
-    if line.is_empty() or line[0] == '#' { continue }
-    number = line.to_int() else fail ReadError.bad_sample(line_number)
-    samples.push(Sample.of(number) else fail ReadError.bad_sample(line_number))
+  var found = List<Sample>(), decoder = Decoder(2 * piece_bytes), lines_read = 0
+  var rest = text.strip_prefix("\u{feff}") else text
+  while not rest.is_empty() {
+    from = min(piece_bytes, rest.size)
+    piece = rest.first_items(from + rest[from..].find_or_end('\n') + 1)
+    count = lines.read(piece, edit decoder, edit found) catch bad {
+      fail ReadError.bad_sample(lines_read + bad.number)
+    }
+
+    lines_read += count
+    rest = rest[piece.size..]
   }
 
-  if samples.is_empty() { fail ReadError.empty }
-  Trace(samples)
+  if found.is_empty() { fail ReadError.empty }
+  Trace(found)
 }
 
 pub fn Trace.levels(self) -> List<Level> { @samples.map(sample => Level(sample - @baseline)) }

@@ -1,0 +1,41 @@
+// Turns a trace's text into samples.
+import ./digits { Decoder, Numbers }
+
+// A reading from a digitiser of up to 16 bits, signed or unsigned.
+pub type Sample = i32 where -32_768 <= it <= 65_535
+
+// Lines are counted from 1, at the start of the text that was given.
+pub data BadLine { number: Int }
+
+// Adds the samples of some whole lines to a list, and returns how many lines there were. Skips
+// blank lines, and comments that begin with #.
+pub fn read(text: [u8], edit decoder: Decoder, edit found: List<Sample>) -> Size {
+  if decoder.decode(text) and add_numbers(decoder.numbers(), edit found) { return decoder.count }
+
+  var count: Size = 0
+  for padded in (text.strip_suffix("\n") else text).split('\n') {
+    count += 1
+    line = padded.trim()
+    if line.is_empty() or line[0] == '#' { continue }
+    number = line.to_int() else fail BadLine { number: count }
+    found.push(Sample.of(number) else fail BadLine { number: count })
+  }
+
+  count
+}
+
+// Returns false, and adds nothing, if any number is out of range.
+simd fn add_numbers(numbers: Numbers, edit found: List<Sample>) -> Bool {
+  start = found.size
+  found.grow_by(numbers.ones.size, 0)
+  edit added = found[start..start + numbers.ones.size]
+  var misfits: i32 = 0
+  for i in 0..numbers.ones.size {
+    number = numbers.at(i)
+    added[i] = number.clamp(-32_768, 65_535)
+    misfits |= added[i] ^ number
+  }
+
+  if misfits != 0 { found.truncate(start) }
+  misfits == 0
+}
