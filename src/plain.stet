@@ -4,13 +4,13 @@ import ./echoes { Echo, Threshold, TooMuchEnergy }
 import ./pulse { Shape }
 import ./trace { Level }
 
-pub fn scores(signal: [Level], shape: Shape) -> List<Int> {
-  require shape.size <= signal.size
+pub fn scores(signal: [Level], weights: [Level]) -> List<Int> {
+  require 1 <= weights.size <= signal.size, weights.size <= 65_536
 
   var found = List<Int>()
-  for at in 0..signal.size - shape.size + 1 {
+  for at in 0..signal.size - weights.size + 1 {
     var sum = 0
-    for k, weight in shape { sum += Int(weight) * signal[at + k] }
+    for k, weight in weights { sum += Int(weight) * signal[at + k] }
     found.push(sum)
   }
 

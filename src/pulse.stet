@@ -1,9 +1,9 @@
 // Cuts the test pulse out of the reference. Its shape is what's searched for, and its position is
 // distance zero.
+import ./slide
 import ./trace { Level }
 
-// With a longer shape, the sums of the search might not fit in 64 bits.
-const max_size = 65_536
+const max_size = slide.max_weights
 
 // A sample is quiet if it's under 1/20 of the tallest one.
 const quiet_ratio = 20
