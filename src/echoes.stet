@@ -1,10 +1,11 @@
 // Finds echoes by matching pursuit: take the position where the pulse's shape matches best,
 // subtract that echo, and repeat. It's all in whole numbers, so every processor finds the same
 // ones.
-import ./plain
-import ./pulse { Shape }
+import cores
+import ./signal { Signal }
 import ./slide
-import ./trace { Level }
+import ./template { Template }
+import ./tile { Tile }
 
 // Strengths are in thousandths of the pulse's height.
 pub const full_strength = 1000
@@ -31,90 +32,129 @@ pub fn Echo.polarity(self) -> Polarity {
 // The signal holds more than any cable could have made of the pulse.
 pub data TooMuchEnergy {}
 
+// Starting the other cores takes longer than scoring a few tiles.
+const min_tiles_for_cores = 5
+
 // Returns the echoes in the order that they were subtracted. Of two equal ones, the earlier is
 // first.
 //
 // If `faintest` is under the threshold, the search goes on down to it. That never makes it fail:
 // once it has gone under the threshold, running out of energy just ends it.
-pub fn find(
-  signal: [Level],
-  shape: Shape,
+//
+// The answer doesn't depend on `min_tile_size`, which is there for the tests.
+pub fn find<S: Signal>(
+  signal: S,
+  pulse: Template,
   threshold: Threshold,
   faintest: Threshold? = none,
+  min_tile_size: Size = 2048,
 ) -> List<Echo> {
-  require shape.size <= signal.size
-  claim if signal.all(level => level == 0) { succeeds and result.is_empty() }
-  tested claim same as plain.echoes
+  require pulse.size <= signal.size()
 
-  if signal.all(level => level == 0) { return [] }
+  tiling = Tiling {
+    positions: signal.size() - pulse.size + 1,
+    tile_size: max(min_tile_size, pulse.size).round_up(slide.block_size),
+  }
 
-  var scores = Scores(slide.scores(signal, shape))
-  overlaps = self_overlaps(shape)
-  shape_energy = overlaps[shape.size - 1]
-  weakest = min(threshold, faintest else threshold)
-  var found = List<Echo>(), energy_left = max_energy, has_gone_under = false
-  loop {
-    at = scores.strongest()
-    strength = scores.values[at] / shape_energy
-    if strength.abs() < weakest { return found }
-    if strength.abs() < threshold { has_gone_under = true }
-    energy_left -= strength * strength
+  least_score = min(threshold, faintest else threshold) * pulse.energy
+  var search = Search(signal, pulse, tiling, least_score)
+  var energy_left = max_energy, has_gone_under = false
+  while search.strongest(signal, pulse, least_score) is some(echo) {
+    if echo.strength.abs() < threshold { has_gone_under = true }
+    energy_left -= echo.strength * echo.strength
     if energy_left < 0 {
-      if has_gone_under { return found }
+      if has_gone_under { break }
       fail TooMuchEnergy {}
     }
 
-    found.push(Echo { at, strength })
-    scores.subtract(overlaps, at - (shape.size - 1), strength)
+    search.subtract(echo, pulse)
+  }
+
+  search.found
+}
+
+// How the positions where the shape fits are divided into tiles.
+data Tiling { positions: Size, tile_size: Size }
+
+fn Tiling.count(self) -> Size { @positions.ceil_div(@tile_size) }
+
+fn Tiling.score<S: Signal>(self, index: Size, signal: S, pulse: Template) -> Tile {
+  end = min((index + 1) * @tile_size, @positions)
+  Tile(signal.levels(index * @tile_size, end + pulse.size - 1), pulse)
+}
+
+// Only the tiles that may hold an echo are kept. For the others, a ceiling is enough.
+type Search {
+  tiling: Tiling,
+  ceilings: List<Int>,  // How far from zero each tile's scores may reach, in thousandths.
+  tiles: Map<Int, Tile>,
+  found: List<Echo>,
+}
+
+data Scored { index: Size, ceiling: Int, tile: Tile? }
+
+fn Search.new<S: Signal>(signal: S, pulse: Template, tiling: Tiling, least_score: Int) -> Search {
+  ceilings = List.filled(tiling.count(), Int.max_value())
+  var search = Search { tiling, ceilings, tiles: Map(), found: [] }
+  loud = List.filled_by(tiling.count(), index => index)
+  if loud.size < min_tiles_for_cores { return search }
+
+  // `strongest` would do all this by itself, but on one core.
+  scored = cores.map(loud, index => {
+    var fresh = tiling.score(index, signal, pulse)
+    is_kept = fresh.reaches(least_score, pulse)
+    Scored { index, ceiling: fresh.ceiling(), tile: if is_kept { fresh } else { none } }
+  })
+
+  for one in take scored {
+    search.ceilings[one.index] = one.ceiling
+    if take one.tile is some(kept) { search.tiles[one.index] = kept }
+  }
+
+  search
+}
+
+// Looks closer at the first tile with the highest ceiling, until that ceiling is a real score.
+fn Search.strongest<S: Signal>(edit self, signal: S, pulse: Template, least_score: Int) -> Echo? {
+  loop {
+    ceiling = tile.peak(@ceilings)
+    if ceiling < least_score { return none }
+
+    index = @ceilings.find(ceiling) else panic("some tile has the highest ceiling")
+    start = index * @tiling.tile_size
+    if edit @tiles.get(index) is some(kept) {
+      if kept.strongest_or_refine(pulse) is some(score) {
+        return Echo { at: start + score.at, strength: score.value / pulse.energy }
+      }
+
+      @ceilings[index] = kept.ceiling()
+    } else {
+      var fresh = @tiling.score(index, signal, pulse)
+      for echo in @found {
+        fresh.subtract(pulse.overlaps, echo.first_overlap(pulse) - start, echo.strength)
+      }
+
+      @ceilings[index] = fresh.ceiling()
+      @tiles[index] = fresh
+    }
   }
 }
 
-// Returns the scores that the shape gets against a copy of itself, at each shift where they
-// overlap. Scores are linear, so subtracting these does the same as subtracting an echo and sliding
-// again.
-fn self_overlaps(shape: Shape) -> List<Int> {
-  margin = List.filled(shape.size - 1, Level(0))
-  slide.scores(margin + shape + margin, shape)
-}
-
-// The score at each position, in thousandths. An echo only changes a few blocks of them, so keeping
-// each block's peak saves reading them all again.
-type Scores { values: List<Int>, block_size: Size, peaks: List<Int> }
-
-fn Scores.new(take values: List<Int>) -> Scores {
-  for edit value in values { value *= full_strength }
-  block_size = values.size.isqrt()
-  peaks = values.chunks(block_size).map(block => peak(block))
-  Scores { values, block_size, peaks }
-}
-
-// Returns the first position whose score is furthest from zero.
-fn Scores.strongest(self) -> Size {
-  highest = peak(@peaks)
-  start = @block_size * (@peaks.find(highest) else panic("some block has the highest peak"))
-  offset = @values[start..].find_where(value => value.abs() == highest)
-    else panic("a block's peak is one of its scores")
-  start + offset
-}
-
-// Subtracts `strength` times `overlaps` from the scores at `from`, which may reach past either end.
-fn Scores.subtract(edit self, overlaps: [Int], from: Int, strength: Int) {
-  start = max(from, 0)
-  end = min(from + overlaps.size, @values.size)
-  for at in start..end { @values[at] -= strength * overlaps[at - from] }
-
-  for block in start / @block_size..end.ceil_div(@block_size) {
-    @peaks[block] = peak(@values[block * @block_size..].first_items(@block_size))
+fn Search.subtract(edit self, echo: Echo, pulse: Template) {
+  @found.push(echo)
+  first = echo.first_overlap(pulse)
+  end = min(first + pulse.overlaps.size, @tiling.positions)
+  for index in max(first, 0) / @tiling.tile_size..end.ceil_div(@tiling.tile_size) {
+    from = first - index * @tiling.tile_size
+    if edit @tiles.get(index) is some(kept) {
+      kept.subtract(pulse.overlaps, from, echo.strength)
+      @ceilings[index] = kept.ceiling()
+    } else {
+      inside = pulse.overlaps[max(-from, 0)..min(@tiling.tile_size - from, pulse.overlaps.size)]
+      @ceilings[index] += echo.strength.abs() * tile.peak(inside)
+    }
   }
 }
 
-// Returns how far from zero the values reach.
-simd fn peak(values: [Int]) -> Int {
-  var lowest = 0, highest = 0
-  for value in values {
-    lowest = min(lowest, value)
-    highest = max(highest, value)
-  }
-
-  max(highest, -lowest)
-}
+// The first position whose score the echo adds to. It's negative for an echo near the start.
+fn Echo.first_overlap(self, pulse: Template) -> Int { @at - (pulse.size - 1) }

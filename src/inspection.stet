@@ -5,7 +5,9 @@ import ./echoes { Echo, Threshold }
 import ./faults { Fault, Setup }
 import ./pulse { Pulse }
 import ./reflections { Reflection }
+import ./signal { Held }
 import ./survey { Survey }
+import ./template { Template }
 import ./trace { Level, Trace }
 
 pub table Verdict | label: Str {
@@ -63,7 +65,7 @@ pub fn inspect(
   cable: Cable,
   threshold: Threshold,
 ) -> Inspection {
-  claim if succeeds and trace == reference { result.faults.is_empty() }
+  tested claim if succeeds and trace == reference { result.faults.is_empty() }
 
   if trace.samples.size != reference.samples.size { fail Refusal.sizes_differ }
   var levels = reference.levels()
@@ -71,13 +73,22 @@ pub fn inspect(
   levels[sent.start..sent.start + sent.shape.size].fill(0)  // Leave only its echoes.
 
   setup = Setup { cable, pulse: sent, connectors }
-  own = echoes.find(levels, sent.shape, threshold, faintest_own_echo) catch _ {
+  sought = Template(sent.shape)
+  own = echoes.find(
+    Held { all: levels },
+    sought,
+    threshold,
+    faintest_own_echo,
+  ) catch echoes.TooMuchEnergy(_) {
     fail Refusal.noisy_reference
   }
 
   healthy = Survey(reflections.gather(own, sent.width), setup)
   difference = trace.minus(reference)
-  changed = echoes.find(difference, sent.shape, threshold) catch _ { fail Refusal.too_different }
+  changed = echoes.find(Held { all: difference }, sought, threshold) catch echoes.TooMuchEnergy(_) {
+    fail Refusal.too_different
+  }
+
   changes = reflections.gather(changed, sent.width)
 
   // An echo that runs off the end is misread, and leaves scraps up to a pulse's size before it.

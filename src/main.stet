@@ -53,6 +53,7 @@ fn run(options: Options) -> Inspection {
   inspection.inspect(captured, reference, list, wire, options.threshold.units) catch e {
     fail match e {
       pulse.Missing(missing) => bad_file(options.reference, "{missing.message}")
+      io.Error(error) => BadInput { message: "{error.unquoted()}" }
       inspection.Refusal(refusal) => BadInput { message: "{refusal.message}" }
     }
   }
