@@ -2,6 +2,7 @@
 // the physics gives it, with no noise, blur or bounce, so the answers can be checked closely. The
 // model calls none of the program's code.
 import random
+import ./captures
 import ./cable { Cable, Loss }
 import ./echoes { Threshold }
 import ./inspection { Inspection }
@@ -41,7 +42,7 @@ fn Bus.capture(self) -> Trace {
     for k, weight in [0.5, 1.0, 0.5] { levels[5 + delay + k] += echo * weight * height }
   }
 
-  Trace(levels.map(level => Sample(level.round().to_int() else panic("it's a small number"))))
+  captures.of(levels.map(level => Sample(level.round().to_int() else panic("it's a small number"))))
 }
 
 // There's a connector every half metre.

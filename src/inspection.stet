@@ -65,10 +65,8 @@ pub fn inspect(
   cable: Cable,
   threshold: Threshold,
 ) -> Inspection {
-  tested claim if succeeds and trace == reference { result.faults.is_empty() }
-
-  if trace.samples.size != reference.samples.size { fail Refusal.sizes_differ }
-  var levels = reference.levels()
+  if trace.size != reference.size { fail Refusal.sizes_differ }
+  var levels = reference.levels(0, reference.size)
   sent = pulse.find(levels)
   levels[sent.start..sent.start + sent.shape.size].fill(0)  // Leave only its echoes.
 
@@ -84,7 +82,7 @@ pub fn inspect(
   }
 
   healthy = Survey(reflections.gather(own, sent.width), setup)
-  difference = trace.minus(reference)
+  difference = trace.minus(reference, 0, trace.size)
   changed = echoes.find(Held { all: difference }, sought, threshold) catch echoes.TooMuchEnergy(_) {
     fail Refusal.too_different
   }

@@ -1,3 +1,4 @@
+import ./captures
 import ./cable { Loss }
 import ./lines { Sample }
 
@@ -11,17 +12,19 @@ fn capture(planted: [(Int, Int)]) -> Trace {
     }
   }
 
-  Trace(samples)
+  captures.of(samples)
 }
 
 fn run(
   trace: Trace,
-  reference: Trace = capture([]),
+  reference: read Trace? = none,
   loss: Loss = 0,
   threshold: Threshold = 50,
 ) -> Inspection {
   list = connectors.parse("2\n4\n6\n11\n20")
-  inspect(trace, reference, list, Cable { rate: 1000, velocity: 0.667, loss }, threshold)
+  wire = Cable { rate: 1000, velocity: 0.667, loss }
+  if reference is some(given) { return inspect(trace, given, list, wire, threshold) }
+  inspect(trace, capture([]), list, wire, threshold)
 }
 
 fn verdicts(inspection: Inspection) -> List<Verdict> {
@@ -95,7 +98,7 @@ test "a fault at the tester's own plug is at zero" {
   expect verdicts(inspection).all(verdict => verdict is :blocked)
 }
 
-expect run(Trace([0, 0])) fails Refusal.sizes_differ
+expect run(captures.of([0, 0])) fails Refusal.sizes_differ
 expect run(capture([(0, 300)])) fails Refusal.too_different
 expect run(capture([(0, -100), (each(1, 2), 100)])) fails Refusal.misaligned
 expect run(capture([(0, -100), (each(-2, -1), 100)])) fails Refusal.misaligned
@@ -114,7 +117,26 @@ test "a train of echoes under the threshold isn't refused" {
 
 test "any two traces are inspected or refused" (pairs: List<(Sample, Sample)>, cable: Cable) {
   quiet = List.filled(2 * pairs.size + 1, Sample(0))
-  trace = Trace([Sample(0)] + pairs.map(pair => pair.0) + quiet)
-  reference = Trace([Sample(0)] + pairs.map(pair => pair.1) + quiet)
+  trace = captures.of([Sample(0)] + pairs.map(pair => pair.0) + quiet)
+  reference = captures.of([Sample(0)] + pairs.map(pair => pair.1) + quiet)
   _ = inspect(trace, reference, connectors.parse("1"), cable, 10) catch _ { return }
+}
+
+test "a trace that's identical to the reference has no faults" (
+  samples: List<Sample>,
+  cable: Cable,
+) {
+  all = [Sample(0)] + samples + List.filled(2 * samples.size + 1, Sample(0))
+  found = inspect(
+    captures.of(all),
+    captures.of(all, 16),
+    connectors.parse("1"),
+    cable,
+    10,
+  ) catch e {
+    expect e is pulse.Missing(_) | Refusal(:noisy_reference)
+    return
+  }
+
+  expect found.faults.is_empty()
 }

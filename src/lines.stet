@@ -5,7 +5,24 @@ import ./digits { Decoder, Numbers }
 pub type Sample = i32 where -32_768 <= it <= 65_535
 
 // Lines are counted from 1, at the start of the text that was given.
-pub data BadLine { number: Int }
+pub type ReadError = empty | bad_sample(line: Int)
+
+pub ReadError is Shown {
+  fn text(self) -> LogLine {
+    match self {
+      :empty => "there are no samples"
+      :bad_sample(line) => "line {line}: expected a whole number from -32768 to 65535"
+    }
+  }
+}
+
+// The same failure, in a text that has `count` more lines in front.
+pub fn ReadError.after_lines(self, count: Size) -> ReadError {
+  match self {
+    :empty => :empty
+    :bad_sample(line) => :bad_sample(count + line)
+  }
+}
 
 // Adds the samples of some whole lines to a list, and returns how many lines there were. Skips
 // blank lines, and comments that begin with #.
@@ -17,8 +34,8 @@ pub fn read(text: [u8], edit decoder: Decoder, edit found: List<Sample>) -> Size
     count += 1
     line = padded.trim()
     if line.is_empty() or line[0] == '#' { continue }
-    number = line.to_int() else fail BadLine { number: count }
-    found.push(Sample.of(number) else fail BadLine { number: count })
+    number = line.to_int() else fail ReadError.bad_sample(count)
+    found.push(Sample.of(number) else fail ReadError.bad_sample(count))
   }
 
   count

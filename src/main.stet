@@ -8,8 +8,10 @@ import system
 import ./cable { Cable, Loss, Rate, Velocity }
 import ./connectors { Connectors }
 import ./inspection { Inspection }
+import ./lines
 import ./pulse
 import ./report
+import ./source
 import ./trace { Trace }
 
 // Locates breaks, shorts and poor connectors in a data cable, from the echoes of a test pulse.
@@ -35,25 +37,53 @@ fn bad_file(file: cli.File, problem: Str) -> BadInput {
   BadInput { message: "{file.text()}: {problem}" }
 }
 
+fn unreadable(error: io.Error) -> BadInput { BadInput { message: "{error.unquoted()}" } }
+
+// Says which file a bad line is in.
+fn reading<T: Owned>(file: cli.File, read: fn() -> T fails io.Error | lines.ReadError) -> T {
+  read() catch e {
+    fail match e {
+      io.Error(error) => unreadable(error)
+      lines.ReadError(error) => bad_file(file, "{error}")
+    }
+  }
+}
+
 fn read_trace(file: cli.File) -> Trace {
-  bytes = io.read(file.path()) catch e { fail BadInput { message: "{e.unquoted()}" } }
-  trace.parse(bytes) catch e { fail bad_file(file, "{e}") }
+  reading(file, () => trace.parse(source.open(file.path())))
 }
 
 fn read_connectors(file: cli.File) -> Connectors {
-  text = io.read_text(file.path()) catch e { fail BadInput { message: "{e.unquoted()}" } }
+  text = io.read_text(file.path()) catch e { fail unreadable(e) }
   connectors.parse(text) catch e { fail bad_file(file, "{e}") }
 }
 
+// The inspection reads parts of the traces again, so it starts over if either file has changed.
+// That can only happen once for each.
 fn run(options: Options) -> Inspection {
-  captured = read_trace(options.trace)
-  reference = read_trace(options.reference)
+  var captured = read_trace(options.trace), reference = read_trace(options.reference)
   list = read_connectors(options.connectors)
+  loop {
+    found = inspect(captured, reference, list, options) catch e {
+      if refresh(edit captured, edit reference, options) { continue }
+      fail e
+    }
+
+    if not refresh(edit captured, edit reference, options) { return found }
+  }
+}
+
+fn refresh(edit captured: Trace, edit reference: Trace, options: Options) -> Bool {
+  reading(options.trace, () => captured.refresh())
+    or reading(options.reference, () => reference.refresh())
+}
+
+fn inspect(captured: Trace, reference: Trace, list: Connectors, options: Options) -> Inspection {
   wire = Cable { rate: options.rate, velocity: options.velocity, loss: options.loss }
   inspection.inspect(captured, reference, list, wire, options.threshold.units) catch e {
     fail match e {
       pulse.Missing(missing) => bad_file(options.reference, "{missing.message}")
-      io.Error(error) => BadInput { message: "{error.unquoted()}" }
+      io.Error(error) => unreadable(error)
       inspection.Refusal(refusal) => BadInput { message: "{refusal.message}" }
     }
   }

@@ -1,8 +1,30 @@
-// The search, written in the slow and obvious way. The program never runs this. It's what the fast
-// code is compared with, so it mustn't share any of that code.
+// Reading and searching, written in the slow and obvious way. The program never runs this. It's
+// what the fast code is compared with, so it mustn't share any of that code.
 import ./echoes { Echo, Threshold, TooMuchEnergy }
+import ./lines { ReadError, Sample }
 import ./pulse { Shape }
 import ./trace { Level }
+
+pub fn samples(text: [u8]) -> List<Sample> {
+  var found = List<Sample>(), line_number = 0
+  body = text.strip_prefix("\u{feff}") else text
+  for padded in body.split('\n') {
+    line_number += 1
+    line = padded.trim()
+    if line.is_empty() or line[0] == '#' { continue }
+    number = line.to_int() else fail ReadError.bad_sample(line_number)
+    found.push(Sample.of(number) else fail ReadError.bad_sample(line_number))
+  }
+
+  if found.is_empty() { fail ReadError.empty }
+  found
+}
+
+pub fn median(all: [Sample]) -> Sample {
+  require not all.is_empty()
+
+  all.sorted()[all.size / 2]
+}
 
 pub fn scores(signal: [Level], weights: [Level]) -> List<Int> {
   require 1 <= weights.size <= signal.size, weights.size <= 65_536

@@ -1,6 +1,7 @@
 // Tests the whole inspection on simulated cables, whose echoes bounce, blur, fall between samples
 // and come with noise. The simulation works from the physics, and calls none of the program's code.
 import random
+import ./captures
 import ./cable { Cable, Metres }
 import ./connectors { Connector }
 import ./inspection { Inspection }
@@ -62,7 +63,7 @@ fn Rig.capture(self, added: [Defect], edit rng: random.Rng) -> Trace {
   follow(defects, 0, 1, defects[0].metres, 1.0, edit arrivals)
 
   baseline = uniform(edit rng, -50.0, 50.0)
-  Trace(List.filled_by(300, i => {
+  captures.of(List.filled_by(300, i => {
     var level = 0.004 * rng.normal()
     for arrival in arrivals {
       blur = 1.0 + 0.02 * arrival.metres

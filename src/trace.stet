@@ -1,82 +1,105 @@
-// A trace is what the digitiser captured: one sample on each line of a text file.
+// A trace is what the digitiser captured: one sample on each line of a text file. Its samples
+// aren't kept, but read again from the text when they're needed, which is seldom since most are
+// quiet.
 import ./digits { Decoder }
 import ./lines { Sample }
+import ./scan { Piece }
+import ./source { Source }
 
 // A sample's height above its trace's baseline, or the difference between two such heights.
 pub type Level = i32 where -196_606 <= it <= 196_606
 
 pub type Trace {
-  pub readonly samples: List<Sample>,
+  text: Source,
+  pub readonly size: Size,        // How many samples there are.
   pub readonly baseline: Sample,  // What the digitiser reads while the cable is quiet.
+  pieces: List<Piece>,
 }
-
-pub type ReadError = empty | bad_sample(line: Int)
-
-pub ReadError is Shown {
-  fn text(self) -> LogLine {
-    match self {
-      :empty => "there are no samples"
-      :bad_sample(line) => "line {line}: expected a whole number from -32768 to 65535"
-    }
-  }
-}
-
-// A cable is quiet most of the time, so the median ignores the pulse and its echoes.
-pub fn Trace.new(take samples: List<Sample>) -> Trace {
-  require samples.size > 0
-
-  Trace { baseline: median(samples), samples }
-}
-
-// Returns the middle sample, or the higher of two. Counting is much faster than sorting.
-fn median(samples: [Sample]) -> Sample {
-  require samples.size > 0
-
-  lowest = samples.min() else panic("there's a sample")
-  highest = samples.max() else panic("there's a sample")
-  var counts = List.filled(highest - lowest + 1, 0)
-  for sample in samples { counts[sample - lowest] += 1 }
-
-  var seen = 0
-  for offset, count in counts {
-    seen += count
-    if seen > samples.size / 2 { return Sample(lowest + offset) }
-  }
-
-  panic("the counts add up to the number of samples")
-}
-
-// Text is decoded in pieces of about this size, which stay in the processor's nearest cache.
-const piece_bytes = 16_384
 
 // Skips blank lines, and comments that begin with #.
-pub fn parse(text: [u8]) -> Trace {
-  var found = List<Sample>(), decoder = Decoder(2 * piece_bytes), lines_read = 0
-  var rest = text.strip_prefix("\u{feff}") else text
-  while not rest.is_empty() {
-    from = min(piece_bytes, rest.size)
-    piece = rest.first_items(from + rest[from..].find_or_end('\n') + 1)
-    count = lines.read(piece, edit decoder, edit found) catch bad {
-      fail ReadError.bad_sample(lines_read + bad.number)
-    }
-
-    lines_read += count
-    rest = rest[piece.size..]
+//
+// Pieces of the default size stay in the processor's nearest cache. The size only affects speed.
+pub fn parse(take text: Source, piece_bytes: Size = 16_384) -> Trace {
+  found = scan.run(text, piece_bytes) catch e {
+    // A file that's being rewritten may only be bad for the moment.
+    if text.if_changed() is some(settled) { return parse(settled, piece_bytes) }
+    fail e
   }
 
-  if found.is_empty() { fail ReadError.empty }
-  Trace(found)
+  // A cable is quiet most of the time, so the median ignores the pulse and its echoes.
+  Trace { text, size: found.size, baseline: found.median, pieces: take found.pieces }
 }
 
-pub fn Trace.levels(self) -> List<Level> { @samples.map(sample => Level(sample - @baseline)) }
+// If its file has changed since it was opened, nothing that was read from the trace can be trusted.
+// This then reads the file again, keeps it in memory, and returns true.
+pub fn Trace.refresh(edit self) -> Bool {
+  settled = @text.if_changed() else return false
+  self = parse(settled)
+  true
+}
 
-// Each trace is measured from its own baseline, since that drifts between captures.
-pub fn Trace.minus(self, other: Trace) -> List<Level> {
-  require @samples.size == other.samples.size
-  claim if self == other {
-    every level in result { level == 0 }
+// The heights above the baseline of the samples in `start..end`.
+pub fn Trace.levels(self, start: Size, end: Size) -> List<Level> {
+  require start <= end <= @size
+
+  var found = List<Level>(), samples = List<Sample>()
+  found.reserve_exact(end - start)
+  (from, to) = @pieces_of(start, end)
+  for index in from..to {
+    @read_piece(index, edit samples)
+    first = @pieces[index].first
+    add_levels(
+      samples[max(start - first, 0)..min(end - first, samples.size)],
+      @baseline,
+      edit found,
+    )
   }
 
-  drift = @baseline - other.baseline
-  List.filled_by(@samples.size, i => Level(@samples[i] - other.samples[i] - drift))
+  found
+}
+
+simd fn add_levels(samples: [Sample], baseline: Sample, edit found: List<Level>) {
+  for sample in samples { found.push(sample - baseline) }
+}
+
+// The range of pieces that hold the samples in `start..end`.
+fn Trace.pieces_of(self, start: Size, end: Size) -> (Size, Size) {
+  (
+    @pieces.partition_point(piece => piece.first <= start) - 1,
+    @pieces.partition_point(piece => piece.first < end),
+  )
+}
+
+fn Trace.piece_size(self, index: Size) -> Size {
+  (@pieces.get(index + 1)?.first else @size) - @pieces[index].first
+}
+
+// A piece is only longer than this if it has very long lines, which the decoder wouldn't take.
+const max_decoded_bytes = 32_768
+
+fn Trace.read_piece(self, index: Size, edit samples: List<Sample>) {
+  at = @pieces[index].at
+  var bytes = List.filled((@pieces.get(index + 1)?.at else @text.size) - at, u8(0))
+  @text.read(at, edit bytes)
+
+  var decoder = Decoder(min(bytes.size, max_decoded_bytes))
+  samples.clear()
+  _ = lines.read(bytes, edit decoder, edit samples) catch _ { fail @text.changed() }
+  if samples.size != @piece_size(index) { fail @text.changed() }
+}
+
+// Each trace is measured from its own baseline, since that drifts between captures.
+pub fn Trace.minus(self, other: Trace, start: Size, end: Size) -> List<Level> {
+  require start <= end <= @size, @size == other.size
+
+  var found = @levels(start, end)
+  subtract(edit found, other.levels(start, end))
+  found
+}
+
+simd fn subtract(edit levels: [Level], others: [Level]) {
+  require levels.size == others.size
+  claim every i in 0..levels.size { levels[i] == (old levels)[i] - others[i] }
+
+  for i, edit level in levels { level -= others[i] }
 }

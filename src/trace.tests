@@ -1,33 +1,120 @@
-test "comments, blank lines, CR LF and a byte-order mark are skipped" {
-  expect parse("\u{feff}# Måling 1\r\n 5 \r\n\r\n-7\n+2").samples == [5, -7, 2]
+import io
+import random
+import system { FakeDisk }
+import ./captures
+import ./lines { ReadError }
+import ./plain
+import ./source
+
+fn Trace.samples(self) -> List<Sample> { @levels(0, @size).map(level => Sample(level + @baseline)) }
+
+fn read(text: [u8], piece_bytes: Size = 16_384) -> List<Sample> {
+  parse(Source.of(copy text), piece_bytes).samples()
 }
 
-expect parse("-32768\n65535\n").samples == [-32_768, 65_535]
-expect parse("0\n65536\n") fails ReadError.bad_sample(2)
-expect parse("-32769\n") fails ReadError.bad_sample(1)
-expect parse("# volts\n\n0,25\n") fails ReadError.bad_sample(3)
-expect parse("1 2\n") fails ReadError.bad_sample(1)
-expect parse("99999999999999999999\n") fails ReadError.bad_sample(1)
-expect parse("# nothing\n") fails ReadError.empty
+test "comments, blank lines, CR LF and a byte-order mark are skipped" {
+  expect read("\u{feff}# Måling 1\r\n 5 \r\n\r\n-7\n+2") == [5, -7, 2]
+}
+
+expect read("-32768\n65535\n") == [-32_768, 65_535]
+expect read("0\n65536\n") fails ReadError.bad_sample(2)
+expect read("-32769\n") fails ReadError.bad_sample(1)
+expect read("# volts\n\n0,25\n") fails ReadError.bad_sample(3)
+expect read("1 2\n") fails ReadError.bad_sample(1)
+expect read("99999999999999999999\n") fails ReadError.bad_sample(1)
+expect read("# nothing\n") fails ReadError.empty
 
 test "samples read back as they were written" (first: Sample, rest: List<Sample>) {
   samples = [first] + rest
-  expect parse(samples.map(sample => "{sample}").join("\n")).samples == samples
+  expect read(samples.map(sample => "{sample}").join("\n")) == samples
 }
 
 test "the baseline is the middle sample" (first: Sample, rest: List<Sample>) {
   samples = [first] + rest
-  expect Trace(samples).baseline == samples.sorted()[samples.size / 2]
+  expect captures.of(samples).baseline == samples.sorted()[samples.size / 2]
 }
 
 test "a drifting baseline makes no difference" {
-  reference = Trace([10, 90, 10, 10, 10])
-  expect reference.levels() == [0, 80, 0, 0, 0]
-  expect Trace([15, 95, 15, -5, 15]).minus(reference) == [0, 0, 0, -20, 0]
+  reference = captures.of([10, 90, 10, 10, 10])
+  expect reference.levels(0, 5) == [0, 80, 0, 0, 0]
+  expect captures.of([15, 95, 15, -5, 15]).minus(reference, 0, 5) == [0, 0, 0, -20, 0]
 }
 
 test "the widest difference fits" {
-  high = Trace([-32_768, -32_768, 65_535])
-  low = Trace([65_535, 65_535, -32_768])
-  expect high.minus(low) == [0, 0, 196_606]
+  high = captures.of([-32_768, -32_768, 65_535])
+  low = captures.of([65_535, 65_535, -32_768])
+  expect high.minus(low, 0, 3) == [0, 0, 196_606]
+}
+
+fn problem_with(text: [u8], piece_bytes: Size) -> ReadError? {
+  _ = read(text, piece_bytes) catch ReadError(problem) { return problem }
+  none
+}
+
+// Mostly usual lines near one value, with some of every other kind.
+fn any_text(edit rng: random.Rng) -> List<u8> {
+  centre = rng.choice([0, 2048, -32_700, 65_500, 9999]) else panic("there's a choice")
+  spread = rng.choice([1, 10, 70, 6000]) else panic("there's a choice")
+  ending = if rng.chance(0.3) { "\r\n" } else { "\n" }
+  odd_share = rng.choice([0.0, 0.002, 0.05]) else panic("there's a choice")
+  var text = if rng.chance(0.2) { "\u{feff}" } else { "" }
+  for _ in 0..rng.below(1200) {
+    if rng.chance(odd_share) {
+      long = "#".repeat(rng.below(700))
+      odd = ["", " 7\t", "+30000", "-000001", long, long, "\u{feff}1", "65536", "-32769", "1-"]
+      text.add(odd[rng.below(if rng.chance(0.1) { 10 } else { 6 })])
+    } else {
+      text.add("{(centre + rng.below(2 * spread + 1) - spread).clamp(-32_768, 65_535)}")
+    }
+
+    text.add(ending)
+  }
+
+  text.truncate(if rng.chance(0.3) { text.trim_suffix(ending).size } else { text.size })
+  text.into_bytes()
+}
+
+test "any text, in pieces of any size, is read as the plain version reads it" (seed: Int) {
+  var rng = random.new(seed)
+  text = any_text(edit rng)
+  piece_bytes = 8 + rng.below(if rng.chance(0.3) { 50 } else { 900 })
+  expected = plain.samples(text) catch problem {
+    expect problem_with(text, piece_bytes) == problem
+    return
+  }
+
+  trace = parse(Source.of(text), piece_bytes)
+  expect trace.baseline == plain.median(expected)
+  expect trace.samples() == expected
+
+  start = rng.below(expected.size + 1)
+  end = start + rng.below(expected.size - start + 1)
+  expect trace.levels(start, end) == expected[start..end].map(sample => sample - trace.baseline)
+}
+
+test "the median is found even if the guess at it is far off" {
+  // The guess only looks at the first two of each 40 lines.
+  samples = List.filled_by(32 * 40, i => Sample(if i % 40 < 2 { 1000 } else { 5000 + i % 7 }))
+  expect captures.of(samples, 80).baseline == plain.median(samples)
+}
+
+test "a number that's out of range is refused among many that are near it" {
+  (usual, bad) = each(("65535", "65536"), ("-32768", "-32769"), ("0", "65536"), ("-1", "-65537"))
+  expect read("{usual}\n".repeat(100) + "{bad}\n") fails ReadError.bad_sample(101)
+}
+
+test "a large file is read again if it changes"
+    with Fs, Disk, FileInfo, FileControl = FakeDisk.new() {
+  io.save("trace", "{"# ".repeat(66_000)}\n1\n1\n5\n")
+  var trace = parse(source.open("trace"))
+  expect not trace.refresh()
+
+  file = io.open_to_write("trace")
+  file.write_at(132_001, "2\n9\n#\n2\n")
+  expect trace.levels(0, 3) fails io.Error { reason: :changed, .. }
+  expect trace.refresh()
+  expect trace.samples() == [2, 9, 2]
+
+  file.add("3\n")
+  expect not trace.refresh()
 }
