@@ -1,7 +1,8 @@
-// Helpers for the tests that need a Trace.
+// Helpers for the tests that need a Trace or a Signal.
 import ./lines { Sample }
+import ./signal { Signal }
 import ./source { Source }
-import ./trace { Trace }
+import ./trace { Level, Trace }
 
 // Its pieces have about `piece_bytes` of text.
 pub fn of(samples: [Sample], piece_bytes: Size = 400) -> Trace {
@@ -10,4 +11,24 @@ pub fn of(samples: [Sample], piece_bytes: Size = 400) -> Trace {
   var text = List<u8>()
   for sample in samples { text.extend("{sample}\n") }
   trace.parse(Source.of(text), piece_bytes) catch _ { panic("the text is valid, and in memory") }
+}
+
+// A signal in memory. Its bound on the norm is as tight as can be, which leaves no room for a slip.
+pub data Held { all: [Level] }
+
+pub Held is Signal {
+  fn size(self) -> Size { @all.size }
+
+  fn levels(self, start: Size, end: Size) -> List<Level> { copy @all[start..end] }
+
+  fn max_norm(self, start: Size, end: Size, run: Size) -> Int {
+    var energy = 0, most = 0
+    for at in start..end {
+      energy += Int(@all[at]) * @all[at]
+      if at - run >= start { energy -= Int(@all[at - run]) * @all[at - run] }
+      most = max(most, energy)
+    }
+
+    most.isqrt() + Int(most.isqrt().pow(2) < most)
+  }
 }

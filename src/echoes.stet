@@ -78,9 +78,14 @@ data Tiling { positions: Size, tile_size: Size }
 
 fn Tiling.count(self) -> Size { @positions.ceil_div(@tile_size) }
 
+// The range of samples that the scores of some tiles depend on.
+fn Tiling.samples(self, first: Size, count: Size, pulse: Template) -> (Size, Size) {
+  (first * @tile_size, min((first + count) * @tile_size, @positions) + pulse.size - 1)
+}
+
 fn Tiling.score<S: Signal>(self, index: Size, signal: S, pulse: Template) -> Tile {
-  end = min((index + 1) * @tile_size, @positions)
-  Tile(signal.levels(index * @tile_size, end + pulse.size - 1), pulse)
+  (start, end) = @samples(index, 1, pulse)
+  Tile(signal.levels(start, end), pulse)
 }
 
 // Only the tiles that may hold an echo are kept. For the others, a ceiling is enough.
@@ -94,9 +99,13 @@ type Search {
 data Scored { index: Size, ceiling: Int, tile: Tile? }
 
 fn Search.new<S: Signal>(signal: S, pulse: Template, tiling: Tiling, least_score: Int) -> Search {
-  ceilings = List.filled(tiling.count(), Int.max_value())
-  var search = Search { tiling, ceilings, tiles: Map(), found: [] }
-  loud = List.filled_by(tiling.count(), index => index)
+  var search = Search { tiling, ceilings: [], tiles: Map(), found: [] }, loud = List<Size>()
+  search.ceilings.reserve_exact(tiling.count())
+  search.add_ceilings(tiling.count(), signal, pulse, least_score)
+  for index, ceiling in search.ceilings {
+    if ceiling >= least_score { loud.push(index) }
+  }
+
   if loud.size < min_tiles_for_cores { return search }
 
   // `strongest` would do all this by itself, but on one core.
@@ -112,6 +121,25 @@ fn Search.new<S: Signal>(signal: S, pulse: Template, tiling: Tiling, least_score
   }
 
   search
+}
+
+// Gives the next `count` tiles their ceilings, without reading a sample. If they're all quiet, they
+// share one.
+fn Search.add_ceilings<S: Signal>(
+  edit self,
+  count: Size,
+  signal: S,
+  pulse: Template,
+  least_score: Int,
+) {
+  (start, end) = @tiling.samples(@ceilings.size, count, pulse)
+  ceiling = full_strength * pulse.max_score(signal.max_norm(start, end, pulse.size))
+  if ceiling < least_score or count == 1 {
+    @ceilings.grow_by(count, ceiling)
+  } else {
+    @add_ceilings(count / 2, signal, pulse, least_score)
+    @add_ceilings(count - count / 2, signal, pulse, least_score)
+  }
 }
 
 // Looks closer at the first tile with the highest ceiling, until that ceiling is a real score.

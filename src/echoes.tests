@@ -1,8 +1,8 @@
 import io
 import random
+import ./captures { Held }
 import ./plain
 import ./pulse { Shape }
-import ./signal { Held }
 import ./trace { Level }
 
 // Tiles are as small as they can be, so that echoes fall across their edges.

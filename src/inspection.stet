@@ -1,14 +1,15 @@
 // The whole test of one cable: from two traces to its faults, and a verdict on each connector.
 import ./cable { Cable, Metres }
 import ./connectors { Connector, Connectors }
-import ./echoes { Echo, Threshold }
+import ./echoes { Echo, Threshold, TooMuchEnergy }
 import ./faults { Fault, Setup }
+import ./noise
 import ./pulse { Pulse }
 import ./reflections { Reflection }
-import ./signal { Held }
+import ./signal { Difference, OwnEchoes }
 import ./survey { Survey }
 import ./template { Template }
-import ./trace { Level, Trace }
+import ./trace { Trace }
 
 pub table Verdict | label: Str {
   healthy         | "healthy"
@@ -66,31 +67,28 @@ pub fn inspect(
   threshold: Threshold,
 ) -> Inspection {
   if trace.size != reference.size { fail Refusal.sizes_differ }
-  var levels = reference.levels(0, reference.size)
-  sent = pulse.find(levels)
-  levels[sent.start..sent.start + sent.shape.size].fill(0)  // Leave only its echoes.
-
-  setup = Setup { cable, pulse: sent, connectors }
+  sent = pulse.find(reference)
   sought = Template(sent.shape)
+  setup = Setup { cable, pulse: sent, connectors }
   own = echoes.find(
-    Held { all: levels },
+    OwnEchoes { reference, sent },
     sought,
     threshold,
     faintest_own_echo,
-  ) catch echoes.TooMuchEnergy(_) {
+  ) catch TooMuchEnergy(_) {
     fail Refusal.noisy_reference
   }
 
   healthy = Survey(reflections.gather(own, sent.width), setup)
-  difference = trace.minus(reference, 0, trace.size)
-  changed = echoes.find(Held { all: difference }, sought, threshold) catch echoes.TooMuchEnergy(_) {
+  difference = Difference { trace, reference }
+  changed = echoes.find(difference, sought, threshold) catch TooMuchEnergy(_) {
     fail Refusal.too_different
   }
 
   changes = reflections.gather(changed, sent.width)
 
   // An echo that runs off the end is misread, and leaves scraps up to a pulse's size before it.
-  horizon = levels.size - 2 * sent.shape.size
+  horizon = reference.size - 2 * sent.shape.size
   if changes.first() is some(first) {
     if first.echo.at < sent.start - sent.width / 4 { fail Refusal.misaligned }
     if first.echo.at > horizon { fail Refusal.echo_cut_off }
@@ -104,12 +102,11 @@ pub fn inspect(
     verdict: judge(connector.distance, found, reach.distance),
   })
 
-  noise = noise_strength(difference, sent)
   Inspection {
     faults: found,
     reach,
     checks,
-    noise: if noise >= threshold { noise } else { none },
+    noise: noise.strength(difference, sent.start, sought, threshold),
     far_end: healthy.end.map(end => setup.range(end).near),
   }
 }
@@ -129,20 +126,6 @@ fn is_lost_end(
   (change.echo.at - end.echo.at).abs() <= sent.width / 4 + 1
     and change.echo.polarity() != end.echo.polarity()
     and (change.strength - end.strength).abs() <= end.strength / 4
-}
-
-// Before the pulse is sent, the difference holds only noise. Returns the strength of an echo at
-// four of its standard deviations, which it reaches at about one position in 16,000.
-fn noise_strength(difference: [Level], sent: Pulse) -> Int {
-  variance = energy(difference[..sent.start]) / F64(sent.start)
-  share = 4.0 * (variance / energy(sent.shape)).sqrt()
-  (share * F64(echoes.full_strength)).to_int() else panic("a pulse has energy, and a lead-in")
-}
-
-fn energy(levels: [Level]) -> F64 {
-  var sum = 0.0
-  for level in levels { sum += F64(level) * F64(level) }
-  sum
 }
 
 fn find_reach(horizon: Int, healthy: Survey, setup: Setup, threshold: Threshold) -> Reach {

@@ -2,7 +2,7 @@
 // what the fast code is compared with, so it mustn't share any of that code.
 import ./echoes { Echo, Threshold, TooMuchEnergy }
 import ./lines { ReadError, Sample }
-import ./pulse { Shape }
+import ./pulse { Missing, Pulse, Shape }
 import ./trace { Level }
 
 pub fn samples(text: [u8]) -> List<Sample> {
@@ -24,6 +24,50 @@ pub fn median(all: [Sample]) -> Sample {
   require not all.is_empty()
 
   all.sorted()[all.size / 2]
+}
+
+pub fn sent(reference: [Level]) -> Pulse {
+  var height = 0
+  for level in reference { height = max(height, Int(level).abs()) }
+  if height == 0 { fail Missing.flat }
+
+  rise = reference.find_where(level => 2 * Int(level).abs() >= height) else panic("the tallest is")
+  start = edge(reference, rise, -1, height)
+  end = edge(reference, rise, 1, height) + 1
+  if start == 0 { fail Missing.cut_off }
+  if end - start > 65_536 { fail Missing.too_long }
+  if reference.size - end <= end - start { fail Missing.no_room }
+
+  shape = reference[start..end]
+  Pulse { start, shape, width: shape.count(level => 2 * Int(level).abs() >= height) }
+}
+
+fn edge(reference: [Level], from: Int, step: Int, height: Int) -> Int {
+  var last_loud = from, at = from + step
+  while reference.get(at) is some(level) {
+    if 20 * Int(level).abs() >= height {
+      last_loud = at
+    } else if (at - last_loud).abs() > 1 + (last_loud - from).abs() / 4 {
+      break
+    }
+
+    at += step
+  }
+
+  last_loud
+}
+
+// The strength of an echo at four standard deviations of the noise.
+pub fn noise(lead_in: [Level], shape: Shape) -> Int {
+  variance = energy(lead_in) / F64(lead_in.size)
+  share = 4.0 * (variance / energy(shape)).sqrt()
+  (share * 1000.0).to_int() else panic("a pulse has energy, and a lead-in")
+}
+
+fn energy(levels: [Level]) -> F64 {
+  var sum = 0.0
+  for level in levels { sum += F64(level) * F64(level) }
+  sum
 }
 
 pub fn scores(signal: [Level], weights: [Level]) -> List<Int> {

@@ -1,7 +1,7 @@
 // Cuts the test pulse out of the reference. Its shape is what's searched for, and its position is
 // distance zero.
 import ./slide
-import ./trace { Level }
+import ./trace { Level, Trace }
 
 const max_size = slide.max_weights
 
@@ -25,19 +25,20 @@ pub table Missing | message: LogLine {
 
 // The pulse is the first thing to reach half of the greatest height. It needn't be the tallest,
 // since noise can lift the echo of an open end above it.
-pub fn find(reference: [Level]) -> Pulse {
-  var height = 0
-  for level in reference { height = max(height, Int(level).abs()) }
+pub fn find(reference: Trace) -> Pulse {
+  height = reference.height()
   if height == 0 { fail Missing.flat }
 
-  rise = reference.find_where(level => is_tall(level, height)) else panic("the tallest is tall")
-  start = edge(reference, rise, -1, height)
-  end = edge(reference, rise, 1, height) + 1
+  var window = Window { first: 0, levels: [] }, rise = reference.lower_until(height.ceil_div(2))
+  while not is_tall(window.get(reference, rise) else fail reference.changed(), height) { rise += 1 }
+
+  start = edge(reference, edit window, rise, -1, height)
+  end = edge(reference, edit window, rise, 1, height) + 1
   if start == 0 { fail Missing.cut_off }
   if end - start > max_size { fail Missing.too_long }
   if reference.size - end <= end - start { fail Missing.no_room }
 
-  shape = reference[start..end]
+  shape = Shape.of(reference.levels(start, end)) else fail reference.changed()
   Pulse { start, shape, width: shape.count(level => is_tall(level, height)) }
 }
 
@@ -45,9 +46,9 @@ fn is_tall(level: Level, height: Int) -> Bool { 2 * Int(level).abs() >= height }
 
 // Walks from a tall sample in one direction, and returns the pulse's last loud sample. A pulse that
 // rings is quiet each time it crosses zero, so a gap that's short for the pulse doesn't end it.
-fn edge(reference: [Level], from: Int, step: Int, height: Int) -> Int {
+fn edge(reference: Trace, edit window: Window, from: Int, step: Int, height: Int) -> Int {
   var last_loud = from, at = from + step
-  while reference.get(at) is some(level) {
+  while window.get(reference, at) is some(level) {
     if quiet_ratio * Int(level).abs() >= height {
       last_loud = at
     } else if (at - last_loud).abs() > 1 + (last_loud - from).abs() / 4 {
@@ -58,4 +59,19 @@ fn edge(reference: [Level], from: Int, step: Int, height: Int) -> Int {
   }
 
   last_loud
+}
+
+// The levels that were read last.
+data Window { first: Size, levels: List<Level> }
+
+const window_size = 4096
+
+// Returns none beyond either end of the trace.
+fn Window.get(edit self, reference: Trace, at: Int) -> Level? {
+  if @levels.get(at - @first) is some(level) { return level }
+  if not (0 <= at < reference.size) { return none }
+
+  @first = at.round_down(window_size)
+  @levels = reference.levels(@first, min(@first + window_size, reference.size))
+  @levels[at - @first]
 }

@@ -1,4 +1,9 @@
-fn then_quiet(levels: [Level]) -> List<Level> { levels + List.filled(40, Level(0)) }
+import random
+import ./captures
+import ./lines { Sample }
+import ./plain
+
+fn then_quiet(samples: [Sample]) -> Trace { captures.of(samples + List.filled(40, Sample(0))) }
 
 test "the pulse is cut out, and noise and later echoes are left" {
   reference = then_quiet([1, -2, 10, 60, 100, 60, 10, 2, 0, -1, 0, 8, 14, 8])
@@ -18,14 +23,15 @@ test "a taller echo isn't taken for the pulse" {
   expect find(then_quiet([0, 100, 100, 0, 0, 0, 0, 0, 103, 103])).start == 1
 }
 
-expect find([0, 0, 0]) fails Missing.flat
+expect find(captures.of([0, 0, 0])) fails Missing.flat
 expect find(then_quiet([80, 100, 20])) fails Missing.cut_off
-expect find([0, 100, 100, 0, 0]) fails Missing.no_room
-expect find([0, 100, 100, 0, 0, 0]).shape == [100, 100]
+expect find(captures.of([0, 100, 100, 0, 0])) fails Missing.no_room
+expect find(captures.of([0, 100, 100, 0, 0, 0])).shape == [100, 100]
 
 test "a shape has a greatest size" {
   size = each(max_size, max_size + 1)
-  reference = List.filled_by(140_000, i => Level(if 1 <= i <= size { 100 } else { 0 }))
+  reference =
+    captures.of(List.filled_by(140_000, i => Sample(if 1 <= i <= size { 100 } else { 0 })), 16_384)
   if size == max_size {
     expect find(reference).shape.size == max_size
   } else {
@@ -33,8 +39,30 @@ test "a shape has a greatest size" {
   }
 }
 
-test "any reference gives a part of itself, or is refused" (levels: List<Level>) {
-  reference = then_quiet(levels)
-  pulse = find(reference) catch _ { return }
-  expect pulse.shape == reference[pulse.start..pulse.start + pulse.shape.size]
+test "any reference gives a part of itself, or is refused" (samples: List<Sample>) {
+  reference = then_quiet(samples)
+  pulse = find(reference) catch Missing(_) { return }
+  expect pulse.shape == reference.levels(pulse.start, pulse.start + pulse.shape.size)
+}
+
+test "a pulse across the edge of a window matches the plain version" (seed: Int) {
+  var rng = random.new(seed)
+  middle = window_size - 40 + rng.below(80)
+  height = rng.choice([101, -2000]) else panic("there's a choice")
+  noise = 1 + rng.below(height.abs() / 15)
+  samples = List.filled_by(window_size + 400, i => {
+    Sample(700 + height * max(30 - (i - middle).abs(), 0) / 30 + rng.below(2 * noise + 1) - noise)
+  })
+
+  baseline = plain.median(samples)
+  expected = plain.sent(samples.map(sample => Level(sample - baseline))) catch problem {
+    _ = find(captures.of(samples)) catch Missing(found) {
+      expect found == problem
+      return
+    }
+
+    panic("the plain version found no pulse")
+  }
+
+  expect find(captures.of(samples)) == expected
 }

@@ -14,6 +14,7 @@ pub type Template {
   stair_size: Size,
   stairs: List<Level>,
   rest: List<Level>,
+  shape_norm: Int,
   rest_norm: Int,
 }
 
@@ -34,6 +35,7 @@ pub fn Template.new(shape: Shape) -> Template {
     overlaps: [],
     stair_size,
     stairs,
+    shape_norm: norm(energy(shape)),
     rest_norm: norm(energy(rest)),
     rest,
   }
@@ -73,6 +75,9 @@ pub fn Template.corrections(self, levels: [Level]) -> List<Int> { slide.scores(l
 // The most that a correction can be, either way, over levels with this norm. A sum of products is
 // never more than the product of the two norms, which is the Cauchy-Schwarz inequality.
 pub fn Template.max_correction(self, levels_norm: Int) -> Int { levels_norm * @rest_norm }
+
+// The most that a score can be, likewise.
+pub fn Template.max_score(self, levels_norm: Int) -> Int { levels_norm * @shape_norm }
 
 // The sum of the squares.
 pub simd fn energy(levels: [Level]) -> Int {

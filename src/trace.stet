@@ -1,10 +1,13 @@
 // A trace is what the digitiser captured: one sample on each line of a text file. Its samples
 // aren't kept, but read again from the text when they're needed, which is seldom since most are
 // quiet.
+import io
 import ./digits { Decoder }
 import ./lines { Sample }
 import ./scan { Piece }
 import ./source { Source }
+import ./summary { block_size }
+import ./template { norm }
 
 // A sample's height above its trace's baseline, or the difference between two such heights.
 pub type Level = i32 where -196_606 <= it <= 196_606
@@ -14,6 +17,7 @@ pub type Trace {
   pub readonly size: Size,        // How many samples there are.
   pub readonly baseline: Sample,  // What the digitiser reads while the cable is quiet.
   pieces: List<Piece>,
+  centre: Sample,  // What the pieces' energy is measured from.
 }
 
 // Skips blank lines, and comments that begin with #.
@@ -27,7 +31,13 @@ pub fn parse(take text: Source, piece_bytes: Size = 16_384) -> Trace {
   }
 
   // A cable is quiet most of the time, so the median ignores the pulse and its echoes.
-  Trace { text, size: found.size, baseline: found.median, pieces: take found.pieces }
+  Trace {
+    text,
+    size: found.size,
+    baseline: found.median,
+    centre: found.centre,
+    pieces: take found.pieces,
+  }
 }
 
 // If its file has changed since it was opened, nothing that was read from the trace can be trusted.
@@ -61,6 +71,52 @@ pub fn Trace.levels(self, start: Size, end: Size) -> List<Level> {
 simd fn add_levels(samples: [Sample], baseline: Sample, edit found: List<Level>) {
   for sample in samples { found.push(sample - baseline) }
 }
+
+// How far from the baseline the samples reach.
+pub fn Trace.height(self) -> Int {
+  var height = 0
+  for piece in @pieces { height = max(height, @height_of(piece)) }
+  height
+}
+
+fn Trace.height_of(self, piece: Piece) -> Int {
+  max(piece.summary.highest - @baseline, @baseline - piece.summary.lowest)
+}
+
+// No sample before the one that this returns is `height` from the baseline, and one soon after is.
+pub fn Trace.lower_until(self, height: Int) -> Size {
+  @pieces.first_where(piece => @height_of(piece) >= height)?.first else @size
+}
+
+// No `run` levels in a row within `start..end` have a greater norm.
+pub fn Trace.max_norm(self, start: Size, end: Size, run: Size) -> Int {
+  require start < end <= @size, run > 0
+
+  (from, to) = @pieces_of(start, end)
+  pieces = @pieces[from..to]
+  var loudest = 0, shortest = run + 1
+  for piece in pieces { loudest = max(loudest, piece.summary.loudest) }
+  for i in 2..pieces.size {
+    shortest = min(shortest, pieces[i].first - pieces[i - 1].first)
+  }
+
+  // A run that leaves a piece takes one more block for that piece's last, unless it all fits in
+  // that block. It also takes one more for each piece that it has whole.
+  blocks = (run - 1).ceil_div(block_size) + 1 + Int(run > block_size) + run / shortest
+  by_blocks = block_norm(blocks, loudest) + Int(@centre - @baseline).abs() * norm(run)
+  min(by_blocks, max_height * norm(run))
+}
+
+// The norm of this many blocks. It's exact unless their energy is too great for an Int.
+fn block_norm(blocks: Int, energy: Int) -> Int {
+  blocks.checked_mul(energy).map(total => norm(total)) else norm(blocks) * norm(energy)
+}
+
+// The greatest distance between two samples.
+const max_height = 98_303
+
+// The failure to report when the samples aren't what they were.
+pub fn Trace.changed(self) -> io.Error { @text.changed() }
 
 // The range of pieces that hold the samples in `start..end`.
 fn Trace.pieces_of(self, start: Size, end: Size) -> (Size, Size) {

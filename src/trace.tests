@@ -4,6 +4,7 @@ import system { FakeDisk }
 import ./captures
 import ./lines { ReadError }
 import ./plain
+import ./signal { Signal }
 import ./source
 
 fn Trace.samples(self) -> List<Sample> { @levels(0, @size).map(level => Sample(level + @baseline)) }
@@ -117,4 +118,41 @@ test "a large file is read again if it changes"
 
   file.add("3\n")
   expect not trace.refresh()
+}
+
+test "no run of levels has a norm over the bound" (seed: Int) {
+  var rng = random.new(seed)
+  height = rng.choice([1, 300, 30_000]) else panic("there's a choice")
+  share = rng.choice([0.02, 0.45, 1.0]) else panic("there's a choice")
+  samples = List.filled_by(1 + rng.below(900), _ => {
+    Sample(if rng.chance(share) { height * (2 * rng.below(2) - 1) } else { rng.below(2) })
+  })
+
+  trace = captures.of(samples, 8 + rng.below(800))
+  all = trace.levels(0, trace.size)
+  for _ in 0..10 {
+    start = rng.below(trace.size)
+    end = start + 1 + rng.below(trace.size - start)
+    run = 1 + rng.below(min(end - start, 200))
+    expect captures.Held { all }.max_norm(start, end, run) <= trace.max_norm(start, end, run)
+  }
+}
+
+// Each block has just one loud sample, and a run gathers as many of them as it can.
+test "the bound allows for every block that a run can touch" {
+  (piece_size, loud) =
+    each((128, [63, 64]), (129, [63, 64]), (130, [0, 129]), (193, [63, 192]), (10, [0, 0]))
+  samples =
+    List.filled_by(4 * piece_size * 4, i => Sample(if loud.has(i % piece_size) { 9 } else { 0 }))
+  trace = captures.of(samples, 2 * piece_size)
+  all = trace.levels(0, trace.size)
+  for run in [1, 2, 64, 65, 66, 67, 128, 129, 131, 132, 200, 400] {
+    expect captures.Held { all }.max_norm(0, all.size, run) <= trace.max_norm(0, all.size, run)
+  }
+}
+
+// A bound that's always huge would pass the two tests above.
+test "the bound is close for a steady noise" {
+  trace = captures.of(List.filled_by(3000, i => Sample(i % 3 * 10)), 1000)
+  expect trace.max_norm(0, 3000, 50) <= 93
 }
