@@ -6,6 +6,7 @@
 import masks
 import cpu/filters
 import cpu/simd512
+import ./columns
 
 // The first three lists hold characters after the first pass, and parts of numbers after the
 // second.
@@ -25,7 +26,7 @@ const characters: [u8; 16] = [
   '0', '1', '2', '3', '4', '5', '6', '7', '8', '9', '\n', 0, 0, '-', 0, 0,
 ]
 
-const times_ten: [u8; 16] = [0, 10, 20, 30, 40, 50, 60, 70, 80, 90, 0, 0, 0, 0, 0, 0]
+pub const times_ten: [u8; 16] = [0, 10, 20, 30, 40, 50, 60, 70, 80, 90, 0, 0, 0, 0, 0, 0]
 
 // Makes a decoder for up to `max_bytes` of text at a time.
 pub fn Decoder.new(max_bytes: Size) -> Decoder {
@@ -42,6 +43,11 @@ pub fn Decoder.new(max_bytes: Size) -> Decoder {
 pub fn Decoder.decode(edit self, text: [u8]) -> Bool {
   @count = 0
   if text.size > @ones.size - 64 or not text.ends_with("\n") { return false }
+
+  if columns.read(text, edit @ones, edit @tens, edit @thousands) is some(count) {
+    @count = count
+    return true
+  }
 
   has_returns = text.ends_with("\r\n")
   count = pack(text, has_returns, edit @ones, edit @tens, edit @thousands) else return false

@@ -70,3 +70,28 @@ test "damaged lines match the plain version" (seed: Int, byte: u8) {
 
   expect decoded(text) == plainly_decoded(text)
 }
+
+fn even_lines(edit rng: random.Rng, count: Size, width: Size, ending: Str) -> List<u8> {
+  lines = List.filled_by(count, _ => "{rng.below(Int(10).pow(width)).zero_pad(width)}{ending}")
+  lines.join("").into_bytes()
+}
+
+test "lines of one width are read by their columns" {
+  var rng = random.new(1)
+  (count, width) = (each(63, 64, 65, 200), each(1..=6))
+  text = even_lines(edit rng, count, width, each("\n", "\r\n"))
+  expect decoded(text) == plainly_decoded(text)
+
+  var decoder = Decoder(text.size)
+  is_read =
+    columns.read(text, edit decoder.ones, edit decoder.tens, edit decoder.thousands) == count
+  expect is_read == (count >= 64 and 3 <= width <= 5)
+}
+
+test "damaged lines of one width match the plain version" (seed: Int, byte: u8) {
+  var rng = random.new(seed)
+  var text = even_lines(edit rng, 64 + rng.below(100), each(3..=5), each("\n", "\r\n"))
+  text[rng.below(text.size)] =
+    rng.choice([byte, '\n', '\r', '-', '1', '/', ':']) else panic("there's one")
+  expect decoded(text) == plainly_decoded(text)
+}
