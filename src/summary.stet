@@ -74,6 +74,8 @@ pub simd fn of_numbers(
     lanes.add(numbers, count - block_size, uncounted, edit places)
   }
 
+  for _ in 0..3 { lanes.add_squares([0; 16]) }
+
   var fewest = i8.max_value()
   var most = i8.min_value()
   var least = i16.max_value()
@@ -90,7 +92,7 @@ pub simd fn of_numbers(
   lowest = try Sample.of(centre + least)
   highest = try Sample.of(centre + greatest)
   counted.add_sorted_out(lanes.below, places[..lanes.inside])
-  Summary { lowest, highest, loudest: lanes.loudest }
+  Summary { lowest, highest, loudest: lanes.loudest[1] }
 }
 
 // A summary that's under way. `from`, `least` and `greatest` are measured from the centre.
@@ -102,7 +104,8 @@ data Lanes {
   most_thousands: [i8; 64] = [i8.min_value(); 64],
   least: [i16; 32] = [i16.max_value(); 32],
   greatest: [i16; 32] = [i16.min_value(); 32],
-  loudest: i32 = 0,
+  sums: [i32; 16] = [0; 16],
+  loudest: [i32; 16] = [0; 16],
   below: Int = 0,   // How many samples are under the tally's window,
   inside: Int = 0,  // and how many are in it.
 }
@@ -142,7 +145,20 @@ inline fn Lanes.add(edit self, numbers: Numbers, at: Size, uncounted: u64, edit 
     @inside = filters.append_selected_u16(row, inside, edit places, @inside)
   }
 
-  var energy: i32 = 0
-  for k in 0..16 { energy = energy +% squares[k] }
-  @loudest = max(@loudest, energy)
+  @add_squares(squares)
+}
+
+// Adds up a block's squares over four calls, which is quicker than all at once. Each call adds
+// pairs of lanes and moves them down, so a block's sums go from the top eight lanes to lane 1. Lane
+// 0 just gets what falls off the end.
+inline fn Lanes.add_squares(edit self, squares: [i32; 16]) {
+  var sums = [i32(0); 16]
+  for k in 0..16 {
+    even = if k < 8 { @sums[2 * k] } else { squares[2 * k - 16] }
+    odd = if k < 8 { @sums[2 * k + 1] } else { squares[2 * k - 15] }
+    sums[k] = even +% odd
+  }
+
+  for k in 0..16 { @loudest[k] = max(@loudest[k], sums[k]) }
+  @sums = sums
 }

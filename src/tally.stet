@@ -1,5 +1,7 @@
 // Finds a median by counting. Only the samples in a window of values are counted one by one, so if
 // the window is narrow, most are handled a vector at a time.
+import masks
+import cpu/simd512
 import ./lines { Sample }
 
 pub type Tally {
@@ -26,10 +28,28 @@ pub fn Tally.add(edit self, samples: [Sample]) {
   @below += below
 }
 
+// In a window that's no wider than this, it's quicker to count one value at a time with vectors.
+const max_vector_width = 16
+
 // Adds some samples that are under the window, and some that are at these places in it.
-pub fn Tally.add_sorted_out(edit self, below: Size, places: [u16]) {
+pub simd fn Tally.add_sorted_out(edit self, below: Size, places: [u16]) {
+  simd512.enable()
   @below += below
-  for place in places { @counts[Int(place)] += 1 }
+  whole = if @counts.size <= max_vector_width { places.size.round_down(32) } else { 0 }
+  if whole > 0 {
+    for place, edit count in @counts {
+      wanted = u16(place)
+      var found = 0
+      for at in 0..=whole - 32 by 32 {
+        row = places[at..at + 32]
+        found += masks.bitmask_x32(k => row[k] == wanted).count_ones()
+      }
+
+      count += found
+    }
+  }
+
+  for place in places[whole..] { @counts[Int(place)] += 1 }
 }
 
 pub fn Tally.merge(edit self, other: Tally) {
