@@ -54,7 +54,12 @@ simd fn read_columns<digit_count, width>(
   var highest = [u8(0); 64], strays = [u8(0); 64]
   for block in 0..count by 64 {
     at = min(block, count - 64)  // The last block may overlap the one before.
-    lines = text[width * at..width * at + width * 64]
+    bytes = text[width * at..width * at + width * 64]
+    var lines = [[u8(0); 64]; width]
+    for row in 0..width {
+      for k in 0..64 { lines[row][k] = bytes[64 * row + k] }
+    }
+
     for place in digit_count..width {
       found = column<width>(lines, place)
       for k in 0..64 {
@@ -82,10 +87,14 @@ simd fn read_columns<digit_count, width>(
   masks.bitmask_x64(k => highest[k] > 9) == 0 and masks.bitmask_x64(k => strays[k] != 0) == 0
 }
 
-inline fn column<width>(lines: [u8], place: Size) -> [u8; 64] {
-  require lines.size == width * 64, place < width
+// The character at this place in each of 64 lines.
+inline fn column<width>(lines: [[u8; 64]; width], place: Size) -> [u8; 64] {
+  require place < width
 
   var found = [u8(0); 64]
-  for k in 0..64 { found[k] = lines[width * k + place] }
+  for k in 0..64 {
+    found[k] = lines[(width * k + place) / 64][(width * k + place) % 64]
+  }
+
   found
 }
