@@ -28,9 +28,9 @@ const characters: [u8; 16] = [
 
 pub const times_ten: [u8; 16] = [0, 10, 20, 30, 40, 50, 60, 70, 80, 90, 0, 0, 0, 0, 0, 0]
 
-// Makes a decoder for up to `max_bytes` of text at a time.
+// Makes a decoder for up to `max_bytes` of text at a time. A usual line has at least two bytes.
 pub fn Decoder.new(max_bytes: Size) -> Decoder {
-  size = max_bytes + 64
+  size = max_bytes.ceil_div(2) + 128
   Decoder {
     ones: List.filled(size, u8(0)),
     tens: List.filled(size, u8(0)),
@@ -42,7 +42,7 @@ pub fn Decoder.new(max_bytes: Size) -> Decoder {
 // Returns false unless the text fits, and is all usual lines that end in LF, or all in CR LF.
 pub fn Decoder.decode(edit self, text: [u8]) -> Bool {
   @count = 0
-  if text.size > @ones.size - 64 or not text.ends_with("\n") { return false }
+  if text.size > 2 * (@ones.size - 128) or not text.ends_with("\n") { return false }
 
   if columns.read(text, edit @ones, edit @tens, edit @thousands) is some(count) {
     @count = count
@@ -76,11 +76,17 @@ pub fn Decoder.numbers(self) -> Numbers {
   Numbers { ones: @ones[..@count], tens: @tens[..@count], thousands: @thousands[..@count] }
 }
 
+pub fn Numbers.part(self, from: Size, to: Size) -> Numbers {
+  require from <= to <= @ones.size
+
+  Numbers { ones: @ones[from..to], tens: @tens[from..to], thousands: @thousands[from..to] }
+}
+
 pub inline fn Numbers.at(self, i: Size) -> i32 {
   i32(i8.wrap(@ones[i])) + 10 * i32(i8.wrap(@tens[i])) + 1000 * i32(i8.wrap(@thousands[i]))
 }
 
-// Returns how many lines there are, or none if there's a character that no usual line has.
+// Returns how many lines there are, or none if it's found that they aren't all usual ones.
 simd fn pack(
   text: [u8],
   has_returns: Bool,
@@ -112,11 +118,13 @@ inline fn pack_blocks(
   state.add(padded_window(text, 0), has_returns, edit last, edit middle, edit first)
 
   for at in 64..=text.size - 64 by 64 {
+    if state.count > last.size - 128 { return none }  // Only blank lines can fill the lists.
     state.add(text[at - 3..at + 64], has_returns, edit last, edit middle, edit first)
   }
 
   tail = max(text.size.round_down(64), 64)
   if tail < text.size {
+    if state.count > last.size - 128 { return none }
     state.add(padded_window(text, tail), has_returns, edit last, edit middle, edit first)
   }
 

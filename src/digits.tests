@@ -46,6 +46,13 @@ test "an unusual line is refused, wherever it falls in a block" {
 
 expect decoded(each("", "1", "1\n2", "1\r\n2\n", "1\n2\r\n", "1\r\r\n", "\n".repeat(200))) is none
 
+test "blank lines don't overfill the decoder" { expect decoded("\n".repeat(each(1..400))) is none }
+
+test "the shortest lines fit" {
+  count = each(1..200)
+  expect decoded("7\n".repeat(count)) == List.filled(count, 7)
+}
+
 test "text that's too long for the decoder is refused" {
   var decoder = Decoder(4)
   expect decoder.decode("1\n2\n")

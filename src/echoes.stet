@@ -5,7 +5,7 @@ import cores
 import ./signal { Signal }
 import ./slide
 import ./template { Template }
-import ./tile { Tile }
+import ./tile { Stretch, Tile }
 
 // Strengths are in thousandths of the pulse's height.
 pub const full_strength = 1000
@@ -83,9 +83,9 @@ fn Tiling.samples(self, first: Size, count: Size, pulse: Template) -> (Size, Siz
   (first * @tile_size, min((first + count) * @tile_size, @positions) + pulse.size - 1)
 }
 
-fn Tiling.score<S: Signal>(self, index: Size, signal: S, pulse: Template) -> Tile {
+fn Tiling.read<S: Signal>(self, index: Size, signal: S, pulse: Template) -> Stretch {
   (start, end) = @samples(index, 1, pulse)
-  Tile(signal.levels(start, end), pulse)
+  Stretch(signal.levels(start, end), pulse)
 }
 
 // Only the tiles that may hold an echo are kept. For the others, a ceiling is enough.
@@ -110,7 +110,11 @@ fn Search.new<S: Signal>(signal: S, pulse: Template, tiling: Tiling, least_score
 
   // `strongest` would do all this by itself, but on one core.
   scored = cores.map(loud, index => {
-    var fresh = tiling.score(index, signal, pulse)
+    stretch = tiling.read(index, signal, pulse)
+    ceiling = stretch.ceiling(pulse)
+    if ceiling < least_score { return Scored { index, ceiling, tile: none } }
+
+    var fresh = Tile(stretch, pulse)
     is_kept = fresh.reaches(least_score, pulse)
     Scored { index, ceiling: fresh.ceiling(), tile: if is_kept { fresh } else { none } }
   })
@@ -157,7 +161,7 @@ fn Search.strongest<S: Signal>(edit self, signal: S, pulse: Template, least_scor
 
       @ceilings[index] = kept.ceiling()
     } else {
-      var fresh = @tiling.score(index, signal, pulse)
+      var fresh = Tile(@tiling.read(index, signal, pulse), pulse)
       for echo in @found {
         fresh.subtract(pulse.overlaps, echo.first_overlap(pulse) - start, echo.strength)
       }

@@ -1,4 +1,5 @@
 // Turns a trace's text into samples.
+import cpu/simd512
 import ./digits { Decoder, Numbers }
 
 // A reading from a digitiser of up to 16 bits, signed or unsigned.
@@ -28,7 +29,33 @@ pub fn ReadError.after_lines(self, count: Size) -> ReadError {
 // blank lines, and comments that begin with #.
 pub fn read(text: [u8], edit decoder: Decoder, edit found: List<Sample>) -> Size {
   if decoder.decode(text) and add_numbers(decoder.numbers(), edit found) { return decoder.count }
+  read_singly(text, edit found)
+}
 
+// Adds a range of the samples from lines that have been read before. Returns false if they no
+// longer hold `count` samples.
+pub fn read_again(
+  text: [u8],
+  count: Size,
+  wanted: (Size, Size),
+  edit decoder: Decoder,
+  edit found: List<Sample>,
+) -> Bool {
+  require wanted.0 <= wanted.1 <= count
+
+  (from, to) = wanted
+  if decoder.decode(text) {
+    return decoder.count == count and add_numbers(decoder.numbers().part(from, to), edit found)
+  }
+
+  var all = List<Sample>()
+  _ = read_singly(text, edit all) catch _ { return false }
+  if all.size != count { return false }
+  found.extend(all[from..to])
+  true
+}
+
+fn read_singly(text: [u8], edit found: List<Sample>) -> Size {
   var count: Size = 0
   for padded in (text.strip_suffix("\n") else text).split('\n') {
     count += 1
@@ -43,6 +70,7 @@ pub fn read(text: [u8], edit decoder: Decoder, edit found: List<Sample>) -> Size
 
 // Returns false, and adds nothing, if any number is out of range.
 simd fn add_numbers(numbers: Numbers, edit found: List<Sample>) -> Bool {
+  simd512.enable()
   start = found.size
   found.grow_by(numbers.ones.size, 0)
   edit added = found[start..start + numbers.ones.size]

@@ -28,6 +28,9 @@ data Scan { pieces: List<Piece>, size: Size, lines: Size, centre: Sample, counte
 // How many pieces are read with one call.
 const pieces_per_read = 4
 
+// Starting the other cores takes about as long as scanning this many pieces.
+const min_pieces_for_cores = 48
+
 // The guess at the median comes from this many places, spread evenly through the text.
 const probe_count = 32
 
@@ -55,13 +58,14 @@ pub fn run(text: Source, piece_bytes: Size) -> Outline {
 fn Scan.median(self) -> Sample? { @counted.sample_at(@size / 2) }
 
 fn scan_all(text: Source, piece_bytes: Size, empty: Scan) -> Scan {
-  jobs = divide(text.size, pieces_per_read * piece_bytes)
-  if jobs.size <= 2 { return scan_range(text, 0, text.size, piece_bytes, empty) }
+  if text.size <= min_pieces_for_cores * piece_bytes {
+    return scan_range(text, 0, text.size, piece_bytes, empty)
+  }
 
   var start = copy empty
   start.pieces.reserve(text.size / piece_bytes + 1)
   cores.fold(
-    jobs,
+    divide(text.size, pieces_per_read * piece_bytes),
     :in_order,
     start,
     ((from, to)) => {
@@ -81,9 +85,10 @@ type Outcome = scanned(Scan) | stopped(ReadError)
 
 // Divides the text into jobs. They get shorter toward the end, so that the cores finish together.
 fn divide(size: Size, read_bytes: Size) -> List<(Size, Size)> {
+  shares = 2 * cores.count()
   var jobs = List<(Size, Size)>(), from: Size = 0
   while from < size {
-    to = min(from + max((size - from) / 16, 2 * read_bytes).round_up(read_bytes), size)
+    to = min(from + max((size - from) / shares, 2 * read_bytes).round_up(read_bytes), size)
     jobs.push((from, to))
     from = to
   }
@@ -122,7 +127,7 @@ fn probe(text: Source, probe_bytes: Size) -> Scan {
 // Adds the lines that begin in `from..to` to an empty scan.
 fn scan_range(text: Source, from: Size, to: Size, piece_bytes: Size, empty: Scan) -> Scan {
   var scan = copy empty, buffer = List<u8>()
-  var scratch = Scratch(min(piece_bytes + piece_bytes / 2 + 16, to - from + 16))
+  var scratch = Scratch(min(piece_bytes + piece_bytes / 2, to - from) + 16)
   for at in from..to by pieces_per_read * piece_bytes {
     read = text.read_lines(at, min(at + pieces_per_read * piece_bytes, to), edit buffer)
     whole = buffer[read.start..read.end]
@@ -148,7 +153,7 @@ data Scratch { decoder: Decoder, places: List<u16>, samples: List<Sample> }
 fn Scratch.new(max_bytes: Size) -> Scratch {
   Scratch {
     decoder: Decoder(max_bytes),
-    places: List.filled(max_bytes / 2 + 32, u16(0)),
+    places: List.filled(max_bytes.ceil_div(2) + 32, u16(0)),
     samples: [],
   }
 }

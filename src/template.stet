@@ -1,6 +1,7 @@
 // The pulse's shape, prepared for the search. It's split into a staircase and what's left over. The
 // staircase is quick to slide, since each stair is one product, and it gives an estimate of every
 // score. The rest only has to be slid where an estimate is close to the best.
+import cpu/simd512
 import ./pulse { Shape }
 import ./slide
 import ./trace { Level }
@@ -79,10 +80,13 @@ pub fn Template.max_correction(self, levels_norm: Int) -> Int { levels_norm * @r
 // The most that a score can be, likewise.
 pub fn Template.max_score(self, levels_norm: Int) -> Int { levels_norm * @shape_norm }
 
-// The sum of the squares.
+// The sum of the squares. The limit on the size keeps it under 2^53, so `+%` never wraps.
 pub simd fn energy(levels: [Level]) -> Int {
+  require levels.size <= slide.max_weights
+
+  simd512.enable()
   var sum = 0
-  for level in levels { sum += Int(level) * Int(level) }
+  for level in levels { sum = sum +% Int(level) * Int(level) }
   sum
 }
 

@@ -15,24 +15,42 @@ pub type Tile {
 
 pub data Score { at: Size, value: Int }
 
-pub fn Tile.new(take levels: List<Level>, pulse: Template) -> Tile {
+// Some levels, and for each block of positions, the norm of all the levels that its scores depend
+// on.
+pub type Stretch { levels: List<Level>, norms: List<Int> }
+
+pub fn Stretch.new(take levels: List<Level>, pulse: Template) -> Stretch {
   require pulse.size <= levels.size
 
-  var scores = pulse.estimates(levels)
-  scale(edit scores)
-
-  // A block's positions put the shape over that block of levels, and this many in all.
+  energies = running_energies(levels)
   covered = (block_size + pulse.size - 1).ceil_div(block_size)
-  var energies: List<Int> = [0]
-  for block in levels.chunks(block_size) {
-    energies.push(energies[energies.size - 1] + template.energy(block))
-  }
-
-  errors = List.filled_by(scores.size.ceil_div(block_size), block => {
-    energy = energies[min(block + covered, energies.size - 1)] - energies[block]
-    full_strength * pulse.max_correction(template.norm(energy))
+  norms = List.filled_by((levels.size - pulse.size + 1).ceil_div(block_size), block => {
+    template.norm(energies[min(block + covered, energies.size - 1)] - energies[block])
   })
 
+  Stretch { levels, norms }
+}
+
+// The energy before each block, and then that of all the levels.
+fn running_energies(levels: [Level]) -> List<Int> {
+  var found = List.filled(levels.size.ceil_div(block_size) + 1, 0)
+  for block in 1..found.size {
+    found[block] = found[block - 1] + template.energy(levels.chunk_up_to(block - 1, block_size))
+  }
+
+  found
+}
+
+// No score is further from zero than this. It's much quicker to find than a tile's.
+pub fn Stretch.ceiling(self, pulse: Template) -> Int {
+  full_strength * pulse.max_score(peak(@norms))
+}
+
+pub fn Tile.new(take stretch: Stretch, pulse: Template) -> Tile {
+  Stretch { levels, norms } = take stretch
+  var scores = pulse.estimates(levels)
+  scale(edit scores)
+  errors = norms.map(norm => full_strength * pulse.max_correction(norm))
   var tile = Tile { levels, scores, ceilings: List.filled(errors.size, 0), errors }
   for block in 0..tile.errors.size { tile.measure(block) }
   tile

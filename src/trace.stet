@@ -52,24 +52,33 @@ pub fn Trace.refresh(edit self) -> Bool {
 pub fn Trace.levels(self, start: Size, end: Size) -> List<Level> {
   require start <= end <= @size
 
-  var found = List<Level>(), samples = List<Sample>()
-  found.reserve_exact(end - start)
+  var samples = List<Sample>()
+  var buffer = List<u8>()
+  var decoder = Decoder(min(@text.size, max_decoded_bytes))
+  samples.reserve_exact(end - start)
   (from, to) = @pieces_of(start, end)
   for index in from..to {
-    @read_piece(index, edit samples)
-    first = @pieces[index].first
-    add_levels(
-      samples[max(start - first, 0)..min(end - first, samples.size)],
-      @baseline,
-      edit found,
-    )
+    piece = @pieces[index]
+    next = @pieces.get(index + 1)
+    byte_count = (next?.at else @text.size) - piece.at
+    buffer.grow_to(byte_count, 0)
+    @text.read(piece.at, edit buffer[..byte_count])
+
+    count = (next?.first else @size) - piece.first
+    wanted = (max(start - piece.first, 0), min(end - piece.first, count))
+    if not lines.read_again(buffer[..byte_count], count, wanted, edit decoder, edit samples) {
+      fail @changed()
+    }
   }
 
-  found
+  measure_from(@baseline, samples)
 }
 
-simd fn add_levels(samples: [Sample], baseline: Sample, edit found: List<Level>) {
-  for sample in samples { found.push(sample - baseline) }
+// A piece is only longer than this if it has very long lines, which the decoder wouldn't take.
+const max_decoded_bytes = 24_576
+
+simd fn measure_from(baseline: Sample, samples: [Sample]) -> List<Level> {
+  samples.map(sample => Level(sample - baseline))
 }
 
 // How far from the baseline the samples reach.
@@ -124,24 +133,6 @@ fn Trace.pieces_of(self, start: Size, end: Size) -> (Size, Size) {
     @pieces.partition_point(piece => piece.first <= start) - 1,
     @pieces.partition_point(piece => piece.first < end),
   )
-}
-
-fn Trace.piece_size(self, index: Size) -> Size {
-  (@pieces.get(index + 1)?.first else @size) - @pieces[index].first
-}
-
-// A piece is only longer than this if it has very long lines, which the decoder wouldn't take.
-const max_decoded_bytes = 32_768
-
-fn Trace.read_piece(self, index: Size, edit samples: List<Sample>) {
-  at = @pieces[index].at
-  var bytes = List.filled((@pieces.get(index + 1)?.at else @text.size) - at, u8(0))
-  @text.read(at, edit bytes)
-
-  var decoder = Decoder(min(bytes.size, max_decoded_bytes))
-  samples.clear()
-  _ = lines.read(bytes, edit decoder, edit samples) catch _ { fail @text.changed() }
-  if samples.size != @piece_size(index) { fail @text.changed() }
 }
 
 // Each trace is measured from its own baseline, since that drifts between captures.
