@@ -47,7 +47,7 @@ pub fn find<S: Signal>(
   pulse: Template,
   threshold: Threshold,
   faintest: Threshold? = none,
-  min_tile_size: Size = 2048,
+  min_tile_size: Size = 4096,
 ) -> List<Echo> {
   require pulse.size <= signal.size()
 

@@ -26,7 +26,7 @@ pub data Outline {
 data Scan { pieces: List<Piece>, size: Size, lines: Size, centre: Sample, counted: Tally }
 
 // How many pieces are read with one call.
-const pieces_per_read = 4
+const pieces_per_read = 8
 
 // Starting the other cores takes about as long as scanning this many pieces.
 const min_pieces_for_cores = 48
@@ -88,7 +88,7 @@ fn divide(size: Size, read_bytes: Size) -> List<(Size, Size)> {
   shares = 2 * cores.count()
   var jobs = List<(Size, Size)>(), from: Size = 0
   while from < size {
-    to = min(from + max((size - from) / shares, 2 * read_bytes).round_up(read_bytes), size)
+    to = min(from + max((size - from) / shares, 1).round_up(read_bytes), size)
     jobs.push((from, to))
     from = to
   }
