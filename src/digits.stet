@@ -8,14 +8,18 @@ import cpu/filters
 import cpu/simd512
 import ./columns
 
-// The first three lists hold characters after the first pass, and parts of numbers after the
+// The three lists hold characters after the first pass, and parts of numbers after the
 // second.
 pub type Decoder {
   ones: List<u8>,
   tens: List<u8>,
   thousands: List<u8>,
   pub readonly count: Size,  // How many numbers the last call of `decode` found.
+  turns_to_wait: Size = 0,   // How many calls go by before it tries for short lines again.
+  next_wait: Size = 1,
 } where tens.size == ones.size and thousands.size == ones.size
+
+const max_wait = 64
 
 // A character's code is its low four bits, which for a digit is its value.
 const newline_code: u8 = '\n' & 15
@@ -49,16 +53,32 @@ pub fn Decoder.decode(edit self, text: [u8]) -> Bool {
     return true
   }
 
+  // Each time that short lines are tried in vain, they're left for twice as long.
+  if @turns_to_wait > 0 {
+    @turns_to_wait -= 1
+  } else if @decode_packed(text, is_short: true) {
+    @next_wait = 1
+    return true
+  } else {
+    (@turns_to_wait, @next_wait) = (@next_wait, min(2 * @next_wait, max_wait))
+  }
+
+  @decode_packed(text, is_short: false)
+}
+
+// With `is_short`, it's a quarter quicker, but only takes lines of up to four characters.
+fn Decoder.decode_packed(edit self, text: [u8], is_short: Bool) -> Bool {
   has_returns = text.ends_with("\r\n")
-  count = pack(text, has_returns, edit @ones, edit @tens, edit @thousands) else return false
+  count =
+    pack(text, has_returns, is_short, edit @ones, edit @tens, edit @thousands) else return false
 
   // The last vector is filled up with lines that say 0.
   padded = count.round_up(64)
   @ones[count..padded].fill(newline_code << 4)
-  used =
-    convert(edit @ones[..padded], edit @tens[..padded], edit @thousands[..padded]) else return false
+  used = convert(is_short, edit @ones[..padded], edit @tens[..padded], edit @thousands[..padded])
+    else return false
 
-  // A sixth digit, or anything before a minus, is a character that no number used.
+  // A line that's too long, or has anything before a minus, has a character that no number used.
   if used - (padded - count) + count * (if has_returns { 2 } else { 1 }) != text.size {
     return false
   }
@@ -90,6 +110,7 @@ pub inline fn Numbers.at(self, i: Size) -> i32 {
 simd fn pack(
   text: [u8],
   has_returns: Bool,
+  is_short: Bool,
   edit last: [u8],
   edit middle: [u8],
   edit first: [u8],
@@ -97,10 +118,13 @@ simd fn pack(
   require middle.size == last.size, first.size == last.size
 
   simd512.enable()
-  if has_returns {
-    pack_blocks(text, true, edit last, edit middle, edit first)
-  } else {
-    pack_blocks(text, false, edit last, edit middle, edit first)
+
+  // Each call is inlined, and so gets a loop with no tests of the flags.
+  match (has_returns, is_short) {
+    (false, false) => pack_blocks(text, false, false, edit last, edit middle, edit first)
+    (false, true) => pack_blocks(text, false, true, edit last, edit middle, edit first)
+    (true, false) => pack_blocks(text, true, false, edit last, edit middle, edit first)
+    (true, true) => pack_blocks(text, true, true, edit last, edit middle, edit first)
   }
 }
 
@@ -110,22 +134,23 @@ data Packing { count: Size, pairs: [u8; 64], strays: [u8; 64] }
 inline fn pack_blocks(
   text: [u8],
   has_returns: Bool,
+  is_short: Bool,
   edit last: [u8],
   edit middle: [u8],
   edit first: [u8],
 ) -> Size? {
   var state = Packing { count: 0, pairs: [newline_code * 17; 64], strays: [0; 64] }
-  state.add(padded_window(text, 0), has_returns, edit last, edit middle, edit first)
+  state.add(padded_window(text, 0), has_returns, is_short, edit last, edit middle, edit first)
 
   for at in 64..=text.size - 64 by 64 {
     if state.count > last.size - 128 { return none }  // Only blank lines can fill the lists.
-    state.add(text[at - 3..at + 64], has_returns, edit last, edit middle, edit first)
+    state.add(text[at - 3..at + 64], has_returns, is_short, edit last, edit middle, edit first)
   }
 
   tail = max(text.size.round_down(64), 64)
   if tail < text.size {
     if state.count > last.size - 128 { return none }
-    state.add(padded_window(text, tail), has_returns, edit last, edit middle, edit first)
+    state.add(padded_window(text, tail), has_returns, is_short, edit last, edit middle, edit first)
   }
 
   if masks.bitmask_x64(k => state.strays[k] != 0) == 0 { state.count } else { none }
@@ -145,6 +170,7 @@ inline fn Packing.add(
   edit self,
   window: [u8],
   has_returns: Bool,
+  is_short: Bool,
   edit last: [u8],
   edit middle: [u8],
   edit first: [u8],
@@ -178,7 +204,10 @@ inline fn Packing.add(
   }
 
   ends = masks.bitmask_x64(k => window[3 + k] == '\n')
-  _ = filters.append_selected_u8(earliest, ends, edit first, @count)
+  if not is_short {
+    _ = filters.append_selected_u8(earliest, ends, edit first, @count)
+  }
+
   _ = filters.append_selected_u8(earlier, ends, edit middle, @count)
   @count = filters.append_selected_u8(pairs, ends, edit last, @count)
   @pairs = pairs
@@ -186,21 +215,36 @@ inline fn Packing.add(
 
 // Turns each line's characters into the parts of its number, in place. Returns how many characters
 // the numbers used, or none if a line doesn't end in a digit.
-simd fn convert(edit last: [u8], edit middle: [u8], edit first: [u8]) -> Int? {
+simd fn convert(is_short: Bool, edit last: [u8], edit middle: [u8], edit first: [u8]) -> Int? {
   require middle.size == last.size, first.size == last.size
 
   simd512.enable()
+  if is_short {
+    convert_blocks(true, edit last, edit middle, edit first)
+  } else {
+    convert_blocks(false, edit last, edit middle, edit first)
+  }
+}
+
+inline fn convert_blocks(
+  is_short: Bool,
+  edit last: [u8],
+  edit middle: [u8],
+  edit first: [u8],
+) -> Int? {
+  require middle.size == last.size, first.size == last.size
+
   var used = last.size, highest_ones = [u8(0); 64]
   for at in 0..=last.size - 64 by 64 {
-    // These count from the line's end.
+    // These count from the line's end. The sixth tells the sign, even of a short line.
     var second = [u8(0); 64], third = [u8(0); 64], fourth = [u8(0); 64]
     var fifth = [u8(0); 64], sixth = [u8(0); 64]
     for k in 0..64 {
       second[k] = last[at + k] >> 4
       third[k] = code_before(second[k], middle[at + k] & 15)
       fourth[k] = code_before(third[k], middle[at + k] >> 4)
-      fifth[k] = code_before(fourth[k], first[at + k] & 15)
-      sixth[k] = code_before(fifth[k], first[at + k] >> 4)
+      fifth[k] = if is_short { newline_code } else { code_before(fourth[k], first[at + k] & 15) }
+      sixth[k] = if is_short { fourth[k] } else { code_before(fifth[k], first[at + k] >> 4) }
     }
 
     used += masks.bitmask_x64(k => second[k] < 10).count_ones()

@@ -22,9 +22,10 @@ fn plainly_decoded(text: [u8]) -> List<Int>? {
 
 fn any_lines(edit rng: random.Rng) -> List<u8> {
   ending = if rng.chance(0.5) { "\r\n" } else { "\n" }
+  widest = 3 + rng.below(3)
   var text = ""
   for _ in 0..=rng.below(150) {
-    width = 1 + rng.below(5)
+    width = 1 + rng.below(widest)
     if rng.chance(0.4) { text.add("-") }
     text.add("{rng.below(Int(10).pow(width)).zero_pad(width)}{ending}")
   }
@@ -45,6 +46,18 @@ test "an unusual line is refused, wherever it falls in a block" {
 }
 
 expect decoded(each("", "1", "1\n2", "1\r\n2\n", "1\n2\r\n", "1\r\r\n", "\n".repeat(200))) is none
+
+test "short lines are seldom tried among long ones" {
+  var decoder = Decoder(20), tries = 0
+  for _ in 0..200 {
+    tries += Int(decoder.turns_to_wait == 0)
+    expect decoder.decode("1\n-1234\n") and decoder.numbers().at(1) == -1234
+  }
+
+  expect tries == 9
+  expect decoder.decode_packed(each("1234\n-123\n", "1234\r\n-123\r\n"), is_short: true)
+  expect (decoder.numbers().at(0), decoder.numbers().at(1)) == (1234, -123)
+}
 
 test "blank lines don't overfill the decoder" { expect decoded("\n".repeat(each(1..400))) is none }
 
