@@ -69,35 +69,52 @@ pub fn inspect(
   if trace.size != reference.size { fail Refusal.sizes_differ }
   sent = pulse.find(reference)
   sought = Template(sent.shape)
-  setup = Setup { cable, pulse: sent, connectors }
-  own = echoes.find(
-    OwnEchoes { reference, sent },
-    sought,
-    threshold,
-    faintest_own_echo,
-  ) catch TooMuchEnergy(_) {
+  remains = OwnEchoes { reference, sent }
+  own = echoes.find(remains, sought, threshold, faintest_own_echo) catch TooMuchEnergy(_) {
     fail Refusal.noisy_reference
   }
 
-  healthy = Survey(reflections.gather(own, sent.width), setup)
   difference = Difference { trace, reference }
   changed = echoes.find(difference, sought, threshold) catch TooMuchEnergy(_) {
     fail Refusal.too_different
   }
 
-  changes = reflections.gather(changed, sent.width)
+  findings = Findings {
+    size: reference.size,
+    own,
+    changed,
+    noise: noise.strength(difference, sent.start, sought, threshold),
+  }
+
+  conclude(findings, Setup { cable, pulse: sent, connectors }, threshold)
+}
+
+// All that's learned from the samples, apart from the pulse.
+data Findings {
+  size: Size,           // How many samples each trace has.
+  own: List<Echo>,      // The echoes in the reference,
+  changed: List<Echo>,  // and those in the difference.
+  noise: Int?,
+}
+
+fn conclude(findings: Findings, setup: Setup, threshold: Threshold) -> Inspection {
+  claim if findings.changed.is_empty() { succeeds and result.faults.is_empty() }
+
+  sent = setup.pulse
+  healthy = Survey(reflections.gather(findings.own, sent.width), setup)
+  changes = reflections.gather(findings.changed, sent.width)
 
   // An echo that runs off the end is misread, and leaves scraps up to a pulse's size before it.
-  horizon = reference.size - 2 * sent.shape.size
+  horizon = findings.size - 2 * sent.shape.size
   if changes.first() is some(first) {
     if first.echo.at < sent.start - sent.width / 4 { fail Refusal.misaligned }
     if first.echo.at > horizon { fail Refusal.echo_cut_off }
-    if is_lost_end(first, own, healthy, sent, threshold) { fail Refusal.end_lost }
+    if is_lost_end(first, findings.own, healthy, sent, threshold) { fail Refusal.end_lost }
   }
 
   found = faults.diagnose(changes.filter(change => change.echo.at <= horizon), healthy, setup)
   reach = find_reach(horizon, healthy, setup, threshold)
-  checks = connectors.map(connector => Check {
+  checks = setup.connectors.map(connector => Check {
     connector,
     verdict: judge(connector.distance, found, reach.distance),
   })
@@ -106,7 +123,7 @@ pub fn inspect(
     faults: found,
     reach,
     checks,
-    noise: noise.strength(difference, sent.start, sought, threshold),
+    noise: findings.noise,
     far_end: healthy.end.map(end => setup.range(end).near),
   }
 }

@@ -140,7 +140,7 @@ inline fn Lanes.add(edit self, numbers: Numbers, at: Size, uncounted: u64, edit 
     }
 
     wanted = u32.wrap(uncounted >> (32 * half))
-    @below = @below +% (masks.bitmask_x32(k => offsets[k] < @from) & wanted).count_ones()
+    @below += (masks.bitmask_x32(k => offsets[k] < @from) & wanted).count_ones()
     inside = masks.bitmask_x32(k => row[k] < @width) & wanted
     @inside = filters.append_selected_u16(row, inside, edit places, @inside)
   }
