@@ -140,18 +140,30 @@ test "no run of levels has a norm over the bound" (seed: Int) {
 
 // Each block has just one loud sample, and a run gathers as many of them as it can.
 test "the bound allows for every block that a run can touch" {
-  (piece_size, loud) =
-    each((128, [63, 64]), (129, [63, 64]), (130, [0, 129]), (193, [63, 192]), (10, [0, 0]))
-  samples =
-    List.filled_by(4 * piece_size * 4, i => Sample(if loud.has(i % piece_size) { 9 } else { 0 }))
+  layouts: List<(Size, Size, List<Int>)> = [
+    (128, 128, [63, 64]),
+    (130, 260, [63, 64, 129, 130]),
+    (10, 10, [3]),
+  ]
+  (piece_size, period, loud) = layouts[each(0..3)]
+  samples = List.filled_by(16 * piece_size, i => Sample(if loud.has(i % period) { 9 } else { 0 }))
   trace = captures.of(samples, 2 * piece_size)
+  expect trace.centre == 0 and trace.pieces[1].first == piece_size
+
   all = trace.levels(0, trace.size)
-  for run in [1, 2, 64, 65, 66, 67, 128, 129, 131, 132, 200, 400] {
+  for run in [1, 2, 64, 65, 66, 68, 128, 129, 131, 132, 200, 400] {
     expect captures.Held { all }.max_norm(0, all.size, run) <= trace.max_norm(0, all.size, run)
   }
 }
 
-// A bound that's always huge would pass the two tests above.
+test "the bound allows for a wrong guess at the median" {
+  samples = List.filled_by(32 * 40, i => Sample(if i < 400 or i % 40 < 2 { 1000 } else { 1003 }))
+  trace = captures.of(samples, 80)
+  expect (trace.centre, trace.baseline) == (1000, 1003)
+  expect trace.max_norm(0, 300, 100) == 30
+}
+
+// A bound that's always huge would pass most of the tests above.
 test "the bound is close for a steady noise" {
   trace = captures.of(List.filled_by(3000, i => Sample(i % 3 * 10)), 1000)
   expect trace.max_norm(0, 3000, 50) <= 93
