@@ -18,6 +18,7 @@ None.
   height, out to where it falls under 5%. It may point either way, and "upright" means the same way
   as the pulse.
 - A pulse may last for at most 65,536 samples, which keeps the search's sums within 64 bits.
+- If a trace's file changes while the program is using it, the program reads it again and starts over.
 - Each trace is measured from its own median, so a drifting baseline isn't a fault.
 - An echo's sample is where its shape starts, counted from 0. Of equal echoes, the earlier is
   subtracted first.

@@ -1,6 +1,6 @@
 #!/bin/sh
-# Runs the built program's real vector code on two million samples. A pulse of 1,500 counts takes
-# the narrow lanes, and one of 30,000 takes the wide ones.
+# Runs the built program's real vector code on two million samples, with a pulse of 12 bits and one
+# of 16.
 set -eu
 
 # Prints a capture with a pulse of height $1 at sample 50, and then echoes given as SAMPLE:SHARE.
