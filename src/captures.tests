@@ -13,8 +13,8 @@ pub fn of(samples: [Sample], piece_bytes: Size = 400) -> Trace {
   trace.parse(Source.of(text), piece_bytes) catch _ { panic("the text is valid, and in memory") }
 }
 
-// A signal in memory. Its bound on the norm is as tight as can be, which leaves no room for a slip.
-pub data Held { all: [Level] }
+// A signal in memory. Its bound on the norm is `looseness` times the tightest there can be.
+pub data Held { all: [Level], looseness: Int = 1 }
 
 pub Held is Signal {
   fn size(self) -> Size { @all.size }
@@ -29,6 +29,6 @@ pub Held is Signal {
       most = max(most, energy)
     }
 
-    most.isqrt() + Int(most.isqrt().pow(2) < most)
+    @looseness * (most.isqrt() + Int(most.isqrt().pow(2) < most))
   }
 }

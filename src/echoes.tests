@@ -5,7 +5,8 @@ import ./plain
 import ./pulse { Shape }
 import ./trace { Level }
 
-// Tiles are as small as they can be, so that echoes fall across their edges.
+// Tiles are as small as they can be, so that echoes fall across their edges. A tight bound leaves
+// no room for a slip, and a loose one has quiet tiles read too.
 fn search(
   signal: [Level],
   shape: Shape,
@@ -17,7 +18,7 @@ fn search(
   tested claim same as plain.echoes
 
   find(
-    Held { all: signal },
+    Held { all: signal, looseness: if signal.size % 2 == 0 { 1 } else { 4 } },
     Template(shape),
     threshold,
     faintest,
@@ -97,7 +98,7 @@ test "overlapping echoes in noise match the plain version" (seed: Int) {
   shape =
     [Level(tallest)] + List.filled_by(rng.below(12), _ => Level(rng.below(tallest) - tallest / 3))
   positions = 1 + rng.below(300)
-  planted = List.filled_by(rng.below(5), _ => Echo {
+  planted = List.filled_by(rng.below(if tallest < 40_000 { 9 } else { 5 }), _ => Echo {
     at: rng.below(positions),
     strength: 300 * (rng.below(9) - 4),
   })
