@@ -61,6 +61,14 @@ fn read_connectors(file: cli.File) -> Connectors {
 // The inspection reads parts of the traces again, so it starts over if either file has changed.
 // That can only happen once for each.
 fn run(options: Options) -> Inspection {
+  // Every inspection is followed by a look at the files, even if it failed.
+  claim after inspect returned _ { refresh called }
+  claim after inspect failed _ { refresh called }
+
+  // An answer is that of the last inspection, and neither file had changed at the last look.
+  claim if succeeds { last inspect returned found and identical(found, result) }
+  claim if succeeds { last refresh returned false }
+
   var captured = read_trace(options.trace), reference = read_trace(options.reference)
   list = read_connectors(options.connectors)
   loop {
@@ -74,6 +82,10 @@ fn run(options: Options) -> Inspection {
 }
 
 fn refresh(edit captured: Trace, edit reference: Trace, options: Options) -> Bool {
+  claim if succeeds and not result {
+    Trace.refresh.calls.size == 2 and Trace.refresh never returned true
+  }
+
   reading(options.trace, () => captured.refresh())
     or reading(options.reference, () => reference.refresh())
 }

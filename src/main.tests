@@ -1,5 +1,7 @@
 // These tests run the real main on a simulated machine.
-import server/scenarios { CommandResult, run_command, start_command }
+import sim
+import tasks
+import server/scenarios { CommandResult, run_command, start_command, write_file }
 
 // A pulse at sample 10, and its echoes, each as a delay in samples and a percentage.
 fn capture(planted: [(Int, Int)]) -> Text {
@@ -143,6 +145,58 @@ test "lost output isn't taken for a verdict" with scenarios {
     process = start_command("good good list --rate 1000")
     process.close_output()
     expect process.wait_for_exit(1m) == 3
+  })
+}
+
+// A capture that's large enough to stay on the disk, with a pulse at sample 10 and a 20%
+// echo at each of `planted`. Any two of these have the same size, and the same lines' edges.
+fn large_capture(planted: [Size]) -> Text {
+  var lines = List<Text>.filled(22_000, "10000\n")
+  lines[10] = "30000\n"
+  for at in planted { lines[at] = "14000\n" }
+  lines.join("")
+}
+
+// Pauses a run before each of its file operations in turn, and rewrites one file meanwhile.
+fn answers_while_rewriting(file: Str, before: Str, after: Str) -> List<CommandResult> {
+  var answers = List<CommandResult>()
+  loop {
+    write_file(file, before)
+    (answer, rewrite) = sim.pause_at_file_operation(
+      answers.size + 1,
+      1m,
+      () => run_command("trace reference list --rate 1000"),
+      _ => {
+        _ = tasks.sleep(1s)  // A change that keeps the size is told by its time.
+        write_file(file, after)
+      },
+    )
+
+    if rewrite is none { return answers }
+    answers.push(answer)
+  }
+}
+
+// If the echo moves to a stretch that was quiet, a run that mixed the two versions would find no
+// fault, which is true of neither. If the file is emptied, reading it again fails.
+test "it starts over if a trace is rewritten at any point" with scenarios {
+  set_time_limit(120s)
+  (changing, steady) = each(("trace", "reference"), ("reference", "trace"))
+  (after, expected) = each((large_capture([19_000]), "at sample 19000"), ("", "no samples"))
+  healthy = large_capture([])
+  files = [(steady, healthy.bytes), (changing, after.bytes), ("list", "1".bytes)]
+  scenarios.run(main, autostart: false, files: files, () => {
+    fresh = run_command("trace reference list --rate 1000")
+    expect (fresh.stdout + fresh.stderr).contains(expected)
+
+    var answers = answers_while_rewriting(changing, large_capture([9000]), after)
+
+    // The last operation looks at the reference, and the trace was still the old one just before.
+    if changing == "trace" {
+      expect answers.pop()?.stdout.contains("at sample 9000") == true
+    }
+
+    expect answers.size > 50 and answers.all(answer => answer == fresh)
   })
 }
 
