@@ -66,6 +66,19 @@ pub fn inspect(
   cable: Cable,
   threshold: Threshold,
 ) -> Inspection {
+  conclude(search(trace, reference, threshold), connectors, cable, threshold)
+}
+
+// All that's learned from the samples.
+data Findings {
+  size: Size,  // How many samples each trace has.
+  sent: Pulse,
+  own: List<Echo>,      // The echoes in the reference,
+  changed: List<Echo>,  // and those in the difference.
+  noise: Int?,
+}
+
+fn search(trace: Trace, reference: Trace, threshold: Threshold) -> Findings {
   if trace.size != reference.size { fail Refusal.sizes_differ }
   sent = pulse.find(reference)
   sought = Template(sent.shape)
@@ -79,28 +92,20 @@ pub fn inspect(
     fail Refusal.too_different
   }
 
-  findings = Findings {
-    size: reference.size,
-    own,
-    changed,
-    noise: noise.strength(difference, sent.start, sought, threshold),
-  }
-
-  conclude(findings, Setup { cable, pulse: sent, connectors }, threshold)
+  faked = noise.strength(difference, sent.start, sought, threshold)
+  Findings { size: reference.size, sent, own, changed, noise: faked }
 }
 
-// All that's learned from the samples, apart from the pulse.
-data Findings {
-  size: Size,           // How many samples each trace has.
-  own: List<Echo>,      // The echoes in the reference,
-  changed: List<Echo>,  // and those in the difference.
-  noise: Int?,
-}
-
-fn conclude(findings: Findings, setup: Setup, threshold: Threshold) -> Inspection {
+fn conclude(
+  findings: Findings,
+  connectors: Connectors,
+  cable: Cable,
+  threshold: Threshold,
+) -> Inspection {
   claim if findings.changed.is_empty() { succeeds and result.faults.is_empty() }
 
-  sent = setup.pulse
+  sent = findings.sent
+  setup = Setup { cable, pulse: sent, connectors }
   healthy = Survey(reflections.gather(findings.own, sent.width), setup)
   changes = reflections.gather(findings.changed, sent.width)
 

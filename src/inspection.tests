@@ -1,6 +1,9 @@
+import random
 import ./captures
 import ./cable { Loss }
 import ./lines { Sample }
+import ./plain
+import ./trace { Level }
 
 // A capture in which each sample is 10 cm, and a pulse is sent at sample 10. Each echo is a
 // distance in samples and a percentage.
@@ -139,4 +142,76 @@ test "a trace that's identical to the reference has no faults" (
   }
 
   expect found.faults.is_empty()
+}
+
+fn plain_levels(samples: [Sample]) -> List<Level> {
+  baseline = plain.median(samples)
+  samples.map(sample => Level(sample - baseline))
+}
+
+fn plain_search(trace: [Sample], reference: [Sample], threshold: Threshold) -> Findings {
+  healthy = plain_levels(reference)
+  sent = plain.sent(healthy)
+  var remains = copy healthy, difference = plain_levels(trace)
+  remains[sent.start..sent.start + sent.shape.size].fill(0)
+  for i, level in healthy { difference[i] -= level }
+
+  faked = plain.noise(difference[..sent.start], sent.shape)
+  Findings {
+    size: reference.size,
+    sent,
+    own: plain.echoes(remains, sent.shape, threshold, 20),
+    changed: plain.echoes(difference, sent.shape, threshold, none),
+    noise: if faked >= threshold { faked } else { none },
+  }
+}
+
+// A square pulse of `width` samples at sample 10, and echoes that each have a sample and a
+// strength. The search's first tile has the pulse and is always read, so this has a second.
+fn two_tiles(width: Size, planted: [(Int, Int)]) -> List<Sample> {
+  var samples = List.filled(5000, Sample(0))
+  for (at, strength) in [(10, 1000)] + planted {
+    for edit sample in samples[at..at + width] { sample += i32(10 * strength) }
+  }
+
+  samples
+}
+
+// A pulse of one sample has the tightest bound there can be, so any less skips these echoes.
+test "an echo that just reaches the threshold is found, whichever trace it comes from" {
+  (in_trace, in_reference) = each((50, 0), (0, -50), (25, -25), (-49, 1), (-1, 49))
+  (trace, reference) = (two_tiles(1, [(4600, in_trace)]), two_tiles(1, [(4600, in_reference)]))
+  found = search(captures.of(trace), captures.of(reference), 50)
+  expect found.changed == [Echo { at: 4600, strength: in_trace - in_reference }]
+  expect found == plain_search(trace, reference, 50)
+}
+
+test "an echo of the reference's own that just counts is found" {
+  (strength, threshold) = each((20, 50), (-20, 50), (10, 10))
+  reference = captures.of(two_tiles(1, [(4600, strength)]))
+  expect search(reference, reference, threshold).own == [Echo { at: 4600, strength }]
+}
+
+// Each echo is within a thousandth or two of counting, and is shared between the traces.
+test "the search of two traces, with their real bounds, matches the plain version" (seed: Int) {
+  var rng = random.new(seed)
+  width = rng.choice([1, 2, 6, 20]) else panic("there's a choice")
+  threshold: Threshold = 10 + rng.below(60)
+  var in_trace = List<(Int, Int)>(), in_reference = List<(Int, Int)>()
+  for _ in 0..1 + rng.below(2) {
+    at = if rng.chance(0.3) { 4070 + rng.below(50) } else { 4400 + rng.below(550) }
+    sign = 2 * rng.below(2) - 1
+    own = if rng.chance(0.5) { 19 + rng.below(3) } else { rng.below(threshold) }
+    in_reference.push((at, -sign * own))
+    in_trace.push((at, sign * (threshold - own + rng.below(3) - 1)))
+  }
+
+  noise = rng.below(3)
+  captured = [in_trace, in_reference].map(planted => {
+    baseline = rng.below(4000) - 2000
+    two_tiles(width, planted).map(sample => Sample(sample + baseline + rng.below(noise + 1)))
+  })
+
+  (trace, reference) = (captures.of(captured[0]), captures.of(captured[1], 100 + rng.below(2000)))
+  expect search(trace, reference, threshold) == plain_search(captured[0], captured[1], threshold)
 }
