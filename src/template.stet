@@ -1,10 +1,13 @@
 // The pulse's shape, prepared for the search. It's split into a staircase and what's left over. The
 // staircase is quick to slide, since each stair is one product, and it gives an estimate of every
 // score. The rest only has to be slid where an estimate is close to the best.
+part proofs/template
+
 import cpu/simd512
+import ./exact { dot, has_norm_within, item, score }
 import ./pulse { Shape }
 import ./slide
-import ./trace { Level }
+import ./trace { Level, max_level }
 
 pub type Template {
   pub readonly size: Size,
@@ -12,69 +15,164 @@ pub type Template {
   // The scores that it gets against a copy of itself, at each shift where they overlap. Scores are
   // linear, so subtracting these does the same as subtracting an echo and sliding again.
   pub readonly overlaps: List<Int>,
+  split: Split,
+  pub readonly shape_norm: Int,
+  pub readonly rest_norm: Int,
+}
+  claim @size == @split.shape.size, @overlaps.size == 2 * @size - 1
+  claim @energy == exact.energy(@split.shape, 0, @size), @energy > 0
+  claim every i, overlap in @overlaps {
+    overlap == score(@split.shape, @split.shape, i - (@size - 1))
+  }
+  claim has_norm_within(@split.shape, 0, @size, @shape_norm)
+  claim has_norm_within(@split.rest, 0, @size, @rest_norm)
+
+pub spec fn Template.shape(self) -> [Level] { @split.shape }
+
+pub spec fn Template.rest(self) -> [Level] { @split.rest }
+
+type Split {
+  shape: ProofOnly<List<Level>>,
   stair_size: Size,
   stairs: List<Level>,
   rest: List<Level>,
-  shape_norm: Int,
-  rest_norm: Int,
 }
+  claim @stair_size >= 1, @stairs.size >= 1
+  claim @stairs.size * @stair_size <= @rest.size, @rest.size == @shape.size <= slide.max_weights
+  claim every k, weight in @shape { weight == item(@stairs, k / @stair_size) + @rest[k] }
 
-pub fn Template.new(shape: Shape) -> Template {
+fn Split.new(shape: Shape) -> Split {
+  claim result.shape == shape
+
   stair_size = shape.size.isqrt()
   var stairs = List<Level>(), rest = copy shape[..]
-  for at in 0..=shape.size - stair_size by stair_size {
+  for index in 0..shape.size / stair_size {
+    invariant stairs.size == index, rest.size == shape.size
+    invariant every k, weight in shape { weight == item(stairs, k / stair_size) + rest[k] }
+
     // The middle of the range leaves the least height, which suits narrow lanes.
+    at = index * stair_size
     (lowest, highest) = slide.extremes(shape[at..at + stair_size])
     stair = Level((lowest + highest) >> 1)
     stairs.push(stair)
-    for edit weight in rest[at..at + stair_size] { weight -= stair }
+    lower(edit rest[at..at + stair_size], stair)
+    prove every k in 0..shape.size { (k / stair_size == index) == (at <= k < at + stair_size) } by {
+      exact.quotient_is(k, stair_size, index)
+    }
   }
 
-  var template = Template {
+  Split { shape: proof_only(shape), stair_size, stairs, rest }
+}
+
+fn lower(edit weights: [Level], stair: Level) {
+  claim every k, weight in weights { weight == (old weights)[k] - stair }
+
+  for edit weight in weights { weight -= stair }
+}
+
+pub fn Template.new(shape: Shape) -> Template {
+  claim result.shape() == shape
+
+  split = Split(shape)
+  proof shape_has_energy(shape)
+  Template {
     size: shape.size,
     energy: energy(shape),
-    overlaps: [],
-    stair_size,
-    stairs,
+    overlaps: split.self_overlaps(shape),
     shape_norm: norm(energy(shape)),
-    rest_norm: norm(energy(rest)),
-    rest,
+    rest_norm: norm(energy(split.rest)),
+    split,
   }
-
-  template.overlaps = template.self_overlaps(shape)
-  template
 }
 
 // A shift to the left gives the same score as one to the right.
-fn Template.self_overlaps(self, shape: Shape) -> List<Int> {
+fn Split.self_overlaps(self, shape: Shape) -> List<Int> {
+  proved require shape == @shape
+  claim result.size == 2 * shape.size - 1
+  claim every i, overlap in result { overlap == score(shape, shape, i - (shape.size - 1)) }
+
   padded = shape + List.filled(shape.size.round_up(slide.block_size) - 1, Level(0))
-  var right = @estimates(padded)
-  for shift, correction in @corrections(padded) { right[shift] += correction }
-  right[1..shape.size].reversed() + right[..shape.size]
+  (estimates, corrections) = (@estimates(padded), slide.scores(padded, @rest))
+  right = List.filled_by(shape.size, shift => estimates[shift] + corrections[shift])
+  prove every shift, overlap in right {
+    overlap == score(shape, shape, shift) and overlap == score(shape, shape, -shift)
+  } by {
+    exact.dot_of_part(shape, padded, 0, shift, shape, shape.size)
+    overlap_is_even(shape, shift)
+  }
+
+  right[1..].reversed() + right
+}
+
+fn Split.estimates(self, levels: [Level]) -> List<Int> {
+  require @rest.size <= levels.size
+  claim result.size == levels.size - @rest.size + 1
+  claim every at, estimate in result {
+    estimate + score(levels, @rest, at) == score(levels, @shape, at)
+  }
+
+  count = levels.size - @rest.size + 1 + (@stairs.size - 1) * @stair_size
+  sums = running_sums(levels, @stair_size, count)
+  found = slide.spaced_scores(sums, @stairs, @stair_size)
+  prove every at, estimate in found {
+    estimate + score(levels, @rest, at) == score(levels, @shape, at)
+  } by {
+    parts_add_up(self, levels, sums, at)
+  }
+
+  found
+}
+
+// Each of these is the sum of the levels under a stair that starts there.
+fn running_sums(levels: [Level], stair_size: Size, count: Size) -> List<i32> {
+  require stair_size >= 1, stair_size - 1 + count <= levels.size
+  claim result.size == count, slide.are_sums_of(stair_size, result)
+  claim every at, sum in result { sum == total(levels, at, stair_size) }
+
+  var sums = List.filled(count, i32(0)), sum: i32 = 0
+  for at in 0..stair_size - 1 {
+    invariant sum == total(levels, 0, at)
+
+    sum += levels[at]
+  }
+
+  entering = levels[stair_size - 1..stair_size - 1 + count]
+  for at in 0..count {
+    invariant sums.size == count, sum == total(levels, at, stair_size - 1)
+    invariant every i in 0..at { sums[i] == total(levels, i, stair_size) }
+
+    sums[at] = sum + entering[at]
+    sum += entering[at] - levels[at]
+    proof total_slides(levels, at, stair_size - 1)
+  }
+
+  prove every at, found in sums { found.abs() <= stair_size * max_level } by {
+    total_is_within(levels, at, stair_size)
+  }
+
+  sums
 }
 
 // Estimates the score at each position where all of the shape fits.
 pub fn Template.estimates(self, levels: [Level]) -> List<Int> {
   require @size <= levels.size
-
-  // Each of these is the sum of the levels under a stair that starts there.
-  var sums = List.filled(levels.size - @size + 1 + (@stairs.size - 1) * @stair_size, i32(0))
-  var sum: i32 = 0
-  for level in levels[..@stair_size - 1] { sum += level }
-  entering = levels[@stair_size - 1..@stair_size - 1 + sums.size]
-  for at, edit total in sums {
-    total = sum + entering[at]
-    sum += entering[at] - levels[at]
+  claim result.size == levels.size - @size + 1
+  claim every at, estimate in result {
+    estimate + score(levels, @rest(), at) == score(levels, @shape(), at)
   }
 
-  slide.spaced_scores(sums, @stairs, @stair_size)
+  @split.estimates(levels)
 }
 
 // What has to be added to each estimate to make it exact.
-pub fn Template.corrections(self, levels: [Level]) -> List<Int> { slide.scores(levels, @rest) }
+pub fn Template.corrections(self, levels: [Level]) -> List<Int> {
+  claim result.size == levels.size - @size + 1
+  claim every at, correction in result { correction == score(levels, @rest(), at) }
 
-// The most that a correction can be, either way, over levels with this norm. A sum of products is
-// never more than the product of the two norms, which is the Cauchy-Schwarz inequality.
+  slide.scores(levels, @split.rest)
+}
+
+// The most that a correction can be, either way, over levels with this norm.
 pub fn Template.max_correction(self, levels_norm: Int) -> Int { levels_norm * @rest_norm }
 
 // The most that a score can be, likewise.
@@ -83,16 +181,23 @@ pub fn Template.max_score(self, levels_norm: Int) -> Int { levels_norm * @shape_
 // The sum of the squares. The limit on the size keeps it under 2^53, so `+%` never wraps.
 pub simd fn energy(levels: [Level]) -> Int {
   require levels.size <= slide.max_weights
+  claim result == exact.energy(levels, 0, levels.size)
 
   simd512.enable()
   var sum = 0
-  for level in levels { sum = sum +% Int(level) * Int(level) }
+  for at, level in levels {
+    invariant sum == exact.energy(levels, 0, at), sum <= at * max_level * max_level
+
+    sum = sum +% Int(level) * Int(level)
+  }
+
   sum
 }
 
 // The square root of an energy, rounded up.
 pub fn norm(energy: Int) -> Int {
   require energy >= 0
+  claim result >= 0, energy <= result * result
 
   root = energy.isqrt()
   if root * root == energy { root } else { root + 1 }

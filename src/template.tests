@@ -17,7 +17,8 @@ test "estimates and their corrections add up to the plain scores" (seed: Int, sh
 
 test "a signal that's just like the rest needs the most correction" (shape: Shape) {
   pulse = Template(shape)
-  expect pulse.corrections(pulse.rest)[0] <= pulse.max_correction(norm(energy(pulse.rest)))
+  expect pulse.corrections(pulse.split.rest)[0]
+    <= pulse.max_correction(norm(energy(pulse.split.rest)))
 }
 
 test "the overlaps are the shape's scores against itself" (shape: Shape) {

@@ -10,7 +10,9 @@ import ./summary { block_size }
 import ./template { norm }
 
 // A sample's height above its trace's baseline, or the difference between two such heights.
-pub type Level = i32 where -196_606 <= it <= 196_606
+pub type Level = i32 where -max_level <= it <= max_level
+
+pub const max_level = 196_606
 
 pub type Trace {
   text: Source,

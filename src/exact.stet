@@ -1,0 +1,136 @@
+// The sums that the search is about, in arithmetic that can't overflow, and some facts about them.
+// Only claims use these.
+
+// A list counts as zeros beyond both of its ends.
+pub spec fn item(all: [Int], at: Int) -> Int { all.get(at) else 0 }
+
+// The sum of `count` products, of the items from `a[i]` on with those from `b[j]` on.
+pub spec fn dot(a: [Int], i: Int, b: [Int], j: Int, count: Int) -> Int {
+  if count <= 0 { return 0 }
+  dot(a, i, b, j, count - 1) + item(a, i + count - 1) * item(b, j + count - 1)
+}
+
+// How well the weights match the signal at this position.
+pub spec fn score(signal: [Int], weights: [Int], at: Int) -> Int {
+  dot(signal, at, weights, 0, weights.size)
+}
+
+// The score of the first `count` weights, if each applies to every `spacing`th item.
+pub spec fn spaced_score(signal: [Int], weights: [Int], at: Int, spacing: Int, count: Int) -> Int {
+  if count <= 0 { return 0 }
+  spaced_score(signal, weights, at, spacing, count - 1)
+    + item(signal, at + (count - 1) * spacing) * item(weights, count - 1)
+}
+
+// The sum of the squares of the items in `from..to`.
+pub spec fn energy(all: [Int], from: Int, to: Int) -> Int {
+  claim result >= 0
+  decreases to - from
+
+  if to <= from { return 0 }
+  energy(all, from, to - 1) + item(all, to - 1) * item(all, to - 1)
+}
+
+// The norm of some items is the square root of their energy.
+pub spec fn has_norm_within(all: [Int], from: Int, to: Int, norm: Int) -> Bool {
+  norm >= 0 and energy(all, from, to) <= norm * norm
+}
+
+pub proof fn quotient_is(n: Int, divisor: Int, quotient: Int) {
+  require n >= 0, divisor > 0
+  claim (n / divisor == quotient) == (quotient * divisor <= n < quotient * divisor + divisor)
+}
+
+pub proof fn dot_splits(a: [Int], i: Int, b: [Int], j: Int, first: Int, count: Int) {
+  require 0 <= first <= count
+  claim dot(a, i, b, j, count)
+    == dot(a, i, b, j, first) + dot(a, i + first, b, j + first, count - first)
+}
+
+// `part` is a copy of `whole[start..]`, or of the front of that.
+pub proof fn dot_of_part(whole: [Int], part: [Int], start: Int, i: Int, b: [Int], count: Int) {
+  require every k in i..i + count { item(part, k) == item(whole, start + k) }
+  claim dot(part, i, b, 0, count) == dot(whole, start + i, b, 0, count)
+}
+
+pub proof fn dot_is_within(a: [Int], i: Int, b: [Int], j: Int, count: Int, most: Int) {
+  require count >= 0, every k in 0..count { (item(a, i + k) * item(b, j + k)).abs() <= most }
+  claim dot(a, i, b, j, count).abs() <= count * most
+}
+
+pub proof fn dot_commutes(a: [Int], i: Int, b: [Int], j: Int, count: Int) {
+  claim dot(a, i, b, j, count) == dot(b, j, a, i, count)
+}
+
+pub proof fn product_is_within(x: Int, y: Int, most_x: Int, most_y: Int) {
+  require x.abs() <= most_x, y.abs() <= most_y
+  claim (x * y).abs() <= most_x * most_y
+}
+
+pub proof fn energy_splits(all: [Int], from: Int, middle: Int, to: Int) {
+  require from <= middle <= to
+  claim energy(all, from, to) == energy(all, from, middle) + energy(all, middle, to)
+}
+
+pub proof fn energy_grows(all: [Int], outer_from: Int, from: Int, to: Int, outer_to: Int) {
+  require outer_from <= from <= to <= outer_to
+  claim energy(all, from, to) <= energy(all, outer_from, outer_to)
+
+  energy_splits(all, outer_from, from, outer_to)
+  energy_splits(all, from, to, outer_to)
+}
+
+pub proof fn energy_of_part(whole: [Int], part: [Int], start: Int, from: Int, to: Int) {
+  require every k in from..to { item(part, k) == item(whole, start + k) }
+  claim energy(part, from, to) == energy(whole, start + from, start + to)
+}
+
+// The Cauchy-Schwarz inequality: a sum of products is never more than the product of the two norms.
+pub proof fn cauchy_schwarz(a: [Int], i: Int, b: [Int], j: Int, count: Int, p: Int, q: Int) {
+  require has_norm_within(a, i, i + count, p), has_norm_within(b, j, j + count, q)
+  claim dot(a, i, b, j, count).abs() <= p * q
+
+  sum = dot(a, i, b, j, count)
+  (of_a, of_b) = (energy(a, i, i + count), energy(b, j, j + count))
+  if p == 0 {
+    squares_are_positive(a, i, b, j, count, of_b + 1, sum.sign())
+  } else if q == 0 {
+    squares_are_positive(a, i, b, j, count, sum.sign(), of_a + 1)
+  } else {
+    squares_are_positive(a, i, b, j, count, q, p)
+    squares_are_positive(a, i, b, j, count, q, -p)
+    prove q * q * of_a <= q * q * p * p, p * p * of_b <= p * p * q * q
+    prove p * q * sum.abs() <= p * q * (p * q)
+  }
+}
+
+// This is the sum of (x * a - y * b)², multiplied out.
+proof fn squares_are_positive(a: [Int], i: Int, b: [Int], j: Int, count: Int, x: Int, y: Int) {
+  claim 2 * x * y * dot(a, i, b, j, count)
+    <= x * x * energy(a, i, i + count) + y * y * energy(b, j, j + count)
+
+  if count > 0 {
+    squares_are_positive(a, i, b, j, count - 1, x, y)
+    gap = x * item(a, i + count - 1) - y * item(b, j + count - 1)
+    prove gap * gap >= 0
+  }
+}
+
+// The triangle inequality: the norm of a difference is at most the sum of the two norms.
+pub proof fn triangle(gaps: [Int], a: [Int], b: [Int], from: Int, to: Int, p: Int, q: Int) {
+  require every k in from..to { item(gaps, k) == item(a, k) - item(b, k) }
+  require has_norm_within(a, from, to, p), has_norm_within(b, from, to, q)
+  claim has_norm_within(gaps, from, to, p + q)
+
+  energy_of_difference(gaps, a, b, from, to)
+  cauchy_schwarz(a, from, b, from, to - from, p, q)
+}
+
+proof fn energy_of_difference(gaps: [Int], a: [Int], b: [Int], from: Int, to: Int) {
+  require every k in from..to { item(gaps, k) == item(a, k) - item(b, k) }
+  claim energy(gaps, from, to)
+    == energy(a, from, to) - 2 * dot(a, from, b, from, to - from) + energy(b, from, to)
+  decreases to - from
+
+  if from < to { energy_of_difference(gaps, a, b, from, to - 1) }
+}
