@@ -60,6 +60,8 @@ pub fn find<S: Signal>(
   var search = Search(signal, pulse, tiling, least_score)
   var energy_left = max_energy, has_gone_under = false
   while search.strongest(signal, pulse, least_score) is some(echo) {
+    invariant search.is_for(pulse)
+
     if echo.strength.abs() < threshold { has_gone_under = true }
     energy_left -= echo.strength * echo.strength
     if energy_left < 0 {
@@ -84,6 +86,8 @@ fn Tiling.samples(self, first: Size, count: Size, pulse: Template) -> (Size, Siz
 }
 
 fn Tiling.read<S: Signal>(self, index: Size, signal: S, pulse: Template) -> Stretch {
+  claim if succeeds { result.is_for(pulse) }
+
   (start, end) = @samples(index, 1, pulse)
   Stretch(signal.levels(start, end), pulse)
 }
@@ -96,9 +100,31 @@ type Search {
   found: List<Echo>,
 }
 
+spec fn Search.is_for(self, pulse: Template) -> Bool {
+  every _, kept in @tiles { kept.is_for(pulse) }
+}
+
 data Scored { index: Size, ceiling: Int, tile: Tile? }
 
+spec fn Scored.is_for(self, pulse: Template) -> Bool {
+  if @tile is some(kept) { kept.is_for(pulse) } else { true }
+}
+
+fn Scored.new(index: Size, take stretch: Stretch, pulse: Template, least_score: Int) -> Scored {
+  proved require stretch.is_for(pulse)
+  claim result.is_for(pulse)
+
+  ceiling = stretch.ceiling(pulse)
+  if ceiling < least_score { return Scored { index, ceiling, tile: none } }
+
+  var fresh = Tile(stretch, pulse)
+  is_kept = fresh.reaches(least_score, pulse)
+  Scored { index, ceiling: fresh.ceiling(), tile: if is_kept { fresh } else { none } }
+}
+
 fn Search.new<S: Signal>(signal: S, pulse: Template, tiling: Tiling, least_score: Int) -> Search {
+  claim if succeeds { result.is_for(pulse) }
+
   var search = Search { tiling, ceilings: [], tiles: Map(), found: [] }, loud = List<Size>()
   search.ceilings.reserve_exact(tiling.count())
   search.add_ceilings(tiling.count(), signal, pulse, least_score)
@@ -109,17 +135,12 @@ fn Search.new<S: Signal>(signal: S, pulse: Template, tiling: Tiling, least_score
   if loud.size < min_tiles_for_cores { return search }
 
   // `strongest` would do all this by itself, but on one core.
-  scored = cores.map(loud, index => {
-    stretch = tiling.read(index, signal, pulse)
-    ceiling = stretch.ceiling(pulse)
-    if ceiling < least_score { return Scored { index, ceiling, tile: none } }
-
-    var fresh = Tile(stretch, pulse)
-    is_kept = fresh.reaches(least_score, pulse)
-    Scored { index, ceiling: fresh.ceiling(), tile: if is_kept { fresh } else { none } }
-  })
-
+  scored =
+    cores.map(loud, index => Scored(index, tiling.read(index, signal, pulse), pulse, least_score))
+  prove every one in scored { one.is_for(pulse) }
   for one in take scored {
+    invariant search.is_for(pulse)
+
     search.ceilings[one.index] = one.ceiling
     if take one.tile is some(kept) { search.tiles[one.index] = kept }
   }
@@ -136,6 +157,8 @@ fn Search.add_ceilings<S: Signal>(
   pulse: Template,
   least_score: Int,
 ) {
+  claim identical(@tiles, old @tiles)
+
   (start, end) = @tiling.samples(@ceilings.size, count, pulse)
   ceiling = full_strength * pulse.max_score(signal.max_norm(start, end, pulse.size))
   if ceiling < least_score or count == 1 {
@@ -148,7 +171,12 @@ fn Search.add_ceilings<S: Signal>(
 
 // Looks closer at the first tile with the highest ceiling, until that ceiling is a real score.
 fn Search.strongest<S: Signal>(edit self, signal: S, pulse: Template, least_score: Int) -> Echo? {
+  proved require @is_for(pulse)
+  claim @is_for(pulse)
+
   loop {
+    invariant @is_for(pulse)
+
     ceiling = tile.peak(@ceilings)
     if ceiling < least_score { return none }
 
@@ -163,6 +191,8 @@ fn Search.strongest<S: Signal>(edit self, signal: S, pulse: Template, least_scor
     } else {
       var fresh = Tile(@tiling.read(index, signal, pulse), pulse)
       for echo in @found {
+        invariant fresh.is_for(pulse)
+
         fresh.subtract(pulse.overlaps, echo.first_overlap(pulse) - start, echo.strength)
       }
 
@@ -173,10 +203,15 @@ fn Search.strongest<S: Signal>(edit self, signal: S, pulse: Template, least_scor
 }
 
 fn Search.subtract(edit self, echo: Echo, pulse: Template) {
+  proved require @is_for(pulse)
+  claim @is_for(pulse)
+
   @found.push(echo)
   first = echo.first_overlap(pulse)
   end = min(first + pulse.overlaps.size, @tiling.positions)
   for index in max(first, 0) / @tiling.tile_size..end.ceil_div(@tiling.tile_size) {
+    invariant @is_for(pulse)
+
     from = first - index * @tiling.tile_size
     if edit @tiles.get(index) is some(kept) {
       kept.subtract(pulse.overlaps, from, echo.strength)

@@ -41,6 +41,15 @@ pub proof fn quotient_is(n: Int, divisor: Int, quotient: Int) {
   claim (n / divisor == quotient) == (quotient * divisor <= n < quotient * divisor + divisor)
 }
 
+// How far from zero the values reach.
+pub spec fn peak(values: [Int]) -> Int {
+  claim result >= 0, every value in values { value.abs() <= result }
+  claim result == 0 or any value in values { value.abs() == result }
+
+  last = values.last() else return 0
+  max(peak(values[..values.size - 1]), last.abs())
+}
+
 pub proof fn dot_splits(a: [Int], i: Int, b: [Int], j: Int, first: Int, count: Int) {
   require 0 <= first <= count
   claim dot(a, i, b, j, count)

@@ -13,6 +13,9 @@ pub const block_size = 64
 // With more weights, the sums of the search might not fit in 64 bits.
 pub const max_weights = 65_536
 
+// No score is further from zero than this, which is under 2^52.
+pub const max_score = max_weights * max_level * max_level
+
 // Narrow lanes don't pay if they have to be emptied more often than this.
 const min_run = 8
 
@@ -55,7 +58,13 @@ pub fn spaced_scores(signal: [i32], weights: [Level], spacing: Size) -> List<Int
   proved require are_sums_of(spacing, signal)
   claim result.size == signal.size - (weights.size - 1) * spacing
   claim every at, found in result {
-    found == spaced_score(signal, weights, at, spacing, weights.size)
+    found == spaced_score(signal, weights, at, spacing, weights.size) and found.abs() <= max_score
+  }
+
+  prove every at in 0..signal.size {
+    spaced_score(signal, weights, at, spacing, weights.size).abs() <= max_score
+  } by {
+    spaced_score_fits(signal, weights, at, spacing, weights.size)
   }
 
   var found = List.filled(signal.size - (weights.size - 1) * spacing, 0)

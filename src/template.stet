@@ -107,6 +107,7 @@ fn Split.self_overlaps(self, shape: Shape) -> List<Int> {
 fn Split.estimates(self, levels: [Level]) -> List<Int> {
   require @rest.size <= levels.size
   claim result.size == levels.size - @rest.size + 1
+  claim every estimate in result { estimate.abs() <= slide.max_score }
   claim every at, estimate in result {
     estimate + score(levels, @rest, at) == score(levels, @shape, at)
   }
@@ -157,6 +158,7 @@ fn running_sums(levels: [Level], stair_size: Size, count: Size) -> List<i32> {
 pub fn Template.estimates(self, levels: [Level]) -> List<Int> {
   require @size <= levels.size
   claim result.size == levels.size - @size + 1
+  claim every estimate in result { estimate.abs() <= slide.max_score }
   claim every at, estimate in result {
     estimate + score(levels, @rest(), at) == score(levels, @shape(), at)
   }

@@ -115,7 +115,7 @@ proof fn narrow_sum_fits(signal: [i16], weights: [i16], at: Int, count: Int) {
   }
 }
 
-pub proof fn spaced_score_fits(signal: [Int], weights: [Level], at: Int, spacing: Int, count: Int) {
+proof fn spaced_score_fits(signal: [Int], weights: [Level], at: Int, spacing: Int, count: Int) {
   require count >= 0, spacing >= 0, are_sums_of(spacing, signal)
   claim spaced_score(signal, weights, at, spacing, count).abs()
     <= count * spacing * max_level * max_level
