@@ -103,7 +103,18 @@ pub fn Numbers.part(self, from: Size, to: Size) -> Numbers {
 }
 
 pub inline fn Numbers.at(self, i: Size) -> i32 {
+  require i < @ones.size
+  claim never panics
+
   i32(i8.wrap(@ones[i])) + 10 * i32(i8.wrap(@tens[i])) + 1000 * i32(i8.wrap(@thousands[i]))
+}
+
+pub spec fn Numbers.values(self) -> [Int] {
+  opaque
+
+  claim result.size == @ones.size, every i, value in result { value == @at(i) }
+
+  range_list(0, @ones.size).map(i => Int(@at(i)))
 }
 
 // Returns how many lines there are, or none if it's found that they aren't all usual ones.

@@ -4,6 +4,15 @@
 // A list counts as zeros beyond both of its ends.
 pub spec fn item(all: [Int], at: Int) -> Int { all.get(at) else 0 }
 
+// The same items, measured from `zero`.
+pub spec fn measured_from(zero: Int, all: [Int]) -> [Int] {
+  opaque
+
+  claim result.size == all.size, every i, one in all { result[i] == one - zero }
+
+  all.map(one => one - zero)
+}
+
 // The sum of `count` products, of the items from `a[i]` on with those from `b[j]` on.
 pub spec fn dot(a: [Int], i: Int, b: [Int], j: Int, count: Int) -> Int {
   if count <= 0 { return 0 }
