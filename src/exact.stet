@@ -50,6 +50,11 @@ pub proof fn quotient_is(n: Int, divisor: Int, quotient: Int) {
   claim (n / divisor == quotient) == (quotient * divisor <= n < quotient * divisor + divisor)
 }
 
+// No `run` items in a row within `start..end` have a greater norm.
+pub spec fn has_runs_within(all: [Int], start: Int, end: Int, run: Int, norm: Int) -> Bool {
+  every at in start..=end - run { has_norm_within(all, at, at + run, norm) }
+}
+
 // How far from zero the values reach.
 pub spec fn peak(values: [Int]) -> Int {
   claim result >= 0, every value in values { value.abs() <= result }
@@ -101,6 +106,27 @@ pub proof fn energy_grows(all: [Int], outer_from: Int, from: Int, to: Int, outer
 pub proof fn energy_of_part(whole: [Int], part: [Int], start: Int, from: Int, to: Int) {
   require every k in from..to { item(part, k) == item(whole, start + k) }
   claim energy(part, from, to) == energy(whole, start + from, start + to)
+}
+
+// `root` is at least the square root of `count`.
+pub proof fn heights_limit_norm(all: [Int], from: Int, count: Int, height: Int, root: Int) {
+  require 0 <= count <= root * root, root >= 0, height >= 0
+  require every k in from..from + count { item(all, k).abs() <= height }
+  claim has_norm_within(all, from, from + count, height * root)
+
+  heights_limit_energy(all, from, count, height)
+  prove count * (height * height) <= root * root * (height * height)
+}
+
+proof fn heights_limit_energy(all: [Int], from: Int, count: Int, height: Int) {
+  require count >= 0, every k in from..from + count { item(all, k).abs() <= height }
+  claim energy(all, from, from + count) <= count * (height * height)
+  decreases count
+
+  if count > 0 {
+    heights_limit_energy(all, from, count - 1, height)
+    product_is_within(item(all, from + count - 1), item(all, from + count - 1), height, height)
+  }
 }
 
 // The Cauchy-Schwarz inequality: a sum of products is never more than the product of the two norms.

@@ -1,5 +1,7 @@
 // Reads all of a trace's text once, on every core. It checks each line, and keeps just a summary of
 // each piece and a tally for the median.
+part proofs/scan
+
 import cores
 import ./digits { Decoder }
 import ./lines { ReadError, Sample }
@@ -15,15 +17,42 @@ pub data Piece {
   summary: Summary,
 }
 
+// The index of the sample after a piece's last, of `size` in all.
+pub spec fn end_of(pieces: [Piece], index: Int, size: Int) -> Int {
+  pieces.get(index + 1)?.first else size
+}
+
+// The pieces divide the samples among them, and each one's summary is true of its share.
+pub spec fn describe(pieces: [Piece], samples: [Int], centre: Int) -> Bool {
+  opaque
+
+  (pieces.first()?.first else samples.size) == 0
+    and (every sample in samples { -32_768 <= sample <= 65_535 })
+    and every index, piece in pieces {
+      end = end_of(pieces, index, samples.size)
+      piece.first < end <= samples.size
+        and piece.summary.describes(samples[piece.first..end], centre)
+    }
+}
+
 pub data Outline {
   pieces: List<Piece>,
-  size: Size,      // How many samples there are.
+  size: Size,  // How many samples there are.
   median: Sample,  // The middle sample, or the higher of two.
   centre: Sample,  // The guess at the median, from which the summaries measure energy.
+  samples: ProofOnly<List<Int>>,  // All that were decoded, in order.
 }
 
 // The outline of the lines so far. The tally's window very likely holds the median.
-data Scan { pieces: List<Piece>, size: Size, lines: Size, centre: Sample, counted: Tally }
+type Scan {
+  pieces: List<Piece> = [],
+  size: Size = 0,
+  lines: Size = 0,
+  centre: Sample,
+  counted: Tally,
+  samples: ProofOnly<List<Int>> = proof_only([]),
+}
+  claim @size == @samples.size, describe(@pieces, @samples, @centre)
 
 // How many pieces are read with one call.
 const pieces_per_read = 8
@@ -40,6 +69,9 @@ const max_reach = 512
 // Fails with the first bad line. The pieces have about `piece_bytes` of text each.
 pub fn run(text: Source, piece_bytes: Size) -> Outline {
   require piece_bytes >= 8
+  claim if succeeds {
+    result.size == result.samples.size and describe(result.pieces, result.samples, result.centre)
+  }
 
   guess = probe(text, piece_bytes / 8)
   var found = scan_all(text, piece_bytes, guess)
@@ -52,7 +84,8 @@ pub fn run(text: Source, piece_bytes: Size) -> Outline {
   }
 
   median = found.median() else fail text.changed()
-  Outline { size: found.size, median, centre: found.centre, pieces: take found.pieces }
+  Scan { pieces, size, centre, samples, .. } = take found
+  Outline { pieces, size, median, centre, samples }
 }
 
 fn Scan.median(self) -> Sample? { @counted.sample_at(@size / 2) }
@@ -121,7 +154,7 @@ fn probe(text: Source, probe_bytes: Size) -> Scan {
   from = all.sample_at(middle - found.size / 32) else panic("the window has them all")
   to = all.sample_at(middle + found.size / 32) else panic("the window has them all")
   counted = Tally(max(from, centre - max_reach), min(to, centre + max_reach))
-  Scan { pieces: [], size: 0, lines: 0, centre, counted }
+  Scan { centre, counted }
 }
 
 // Adds the lines that begin in `from..to` to an empty scan.
@@ -162,8 +195,7 @@ fn Scan.add(edit self, text: [u8], at: Size, edit scratch: Scratch) {
   if scratch.decoder.decode(text)
       and summary.of_numbers(scratch.decoder.numbers(), @centre, edit @counted, edit scratch.places)
         is some(found) {
-    @pieces.push(Piece { at, first: @size, summary: found })
-    @size += scratch.decoder.count
+    @add_piece(at, found, scratch.decoder.count, proof_only(scratch.decoder.numbers().values()))
     @lines += scratch.decoder.count
     return
   }
@@ -176,13 +208,37 @@ fn Scan.add(edit self, text: [u8], at: Size, edit scratch: Scratch) {
   @lines += count
   if scratch.samples.is_empty() { return }
   found = summary.of_samples(scratch.samples, @centre, edit @counted)
-  @pieces.push(Piece { at, first: @size, summary: found })
-  @size += scratch.samples.size
+  @add_piece(at, found, scratch.samples.size, proof_only(scratch.samples))
+}
+
+fn Scan.add_piece(edit self, at: Size, found: Summary, count: Size, samples: ProofOnly<List<Int>>) {
+  proved require count == samples.size, count > 0, found.describes(samples, @centre)
+  claim @samples == old @samples + samples
+
+  piece = Piece { at, first: @size, summary: found }
+  proof {
+    one_piece(Piece { ..piece, first: 0 }, samples, @centre)
+    joined(@pieces, @samples, [Piece { ..piece, first: 0 }], samples, @pieces + [piece], @centre)
+  }
+
+  @pieces.push(piece)
+  @size += count
+  @samples = proof_only(@samples + samples)
 }
 
 fn Scan.append(edit self, next: Scan) {
-  for piece in next.pieces { @pieces.push(Piece { ..piece, first: @size + piece.first }) }
+  require @centre == next.centre
+  claim @samples == old @samples + next.samples
+
+  for index, piece in next.pieces {
+    invariant is_joined(@pieces, old @pieces, next.pieces[..index], @size)
+
+    @pieces.push(Piece { ..piece, first: @size + piece.first })
+  }
+
+  proof joined(old @pieces, @samples, next.pieces, next.samples, @pieces, @centre)
   @size += next.size
+  @samples = proof_only(@samples + next.samples)
   @lines += next.lines
   @counted.merge(next.counted)
 }

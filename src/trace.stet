@@ -1,10 +1,13 @@
 // A trace is what the digitiser captured: one sample on each line of a text file. Its samples
 // aren't kept, but read again from the text when they're needed, which is seldom since most are
 // quiet.
+part proofs/trace
+
 import io
 import ./digits { Decoder }
+import ./exact { has_norm_within, measured_from }
 import ./lines { Sample }
-import ./scan { Piece }
+import ./scan { Piece, end_of }
 import ./source { Source }
 import ./summary { block_size }
 import ./template { norm }
@@ -19,7 +22,16 @@ pub type Trace {
   pub readonly size: Size,        // How many samples there are.
   pub readonly baseline: Sample,  // What the digitiser reads while the cable is quiet.
   pieces: List<Piece>,
-  centre: Sample,  // What the pieces' energy is measured from.
+  centre: Sample,                 // What the pieces' energy is measured from.
+  scanned: ProofOnly<List<Int>>,  // The samples that were decoded when the pieces were made.
+}
+  claim @size == @scanned.size, scan.describe(@pieces, @scanned, @centre)
+
+// The height above the baseline of each sample, as the scan saw it.
+pub spec fn Trace.heights(self) -> [Int] {
+  claim result.size == @size
+
+  measured_from(@baseline, @scanned)
 }
 
 // Skips blank lines, and comments that begin with #.
@@ -38,6 +50,7 @@ pub fn parse(take text: Source, piece_bytes: Size = 16_384) -> Trace {
     size: found.size,
     baseline: found.median,
     centre: found.centre,
+    scanned: found.samples,
     pieces: take found.pieces,
   }
 }
@@ -102,25 +115,48 @@ pub fn Trace.lower_until(self, height: Int) -> Size {
 // No `run` levels in a row within `start..end` have a greater norm.
 pub fn Trace.max_norm(self, start: Size, end: Size, run: Size) -> Int {
   require start < end <= @size, run > 0
+  claim exact.has_runs_within(@heights(), start, end, run, result)
 
   (from, to) = @pieces_of(start, end)
-  pieces = @pieces[from..to]
   var loudest = 0, shortest = run + 1
-  for piece in pieces { loudest = max(loudest, piece.summary.loudest) }
-  for i in 2..pieces.size {
-    shortest = min(shortest, pieces[i].first - pieces[i - 1].first)
+  for i in from..to {
+    invariant loudest >= 0, every k in from..i { @pieces[k].summary.loudest <= loudest }
+
+    loudest = max(loudest, @pieces[i].summary.loudest)
+  }
+
+  for i in from + 1..max(to - 1, from + 1) {
+    invariant shortest > 0,
+      every k in from + 1..i { shortest <= end_of(@pieces, k, @size) - @pieces[k].first }
+
+    shortest = min(shortest, @pieces[i + 1].first - @pieces[i].first)
   }
 
   // A run that leaves a piece takes one more block for that piece's last, unless it all fits in
   // that block. It also takes one more for each piece that it has whole.
   blocks = (run - 1).ceil_div(block_size) + 1 + Int(run > block_size) + run / shortest
-  by_blocks = block_norm(blocks, loudest) + Int(@centre - @baseline).abs() * norm(run)
-  min(by_blocks, max_height * norm(run))
+  (of_blocks, of_ones) = (block_norm(blocks, loudest), norm(run))
+  by_blocks = of_blocks + Int(@centre - @baseline).abs() * of_ones
+  prove every at in start..=end - run {
+    has_norm_within(@heights(), at, at + run, by_blocks)
+      and has_norm_within(@heights(), at, at + run, max_height * of_ones)
+  } by {
+    run_fits_in_blocks(self, Span { from, to, loudest, shortest }, at, run)
+    centre_moves(self, at, run, of_blocks, of_ones)
+    exact.heights_limit_norm(@heights(), at, run, max_height, of_ones)
+  }
+
+  min(by_blocks, max_height * of_ones)
 }
 
 // The norm of this many blocks. It's exact unless their energy is too great for an Int.
 fn block_norm(blocks: Int, energy: Int) -> Int {
-  blocks.checked_mul(energy).map(total => norm(total)) else norm(blocks) * norm(energy)
+  claim result >= 0, blocks * energy <= result * result
+
+  if blocks.checked_mul(energy) is some(total) { return norm(total) }
+  (of_count, of_one) = (norm(blocks), norm(energy))
+  proof exact.product_is_within(blocks, energy, of_count * of_count, of_one * of_one)
+  of_count * of_one
 }
 
 // The greatest distance between two samples.
@@ -131,6 +167,15 @@ pub fn Trace.changed(self) -> io.Error { @text.changed() }
 
 // The range of pieces that hold the samples in `start..end`.
 fn Trace.pieces_of(self, start: Size, end: Size) -> (Size, Size) {
+  claim if start < end <= @size {
+    (from, to) = result
+    to <= @pieces.size
+      and from < @pieces.size
+      and to > 0
+      and @pieces[from].first <= start
+      and end <= end_of(@pieces, to - 1, @size)
+  }
+
   (
     @pieces.partition_point(piece => piece.first <= start) - 1,
     @pieces.partition_point(piece => piece.first < end),
