@@ -1,8 +1,12 @@
 // Reading and searching, written in the slow and obvious way. The program never runs this. It's
 // what the fast code is compared with, so it mustn't share any of that code.
+part proofs/plain
+
 import ./echoes { Echo, Threshold, TooMuchEnergy }
+import ./exact { dot, item }
 import ./lines { ReadError, Sample }
 import ./pulse { Missing, Pulse, Shape }
+import ./pursuit { Residue }
 import ./trace { Level }
 
 pub fn samples(text: [u8]) -> List<Sample> {
@@ -91,18 +95,39 @@ pub fn echoes(
   faintest: Threshold?,
 ) -> List<Echo> {
   require shape.size <= signal.size
+  spec weakest = min(threshold, faintest else threshold)
+  spec answer = Residue { signal, shape }.echoes(threshold, weakest)
+  claim if answer is some(expected) { succeeds and result == expected } else { fails }
 
   shape_energy = shape.sum(weight => Int(weight) * weight)
   var left = signal.map(level => 1000 * Int(level)), found = List<Echo>()
+  proof starting_out(signal, shape, left)
   loop {
+    spec residue = Residue { signal, shape, found }
+
+    invariant residue.echoes(threshold, weakest) == answer, residue.energy_used() >= 0
+    invariant is_left_of(left, residue)
+
     var best_at = 0, best_score = 0
     for at in 0..left.size - shape.size + 1 {
+      invariant if at == 0 {
+        best_at == 0 and best_score == 0
+      } else {
+        residue.is_strongest(best_at, at) and best_score == residue.score(best_at)
+      }
+
       var score = 0
-      for k, weight in shape { score += weight * left[at + k] }
+      for k, weight in shape {
+        invariant score == dot(left, at, shape, 0, k)
+
+        score += weight * left[at + k]
+      }
+
       if score.abs() > best_score.abs() { (best_at, best_score) = (at, score) }
     }
 
     strength = best_score / shape_energy
+    proof pursuit.next_echo(residue, Echo { at: best_at, strength }, threshold, weakest)
     counts = strength.abs() >= threshold or (faintest is some(least) and strength.abs() >= least)
     if not counts { return found }
     found.push(Echo { at: best_at, strength })
@@ -111,6 +136,16 @@ pub fn echoes(
       return found[..found.size - 1]
     }
 
-    for k, weight in shape { left[best_at + k] -= strength * weight }
+    spec before = left
+    for k, weight in shape {
+      invariant left.size == before.size,
+        every i, level in left {
+          level == before[i] - if i < best_at + k { strength * item(shape, i - best_at) } else { 0 }
+        }
+
+      left[best_at + k] -= strength * weight
+    }
+
+    proof really_subtracting(residue, before, left, Echo { at: best_at, strength })
   }
 }

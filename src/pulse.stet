@@ -1,5 +1,6 @@
 // Cuts the test pulse out of the reference. Its shape is what's searched for, and its position is
 // distance zero.
+import ./exact
 import ./slide
 import ./trace { Level, Trace }
 
@@ -9,6 +10,14 @@ const max_size = slide.max_weights
 const quiet_ratio = 20
 
 pub type Shape = List<Level> where 1 <= it.size <= max_size and it.any(level => level != 0)
+
+pub proof fn has_energy(shape: Shape) {
+  claim exact.energy(shape, 0, shape.size) > 0
+
+  if shape.find_where(level => level != 0) is some(at) {
+    exact.energy_grows(shape, 0, at, at + 1, shape.size)
+  }
+}
 
 pub data Pulse {
   start: Size,  // The sample at which the pulse is sent.

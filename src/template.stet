@@ -74,7 +74,7 @@ pub fn Template.new(shape: Shape) -> Template {
   claim result.shape() == shape
 
   split = Split(shape)
-  proof shape_has_energy(shape)
+  proof pulse.has_energy(shape)
   Template {
     size: shape.size,
     energy: energy(shape),

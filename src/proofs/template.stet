@@ -17,14 +17,6 @@ proof fn total_is_within(levels: [Level], at: Int, count: Int) {
   claim total(levels, at, count).abs() <= count * max_level
 }
 
-proof fn shape_has_energy(shape: Shape) {
-  claim exact.energy(shape, 0, shape.size) > 0
-
-  if shape.find_where(level => level != 0) is some(at) {
-    exact.energy_grows(shape, 0, at, at + 1, shape.size)
-  }
-}
-
 proof fn overlap_is_even(shape: [Int], shift: Int) {
   require 0 <= shift <= shape.size
   claim score(shape, shape, -shift) == score(shape, shape, shift)
