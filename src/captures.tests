@@ -17,6 +17,8 @@ pub fn of(samples: [Sample], piece_bytes: Size = 400) -> Trace {
 pub data Held { all: [Level], looseness: Int = 1 }
 
 pub Held is Signal {
+  spec fn heights(self) -> [Int] { @all }
+
   fn size(self) -> Size { @all.size }
 
   fn levels(self, start: Size, end: Size) -> List<Level> { copy @all[start..end] }

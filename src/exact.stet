@@ -4,6 +4,11 @@
 // A list counts as zeros beyond both of its ends.
 pub spec fn item(all: [Int], at: Int) -> Int { all.get(at) else 0 }
 
+// `part` is a copy of the items in `start..end`.
+pub spec fn is_part(part: [Int], whole: [Int], start: Int, end: Int) -> Bool {
+  part.size == end - start and every i, one in part { one == item(whole, start + i) }
+}
+
 // The same items, measured from `zero`.
 pub spec fn measured_from(zero: Int, all: [Int]) -> [Int] {
   opaque
@@ -127,6 +132,15 @@ proof fn heights_limit_energy(all: [Int], from: Int, count: Int, height: Int) {
     heights_limit_energy(all, from, count - 1, height)
     product_is_within(item(all, from + count - 1), item(all, from + count - 1), height, height)
   }
+}
+
+// Putting zeros in place of some items never adds energy.
+pub proof fn zeros_are_quieter(fewer: [Int], all: [Int], from: Int, to: Int) {
+  require every k in from..to { item(fewer, k) == 0 or item(fewer, k) == item(all, k) }
+  claim energy(fewer, from, to) <= energy(all, from, to)
+  decreases to - from
+
+  if from < to { zeros_are_quieter(fewer, all, from, to - 1) }
 }
 
 // The Cauchy-Schwarz inequality: a sum of products is never more than the product of the two norms.

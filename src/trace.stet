@@ -34,6 +34,14 @@ pub spec fn Trace.heights(self) -> [Int] {
   measured_from(@baseline, @scanned)
 }
 
+// Each time that part of a trace has been read again, it was what the scan saw. That's so unless
+// its file changes, which no proof can rule out, or the decoder is at fault, which is only tested.
+pub spec fn reads_agree() -> Bool {
+  every Trace.levels(trace, start, end) returned found {
+    exact.is_part(found, trace.heights(), start, end)
+  }
+}
+
 // Skips blank lines, and comments that begin with #.
 //
 // Pieces of the default size stay in the processor's nearest cache. The size only affects speed.
@@ -185,6 +193,10 @@ fn Trace.pieces_of(self, start: Size, end: Size) -> (Size, Size) {
 // Each trace is measured from its own baseline, since that drifts between captures.
 pub fn Trace.minus(self, other: Trace, start: Size, end: Size) -> List<Level> {
   require start <= end <= @size, @size == other.size
+  claim if succeeds and reads_agree() {
+    result.size == end - start
+      and every i, gap in result { gap == @heights()[start + i] - other.heights()[start + i] }
+  }
 
   var found = @levels(start, end)
   subtract(edit found, other.levels(start, end))
