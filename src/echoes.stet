@@ -1,11 +1,16 @@
 // Finds echoes by matching pursuit: take the position where the pulse's shape matches best,
 // subtract that echo, and repeat. It's all in whole numbers, so every processor finds the same
 // ones.
+part proofs/echoes
+
 import cores
+import ./exact
+import ./pursuit { Residue }
 import ./signal { Signal }
 import ./slide
 import ./template { Template }
-import ./tile { Stretch, Tile }
+import ./tile { Score, Stretch, Tile }
+import ./trace { reads_agree }
 
 // Strengths are in thousandths of the pulse's height.
 pub const full_strength = 1000
@@ -50,6 +55,10 @@ pub fn find<S: Signal>(
   min_tile_size: Size = 4096,
 ) -> List<Echo> {
   require pulse.size <= signal.size()
+  spec weakest = min(threshold, faintest else threshold)
+  spec answer = untouched(signal.heights(), pulse).echoes(threshold, weakest)
+  claim if reads_agree() and succeeds { answer == result }
+  claim if reads_agree() and fails TooMuchEnergy(_) { answer is none }
 
   tiling = Tiling {
     positions: signal.size() - pulse.size + 1,
@@ -59,9 +68,20 @@ pub fn find<S: Signal>(
   least_score = min(threshold, faintest else threshold) * pulse.energy
   var search = Search(signal, pulse, tiling, least_score)
   var energy_left = max_energy, has_gone_under = false
-  while search.strongest(signal, pulse, least_score) is some(echo) {
-    invariant search.is_for(pulse)
+  loop {
+    invariant search.is_for(signal.heights(), pulse), search.residue.energy_used() >= 0
+    invariant energy_left == max_energy - search.residue.energy_used()
+    invariant has_gone_under == any one in search.found { one.strength.abs() < threshold }
+    invariant if reads_agree() {
+      search.is_right() and search.residue.echoes(threshold, weakest) == answer
+    }
 
+    next = search.strongest(signal, pulse, least_score)
+    proof if reads_agree() {
+      follows_the_model(search.residue, next, pulse, threshold, weakest)
+    }
+
+    echo = next else break
     if echo.strength.abs() < threshold { has_gone_under = true }
     energy_left -= echo.strength * echo.strength
     if energy_left < 0 {
@@ -86,10 +106,16 @@ fn Tiling.samples(self, first: Size, count: Size, pulse: Template) -> (Size, Siz
 }
 
 fn Tiling.read<S: Signal>(self, index: Size, signal: S, pulse: Template) -> Stretch {
+  proved require @is_for(signal.heights(), pulse), @has(index)
   claim if succeeds { result.is_for(pulse) }
+  claim if succeeds and reads_agree() {
+    @is_stretch(index, result, untouched(signal.heights(), pulse))
+  }
 
   (start, end) = @samples(index, 1, pulse)
-  Stretch(signal.levels(start, end), pulse)
+  levels = signal.levels(start, end)
+  proof if reads_agree() { stretch_scores(self, index, levels, signal.heights(), pulse) }
+  Stretch(levels, pulse)
 }
 
 // Only the tiles that may hold an echo are kept. For the others, a ceiling is enough.
@@ -98,22 +124,23 @@ type Search {
   ceilings: List<Int>,  // How far from zero each tile's scores may reach, in thousandths.
   tiles: Map<Int, Tile>,
   found: List<Echo>,
-}
-
-spec fn Search.is_for(self, pulse: Template) -> Bool {
-  every _, kept in @tiles { kept.is_for(pulse) }
+  residue: ProofOnly<Residue>,  // What the model has left, once those are subtracted.
 }
 
 data Scored { index: Size, ceiling: Int, tile: Tile? }
 
-spec fn Scored.is_for(self, pulse: Template) -> Bool {
-  if @tile is some(kept) { kept.is_for(pulse) } else { true }
-}
+fn Tiling.score<S: Signal>(
+  self,
+  index: Size,
+  signal: S,
+  pulse: Template,
+  least_score: Int,
+) -> Scored {
+  proved require @is_for(signal.heights(), pulse), @has(index)
+  claim if succeeds { result.is_for(pulse) }
+  claim if succeeds and reads_agree() { result.is_right(self, untouched(signal.heights(), pulse)) }
 
-fn Scored.new(index: Size, take stretch: Stretch, pulse: Template, least_score: Int) -> Scored {
-  proved require stretch.is_for(pulse)
-  claim result.is_for(pulse)
-
+  stretch = @read(index, signal, pulse)
   ceiling = stretch.ceiling(pulse)
   if ceiling < least_score { return Scored { index, ceiling, tile: none } }
 
@@ -122,104 +149,249 @@ fn Scored.new(index: Size, take stretch: Stretch, pulse: Template, least_score: 
   Scored { index, ceiling: fresh.ceiling(), tile: if is_kept { fresh } else { none } }
 }
 
-fn Search.new<S: Signal>(signal: S, pulse: Template, tiling: Tiling, least_score: Int) -> Search {
-  claim if succeeds { result.is_for(pulse) }
+fn Tiling.score_all<S: Signal>(
+  self,
+  indexes: [Size],
+  signal: S,
+  pulse: Template,
+  least_score: Int,
+) -> List<Scored> {
+  proved require @is_for(signal.heights(), pulse), every index in indexes { @has(index) }
+  claim if succeeds {
+    every one in result { one.is_for(pulse) }
+  }
 
-  var search = Search { tiling, ceilings: [], tiles: Map(), found: [] }, loud = List<Size>()
-  search.ceilings.reserve_exact(tiling.count())
-  search.add_ceilings(tiling.count(), signal, pulse, least_score)
-  for index, ceiling in search.ceilings {
+  claim if succeeds and reads_agree() {
+    every one in result { one.is_right(self, untouched(signal.heights(), pulse)) }
+  }
+
+  cores.map(indexes, index => @score(index, signal, pulse, least_score))
+}
+
+fn Search.new<S: Signal>(signal: S, pulse: Template, tiling: Tiling, least_score: Int) -> Search {
+  proved require tiling.is_for(signal.heights(), pulse)
+  spec residue = untouched(signal.heights(), pulse)
+  claim if succeeds {
+    result.is_for(signal.heights(), pulse) and result.residue == residue
+  }
+
+  claim if succeeds and reads_agree() { result.is_right() }
+
+  var ceilings = List<Int>(), loud = List<Size>()
+  ceilings.reserve_exact(tiling.count())
+  proof counted(tiling)
+  tiling.add_ceilings(edit ceilings, tiling.count(), signal, pulse, least_score)
+  for index, ceiling in ceilings {
+    invariant every one in loud { one < index }
+
     if ceiling >= least_score { loud.push(index) }
   }
 
-  if loud.size < min_tiles_for_cores { return search }
+  var search = Search { tiling, ceilings, tiles: Map(), found: [], residue: proof_only(residue) }
 
   // `strongest` would do all this by itself, but on one core.
-  scored =
-    cores.map(loud, index => Scored(index, tiling.read(index, signal, pulse), pulse, least_score))
-  prove every one in scored { one.is_for(pulse) }
-  for one in take scored {
-    invariant search.is_for(pulse)
-
-    search.ceilings[one.index] = one.ceiling
-    if take one.tile is some(kept) { search.tiles[one.index] = kept }
+  if loud.size >= min_tiles_for_cores {
+    search.put_all(tiling.score_all(loud, signal, pulse, least_score), pulse)
   }
 
   search
 }
 
+fn Search.put_all(edit self, take scored: List<Scored>, pulse: Template) {
+  proved require @has_tiles_for(pulse), every one in scored { one.is_for(pulse) }
+  spec are_right = every one in old scored { one.is_right(old @tiling, old @residue) }
+  claim @has_tiles_for(pulse), @is_like(old self)
+  claim if (old self).is_right() and are_right { @is_right() }
+
+  for one in take scored {
+    invariant @has_tiles_for(pulse), @is_like(old self)
+    invariant if (old self).is_right() and are_right { @is_right() }
+
+    @put(one, pulse)
+  }
+}
+
+fn Search.put(edit self, take one: Scored, pulse: Template) {
+  proved require @has_tiles_for(pulse), one.is_for(pulse)
+  claim @has_tiles_for(pulse), @is_like(old self)
+  claim if (old self).is_right() and one.is_right(@tiling, @residue) { @is_right() }
+
+  @ceilings[one.index] = one.ceiling
+  if take one.tile is some(kept) {
+    @tiles[one.index] = kept
+  } else {
+    _ = @tiles.swap_remove(one.index)
+  }
+}
+
 // Gives the next `count` tiles their ceilings, without reading a sample. If they're all quiet, they
 // share one.
-fn Search.add_ceilings<S: Signal>(
-  edit self,
+fn Tiling.add_ceilings<S: Signal>(
+  self,
+  edit ceilings: List<Int>,
   count: Size,
   signal: S,
   pulse: Template,
   least_score: Int,
 ) {
-  claim identical(@tiles, old @tiles)
+  spec residue = untouched(signal.heights(), pulse)
+  proved require @is_for(signal.heights(), pulse), @are_ceilings(ceilings, residue)
+  claim ceilings.size == old ceilings.size + count, @are_ceilings(ceilings, residue)
 
-  (start, end) = @tiling.samples(@ceilings.size, count, pulse)
-  ceiling = full_strength * pulse.max_score(signal.max_norm(start, end, pulse.size))
+  (start, end) = @samples(ceilings.size, count, pulse)
+  norm = signal.max_norm(start, end, pulse.size)
+  ceiling = full_strength * pulse.max_score(norm)
   if ceiling < least_score or count == 1 {
-    @ceilings.grow_by(count, ceiling)
+    prove every index in ceilings.size..ceilings.size + count {
+      @is_ceiling(index, ceiling, residue)
+    } by {
+      norm_gives_ceiling(self, index, signal.heights(), pulse, start, end, norm)
+    }
+
+    ceilings.grow_by(count, ceiling)
   } else {
-    @add_ceilings(count / 2, signal, pulse, least_score)
-    @add_ceilings(count - count / 2, signal, pulse, least_score)
+    @add_ceilings(edit ceilings, count / 2, signal, pulse, least_score)
+    @add_ceilings(edit ceilings, count - count / 2, signal, pulse, least_score)
   }
 }
 
 // Looks closer at the first tile with the highest ceiling, until that ceiling is a real score.
 fn Search.strongest<S: Signal>(edit self, signal: S, pulse: Template, least_score: Int) -> Echo? {
-  proved require @is_for(pulse)
-  claim @is_for(pulse)
+  proved require @is_for(signal.heights(), pulse)
+  claim if succeeds {
+    @is_for(signal.heights(), pulse) and @residue == old @residue
+  }
+
+  claim if succeeds and reads_agree() and (old self).is_right() {
+    @is_right() and is_next(@residue, result, least_score)
+  }
 
   loop {
-    invariant @is_for(pulse)
+    invariant @is_for(signal.heights(), pulse), @residue == old @residue
+    invariant if reads_agree() and (old self).is_right() { @is_right() }
 
     ceiling = tile.peak(@ceilings)
-    if ceiling < least_score { return none }
+    if ceiling < least_score {
+      proof if @is_right() { all_are_under(self, least_score) }
+      return none
+    }
 
     index = @ceilings.find(ceiling) else panic("some tile has the highest ceiling")
-    start = index * @tiling.tile_size
-    if edit @tiles.get(index) is some(kept) {
-      if kept.strongest_or_refine(pulse) is some(score) {
-        return Echo { at: start + score.at, strength: score.value / pulse.energy }
-      }
-
-      @ceilings[index] = kept.ceiling()
-    } else {
-      var fresh = Tile(@tiling.read(index, signal, pulse), pulse)
-      for echo in @found {
-        invariant fresh.is_for(pulse)
-
-        fresh.subtract(pulse.overlaps, echo.first_overlap(pulse) - start, echo.strength)
-      }
-
-      @ceilings[index] = fresh.ceiling()
-      @tiles[index] = fresh
+    proof counted(@tiling)
+    spec was_right = @is_right()
+    if not @tiles.has(index) {
+      fresh = @catch_up(index, signal, pulse)
+      @put(Scored { index, ceiling: fresh.ceiling(), tile: fresh }, pulse)
+    } else if @refine(index, pulse) is some(score) {
+      proof if was_right { is_the_strongest(self, index, score.at) }
+      return Echo { at: index * @tiling.tile_size + score.at, strength: score.value / pulse.energy }
     }
   }
 }
 
-fn Search.subtract(edit self, echo: Echo, pulse: Template) {
-  proved require @is_for(pulse)
-  claim @is_for(pulse)
+// Returns a kept tile's strongest score, or else makes more of it exact.
+fn Search.refine(edit self, index: Size, pulse: Template) -> Score? {
+  proved require @has_tiles_for(pulse)
+  claim @has_tiles_for(pulse), @is_like(old self)
+  claim if (old self).is_right() { @is_right() }
+  claim if (old self).is_right() and result is some(best) {
+    @ceilings == old @ceilings
+      and @tiling.is_first_at(index, best.at, @ceilings[index], @residue)
+      and best.value == @residue.score(@tiling.start(index) + best.at)
+  }
 
-  @found.push(echo)
+  edit kept = @tiles[index]
+  best = kept.strongest_or_refine(pulse)
+  @ceilings[index] = kept.ceiling()
+  best
+}
+
+// Scores a tile, less the echoes that have been found so far.
+fn Search.catch_up<S: Signal>(self, index: Size, signal: S, pulse: Template) -> Tile {
+  proved require @is_for(signal.heights(), pulse), @tiling.has(index)
+  claim if succeeds { result.is_for(pulse) }
+  claim if succeeds and reads_agree() { @tiling.is_tile(index, result, @residue) }
+
+  var fresh = Tile(@tiling.read(index, signal, pulse), pulse)
+  for count, echo in @found {
+    spec so_far = Residue { ..@residue, found: @found[..count] }
+
+    invariant fresh.is_for(pulse), if reads_agree() { @tiling.is_tile(index, fresh, so_far) }
+
+    fresh.subtract(
+      pulse.overlaps,
+      echo.first_overlap(pulse) - index * @tiling.tile_size,
+      echo.strength,
+    )
+    proof subtracting(so_far, echo, pulse, @tiling, index)
+    prove so_far.without(echo) == Residue { ..@residue, found: @found[..count + 1] }
+  }
+
+  fresh
+}
+
+fn Search.subtract(edit self, echo: Echo, pulse: Template) {
+  spec before = old @residue
+  spec after = before.without(echo)
+  proved require @is_for(@residue.signal, pulse)
+  claim @is_for(before.signal, pulse), @residue == after, @found == old @found + [echo]
+  claim if (old self).is_right() { @is_right() }
+
   first = echo.first_overlap(pulse)
   end = min(first + pulse.overlaps.size, @tiling.positions)
-  for index in max(first, 0) / @tiling.tile_size..end.ceil_div(@tiling.tile_size) {
-    invariant @is_for(pulse)
-
-    from = first - index * @tiling.tile_size
-    if edit @tiles.get(index) is some(kept) {
-      kept.subtract(pulse.overlaps, from, echo.strength)
-      @ceilings[index] = kept.ceiling()
-    } else {
-      inside = pulse.overlaps[max(-from, 0)..min(@tiling.tile_size - from, pulse.overlaps.size)]
-      @ceilings[index] += echo.strength.abs() * tile.peak(inside)
+  (from, to) = (max(first, 0) / @tiling.tile_size, end.ceil_div(@tiling.tile_size))
+  for index in from..to {
+    invariant @has_tiles_for(pulse), @is_like(old self)
+    invariant if (old self).is_right() {
+      every i in 0..@ceilings.size {
+        @is_right_at(i, if from <= i < index { after } else { before })
+      }
     }
+
+    @subtract_from(index, echo, pulse)
+  }
+
+  prove every i in 0..@ceilings.size {
+    if not (from <= i < to) and @is_right_at(i, before) { @is_right_at(i, after) }
+  } by {
+    out_of_reach(before, echo, pulse, @tiling, i)
+  }
+
+  @found.push(echo)
+  @residue = proof_only(after)
+}
+
+fn Search.subtract_from(edit self, index: Size, echo: Echo, pulse: Template) {
+  proved require @has_tiles_for(pulse), @residue.shape == pulse.shape()
+  claim @has_tiles_for(pulse), @is_like(old self)
+  claim if (old self).is_right_at(index, @residue) { @is_right_at(index, @residue.without(echo)) }
+  claim every i in 0..@ceilings.size {
+    i == index
+      or (@ceilings[i] == (old @ceilings)[i] and identical(@tiles.get(i), (old @tiles).get(i)))
+  }
+
+  from = echo.first_overlap(pulse) - index * @tiling.tile_size
+  proof subtracting(@residue, echo, pulse, @tiling, index)
+  if edit @tiles.get(index) is some(kept) {
+    kept.subtract(pulse.overlaps, from, echo.strength)
+    @ceilings[index] = kept.ceiling()
+  } else {
+    inside = pulse.overlaps[max(-from, 0)..min(@tiling.tile_size - from, pulse.overlaps.size)]
+    tallest = tile.peak(inside)
+    prove every offset in 0..@tiling.tile_size {
+      (echo.strength * exact.item(pulse.overlaps, offset - from)).abs()
+        <= echo.strength.abs() * tallest
+    } by {
+      prove exact.item(pulse.overlaps, offset - from) == exact.item(inside, offset - max(from, 0))
+      exact.product_is_within(
+        echo.strength,
+        exact.item(pulse.overlaps, offset - from),
+        echo.strength.abs(),
+        tallest,
+      )
+    }
+
+    @ceilings[index] += echo.strength.abs() * tallest
   }
 }
 

@@ -31,6 +31,15 @@ pub spec fn Template.shape(self) -> [Level] { @split.shape }
 
 pub spec fn Template.rest(self) -> [Level] { @split.rest }
 
+// Beyond the ends of the list, the shape doesn't overlap its copy.
+pub proof fn overlap_at(pulse: Template, shift: Int) {
+  claim item(pulse.overlaps, shift + pulse.size - 1) == score(pulse.shape(), pulse.shape(), shift)
+
+  if shift.abs() >= pulse.size {
+    exact.dot_is_within(pulse.shape(), shift, pulse.shape(), 0, pulse.size, 0)
+  }
+}
+
 type Split {
   shape: ProofOnly<List<Level>>,
   stair_size: Size,
