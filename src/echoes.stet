@@ -4,6 +4,7 @@
 part proofs/echoes
 
 import cores
+import io
 import ./exact
 import ./pursuit { Residue }
 import ./signal { Signal }
@@ -59,6 +60,14 @@ pub fn find<S: Signal>(
   spec answer = untouched(signal.heights(), pulse).echoes(threshold, weakest)
   claim if reads_agree() and succeeds { answer == result }
   claim if reads_agree() and fails TooMuchEnergy(_) { answer is none }
+
+  // A signal of zeros has no echoes.
+  spec is_silent = every level in signal.heights() { level == 0 }
+  claim if reads_agree() and is_silent { fails io.Error(_) or (succeeds and result.is_empty()) }
+
+  proof if is_silent {
+    pursuit.zeros_have_no_echoes(signal.heights(), pulse.shape(), threshold, weakest)
+  }
 
   tiling = Tiling {
     positions: signal.size() - pulse.size + 1,

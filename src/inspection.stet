@@ -1,15 +1,17 @@
 // The whole test of one cable: from two traces to its faults, and a verdict on each connector.
+import io
 import ./cable { Cable, Metres }
 import ./connectors { Connector, Connectors }
 import ./echoes { Echo, Threshold, TooMuchEnergy }
 import ./faults { Fault, Setup }
 import ./noise
 import ./pulse { Pulse }
+import ./pursuit { Residue }
 import ./reflections { Reflection }
 import ./signal { Difference, OwnEchoes }
 import ./survey { Survey }
 import ./template { Template }
-import ./trace { Trace }
+import ./trace { Trace, reads_agree }
 
 pub table Verdict | label: Str {
   healthy         | "healthy"
@@ -66,6 +68,15 @@ pub fn inspect(
   cable: Cable,
   threshold: Threshold,
 ) -> Inspection {
+  // A trace that's identical to the reference has no faults. It's only refused for something that's
+  // wrong with the reference itself, or if a file can't be read.
+  claim if reads_agree() and trace.heights() == reference.heights() {
+    (succeeds and result.faults.is_empty())
+      or fails pulse.Missing(_)
+      or fails Refusal(:noisy_reference)
+      or fails io.Error(_)
+  }
+
   conclude(search(trace, reference, threshold), connectors, cable, threshold)
 }
 
@@ -78,7 +89,49 @@ data Findings {
   noise: Int?,
 }
 
+// The echoes that the plain version finds in the reference, or none if they have too much energy.
+spec fn plain_own(reference: Trace, sent: Pulse, threshold: Threshold) -> [Echo]? {
+  Residue { signal: signal.without_pulse(reference, sent), shape: sent.shape }.echoes(
+    threshold,
+    min(threshold, 20),
+  )
+}
+
+// The same, in the difference.
+spec fn plain_changed(
+  trace: Trace,
+  reference: Trace,
+  sent: Pulse,
+  threshold: Threshold,
+) -> [Echo]? {
+  Residue { signal: signal.difference_of(trace, reference), shape: sent.shape }.echoes(
+    threshold, threshold,
+  )
+}
+
 fn search(trace: Trace, reference: Trace, threshold: Threshold) -> Findings {
+  claim if succeeds and reads_agree() {
+    result.size == trace.size
+      and plain_own(reference, result.sent, threshold) == result.own
+      and plain_changed(trace, reference, result.sent, threshold) == result.changed
+  }
+
+  // It only refuses what the plain version does.
+  claim if fails Refusal(why) and reads_agree() {
+    match why {
+      :sizes_differ => trace.size != reference.size
+      :noisy_reference =>
+        last pulse.find returned sent and plain_own(reference, sent, threshold) is none
+      :too_different =>
+        last pulse.find returned sent and plain_changed(trace, reference, sent, threshold) is none
+      else => false
+    }
+  }
+
+  claim if reads_agree() and trace.heights() == reference.heights() {
+    if succeeds { result.changed.is_empty() } else { never fails Refusal(:too_different) }
+  }
+
   if trace.size != reference.size { fail Refusal.sizes_differ }
   sent = pulse.find(reference)
   sought = Template(sent.shape)

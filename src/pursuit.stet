@@ -102,3 +102,16 @@ pub proof fn nothing_left(residue: Residue, threshold: Int, faintest: Int) {
 
   unfold residue.echoes(threshold, faintest)
 }
+
+pub proof fn zeros_have_no_echoes(signal: [Int], shape: [Int], threshold: Int, faintest: Int) {
+  require shape.size <= signal.size, faintest > 0, every level in signal { level == 0 }
+
+  spec residue = Residue { signal, shape }
+  claim residue.echoes(threshold, faintest) is some(found) and found.is_empty()
+
+  prove every at in 0..residue.positions() { residue.score(at) == 0 } by {
+    exact.dot_is_within(signal, at, shape, 0, shape.size, 0)
+  }
+
+  nothing_left(residue, threshold, faintest)
+}
