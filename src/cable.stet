@@ -22,11 +22,54 @@ const light_metres_per_second = 299_792_458
 // The velocity varies with the twist, the insulation and the temperature.
 const velocity_tolerance_percent = 3
 
+// Compares a distance with that of an echo that comes `delay` samples after the pulse, if the real
+// velocity is `percent` of the stated one. It's negative if the distance is nearer than the echo.
+//
+// Out and back is 2 * cm / 100 metres. The pulse covers 299,792,458 * velocity / 1000 * percent /
+// 100 in a second, for delay / (1000 * rate) seconds. Both sides are multiplied out here.
+pub spec fn Cable.compare(self, centimetres: Int, delay: Int, percent: Int) -> Int {
+  2 * centimetres * 1000 * 1000 * @rate.units
+    - 299_792_458 * @velocity.units * percent * max(delay, 0)
+}
+
+// An echo with this delay can't come from nearer, even if the pulse is 3% slow.
+pub spec fn Cable.is_before(self, distance: Metres, delay: Int) -> Bool {
+  @compare(distance.units, delay, 97) <= 0
+}
+
+// An echo with this delay comes from within the range, if the velocity is at most 3% off.
+pub spec fn Cable.covers(self, range: Range, delay: Int) -> Bool {
+  @is_before(range.near, delay) and @compare(range.far.units, delay, 103) >= 0
+}
+
+pub proof fn later_is_further(cable: Cable, early: Int, late: Int) {
+  require early <= late
+  claim every centimetres: Int {
+    cable.compare(centimetres, late, 97) <= cable.compare(centimetres, early, 97)
+      and cable.compare(centimetres, late, 103) <= cable.compare(centimetres, early, 103)
+  }
+
+  prove cable.velocity.units * max(early, 0) <= cable.velocity.units * max(late, 0)
+}
+
 // The distance of an echo that comes `delay` samples after the pulse.
-pub fn Cable.distance(self, delay: Int) -> Metres { @scaled(delay, 100, :nearest) }
+pub fn Cable.distance(self, delay: Int) -> Metres {
+  claim @compare(result.units - 1, delay, 100) < 0 < @compare(result.units + 1, delay, 100)
+
+  @scaled(delay, 100, :nearest)
+}
 
 // The distances that an echo could have come from, if its delay is between these two.
 pub fn Cable.range(self, earliest: Int, latest: Int) -> Range {
+  claim every delay in earliest..=latest { @covers(result, delay) } by {
+    later_is_further(self, earliest, delay)
+    later_is_further(self, delay, latest)
+  }
+
+  // A centimetre less at either end wouldn't do.
+  claim @is_before(result.near, earliest), @compare(result.near.units + 1, earliest, 97) > 0
+  claim @compare(result.far.units - 1, latest, 103) < 0
+
   Range {
     near: @scaled(earliest, 100 - velocity_tolerance_percent, :down),
     far: @scaled(latest, 100 + velocity_tolerance_percent, :up),

@@ -49,7 +49,14 @@ pub fn Setup.distance(self, reflection: Reflection) -> Metres {
   @cable.distance(reflection.echo.at - @pulse.start)
 }
 
+// An echo that starts anywhere that the reflection allows for comes from within the range.
+pub spec fn Setup.covers(self, range: Range, reflection: Reflection) -> Bool {
+  every at in reflection.earliest..=reflection.latest { @cable.covers(range, at - @pulse.start) }
+}
+
 pub fn Setup.range(self, reflection: Reflection) -> Range {
+  claim @covers(result, reflection)
+
   @cable.range(reflection.earliest - @pulse.start, reflection.latest - @pulse.start)
 }
 
@@ -66,6 +73,10 @@ pub fn diagnose(changes: [Reflection], healthy: Survey, setup: Setup) -> List<Fa
   claim result.is_empty() == changes.is_empty()
   claim every fault in result {
     fault.access_point == connectors.nearest(setup.connectors, fault.distance)
+  }
+
+  claim every fault in result {
+    changes.has(fault.reflection) and setup.covers(fault.range, fault.reflection)
   }
 
   var found = List<Fault>()

@@ -68,6 +68,12 @@ pub fn inspect(
   cable: Cable,
   threshold: Threshold,
 ) -> Inspection {
+  // So the claims of those two are about this answer.
+  claim if succeeds {
+    last search returned findings
+      and identical(result, conclude(findings, connectors, cable, threshold))
+  }
+
   // A trace that's identical to the reference has no faults. It's only refused for something that's
   // wrong with the reference itself, or if a file can't be read.
   claim if reads_agree() and trace.heights() == reference.heights() {
@@ -156,6 +162,18 @@ fn conclude(
   threshold: Threshold,
 ) -> Inspection {
   claim if findings.changed.is_empty() { succeeds and result.faults.is_empty() }
+
+  // Each fault is an echo that was found. It's inside its range, even if it really starts half of
+  // the pulse's width and a sample from there, and the velocity is 3% off.
+  spec margin = findings.sent.width / 2 + 1
+  claim if succeeds {
+    every fault in result.faults {
+      echo = fault.reflection.echo
+      findings.changed.has(echo) and every at in echo.at - margin..=echo.at + margin {
+        cable.covers(fault.range, at - findings.sent.start)
+      }
+    }
+  }
 
   sent = findings.sent
   setup = Setup { cable, pulse: sent, connectors }

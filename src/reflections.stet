@@ -10,15 +10,34 @@ pub data Reflection {
   latest: Int,
 }
 
+pub spec fn Reflection.covers(self, at: Int) -> Bool { @earliest <= at <= @latest }
+
+// It allows for its echo to be off by half of the pulse's width and a sample, either way.
+pub spec fn Reflection.has_margin(self, pulse_width: Int) -> Bool {
+  @covers(@echo.at - pulse_width / 2 - 1) and @covers(@echo.at + pulse_width / 2 + 1)
+}
+
 // An echo of the other polarity is only a scrap if it's this many times weaker.
 const scrap_ratio = 3
 
 // Takes echoes in the order that they were subtracted, and returns reflections in order of time.
 pub fn gather(echoes: [Echo], pulse_width: Size) -> List<Reflection> {
   claim result.is_empty() == echoes.is_empty()
+  claim every one in result { echoes.has(one.echo) and one.has_margin(pulse_width) }
+
+  // No echo is lost.
+  claim every echo in echoes {
+    any one in result { one.covers(echo.at) }
+  }
 
   var found = List<Reflection>()
-  for echo in echoes {
+  for count, echo in echoes {
+    invariant found.is_empty() == (count == 0)
+    invariant every one in found { echoes.has(one.echo) and one.has_margin(pulse_width) }
+    invariant every done in echoes[..count] {
+      any one in found { one.covers(done.at) }
+    }
+
     if found.find_where(one => is_scrap_of(echo, one.echo, pulse_width)) is some(owner) {
       found[owner].absorb(echo)
     } else {
