@@ -38,6 +38,8 @@ None.
   allowing for the same dimming and `--loss`.
 - No fault is listed behind a full break or short. Behind a lesser fault, the reference's own echoes
   growing fainter aren't faults, and nor is anything past the reference's open or shorted end.
+- An echo that joins a fault that isn't listed still makes the connectors from there on suspect, if
+  they're before the first listed fault's range.
 - The test's reach ends at the first of: two pulse lengths before the end of the capture, an open or
   shorted end in the reference, and where the reference's echoes and `--loss` together leave less than
   twice the threshold, rounded down to the centimetre. Each echo counts from its range's near end.

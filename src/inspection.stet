@@ -1,6 +1,6 @@
 // The whole test of one cable: from two traces to its faults, and a verdict on each connector.
 import io
-import ./cable { Cable, Metres }
+import ./cable { Cable, Metres, Range }
 import ./connectors { Connector, Connectors }
 import ./echoes { Echo, Threshold, TooMuchEnergy }
 import ./faults { Fault, Setup }
@@ -48,6 +48,13 @@ pub type Inspection {
         and every fault in @faults { check.connector.distance < fault.range.near }
     }
   }
+
+// No connector is called healthy that could be as far off as an echo with this delay.
+spec fn Inspection.is_wary_of(self, delay: Int, cable: Cable) -> Bool {
+  every check in @checks {
+    if check.verdict is :healthy { cable.compare(check.connector.distance.units, delay, 97) < 0 }
+  }
+}
 
 pub table Refusal | message: LogLine {
   sizes_differ    | "the trace and the reference have different numbers of samples"
@@ -163,6 +170,12 @@ fn conclude(
 ) -> Inspection {
   claim if findings.changed.is_empty() { succeeds and result.faults.is_empty() }
 
+  // Any echo means a fault, and a healthy connector is nearer than all of them, listed or not.
+  claim if succeeds and result.faults.is_empty() { findings.changed.is_empty() }
+  claim if succeeds {
+    every echo in findings.changed { result.is_wary_of(echo.at - findings.sent.start, cable) }
+  }
+
   // Each fault is an echo that was found. It's inside its range, even if it really starts half of
   // the pulse's width and a sample from there, and the velocity is 3% off.
   spec margin = findings.sent.width / 2 + 1
@@ -190,9 +203,14 @@ fn conclude(
 
   found = faults.diagnose(changes.filter(change => change.echo.at <= horizon), healthy, setup)
   reach = find_reach(horizon, healthy, setup, threshold)
+  ranges = changes.map(change => setup.range(change))
+  prove every echo in findings.changed {
+    any range in ranges { cable.covers(range, echo.at - sent.start) }
+  }
+
   checks = setup.connectors.map(connector => Check {
     connector,
-    verdict: judge(connector.distance, found, reach.distance),
+    verdict: judge(connector.distance, found, ranges, reach.distance),
   })
 
   Inspection {
@@ -235,12 +253,18 @@ fn Reach.shorten(edit self, distance: Metres, limit: Limit) {
 }
 
 // Even a lesser fault dims and muddles the echoes behind it, so nothing there is called healthy.
-fn judge(distance: Metres, found: [Fault], reach: Metres) -> Verdict {
+//
+// `ranges` are those of all the changes. One that isn't listed starts after the first fault, but a
+// scrap can stretch its range to before that fault's.
+fn judge(distance: Metres, found: [Fault], ranges: [Range], reach: Metres) -> Verdict {
   claim (result is :healthy)
-    == (distance < reach and every fault in found { distance < fault.range.near })
+    == (distance < reach
+      and (every fault in found { distance < fault.range.near })
+      and every range in ranges { distance < range.near })
 
   if found.any(fault => fault.range.has(distance)) { return :suspect }
   if found.any(fault => fault.kind.blocks and fault.range.near <= distance) { return :blocked }
   if found.any(fault => fault.range.near <= distance) { return :behind_fault }
+  if ranges.any(range => range.near <= distance) { return :suspect }
   if distance < reach { :healthy } else { :out_of_reach }
 }

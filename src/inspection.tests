@@ -51,6 +51,27 @@ test "nothing behind a lesser fault is healthy" {
     == [:healthy, :behind_fault, :behind_fault, :blocked, :blocked]
 }
 
+// Like `capture`, with a coded pulse that can tell echoes apart within its own width.
+fn coded_capture(planted: [(Int, Int)]) -> Trace {
+  var samples = List.filled(150, Sample(0))
+  for (delay, percent) in [(0, 100)] + planted {
+    for k, weight in [10, 10, 10, -10, -10, 10, -10] {
+      samples[10 + delay + k] += i32(percent * weight)
+    }
+  }
+
+  captures.of(samples)
+}
+
+// The echo at 3.70 m joins the one at 4.50 m, which isn't listed since it's behind the short.
+test "nothing is healthy beyond an echo that joins a fault that isn't listed" {
+  list = connectors.parse("3.5\n3.8\n4")
+  wire = Cable { rate: 1000, velocity: 0.667, loss: 0 }
+  found = inspect(coded_capture([(37, 55), (44, -60), (45, 70)]), coded_capture([]), list, wire, 50)
+  expect found.faults.map(fault => (fault.kind.name, fault.range.near)) == [("full_short", 3.87)]
+  expect verdicts(found) == [:healthy, :suspect, :suspect]
+}
+
 test "a break that's in the reference too doesn't make what's beyond it healthy" {
   broken = capture([(50, 95)])
   inspection = run(broken, broken)
