@@ -1,4 +1,6 @@
 // The whole test of one cable: from two traces to its faults, and a verdict on each connector.
+part proofs/inspection
+
 import io
 import ./cable { Cable, Metres, Range }
 import ./connectors { Connector, Connectors }
@@ -90,7 +92,40 @@ pub fn inspect(
       or fails io.Error(_)
   }
 
-  conclude(search(trace, reference, threshold), connectors, cable, threshold)
+  // Say that the difference matches the pulse at the threshold somewhere. Then there's a fault, and
+  // no connector is called healthy from a pulse's length after that place on.
+  claim if succeeds and reads_agree() {
+    last search returned findings
+      and is_alert(
+        result,
+        changes_in(trace, reference, findings.sent),
+        findings.sent,
+        cable,
+        threshold,
+      )
+  }
+
+  findings = search(trace, reference, threshold)
+  found = conclude(findings, connectors, cable, threshold)
+  proof if reads_agree() {
+    echoes_alert(found, changes_in(trace, reference, findings.sent), findings, cable, threshold)
+  }
+
+  found
+}
+
+spec fn is_alert(
+  found: Inspection,
+  changes: Residue,
+  sent: Pulse,
+  cable: Cable,
+  threshold: Int,
+) -> Bool {
+  every at in 0..changes.positions() {
+    if changes.strength(at).abs() >= threshold {
+      not found.faults.is_empty() and found.is_wary_of(at + sent.shape.size - 1 - sent.start, cable)
+    }
+  }
 }
 
 // All that's learned from the samples.
@@ -110,23 +145,15 @@ spec fn plain_own(reference: Trace, sent: Pulse, threshold: Threshold) -> [Echo]
   )
 }
 
-// The same, in the difference.
-spec fn plain_changed(
-  trace: Trace,
-  reference: Trace,
-  sent: Pulse,
-  threshold: Threshold,
-) -> [Echo]? {
-  Residue { signal: signal.difference_of(trace, reference), shape: sent.shape }.echoes(
-    threshold, threshold,
-  )
+spec fn changes_in(trace: Trace, reference: Trace, sent: Pulse) -> Residue {
+  Residue { signal: signal.difference_of(trace, reference), shape: sent.shape }
 }
 
 fn search(trace: Trace, reference: Trace, threshold: Threshold) -> Findings {
   claim if succeeds and reads_agree() {
     result.size == trace.size
       and plain_own(reference, result.sent, threshold) == result.own
-      and plain_changed(trace, reference, result.sent, threshold) == result.changed
+      and changes_in(trace, reference, result.sent).echoes(threshold, threshold) == result.changed
   }
 
   // It only refuses what the plain version does.
@@ -135,8 +162,8 @@ fn search(trace: Trace, reference: Trace, threshold: Threshold) -> Findings {
       :sizes_differ => trace.size != reference.size
       :noisy_reference =>
         last pulse.find returned sent and plain_own(reference, sent, threshold) is none
-      :too_different =>
-        last pulse.find returned sent and plain_changed(trace, reference, sent, threshold) is none
+      :too_different => last pulse.find returned sent
+        and changes_in(trace, reference, sent).echoes(threshold, threshold) is none
       else => false
     }
   }

@@ -115,3 +115,33 @@ pub proof fn zeros_have_no_echoes(signal: [Int], shape: [Int], threshold: Int, f
 
   nothing_left(residue, threshold, faintest)
 }
+
+// Wherever the shape matches at the threshold, the search finds an echo that overlaps that place.
+pub proof fn nothing_loud_is_missed(residue: Residue, threshold: Int, all: [Echo], at: Int) {
+  require threshold > 0, residue.echoes(threshold, threshold) == all
+  require every echo in residue.found { echo.strength.abs() >= threshold }
+  require 0 <= at < residue.positions()
+  claim residue.found.is_prefix_of(all)
+  claim if residue.strength(at).abs() >= threshold {
+    any echo in all { (echo.at - at).abs() < residue.shape.size }
+  }
+
+  decreases max(5_000_000 - residue.energy_used(), 0)
+
+  unfold residue.echoes(threshold, threshold)
+  best = residue.strongest(residue.positions())
+  strength = residue.strength(best)
+  if strength.abs() < threshold {
+    prove residue.score(at).abs() <= residue.score(best).abs()
+    prove residue.strength(at).abs() <= strength.abs()
+    return
+  }
+
+  next = Echo { at: best, strength }
+  nothing_loud_is_missed(residue.without(next), threshold, all, at)
+  prove all[residue.found.size] == next
+  if (best - at).abs() >= residue.shape.size {
+    subtracting(residue, next, at)
+    exact.dot_is_within(residue.shape, at - best, residue.shape, 0, residue.shape.size, 0)
+  }
+}
