@@ -56,6 +56,8 @@ pub spec fn Setup.covers(self, range: Range, reflection: Reflection) -> Bool {
 
 pub fn Setup.range(self, reflection: Reflection) -> Range {
   claim @covers(result, reflection)
+  claim @cable.is_before(result.near, reflection.earliest - @pulse.start)
+  claim @cable.compare(result.near.units + 1, reflection.earliest - @pulse.start, 97) > 0
 
   @cable.range(reflection.earliest - @pulse.start, reflection.latest - @pulse.start)
 }

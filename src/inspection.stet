@@ -203,6 +203,18 @@ fn conclude(
     every echo in findings.changed { result.is_wary_of(echo.at - findings.sent.start, cable) }
   }
 
+  // A connector is only called healthy where a full break would have shown.
+  claim if succeeds {
+    given = Setup { cable, pulse: findings.sent, connectors }
+    surveyed = Survey(reflections.gather(findings.own, findings.sent.width), given)
+    last_start = findings.size - 2 * findings.sent.shape.size
+    every check in result.checks {
+      if check.verdict is :healthy {
+        is_in_reach(check.connector.distance, last_start, surveyed, given, threshold)
+      }
+    }
+  }
+
   // Each fault is an echo that was found. It's inside its range, even if it really starts half of
   // the pulse's width and a sample from there, and the velocity is 3% off.
   spec margin = findings.sent.width / 2 + 1
@@ -266,7 +278,27 @@ fn is_lost_end(
     and (change.strength - end.strength).abs() <= end.strength / 4
 }
 
+// A full break here would start by the horizon and before the reference's end, and wouldn't be too
+// faint to show.
+spec fn is_in_reach(
+  place: Metres,
+  horizon: Int,
+  healthy: Survey,
+  setup: Setup,
+  threshold: Threshold,
+) -> Bool {
+  setup.cable.compare(place.units, horizon - setup.pulse.start, 97) < 0
+    and (if healthy.end is some(end) {
+      setup.cable.compare(place.units, end.earliest - setup.pulse.start, 97) < 0
+    })
+    and healthy.shows_break(place, threshold, setup)
+}
+
 fn find_reach(horizon: Int, healthy: Survey, setup: Setup, threshold: Threshold) -> Reach {
+  claim every place: Metres {
+    if place < result.distance { is_in_reach(place, horizon, healthy, setup, threshold) }
+  }
+
   delay = horizon - setup.pulse.start
   var reach = Reach { distance: setup.cable.range(delay, delay).near, limit: :capture_ends }
   if healthy.end is some(end) { reach.shorten(setup.range(end).near, :reference_ends) }

@@ -1,5 +1,7 @@
 // What the reference says about the healthy cable: where its splices dim the pulse, and where an
 // open or shorted end stops it.
+part proofs/survey
+
 import ./cable { Metres }
 import ./echoes { Echo, Threshold }
 import ./faults { Setup }
@@ -24,9 +26,24 @@ fn Splice.dim(self, strength: F64) -> F64 {
   strength * passed * passed / (@full_echo * @full_echo)
 }
 
+pub spec fn Survey.allows_for(self, one: Reflection, so_far: [Reflection], setup: Setup) -> Bool {
+  one.echo.at < setup.pulse.start
+    or (any splice in @splices { splice.reflection == one })
+    or (@end is some(end) and so_far.has(end))
+}
+
 pub fn Survey.new(healthy: [Reflection], setup: Setup) -> Survey {
+  // Every reflection from the pulse's start on is allowed for, as a splice, or else it's the end or
+  // behind it.
+  claim every index, one in healthy { result.allows_for(one, healthy[..=index], setup) }
+
   var survey = Survey { reflections: healthy, end: none, splices: [] }
-  for reflection in healthy {
+  for count, reflection in healthy {
+    invariant survey.end is none
+    invariant every index in 0..count {
+      survey.allows_for(healthy[index], healthy[..=index], setup)
+    }
+
     full_echo = survey.strength_at(reflection.echo, setup) * setup.round_trip_share(reflection)
     if F64(reflection.strength) / full_echo >= faults.blocking_share {
       survey.end = reflection
@@ -55,19 +72,82 @@ pub fn Survey.strength_at(self, echo: Echo, setup: Setup) -> F64 {
   strength
 }
 
+// The thousandths of the pulse that are left behind all of these.
+spec fn left_behind(splices: [Splice]) -> F64 {
+  last = splices.last() else return 1000.0
+  last.dim(left_behind(splices[..splices.size - 1]))
+}
+
+// The splice's range begins at this distance or before it.
+spec fn Splice.may_precede(self, distance: Metres, setup: Setup) -> Bool {
+  setup.cable.compare(distance.units + 1, @reflection.earliest - setup.pulse.start, 97) > 0
+}
+
+// What's left is at least twice the threshold, and the cable's loss doesn't take it under that by
+// this distance. A break returns at least half, so it reaches the threshold.
+spec fn is_enough(left: F64, distance: Metres, threshold: Threshold, setup: Setup) -> Bool {
+  needed = 2.0 * F64(threshold)
+  not (left < needed)
+    and 0.0 < needed / left <= 1.0
+    and if setup.cable.fades_at(needed / left) returns some(faded) { distance < faded }
+}
+
+// A full break at this distance would show, behind all the splices that may be before it.
+pub spec fn Survey.shows_break(self, distance: Metres, threshold: Threshold, setup: Setup) -> Bool {
+  opaque
+
+  passed = @nearest_first().filter(one => one.may_precede(distance, setup))
+  is_enough(left_behind(passed), distance, threshold, setup)
+}
+
 // The first distance at which the splices and the cable's loss could put a full break under the
 // threshold, or none if they never do. Each splice counts from the near end of its range.
 pub fn Survey.fades_at(self, threshold: Threshold, setup: Setup) -> Metres? {
+  claim every place: Metres {
+    if result is none or (result is some(limit) and place < limit) {
+      @shows_break(place, threshold, setup)
+    }
+  }
+
   needed = F64(threshold) / faults.blocking_share
   var strength = F64(echoes.full_strength)
   var distance = setup.cable.fades_at(needed / strength)
-  for splice in @splices.sorted_by(one => one.reflection.earliest) {
+  in_order = @nearest_first()
+  for count, splice in in_order {
+    invariant identical(strength, left_behind(in_order[..count]))
+    invariant every place: Metres {
+      if count > 0 and not in_order[count - 1].may_precede(place, setup) {
+        @shows_break(place, threshold, setup)
+      } else if distance is none or (distance is some(limit) and place < limit) {
+        is_enough(strength, place, threshold, setup)
+      } else {
+        true
+      }
+    }
+
     near = setup.range(splice.reflection).near
-    if distance is some(faded) and faded < near { break }
+    prove every place: Metres { splice.may_precede(place, setup) == (near <= place) }
+    proof between_splices(self, in_order, count, threshold, setup)
+    if distance is some(faded) and faded < near { return distance }
     strength = splice.dim(strength)
     if strength < needed { return near }
     distance = setup.cable.fades_at(needed / strength).map(faded => max(faded, near))
   }
 
+  proof between_splices(self, in_order, in_order.size, threshold, setup)
   distance
+}
+
+fn Survey.nearest_first(self) -> List<Splice> {
+  claim never panics
+  claim result.size == @splices.size,
+    every splice in @splices {
+      any one in result { identical(one, splice) }
+    }
+
+  claim every late, one in result {
+    every early in 0..late { result[early].reflection.earliest <= one.reflection.earliest }
+  }
+
+  @splices.sorted_by(one => one.reflection.earliest)
 }

@@ -1,0 +1,41 @@
+// Why going through the splices in the order of their ranges allows for all that are before a
+// place.
+part of survey
+
+proof fn between_splices(
+  survey: Survey,
+  in_order: [Splice],
+  count: Int,
+  threshold: Threshold,
+  setup: Setup,
+) {
+  require identical(in_order, survey.nearest_first())
+  require 0 <= count <= in_order.size
+  claim every place: Metres {
+    if (count == 0 or in_order[count - 1].may_precede(place, setup))
+        and (count == in_order.size or not in_order[count].may_precede(place, setup))
+        and is_enough(left_behind(in_order[..count]), place, threshold, setup) {
+      survey.shows_break(place, threshold, setup)
+    }
+  } by {
+    prove every i, one in in_order { one.may_precede(place, setup) == (i < count) } by {
+      (early, late) = if i < count { (one, in_order[count - 1]) } else { (in_order[count], one) }
+      start = setup.pulse.start
+      prove early.reflection.earliest <= late.reflection.earliest
+      prove setup.cable.velocity.units * max(early.reflection.earliest - start, 0)
+        <= setup.cable.velocity.units * max(late.reflection.earliest - start, 0)
+    }
+
+    filter_takes_front(in_order, count, one => one.may_precede(place, setup))
+    unfold survey.shows_break(place, threshold, setup)
+  }
+}
+
+proof fn filter_takes_front(all: [Splice], count: Int, keeps: fn(Splice) -> Bool) {
+  require 0 <= count <= all.size, every i, one in all { keeps(one) == (i < count) }
+  claim identical(all.filter(keeps), all[..count])
+
+  if all.size > 0 {
+    filter_takes_front(all[..all.size - 1], min(count, all.size - 1), keeps)
+  }
+}
