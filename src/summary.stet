@@ -265,12 +265,21 @@ inline fn Lanes.add_offsets(edit self, offsets: [i16; 32], wanted: u32, edit pla
   for k in 0..32 {
     @least[k] = min(@least[k], offsets[k])
     @greatest[k] = max(@greatest[k], offsets[k])
-    row[k] = u16.wrap(offsets[k] -% @from)
+    row[k] = place_of(offsets[k], @from)
   }
 
   @below += (masks.bitmask_x32(k => offsets[k] < @from) & wanted).count_ones()
   inside = masks.bitmask_x32(k => row[k] < @width) & wanted
   @inside = filters.append_selected_u16(row, inside, edit places, @inside)
+}
+
+// An offset's place in a window that begins at `from`. One that's under it wraps to beyond its end.
+inline fn place_of(offset: i16, from: i16) -> u16 {
+  claim if Int(offset).abs() <= max_offset and Int(from).abs() <= max_offset {
+    if offset >= from { result == offset - from } else { result > max_offset }
+  }
+
+  u16.wrap(offset -% from)
 }
 
 // The lane can hold the squares of this many offsets.
