@@ -312,6 +312,18 @@ fn Search.refine(edit self, index: Size, pulse: Template) -> Score? {
   edit kept = @tiles[index]
   best = kept.strongest_or_refine(pulse)
   @ceilings[index] = kept.ceiling()
+
+  // The tile's scores are what they were, and no other tile has changed.
+  proof if (old self).is_right() {
+    prove (old self).is_right_at(index, @residue)
+    unfold @tiling.is_right(index, (old @ceilings)[index], (old @tiles).get(index), @residue)
+    prove @tiling.is_tile(index, @tiles[index], @residue)
+    prove @is_right_at(index, @residue)
+    prove every i in 0..@ceilings.size { @is_right_at(i, @residue) } by {
+      prove (old self).is_right_at(i, @residue)
+    }
+  }
+
   best
 }
 
