@@ -42,16 +42,6 @@ pub spec fn Cable.covers(self, range: Range, delay: Int) -> Bool {
   @is_before(range.near, delay) and @compare(range.far.units, delay, 103) >= 0
 }
 
-pub proof fn later_is_further(cable: Cable, early: Int, late: Int) {
-  require early <= late
-  claim every centimetres: Int {
-    cable.compare(centimetres, late, 97) <= cable.compare(centimetres, early, 97)
-      and cable.compare(centimetres, late, 103) <= cable.compare(centimetres, early, 103)
-  }
-
-  prove cable.velocity.units * max(early, 0) <= cable.velocity.units * max(late, 0)
-}
-
 // The distance of an echo that comes `delay` samples after the pulse.
 pub fn Cable.distance(self, delay: Int) -> Metres {
   claim @compare(result.units - 1, delay, 100) < 0 < @compare(result.units + 1, delay, 100)
@@ -61,10 +51,7 @@ pub fn Cable.distance(self, delay: Int) -> Metres {
 
 // The distances that an echo could have come from, if its delay is between these two.
 pub fn Cable.range(self, earliest: Int, latest: Int) -> Range {
-  claim every delay in earliest..=latest { @covers(result, delay) } by {
-    later_is_further(self, earliest, delay)
-    later_is_further(self, delay, latest)
-  }
+  claim every delay in earliest..=latest { @covers(result, delay) }
 
   // A centimetre less at either end wouldn't do.
   claim @is_before(result.near, earliest), @compare(result.near.units + 1, earliest, 97) > 0

@@ -107,10 +107,6 @@ simd fn read_columns<digit_count, width>(
     }
 
     store(values, edit ones[at..at + 64], edit tens[at..at + 64], edit thousands[at..at + 64])
-    prove every i in at..at + 64 {
-      highest[i - at] > 9
-        or has_parts(text, i, digit_count, width, (ones[i], tens[i], thousands[i]))
-    }
   }
 
   masks.bitmask_x64(k => highest[k] > 9) == 0 and masks.bitmask_x64(k => strays[k] != 0) == 0
@@ -144,15 +140,6 @@ inline fn digits_of<digit_count, width>(
 
   var values = [[u8(0); 64]; 5]
   for place in 0..digit_count {
-    invariant every k in 0..64 { highest[k] >= (old highest)[k] }
-    invariant every k in 0..64 {
-      every done in 0..5 {
-        i = width * k + digit_count - 1 - done
-        values[done][k] <= highest[k]
-          and values[done][k] == if done < place { lines[i / 64][i % 64] -% '0' } else { 0 }
-      }
-    }
-
     found = column<width>(lines, digit_count - 1 - place)
     for k in 0..64 {
       values[place][k] = found[k] -% '0'

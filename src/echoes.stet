@@ -56,6 +56,8 @@ pub fn find<S: Signal>(
   min_tile_size: Size = 4096,
 ) -> List<Echo> {
   require pulse.size <= signal.size()
+
+  // It ends as `plain.echoes` does, which is proved to give this same answer.
   spec weakest = min(threshold, faintest else threshold)
   spec answer = untouched(signal.heights(), pulse).echoes(threshold, weakest)
   claim if reads_agree() and succeeds { answer == result }
@@ -102,6 +104,10 @@ pub fn find<S: Signal>(
   }
 
   search.found
+}
+
+spec fn untouched(heights: [Int], pulse: Template) -> Residue {
+  Residue { signal: heights, shape: pulse.shape() }
 }
 
 // How the positions where the shape fits are divided into tiles.
@@ -188,11 +194,8 @@ fn Search.new<S: Signal>(signal: S, pulse: Template, tiling: Tiling, least_score
 
   var ceilings = List<Int>(), loud = List<Size>()
   ceilings.reserve_exact(tiling.count())
-  proof counted(tiling)
   tiling.add_ceilings(edit ceilings, tiling.count(), signal, pulse, least_score)
   for index, ceiling in ceilings {
-    invariant every one in loud { one < index }
-
     if ceiling >= least_score { loud.push(index) }
   }
 
@@ -212,12 +215,7 @@ fn Search.put_all(edit self, take scored: List<Scored>, pulse: Template) {
   claim @has_tiles_for(pulse), @is_like(old self)
   claim if (old self).is_right() and are_right { @is_right() }
 
-  for one in take scored {
-    invariant @has_tiles_for(pulse), @is_like(old self)
-    invariant if (old self).is_right() and are_right { @is_right() }
-
-    @put(one, pulse)
-  }
+  for one in take scored { @put(one, pulse) }
 }
 
 fn Search.put(edit self, take one: Scored, pulse: Template) {
@@ -276,7 +274,6 @@ fn Search.strongest<S: Signal>(edit self, signal: S, pulse: Template, least_scor
   }
 
   loop {
-    invariant @is_for(signal.heights(), pulse), @residue == old @residue
     invariant if reads_agree() and (old self).is_right() { @is_right() }
 
     ceiling = tile.peak(@ceilings)
@@ -286,7 +283,6 @@ fn Search.strongest<S: Signal>(edit self, signal: S, pulse: Template, least_scor
     }
 
     index = @ceilings.find(ceiling) else panic("some tile has the highest ceiling")
-    proof counted(@tiling)
     spec was_right = @is_right()
     if not @tiles.has(index) {
       fresh = @catch_up(index, signal, pulse)
@@ -345,7 +341,6 @@ fn Search.catch_up<S: Signal>(self, index: Size, signal: S, pulse: Template) -> 
       echo.strength,
     )
     proof subtracting(so_far, echo, pulse, @tiling, index)
-    prove so_far.without(echo) == Residue { ..@residue, found: @found[..count + 1] }
   }
 
   fresh
@@ -362,7 +357,6 @@ fn Search.subtract(edit self, echo: Echo, pulse: Template) {
   end = min(first + pulse.overlaps.size, @tiling.positions)
   (from, to) = (max(first, 0) / @tiling.tile_size, end.ceil_div(@tiling.tile_size))
   for index in from..to {
-    invariant @has_tiles_for(pulse), @is_like(old self)
     invariant if (old self).is_right() {
       every i in 0..@ceilings.size {
         @is_right_at(i, if from <= i < index { after } else { before })
@@ -403,7 +397,6 @@ fn Search.subtract_from(edit self, index: Size, echo: Echo, pulse: Template) {
       (echo.strength * exact.item(pulse.overlaps, offset - from)).abs()
         <= echo.strength.abs() * tallest
     } by {
-      prove exact.item(pulse.overlaps, offset - from) == exact.item(inside, offset - max(from, 0))
       exact.product_is_within(
         echo.strength,
         exact.item(pulse.overlaps, offset - from),

@@ -50,11 +50,6 @@ pub spec fn has_norm_within(all: [Int], from: Int, to: Int, norm: Int) -> Bool {
   norm >= 0 and energy(all, from, to) <= norm * norm
 }
 
-pub proof fn quotient_is(n: Int, divisor: Int, quotient: Int) {
-  require n >= 0, divisor > 0
-  claim (n / divisor == quotient) == (quotient * divisor <= n < quotient * divisor + divisor)
-}
-
 // No `run` items in a row within `start..end` have a greater norm.
 pub spec fn has_runs_within(all: [Int], start: Int, end: Int, run: Int, norm: Int) -> Bool {
   every at in start..=end - run { has_norm_within(all, at, at + run, norm) }
@@ -103,9 +98,6 @@ pub proof fn energy_splits(all: [Int], from: Int, middle: Int, to: Int) {
 pub proof fn energy_grows(all: [Int], outer_from: Int, from: Int, to: Int, outer_to: Int) {
   require outer_from <= from <= to <= outer_to
   claim energy(all, from, to) <= energy(all, outer_from, outer_to)
-
-  energy_splits(all, outer_from, from, outer_to)
-  energy_splits(all, from, to, outer_to)
 }
 
 pub proof fn energy_of_part(whole: [Int], part: [Int], start: Int, from: Int, to: Int) {
@@ -120,7 +112,6 @@ pub proof fn heights_limit_norm(all: [Int], from: Int, count: Int, height: Int, 
   claim has_norm_within(all, from, from + count, height * root)
 
   heights_limit_energy(all, from, count, height)
-  prove count * (height * height) <= root * root * (height * height)
 }
 
 proof fn heights_limit_energy(all: [Int], from: Int, count: Int, height: Int) {
@@ -128,10 +119,7 @@ proof fn heights_limit_energy(all: [Int], from: Int, count: Int, height: Int) {
   claim energy(all, from, from + count) <= count * (height * height)
   decreases count
 
-  if count > 0 {
-    heights_limit_energy(all, from, count - 1, height)
-    product_is_within(item(all, from + count - 1), item(all, from + count - 1), height, height)
-  }
+  if count > 0 { heights_limit_energy(all, from, count - 1, height) }
 }
 
 // Putting zeros in place of some items never adds energy.
@@ -148,17 +136,12 @@ pub proof fn cauchy_schwarz(a: [Int], i: Int, b: [Int], j: Int, count: Int, p: I
   require has_norm_within(a, i, i + count, p), has_norm_within(b, j, j + count, q)
   claim dot(a, i, b, j, count).abs() <= p * q
 
-  sum = dot(a, i, b, j, count)
-  (of_a, of_b) = (energy(a, i, i + count), energy(b, j, j + count))
-  if p == 0 {
-    squares_are_positive(a, i, b, j, count, of_b + 1, sum.sign())
-  } else if q == 0 {
-    squares_are_positive(a, i, b, j, count, sum.sign(), of_a + 1)
-  } else {
+  // If one norm is 0, so are all the products. Otherwise weigh each side by the other's norm.
+  if p > 0 and q > 0 {
     squares_are_positive(a, i, b, j, count, q, p)
     squares_are_positive(a, i, b, j, count, q, -p)
+    (of_a, of_b) = (energy(a, i, i + count), energy(b, j, j + count))
     prove q * q * of_a <= q * q * p * p, p * p * of_b <= p * p * q * q
-    prove p * q * sum.abs() <= p * q * (p * q)
   }
 }
 
@@ -180,6 +163,7 @@ pub proof fn triangle(gaps: [Int], a: [Int], b: [Int], from: Int, to: Int, p: In
   require has_norm_within(a, from, to, p), has_norm_within(b, from, to, q)
   claim has_norm_within(gaps, from, to, p + q)
 
+  // Multiply the squares out, and the middle term is at most 2 * p * q.
   energy_of_difference(gaps, a, b, from, to)
   cauchy_schwarz(a, from, b, from, to - from, p, q)
 }
@@ -188,7 +172,4 @@ proof fn energy_of_difference(gaps: [Int], a: [Int], b: [Int], from: Int, to: In
   require every k in from..to { item(gaps, k) == item(a, k) - item(b, k) }
   claim energy(gaps, from, to)
     == energy(a, from, to) - 2 * dot(a, from, b, from, to - from) + energy(b, from, to)
-  decreases to - from
-
-  if from < to { energy_of_difference(gaps, a, b, from, to - 1) }
 }

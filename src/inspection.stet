@@ -77,7 +77,7 @@ pub fn inspect(
   cable: Cable,
   threshold: Threshold,
 ) -> Inspection {
-  // So the claims of those two are about this answer.
+  // The answer is what `conclude` makes of what `search` finds, so their claims apply to it.
   claim if succeeds {
     last search returned findings
       and identical(result, conclude(findings, connectors, cable, threshold))

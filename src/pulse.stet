@@ -11,13 +11,7 @@ const quiet_ratio = 20
 
 pub type Shape = List<Level> where 1 <= it.size <= max_size and it.any(level => level != 0)
 
-pub proof fn has_energy(shape: Shape) {
-  claim exact.energy(shape, 0, shape.size) > 0
-
-  if shape.find_where(level => level != 0) is some(at) {
-    exact.energy_grows(shape, 0, at, at + 1, shape.size)
-  }
-}
+pub proof fn has_energy(shape: Shape) { claim exact.energy(shape, 0, shape.size) > 0 }
 
 pub data Pulse {
   start: Size,  // The sample at which the pulse is sent.

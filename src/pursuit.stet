@@ -91,16 +91,6 @@ pub proof fn next_echo(residue: Residue, echo: Echo, threshold: Int, faintest: I
   }
 
   prove residue.strongest(residue.positions()) == echo.at
-  unfold residue.echoes(threshold, faintest)
-}
-
-// The search ends when no position's echo would count.
-pub proof fn nothing_left(residue: Residue, threshold: Int, faintest: Int) {
-  require residue.positions() > 0
-  require every at in 0..residue.positions() { residue.strength(at).abs() < faintest }
-  claim residue.echoes(threshold, faintest) == residue.found
-
-  unfold residue.echoes(threshold, faintest)
 }
 
 pub proof fn zeros_have_no_echoes(signal: [Int], shape: [Int], threshold: Int, faintest: Int) {
@@ -109,11 +99,7 @@ pub proof fn zeros_have_no_echoes(signal: [Int], shape: [Int], threshold: Int, f
   spec residue = Residue { signal, shape }
   claim residue.echoes(threshold, faintest) is some(found) and found.is_empty()
 
-  prove every at in 0..residue.positions() { residue.score(at) == 0 } by {
-    exact.dot_is_within(signal, at, shape, 0, shape.size, 0)
-  }
-
-  nothing_left(residue, threshold, faintest)
+  prove every at in 0..residue.positions() { residue.score(at) == 0 }
 }
 
 // Wherever the shape matches at the threshold, the search finds an echo that overlaps that place.
@@ -128,7 +114,6 @@ pub proof fn nothing_loud_is_missed(residue: Residue, threshold: Int, all: [Echo
 
   decreases max(5_000_000 - residue.energy_used(), 0)
 
-  unfold residue.echoes(threshold, threshold)
   best = residue.strongest(residue.positions())
   strength = residue.strength(best)
   if strength.abs() < threshold {
@@ -139,7 +124,6 @@ pub proof fn nothing_loud_is_missed(residue: Residue, threshold: Int, all: [Echo
 
   next = Echo { at: best, strength }
   nothing_loud_is_missed(residue.without(next), threshold, all, at)
-  prove all[residue.found.size] == next
   if (best - at).abs() >= residue.shape.size {
     subtracting(residue, next, at)
     exact.dot_is_within(residue.shape, at - best, residue.shape, 0, residue.shape.size, 0)

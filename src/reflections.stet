@@ -31,13 +31,7 @@ pub fn gather(echoes: [Echo], pulse_width: Size) -> List<Reflection> {
   }
 
   var found = List<Reflection>()
-  for count, echo in echoes {
-    invariant found.is_empty() == (count == 0)
-    invariant every one in found { echoes.has(one.echo) and one.has_margin(pulse_width) }
-    invariant every done in echoes[..count] {
-      any one in found { one.covers(done.at) }
-    }
-
+  for echo in echoes {
     if found.find_where(one => is_scrap_of(echo, one.echo, pulse_width)) is some(owner) {
       found[owner].absorb(echo)
     } else {

@@ -1,7 +1,5 @@
 // Reads all of a trace's text once, on every core. It checks each line, and keeps just a summary of
 // each piece and a tally for the median.
-part proofs/scan
-
 import cores
 import ./digits { Decoder }
 import ./lines { ReadError, Sample }
@@ -216,10 +214,6 @@ fn Scan.add_piece(edit self, at: Size, found: Summary, count: Size, samples: Pro
   claim @samples == old @samples + samples
 
   piece = Piece { at, first: @size, summary: found }
-  proof {
-    one_piece(Piece { ..piece, first: 0 }, samples, @centre)
-    joined(@pieces, @samples, [Piece { ..piece, first: 0 }], samples, @pieces + [piece], @centre)
-  }
 
   @pieces.push(piece)
   @size += count
@@ -230,13 +224,8 @@ fn Scan.append(edit self, next: Scan) {
   require @centre == next.centre
   claim @samples == old @samples + next.samples
 
-  for index, piece in next.pieces {
-    invariant is_joined(@pieces, old @pieces, next.pieces[..index], @size)
+  for piece in next.pieces { @pieces.push(Piece { ..piece, first: @size + piece.first }) }
 
-    @pieces.push(Piece { ..piece, first: @size + piece.first })
-  }
-
-  proof joined(old @pieces, @samples, next.pieces, next.samples, @pieces, @centre)
   @size += next.size
   @samples = proof_only(@samples + next.samples)
   @lines += next.lines

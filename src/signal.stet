@@ -49,6 +49,8 @@ pub OwnEchoes is Signal {
 
   fn max_norm(self, start: Size, end: Size, run: Size) -> Int {
     norm = @reference.max_norm(start, end, run)
+
+    // Taking the pulse out only makes it quieter.
     prove every at in start..=end - run { has_norm_within(@heights(), at, at + run, norm) } by {
       exact.zeros_are_quieter(@heights(), @reference.heights(), at, at + run)
     }

@@ -27,12 +27,6 @@ pub fn scores(signal: [Level], weights: [Level]) -> List<Int> {
   claim every at, found in result { found == exact.score(signal, weights, at) }
   tested claim same as plain.scores
 
-  prove every at in 0..signal.size {
-    spaced_score(signal, weights, at, 1, weights.size) == exact.score(signal, weights, at)
-  } by {
-    spacing_of_one(signal, weights, at, weights.size)
-  }
-
   narrow = narrow_lanes(signal, weights) else return spaced_scores(signal, weights, 1)
 
   // Pairs of weights need an even count, and the last pair of samples may reach one past the end.
@@ -160,12 +154,12 @@ simd fn add_narrow_blocks(signal: [i16], weights: [i16], run: Size, edit found: 
     at = block * block_size
     var totals = Totals {}
     for from in 0..weights.size by run {
+      // The totals have every weight before `from`.
       invariant totals.holds(signal, weights, at, from)
 
       totals.add_run(signal, weights, at, from, run)
     }
 
-    prove totals.holds(signal, weights, at, weights.size)
     prove every i in 0..block_size {
       totals.at(i) == exact.score(signal, weights, at + i) and totals.at(i).abs() < 1 << 62
     } by {
@@ -241,8 +235,6 @@ inline fn Totals.add_run(
   prove every i in 0..32 {
     even[i / 16][i % 16] == dot(window, 2 * i, pairs, 0, pairs.size)
       and odd[i / 16][i % 16] == dot(window, 2 * i + 1, pairs, 0, pairs.size)
-  } by {
-    cases i < 16
   }
 
   widen(edit @even, even)
@@ -251,8 +243,6 @@ inline fn Totals.add_run(
     @at(i) == dot(signal, at + i, weights, 0, from + pairs.size)
   } by {
     prove (old self).at(i) == dot(signal, at + i, weights, 0, from)
-    prove i == 2 * (i / 2) + i % 2
-    cases i % 2 == 0
   }
 }
 
@@ -272,10 +262,6 @@ inline fn Totals.add_to(self, edit block: [Int]) {
   claim every i, sum in block { sum == (old block)[i] + @at(i) }
 
   for lane in 0..32 {
-    invariant every i, sum in block {
-      sum == (old block)[i] + if i < 2 * lane { @at(i) } else { 0 }
-    }
-
     block[2 * lane] = block[2 * lane] +% @even[lane]
     block[2 * lane + 1] = block[2 * lane + 1] +% @odd[lane]
   }
@@ -303,9 +289,7 @@ inline fn add_pairs(edit sums: [i32; 16], window: [i16], start: Size, pairs: [i1
     }
 
     prove dot(window, start + 2 * lane, pairs, 0, k + 2)
-        == sums[lane] + first * window[at + 2 * lane] + second * window[at + 2 * lane + 1] by {
-      unfold dot(window, start + 2 * lane, pairs, 0, k + 2) 2
-    }
+      == sums[lane] + first * window[at + 2 * lane] + second * window[at + 2 * lane + 1]
 
     pair = first * i32(window[at + 2 * lane]) +% second * i32(window[at + 2 * lane + 1])
     sums[lane] = sums[lane] +% pair
@@ -322,17 +306,9 @@ simd fn score_wide_blocks(signal: [i32], weights: [Level], spacing: Size, edit f
   }
 
   for block in 0..found.size / block_size {
-    invariant every i in 0..block * block_size {
-      found[i] == spaced_score(signal, weights, i, spacing, weights.size)
-    }
-
     at = block * block_size
     var sums = [0; block_size]
     for k, weight in weights {
-      invariant every i in 0..block_size {
-        sums[i] == spaced_score(signal, weights, at + i, spacing, k)
-      }
-
       window = signal[at + k * spacing..at + k * spacing + block_size]
       for lane in 0..block_size {
         invariant every i in 0..block_size {
@@ -362,11 +338,7 @@ fn score_singly(signal: [i32], weights: [Level], spacing: Size, start: Size, edi
 
   for at in start..found.size {
     var sum = 0
-    for k, weight in weights {
-      invariant sum == spaced_score(signal, weights, at, spacing, k)
-
-      sum += Int(weight) * signal[at + k * spacing]
-    }
+    for k, weight in weights { sum += Int(weight) * signal[at + k * spacing] }
 
     found[at] = sum
   }

@@ -88,7 +88,6 @@ pub simd fn of_numbers(
 
   spec offsets = measured_from(centre, numbers.values())
   for block in 0..count / block_size {
-    invariant lanes.centre == centre
     invariant if lanes.is_near() { lanes.has_measured(offsets, block) }
 
     lanes.add(numbers, block * block_size, u64.max_value(), edit places)
@@ -119,9 +118,6 @@ pub simd fn of_numbers(
 
   prove lanes.is_near()
   prove every offset in offsets { least <= offset <= greatest }
-  prove every block in 0..count.ceil_div(block_size) {
-    block_energy(offsets, block) <= lanes.energies.loudest[1]
-  }
 
   lowest = try Sample.of(centre + least)
   highest = try Sample.of(centre + greatest)
@@ -204,12 +200,6 @@ inline fn Lanes.add(edit self, numbers: Numbers, at: Size, uncounted: u64, edit 
   }
 
   @energies.add(squares_of(first, second))
-  prove every i in at..at + block_size {
-    if @is_near() { @spans(exact.item(offsets, i)) }
-  } by {
-    k = (i - at) % 32
-    prove @least[k] <= offsets[i] <= @greatest[k]
-  }
 }
 
 inline fn Lanes.add_thousands(edit self, thousands: [u8]) {
@@ -303,14 +293,6 @@ inline fn squares_of(first: [i16; 32], second: [i16; 32]) -> [i32; 16] {
 
   var squares = [i32(0); 16]
   for k in 0..16 {
-    invariant if are_near {
-      every i in 0..k { holds_squares(squares[i], 4) }
-    }
-
-    invariant if are_near {
-      squares[..k].sum() == exact.energy(first, 0, 2 * k) + exact.energy(second, 0, 2 * k)
-    }
-
     squares[k] = two_squares(first, 2 * k) +% two_squares(second, 2 * k)
   }
 
@@ -322,8 +304,6 @@ inline fn two_squares(offsets: [i16; 32], at: Size) -> i32 {
   claim if offsets[at].abs() <= max_offset and offsets[at + 1].abs() <= max_offset {
     holds_squares(result, 2)
       and exact.energy(offsets, 0, at + 2) == exact.energy(offsets, 0, at) + result
-  } by {
-    unfold exact.energy(offsets, 0, at + 2) 2
   }
 
   (even, odd) = (i32(offsets[at]), i32(offsets[at + 1]))

@@ -38,12 +38,7 @@ pub fn Survey.new(healthy: [Reflection], setup: Setup) -> Survey {
   claim every index, one in healthy { result.allows_for(one, healthy[..=index], setup) }
 
   var survey = Survey { reflections: healthy, end: none, splices: [] }
-  for count, reflection in healthy {
-    invariant survey.end is none
-    invariant every index in 0..count {
-      survey.allows_for(healthy[index], healthy[..=index], setup)
-    }
-
+  for reflection in healthy {
     full_echo = survey.strength_at(reflection.echo, setup) * setup.round_trip_share(reflection)
     if F64(reflection.strength) / full_echo >= faults.blocking_share {
       survey.end = reflection

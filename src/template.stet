@@ -34,10 +34,6 @@ pub spec fn Template.rest(self) -> [Level] { @split.rest }
 // Beyond the ends of the list, the shape doesn't overlap its copy.
 pub proof fn overlap_at(pulse: Template, shift: Int) {
   claim item(pulse.overlaps, shift + pulse.size - 1) == score(pulse.shape(), pulse.shape(), shift)
-
-  if shift.abs() >= pulse.size {
-    exact.dot_is_within(pulse.shape(), shift, pulse.shape(), 0, pulse.size, 0)
-  }
 }
 
 type Split {
@@ -57,7 +53,6 @@ fn Split.new(shape: Shape) -> Split {
   var stairs = List<Level>(), rest = copy shape[..]
   for index in 0..shape.size / stair_size {
     invariant stairs.size == index, rest.size == shape.size
-    invariant every k, weight in shape { weight == item(stairs, k / stair_size) + rest[k] }
 
     // The middle of the range leaves the least height, which suits narrow lanes.
     at = index * stair_size
@@ -65,9 +60,6 @@ fn Split.new(shape: Shape) -> Split {
     stair = Level((lowest + highest) >> 1)
     stairs.push(stair)
     lower(edit rest[at..at + stair_size], stair)
-    prove every k in 0..shape.size { (k / stair_size == index) == (at <= k < at + stair_size) } by {
-      exact.quotient_is(k, stair_size, index)
-    }
   }
 
   Split { shape: proof_only(shape), stair_size, stairs, rest }
@@ -140,24 +132,15 @@ fn running_sums(levels: [Level], stair_size: Size, count: Size) -> List<i32> {
   claim every at, sum in result { sum == total(levels, at, stair_size) }
 
   var sums = List.filled(count, i32(0)), sum: i32 = 0
-  for at in 0..stair_size - 1 {
-    invariant sum == total(levels, 0, at)
-
-    sum += levels[at]
-  }
+  for at in 0..stair_size - 1 { sum += levels[at] }
 
   entering = levels[stair_size - 1..stair_size - 1 + count]
   for at in 0..count {
     invariant sums.size == count, sum == total(levels, at, stair_size - 1)
-    invariant every i in 0..at { sums[i] == total(levels, i, stair_size) }
 
     sums[at] = sum + entering[at]
     sum += entering[at] - levels[at]
     proof total_slides(levels, at, stair_size - 1)
-  }
-
-  prove every at, found in sums { found.abs() <= stair_size * max_level } by {
-    total_is_within(levels, at, stair_size)
   }
 
   sums

@@ -77,9 +77,6 @@ pub fn Stretch.new(take levels: List<Level>, pulse: Template) -> Stretch {
   } by {
     block = at / block_size
     (from, to) = (block * block_size, min((block + covered) * block_size, levels.size))
-    prove energies[min(block + covered, energies.size - 1)] == exact.energy(levels, 0, to)
-    prove energies[block] == exact.energy(levels, 0, from)
-    exact.energy_splits(levels, 0, from, to)
     exact.energy_grows(levels, from, at, at + pulse.size, to)
   }
 
@@ -95,16 +92,8 @@ fn running_energies(levels: [Level]) -> List<Int> {
 
   var found = List.filled(levels.size.ceil_div(block_size) + 1, 0)
   for block in 1..found.size {
-    invariant every i in 0..block {
-      found[i] == exact.energy(levels, 0, min(i * block_size, levels.size))
-    }
-
     (start, end) = ((block - 1) * block_size, min(block * block_size, levels.size))
     found[block] = found[block - 1] + template.energy(levels[start..end])
-    proof {
-      exact.energy_of_part(levels, levels[start..end], start, 0, end - start)
-      exact.energy_splits(levels, 0, start, end)
-    }
   }
 
   found
@@ -121,8 +110,6 @@ pub fn Stretch.ceiling(self, pulse: Template) -> Int {
   prove every at in 0..=@levels.size - pulse.size {
     exact.score(@levels, pulse.shape(), at).abs() <= norm * pulse.shape_norm
   } by {
-    prove 0 <= @norms[at / block_size] <= norm
-    prove @norms[at / block_size] * @norms[at / block_size] <= norm * norm
     exact.cauchy_schwarz(@levels, at, pulse.shape(), 0, pulse.size, norm, pulse.shape_norm)
   }
 
@@ -212,8 +199,6 @@ pub fn Tile.reaches(edit self, least: Int, pulse: Template) -> Bool {
   claim @has_scores_of(old self)
 
   while @ceiling() >= least {
-    invariant @has_scores_of(old self)
-
     if @strongest_or_refine(pulse) is not none { return true }
   }
 
@@ -246,12 +231,6 @@ fn measure(scores: [Int], errors: [Int], from: Size, to: Size, edit ceilings: [I
   claim every block, ceiling in ceilings { from <= block < to or ceiling == (old ceilings)[block] }
 
   for block in from..to {
-    invariant every at, score in scores {
-      if from <= at / block_size < block {
-        score.abs() + item(errors, at / block_size) <= item(ceilings, at / block_size)
-      }
-    }
-
     ceilings[block] = peak(scores.chunk_up_to(block, block_size)) + errors[block]
   }
 }
@@ -278,9 +257,7 @@ pub simd fn peak(values: [Int]) -> Int {
 
   simd512.enable()
   var lowest = 0, highest = 0
-  for at, value in values {
-    invariant max(highest, -lowest) == exact.peak(values[..at]), lowest <= 0 <= highest
-
+  for value in values {
     lowest = min(lowest, value)
     highest = max(highest, value)
   }

@@ -163,7 +163,6 @@ fn block_norm(blocks: Int, energy: Int) -> Int {
 
   if blocks.checked_mul(energy) is some(total) { return norm(total) }
   (of_count, of_one) = (norm(blocks), norm(energy))
-  proof exact.product_is_within(blocks, energy, of_count * of_count, of_one * of_one)
   of_count * of_one
 }
 

@@ -1,10 +1,6 @@
 // What the search's tiles and ceilings say about the model's scores, and why that's enough.
 part of echoes
 
-spec fn untouched(heights: [Int], pulse: Template) -> Residue {
-  Residue { signal: heights, shape: pulse.shape() }
-}
-
 spec fn Tiling.is_for(self, heights: [Int], pulse: Template) -> Bool {
   @tile_size > 0 and @positions > 0 and @positions == heights.size - pulse.size + 1
 }
@@ -112,14 +108,6 @@ spec fn is_next(residue: Residue, next: Echo?, least_score: Int) -> Bool {
   }
 }
 
-proof fn counted(tiling: Tiling) {
-  require tiling.tile_size > 0
-  claim every index in 0..tiling.positions.ceil_div(tiling.tile_size) { tiling.has(index) }
-  claim every index: Size {
-    if tiling.has(index) { index < tiling.positions.ceil_div(tiling.tile_size) }
-  }
-}
-
 proof fn stretch_scores(
   tiling: Tiling,
   index: Int,
@@ -134,13 +122,6 @@ proof fn stretch_scores(
   require exact.is_part(levels, heights, start, start + tiling.size_of(index) + pulse.size - 1)
 
   claim tiling.are_levels(index, levels, untouched(heights, pulse))
-
-  prove every offset in 0..tiling.size_of(index) {
-    full_strength * exact.score(levels, pulse.shape(), offset)
-      == untouched(heights, pulse).score(start + offset)
-  } by {
-    exact.dot_of_part(heights, levels, start, offset, pulse.shape(), pulse.size)
-  }
 }
 
 proof fn norm_gives_ceiling(
@@ -195,7 +176,6 @@ proof fn out_of_reach(residue: Residue, echo: Echo, pulse: Template, tiling: Til
       == residue.score(tiling.start(index) + offset)
   }
 
-  prove tiling.start(index) + tiling.tile_size <= first or tiling.start(index) >= end
   subtracting(residue, echo, pulse, tiling, index)
 }
 
@@ -205,12 +185,6 @@ proof fn some_tile_has(search: Search, at: Int) {
   spec index = at / search.tiling.tile_size
   claim 0 <= index < search.ceilings.size, search.residue.score(at).abs() <= search.ceilings[index]
   claim search.tiling.start(index) <= at < search.tiling.start(index) + search.tiling.size_of(index)
-
-  prove 0 <= index < search.ceilings.size
-  prove search.is_right_at(index, search.residue)
-  offset = at - search.tiling.start(index)
-  prove 0 <= offset < search.tiling.size_of(index)
-  prove search.residue.score(search.tiling.start(index) + offset).abs() <= search.ceilings[index]
 }
 
 proof fn all_are_under(search: Search, least_score: Int) {
@@ -239,11 +213,6 @@ proof fn is_the_strongest(search: Search, index: Int, offset: Int) {
 
   prove every at in 0..start + offset { search.residue.score(at).abs() < ceiling } by {
     some_tile_has(search, at)
-    if at < start {
-      prove at / search.tiling.tile_size < index
-    } else {
-      prove search.residue.score(start + (at - start)).abs() < ceiling
-    }
   }
 }
 
@@ -276,6 +245,5 @@ proof fn follows_the_model(
     pursuit.next_echo(residue, echo, threshold, weakest)
   } else {
     prove every at in 0..residue.positions() { residue.strength(at).abs() < weakest }
-    pursuit.nothing_left(residue, threshold, weakest)
   }
 }

@@ -23,8 +23,5 @@ proof fn echoes_alert(
     }
   } by {
     pursuit.nothing_loud_is_missed(changes, threshold, findings.changed, at)
-    if findings.changed.first_where(echo => (echo.at - at).abs() < sent.shape.size) is some(echo) {
-      cable.later_is_further(wire, echo.at - sent.start, at + sent.shape.size - 1 - sent.start)
-    }
   }
 }

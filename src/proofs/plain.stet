@@ -13,11 +13,6 @@ proof fn starting_out(signal: [Int], shape: Shape, left: [Int]) {
   claim shape.sum(weight => Int(weight) * weight) == exact.energy(shape, 0, shape.size)
   claim exact.energy(shape, 0, shape.size) > 0
 
-  pulse.has_energy(shape)
-  prove every count in 0..=shape.size {
-    shape[..count].sum(weight => Int(weight) * weight) == exact.energy(shape, 0, count)
-  }
-
   prove every at in 0..left.size {
     exact.score(left, shape, at) == 1000 * exact.score(signal, shape, at)
   } by {
@@ -38,7 +33,6 @@ proof fn really_subtracting(residue: Residue, before: [Int], after: [Int], echo:
     exact.score(after, shape, at) == residue.without(echo).score(at)
   } by {
     dot_is_linear(after, before, shape, echo.at, echo.strength, shape, at, shape.size)
-    pursuit.subtracting(residue, echo, at)
   }
 }
 

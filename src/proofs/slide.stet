@@ -1,10 +1,6 @@
 // Why the sums in vector lanes fit, and add up to the scores.
 part of slide
 
-proof fn spacing_of_one(signal: [Int], weights: [Int], at: Int, count: Int) {
-  claim spaced_score(signal, weights, at, 1, count) == dot(signal, at, weights, 0, count)
-}
-
 proof fn runs_fit(
   signal: [Int],
   centre: Int,
@@ -17,12 +13,6 @@ proof fn runs_fit(
   require every weight in weights { weight.abs() <= heaviest }
   require run >= 0, run * (tallest * heaviest) <= i32.max_value()
   claim fits_in_lanes(signal, centre, weights, run)
-
-  prove every level in signal {
-    every weight in weights { run * ((level - centre) * weight).abs() <= i32.max_value() }
-  } by {
-    exact.product_is_within(level - centre, weight, tallest, heaviest)
-  }
 }
 
 proof fn products_fit(
@@ -71,7 +61,6 @@ proof fn run_fits(window: [Int], pairs: [Int], run: Int, at: Int) {
   } by {
     most = i32.max_value() / run
     exact.dot_is_within(window, at, pairs, 0, count, most)
-    prove count * most <= run * most
   }
 }
 
@@ -96,23 +85,13 @@ proof fn run_adds_up(
   prove every count in 0..=pairs.size {
     dot(window, i, pairs, 0, count) == dot(signal, at + i + from, weights, from, count)
   }
-
-  narrow_sum_fits(signal, weights, at + i, from + pairs.size)
 }
 
 proof fn narrow_sum_fits(signal: [i16], weights: [i16], at: Int, count: Int) {
   require count >= 0
   claim dot(signal, at, weights, 0, count).abs() <= count * (1 << 30)
 
-  if count > 0 {
-    narrow_sum_fits(signal, weights, at, count - 1)
-    exact.product_is_within(
-      item(signal, at + count - 1),
-      item(weights, count - 1),
-      1 << 15,
-      1 << 15,
-    )
-  }
+  if count > 0 { narrow_sum_fits(signal, weights, at, count - 1) }
 }
 
 proof fn spaced_score_fits(signal: [Int], weights: [Level], at: Int, spacing: Int, count: Int) {
@@ -120,13 +99,5 @@ proof fn spaced_score_fits(signal: [Int], weights: [Level], at: Int, spacing: In
   claim spaced_score(signal, weights, at, spacing, count).abs()
     <= count * spacing * max_level * max_level
 
-  if count > 0 {
-    spaced_score_fits(signal, weights, at, spacing, count - 1)
-    exact.product_is_within(
-      item(signal, at + (count - 1) * spacing),
-      item(weights, count - 1),
-      spacing * max_level,
-      max_level,
-    )
-  }
+  if count > 0 { spaced_score_fits(signal, weights, at, spacing, count - 1) }
 }

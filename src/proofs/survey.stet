@@ -18,16 +18,7 @@ proof fn between_splices(
       survey.shows_break(place, threshold, setup)
     }
   } by {
-    prove every i, one in in_order { one.may_precede(place, setup) == (i < count) } by {
-      (early, late) = if i < count { (one, in_order[count - 1]) } else { (in_order[count], one) }
-      start = setup.pulse.start
-      prove early.reflection.earliest <= late.reflection.earliest
-      prove setup.cable.velocity.units * max(early.reflection.earliest - start, 0)
-        <= setup.cable.velocity.units * max(late.reflection.earliest - start, 0)
-    }
-
     filter_takes_front(in_order, count, one => one.may_precede(place, setup))
-    unfold survey.shows_break(place, threshold, setup)
   }
 }
 

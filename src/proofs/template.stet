@@ -12,20 +12,12 @@ proof fn total_slides(levels: [Int], at: Int, count: Int) {
     == total(levels, at, count) + item(levels, at + count) - item(levels, at)
 }
 
-proof fn total_is_within(levels: [Level], at: Int, count: Int) {
-  require count >= 0
-  claim total(levels, at, count).abs() <= count * max_level
-}
-
 proof fn overlap_is_even(shape: [Int], shift: Int) {
   require 0 <= shift <= shape.size
   claim score(shape, shape, -shift) == score(shape, shape, shift)
 
   common = shape.size - shift
   exact.dot_splits(shape, -shift, shape, 0, shift, shape.size)
-  exact.dot_is_within(shape, -shift, shape, 0, shift, 0)
-  exact.dot_splits(shape, shift, shape, 0, common, shape.size)
-  exact.dot_is_within(shape, shift + common, shape, common, shift, 0)
   exact.dot_commutes(shape, 0, shape, shift, common)
 }
 
@@ -55,12 +47,6 @@ proof fn stairs_add_up(split: Split, levels: [Int], sums: [Int], at: Int, count:
     stairs_add_up(split, levels, sums, at, count - 1)
     from = (count - 1) * split.stair_size
     stair = split.stairs[count - 1]
-    prove 0 <= from <= (split.stairs.size - 1) * split.stair_size
-    prove every k in from..from + split.stair_size {
-      item(split.shape, k) == stair + item(split.rest, k)
-    } by {
-      exact.quotient_is(k, split.stair_size, count - 1)
-    }
 
     stair_adds(split, levels, at, from, split.stair_size, stair)
   }
@@ -74,9 +60,6 @@ proof fn parts_add_up(split: Split, levels: [Int], sums: [Int], at: Int) {
 
   stairs_add_up(split, levels, sums, at, split.stairs.size)
   covered = split.stairs.size * split.stair_size
-  prove every k in covered..split.rest.size { item(split.shape, k) == item(split.rest, k) } by {
-    prove k / split.stair_size >= split.stairs.size
-  }
 
   stair_adds(split, levels, at, covered, split.rest.size - covered, 0)
 }

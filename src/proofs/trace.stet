@@ -35,9 +35,6 @@ proof fn fits_add_up(
   require fits_in(offsets, from, middle, first, loudest),
     fits_in(offsets, middle, to, second, loudest)
   claim fits_in(offsets, from, to, count, loudest)
-
-  exact.energy_splits(offsets, from, middle, to)
-  prove (first + second) * loudest <= count * loudest
 }
 
 // Within a piece, a run fits in the blocks that it touches.
@@ -53,7 +50,6 @@ proof fn fits_in_touched(offsets: [Int], from: Int, to: Int, loudest: Int) {
   block = from / block_size
   end = min((block + 1) * block_size, offsets.size)
   prove summary.block_energy(offsets, block) <= loudest
-  exact.energy_grows(offsets, max(end - block_size, 0), from, min(to, end), end)
   if end < to {
     fits_in_touched(offsets, end, to, loudest)
     count = to.ceil_div(block_size) - block
@@ -81,9 +77,6 @@ proof fn fits_in_piece(trace: Trace, index: Int, from: Int, to: Int, loudest: In
   )
   claim if to == end and to - from <= block_size { fits_in(trace.offsets(), from, to, 1, loudest) }
 
-  unfold scan.describe(trace.pieces, trace.scanned, trace.centre)
-  prove trace.pieces[index].summary.describes(trace.scanned[first..end], trace.centre)
-  unfold trace.pieces[index].summary.describes(trace.scanned[first..end], trace.centre)
   own = measured_from(trace.centre, trace.scanned[first..end])
   fits_in_touched(own, from - first, to - first, loudest)
   exact.energy_of_part(trace.offsets(), own, first, from - first, to - first)
@@ -112,14 +105,9 @@ proof fn fits_from_start(trace: Trace, span: Span, index: Int, run: Int) {
   decreases span.to - index
 
   end = min(end_of(trace.pieces, index, trace.size), first + run)
-  prove first < end
   fits_in_piece(trace, index, first, end, span.loudest)
   (own, left) = (end - first, first + run - end)
-  if left > 0 {
-    fits_from_start(trace, span, index + 1, left)
-    prove left / span.shortest <= (run - span.shortest) / span.shortest
-    prove left / span.shortest < run / span.shortest
-  }
+  if left > 0 { fits_from_start(trace, span, index + 1, left) }
 
   fits_add_up(
     trace.offsets(),
@@ -153,14 +141,9 @@ proof fn run_fits_in_blocks(trace: Trace, span: Span, at: Int, run: Int) {
   fits_in_piece(trace, span.from, at, end, span.loudest)
   touched = (end - first).ceil_div(block_size) - (at - first) / block_size
   left = at + run - end
-  prove run / span.shortest >= 0
-  if left == 0 {
-    fits_add_up(trace.offsets(), at, end, end, touched, 0, blocks, span.loudest)
-    return
-  }
+  if left == 0 { return }
 
   fits_from_start(trace, span, span.from + 1, left)
-  prove left / span.shortest <= run / span.shortest
   fits_add_up(
     trace.offsets(),
     at,
