@@ -1,10 +1,14 @@
 # Notes
 
 ## Open questions
-None.
+- With a coded or ringing pulse, an echo just before a full fault can join one of the other polarity
+  just behind that fault, and then neither is listed. The connectors beyond it aren't called healthy.
+  Should it be listed as a fault of its own? For now it isn't, since no fault is listed behind a full
+  break or short, and it has joined one that is behind.
 
 ## Rules that must always hold
-1. A trace that's identical to the reference yields no faults.
+1. A trace that's identical to the reference yields no faults. It's only refused if a file can't be
+   used, or the reference has no usable pulse or too much energy in its own echoes.
 2. Upright and inverted echoes are never given the same diagnosis.
 3. Nothing beyond a full break is declared healthy, even if the break was taken for a lesser fault.
 4. Echo positions in samples match a plain version exactly.
