@@ -404,3 +404,31 @@ test "at a high threshold, one splice ends the reach" with scenarios {
     """
   expect_on_bus([(30, -333), (60, 444)], [(30, -333)], CommandResult { stdout }, "--threshold 45")
 }
+
+// The cut leaves the branch to carry the pulse on, so it just cancels the splice's echo.
+test "a cut at a splice is listed behind a slightly poor connector" with scenarios {
+  stdout = """
+    Fault 1: poor connector
+      Distance      1.74 to 2.27 m, most likely 2.00 m
+      Access point  A-stolpe, at 2.00 m
+      Echo          upright, 6.0% of the pulse, at sample 25
+
+    Fault 2: poor connector
+      Distance      5.62 to 6.39 m, most likely 6.00 m
+      Access point  C-stolpe, at 6.00 m
+      Echo          upright, 33.3% of the pulse, at sample 65
+
+    Connectors:
+       0.50 m  healthy         Sikringsboks
+       2.00 m  suspect         A-stolpe
+       3.00 m  behind a fault  Skjøt
+       6.00 m  suspect         C-stolpe
+       8.00 m  behind a fault  Bakluke
+      10.50 m  behind a fault  Tilhenger
+
+    A fault can hide others behind it, so test again after the repair.
+    The test reaches 11.54 m, where the capture ends.
+
+    """
+  expect_on_bus([(20, 60)], [(60, -333)], CommandResult { exit_code: 1, stdout })
+}
