@@ -46,9 +46,9 @@ fn Bus.capture(self) -> Trace {
 }
 
 // There's a connector every half metre.
-fn Bus.examine(self, faulty: Bus) -> Inspection {
+fn Bus.examine(self, faulty: Bus, is_loss_given: Bool = true) -> Inspection {
   list = connectors.parse(List.filled_by(36, i => "{i / 2}.{i % 2 * 5}\n").join(""))
-  wire = Cable { rate: 1000, velocity: 0.667, loss: @loss }
+  wire = Cable { rate: 1000, velocity: 0.667, loss: if is_loss_given { @loss } else { 0 } }
   inspection.inspect(faulty.capture(), @capture(), list, wire, @threshold)
 }
 
@@ -130,5 +130,38 @@ test "a report has a caution just when a fault is at the reference's end" (seed:
   found = bus.plus(end).examine(bus.plus(Joint { delay, share: -1.0 }))
   if not found.faults.is_empty() and bus.is_heard(end, min(bus.threshold, 20)) {
     expect report.text(found).contains("its kind is unsure") == (end.delay == delay)
+  }
+}
+
+// A fault that returns s takes less than 2s from an echo behind it, and one that's under the
+// threshold may have taken its part unseen.
+test "a change at a splice is listed if the fault before it is too weak to cause it" (seed: Int) {
+  var rng = random.new(seed)
+  threshold: Threshold = 10 + rng.below(40)
+  fault = Joint { delay: rng.below(30), share: each(1.0, -1.0) * (0.06 + 0.04 * rng.float()) }
+  splice = Joint { delay: 40 + rng.below(60), share: each(1.0, -1.0) * (0.2 + 0.2 * rng.float()) }
+  damaged = Joint { ..splice, share: splice.share * each(0.0, rng.float()) }
+  bus = Bus { joints: [splice], loss: Loss.units(rng.below(100)), threshold }
+  faulty = Bus { ..bus, joints: [fault, damaged] }
+  taken = (bus.echo(splice) - faulty.echo(damaged)).abs()
+  if taken > 2.0 * (fault.share.abs() + F64(threshold) / 1000.0) {
+    expect bus.examine(faulty, rng.chance(0.5)).faults.map(one => one.distance.units)
+      == [10 * fault.delay, 10 * splice.delay]
+  }
+}
+
+// Listing every change would pass the test above.
+test "the echoes that a fault dims aren't listed, even if the loss isn't given" (seed: Int) {
+  var rng = random.new(seed)
+  var bus = any_bus(edit rng)
+  if rng.chance(0.5) {
+    bus = bus.plus(Joint { delay: bus.further_on(edit rng) + 40, share: 1.0 })
+  }
+
+  fault = Joint { delay: rng.below(100), share: each(1.0, -1.0) * (0.05 + 0.4 * rng.float()) }
+  is_apart = bus.joints.all(joint => (joint.delay - fault.delay).abs() >= 5)
+  if is_apart and bus.is_heard(fault, bus.threshold) {
+    expect bus.examine(bus.plus(fault), each(true, false)).faults.map(one => one.distance.units)
+      == [10 * fault.delay]
   }
 }
