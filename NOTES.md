@@ -40,8 +40,10 @@
   allows for nothing.
 - The reference's open or shorted end is the first of its echoes to return half of what reaches it,
   allowing for the same dimming and `--loss`.
-- No fault is listed behind a full break or short. Behind a lesser fault, the reference's own echoes
-  growing fainter aren't faults, and nor is anything past the reference's open or shorted end.
+- No fault is listed behind a full break or short. Behind a lesser fault, the reference's open or
+  shorted end growing fainter isn't a fault, and nor is anything past that end. Nor is another of its
+  echoes growing fainter, by no more than the faults before it and one more at the threshold could
+  cause, whatever the cable's loss.
 - An echo that joins a fault that isn't listed still makes the connectors from there on suspect, if
   they're before the first listed fault's range.
 - The test's reach ends at the first of: two pulse lengths before the end of the capture, an open or

@@ -1,7 +1,7 @@
 // Says what each reflection most likely is, and where.
 import ./cable { Cable, Metres, Range }
 import ./connectors { Connector, Connectors }
-import ./echoes { Polarity }
+import ./echoes { Polarity, Threshold }
 import ./pulse { Pulse }
 import ./reflections { Reflection }
 import ./survey { Survey }
@@ -71,7 +71,12 @@ pub fn Setup.round_trip_share(self, reflection: Reflection) -> F64 {
 // back after that is the pulse bouncing, or the lack of an echo that the reference had.
 //
 // `changes` are the reflections in the difference, and `healthy` has the reference's own.
-pub fn diagnose(changes: [Reflection], healthy: Survey, setup: Setup) -> List<Fault> {
+pub fn diagnose(
+  changes: [Reflection],
+  healthy: Survey,
+  setup: Setup,
+  threshold: Threshold,
+) -> List<Fault> {
   claim result.is_empty() == changes.is_empty()
   claim every fault in result {
     fault.access_point == connectors.nearest(setup.connectors, fault.distance)
@@ -85,7 +90,8 @@ pub fn diagnose(changes: [Reflection], healthy: Survey, setup: Setup) -> List<Fa
   var passing = 1.0  // The share of an echo that gets through the faults so far, out and back.
   for change in changes {
     is_past_end = healthy.end is some(end) and change.earliest > end.latest
-    if not found.is_empty() and (is_past_end or is_shadow(change, healthy, setup.pulse)) {
+    if not found.is_empty()
+        and (is_past_end or is_shadow(change, found, healthy, setup.pulse, threshold)) {
       continue
     }
 
@@ -106,12 +112,34 @@ fn returned_share(change: Reflection, passing: F64, healthy: Survey, setup: Setu
 }
 
 // A fault dims the healthy echoes behind it, and each then shows in the difference, upside down.
-fn is_shadow(change: Reflection, healthy: Survey, pulse: Pulse) -> Bool {
+// The end may lose any amount, since what absorbs its echo needn't be at the end.
+fn is_shadow(
+  change: Reflection,
+  before: [Fault],
+  healthy: Survey,
+  pulse: Pulse,
+  threshold: Threshold,
+) -> Bool {
   healthy.reflections.any(
     original => reflections.are_close(change.echo, original.echo, pulse.width)
       and change.echo.polarity() != original.echo.polarity()
-      and change.strength <= original.strength
+      and original.strength - change.strength
+        >= if healthy.end == original { 0 } else { least_left(original, before, threshold) }
   )
+}
+
+// The least that these faults can leave of a healthy echo behind them, along with one more that's
+// just too faint to be found. Whatever the cable's real loss, a full break in a fault's place would
+// be as strong as the echo that passes it, and that limits the fault's share.
+fn least_left(original: Reflection, before: [Fault], threshold: Threshold) -> Int {
+  var left = original.strength
+  for fault in before { left = dimmed(left, fault.reflection.strength) }
+  dimmed(left, threshold)
+}
+
+// What's left of an echo behind a fault that returns this much of it.
+fn dimmed(strength: Int, returned: Int) -> Int {
+  if returned < strength { (strength - returned).pow(2) / strength } else { 0 }
 }
 
 fn describe(reflection: Reflection, blocks: Bool, setup: Setup) -> Fault {

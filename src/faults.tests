@@ -15,7 +15,7 @@ fn at(metres: Size, strength: Int) -> Reflection {
 }
 
 fn kinds(changes: [Reflection], healthy: [Reflection] = [], setup: Setup = car()) -> List<Kind> {
-  diagnose(changes, Survey(healthy, setup), setup).map(fault => fault.kind)
+  diagnose(changes, Survey(healthy, setup), setup, 50).map(fault => fault.kind)
 }
 
 expect kinds([at(2, 500)]) == [:full_break]
@@ -25,7 +25,7 @@ expect kinds([at(2, -500)]) == [:full_short]
 expect kinds([at(2, -499)]) == [:partial_short]
 
 test "a fault has a distance, a range and an access point" {
-  fault = diagnose([at(5, 900)], Survey([], car()), car())[0]
+  fault = diagnose([at(5, 900)], Survey([], car()), car(), 50)[0]
   expect fault.distance == 5
   expect fault.range == Range { near: 4.65, far: 5.36 }
   expect fault.access_point.name == "seat"
@@ -52,6 +52,16 @@ test "a fault where the reference has an echo is reported if dimming can't expla
   expect kinds([at(6, -60)], [at(6, 80)]) == [:partial_short]
   expect kinds([at(2, 300), at(6, 60)], [at(6, 80)]) == [:poor_connector, :poor_connector]
   expect kinds([at(2, 300), at(6, -490)], [at(6, 80)]) == [:poor_connector, :full_short]
+}
+
+// Of 333, a fault of 60 leaves at least 223, and one at the threshold leaves 134 of that.
+test "dimming explains what the faults found and one that wasn't could take, and no more" {
+  expect kinds([at(2, 60), at(6, 199)], [at(6, -333)]) == [:poor_connector]
+  expect kinds([at(2, 60), at(6, 200)], [at(6, -333)]) == [:poor_connector, :poor_connector]
+}
+
+test "an open end that's lost behind a lesser fault isn't taken for a short" {
+  expect kinds([at(2, 60), at(8, -1000)], [at(8, 1000)]) == [:poor_connector]
 }
 
 test "behind a splice, the line is still at half" {

@@ -240,7 +240,8 @@ fn conclude(
     if is_lost_end(first, findings.own, healthy, sent, threshold) { fail Refusal.end_lost }
   }
 
-  found = faults.diagnose(changes.filter(change => change.echo.at <= horizon), healthy, setup)
+  found =
+    faults.diagnose(changes.filter(change => change.echo.at <= horizon), healthy, setup, threshold)
   reach = find_reach(horizon, healthy, setup, threshold)
   ranges = changes.map(change => setup.range(change))
   prove every echo in findings.changed {
