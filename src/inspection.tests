@@ -128,6 +128,28 @@ expect run(capture([(0, -100), (each(1, 2), 100)])) fails Refusal.misaligned
 expect run(capture([(0, -100), (each(-2, -1), 100)])) fails Refusal.misaligned
 expect run(capture([(each(131..139), 100)])) fails Refusal.echo_cut_off
 
+// A capture of square pulses, each given as its first sample and its height.
+fn square_capture(size: Size, width: Size, planted: [(Int, Int)]) -> List<Sample> {
+  var samples = List.filled(size, Sample(0))
+  for (at, height) in planted {
+    for edit sample in samples[at..at + width] { sample += i32(height) }
+  }
+
+  samples
+}
+
+test "a wide pulse that's sent early isn't taken for a fault" {
+  (early, healthy) = (square_capture(400, 40, [(4, 1000)]), square_capture(400, 40, [(8, 1000)]))
+  expect run(captures.of(early), captures.of(healthy)) fails Refusal.misaligned
+}
+
+// The pulse and its echo fill most of the trace, so its median is the echo's height.
+test "a break in a capture that's mostly loud isn't taken for a short" {
+  broken = square_capture(110, 30, [(5, 1000), (39, 950)])
+  healthy = square_capture(110, 30, [(5, 1000)])
+  expect run(captures.of(broken), captures.of(healthy)) fails Refusal.misaligned
+}
+
 test "a reference with a train of pulses is refused" {
   train = capture(List.filled_by(6, i => (20 + 20 * i, 100)))
   expect run(train, train) fails Refusal.noisy_reference
