@@ -1,6 +1,7 @@
 import random
 import ./captures
 import ./cable { Loss }
+import ./faults { Kind }
 import ./lines { Sample }
 import ./plain
 import ./trace { Level }
@@ -148,6 +149,49 @@ test "a break in a capture that's mostly loud isn't taken for a short" {
   broken = square_capture(110, 30, [(5, 1000), (39, 950)])
   healthy = square_capture(110, 30, [(5, 1000)])
   expect run(captures.of(broken), captures.of(healthy)) fails Refusal.misaligned
+}
+
+// Inspects a trace of square pulses, against a reference with one of 10,000 at `start`. Both get
+// noise of up to 0.5%.
+fn run_squares(
+  size: Size,
+  width: Size,
+  start: Int,
+  planted: [(Int, Int)],
+  edit rng: random.Rng,
+) -> Inspection {
+  both = [square_capture(size, width, planted), square_capture(size, width, [(start, 10_000)])]
+  noisy =
+    both.map(samples => captures.of(samples.map(sample => Sample(sample + rng.below(101) - 50))))
+  run(noisy[0], noisy[1])
+}
+
+test "a healthy cable has no fault, however early its pulse is sent" (seed: Int) {
+  var rng = random.new(seed)
+  width = 1 + rng.below(50)
+  start = 2 + rng.below(each(1 + width / 4, 2 * width))
+  early = start - 1 - rng.below(min(start - 1, each(1 + width / 4, start)))
+  found = run_squares(300, width, start, [(early, 10_000)], edit rng) catch Refusal(:misaligned) {
+    return
+  }
+
+  expect found.faults.is_empty()
+}
+
+test "a full fault has its own kind, unless a capture that's mostly loud is refused" (seed: Int) {
+  var rng = random.new(seed)
+  width = 1 + rng.below(50)
+  start = 1 + rng.below(each(1 + width / 4, 2 * width))
+  delay = each(0, rng.below(2 * width))
+  size = start + delay + 2 * width + 1 + rng.below(2 * width)
+  (height, kind) = each((9000, Kind.full_break), (-9000, Kind.full_short))
+  planted = [(start, 10_000), (start + delay, height)]
+  found = run_squares(size, width, start, planted, edit rng) catch Refusal(:misaligned) {
+    expect 2 * square_capture(size, width, planted).count(sample => sample > 0) >= size
+    return
+  }
+
+  expect found.faults.map(fault => fault.kind) == [kind]
 }
 
 test "a reference with a train of pulses is refused" {
