@@ -55,5 +55,8 @@
 - There's no diagnosis, and the exit code is 2, if the traces have different sizes, differ before the
   pulse is sent, or hold over five times the pulse's energy in echoes. The same goes if the first
   echo is within two pulse lengths of the capture's end, or just cancels the reference's far end.
+- The traces differ before the pulse if the first echo is at sample 0, or starts over a quarter of the
+  pulse's width before it. They also do if that echo overlaps the pulse, and the last sample before the
+  pulse differs by a tenth of its height or more.
 - The report has a caution if the noise before the pulse could reach the threshold, or if a fault's
   range overlaps the reference's open or shorted end.

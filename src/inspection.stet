@@ -13,7 +13,7 @@ import ./reflections { Reflection }
 import ./signal { Difference, OwnEchoes }
 import ./survey { Survey }
 import ./template { Template }
-import ./trace { Trace, reads_agree }
+import ./trace { Level, Trace, reads_agree }
 
 pub table Verdict | label: Str {
   healthy         | "healthy"
@@ -135,6 +135,7 @@ data Findings {
   own: List<Echo>,      // The echoes in the reference,
   changed: List<Echo>,  // and those in the difference.
   noise: Int?,
+  lead_in: Level,  // The difference at the last sample before the pulse.
 }
 
 // The echoes that the plain version finds in the reference, or none if they have too much energy.
@@ -186,7 +187,8 @@ fn search(trace: Trace, reference: Trace, threshold: Threshold) -> Findings {
   }
 
   faked = noise.strength(difference, sent.start, sought, threshold)
-  Findings { size: reference.size, sent, own, changed, noise: faked }
+  lead_in = difference.levels(sent.start - 1, sent.start)[0]
+  Findings { size: reference.size, sent, own, changed, noise: faked, lead_in }
 }
 
 fn conclude(
@@ -235,7 +237,7 @@ fn conclude(
   // An echo that runs off the end is misread, and leaves scraps up to a pulse's size before it.
   horizon = findings.size - 2 * sent.shape.size
   if changes.first() is some(first) {
-    if first.echo.at < sent.start - sent.width / 4 { fail Refusal.misaligned }
+    if is_misaligned(first.echo, sent, findings.lead_in) { fail Refusal.misaligned }
     if first.echo.at > horizon { fail Refusal.echo_cut_off }
     if is_lost_end(first, findings.own, healthy, sent, threshold) { fail Refusal.end_lost }
   }
@@ -260,6 +262,15 @@ fn conclude(
     noise: findings.noise,
     far_end: healthy.end.map(end => setup.range(end).near),
   }
+}
+
+// Whether the first change began before the pulse was sent. Noise can move an echo from the
+// tester's own plug a little, so one that overlaps the pulse is told by the lead-in. One at the
+// capture's first sample may have begun at any time before that.
+fn is_misaligned(first: Echo, sent: Pulse, lead_in: Level) -> Bool {
+  first.at == 0
+    or first.at < sent.start - sent.width / 4
+    or (first.at < sent.start + sent.shape.size and not sent.is_quiet_difference(lead_in))
 }
 
 // Whether a change just cancels the echo of the reference's far end. Something now absorbs the

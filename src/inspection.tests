@@ -144,11 +144,32 @@ test "a wide pulse that's sent early isn't taken for a fault" {
   expect run(captures.of(early), captures.of(healthy)) fails Refusal.misaligned
 }
 
+// Its first sample is too low to show in the lead-in.
+test "a sloping pulse that's sent early isn't taken for a fault" {
+  both = [1, 2].map(
+    start => captures.of(square_capture(150, 15, List.filled_by(15, k => (start + k, 100))))
+  )
+  expect run(both[0], both[1]) fails Refusal.misaligned
+}
+
 // The pulse and its echo fill most of the trace, so its median is the echo's height.
 test "a break in a capture that's mostly loud isn't taken for a short" {
   broken = square_capture(110, 30, [(5, 1000), (39, 950)])
   healthy = square_capture(110, 30, [(5, 1000)])
   expect run(captures.of(broken), captures.of(healthy)) fails Refusal.misaligned
+}
+
+test "a lead-in is only refused if it differs by a tenth, and an echo overlaps the pulse" {
+  (level, delay, is_refused) =
+    each((100, 4, true), (-100, 4, true), (99, 4, false), (100, 5, false))
+  var samples = square_capture(150, 5, [(10, 1000), (10 + delay, 900)])
+  samples[9] = i32(level)
+  (trace, healthy) = (captures.of(samples), captures.of(square_capture(150, 5, [(10, 1000)])))
+  if is_refused {
+    expect run(trace, healthy) fails Refusal.misaligned
+  } else {
+    expect run(trace, healthy).faults.map(fault => fault.kind) == [:full_break]
+  }
 }
 
 // Inspects a trace of square pulses, against a reference with one of 10,000 at `start`. Both get
@@ -250,6 +271,7 @@ fn plain_search(trace: [Sample], reference: [Sample], threshold: Threshold) -> F
     own: plain.echoes(remains, sent.shape, threshold, 20),
     changed: plain.echoes(difference, sent.shape, threshold, none),
     noise: if faked >= threshold { faked } else { none },
+    lead_in: difference[sent.start - 1],
   }
 }
 

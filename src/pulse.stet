@@ -45,6 +45,11 @@ pub fn find(reference: Trace) -> Pulse {
   Pulse { start, shape, width: shape.count(level => is_tall(level, height)) }
 }
 
+// Whether two samples that differ by this much could both be quiet.
+pub fn Pulse.is_quiet_difference(self, difference: Level) -> Bool {
+  @shape.any(level => quiet_ratio * Int(difference).abs() < 2 * Int(level).abs())
+}
+
 fn is_tall(level: Level, height: Int) -> Bool { 2 * Int(level).abs() >= height }
 
 // Walks from a tall sample in one direction, and returns the pulse's last loud sample. A pulse that
