@@ -6,6 +6,8 @@ test "a list is sorted, and takes commas, points, tabs and missing names" {
   ]
 }
 
+expect parse("1 a\r2 b\r").map(connector => connector.name) == ["a", "b"]
+
 expect parse("1 a\n-2 b\n") fails ReadError.bad_distance(2)
 expect parse("door 2.5\n") fails ReadError.bad_distance(1)
 expect parse("2,door\n") fails ReadError.bad_distance(1)
