@@ -23,3 +23,22 @@ test "the nearest connector may be on either side, and a tie goes to the tester'
   expect nearest(connectors, 2.01).name == "b"
   expect nearest(connectors, 50).name == "b"
 }
+
+table LineEnd | text: Str {
+  lf          | "\n"
+  cr_lf       | "\r\n"
+  cr          | "\r"
+}
+
+test "every connector is read, however its line ends" (listed: List<(u16, LineEnd)>) {
+  var text = "0 first"
+  var expected: List<Connector> = [Connector { distance: 0, name: "first" }]
+  for index, (centimetres, end) in listed {
+    connector = Connector { distance: Metres.units(centimetres), name: "dør {index}" }
+    text.add("{end.text}# next{end.text}{connector.distance} {connector.name}")
+    expected.push(connector)
+  }
+
+  expect parse(text) == expected.sorted_by(connector => connector.distance)
+  expect parse(text + "\nbad") fails ReadError.bad_distance(2 * listed.size + 2)
+}
