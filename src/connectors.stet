@@ -22,9 +22,10 @@ type Written = Decimal(9)
 const blank = ascii_set(" \t")
 
 // Returns the connectors in order of distance. Skips blank lines, and comments that begin with #.
+// A line may end in CR alone, which would otherwise put the rest of the list in its name.
 pub fn parse(text: Str) -> Connectors {
   var found = List<Connector>()
-  for index, padded in text.trim_prefix("\u{feff}").lines() {
+  for index, padded in text.replace("\r\n", "\n").replace("\r", "\n").lines() {
     line = padded.trim()
     if line.is_empty() or line.starts_with("#") { continue }
     gap = line.find_in_or_end(blank)
