@@ -8,6 +8,10 @@ test "a list is sorted, and takes commas, points, tabs and missing names" {
 
 expect parse("1 a\r2 b\r").map(connector => connector.name) == ["a", "b"]
 
+test "a distance is rounded, however many places it has" {
+  expect parse(each("4.1000000000000005", "4,0999999999999996", "4.095"))[0].distance == 4.1
+}
+
 expect parse("1 a\n-2 b\n") fails ReadError.bad_distance(2)
 expect parse("door 2.5\n") fails ReadError.bad_distance(1)
 expect parse("2,door\n") fails ReadError.bad_distance(1)
