@@ -17,8 +17,6 @@ pub ReadError is Shown {
   }
 }
 
-type Written = Decimal(9)
-
 const blank = ascii_set(" \t")
 
 // Returns the connectors in order of distance. Skips blank lines, and comments that begin with #.
@@ -45,9 +43,9 @@ pub fn parse(text: Str) -> Connectors {
 fn parse_distance(word: Str) -> Metres? {
   number = word.replace(",", ".")
   if number.ends_with(".") { return none }  // "2, 35" mustn't be read as 2 m.
-  exact = try Written.read(number)
-  if exact < 0 { return none }
-  Metres.from_decimal(exact, :half_up)
+  metres = try number.to_float()
+  if metres < 0.0 { return none }
+  Metres.from_float(metres, :half_up)
 }
 
 // Of two that are equally near, returns the one that's earlier in the list.
