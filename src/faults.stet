@@ -49,6 +49,16 @@ pub fn Setup.distance(self, reflection: Reflection) -> Metres {
   @cable.distance(reflection.echo.at - @pulse.start)
 }
 
+// The fault's likely distance is its echo's, to the centimetre, and its access point is the nearest
+// to that on the list.
+pub spec fn Setup.places(self, fault: Fault) -> Bool {
+  (likely, delay) = (fault.distance.units, fault.reflection.echo.at - @pulse.start)
+  gap = (fault.access_point.distance.units - likely).abs()
+  @cable.compare(likely - 1, delay, 100) < 0 < @cable.compare(likely + 1, delay, 100)
+    and @connectors.has(fault.access_point)
+    and every other in @connectors { gap <= (other.distance.units - likely).abs() }
+}
+
 // An echo that starts anywhere that the reflection allows for comes from within the range.
 pub spec fn Setup.covers(self, range: Range, reflection: Reflection) -> Bool {
   every at in reflection.earliest..=reflection.latest { @cable.covers(range, at - @pulse.start) }
@@ -82,6 +92,7 @@ pub fn diagnose(
     fault.access_point == connectors.nearest(setup.connectors, fault.distance)
   }
 
+  claim every fault in result { setup.places(fault) }
   claim every fault in result {
     changes.has(fault.reflection) and setup.covers(fault.range, fault.reflection)
   }

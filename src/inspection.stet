@@ -206,8 +206,8 @@ fn conclude(
   }
 
   // A connector is only called healthy where a full break would have shown.
+  spec given = Setup { cable, pulse: findings.sent, connectors }
   claim if succeeds {
-    given = Setup { cable, pulse: findings.sent, connectors }
     surveyed = Survey(reflections.gather(findings.own, findings.sent.width), given)
     last_start = findings.size - 2 * findings.sent.shape.size
     every check in result.checks {
@@ -228,6 +228,13 @@ fn conclude(
       }
     }
   }
+
+  // Each fault has its echo's distance and the nearest access point, and each connector a verdict.
+  claim if succeeds {
+    every fault in result.faults { given.places(fault) }
+  }
+
+  claim if succeeds { result.checks.map(check => check.connector) == connectors }
 
   sent = findings.sent
   setup = Setup { cable, pulse: sent, connectors }
