@@ -1,10 +1,29 @@
 # Notes
 
 ## Open questions
-- With a coded or ringing pulse, an echo just before a full fault can join one of the other polarity
-  just behind that fault, and then neither is listed. The connectors beyond it aren't called healthy.
-  Should it be listed as a fault of its own? For now it isn't, since no fault is listed behind a full
-  break or short, and it has joined one that is behind.
+- Should a fault at a splice come with a caution that its kind is unsure? A cut up to a pulse's width
+  plus a sample behind one isn't taken to be dimmed by it, so it reads as a lesser fault. And a splice
+  whose branch has come off is still taken to dim, so the next, healthy splice can read as a full short.
+  For now both follow the rules for dimming below, with no caution.
+- Should an open or shorted end that just grows fainter be refused, as a lost one is? A poor connector
+  of 4% is under the threshold, but takes 8% from an open end. For now that's a partial short at the
+  end, with a caution, and the connector is called healthy, which goes against rule 6. Refusing would
+  also refuse a real partial short there.
+- Should a fault at 0 m come with a caution to check the settings? A healthy cable reads as a short
+  there if its trigger is late, and as a fault if its gain has changed. For now there's none.
+- Should a pulse end at the first gap? For now a gap that's short for the pulse doesn't end it, so that
+  a ringing one is kept whole. But a reference's open end just behind such a gap is taken for part of
+  the pulse, and the connectors beyond it are called healthy.
+- Should a pulse that rings for three cycles or more be refused? At about five samples a cycle, an
+  echo between two samples can match best upside down, and a break then reads as a short. For now
+  any shape is taken.
+- With a coded or ringing pulse, an echo just before a fault of the other polarity can join a change
+  just behind that fault, and goes unlisted if that change does. The connectors beyond it aren't called
+  healthy. Should it be listed as a fault of its own? For now it isn't, since all three are within a
+  pulse's width plus a sample, and so may show as one.
+- Can a trace be overwritten during a run by something that keeps its size and its time? The run can
+  then mix the two versions and miss a fault. For now that's taken not to happen. Ruling it out means
+  keeping each file's text in memory, as for a pipe.
 
 ## Rules that must always hold
 1. A trace that's identical to the reference yields no faults. It's only refused if a file can't be
@@ -19,10 +38,11 @@
 
 ## Other rules
 - The pulse is cut out of the reference. It's the first thing there to reach half of the greatest
-  height, out to where it falls under 5%. It may point either way, and "upright" means the same way
-  as the pulse.
+  height, out to where it stays under 5% for longer than a sample plus a quarter of the way from where
+  it first reached half. It may point either way, and "upright" means the same way as the pulse.
 - A pulse may last for at most 65,536 samples, which keeps the search's sums within 64 bits.
 - If a trace's file changes while the program is using it, the program reads it again and starts over.
+  One that's under 128 KB, or that's replaced by renaming, is used as it was when it was opened.
 - Each trace is measured from its own median, so a drifting baseline isn't a fault.
 - An echo's sample is where its shape starts, counted from 0. Of equal echoes, the earlier is
   subtracted first.
@@ -59,4 +79,4 @@
   pulse's width before it. They also do if that echo overlaps the pulse, and the last sample before the
   pulse differs by a tenth of its height or more.
 - The report has a caution if the noise before the pulse could reach the threshold, or if a fault's
-  range overlaps the reference's open or shorted end.
+  range overlaps the reference's open or shorted end, or lies beyond it.
