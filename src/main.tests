@@ -327,6 +327,8 @@ test "a fault at a splice isn't dimmed by it" with scenarios {
       Access point  Skjøt, at 3.00 m
       Echo          upright, 40.0% of the pulse, at sample 35
 
+    Caution: fault 1 is at a splice, so its kind is unsure, and any fault behind it may be false.
+
     Connectors:
        0.50 m  healthy         Sikringsboks
        2.00 m  healthy         A-stolpe
@@ -418,6 +420,8 @@ test "a cut at a splice is listed behind a slightly poor connector" with scenari
       Access point  C-stolpe, at 6.00 m
       Echo          upright, 33.3% of the pulse, at sample 65
 
+    Caution: fault 2 is at a splice, so its kind is unsure, and any fault behind it may be false.
+
     Connectors:
        0.50 m  healthy         Sikringsboks
        2.00 m  suspect         A-stolpe
@@ -431,4 +435,60 @@ test "a cut at a splice is listed behind a slightly poor connector" with scenari
 
     """
   expect_on_bus([(20, 60)], [(60, -333)], CommandResult { exit_code: 1, stdout })
+}
+
+test "a cut just behind a splice comes with a caution" with scenarios {
+  stdout = """
+    Fault 1: poor connector
+      Distance      2.90 to 3.51 m, most likely 3.20 m
+      Access point  Skjøt, at 3.00 m
+      Echo          upright, 44.4% of the pulse, at sample 37
+
+    Caution: fault 1 is at a splice, so its kind is unsure, and any fault behind it may be false.
+
+    Connectors:
+       0.50 m  healthy         Sikringsboks
+       2.00 m  healthy         A-stolpe
+       3.00 m  suspect         Skjøt
+       6.00 m  behind a fault  C-stolpe
+       8.00 m  behind a fault  Bakluke
+      10.50 m  behind a fault  Tilhenger
+
+    A fault can hide others behind it, so test again after the repair.
+    The test reaches 11.54 m, where the capture ends.
+
+    """
+  expect_on_bus([(30, -333), (32, 444)], [(30, -333)], CommandResult { exit_code: 1, stdout })
+}
+
+test "an echo of under a tenth isn't a splice, and gets no caution" with scenarios {
+  stdout = """
+    Fault 1: poor connector
+      Distance      1.74 to 2.27 m, most likely 2.00 m
+      Access point  A-stolpe, at 2.00 m
+      Echo          upright, 11.0% of the pulse, at sample 25
+
+    Fault 2: poor connector
+      Distance      5.62 to 6.39 m, most likely 6.00 m
+      Access point  C-stolpe, at 6.00 m
+      Echo          upright, 30.0% of the pulse, at sample 65
+
+    Caution: fault 2 is at a splice, so its kind is unsure, and any fault behind it may be false.
+
+    Connectors:
+       0.50 m  healthy         Sikringsboks
+       2.00 m  suspect         A-stolpe
+       3.00 m  behind a fault  Skjøt
+       6.00 m  suspect         C-stolpe
+       8.00 m  behind a fault  Bakluke
+      10.50 m  behind a fault  Tilhenger
+
+    A fault can hide others behind it, so test again after the repair.
+    The test reaches 11.54 m, where the capture ends.
+
+    """
+  expect_on_bus([(20, 30), (60, 18)], [(20, -80), (60, -282)], CommandResult {
+    exit_code: 1,
+    stdout,
+  })
 }
