@@ -165,3 +165,40 @@ test "the echoes that a fault dims aren't listed, even if the loss isn't given" 
       == [10 * fault.delay]
   }
 }
+
+fn splice_caution(number: Int) -> Text {
+  "Caution: fault {number} is at a splice, so its kind is unsure, and any fault behind it may be false."
+}
+
+test "a cut or a dead short never reads as a lesser fault without a caution" (seed: Int) {
+  var rng = random.new(seed)
+  bus = any_bus(edit rng)
+  fault = Joint { delay: (bus.joints.last()?.delay else 0) + each(1..8), share: each(1.0, -1.0) }
+  found = bus.examine(bus.plus(fault))
+  if bus.is_heard(fault, bus.threshold) and not found.faults[0].kind.blocks {
+    expect report.text(found).contains(splice_caution(1))
+  }
+}
+
+// A caution on every fault would pass the test above.
+test "just the lesser faults that are at a splice get its caution" (seed: Int) {
+  var rng = random.new(seed)
+  bus = any_bus(edit rng)
+  var faulty = copy bus, delay = 0
+  for _ in 0..3 {
+    delay += 5 + rng.below(15)
+    faulty = faulty.plus(Joint { delay, share: 1.2 * rng.float() - 0.6 })
+  }
+
+  // Rounding could put a share that's about a tenth on either side of it.
+  if bus.joints.any(joint => 0.09 < joint.share.abs() < 0.11) { return }
+
+  found = bus.examine(faulty)
+  for index, fault in found.faults {
+    is_at_splice = bus.joints.any(
+      joint => joint.share.abs() >= 0.1 and (10 * joint.delay - fault.distance.units).abs() <= 40
+    )
+    expect report.text(found).contains(splice_caution(index + 1))
+      == (is_at_splice and not fault.kind.blocks)
+  }
+}
