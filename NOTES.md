@@ -1,10 +1,6 @@
 # Notes
 
 ## Open questions
-- Should a fault at a splice come with a caution that its kind is unsure? A cut up to a pulse's width
-  plus a sample behind one isn't taken to be dimmed by it, so it reads as a lesser fault. And a splice
-  whose branch has come off is still taken to dim, so the next, healthy splice can read as a full short.
-  For now both follow the rules for dimming below, with no caution.
 - Should an open or shorted end that just grows fainter be refused, as a lost one is? A poor connector
   of 4% is under the threshold, but takes 8% from an open end. For now that's a partial short at the
   end, with a caution, and the connector is called healthy, which goes against rule 6. Refusing would
@@ -56,6 +52,7 @@
 - Each of the reference's own echoes, from the pulse's start up to but not including its open or
   shorted end, dims what lies behind it. One that returns a share s of what reaches it leaves
   (1 − s)². It only dims echoes that start more than a pulse's width plus a sample after it.
+- A *splice* is one of those echoes that returns a tenth or more of what reaches it.
 - A fault's kind allows for that dimming, for `--loss` and for the faults before it. Its percentage
   allows for nothing.
 - The reference's open or shorted end is the first of its echoes to return half of what reaches it,
@@ -79,4 +76,5 @@
   pulse's width before it. They also do if that echo overlaps the pulse, and the last sample before the
   pulse differs by a tenth of its height or more.
 - The report has a caution if the noise before the pulse could reach the threshold, or if a fault's
-  range overlaps the reference's open or shorted end, or lies beyond it.
+  range overlaps the reference's open or shorted end, or lies beyond it. Then each listed lesser
+  fault whose echo is within a pulse's width plus a sample of a splice's gets one, in the faults' order.

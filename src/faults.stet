@@ -33,6 +33,7 @@ pub type Fault {
   pub readonly distance: Metres,
   pub readonly range: Range,
   pub readonly access_point: Connector,
+  pub readonly is_at_branch: Bool,
 }
   claim @kind.polarity == @reflection.echo.polarity()
 
@@ -107,7 +108,7 @@ pub fn diagnose(
     }
 
     share = returned_share(change, passing, healthy, setup)
-    fault = describe(change, share >= blocking_share, setup)
+    fault = describe(change, share >= blocking_share, healthy, setup)
     found.push(fault)
     if fault.kind.blocks { break }
     passing *= (1.0 - share) * (1.0 - share)
@@ -153,7 +154,7 @@ fn dimmed(strength: Int, returned: Int) -> Int {
   if returned < strength { (strength - returned).pow(2) / strength } else { 0 }
 }
 
-fn describe(reflection: Reflection, blocks: Bool, setup: Setup) -> Fault {
+fn describe(reflection: Reflection, blocks: Bool, healthy: Survey, setup: Setup) -> Fault {
   distance = setup.distance(reflection)
   range = setup.range(reflection)
   is_at_connector = setup.connectors.any(connector => range.has(connector.distance))
@@ -163,5 +164,6 @@ fn describe(reflection: Reflection, blocks: Bool, setup: Setup) -> Fault {
     distance,
     range,
     access_point: connectors.nearest(setup.connectors, distance),
+    is_at_branch: healthy.is_at_branch(reflection.echo, setup),
   }
 }

@@ -45,6 +45,14 @@ fn cautions(inspection: Inspection) -> List<Text> {
     found.push("a fault's echo overlaps the far end's, so its kind is unsure. Terminate that end.")
   }
 
+  for index, fault in inspection.faults {
+    if fault.is_at_branch and not fault.kind.blocks {
+      found.push(
+        "fault {index + 1} is at a splice, so its kind is unsure, and any fault behind it may be false."
+      )
+    }
+  }
+
   found
 }
 

@@ -26,6 +26,10 @@ fn Splice.dim(self, strength: F64) -> F64 {
   strength * passed * passed / (@full_echo * @full_echo)
 }
 
+// Only one that returns a tenth or more of what reaches it is taken for a branch, and called a
+// splice in the report.
+fn Splice.has_branch(self) -> Bool { 10.0 * F64(@reflection.strength) >= @full_echo }
+
 pub spec fn Survey.allows_for(self, one: Reflection, so_far: [Reflection], setup: Setup) -> Bool {
   one.echo.at < setup.pulse.start
     or (any splice in @splices { splice.reflection == one })
@@ -65,6 +69,14 @@ pub fn Survey.strength_at(self, echo: Echo, setup: Setup) -> F64 {
   }
 
   strength
+}
+
+// Whether an echo is too close to a branch's to tell if it comes from before that or behind it.
+pub fn Survey.is_at_branch(self, echo: Echo, setup: Setup) -> Bool {
+  @splices.any(
+    splice => reflections.are_close(splice.reflection.echo, echo, setup.pulse.width)
+      and splice.has_branch()
+  )
 }
 
 // The thousandths of the pulse that are left behind all of these.

@@ -65,3 +65,21 @@ test "splices count in the order of their ranges, which a scrap can change" {
   expect spliced.fades_at(300, car()) == 2.61
   expect spliced.fades_at(200, car()) == 2.71
 }
+
+fn is_at_branch(at: Size, planted: [(Size, Int)]) -> Bool {
+  survey_of(planted).is_at_branch(Echo { at, strength: 100 }, car())
+}
+
+test "a branch returns a tenth of what reaches it" {
+  expect is_at_branch(70, [(40, -200), (70, each(64, -64))])
+  expect not is_at_branch(70, [(40, -200), (70, each(63, -63))])
+}
+
+test "an echo is at a branch within a width and a sample of it" {
+  expect is_at_branch(each(36, 44), [(40, -300)])
+  expect not is_at_branch(each(35, 45), [(40, -300)])
+}
+
+test "the end and what follows it aren't branches" {
+  expect not is_at_branch(each(40, 70), [(40, 900), (70, 300)])
+}
