@@ -492,3 +492,87 @@ test "an echo of under a tenth isn't a splice, and gets no caution" with scenari
     stdout,
   })
 }
+
+test "a branch that has come off doesn't make the next splice a short" with scenarios {
+  stdout = """
+    Fault 1: poor connector
+      Distance      2.71 to 3.30 m, most likely 3.00 m
+      Access point  Skjøt, at 3.00 m
+      Echo          upright, 33.3% of the pulse, at sample 35
+
+    Caution: fault 1 is at a splice, so its kind is unsure, and any fault behind it may be false.
+
+    Connectors:
+       0.50 m  healthy         Sikringsboks
+       2.00 m  healthy         A-stolpe
+       3.00 m  suspect         Skjøt
+       6.00 m  behind a fault  C-stolpe
+       8.00 m  behind a fault  Bakluke
+      10.50 m  behind a fault  Tilhenger
+
+    A fault can hide others behind it, so test again after the repair.
+    The test reaches 11.54 m, where the capture ends.
+
+    """
+  expect_on_bus([(60, -333)], [(30, -333), (60, -148)], CommandResult { exit_code: 1, stdout })
+}
+
+test "a fault behind a branch that has come off is listed" with scenarios {
+  stdout = """
+    Fault 1: poor connector
+      Distance      2.71 to 3.30 m, most likely 3.00 m
+      Access point  Skjøt, at 3.00 m
+      Echo          upright, 33.3% of the pulse, at sample 35
+
+    Fault 2: poor connector
+      Distance      7.56 to 8.45 m, most likely 8.00 m
+      Access point  Bakluke, at 8.00 m
+      Echo          upright, 13.3% of the pulse, at sample 85
+
+    Caution: fault 1 is at a splice, so its kind is unsure, and any fault behind it may be false.
+
+    Connectors:
+       0.50 m  healthy         Sikringsboks
+       2.00 m  healthy         A-stolpe
+       3.00 m  suspect         Skjøt
+       6.00 m  behind a fault  C-stolpe
+       8.00 m  suspect         Bakluke
+      10.50 m  behind a fault  Tilhenger
+
+    A fault can hide others behind it, so test again after the repair.
+    The test reaches 11.54 m, where the capture ends.
+
+    """
+  expect_on_bus([(60, -333), (80, 133)], [(30, -333), (60, -148)], CommandResult {
+    exit_code: 1,
+    stdout,
+  })
+}
+
+test "a real short at the next splice is still listed" with scenarios {
+  stdout = """
+    Fault 1: poor connector
+      Distance      2.71 to 3.30 m, most likely 3.00 m
+      Access point  Skjøt, at 3.00 m
+      Echo          upright, 33.3% of the pulse, at sample 35
+
+    Fault 2: full short
+      Distance      5.62 to 6.39 m, most likely 6.00 m
+      Access point  C-stolpe, at 6.00 m
+      Echo          inverted, 85.2% of the pulse, at sample 65
+
+    Caution: fault 1 is at a splice, so its kind is unsure, and any fault behind it may be false.
+
+    Connectors:
+       0.50 m  healthy         Sikringsboks
+       2.00 m  healthy         A-stolpe
+       3.00 m  suspect         Skjøt
+       6.00 m  suspect         C-stolpe
+       8.00 m  not tested      Bakluke
+      10.50 m  not tested      Tilhenger
+
+    Nothing beyond the full short was tested. Repair it, and test again.
+
+    """
+  expect_on_bus([(60, -1000)], [(30, -333), (60, -148)], CommandResult { exit_code: 1, stdout })
+}
