@@ -202,3 +202,63 @@ test "just the lesser faults that are at a splice get its caution" (seed: Int) {
       == (is_at_splice and not fault.kind.blocks)
   }
 }
+
+// Whether it's surely a splice, with an echo that would be missed.
+fn Bus.is_branch(self, joint: Joint) -> Bool {
+  0.11 <= joint.share.abs() < 0.5 and @is_heard(joint, @threshold)
+}
+
+fn Bus.without(self, gone: [Joint]) -> Bus {
+  Bus { ..self, joints: @joints.filter(joint => not gone.has(joint)) }
+}
+
+test "when branches come off, nothing that's healthy is listed" (seed: Int) {
+  var rng = random.new(seed)
+  var bus = any_bus(edit rng)
+  end = Joint { delay: bus.further_on(edit rng), share: each(1.0, -1.0) }
+  if rng.chance(0.5) and bus.is_heard(end, min(bus.threshold, 20)) { bus = bus.plus(end) }
+
+  gone = bus.joints.filter(joint => bus.is_branch(joint) and rng.chance(0.5))
+  listed = bus.examine(bus.without(gone)).faults.map(one => one.distance.units)
+  expect listed.first() == gone.first().map(joint => 10 * joint.delay)
+  expect listed.all(place => gone.any(joint => 10 * joint.delay == place))
+}
+
+// The fault can be strong enough to hide that the branch is gone.
+test "nor is it when a branch comes off behind a lesser fault" (seed: Int) {
+  var rng = random.new(seed)
+  bus = any_bus(edit rng)
+  gone = rng.choice(bus.joints.filter(joint => bus.is_branch(joint))) else return
+  fault = Joint { delay: 0, share: each(1.0, -1.0) * (0.05 + 0.3 * rng.float()) }
+  if bus.is_heard(fault, bus.threshold) {
+    for one in bus.examine(bus.without([gone]).plus(fault)).faults {
+      expect [0, 10 * gone.delay].has(one.distance.units)
+    }
+  }
+}
+
+// Listing nothing behind a lost branch would pass the tests above.
+test "behind a branch that has come off, a fault's kind goes by its own share" (seed: Int) {
+  var rng = random.new(seed)
+  bus = any_bus(edit rng)
+  gone = rng.choice(bus.joints.filter(joint => bus.is_branch(joint))) else return
+  fault = Joint { delay: bus.further_on(edit rng), share: each(1.0, 0.6, 0.4, -0.4, -0.6, -1.0) }
+  faulty = bus.without([gone]).plus(fault)
+  if faulty.is_heard(fault, bus.threshold) {
+    expect bus.examine(faulty).faults.map(one => (one.distance.units, one.kind.blocks))
+      == [(10 * gone.delay, false), (10 * fault.delay, fault.share.abs() > 0.5)]
+  }
+}
+
+test "a splice that grows by more than a lost branch explains is listed" (seed: Int) {
+  var rng = random.new(seed)
+  bus = any_bus(edit rng)
+  [.., last] = bus.joints else return
+  gone = rng.choice(bus.without([last]).joints.filter(joint => bus.is_branch(joint))) else return
+  damaged = Joint { ..last, share: last.share * (1.0 + 1.5 * rng.float()) }
+  faulty = bus.without([gone, last]).plus(damaged)
+  if faulty.is_heard(Joint { ..last, share: damaged.share - last.share }, bus.threshold + 10) {
+    expect bus.examine(faulty).faults.map(one => one.distance.units)
+      == [10 * gone.delay, 10 * last.delay]
+  }
+}

@@ -79,14 +79,19 @@ fn to_metres(metres: F64) -> Metres {
   Metres.from_float(metres, :half_up) else panic("it's a small number")
 }
 
-// The splices are in the reference too.
-fn examine(added: [Defect], edit rng: random.Rng, splices: [Defect] = []) -> Inspection {
+// The splices are in the reference too, and those that are lost are only there.
+fn examine(
+  added: [Defect],
+  edit rng: random.Rng,
+  splices: [Defect] = [],
+  lost: [Defect] = [],
+) -> Inspection {
   var rig = any_rig(edit rng)
   rig.healthy.extend(splices)
   list = connector_metres.map(metres => Connector { distance: to_metres(metres), name: "" })
   inspection.inspect(
     rig.capture(added, edit rng),
-    rig.capture([], edit rng),
+    rig.capture(lost, edit rng),
     list,
     stated_cable,
     50,
@@ -166,4 +171,13 @@ test "however many splices there are, nothing beyond a break is healthy" (seed: 
   for check in examine([Defect { metres, share: 1.0 }], edit rng, splices).checks {
     if check.connector.distance >= to_metres(metres) { expect check.verdict != :healthy }
   }
+}
+
+test "a branch that has come off doesn't put a fault at the next splice" (seed: Int) {
+  var rng = random.new(seed)
+  lost = splice_at(uniform(edit rng, 2.0, 6.0))
+  next = splice_at(uniform(edit rng, lost.metres + 2.0, 12.0))
+  found = examine([], edit rng, [next], [lost])
+  expect found.faults[0].range.has(to_metres(lost.metres))
+  expect not found.faults.any(fault => fault.range.has(to_metres(next.metres)))
 }
