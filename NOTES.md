@@ -1,6 +1,14 @@
 # Notes
 
 ## Open questions
+- Should a second branch that has come off be listed? Its change is usually put down to the fault
+  before it, as any fainter splice is, so it shows after the first repair. By the ticket's words it
+  then isn't lost, and the next healthy splice would be listed, against rule 8. For now it stays
+  unlisted and still counts for kinds, but the echoes behind it may grow, as given below.
+- Should an echo's growth get more leeway than the threshold? Rule 8 can still fail where the growth
+  is misjudged: if a lost branch's own echo is under the threshold, if `--loss` is left out on a lossy
+  cable, or by rounding. Rounding listed a healthy splice on 16 of 30,000 drawn buses, each with three
+  or more branches off and a threshold of 2.5% or less. For now the leeway is the ticket's.
 - Should an open or shorted end that just grows fainter be refused, as a lost one is? A poor connector
   of 4% is under the threshold, but takes 8% from an open end. For now that's a partial short at the
   end, with a caution, and the connector is called healthy, which goes against rule 6. Refusing would
@@ -31,6 +39,7 @@
 6. A fault lies inside the distance range that's reported for it.
 7. A connector beyond a full break is never called healthy because the reference's counted echoes
    made that break too faint to show.
+8. A healthy splice isn't listed as a fault just because a branch before it has come off.
 
 ## Other rules
 - The pulse is cut out of the reference. It's the first thing there to reach half of the greatest
@@ -48,13 +57,22 @@
   less, and then it gets no diagnosis and adds no strength.
 - The reference's echoes that are under the threshold never cause a refusal. If they would use up the
   energy limit, the rest go uncounted. They're also left out in deciding whether a change just cancels
-  the far end, so an end that's under the threshold is never taken to be lost.
+  the far end, so an end that's under the threshold is never taken to be lost. The same goes for a splice.
+- A change *just cancels* an echo if it has the other polarity, starts within a quarter of the pulse's
+  width plus a sample of it, and has its strength to within a quarter.
 - Each of the reference's own echoes, from the pulse's start up to but not including its open or
   shorted end, dims what lies behind it. One that returns a share s of what reaches it leaves
   (1 − s)². It only dims echoes that start more than a pulse's width plus a sample after it.
 - A *splice* is one of those echoes that returns a tenth or more of what reaches it.
 - A fault's kind allows for that dimming, for `--loss` and for the faults before it. Its percentage
   allows for nothing.
+- A splice is *lost* if a listed lesser fault just cancels its echo. For the kinds of the faults behind
+  it, neither the splice nor that fault dims anything. The reach still allows for it.
+- Another of the reference's echoes that a lost splice dimmed may grow. A change with its polarity,
+  within a pulse's width plus a sample of it, isn't listed if the two together are at most the
+  threshold above what it would be without the lost splices' dimming.
+- It may also grow behind a splice that an unlisted change just cancels. Then the limit is the
+  threshold above what the listed faults would leave of it, without any cancelled splice's dimming.
 - The reference's open or shorted end is the first of its echoes to return half of what reaches it,
   allowing for the same dimming and `--loss`.
 - No fault is listed behind a full break or short. Behind a lesser fault, the reference's open or

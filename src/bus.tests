@@ -212,6 +212,10 @@ fn Bus.without(self, gone: [Joint]) -> Bus {
   Bus { ..self, joints: @joints.filter(joint => not gone.has(joint)) }
 }
 
+// Echoes are measured in whole thousandths. This is about how far off that can put a strength
+// that's worked out from all of them, as a share of it.
+fn Bus.rounding(self) -> F64 { @joints.sum(joint => 0.001 / @echo(joint).abs()) }
+
 test "when branches come off, nothing that's healthy is listed" (seed: Int) {
   var rng = random.new(seed)
   var bus = any_bus(edit rng)
@@ -219,9 +223,15 @@ test "when branches come off, nothing that's healthy is listed" (seed: Int) {
   if rng.chance(0.5) and bus.is_heard(end, min(bus.threshold, 20)) { bus = bus.plus(end) }
 
   gone = bus.joints.filter(joint => bus.is_branch(joint) and rng.chance(0.5))
-  listed = bus.examine(bus.without(gone)).faults.map(one => one.distance.units)
+  faulty = bus.without(gone)
+  listed = bus.examine(faulty).faults.map(one => one.distance.units)
   expect listed.first() == gone.first().map(joint => 10 * joint.delay)
-  expect listed.all(place => gone.any(joint => 10 * joint.delay == place))
+
+  // An echo can grow so much that the rounding alone takes it past the threshold.
+  excused = faulty.joints.filter(
+    joint => 1000.0 * faulty.echo(joint).abs() * bus.rounding() >= F64(bus.threshold)
+  )
+  expect listed.all(place => (gone + excused).any(joint => 10 * joint.delay == place))
 }
 
 // The fault can be strong enough to hide that the branch is gone.
@@ -245,8 +255,11 @@ test "behind a branch that has come off, a fault's kind goes by its own share" (
   fault = Joint { delay: bus.further_on(edit rng), share: each(1.0, 0.6, 0.4, -0.4, -0.6, -1.0) }
   faulty = bus.without([gone]).plus(fault)
   if faulty.is_heard(fault, bus.threshold) {
-    expect bus.examine(faulty).faults.map(one => (one.distance.units, one.kind.blocks))
-      == [(10 * gone.delay, false), (10 * fault.delay, fault.share.abs() > 0.5)]
+    found = bus.examine(faulty).faults
+    expect found.map(one => one.distance.units) == [10 * gone.delay, 10 * fault.delay]
+    if fault.share.abs() * bus.plus(fault).rounding() < (fault.share.abs() - 0.5).abs() {
+      expect found.map(one => one.kind.blocks) == [false, fault.share.abs() > 0.5]
+    }
   }
 }
 

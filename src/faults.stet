@@ -1,7 +1,7 @@
 // Says what each reflection most likely is, and where.
 import ./cable { Cable, Metres, Range }
 import ./connectors { Connector, Connectors }
-import ./echoes { Polarity, Threshold }
+import ./echoes { Echo, Polarity, Threshold }
 import ./pulse { Pulse }
 import ./reflections { Reflection }
 import ./survey { Survey }
@@ -82,9 +82,11 @@ pub fn Setup.round_trip_share(self, reflection: Reflection) -> F64 {
 // back after that is the pulse bouncing, or the lack of an echo that the reference had.
 //
 // `changes` are the reflections in the difference, and `healthy` has the reference's own.
+// `heard` has those too, measured as the changes are, without any echo under the threshold.
 pub fn diagnose(
   changes: [Reflection],
   healthy: Survey,
+  heard: [Reflection],
   setup: Setup,
   threshold: Threshold,
 ) -> List<Fault> {
@@ -100,27 +102,74 @@ pub fn diagnose(
 
   var found = List<Fault>()
   var passing = 1.0  // The share of an echo that gets through the faults so far, out and back.
+  var lost = List<Echo>()  // The splices that a listed fault cancels,
+  var maybe_lost = List<Echo>()  // and those that any change does, even one taken for a shadow.
   for change in changes {
+    // A splice that only may be lost explains no more growth than the faults would let by.
     is_past_end = healthy.end is some(end) and change.earliest > end.latest
-    if not found.is_empty()
-        and (is_past_end or is_shadow(change, found, healthy, setup.pulse, threshold)) {
-      continue
-    }
+    is_explained = not found.is_empty()
+      and (is_past_end
+        or is_shadow(change, found, healthy, setup.pulse, threshold)
+        or is_growth(change, lost, 1.0, healthy, setup, threshold)
+        or is_growth(change, maybe_lost, passing, healthy, setup, threshold))
 
-    share = returned_share(change, passing, healthy, setup)
+    cancelled = cancelled_branch(change, heard, healthy, setup.pulse)
+    if cancelled is some(splice) { maybe_lost.push(splice) }
+    if is_explained { continue }
+
+    share = returned_share(change, passing, lost, healthy, setup)
     fault = describe(change, share >= blocking_share, healthy, setup)
     found.push(fault)
     if fault.kind.blocks { break }
-    passing *= (1.0 - share) * (1.0 - share)
+    if cancelled is some(splice) {
+      lost.push(splice)
+    } else {
+      passing *= (1.0 - share) * (1.0 - share)
+    }
   }
 
   found
 }
 
 // How much of the pulse that reached this place came back from it.
-fn returned_share(change: Reflection, passing: F64, healthy: Survey, setup: Setup) -> F64 {
-  of_what_splices_leave = F64(change.strength) / healthy.strength_at(change.echo, setup)
+fn returned_share(
+  change: Reflection,
+  passing: F64,
+  lost: [Echo],
+  healthy: Survey,
+  setup: Setup,
+) -> F64 {
+  of_what_splices_leave = F64(change.strength) / healthy.strength_at(change.echo, setup, lost)
   of_what_splices_leave / (passing * setup.round_trip_share(change))
+}
+
+// The echo of the splice that this change just cancels, as it does if the branch has come off.
+fn cancelled_branch(
+  change: Reflection,
+  heard: [Reflection],
+  healthy: Survey,
+  pulse: Pulse,
+) -> Echo? {
+  heard.first_where(one => change.cancels(one, pulse.width) and healthy.is_branch(one.echo))?.echo
+}
+
+// A lost splice no longer dims the healthy echoes behind it, and each then shows in the difference,
+// the same way up. `passing` is the share of such an echo that's taken to get through the faults.
+fn is_growth(
+  change: Reflection,
+  lost: [Echo],
+  passing: F64,
+  healthy: Survey,
+  setup: Setup,
+  threshold: Threshold,
+) -> Bool {
+  not lost.is_empty()
+    and healthy.reflections.any(
+      original => reflections.are_close(change.echo, original.echo, setup.pulse.width)
+        and change.echo.polarity() == original.echo.polarity()
+        and healthy.undimmed(original, lost, setup) is some(grown)
+        and F64(original.strength + change.strength - threshold) <= passing * grown
+    )
 }
 
 // A fault dims the healthy echoes behind it, and each then shows in the difference, upside down.

@@ -15,7 +15,7 @@ fn at(metres: Size, strength: Int) -> Reflection {
 }
 
 fn kinds(changes: [Reflection], healthy: [Reflection] = [], setup: Setup = car()) -> List<Kind> {
-  diagnose(changes, Survey(healthy, setup), setup, 50).map(fault => fault.kind)
+  diagnose(changes, Survey(healthy, setup), healthy, setup, 50).map(fault => fault.kind)
 }
 
 expect kinds([at(2, 500)]) == [:full_break]
@@ -25,7 +25,7 @@ expect kinds([at(2, -500)]) == [:full_short]
 expect kinds([at(2, -499)]) == [:partial_short]
 
 test "a fault has a distance, a range and an access point" {
-  fault = diagnose([at(5, 900)], Survey([], car()), car(), 50)[0]
+  fault = diagnose([at(5, 900)], Survey([], car()), [], car(), 50)[0]
   expect fault.distance == 5
   expect fault.range == Range { near: 4.65, far: 5.36 }
   expect fault.access_point.name == "seat"
@@ -76,4 +76,56 @@ test "splices, lesser faults and the cable's loss dim a break together" {
   expect kinds([at(2, 111), at(6, 64)], splices, car(loss: 0.4)) == [:poor_connector, :full_break]
   expect kinds([at(2, 111), at(6, 61)], splices, car(loss: 0.4))
     == [:poor_connector, :poor_connector]
+}
+
+// The splice leaves 640, and a fault of 150 at it leaves 462 of that.
+test "a splice is lost if a fault cancels it to within a quarter, and then neither dims" {
+  splices = [at(3, -200)]
+  expect kinds([at(3, each(150, 250)), at(6, 499)], splices) == [:damaged_wire, :poor_connector]
+  expect kinds([at(3, each(150, 250)), at(6, 500)], splices) == [:damaged_wire, :full_break]
+  expect kinds([at(3, each(149, 251, -200)), at(6, 240)], splices)[1] == :full_break
+}
+
+test "an echo of under a tenth isn't lost" {
+  expect kinds([at(3, 100), at(6, 400)], [at(3, -100)]) == [:damaged_wire, :poor_connector]
+  expect kinds([at(3, 99), at(6, 400)], [at(3, -99)]) == [:damaged_wire, :full_break]
+}
+
+// Without the first splice, the echo of 128 would be 200.
+test "an echo that a lost splice dimmed may grow back, and by the threshold more" {
+  sign = each(1, -1)
+  healthy = [at(3, -200), at(6, sign * 128)]
+  expect kinds([at(3, 200), at(6, sign * 122)], healthy).size == 1
+  expect kinds([at(3, 200), at(6, sign * 123)], healthy).size == 2
+}
+
+// Without both splices, the echo of 81 would be 204.
+test "an echo may grow back from every lost splice" {
+  healthy = [at(1, -100), at(3, -243), at(6, -81)]
+  expect kinds([at(1, 100), at(3, 243), at(6, -173)], healthy).size == 2
+  expect kinds([at(1, 100), at(3, 243), at(6, -174)], healthy).size == 3
+}
+
+test "an echo that's too close to a lost splice to be dimmed by it may not grow" {
+  beside = Reflection(Echo { at: 44, strength: -50 }, 3)
+  expect kinds([at(3, 200), beside], [at(3, -200), beside]).size == 2
+}
+
+// The first fault is strong enough to explain why the second splice's echo is gone.
+test "a healthy splice isn't listed behind two branches that have come off" {
+  healthy = [at(1, -333), at(3, -148), at(6, -66)]
+  expect kinds([at(1, 333), at(3, 148), at(6, -267)], healthy) == [:damaged_wire]
+  expect kinds([at(1, 333), at(3, 148), at(6, -934)], healthy) == [:damaged_wire, :full_short]
+}
+
+// Without the splice, the echo of 148 would be 333, and the fault of 200 would leave 213 of that.
+test "a splice whose loss isn't listed only explains the growth that the faults would let by" {
+  healthy = [at(3, -333), at(6, -148)]
+  expect kinds([at(2, 200), at(3, 333), at(6, -114)], healthy).size == 1
+  expect kinds([at(2, 200), at(3, 333), at(6, -116)], healthy).size == 2
+}
+
+test "a splice whose loss isn't listed still counts for a fault's kind" {
+  expect kinds([at(2, 200), at(3, 333), at(6, 150)], [at(3, -333)])
+    == [:poor_connector, :full_break]
 }

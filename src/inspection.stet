@@ -241,16 +241,20 @@ fn conclude(
   healthy = Survey(reflections.gather(findings.own, sent.width), setup)
   changes = reflections.gather(findings.changed, sent.width)
 
+  // A change has no scraps under the threshold, so what it may cancel is measured without them too.
+  heard =
+    reflections.gather(findings.own.filter(echo => echo.strength.abs() >= threshold), sent.width)
+
   // An echo that runs off the end is misread, and leaves scraps up to a pulse's size before it.
   horizon = findings.size - 2 * sent.shape.size
   if changes.first() is some(first) {
     if is_misaligned(first.echo, sent, findings.lead_in) { fail Refusal.misaligned }
     if first.echo.at > horizon { fail Refusal.echo_cut_off }
-    if is_lost_end(first, findings.own, healthy, sent, threshold) { fail Refusal.end_lost }
+    if is_lost_end(first, heard, healthy, sent) { fail Refusal.end_lost }
   }
 
-  found =
-    faults.diagnose(changes.filter(change => change.echo.at <= horizon), healthy, setup, threshold)
+  readable = changes.filter(change => change.echo.at <= horizon)
+  found = faults.diagnose(readable, healthy, heard, setup, threshold)
   reach = find_reach(horizon, healthy, setup, threshold)
   ranges = changes.map(change => setup.range(change))
   prove every echo in findings.changed {
@@ -282,19 +286,9 @@ fn is_misaligned(first: Echo, sent: Pulse, lead_in: Level) -> Bool {
 
 // Whether a change just cancels the echo of the reference's far end. Something now absorbs the
 // pulse without an echo of its own, and that could be anywhere along the cable.
-fn is_lost_end(
-  change: Reflection,
-  own: [Echo],
-  healthy: Survey,
-  sent: Pulse,
-  threshold: Threshold,
-) -> Bool {
-  // The change has no scraps under the threshold, so the end is measured without them too.
-  heard = reflections.gather(own.filter(echo => echo.strength.abs() >= threshold), sent.width)
+fn is_lost_end(change: Reflection, heard: [Reflection], healthy: Survey, sent: Pulse) -> Bool {
   end = heard.first_where(one => one.echo == healthy.end?.echo) else return false
-  (change.echo.at - end.echo.at).abs() <= sent.width / 4 + 1
-    and change.echo.polarity() != end.echo.polarity()
-    and (change.strength - end.strength).abs() <= end.strength / 4
+  change.cancels(end, sent.width)
 }
 
 // A full break here would start by the horizon and before the reference's end, and wouldn't be too

@@ -112,6 +112,11 @@ test "an end's scraps under the threshold don't hide that it's lost" {
   expect run(capture([]), blurred, threshold: 300) fails Refusal.end_lost
 }
 
+test "nor do a splice's" {
+  blurred = capture([(30, -25), (34, -12), (70, -10)])
+  expect run(capture([(70, -25)]), blurred, threshold: 140).faults.size == 1
+}
+
 test "an end under the threshold causes no refusal" {
   inspection = run(capture([(30, -33), (90, -2)]), capture([(30, -33), (90, 44)]), threshold: 450)
   expect inspection.faults.size == 1

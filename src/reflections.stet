@@ -57,6 +57,17 @@ pub fn are_close(a: Echo, b: Echo, pulse_width: Size) -> Bool {
   (a.at - b.at).abs() <= pulse_width + 1
 }
 
+// Whether a change has the place and the polarity that the loss of the reference's echo would have.
+pub fn Reflection.opposes(self, original: Reflection, pulse_width: Size) -> Bool {
+  (@echo.at - original.echo.at).abs() <= pulse_width / 4 + 1
+    and @echo.polarity() != original.echo.polarity()
+}
+
+// Whether it has the strength too, to within a quarter.
+pub fn Reflection.cancels(self, original: Reflection, pulse_width: Size) -> Bool {
+  @opposes(original, pulse_width) and (@strength - original.strength).abs() <= original.strength / 4
+}
+
 fn is_scrap_of(echo: Echo, main: Echo, pulse_width: Size) -> Bool {
   is_faint = scrap_ratio * echo.strength.abs() <= main.strength.abs()
   are_close(echo, main, pulse_width) and (is_faint or echo.polarity() == main.polarity())

@@ -26,6 +26,18 @@ fn Splice.dim(self, strength: F64) -> F64 {
   strength * passed * passed / (@full_echo * @full_echo)
 }
 
+// The reverse of `dim`.
+fn Splice.undim(self, strength: F64) -> F64 {
+  passed = @full_echo - F64(@reflection.strength)
+  strength * @full_echo * @full_echo / (passed * passed)
+}
+
+// It doesn't dim an echo that's too close to be told from its own place.
+fn Splice.dims(self, echo: Echo, setup: Setup) -> Bool {
+  own = @reflection.echo
+  own.at < echo.at and not reflections.are_close(own, echo, setup.pulse.width)
+}
+
 // Only one that returns a tenth or more of what reaches it is taken for a branch, and called a
 // splice in the report.
 fn Splice.has_branch(self) -> Bool { 10.0 * F64(@reflection.strength) >= @full_echo }
@@ -57,18 +69,34 @@ pub fn Survey.new(healthy: [Reflection], setup: Setup) -> Survey {
   survey
 }
 
-// The thousandths of the pulse that the splices leave for an echo. One that's too close to be told
-// from the echo's own place doesn't dim it.
-pub fn Survey.strength_at(self, echo: Echo, setup: Setup) -> F64 {
+// The thousandths of the pulse that the splices leave for an echo, apart from any that are `lost`.
+pub fn Survey.strength_at(self, echo: Echo, setup: Setup, lost: [Echo] = []) -> F64 {
   var strength = F64(echoes.full_strength)
   for splice in @splices {
-    own = splice.reflection.echo
-    if own.at < echo.at and not reflections.are_close(own, echo, setup.pulse.width) {
+    if splice.dims(echo, setup) and not lost.has(splice.reflection.echo) {
       strength = splice.dim(strength)
     }
   }
 
   strength
+}
+
+// How strong one of the reference's echoes would be without the splices that are `lost`, or none if
+// they didn't dim it.
+pub fn Survey.undimmed(self, original: Reflection, lost: [Echo], setup: Setup) -> F64? {
+  var strength: F64? = none
+  for splice in @splices {
+    if splice.dims(original.echo, setup) and lost.has(splice.reflection.echo) {
+      strength = splice.undim(strength else F64(original.strength))
+    }
+  }
+
+  strength
+}
+
+// Whether this is the echo of a splice that has a branch.
+pub fn Survey.is_branch(self, echo: Echo) -> Bool {
+  @splices.any(splice => splice.reflection.echo == echo and splice.has_branch())
 }
 
 // Whether an echo is too close to a branch's to tell if it comes from before that or behind it.
