@@ -275,3 +275,24 @@ test "a splice that grows by more than a lost branch explains is listed" (seed: 
       == [10 * gone.delay, 10 * last.delay]
   }
 }
+
+test "a fault that's too faint to find is never reported at the far end instead" (seed: Int) {
+  var rng = random.new(seed)
+  spliced = any_bus(edit rng)
+  bus = spliced.plus(Joint { delay: spliced.further_on(edit rng), share: each(1.0, -1.0) })
+  fault = Joint { delay: 0, share: each(1.0, -1.0) * 0.00099 * F64(bus.threshold) * rng.float() }
+  found = bus.examine(bus.plus(fault)) catch inspection.Refusal(_) { return }
+  expect found.faults.is_empty()
+}
+
+// Refusing every change at the end would pass the test above.
+test "a far end that grows, or turns over, is still a fault" (seed: Int) {
+  var rng = random.new(seed)
+  bus = any_bus(edit rng)
+  end = Joint { delay: bus.further_on(edit rng), share: each(0.7, -0.7) }
+  changed = Joint { ..end, share: end.share * each(1.4, -0.5, -1.4) }
+  if bus.is_heard(Joint { ..end, share: changed.share - end.share }, bus.threshold) {
+    expect bus.plus(end).examine(bus.plus(changed)).faults.map(one => one.distance.units)
+      == [10 * end.delay]
+  }
+}
