@@ -9,10 +9,6 @@
   is misjudged: if a lost branch's own echo is under the threshold, if `--loss` is left out on a lossy
   cable, or by rounding. Rounding listed a healthy splice on 16 of 30,000 drawn buses, each with three
   or more branches off and a threshold of 2.5% or less. For now the leeway is the ticket's.
-- Should an open or shorted end that just grows fainter be refused, as a lost one is? A poor connector
-  of 4% is under the threshold, but takes 8% from an open end. For now that's a partial short at the
-  end, with a caution, and the connector is called healthy, which goes against rule 6. Refusing would
-  also refuse a real partial short there.
 - Should a fault at 0 m come with a caution to check the settings? A healthy cable reads as a short
   there if its trigger is late, and as a fault if its gain has changed. For now there's none.
 - Should a pulse end at the first gap? For now a gap that's short for the pulse doesn't end it, so that
@@ -57,7 +53,8 @@
   less, and then it gets no diagnosis and adds no strength.
 - The reference's echoes that are under the threshold never cause a refusal. If they would use up the
   energy limit, the rest go uncounted. They're also left out in deciding whether a change just cancels
-  the far end, so an end that's under the threshold is never taken to be lost. The same goes for a splice.
+  the far end, so an end that's under the threshold is never taken to be lost or fainter. Nor is such a
+  splice taken to be lost.
 - A change *just cancels* an echo if it has the other polarity, starts within a quarter of the pulse's
   width plus a sample of it, and has its strength to within a quarter.
 - Each of the reference's own echoes, from the pulse's start up to but not including its open or
@@ -89,7 +86,9 @@
   that are equally near a fault, the one on the tester's side is its access point.
 - There's no diagnosis, and the exit code is 2, if the traces have different sizes, differ before the
   pulse is sent, or hold over five times the pulse's energy in echoes. The same goes if the first
-  echo is within two pulse lengths of the capture's end, or just cancels the reference's far end.
+  echo is within two pulse lengths of the capture's end, or just cancels the reference's far end. It's
+  also refused if it has the place and polarity for that but is too weak, though it could be a real
+  fault there. A stronger one is a fault.
 - The traces differ before the pulse if the first echo is at sample 0, or starts over a quarter of the
   pulse's width before it. They also do if that echo overlaps the pulse, and the last sample before the
   pulse differs by a tenth of its height or more.

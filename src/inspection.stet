@@ -65,6 +65,7 @@ pub table Refusal | message: LogLine {
   misaligned      | "the traces differ before the pulse is sent, so check for noise or a change of trigger"
   echo_cut_off    | "there's an echo too near the end of the capture to read, so capture for longer"
   end_lost        | "the echo of the reference's far end is gone, so check for a terminator or a leak that absorbs the pulse"
+  end_fainter     | "the echo of the reference's far end has grown fainter, so terminate that end and capture both again"
 }
 
 // The reference's own echoes count down to this strength, or to the threshold if that's lower.
@@ -250,7 +251,7 @@ fn conclude(
   if changes.first() is some(first) {
     if is_misaligned(first.echo, sent, findings.lead_in) { fail Refusal.misaligned }
     if first.echo.at > horizon { fail Refusal.echo_cut_off }
-    if is_lost_end(first, heard, healthy, sent) { fail Refusal.end_lost }
+    if end_refusal(first, heard, healthy, sent) is some(refusal) { fail refusal }
   }
 
   readable = changes.filter(change => change.echo.at <= horizon)
@@ -284,11 +285,14 @@ fn is_misaligned(first: Echo, sent: Pulse, lead_in: Level) -> Bool {
     or (first.at < sent.start + sent.shape.size and not sent.is_quiet_difference(lead_in))
 }
 
-// Whether a change just cancels the echo of the reference's far end. Something now absorbs the
-// pulse without an echo of its own, and that could be anywhere along the cable.
-fn is_lost_end(change: Reflection, heard: [Reflection], healthy: Survey, sent: Pulse) -> Bool {
-  end = heard.first_where(one => one.echo == healthy.end?.echo) else return false
-  change.cancels(end, sent.width)
+// Refuses a change that takes away the echo of the reference's far end, or a part of it. Something
+// now absorbs or dims the pulse with no echo that shows, and that could be anywhere along the
+// cable.
+fn end_refusal(change: Reflection, heard: [Reflection], healthy: Survey, sent: Pulse) -> Refusal? {
+  end = try heard.first_where(one => one.echo == healthy.end?.echo)
+  if change.cancels(end, sent.width) { return :end_lost }
+  if change.opposes(end, sent.width) and change.strength < end.strength { return :end_fainter }
+  none
 }
 
 // A full break here would start by the horizon and before the reference's end, and wouldn't be too

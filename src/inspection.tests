@@ -92,7 +92,25 @@ test "a break that absorbs the pulse isn't taken for a short at the open end" {
   open_ended = capture([(120, 90)])
   expect run(capture([]), open_ended) fails Refusal.end_lost
   expect run(capture([(120, -90)]), open_ended).faults.map(fault => fault.kind) == [:full_short]
-  expect run(capture([(120, 50)]), open_ended).faults.map(fault => fault.kind) == [:partial_short]
+}
+
+test "an end is fainter, lost or faulty by how much of its echo the change takes" {
+  sign = each(1, -1)
+  ended = capture([(120, sign * 80)])
+  expect run(capture([(120, sign * each(75, 21))]), ended) fails Refusal.end_fainter
+  expect run(capture([(120, sign * each(20, -20))]), ended) fails Refusal.end_lost
+  expect run(capture([(120, sign * each(-21, 85))]), ended).faults.size == 1
+}
+
+test "a change is only taken for a fainter end within a quarter of a width and a sample of it" {
+  open_ended = capture([(120, 90)])
+  expect run(capture([(120, 90), (each(119, 121), -20)]), open_ended) fails Refusal.end_fainter
+  expect run(capture([(120, 90), (each(118, 122), -20)]), open_ended).faults.size == 1
+}
+
+test "a fainter end isn't refused behind a fault that's found" {
+  found = run(capture([(20, 10), (120, 73)]), capture([(120, 90)]))
+  expect found.faults.map(fault => fault.distance) == [2]
 }
 
 test "the reference's echoes count down to 2%, or to a lower threshold" {
