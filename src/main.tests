@@ -607,3 +607,45 @@ test "a dead short at an open end is still a fault" with scenarios {
     """
   expect_on_bus([(90, -1000)], [(90, 1000)], CommandResult { exit_code: 1, stdout })
 }
+
+// The cable is healthy, and the gain has dropped by a tenth.
+test "a fault at the tester comes with a caution" with scenarios {
+  stdout = """
+    Fault 1: partial short
+      Distance      0.00 to 0.21 m, most likely 0.00 m
+      Access point  Sikringsboks, at 0.50 m
+      Echo          inverted, 10.0% of the pulse, at sample 5
+
+    Caution: a changed trigger or gain can pass for a fault at the tester. Check the settings.
+
+    Connectors:
+       0.50 m  behind a fault  Sikringsboks
+       2.00 m  behind a fault  A-stolpe
+       3.00 m  behind a fault  Skjøt
+       6.00 m  behind a fault  C-stolpe
+       8.00 m  behind a fault  Bakluke
+      10.50 m  behind a fault  Tilhenger
+
+    A fault can hide others behind it, so test again after the repair.
+    The test reaches 11.54 m, where the capture ends.
+
+    """
+  expect_on_bus([(0, -100)], [], CommandResult { exit_code: 1, stdout })
+}
+
+test "cautions go from noise to the far end, the tester and then the splices" with scenarios {
+  healthy = bus_capture([(20, -120), (40, -300), (90, 300)])
+  faulty = bus_capture([(0, 60), (20, -200), (40, -360), (90, 500)])
+  noisy = "200\n-200\n200\n0\n0\n" + faulty["0\n".size * 5..]
+  files = [("trace", noisy.bytes), ("reference", healthy.bytes), ("list", "1".bytes)]
+  scenarios.run(main, autostart: false, files: files, () => {
+    paragraphs = run_command("trace reference list --rate 1000").stdout.split_text("\n\n").list()
+    expect paragraphs.filter_map(one => one.strip_prefix("Caution: ")?.first_bytes(17)) == [
+      "noise could pass ",
+      "a fault's echo ov",
+      "a changed trigger",
+      "fault 2 is at a s",
+      "fault 3 is at a s",
+    ]
+  })
+}
