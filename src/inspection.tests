@@ -4,6 +4,7 @@ import ./cable { Loss }
 import ./faults { Kind }
 import ./lines { Sample }
 import ./plain
+import ./report
 import ./trace { Level }
 
 // A capture in which each sample is 10 cm, and a pulse is sent at sample 10. Each echo is a
@@ -220,6 +221,29 @@ test "a healthy cable has no fault, however early its pulse is sent" (seed: Int)
   }
 
   expect found.faults.is_empty()
+}
+
+fn has_settings_caution(found: Inspection) -> Bool {
+  report.text(found).contains("Check the settings.")
+}
+
+test "a changed gain or a late trigger never gives a fault without a caution" (seed: Int) {
+  var rng = random.new(seed)
+  width = 1 + rng.below(50)
+  start = 2 + rng.below(width)
+  late = each(0, 1 + rng.below(1 + width / 4), 1 + rng.below(width))
+  height = each(10_000, 1000 + rng.below(19_000))
+  found = run_squares(300, width, start, [(start + late, height)], edit rng) catch Refusal(_) {
+    return
+  }
+
+  expect has_settings_caution(found) == not found.faults.is_empty()
+}
+
+// A range allows for two samples here, so it begins at the tester for an echo that's two from it.
+test "a fault that can't be at the tester gets no such caution" {
+  delay = each(0..6)
+  expect has_settings_caution(run(capture([(delay, each(20, 90, -20, -90))]))) == (delay <= 2)
 }
 
 test "a full fault has its own kind, unless a capture that's mostly loud is refused" (seed: Int) {
