@@ -9,8 +9,6 @@
   is misjudged: if a lost branch's own echo is under the threshold, if `--loss` is left out on a lossy
   cable, or by rounding. Rounding listed a healthy splice on 16 of 30,000 drawn buses, each with three
   or more branches off and a threshold of 2.5% or less. For now the leeway is the ticket's.
-- Should a fault at 0 m come with a caution to check the settings? A healthy cable reads as a short
-  there if its trigger is late, and as a fault if its gain has changed. For now there's none.
 - Should a pulse end at the first gap? For now a gap that's short for the pulse doesn't end it, so that
   a ringing one is kept whole. But a reference's open end just behind such a gap is taken for part of
   the pulse, and the connectors beyond it are called healthy.
@@ -92,6 +90,8 @@
 - The traces differ before the pulse if the first echo is at sample 0, or starts over a quarter of the
   pulse's width before it. They also do if that echo overlaps the pulse, and the last sample before the
   pulse differs by a tenth of its height or more.
-- The report has a caution if the noise before the pulse could reach the threshold, or if a fault's
-  range overlaps the reference's open or shorted end, or lies beyond it. Then each listed lesser
-  fault whose echo is within a pulse's width plus a sample of a splice's gets one, in the faults' order.
+- The report's cautions come in this order, each with a blank line after it:
+  1. The noise before the pulse could reach the threshold.
+  2. A fault's range overlaps the reference's open or shorted end, or lies beyond it.
+  3. The first fault's range begins at 0.00 m, where a changed trigger or gain could pass for it.
+  4. One for each listed lesser fault whose echo is within a pulse's width plus a sample of a splice's.

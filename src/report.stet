@@ -45,6 +45,10 @@ fn cautions(inspection: Inspection) -> List<Text> {
     found.push("a fault's echo overlaps the far end's, so its kind is unsure. Terminate that end.")
   }
 
+  if inspection.faults.first() is some(first) and first.range.near == 0 {
+    found.push("a changed trigger or gain can pass for a fault at the tester. Check the settings.")
+  }
+
   for index, fault in inspection.faults {
     if fault.is_at_branch and not fault.kind.blocks {
       found.push(
