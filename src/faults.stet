@@ -100,6 +100,7 @@ pub fn diagnose(
     changes.has(fault.reflection) and setup.covers(fault.range, fault.reflection)
   }
 
+  branches = healthy.branches_among(heard)
   var found = List<Fault>()
   var passing = 1.0  // The share of an echo that gets through the faults so far, out and back.
   var lost = List<Echo>()  // The splices that a listed fault cancels,
@@ -113,7 +114,8 @@ pub fn diagnose(
         or is_growth(change, lost, 1.0, healthy, setup, threshold)
         or is_growth(change, maybe_lost, passing, healthy, setup, threshold))
 
-    cancelled = cancelled_branch(change, heard, healthy, setup.pulse)
+    // A branch that has come off just cancels its splice's echo.
+    cancelled = branches.first_where(branch => change.cancels(branch, setup.pulse.width))?.echo
     if cancelled is some(splice) { maybe_lost.push(splice) }
     if is_explained { continue }
 
@@ -141,16 +143,6 @@ fn returned_share(
 ) -> F64 {
   of_what_splices_leave = F64(change.strength) / healthy.strength_at(change.echo, setup, lost)
   of_what_splices_leave / (passing * setup.round_trip_share(change))
-}
-
-// The echo of the splice that this change just cancels, as it does if the branch has come off.
-fn cancelled_branch(
-  change: Reflection,
-  heard: [Reflection],
-  healthy: Survey,
-  pulse: Pulse,
-) -> Echo? {
-  heard.first_where(one => change.cancels(one, pulse.width) and healthy.is_branch(one.echo))?.echo
 }
 
 // A lost splice no longer dims the healthy echoes behind it, and each then shows in the difference,

@@ -243,8 +243,11 @@ fn conclude(
   changes = reflections.gather(findings.changed, sent.width)
 
   // A change has no scraps under the threshold, so what it may cancel is measured without them too.
-  heard =
+  heard = if changes.is_empty() {
+    List<Reflection>()
+  } else {
     reflections.gather(findings.own.filter(echo => echo.strength.abs() >= threshold), sent.width)
+  }
 
   // An echo that runs off the end is misread, and leaves scraps up to a pulse's size before it.
   horizon = findings.size - 2 * sent.shape.size
@@ -286,8 +289,7 @@ fn is_misaligned(first: Echo, sent: Pulse, lead_in: Level) -> Bool {
 }
 
 // Refuses a change that takes away the echo of the reference's far end, or a part of it. Something
-// now absorbs or dims the pulse with no echo that shows, and that could be anywhere along the
-// cable.
+// now absorbs or dims the pulse unseen, and that could be anywhere along the cable.
 fn end_refusal(change: Reflection, heard: [Reflection], healthy: Survey, sent: Pulse) -> Refusal? {
   end = try heard.first_where(one => one.echo == healthy.end?.echo)
   if change.cancels(end, sent.width) { return :end_lost }

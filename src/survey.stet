@@ -94,9 +94,10 @@ pub fn Survey.undimmed(self, original: Reflection, lost: [Echo], setup: Setup) -
   strength
 }
 
-// Whether this is the echo of a splice that has a branch.
-pub fn Survey.is_branch(self, echo: Echo) -> Bool {
-  @splices.any(splice => splice.reflection.echo == echo and splice.has_branch())
+// Those of these reflections that come from a splice that has a branch.
+pub fn Survey.branches_among(self, own: [Reflection]) -> List<Reflection> {
+  branches = @splices.filter(splice => splice.has_branch())
+  own.filter(one => branches.any(branch => branch.reflection.echo == one.echo))
 }
 
 // Whether an echo is too close to a branch's to tell if it comes from before that or behind it.
