@@ -9,19 +9,6 @@
   is misjudged: if a lost branch's own echo is under the threshold, if `--loss` is left out on a lossy
   cable, or by rounding. Rounding listed a healthy splice on 16 of 30,000 drawn buses, each with three
   or more branches off and a threshold of 2.5% or less. For now the leeway is the ticket's.
-- Should a pulse end at the first gap? For now a gap that's short for the pulse doesn't end it, so that
-  a ringing one is kept whole. But a reference's open end just behind such a gap is taken for part of
-  the pulse, and the connectors beyond it are called healthy.
-- Should a pulse that rings for three cycles or more be refused? At about five samples a cycle, an
-  echo between two samples can match best upside down, and a break then reads as a short. For now
-  any shape is taken.
-- With a coded or ringing pulse, an echo just before a fault of the other polarity can join a change
-  just behind that fault, and goes unlisted if that change does. The connectors beyond it aren't called
-  healthy. Should it be listed as a fault of its own? For now it isn't, since all three are within a
-  pulse's width plus a sample, and so may show as one.
-- Can a trace be overwritten during a run by something that keeps its size and its time? The run can
-  then mix the two versions and miss a fault. For now that's taken not to happen. Ruling it out means
-  keeping each file's text in memory, as for a pipe.
 
 ## Rules that must always hold
 1. A trace that's identical to the reference yields no faults. It's only refused if a file can't be
