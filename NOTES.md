@@ -1,18 +1,19 @@
 # Notes
 
 ## Open questions
-- Should a second branch that has come off be listed? Its change is usually put down to the fault
-  before it, as any fainter splice is, so it shows after the first repair. By the ticket's words it
-  then isn't lost, and the next healthy splice would be listed, against rule 8. For now it stays
-  unlisted and still counts for kinds, but the echoes behind it may grow, as given below.
-- Should an echo's growth get more leeway than the threshold? Rule 8 can still fail where the growth
-  is misjudged: if a lost branch's own echo is under the threshold, if `--loss` is left out on a lossy
-  cable, or by rounding. Rounding listed a healthy splice on 16 of 30,000 drawn buses, each with three
-  or more branches off and a threshold of 2.5% or less. For now the leeway is the ticket's.
+- Is it right to refuse more than the averaging rule does, to keep rules 3 and 9? A break of under
+  twice the threshold, in one of two captures, is under the threshold both in the mean and in each
+  difference from it. And lining up can dim a break beside the tester to under a high threshold. For
+  now both are refused, as given below. A passing short or lesser fault that's as faint is still lost.
+- Rule 3 can't be kept if a break that returns just half is right at the tester, and the gain has also
+  fallen to about 80%. That's the same capture as a healthy one at 120%. Should the gains be narrower?
+- Does "traces before references" only settle ties? For now it does, so a reference that differs more
+  from its mean is named before a trace that differs less.
 
 ## Rules that must always hold
-1. A trace that's identical to the reference yields no faults. It's only refused if a file can't be
-   used, or the reference has no usable pulse or too much energy in its own echoes.
+1. A trace that's identical to the reference yields no faults, lined up or not. It's only refused if a
+   file can't be used, the reference has no usable pulse or too much energy in its own echoes, or a
+   folder's captures don't agree with each other.
 2. Upright and inverted echoes are never given the same diagnosis.
 3. Nothing beyond a full break is declared healthy, even if the break was taken for a lesser fault.
 4. Echo positions in samples match a plain version exactly.
@@ -20,7 +21,9 @@
 6. A fault lies inside the distance range that's reported for it.
 7. A connector beyond a full break is never called healthy because the reference's counted echoes
    made that break too faint to show.
-8. A healthy splice isn't listed as a fault just because a branch before it has come off.
+8. A healthy splice isn't listed as a fault just because a branch before it has come off, within the
+   limits that README.md gives.
+9. A break that stands clear of the noise in any one capture is never averaged away.
 
 ## Other rules
 - The pulse is cut out of the reference. It's the first thing there to reach half of the greatest
@@ -53,8 +56,9 @@
 - Another of the reference's echoes that a lost splice dimmed may grow. A change with its polarity,
   within a pulse's width plus a sample of it, isn't listed if the two together are at most the
   threshold above what it would be without the lost splices' dimming.
-- It may also grow behind a splice that an unlisted change just cancels. Then the limit is the
-  threshold above what the listed faults would leave of it, without any cancelled splice's dimming.
+- It may also grow behind a splice that an unlisted change just cancels, such as a second lost branch,
+  which stays unlisted. Then the limit is the threshold above what the listed faults would leave of
+  it, without any cancelled splice's dimming.
 - The reference's open or shorted end is the first of its echoes to return half of what reaches it,
   allowing for the same dimming and `--loss`.
 - No fault is listed behind a full break or short. Behind a lesser fault, the reference's open or
@@ -66,14 +70,14 @@
 - The test's reach ends at the first of: two pulse lengths before the end of the capture, an open or
   shorted end in the reference, and where the reference's echoes and `--loss` together leave less than
   twice the threshold, rounded down to the centimetre. Each echo counts from its range's near end.
-- Connectors that are out of reach don't change the exit code.
+- Connectors that are out of reach or too near don't change the exit code.
 - Connector distances are rounded to the centimetre, and the list can't be empty. Of two connectors
   that are equally near a fault, the one on the tester's side is its access point.
-- There's no diagnosis, and the exit code is 2, if the traces have different sizes, differ before the
-  pulse is sent, or hold over five times the pulse's energy in echoes. The same goes if the first
-  echo is within two pulse lengths of the capture's end, or just cancels the reference's far end. It's
-  also refused if it has the place and polarity for that but is too weak, though it could be a real
-  fault there. A stronger one is a fault.
+- There's no diagnosis, and the exit code is 2, if the traces have different sizes and aren't lined up,
+  differ before the pulse is sent, or hold over five times the pulse's energy in echoes. The same goes
+  if the first echo is within two pulse lengths of the capture's end, or just cancels the reference's
+  far end. It's also refused if it has the place and polarity for that but is too weak, though it could
+  be a real fault there. A stronger one is a fault.
 - The traces differ before the pulse if the first echo is at sample 0, or starts over a quarter of the
   pulse's width before it. They also do if that echo overlaps the pulse, and the last sample before the
   pulse differs by a tenth of its height or more.
@@ -82,3 +86,30 @@
   2. A fault's range overlaps the reference's open or shorted end, or lies beyond it.
   3. The first fault's range begins at 0.00 m, where a changed trigger or gain could pass for it.
   4. One for each listed lesser fault whose echo is within a pulse's width plus a sample of a splice's.
+
+### Lining up and averaging
+- A folder's captures are its regular files and the links to them, in byte order of name. A link that
+  leads nowhere, or out of the folder, is refused. A lone file counts as a folder of one.
+- Heights count from each capture's own baseline, and follow a Catmull-Rom spline through its samples,
+  with a 0 for each sample outside the capture.
+- A capture's *rise* is its first sample to reach half of the height of the first reference's pulse,
+  either way up. That's the pulse's own height, even if an echo is taller.
+- Its *delay* is in hundredths of a sample, and positive if it's late. It's within half of the pulse's
+  width, rounded down, plus a sample of how much later it rises than the first reference. Its *gain* is
+  any whole percentage but 0, so a capture that's upside down has a negative one, and is refused.
+- The pair is the one that, once undone, leaves the least sum of squared differences over the pulse's
+  samples, before any rounding. Ties go to the gain nearest 100, then the delay nearest 0, then the
+  lower gain and delay.
+- Lined-up heights and means are rounded to whole numbers, halves away from zero. Any whose highest and
+  lowest are over 98,303 apart are refused. Only the samples that all captures reach count.
+- A capture differs from its folder's mean if the strongest echo of the mean reference's pulse in their
+  difference reaches the threshold, plus what the difference's noise could pass for. The strongest of
+  all such captures is named. Of equals it's the first, with traces before references.
+- Each capture is then examined in place of its folder's mean, with the threshold raised by the noise.
+  It's refused in the same words if that finds a full break that's neither in the range of a fault
+  that the means give, nor behind a full one. So it is if it finds the far end's echo gone, and the
+  means give no fault.
+- A trace doesn't match the reference if, once it's lined up, the strongest echo that overlaps the pulse
+  is upright, reaches 25% and the noise, and is left out of the means' faults in the same way.
+- Of several captures that can't be read or don't match, the first is named, with traces first.
+- `too near` goes by the width of the mean reference's pulse.
