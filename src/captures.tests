@@ -1,5 +1,6 @@
 // Helpers for the tests that need a Trace or a Signal.
 import ./lines { Sample }
+import ./plain
 import ./signal { Signal }
 import ./source { Source }
 import ./trace { Level, Trace }
@@ -11,6 +12,11 @@ pub fn of(samples: [Sample], piece_bytes: Size = 400) -> Trace {
   var text = List<u8>()
   for sample in samples { text.extend("{sample}\n") }
   trace.parse(Source.of(text), piece_bytes) catch _ { panic("the text is valid, and in memory") }
+}
+
+pub fn plain_levels(samples: [Sample]) -> List<Level> {
+  baseline = plain.median(samples)
+  samples.map(sample => Level(sample - baseline))
 }
 
 // A signal in memory. Its bound on the norm is `looseness` times the tightest there can be.

@@ -1,11 +1,10 @@
 import random
-import ./captures
+import ./captures { plain_levels }
 import ./cable { Loss }
 import ./faults { Kind }
 import ./lines { Sample }
 import ./plain
 import ./report
-import ./trace { Level }
 
 // A capture in which each sample is 10 cm, and a pulse is sent at sample 10. Each echo is a
 // distance in samples and a percentage.
@@ -297,11 +296,6 @@ test "a trace that's identical to the reference has no faults" (
   }
 
   expect found.faults.is_empty()
-}
-
-fn plain_levels(samples: [Sample]) -> List<Level> {
-  baseline = plain.median(samples)
-  samples.map(sample => Level(sample - baseline))
 }
 
 fn plain_search(trace: [Sample], reference: [Sample], threshold: Threshold) -> Findings {

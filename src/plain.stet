@@ -1,7 +1,8 @@
-// Reading and searching, written in the slow and obvious way. The program never runs this. It's
-// what the fast code is compared with, so it mustn't share any of that code.
+// Reading, lining up and searching, written in the slow and obvious way. The program never runs
+// this. It's what the fast code is compared with, so it mustn't share any of that code.
 part proofs/plain
 
+import arrays
 import ./echoes { Echo, Threshold, TooMuchEnergy }
 import ./exact { dot, item }
 import ./lines { ReadError, Sample }
@@ -59,6 +60,31 @@ fn edge(reference: [Level], from: Int, step: Int, height: Int) -> Int {
   }
 
   last_loud
+}
+
+// The height at a place that's given in hundredths of a sample, times two million.
+pub fn height_at(levels: [Level], place: Int) -> Int {
+  (at, t) = (place.floor_div(100), place.floor_mod(100))
+  [a, b, c, d] = arrays.map([-1, 0, 1, 2], step => Int(levels.get(at + step) else 0))
+  2 * b * 100 * 100 * 100
+    + (c - a) * t * 100 * 100
+    + (2 * a - 5 * b + 4 * c - d) * t * t * 100
+    + (3 * b - a - 3 * c + d) * t * t * t
+}
+
+// The heights with a delay and a gain undone, as far as the capture reaches.
+pub fn lined_up(levels: [Level], delay: Int, gain: Int) -> List<Int> {
+  var found = List<Int>()
+  while 100 * found.size + delay <= 100 * (levels.size - 1) {
+    found.push(rounded(100 * height_at(levels, 100 * found.size + delay), 2_000_000 * gain))
+  }
+
+  found
+}
+
+// Halves go away from zero.
+fn rounded(total: Int, count: Int) -> Int {
+  total.sign() * (total.abs() / count + Int(2 * (total.abs() % count) >= count))
 }
 
 // The strength of an echo at four standard deviations of the noise.
