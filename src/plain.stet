@@ -72,6 +72,38 @@ pub fn height_at(levels: [Level], place: Int) -> Int {
     + (3 * b - a - 3 * c + d) * t * t * t
 }
 
+// Tries every delay with every gain up to `max_gain` either way, and returns the best of each.
+pub fn best_fit(levels: [Level], reference: [Level], max_gain: Int) -> (Int, Int)? {
+  found = sent(reference)
+  height = found.shape.map(level => Int(level).abs()).max() else panic("a pulse has samples")
+  rise = try levels.find_where(level => 2 * Int(level).abs() >= height)
+  own_rise = reference.find_where(level => 2 * Int(level).abs() >= height) else panic("it's there")
+  (lag, margin) = (100 * (rise - own_rise), 100 * (found.width / 2 + 1))
+
+  // The sum of squared differences is `least` over the square of 20,000 times the gain.
+  var least: i128? = none, best = (0, 0, 0, 0)
+  for delay in lag - margin..=lag + margin {
+    heights =
+      List.filled_by(found.shape.size, k => height_at(levels, 100 * (found.start + k) + delay))
+    for gain in -max_gain..=max_gain {
+      if gain == 0 { continue }
+      var sum: i128 = 0
+      for k, level in found.shape {
+        gap = i128(heights[k] - 20_000 * gain * level)
+        sum += gap * gap
+      }
+
+      rank = ((gain - 100).abs(), delay.abs(), gain, delay)
+      if least is not some(old_sum)
+          or (sum * best.2 * best.2, rank) < (old_sum * gain * gain, best) {
+        (least, best) = (sum, rank)
+      }
+    }
+  }
+
+  (best.3, best.2)
+}
+
 // The heights with a delay and a gain undone, as far as the capture reaches.
 pub fn lined_up(levels: [Level], delay: Int, gain: Int) -> List<Int> {
   var found = List<Int>()

@@ -32,9 +32,8 @@ pub fn find(reference: Trace) -> Pulse {
   height = reference.height()
   if height == 0 { fail Missing.flat }
 
-  var window = Window { first: 0, levels: [] }, rise = reference.lower_until(height.ceil_div(2))
-  while not is_tall(window.get(reference, rise) else fail reference.changed(), height) { rise += 1 }
-
+  var window = Window { first: 0, levels: [] }
+  rise = first_tall(reference, edit window, height) else fail reference.changed()
   start = edge(reference, edit window, rise, -1, height)
   end = edge(reference, edit window, rise, 1, height) + 1
   if start == 0 { fail Missing.cut_off }
@@ -43,6 +42,19 @@ pub fn find(reference: Trace) -> Pulse {
 
   shape = Shape.of(reference.levels(start, end)) else fail reference.changed()
   Pulse { start, shape, width: shape.count(level => is_tall(level, height)) }
+}
+
+// A capture's first sample to reach half of this pulse's height, either way up.
+pub fn Pulse.rise_in(self, capture: Trace) -> Size? {
+  (lowest, highest) = slide.extremes(@shape)
+  var window = Window { first: 0, levels: [] }
+  first_tall(capture, edit window, max(highest, -lowest))
+}
+
+fn first_tall(capture: Trace, edit window: Window, height: Int) -> Size? {
+  var at = capture.lower_until(height.ceil_div(2))
+  while not is_tall(try window.get(capture, at), height) { at += 1 }
+  at
 }
 
 // Whether two samples that differ by this much could both be quiet.
