@@ -7,12 +7,10 @@ import io
 import system
 import ./cable { Cable, Loss, Rate, Velocity }
 import ./connectors { Connectors }
+import ./input { BadInput, Capture }
 import ./inspection { Inspection }
-import ./lines
 import ./pulse
 import ./report
-import ./source
-import ./trace { Trace }
 
 // Locates breaks, shorts and poor connectors in a data cable, from the echoes of a test pulse.
 data Options {
@@ -31,33 +29,6 @@ Options is cli.Cli {
 
 type Percent = Decimal(1) where 1 <= it <= 50, "has to be from 1 to 50"
 
-type BadInput { message: Text }
-
-fn bad_file(file: cli.File, problem: Str) -> BadInput {
-  BadInput { message: "{file.text()}: {problem}" }
-}
-
-fn unreadable(error: io.Error) -> BadInput { BadInput { message: "{error.unquoted()}" } }
-
-// Says which file a bad line is in.
-fn reading<T: Owned>(file: cli.File, read: fn() -> T fails io.Error | lines.ReadError) -> T {
-  read() catch e {
-    fail match e {
-      io.Error(error) => unreadable(error)
-      lines.ReadError(error) => bad_file(file, "{error}")
-    }
-  }
-}
-
-fn read_trace(file: cli.File) -> Trace {
-  reading(file, () => trace.parse(source.open(file.path())))
-}
-
-fn read_connectors(file: cli.File) -> Connectors {
-  text = io.read_text(file.path()) catch e { fail unreadable(e) }
-  connectors.parse(text) catch e { fail bad_file(file, "{e}") }
-}
-
 // The inspection reads parts of the traces again, so it starts over if either file has changed.
 // That can only happen once for each.
 fn run(options: Options) -> Inspection {
@@ -69,33 +40,38 @@ fn run(options: Options) -> Inspection {
   claim if succeeds { last inspect returned found and identical(found, result) }
   claim if succeeds { last refresh returned false }
 
-  var captured = read_trace(options.trace), reference = read_trace(options.reference)
-  list = read_connectors(options.connectors)
+  var captured = input.read_capture(options.trace.text(), options.trace.path())
+  var reference = input.read_capture(options.reference.text(), options.reference.path())
+  list = input.read_connectors(options.connectors)
   loop {
     found = inspect(captured, reference, list, options) catch e {
-      if refresh(edit captured, edit reference, options) { continue }
+      if refresh(edit captured, edit reference) { continue }
       fail e
     }
 
-    if not refresh(edit captured, edit reference, options) { return found }
+    if not refresh(edit captured, edit reference) { return found }
   }
 }
 
-fn refresh(edit captured: Trace, edit reference: Trace, options: Options) -> Bool {
+fn refresh(edit captured: Capture, edit reference: Capture) -> Bool {
   claim if succeeds and not result {
-    Trace.refresh.calls.size == 2 and Trace.refresh never returned true
+    Capture.refresh.calls.size == 2 and Capture.refresh never returned true
   }
 
-  reading(options.trace, () => captured.refresh())
-    or reading(options.reference, () => reference.refresh())
+  captured.refresh() or reference.refresh()
 }
 
-fn inspect(captured: Trace, reference: Trace, list: Connectors, options: Options) -> Inspection {
+fn inspect(
+  captured: Capture,
+  reference: Capture,
+  list: Connectors,
+  options: Options,
+) -> Inspection {
   wire = Cable { rate: options.rate, velocity: options.velocity, loss: options.loss }
-  inspection.inspect(captured, reference, list, wire, options.threshold.units) catch e {
+  inspection.inspect(captured.trace, reference.trace, list, wire, options.threshold.units) catch e {
     fail match e {
-      pulse.Missing(missing) => bad_file(options.reference, "{missing.message}")
-      io.Error(error) => unreadable(error)
+      pulse.Missing(missing) => input.bad_file(reference.name, "{missing.message}")
+      io.Error(error) => input.unreadable(error)
       inspection.Refusal(refusal) => BadInput { message: "{refusal.message}" }
     }
   }
