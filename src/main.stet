@@ -8,7 +8,8 @@ import system
 import ./cable { Cable, Loss, Rate, Velocity }
 import ./connectors { Connectors }
 import ./input { BadInput, Capture }
-import ./inspection { Inspection }
+import ./inspection
+import ./lineup { Outcome }
 import ./pulse
 import ./report
 
@@ -21,6 +22,7 @@ data Options {
   velocity: Velocity = 0.66,  // the pulse's speed, as a share of light's
   loss: Loss = 0,             // decibels that the pulse loses in each metre
   threshold: Percent = 5,     // the weakest echo to report, as a percentage of the pulse
+  align: Bool,                // undo each capture's delay and gain first
 }
 
 Options is cli.Cli {
@@ -31,7 +33,7 @@ type Percent = Decimal(1) where 1 <= it <= 50, "has to be from 1 to 50"
 
 // The inspection reads parts of the traces again, so it starts over if either file has changed.
 // That can only happen once for each.
-fn run(options: Options) -> Inspection {
+fn run(options: Options) -> Outcome {
   // Every inspection is followed by a look at the files, even if it failed.
   claim after inspect returned _ { refresh called }
   claim after inspect failed _ { refresh called }
@@ -61,15 +63,19 @@ fn refresh(edit captured: Capture, edit reference: Capture) -> Bool {
   captured.refresh() or reference.refresh()
 }
 
-fn inspect(
-  captured: Capture,
-  reference: Capture,
-  list: Connectors,
-  options: Options,
-) -> Inspection {
+fn inspect(captured: Capture, reference: Capture, list: Connectors, options: Options) -> Outcome {
   wire = Cable { rate: options.rate, velocity: options.velocity, loss: options.loss }
-  inspection.inspect(captured.trace, reference.trace, list, wire, options.threshold.units) catch e {
+  threshold = options.threshold.units
+  {
+    if options.align {
+      return lineup.inspect(captured, reference, list, wire, threshold)
+    }
+
+    found = inspection.inspect(captured.trace, reference.trace, list, wire, threshold)
+    Outcome { inspection: found, fits: [] }
+  } catch e {
     fail match e {
+      BadInput(bad) => bad
       pulse.Missing(missing) => input.bad_file(reference.name, "{missing.message}")
       io.Error(error) => input.unreadable(error)
       inspection.Refusal(refusal) => BadInput { message: "{refusal.message}" }
@@ -83,9 +89,9 @@ fn main() -> u8 {
     return io.report(2, "echofind: {system.unquoted_line(e.message)}")
   }
 
-  io.write_stdout(report.text(found)) catch e {
+  io.write_stdout(report.heading(found.fits) + report.text(found.inspection)) catch e {
     return io.report(3, "echofind: the output was lost: {e}")
   }
 
-  if found.faults.is_empty() { 0 } else { 1 }
+  if found.inspection.faults.is_empty() { 0 } else { 1 }
 }

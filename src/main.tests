@@ -649,3 +649,152 @@ test "cautions go from noise to the far end, the tester and then the splices" wi
     ]
   })
 }
+
+// A capture like `bus_capture`'s, from a scope whose trigger and gain have drifted.
+data Shot {
+  late: Int = 0,
+  gain: Int = 100,
+  planted: List<(Int, Int)> = [],
+  baseline: Int = 0,
+  size: Size = 130,
+}
+
+fn Shot.file(self) -> Text {
+  var samples = List.filled(@size, @baseline)
+  for (delay, strength) in [(0, 1000)] + @planted {
+    for k, weight in [1, 2, 1] {
+      samples[5 + @late + delay + k] += strength * weight * @gain / 100
+    }
+  }
+
+  lines_of(samples)
+}
+
+fn lines_of(samples: [Int]) -> Text { samples.map(sample => "{sample}\n").join("") }
+
+// Examines "trace" and "reference" among these files, with each sample 10 cm.
+fn expect_of(captured: [(Text, Text)], options: Str, expected: CommandResult) {
+  list =
+    "0,4 Adapter\n0,5 Sikringsboks\n2 A-stolpe\n3 Skjøt\n6 C-stolpe\n8 Bakluke\n10,5 Tilhenger\n"
+  files = captured.map(file => (file.0[..], file.1.bytes)) + [("list", list.bytes)]
+  scenarios.run(main, autostart: false, files: files, () => {
+    expect run_command("trace reference list --rate 1000 --velocity 0.667 {options}") == expected
+  })
+}
+
+fn refusal(message: Str) -> CommandResult {
+  CommandResult { exit_code: 2, stderr: "echofind: {message}\n" }
+}
+
+const mismatch = "its pulse doesn't match the reference's, so check the gain and the tester's plug"
+
+test "a late trigger and a lower gain are undone" with scenarios {
+  stdout = """
+    Lined up 2 captures: delays 0.00 to 3.00 samples, gains 90 to 100%.
+
+    No faults found.
+
+    Connectors:
+       0.40 m  healthy         Adapter
+       0.50 m  healthy         Sikringsboks
+       2.00 m  healthy         A-stolpe
+       3.00 m  healthy         Skjøt
+       6.00 m  healthy         C-stolpe
+       8.00 m  healthy         Bakluke
+      10.50 m  healthy         Tilhenger
+
+    The test reaches 11.24 m, where the capture ends.
+
+    """
+  drifted = Shot { late: 3, gain: 90, planted: [(30, -200)], baseline: 500 }
+  expect_of(
+    [("trace", drifted.file()), ("reference", Shot { planted: [(30, -200)] }.file())],
+    "--align",
+    CommandResult { stdout },
+  )
+}
+
+test "a delay may fall between samples, and the captures may differ in length" with scenarios {
+  stdout = """
+    Lined up 2 captures: delays -1.40 to 0.00 samples, gains 100 to 108%.
+
+    Fault 1: full break
+      Distance      5.52 to 6.49 m, most likely 6.00 m
+      Access point  C-stolpe, at 6.00 m
+      Echo          upright, 89.9% of the pulse, at sample 68
+
+    Connectors:
+       0.40 m  healthy         Adapter
+       0.50 m  healthy         Sikringsboks
+       2.00 m  healthy         A-stolpe
+       3.00 m  healthy         Skjøt
+       6.00 m  suspect         C-stolpe
+       8.00 m  not tested      Bakluke
+      10.50 m  not tested      Tilhenger
+
+    Nothing beyond the full break was tested. Repair it, and test again.
+
+    """
+  sent = [2, 9, 43, 153, 427, 928, 1568, 2065, 2117, 1691, 1051, 509, 192, 56, 13, 2]
+  echo = [1, 8, 39, 138, 385, 835, 1412, 1858, 1906, 1522, 946, 458, 173, 51, 12, 2]
+  bell = [1, 4, 22, 88, 271, 649, 1213, 1765, 2000, 1765, 1213, 649, 271, 88, 22, 4, 1]
+  faulty = "0\n".repeat(3) + lines_of(sent) + "0\n".repeat(44) + lines_of(echo) + "0\n".repeat(41)
+  healthy = "0\n".repeat(4) + lines_of(bell) + "0\n".repeat(109)
+  expect_of([("trace", faulty), ("reference", healthy)], "--align", CommandResult {
+    exit_code: 1,
+    stdout,
+  })
+}
+
+test "a fault in an early, weak capture has the reference's sample and scale" with scenarios {
+  stdout = """
+    Lined up 2 captures: delays -2.00 to 0.00 samples, gains 80 to 100%.
+
+    Fault 1: poor connector
+      Distance      1.74 to 2.27 m, most likely 2.00 m
+      Access point  A-stolpe, at 2.00 m
+      Echo          upright, 20.0% of the pulse, at sample 25
+
+    Connectors:
+       0.40 m  healthy         Adapter
+       0.50 m  healthy         Sikringsboks
+       2.00 m  suspect         A-stolpe
+       3.00 m  behind a fault  Skjøt
+       6.00 m  behind a fault  C-stolpe
+       8.00 m  behind a fault  Bakluke
+      10.50 m  behind a fault  Tilhenger
+
+    A fault can hide others behind it, so test again after the repair.
+    The test reaches 11.54 m, where the capture ends.
+
+    """
+  drifted = Shot { late: -2, gain: 80, planted: [(20, 200)] }
+  expect_of([("trace", drifted.file()), ("reference", Shot {}.file())], "--align", CommandResult {
+    exit_code: 1,
+    stdout,
+  })
+}
+
+test "a capture with too much gain, too little or no rise is refused" with scenarios {
+  drifted = Shot { gain: each(121, 79, 49, 0, -100) }
+  expect_of(
+    [("trace", drifted.file()), ("reference", Shot {}.file())],
+    "--align",
+    refusal("trace: {mismatch}"),
+  )
+}
+
+const too_wide = "once it's lined up, it spans more than a file's samples may, so lower the gain"
+
+// The trace's gain is 80%, so its heights run from 50,000 down to -48,304.
+test "lined-up heights may span no more than a file's samples" with scenarios {
+  (start, end) = ("10000\n".repeat(5), "10000\n".repeat(60))
+  expect_of(
+    [
+      ("trace", "{start}50000\n{end}-28643\n{end}"),
+      ("reference", "{start}60000\n{end}10000\n{end}"),
+    ],
+    "--align",
+    refusal("trace: {too_wide}"),
+  )
+}

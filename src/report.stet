@@ -2,9 +2,24 @@
 import printf
 import ./connectors { Connector }
 import ./faults { Fault }
+import ./fit { Fit }
 import ./inspection { Inspection }
 
 type Percent = Decimal(1)
+type Samples = Decimal(2)
+
+// What comes before the report's text, which is nothing unless the captures were lined up.
+pub fn heading(fits: [Fit]) -> Text {
+  if fits.is_empty() { return "" }
+  delays = span(fits.map(one => Samples.units(one.delay)))
+  gains = span(fits.map(one => Int(one.gain)))
+  "Lined up {fits.size} captures: delays {delays} samples, gains {gains}%.\n\n"
+}
+
+fn span<T: Ordered + Shown + Copy>(values: [T]) -> Text {
+  in_order = values.sorted()
+  "{in_order[0]} to {in_order[values.size - 1]}"
+}
 
 pub fn text(inspection: Inspection) -> Text {
   var out = ""

@@ -8,6 +8,7 @@ import ./digits { Decoder }
 import ./exact { has_norm_within, measured_from }
 import ./lines { Sample }
 import ./scan { Piece, end_of }
+import ./slide
 import ./source { Source }
 import ./summary { block_size }
 import ./template { norm }
@@ -61,6 +62,29 @@ pub fn parse(take text: Source, piece_bytes: Size = 16_384) -> Trace {
     scanned: found.samples,
     pieces: take found.pieces,
   }
+}
+
+// Whether some baseline would make all of these heights samples.
+pub fn fits_in_file(levels: [Level]) -> Bool {
+  require not levels.is_empty()
+
+  (lowest, highest) = slide.extremes(levels)
+  highest - lowest <= max_height
+}
+
+// The trace of a file with these heights. Like any other, it's measured from its own median.
+pub fn of_levels(levels: [Level]) -> Trace {
+  require not levels.is_empty(), fits_in_file(levels)
+
+  (lowest, highest) = slide.extremes(levels)
+  zero = Int(0).clamp(-32_768 - lowest, 65_535 - highest)
+  var text = ""
+  for level in levels {
+    text.add_int(zero + level)
+    text.push('\n')
+  }
+
+  parse(Source.of(text.into_bytes())) catch _ { panic("the text is valid, and in memory") }
 }
 
 // If its file has changed since it was opened, nothing that was read from the trace can be trusted.

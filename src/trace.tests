@@ -168,3 +168,10 @@ test "the bound is close for a steady noise" {
   trace = captures.of(List.filled_by(3000, i => Sample(i % 3 * 10)), 1000)
   expect trace.max_norm(0, 3000, 50) <= 93
 }
+
+test "heights that a file could hold make a trace, wherever their zero is" {
+  lowest = Level(each(-150_000, -98_303, -32_769, -5, 0, 50_000))
+  levels: List<Level> = [lowest + 7, lowest, lowest + 98_303]
+  expect fits_in_file(levels) and of_levels(levels).levels(0, 3) == [0, -7, 98_296]
+  expect not fits_in_file([lowest, lowest + 98_304])
+}
