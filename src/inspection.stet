@@ -21,6 +21,7 @@ pub table Verdict | label: Str {
   behind_fault    | "behind a fault"
   blocked         | "not tested"
   out_of_reach    | "out of reach"
+  too_near        | "too near"
 }
 
 // How far a full break would have shown, and what sets that limit.
@@ -50,6 +51,21 @@ pub type Inspection {
         and every fault in @faults { check.connector.distance < fault.range.near }
     }
   }
+
+// Lining up can hide a lesser fault beside the tester, so nothing is healthy as far as `limit`.
+pub fn Inspection.mark_too_near(edit self, limit: Metres) {
+  claim identical(@faults, old @faults), @checks.size == old @checks.size
+  claim every i, check in @checks {
+    was = (old @checks)[i]
+    is_too_near = was.verdict is :healthy and was.connector.distance <= limit
+    check.connector == was.connector
+      and if is_too_near { check.verdict is :too_near } else { check.verdict == was.verdict }
+  }
+
+  for edit check in @checks {
+    if check.verdict is :healthy and check.connector.distance <= limit { check.verdict = :too_near }
+  }
+}
 
 // No connector is called healthy that could be as far off as an echo with this delay.
 spec fn Inspection.is_wary_of(self, delay: Int, cable: Cable) -> Bool {

@@ -52,6 +52,14 @@ test "nothing behind a lesser fault is healthy" {
     == [:healthy, :behind_fault, :behind_fault, :blocked, :blocked]
 }
 
+test "only a healthy connector is too near, up to and at the limit" {
+  var inspection = run(capture([(60, 20)]))
+  centimetres = each(399, 400, 3000)
+  second: Verdict = if centimetres < 400 { :healthy } else { :too_near }
+  inspection.mark_too_near(Metres.units(centimetres))
+  expect verdicts(inspection) == [:too_near, second, :suspect, :behind_fault, :behind_fault]
+}
+
 // Like `capture`, with a coded pulse that can tell echoes apart within its own width.
 fn coded_capture(planted: [(Int, Int)]) -> Trace {
   var samples = List.filled(150, Sample(0))

@@ -29,16 +29,11 @@ pub fn inspect(
   size = min(examined.reach(), healthy.reach())
   if size <= 0 { fail pulse.Missing.no_room }
 
-  Outcome {
-    inspection: inspection.inspect(
-      trace.of_levels(examined.levels(size)),
-      trace.of_levels(healthy.levels(size)),
-      connectors,
-      cable,
-      threshold,
-    ),
-    fits: [examined.fit, healthy.fit],
-  }
+  lined_trace = trace.of_levels(examined.levels(size))
+  lined_reference = trace.of_levels(healthy.levels(size))
+  var found = inspection.inspect(lined_trace, lined_reference, connectors, cable, threshold)
+  found.mark_too_near(cable.distance(pulse.find(lined_reference).width + 1))
+  Outcome { inspection: found, fits: [examined.fit, healthy.fit] }
 }
 
 data Fitted { capture: read Capture, fit: Fit }

@@ -695,7 +695,7 @@ test "a late trigger and a lower gain are undone" with scenarios {
     No faults found.
 
     Connectors:
-       0.40 m  healthy         Adapter
+       0.40 m  too near        Adapter
        0.50 m  healthy         Sikringsboks
        2.00 m  healthy         A-stolpe
        3.00 m  healthy         Skjøt
@@ -724,8 +724,8 @@ test "a delay may fall between samples, and the captures may differ in length" w
       Echo          upright, 89.9% of the pulse, at sample 68
 
     Connectors:
-       0.40 m  healthy         Adapter
-       0.50 m  healthy         Sikringsboks
+       0.40 m  too near        Adapter
+       0.50 m  too near        Sikringsboks
        2.00 m  healthy         A-stolpe
        3.00 m  healthy         Skjøt
        6.00 m  suspect         C-stolpe
@@ -756,7 +756,7 @@ test "a fault in an early, weak capture has the reference's sample and scale" wi
       Echo          upright, 20.0% of the pulse, at sample 25
 
     Connectors:
-       0.40 m  healthy         Adapter
+       0.40 m  too near        Adapter
        0.50 m  healthy         Sikringsboks
        2.00 m  suspect         A-stolpe
        3.00 m  behind a fault  Skjøt
