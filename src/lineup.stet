@@ -1,9 +1,9 @@
-// Undoes each capture's delay and gain, and then inspects what's left as two traces.
+// Undoes each capture's delay and gain, and inspects the traces' mean against the references'.
 import ./cable { Cable }
 import ./connectors { Connectors }
 import ./echoes { Threshold }
 import ./fit { Fit }
-import ./input { Capture }
+import ./input { Capture, Folder }
 import ./inspection { Inspection }
 import ./pulse { Pulse }
 import ./trace { Level, Trace }
@@ -17,34 +17,57 @@ table Problem | message: Str {
 }
 
 pub fn inspect(
-  captured: Capture,
-  reference: Capture,
+  traces: Folder,
+  references: Folder,
   connectors: Connectors,
   cable: Cable,
   threshold: Threshold,
 ) -> Outcome {
-  sent = pulse.find(reference.trace)
-  rise = sent.rise_in(reference.trace) else fail reference.trace.changed()
-  (examined, healthy) = (Fitted(captured, sent, rise), Fitted(reference, sent, rise))
-  size = min(examined.reach(), healthy.reach())
+  first = references.captures[0]
+  sent = pulse.find(first.trace) catch pulse.Missing(missing) {
+    fail input.bad_file(first.name, "{missing.message}")
+  }
+
+  rise = sent.rise_in(first.trace) else fail first.trace.changed()
+  (examined, healthy) = (fit_all(traces, sent, rise), fit_all(references, sent, rise))
+  size = min(common_size(examined), common_size(healthy))
   if size <= 0 { fail pulse.Missing.no_room }
 
-  lined_trace = trace.of_levels(examined.levels(size))
-  lined_reference = trace.of_levels(healthy.levels(size))
-  var found = inspection.inspect(lined_trace, lined_reference, connectors, cable, threshold)
-  found.mark_too_near(cable.distance(pulse.find(lined_reference).width + 1))
-  Outcome { inspection: found, fits: [examined.fit, healthy.fit] }
+  mean_trace = trace.of_levels(mean(traces.name, examined, size))
+  mean_reference = trace.of_levels(mean(references.name, healthy, size))
+  var found = inspection.inspect(mean_trace, mean_reference, connectors, cable, threshold)
+  found.mark_too_near(cable.distance(pulse.find(mean_reference).width + 1))
+  Outcome { inspection: found, fits: examined.map(one => one.fit) + healthy.map(one => one.fit) }
+}
+
+// Only one capture's heights are in memory at a time, however many there are.
+fn mean(name: Str, captures: [Fitted], size: Size) -> List<Level> {
+  var sums = List.filled(size, 0)
+  for one in captures {
+    for at, level in one.levels(size) { sums[at] += level }
+  }
+
+  found = sums.map(sum => Level(fit.rounded(sum, captures.size)))
+  if not trace.fits_in_file(found) { fail input.bad_file(name, Problem.too_wide.message) }
+  found
 }
 
 data Fitted { capture: read Capture, fit: Fit }
 
-fn Fitted.new(capture: Capture, sent: Pulse, reference_rise: Size) -> Fitted {
-  found = fit.find(capture.trace, sent, reference_rise)
-    else fail input.bad_file(capture.name, Problem.mismatch.message)
-  Fitted { capture, fit: found }
+fn fit_all(folder: Folder, sent: Pulse, reference_rise: Size) -> List<Fitted> {
+  var all = List<Fitted>()
+  for capture in folder.captures {
+    found = fit.find(capture.trace, sent, reference_rise)
+      else fail input.bad_file(capture.name, Problem.mismatch.message)
+    all.push(Fitted { capture, fit: found })
+  }
+
+  all
 }
 
-fn Fitted.reach(self) -> Int { @fit.reach(@capture.trace) }
+fn common_size(captures: [Fitted]) -> Int {
+  captures.map(one => one.fit.reach(one.capture.trace)).min() else panic("a folder has a capture")
+}
 
 fn Fitted.levels(self, size: Size) -> List<Level> {
   found = @fit.undo(@capture.trace, size)

@@ -7,7 +7,7 @@ import io
 import system
 import ./cable { Cable, Loss, Rate, Velocity }
 import ./connectors { Connectors }
-import ./input { BadInput, Capture }
+import ./input { BadInput, Folder }
 import ./inspection
 import ./lineup { Outcome }
 import ./pulse
@@ -15,14 +15,14 @@ import ./report
 
 // Locates breaks, shorts and poor connectors in a data cable, from the echoes of a test pulse.
 data Options {
-  trace: cli.File,            // the capture to examine, with one sample on each line
-  reference: cli.File,        // a capture of a healthy cable, with the same settings
+  trace: cli.File,            // the capture to examine, with one sample on each line, or a folder
+  reference: cli.File,        // a capture of a healthy cable, with the same settings, or a folder
   connectors: cli.File,       // a distance in metres and a name on each line
   rate: Rate,                 // millions of samples a second
   velocity: Velocity = 0.66,  // the pulse's speed, as a share of light's
   loss: Loss = 0,             // decibels that the pulse loses in each metre
   threshold: Percent = 5,     // the weakest echo to report, as a percentage of the pulse
-  align: Bool,                // undo each capture's delay and gain first
+  align: Bool,                // undo each capture's delay and gain, as is always done with a folder
 }
 
 Options is cli.Cli {
@@ -31,19 +31,19 @@ Options is cli.Cli {
 
 type Percent = Decimal(1) where 1 <= it <= 50, "has to be from 1 to 50"
 
-// The inspection reads parts of the traces again, so it starts over if either file has changed.
+// The inspection reads parts of the traces again, so it starts over if any file has changed.
 // That can only happen once for each.
 fn run(options: Options) -> Outcome {
   // Every inspection is followed by a look at the files, even if it failed.
   claim after inspect returned _ { refresh called }
   claim after inspect failed _ { refresh called }
 
-  // An answer is that of the last inspection, and neither file had changed at the last look.
+  // An answer is that of the last inspection, and no file had changed at the last look.
   claim if succeeds { last inspect returned found and identical(found, result) }
   claim if succeeds { last refresh returned false }
 
-  var captured = input.read_capture(options.trace.text(), options.trace.path())
-  var reference = input.read_capture(options.reference.text(), options.reference.path())
+  var captured = input.read_folder(options.trace)
+  var reference = input.read_folder(options.reference)
   list = input.read_connectors(options.connectors)
   loop {
     found = inspect(captured, reference, list, options) catch e {
@@ -55,23 +55,24 @@ fn run(options: Options) -> Outcome {
   }
 }
 
-fn refresh(edit captured: Capture, edit reference: Capture) -> Bool {
+fn refresh(edit captured: Folder, edit reference: Folder) -> Bool {
   claim if succeeds and not result {
-    Capture.refresh.calls.size == 2 and Capture.refresh never returned true
+    Folder.refresh.calls.size == 2 and Folder.refresh never returned true
   }
 
   captured.refresh() or reference.refresh()
 }
 
-fn inspect(captured: Capture, reference: Capture, list: Connectors, options: Options) -> Outcome {
+fn inspect(captured: Folder, reference: Folder, list: Connectors, options: Options) -> Outcome {
   wire = Cable { rate: options.rate, velocity: options.velocity, loss: options.loss }
   threshold = options.threshold.units
   {
-    if options.align {
+    if options.align or not captured.is_lone_file or not reference.is_lone_file {
       return lineup.inspect(captured, reference, list, wire, threshold)
     }
 
-    found = inspection.inspect(captured.trace, reference.trace, list, wire, threshold)
+    (examined, healthy) = (captured.captures[0].trace, reference.captures[0].trace)
+    found = inspection.inspect(examined, healthy, list, wire, threshold)
     Outcome { inspection: found, fits: [] }
   } catch e {
     fail match e {

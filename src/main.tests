@@ -798,3 +798,103 @@ test "lined-up heights may span no more than a file's samples" with scenarios {
     refusal("trace: {too_wide}"),
   )
 }
+
+test "a folder of traces is averaged" with scenarios {
+  stdout = """
+    Lined up 4 captures: delays -1.00 to 2.00 samples, gains 90 to 120%.
+
+    Fault 1: poor connector
+      Distance      5.62 to 6.39 m, most likely 6.00 m
+      Access point  C-stolpe, at 6.00 m
+      Echo          upright, 20.0% of the pulse, at sample 65
+
+    Connectors:
+       0.40 m  too near        Adapter
+       0.50 m  healthy         Sikringsboks
+       2.00 m  healthy         A-stolpe
+       3.00 m  healthy         Skjøt
+       6.00 m  suspect         C-stolpe
+       8.00 m  behind a fault  Bakluke
+      10.50 m  behind a fault  Tilhenger
+
+    A fault can hide others behind it, so test again after the repair.
+    The test reaches 11.34 m, where the capture ends.
+
+    """
+  files: List<(Text, Text)> = [
+    ("trace/a.txt", Shot { late: 2, gain: 120, planted: [(60, 180)] }.file()),
+    ("trace/b.txt", Shot { late: -1, gain: 90, planted: [(60, 200)], baseline: 100 }.file()),
+    ("trace/c.txt", Shot { planted: [(60, 220)], size: 140 }.file()),
+    ("trace/.notes", "not a capture\n"),
+    ("reference", Shot {}.file()),
+  ]
+  expect_of(files, "", CommandResult { exit_code: 1, stdout })
+  expect_of(files + [("trace/old/d.txt", "not directly in it")], "--align", CommandResult {
+    exit_code: 1,
+    stdout,
+  })
+}
+
+// In byte order, a capital comes first, and 10 is before 9.
+test "a folder of references is averaged, and the first of them sets the samples" with scenarios {
+  stdout = """
+    Lined up 3 captures: delays 0.00 to 4.00 samples, gains 100 to 110%.
+
+    Fault 1: full break
+      Distance      7.56 to 8.45 m, most likely 8.00 m
+      Access point  Bakluke, at 8.00 m
+      Echo          upright, 64.0% of the pulse, at sample 85
+
+    Connectors:
+       0.40 m  too near        Adapter
+       0.50 m  healthy         Sikringsboks
+       2.00 m  healthy         A-stolpe
+       3.00 m  healthy         Skjøt
+       6.00 m  healthy         C-stolpe
+       8.00 m  suspect         Bakluke
+      10.50 m  not tested      Tilhenger
+
+    Nothing beyond the full break was tested. Repair it, and test again.
+
+    """
+  (first, second) = each(("1.txt", "2.txt"), ("Z", "a"), ("10", "9"), ("z", "ø"))
+  files: List<(Text, Text)> = [
+    ("trace", Shot { late: 1, planted: [(30, -200), (80, 640)] }.file()),
+    ("reference/{second}", Shot { late: 4, gain: 110, planted: [(30, -180)] }.file()),
+    ("reference/{first}", Shot { planted: [(30, -220)] }.file()),
+  ]
+  expect_of(files, "", CommandResult { exit_code: 1, stdout })
+}
+
+test "a folder with no captures is refused" with scenarios {
+  (empty, other) = each(("trace", "reference"), ("reference", "trace"))
+  inside = each(".notes", "old/a.txt")
+  files: List<(Text, Text)> = [("{empty}/{inside}", Shot {}.file()), (other, Shot {}.file())]
+  expect_of(files, "", refusal("{empty}: no captures"))
+}
+
+test "a complaint about a capture in a folder gives its path" with scenarios {
+  (name, text, problem) = each(
+    ("trace/b", "1\nx\n", "line 2: expected a whole number from -32768 to 65535"),
+    ("trace/b", Shot { gain: 121 }.file(), mismatch),
+    ("reference/b", Shot { gain: 79 }.file(), mismatch),
+    ("reference/A", "0\n0\n", "there's no pulse, just a flat line"),
+  )
+  files: List<(Text, Text)> = [
+    ("trace/a", Shot {}.file()),
+    ("reference/a", Shot {}.file()),
+    (name, text),
+  ]
+  expect_of(files, "", refusal("{name}: {problem}"))
+}
+
+// Each spans 98,303. Their means are 49,152.5 and -49,150.5, which are rounded apart.
+test "a mean may span no more than a file's samples" with scenarios {
+  quiet = "16383\n".repeat(30)
+  files: List<(Text, Text)> = [
+    ("trace/a", "{quiet}65535\n{quiet}-32768\n{quiet}"),
+    ("trace/b", "{quiet}65535\n{quiet}-32768\n{quiet}".replace("16383", "16382")),
+    ("reference", "{quiet}65535\n{quiet}16383\n{quiet}"),
+  ]
+  expect_of(files, "", refusal("trace: {too_wide}"))
+}
