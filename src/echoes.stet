@@ -41,6 +41,8 @@ pub data TooMuchEnergy {}
 // Starting the other cores takes longer than scoring a few tiles.
 const min_tiles_for_cores = 5
 
+const usual_tile_size = 4096
+
 // Returns the echoes in the order that they were subtracted. Of two equal ones, the earlier is
 // first.
 //
@@ -53,7 +55,7 @@ pub fn find<S: Signal>(
   pulse: Template,
   threshold: Threshold,
   faintest: Threshold? = none,
-  min_tile_size: Size = 4096,
+  min_tile_size: Size = usual_tile_size,
 ) -> List<Echo> {
   require pulse.size <= signal.size()
 
@@ -71,11 +73,7 @@ pub fn find<S: Signal>(
     pursuit.zeros_have_no_echoes(signal.heights(), pulse.shape(), threshold, weakest)
   }
 
-  tiling = Tiling {
-    positions: signal.size() - pulse.size + 1,
-    tile_size: max(min_tile_size, pulse.size).round_up(slide.block_size),
-  }
-
+  tiling = Tiling(signal.size(), pulse, min_tile_size)
   least_score = min(threshold, faintest else threshold) * pulse.energy
   var search = Search(signal, pulse, tiling, least_score)
   var energy_left = max_energy, has_gone_under = false
@@ -106,12 +104,32 @@ pub fn find<S: Signal>(
   search.found
 }
 
+// Returns the strongest echo, if it reaches `least`. Nothing is subtracted, so no signal has too
+// much energy for this.
+pub fn strongest<S: Signal>(signal: S, pulse: Template, least: Int) -> Echo? {
+  require pulse.size <= signal.size(), least > 0
+  claim if reads_agree() and succeeds {
+    is_next(untouched(signal.heights(), pulse), result, least * pulse.energy)
+  }
+
+  least_score = least * pulse.energy
+  var search = Search(signal, pulse, Tiling(signal.size(), pulse, usual_tile_size), least_score)
+  search.strongest(signal, pulse, least_score)
+}
+
 spec fn untouched(heights: [Int], pulse: Template) -> Residue {
   Residue { signal: heights, shape: pulse.shape() }
 }
 
 // How the positions where the shape fits are divided into tiles.
 data Tiling { positions: Size, tile_size: Size }
+
+fn Tiling.new(size: Size, pulse: Template, min_tile_size: Size) -> Tiling {
+  Tiling {
+    positions: size - pulse.size + 1,
+    tile_size: max(min_tile_size, pulse.size).round_up(slide.block_size),
+  }
+}
 
 fn Tiling.count(self) -> Size { @positions.ceil_div(@tile_size) }
 

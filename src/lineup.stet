@@ -3,18 +3,24 @@ import ./cable { Cable }
 import ./connectors { Connectors }
 import ./echoes { Threshold }
 import ./fit { Fit }
-import ./input { Capture, Folder }
+import ./input { BadInput, Capture, Folder }
 import ./inspection { Inspection }
+import ./noise
 import ./pulse { Pulse }
+import ./signal { InMemory }
+import ./template { Template }
 import ./trace { Level, Trace }
 
 // `fits` has one for each capture, or none if they were inspected as they are.
 pub data Outcome { inspection: Inspection, fits: List<Fit> }
 
-table Problem | message: Str {
-  mismatch    | "its pulse doesn't match the reference's, so check the gain and the tester's plug"
-  too_wide    | "once it's lined up, it spans more than a file's samples may, so lower the gain"
+table Problem    | message: Str {
+  mismatch       | "its pulse doesn't match the reference's, so check the gain and the tester's plug"
+  too_wide       | "once it's lined up, it spans more than a file's samples may, so lower the gain"
+  comes_and_goes | "it differs from the mean, so a fault may come and go. Test each capture alone"
 }
+
+fn Problem.about(self, name: Str) -> BadInput { input.bad_file(name, @message) }
 
 pub fn inspect(
   traces: Folder,
@@ -33,22 +39,61 @@ pub fn inspect(
   size = min(common_size(examined), common_size(healthy))
   if size <= 0 { fail pulse.Missing.no_room }
 
-  mean_trace = trace.of_levels(mean(traces.name, examined, size))
-  mean_reference = trace.of_levels(mean(references.name, healthy, size))
-  var found = inspection.inspect(mean_trace, mean_reference, connectors, cable, threshold)
-  found.mark_too_near(cable.distance(pulse.find(mean_reference).width + 1))
+  (mean_trace, mean_reference) =
+    (Mean(traces.name, examined, size), Mean(references.name, healthy, size))
+  mean_pulse = pulse.find(mean_reference.trace)
+  strays = mean_trace.strays(mean_pulse, threshold) + mean_reference.strays(mean_pulse, threshold)
+  if strays.max_by(stray => stray.strength) is some(worst) {
+    fail Problem.comes_and_goes.about(worst.name)
+  }
+
+  var found =
+    inspection.inspect(mean_trace.trace, mean_reference.trace, connectors, cable, threshold)
+  found.mark_too_near(cable.distance(mean_pulse.width + 1))
   Outcome { inspection: found, fits: examined.map(one => one.fit) + healthy.map(one => one.fit) }
 }
 
+// The mean of a folder's lined-up captures.
+data Mean {
+  captures: [Fitted],
+  levels: List<Level>,
+  trace: Trace,  // The same heights, but measured from their own median.
+}
+
 // Only one capture's heights are in memory at a time, however many there are.
-fn mean(name: Str, captures: [Fitted], size: Size) -> List<Level> {
+fn Mean.new(name: Str, captures: [Fitted], size: Size) -> Mean {
   var sums = List.filled(size, 0)
   for one in captures {
     for at, level in one.levels(size) { sums[at] += level }
   }
 
-  found = sums.map(sum => Level(fit.rounded(sum, captures.size)))
-  if not trace.fits_in_file(found) { fail input.bad_file(name, Problem.too_wide.message) }
+  levels = sums.map(sum => Level(fit.rounded(sum, captures.size)))
+  if not trace.fits_in_file(levels) { fail Problem.too_wide.about(name) }
+  Mean { captures, trace: trace.of_levels(levels), levels }
+}
+
+// A capture that differs from its folder's mean, and the strongest echo in their difference.
+data Stray { name: Text, strength: Int }
+
+fn Mean.strays(self, sent: Pulse, threshold: Threshold) -> List<Stray> {
+  var found = List<Stray>()
+  if @captures.size == 1 { return found }
+
+  sought = Template(sent.shape)
+  for one in @captures {
+    var gaps = one.levels(@levels.size)
+    for at, edit gap in gaps {
+      // A gap that's wider than any between two files is too tall to search, and needn't be.
+      gap = Level.of(gap - @levels[at]) else fail Problem.comes_and_goes.about(one.capture.name)
+    }
+
+    difference = InMemory { all: gaps }
+    least = threshold + noise.measure(difference, sent.start, sought)
+    if echoes.strongest(difference, sought, least) is some(echo) {
+      found.push(Stray { name: one.capture.name, strength: echo.strength.abs() })
+    }
+  }
+
   found
 }
 
@@ -57,8 +102,8 @@ data Fitted { capture: read Capture, fit: Fit }
 fn fit_all(folder: Folder, sent: Pulse, reference_rise: Size) -> List<Fitted> {
   var all = List<Fitted>()
   for capture in folder.captures {
-    found = fit.find(capture.trace, sent, reference_rise)
-      else fail input.bad_file(capture.name, Problem.mismatch.message)
+    found =
+      fit.find(capture.trace, sent, reference_rise) else fail Problem.mismatch.about(capture.name)
     all.push(Fitted { capture, fit: found })
   }
 
@@ -71,6 +116,6 @@ fn common_size(captures: [Fitted]) -> Int {
 
 fn Fitted.levels(self, size: Size) -> List<Level> {
   found = @fit.undo(@capture.trace, size)
-  if not trace.fits_in_file(found) { fail input.bad_file(@capture.name, Problem.too_wide.message) }
+  if not trace.fits_in_file(found) { fail Problem.too_wide.about(@capture.name) }
   found
 }

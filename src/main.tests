@@ -898,3 +898,18 @@ test "a mean may span no more than a file's samples" with scenarios {
   ]
   expect_of(files, "", refusal("trace: {too_wide}"))
 }
+
+const comes_and_goes =
+  "it differs from the mean, so a fault may come and go. Test each capture alone"
+
+test "a fault in one capture of four isn't averaged away" with scenarios {
+  (folder, other) = each(("trace", "reference"), ("reference", "trace"))
+  files: List<(Text, Text)> = [
+    ("{folder}/a.txt", Shot {}.file()),
+    ("{folder}/b.txt", Shot { late: 1 }.file()),
+    ("{folder}/c.txt", Shot { late: 2, planted: [(60, 120)] }.file()),
+    ("{folder}/d.txt", Shot { gain: 95 }.file()),
+    (other, Shot {}.file()),
+  ]
+  expect_of(files, "", refusal("{folder}/c.txt: {comes_and_goes}"))
+}

@@ -19,6 +19,14 @@ pub fn strength<S: Signal>(
   // One thousandth is far more than rounding can add.
   if is_under(difference, 0, size, pulse, threshold - 1) { return none }
 
+  found = measure(difference, size, pulse)
+  if found >= threshold { found } else { none }
+}
+
+// Returns that strength, however small it is.
+pub fn measure<S: Signal>(difference: S, size: Size, pulse: Template) -> Int {
+  require size > 0
+
   var energy = 0.0
   for at in 0..size by 16 * stretch_size {
     for level in difference.levels(at, min(at + 16 * stretch_size, size)) {
@@ -26,9 +34,7 @@ pub fn strength<S: Signal>(
     }
   }
 
-  found =
-    fake_strength(energy, size, pulse).to_int() else panic("a pulse has energy, and a lead-in")
-  if found >= threshold { found } else { none }
+  fake_strength(energy, size, pulse).to_int() else panic("a pulse has energy, and a lead-in")
 }
 
 // If this is true, the noise in the stretch is under the limit. It's only read where it may be

@@ -1,0 +1,83 @@
+import ./captures
+import ./connectors { Connector }
+import ./lines { Sample }
+
+// A pulse at sample 5, and its echoes, each as a delay in samples and a strength in thousandths.
+fn shot(planted: [(Int, Int)]) -> List<Sample> {
+  var samples = List.filled(130, 0)
+  for (delay, strength) in [(0, 1000)] + planted {
+    for k, weight in [1, 2, 1] { samples[5 + delay + k] += strength * weight }
+  }
+
+  samples.map(sample => Sample(sample))
+}
+
+// Its captures are named NAME/0, NAME/1 and so on.
+fn folder(name: Str, all: [List<Sample>]) -> Folder {
+  named = List.filled_by(all.size, i => Capture { name: "{name}/{i}", trace: captures.of(all[i]) })
+  Folder { name, captures: named, is_lone_file: false }
+}
+
+// Each sample is 10 cm.
+const wire = Cable { rate: 1000, velocity: 0.667, loss: 0 }
+const list: Connectors = [Connector { distance: 2, name: "" }, Connector { distance: 8, name: "" }]
+
+fn examine(
+  traces: [List<Sample>],
+  references: [List<Sample>],
+  threshold: Threshold = 50,
+) -> Outcome {
+  inspect(folder("trace", traces), folder("reference", references), list, wire, threshold)
+}
+
+// The complaint about a capture, if there is one.
+fn complaint(
+  traces: [List<Sample>],
+  references: [List<Sample>],
+  threshold: Threshold = 50,
+) -> BadInput? {
+  _ = examine(traces, references, threshold) catch BadInput(bad) { return bad }
+  none
+}
+
+fn differs(name: Str) -> BadInput? { Problem.comes_and_goes.about(name) }
+
+// The mean has a third of the echo.
+test "a difference from the mean has to reach the threshold, either way up" {
+  traces = [shot([]), shot([(60, each(75, -75))]), shot([])]
+  expect complaint(traces, [shot([])], 50) == differs("trace/1")
+  expect complaint(traces, [shot([])], 51) is none
+}
+
+// Each difference begins with five samples of 20, which could pass for an echo of 3.2%.
+test "noise in the difference raises what it has to reach" {
+  var noisy = shot([(60, 164)])
+  noisy[..5].fill(40)
+  expect complaint([noisy, shot([])], [shot([])], 50) == differs("trace/0")
+  expect complaint([noisy, shot([])], [shot([])], 51) is none
+}
+
+test "the strongest is named, then the first, with traces before references" {
+  (quiet, weak, strong) = (shot([]), shot([(60, 300)]), shot([(40, -330)]))
+  expect complaint([weak, quiet, strong], [quiet]) == differs("trace/2")
+  expect complaint([quiet, weak, shot([(40, -300)])], [quiet]) == differs("trace/1")
+  expect complaint([quiet, quiet, weak], [weak, quiet, quiet]) == differs("trace/2")
+  expect complaint([quiet, quiet, weak], [quiet, strong, quiet]) == differs("reference/1")
+}
+
+test "a difference with more energy than any fault has is still named" {
+  expect complaint([shot([]), shot([]), shot([(60, 9000)])], [shot([])]) == differs("trace/2")
+}
+
+// Each baseline is set by a tail that's cut off. The heights of one run up to 102,500, and those of
+// the others as far down.
+test "a capture that's further from the mean than two files can be is refused" {
+  high: List<Sample> = [-28_768, 49_232, -32_768, -32_768, -32_768]
+  low: List<Sample> = [61_535, -16_465, 65_535, 65_535, 65_535]
+  traces = folder("trace", List.filled(40, low) + [high])
+  fitted = traces.captures.map(capture => Fitted { capture, fit: Fit { delay: 0, gain: 80 } })
+  sent = Pulse { start: 1, shape: [1000], width: 1 }
+  var refused: BadInput? = none
+  _ = Mean("trace", fitted, 2).strays(sent, 50) catch BadInput(bad) { refused = bad }
+  expect refused == differs("trace/40")
+}
