@@ -17,7 +17,9 @@ import ./trace { reads_agree }
 pub const full_strength = 1000
 
 // The strength of the weakest echo to look for.
-pub type Threshold = Int where 10 <= it <= 500
+pub type Threshold = Int where 10 <= it <= max_threshold
+
+pub const max_threshold = 500
 
 // An echo's energy is the square of its strength. A cable can't return more than it's sent, so two
 // traces differ by at most twice the pulse, or 4 times its energy. The rest is room for noise.

@@ -1,11 +1,14 @@
 // Undoes each capture's delay and gain, and inspects the traces' mean against the references'.
+import io
 import ./cable { Cable }
 import ./connectors { Connectors }
 import ./echoes { Threshold }
+import ./faults { Setup }
 import ./fit { Fit }
 import ./input { BadInput, Capture, Folder }
 import ./inspection { Inspection }
 import ./noise
+import ./overlooked { Listed }
 import ./pulse { Pulse }
 import ./signal { InMemory }
 import ./template { Template }
@@ -49,8 +52,20 @@ pub fn inspect(
 
   var found =
     inspection.inspect(mean_trace.trace, mean_reference.trace, connectors, cable, threshold)
+  setup = Setup { cable, pulse: mean_pulse, connectors }
+  check_each_alone(mean_trace, mean_reference, Listed { faults: found.faults, setup, threshold })
   found.mark_too_near(cable.distance(mean_pulse.width + 1))
   Outcome { inspection: found, fits: examined.map(one => one.fit) + healthy.map(one => one.fit) }
+}
+
+fn check_each_alone(traces: Mean, references: Mean, listed: Listed) {
+  if traces.captures.size > 1 {
+    traces.refuse_any(:comes_and_goes, one => listed.misses_passing_break(one, references.trace))
+  }
+
+  if references.captures.size > 1 {
+    references.refuse_any(:comes_and_goes, one => listed.misses_passing_break(traces.trace, one))
+  }
 }
 
 // The mean of a folder's lined-up captures.
@@ -95,6 +110,14 @@ fn Mean.strays(self, sent: Pulse, threshold: Threshold) -> List<Stray> {
   }
 
   found
+}
+
+fn Mean.refuse_any(self, problem: Problem, has_problem: fn(Trace) -> Bool fails io.Error) {
+  for one in @captures {
+    if has_problem(trace.of_levels(one.levels(@levels.size))) {
+      fail problem.about(one.capture.name)
+    }
+  }
 }
 
 data Fitted { capture: read Capture, fit: Fit }

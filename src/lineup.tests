@@ -1,3 +1,4 @@
+import random
 import ./captures
 import ./connectors { Connector }
 import ./lines { Sample }
@@ -80,4 +81,51 @@ test "a capture that's further from the mean than two files can be is refused" {
   var refused: BadInput? = none
   _ = Mean("trace", fitted, 2).strays(sent, 50) catch BadInput(bad) { refused = bad }
   expect refused == differs("trace/40")
+}
+
+// Two splices leave a fifth of the pulse, and a break that returns half of that is just in reach.
+const splices: List<(Int, Int)> = [(10, -333), (30, -148)]
+
+test "a break of under twice the threshold, in one of two captures, is refused" {
+  (healthy, broken, threshold) = each(
+    (shot(splices), shot(splices + [(60, 100)]), Threshold(51)),
+    (shot([]), shot([(60, 900)]), Threshold(500)),
+  )
+  expect complaint([healthy, broken], [healthy], threshold) == differs("trace/1")
+  expect complaint([healthy], [healthy, broken], threshold) == differs("reference/1")
+}
+
+test "a lesser fault that's as faint is averaged" {
+  expect examine([shot([]), shot([(60, each(98, -98))])], [shot([])]).inspection.faults.is_empty()
+}
+
+test "noise in one capture doesn't hide a break in another" {
+  var noisy = shot(splices)
+  noisy[..5].copy_from([300, -600, 900, -600, 300])
+  traces = [noisy, shot(splices), shot(splices + [(60, 140)])]
+  expect complaint(traces, [shot(splices)]) == differs("trace/2")
+}
+
+test "a fault that's just a break in some captures is still listed" {
+  found = examine([shot([(60, 510)]), shot([(60, 470)])], [shot([])]).inspection
+  expect found.faults.map(fault => fault.reflection.strength) == [490]
+}
+
+test "a break in any of the captures is listed or refused, and nothing beyond it is healthy" {
+  var rng = random.new(each(0..300))
+  own = splices[..rng.below(3)]
+  left = [1000, 444, 198][own.size]
+  strength = left / 2 + 1 + rng.below(left / 2)
+  threshold = Threshold(min(10 + rng.below(strength - 9), 500))
+  var traces = List.filled(1 + rng.below(3), shot(own + [(60, strength)]))
+  traces.grow_by(rng.below(4), shot(own))
+  rng.shuffle(edit traces)
+
+  found = examine(traces, [shot(own)], threshold).inspection catch BadInput(bad) {
+    expect bad.message.ends_with(Problem.comes_and_goes.message) and traces.has(shot(own))
+    return
+  }
+
+  expect found.faults.any(fault => fault.range.has(6))
+  expect found.checks[1].verdict != :healthy
 }
