@@ -6,7 +6,8 @@
   difference from it. And lining up can dim a break beside the tester to under a high threshold. For
   now both are refused, as given below. A passing short or lesser fault that's as faint is still lost.
 - Rule 3 can't be kept if a break that returns just half is right at the tester, and the gain has also
-  fallen to about 80%. That's the same capture as a healthy one at 120%. Should the gains be narrower?
+  fallen to 80%. That's the same capture as a healthy one at 120%. Within a pulse's width of the tester
+  it's nearly so, and README.md gives the limit. Should the gains be narrower?
 - Does "traces before references" only settle ties? For now it does, so a reference that differs more
   from its mean is named before a trace that differs less.
 
@@ -109,7 +110,7 @@
   It's refused in the same words if that finds a full break that's neither in the range of a fault
   that the means give, nor behind a full one. So it is if it finds the far end's echo gone, and the
   means give no fault.
-- A trace doesn't match the reference if, once it's lined up, the strongest echo that overlaps the pulse
-  is upright, reaches 25% and the noise, and is left out of the means' faults in the same way.
+- A lined-up trace doesn't match the reference if an upright echo of 25% plus the noise starts in the
+  pulse or at the next sample, and the means give no fault whose range begins in the pulse.
 - Of several captures that can't be read or don't match, the first is named, with traces first.
 - `too near` goes by the width of the mean reference's pulse.

@@ -66,6 +66,8 @@ fn check_each_alone(traces: Mean, references: Mean, listed: Listed) {
   if references.captures.size > 1 {
     references.refuse_any(:comes_and_goes, one => listed.misses_passing_break(traces.trace, one))
   }
+
+  traces.refuse_any(:mismatch, one => listed.misses_dimmed_break(one, references.trace))
 }
 
 // The mean of a folder's lined-up captures.

@@ -129,3 +129,30 @@ test "a break in any of the captures is listed or refused, and nothing beyond it
   expect found.faults.any(fault => fault.range.has(6))
   expect found.checks[1].verdict != :healthy
 }
+
+// The fit takes it for more gain, which leaves under half of the pulse. The last is between
+// samples.
+test "a break beside the tester that lining up dims to under the threshold is refused" {
+  broken = each(shot([(2, 500)]), shot([(2, 600)]), shot([(2, 300), (3, 300)]))
+  expect complaint([broken], [shot([])], 500) == Problem.mismatch.about("trace/0")
+  found = examine([broken], [shot([])], 200).inspection
+  expect found.faults.size == 1 and found.checks.all(check => check.verdict != :healthy)
+}
+
+test "an echo under the threshold is let by if it's faint, inverted or clear of the pulse" {
+  trace = shot([each((2, 250), (2, -400), (4, 490))])
+  expect examine([trace], [shot([])], 500).inspection.faults.is_empty()
+}
+
+test "unless the gain has fallen, nothing beyond a break at or beside the tester is healthy" {
+  (delay, strength, gain) = (each(0..5), each(520, 700, 1000), each(100, 110, 120))
+  broken = shot([(delay, strength)]).map(sample => Sample(sample * gain / 100))
+  threshold = Threshold(each(10, 50, 250, 400, 500))
+  found = examine([broken], [shot([])], threshold).inspection catch e {
+    expect e is inspection.Refusal(:misaligned)
+      or (e is BadInput(bad) and bad == Problem.mismatch.about("trace/0"))
+    return
+  }
+
+  expect found.checks.all(check => check.verdict != :healthy)
+}

@@ -1,6 +1,6 @@
 // Looks in one lined-up capture for a break that the faults of the two means leave out.
 import io
-import ./echoes { Threshold }
+import ./echoes { Threshold, TooMuchEnergy }
 import ./faults { Fault, Setup }
 import ./inspection { Refusal }
 import ./noise
@@ -29,6 +29,29 @@ pub fn Listed.misses_passing_break(self, trace: Trace, reference: Trace) -> Bool
   alone.faults.any(
     fault => fault.kind is :full_break and fault.reflection.strength >= least and not @covers(fault)
   )
+}
+
+// Half of the least that a break returns.
+const dimmed_break: Threshold = 250
+
+// The fit takes a part of any echo that overlaps the pulse for gain. So a break there is dimmed,
+// and a high threshold can miss what's left.
+pub fn Listed.misses_dimmed_break(self, trace: Trace, reference: Trace) -> Bool {
+  sent = @setup.pulse
+  end = sent.start + sent.shape.size
+  if @faults.any(fault => fault.reflection.earliest < end) { return false }
+
+  changed = echoes.find(
+    Difference { trace, reference },
+    Template(sent.shape),
+    dimmed_break,
+  ) catch TooMuchEnergy(_) {
+    return false  // Nothing stands clear of that much noise.
+  }
+
+  // An echo that's found just behind the pulse may begin a part of a sample sooner.
+  least = dimmed_break + @noise(trace, reference)
+  changed.any(echo => sent.start <= echo.at <= end and echo.strength >= least)
 }
 
 fn Listed.covers(self, other: Fault) -> Bool {
