@@ -101,8 +101,11 @@
 - The pair is the one that, once undone, leaves the least sum of squared differences over the pulse's
   samples, before any rounding. Ties go to the gain nearest 100, then the delay nearest 0, then the
   lower gain and delay.
-- Lined-up heights and means are rounded to whole numbers, halves away from zero. Any whose highest and
-  lowest are over 98,303 apart are refused. Only the samples that all captures reach count.
+- Lined-up heights and means are rounded to whole numbers, halves away from zero. Any that span over
+  98,303 are refused, and in a folder of several, so are any that are further than that from their
+  baseline. Only the samples that all captures reach count.
+- A difference from the mean is one of heights as they are. When the two means are examined, each is
+  measured from its own median, as any trace is.
 - A capture differs from its folder's mean if the strongest echo of the mean reference's pulse in their
   difference reaches the threshold, plus what the difference's noise could pass for. The strongest of
   all such captures is named. Of equals it's the first, with traces before references.

@@ -3,7 +3,6 @@ import random
 import ./captures { Held }
 import ./plain
 import ./pulse { Shape }
-import ./signal { InMemory }
 import ./trace { Level }
 
 // Tiles are as small as they can be, so that echoes fall across their edges. A tight bound leaves
@@ -145,6 +144,6 @@ test "smooth pulses among many tiles match the plain version" (seed: Int) {
 test "the strongest echo is found among many tiles, whatever its energy" {
   loud = Echo { at: each(0, 4094, 39_995), strength: each(3000, -3000) }
   all = signal_with(40_000, bump, [Echo { at: 20_000, strength: 2900 }, loud])
-  expect strongest(InMemory { all }, Template(bump), each(50, 3000)) == loud
-  expect strongest(InMemory { all }, Template(bump), 3001) is none
+  expect strongest(Held { all }, Template(bump), each(50, 3000)) == loud
+  expect strongest(Held { all }, Template(bump), 3001) is none
 }

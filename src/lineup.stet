@@ -10,7 +10,7 @@ import ./inspection { Inspection }
 import ./noise
 import ./overlooked { Listed }
 import ./pulse { Pulse }
-import ./signal { InMemory }
+import ./signal { Difference }
 import ./template { Template }
 import ./trace { Level, Trace }
 
@@ -72,6 +72,7 @@ fn check_each_alone(traces: Mean, references: Mean, listed: Listed) {
 
 // The mean of a folder's lined-up captures.
 data Mean {
+  name: Str,
   captures: [Fitted],
   levels: List<Level>,
   trace: Trace,  // The same heights, but measured from their own median.
@@ -86,7 +87,7 @@ fn Mean.new(name: Str, captures: [Fitted], size: Size) -> Mean {
 
   levels = sums.map(sum => Level(fit.rounded(sum, captures.size)))
   if not trace.fits_in_file(levels) { fail Problem.too_wide.about(name) }
-  Mean { captures, trace: trace.of_levels(levels), levels }
+  Mean { name, captures, trace: trace.of_levels(levels), levels }
 }
 
 // A capture that differs from its folder's mean, and the strongest echo in their difference.
@@ -97,14 +98,11 @@ fn Mean.strays(self, sent: Pulse, threshold: Threshold) -> List<Stray> {
   if @captures.size == 1 { return found }
 
   sought = Template(sent.shape)
+  mean = trace.of_exact_levels(@levels) else fail Problem.too_wide.about(@name)
   for one in @captures {
-    var gaps = one.levels(@levels.size)
-    for at, edit gap in gaps {
-      // A gap that's wider than any between two files is too tall to search, and needn't be.
-      gap = Level.of(gap - @levels[at]) else fail Problem.comes_and_goes.about(one.capture.name)
-    }
-
-    difference = InMemory { all: gaps }
+    alone = trace.of_exact_levels(one.levels(@levels.size))
+      else fail Problem.too_wide.about(one.capture.name)
+    difference = Difference { trace: alone, reference: mean }
     least = threshold + noise.measure(difference, sent.start, sought)
     if echoes.strongest(difference, sought, least) is some(echo) {
       found.push(Stray { name: one.capture.name, strength: echo.strength.abs() })

@@ -2,6 +2,8 @@ import random
 import ./captures
 import ./connectors { Connector }
 import ./lines { Sample }
+import ./plain
+import ./report
 
 // A pulse at sample 5, and its echoes, each as a delay in samples and a strength in thousandths.
 fn shot(planted: [(Int, Int)]) -> List<Sample> {
@@ -71,16 +73,16 @@ test "a difference with more energy than any fault has is still named" {
 }
 
 // Each baseline is set by a tail that's cut off. The heights of one run up to 102,500, and those of
-// the others as far down.
-test "a capture that's further from the mean than two files can be is refused" {
+// the other as far down.
+test "a capture that's further from its baseline than a file's samples can be is refused" {
   high: List<Sample> = [-28_768, 49_232, -32_768, -32_768, -32_768]
   low: List<Sample> = [61_535, -16_465, 65_535, 65_535, 65_535]
-  traces = folder("trace", List.filled(40, low) + [high])
+  traces = folder("trace", [high, low])
   fitted = traces.captures.map(capture => Fitted { capture, fit: Fit { delay: 0, gain: 80 } })
   sent = Pulse { start: 1, shape: [1000], width: 1 }
   var refused: BadInput? = none
   _ = Mean("trace", fitted, 2).strays(sent, 50) catch BadInput(bad) { refused = bad }
-  expect refused == differs("trace/40")
+  expect refused == Problem.too_wide.about("trace/0")
 }
 
 // Two splices leave a fifth of the pulse, and a break that returns half of that is just in reach.
@@ -155,4 +157,86 @@ test "unless the gain has fallen, nothing beyond a break at or beside the tester
   }
 
   expect found.checks.all(check => check.verdict != :healthy)
+}
+
+// A bell and its echoes, each as a delay in samples and a share. The scope's trigger, gain,
+// baseline and length all wander, and `noise` is a share of the pulse too.
+fn drifted(planted: [(F64, F64)], noise: F64, edit rng: random.Rng) -> List<Sample> {
+  (centre, height) = (25.0 + 8.0 * rng.float(), 1850.0 + 300.0 * rng.float())
+  baseline = F64(rng.below(200))
+  List.filled_by(170 + rng.below(30), at => {
+    var level = noise * rng.normal()
+    for (delay, share) in [(0.0, 1.0)] + planted {
+      x = (F64(at) - centre - delay) / 2.0
+      if x.abs() < 5.0 { level += share * (-x * x / 2.0).exp() }
+    }
+
+    Sample((baseline + height * level).round().to_int() else panic("it's a small number"))
+  })
+}
+
+test "a wandering trigger and gain add no fault, and hide none" (seed: Int) {
+  var rng = random.new(seed)
+  splice = (15.0, -0.2)
+  delay = 30.0 + 40.0 * rng.float()
+  share = each(0.0, 0.1, -0.1, 0.64)
+  references = List.filled_by(1 + rng.below(3), _ => drifted([splice], 0.004, edit rng))
+  traces = List.filled_by(1 + rng.below(3), _ => drifted([splice, (delay, share)], 0.004, edit rng))
+  found = examine(traces, references).inspection
+  metres = cable.Metres.from_float(delay / 10.0, :half_up) else panic("it's a small number")
+  expect found.faults.size == Int(share != 0.0)
+  expect found.faults.all(fault => fault.range.has(metres) and fault.kind.blocks == (share > 0.5))
+  expect (found.checks[1].verdict is :healthy) == (share == 0.0)
+}
+
+test "a trace that's identical to the reference has no faults" (levels: List<Sample>) {
+  samples = [Sample(0)] + levels + List.filled(2 * levels.size, Sample(0))
+  found = examine(List.filled(each(1, 2), samples), List.filled(each(1, 3), samples)) catch e {
+    expect e is pulse.Missing(_) or e is inspection.Refusal(:noisy_reference)
+    return
+  }
+
+  expect found.inspection.faults.is_empty()
+}
+
+// The report or the complaint, for the lined-up heights of the traces and of the references.
+fn plain_answer(folders: [(Text, List<List<Int>>)], threshold: Threshold) -> Text {
+  sizes = folders.flat_map(((_, all)) => all.map(levels => levels.size))
+  means = folders.map(((_, all)) => plain.mean(all, sizes.min() else panic("there's a capture")))
+  as_files = means.map(mean => mean.map(level => Sample(level)))
+  sent = plain.sent(captures.plain_levels(as_files[1]))
+
+  var strongest = 0, name = ""
+  for index, (folder_name, all) in folders {
+    for i, levels in all {
+      gaps = List.filled_by(means[index].size, at => Level(levels[at] - means[index][at]))
+      if plain.passing_echo(gaps, sent, threshold) is some(strength) and strength > strongest {
+        (strongest, name) = (strength, "{folder_name}/{i}")
+      }
+    }
+  }
+
+  if strongest > 0 { return Problem.comes_and_goes.about(name).message }
+  (mean_trace, mean_reference) = (captures.of(as_files[0]), captures.of(as_files[1]))
+  report.text(inspection.inspect(mean_trace, mean_reference, list, wire, threshold))
+}
+
+test "averaging noisy captures of an unsteady fault matches the plain version" {
+  var rng = random.new(each(0..100))
+  draw = List.filled_by(2, _ => List.filled_by(1 + rng.below(4), _ => {
+    drifted([(50.0, 0.16 * rng.float())], 0.01 * rng.float(), edit rng)
+  }))
+
+  (traces, references) = (draw[0], draw[1])
+
+  first = captures.of(references[0])
+  sent = pulse.find(first)
+  rise = sent.rise_in(first) else panic("it has its own pulse")
+  lined = draw.map(all => all.map(samples => {
+    found = fit.find(captures.of(samples), sent, rise) else panic("the drift is within limits")
+    plain.lined_up(captures.plain_levels(samples), found.delay, found.gain)
+  }))
+
+  answer = report.text(examine(traces, references).inspection) catch BadInput(bad) { bad.message }
+  expect answer == plain_answer([("trace", lined[0]), ("reference", lined[1])], 50)
 }

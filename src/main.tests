@@ -913,3 +913,24 @@ test "a fault in one capture of four isn't averaged away" with scenarios {
   ]
   expect_of(files, "", refusal("{folder}/c.txt: {comes_and_goes}"))
 }
+
+// A comment makes one capture large enough to stay on the disk. Its echo then moves.
+test "it starts over if a capture in a folder is rewritten at any point" with scenarios {
+  set_time_limit(120s)
+  short = large_capture([])[..600]
+  padding = "#".repeat(131_072)
+  (before, after) = (large_capture([50])[..600], large_capture([70])[..600])
+  (stale, fresh) = (before + padding, after + padding)
+  files = [
+    ("trace/a", before.bytes),
+    ("trace/b", before.bytes),
+    ("trace/c", stale.bytes),
+    ("reference", short.bytes),
+    ("list", "1".bytes),
+  ]
+  scenarios.run(main, autostart: false, files: files, () => {
+    answers = answers_while_rewriting("trace/c", stale, fresh)
+    expect answers.size > 20
+    expect answers.all(answer => answer == refusal("trace/c: {comes_and_goes}"))
+  })
+}

@@ -114,6 +114,21 @@ pub fn lined_up(levels: [Level], delay: Int, gain: Int) -> List<Int> {
   found
 }
 
+pub fn mean(all: [List<Int>], size: Size) -> List<Int> {
+  List.filled_by(size, at => rounded(all.sum(levels => levels[at]), all.size))
+}
+
+// The strength of the strongest echo in a difference, if it reaches the threshold plus the noise.
+pub fn passing_echo(difference: [Level], pulse: Pulse, threshold: Threshold) -> Int? {
+  best = scores(difference, pulse.shape).map(score => score.abs()).max() else panic("it fits")
+  strength = 1000 * best / pulse.shape.sum(weight => Int(weight) * weight)
+  if strength >= threshold + noise(difference[..pulse.start], pulse.shape) {
+    strength
+  } else {
+    none
+  }
+}
+
 // Halves go away from zero.
 fn rounded(total: Int, count: Int) -> Int {
   total.sign() * (total.abs() / count + Int(2 * (total.abs() % count) >= count))

@@ -2,8 +2,7 @@
 import io
 import ./exact { has_norm_within, item }
 import ./pulse { Pulse }
-import ./template
-import ./trace { Level, Trace, max_level, reads_agree }
+import ./trace { Level, Trace, reads_agree }
 
 pub trait Signal {
   // All of its levels.
@@ -96,27 +95,5 @@ pub Difference is Signal {
     }
 
     first + second
-  }
-}
-
-// Levels that are all in memory. They're quick to read, so its bound on the norm is a loose one.
-pub data InMemory { all: [Level] }
-
-pub InMemory is Signal {
-  spec fn heights(self) -> [Int] { @all }
-
-  fn size(self) -> Size { @all.size }
-
-  fn levels(self, start: Size, end: Size) -> List<Level> { copy @all[start..end] }
-
-  fn max_norm(self, start: Size, end: Size, run: Size) -> Int {
-    of_ones = template.norm(run)
-    prove every at in start..=end - run {
-      has_norm_within(@heights(), at, at + run, max_level * of_ones)
-    } by {
-      exact.heights_limit_norm(@heights(), at, run, max_level, of_ones)
-    }
-
-    max_level * of_ones
   }
 }

@@ -74,10 +74,7 @@ pub fn fits_in_file(levels: [Level]) -> Bool {
 
 // The trace of a file with these heights. Like any other, it's measured from its own median.
 pub fn of_levels(levels: [Level]) -> Trace {
-  require not levels.is_empty(), fits_in_file(levels)
-
-  (lowest, highest) = slide.extremes(levels)
-  zero = Int(0).clamp(-32_768 - lowest, 65_535 - highest)
+  zero = baseline_for(levels)
   var text = ""
   for level in levels {
     text.add_int(zero + level)
@@ -85,6 +82,21 @@ pub fn of_levels(levels: [Level]) -> Trace {
   }
 
   parse(Source.of(text.into_bytes())) catch _ { panic("the text is valid, and in memory") }
+}
+
+// A trace with just these heights, whatever their median is. Returns none if one of them is further
+// from the baseline than a sample can be.
+pub fn of_exact_levels(levels: [Level]) -> Trace? {
+  var found = of_levels(levels)
+  found.baseline = try Sample.of(baseline_for(levels))
+  found
+}
+
+fn baseline_for(levels: [Level]) -> Int {
+  require not levels.is_empty(), fits_in_file(levels)
+
+  (lowest, highest) = slide.extremes(levels)
+  Int(0).clamp(-32_768 - lowest, 65_535 - highest)
 }
 
 // If its file has changed since it was opened, nothing that was read from the trace can be trusted.

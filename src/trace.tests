@@ -175,3 +175,8 @@ test "heights that a file could hold make a trace, wherever their zero is" {
   expect fits_in_file(levels) and of_levels(levels).levels(0, 3) == [0, -7, 98_296]
   expect not fits_in_file([lowest, lowest + 98_304])
 }
+
+test "heights can be kept as they are, whatever their median" {
+  levels: List<Level> = each([5, 5, 9], [98_303, 7, 7], [-98_303, -1, -1], [-49_000, 3, 49_303])
+  expect of_exact_levels(levels)?.levels(0, 3) == levels
+}

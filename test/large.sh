@@ -42,3 +42,24 @@ code=0
 "$PROGRAM" trace reference connectors --rate 1000 > out || code=$?
 [ "$code" = 1 ] || { echo "expected exit code 1, but got $code"; exit 1; }
 [ "$(grep '^Fault' out)" = 'Fault 1: full break' ] || { cat out; exit 1; }
+
+# Folders of captures with their own gains and triggers are lined up and averaged.
+mkdir traces references
+capture 30000 '' > references/a
+capture 27000 '' | sed 1,2d > references/b
+capture 33000 '1500000:0.6' > traces/a
+capture 24000 '1500000:0.6' | sed 1,7d > traces/b
+cat > expected <<'END'
+Lined up 4 captures: delays -7.00 to 0.00 samples, gains 80 to 110%.
+  Echo          upright, 60.0% of the pulse, at sample 1500000
+END
+code=0
+"$PROGRAM" traces references connectors --rate 1000 > out || code=$?
+[ "$code" = 1 ] || { echo "expected exit code 1, but got $code"; exit 1; }
+grep -E 'Lined|Echo' out | diff expected -
+
+capture 30000 '' > traces/c
+code=0
+"$PROGRAM" traces/ references connectors --rate 1000 2> err || code=$?
+[ "$code" = 2 ] || { echo "expected exit code 2, but got $code"; exit 1; }
+grep -qF 'traces/c: it differs from the mean' err || { cat err; exit 1; }
