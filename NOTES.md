@@ -7,7 +7,7 @@
   now both are refused, as given below. A passing short or lesser fault that's as faint is still lost.
 - Rule 3 can't be kept if a break that returns just half is right at the tester, and the gain has also
   fallen to 80%. That's the same capture as a healthy one at 120%. Within a pulse's width of the tester
-  it's nearly so, and README.md gives the limit. Should the gains be narrower?
+  it's nearly so, and more so at a high threshold, as README.md says. Should the gains be narrower?
 - Does "traces before references" only settle ties? For now it does, so a reference that differs more
   from its mean is named before a trace that differs less.
 
