@@ -189,13 +189,20 @@ test "a wandering trigger and gain add no fault, and hide none" (seed: Int) {
   expect (found.checks[1].verdict is :healthy) == (share == 0.0)
 }
 
+test "a reference with no pulse is refused by name" {
+  flat: List<Sample> = [0]
+  expect complaint([flat], [flat])?.message == "reference/0: there's no pulse, just a flat line"
+}
+
 test "a trace that's identical to the reference has no faults" (levels: List<Sample>) {
   samples = [Sample(0)] + levels + List.filled(2 * levels.size, Sample(0))
-  found = examine(List.filled(each(1, 2), samples), List.filled(each(1, 3), samples)) catch e {
-    expect e is pulse.Missing(_) or e is inspection.Refusal(:noisy_reference)
+  (traces, references) = (List.filled(each(1, 2), samples), List.filled(each(1, 3), samples))
+  _ = plain.sent(captures.plain_levels(samples)) catch missing {
+    expect complaint(traces, references) == input.bad_file("reference/0", "{missing.message}")
     return
   }
 
+  found = examine(traces, references) catch inspection.Refusal(:noisy_reference) { return }
   expect found.inspection.faults.is_empty()
 }
 
