@@ -2,7 +2,6 @@
 // this. It's what the fast code is compared with, so it mustn't share any of that code.
 part proofs/plain
 
-import arrays
 import ./echoes { Echo, Threshold, TooMuchEnergy }
 import ./exact { dot, item }
 import ./lines { ReadError, Sample }
@@ -65,7 +64,8 @@ fn edge(reference: [Level], from: Int, step: Int, height: Int) -> Int {
 // The height at a place that's given in hundredths of a sample, times two million.
 pub fn height_at(levels: [Level], place: Int) -> Int {
   (at, t) = (place.floor_div(100), place.floor_mod(100))
-  [a, b, c, d] = arrays.map([-1, 0, 1, 2], step => Int(levels.get(at + step) else 0))
+  around = [-1, 0, 1, 2].map(step => Int(levels.get(at + step) else 0))
+  (a, b, c, d) = (around[0], around[1], around[2], around[3])
   2 * b * 100 * 100 * 100
     + (c - a) * t * 100 * 100
     + (2 * a - 5 * b + 4 * c - d) * t * t * 100
