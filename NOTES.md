@@ -1,15 +1,16 @@
 # Notes
 
 ## Open questions
-- Is it right to refuse more than the averaging rule does, to keep rules 3 and 9? A break of under
-  twice the threshold, in one of two captures, is under the threshold both in the mean and in each
-  difference from it. And lining up can dim a break beside the tester to under a high threshold. For
-  now both are refused, as given below. A passing short or lesser fault that's as faint is still lost.
-- Rule 3 can't be kept if a break that returns just half is right at the tester, and the gain has also
-  fallen to 80%. That's the same capture as a healthy one at 120%. Within a pulse's width of the tester
-  it's nearly so, and more so at a high threshold, as README.md says. Should the gains be narrower?
-- Does "traces before references" only settle ties? For now it does, so a reference that differs more
-  from its mean is named before a trace that differs less.
+- Leaving out every fault in the lead would break rule 3. Is it right to keep that rule in these ways,
+  which are given in full under "The test lead"?
+  - A full break or short in the lead is still listed, with a caution, and the exit code is 1.
+  - A worn lead dims the car's echoes, so it can shorten the reach.
+  - A change in the car that the lead's dimming doesn't explain is listed or refused, as on a good lead.
+- A break in the lead that returns under half, as on a long lead whose `--loss` is left out, can't be
+  told from wear unless the reference has an echo behind it. Should strong echoes in the lead be listed?
+- A fault at the tester that's left out gets no caution, so nor does a changed gain that passes for one.
+  Should it?
+- A lead's echo that differs between a folder's captures is still refused. Should it be let by?
 
 ## Rules that must always hold
 1. A trace that's identical to the reference yields no faults, lined up or not. It's only refused if a
@@ -19,12 +20,13 @@
 3. Nothing beyond a full break is declared healthy, even if the break was taken for a lesser fault.
 4. Echo positions in samples match a plain version exactly.
 5. The access point that I'm sent to is the nearest one on my list.
-6. A fault lies inside the distance range that's reported for it.
+6. A listed fault in the car lies inside its range, counted from the plug.
 7. A connector beyond a full break is never called healthy because the reference's counted echoes
    made that break too faint to show.
 8. A healthy splice isn't listed as a fault just because a branch before it has come off, within the
    limits that README.md gives.
 9. A break that stands clear of the noise in any one capture is never averaged away.
+10. Without `--lead`, or with 0, no fault is left out as the lead's, and distances are from the tester.
 
 ## Other rules
 - The pulse is cut out of the reference. It's the first thing there to reach half of the greatest
@@ -85,8 +87,28 @@
 - The report's cautions come in this order, each with a blank line after it:
   1. The noise before the pulse could reach the threshold.
   2. A fault's range overlaps the reference's open or shorted end, or lies beyond it.
-  3. The first fault's range begins at 0.00 m, where a changed trigger or gain could pass for it.
+  3. The first listed fault's range begins at the tester, where a changed trigger or gain could pass
+     for it.
   4. One for each listed lesser fault whose echo is within a pulse's width plus a sample of a splice's.
+  5. One for each listed fault whose whole range is in the lead.
+
+### The test lead
+- `--lead` is from 0 to 100 m, with at most two decimals. Each range, likely distance and reach is
+  worked out and rounded from the tester, and then has the lead subtracted. One that's below zero is
+  printed as 0.00, but a connector at 0.00 m is judged by the real figure.
+- A fault whose range ends before the plug is *wear*, and is left out, unless it may block the cable.
+  It may if it returns half of what reaches it, once any of the reference's echoes within a pulse's
+  width plus a sample are added to it.
+- Wear counts as a fault before the others, for their kinds and for which of them are listed.
+- Behind wear alone, one of the reference's echoes may be fainter than the wear should leave it by less
+  than the threshold. Its open or shorted end may be fainter by what one more fault at the threshold
+  would take. Such changes, and any past that end, make no connector suspect.
+- The first change that wear doesn't explain is refused as a first echo is: if it's too near the
+  capture's end, or the far end is gone or fainter.
+- Wear shortens the reach only if a connector would otherwise be called healthy where it could hide a
+  break. That's where too little of the pulse is left, with the threshold divided by what the wear lets
+  through and rounded up. It's also from any of the reference's upright echoes that, in the trace,
+  returns half of what the wear lets reach it.
 
 ### Lining up and averaging
 - A folder's captures are its regular files and the links to them, in byte order of name. A link that
@@ -116,4 +138,4 @@
 - A lined-up trace doesn't match the reference if an upright echo of 25% plus the noise starts in the
   pulse or at the next sample, and the means give no fault whose range begins in the pulse.
 - Of several captures that can't be read or don't match, the first is named, with traces first.
-- `too near` goes by the width of the mean reference's pulse.
+- `too near` goes by the width of the mean reference's pulse, and the distance from the tester.
