@@ -1,4 +1,5 @@
-// Turns an echo's delay into a distance along the cable.
+// Turns an echo's delay into a distance along the cable. Distances count from the car's plug, so
+// those in the test lead are negative.
 
 pub type Metres = Decimal(2)
 
@@ -11,7 +12,10 @@ pub type Velocity = Decimal(3) where 0 < it <= 1, "has to be above 0 and at most
 // Decibels that the pulse loses in each metre.
 pub type Loss = Decimal(3) where it >= 0, "can't be negative"
 
-pub data Cable { rate: Rate, velocity: Velocity, loss: Loss }
+// Metres from the tester to the car's plug.
+pub type Lead = Metres where 0 <= it <= 100, "has to be from 0 to 100"
+
+pub data Cable { rate: Rate, velocity: Velocity, loss: Loss, lead: Lead = 0 }
 
 pub data Range { near: Metres, far: Metres }
 
@@ -25,10 +29,10 @@ const velocity_tolerance_percent = 3
 // Compares a distance with that of an echo that comes `delay` samples after the pulse, if the real
 // velocity is `percent` of the stated one. It's negative if the distance is nearer than the echo.
 //
-// Out and back is 2 * cm / 100 metres. The pulse covers 299,792,458 * velocity / 1000 * percent /
-// 100 in a second, for delay / (1000 * rate) seconds. Both sides are multiplied out here.
+// Out and back is 2 * (lead + cm) / 100 metres. The pulse covers 299,792,458 * velocity / 1000 *
+// percent / 100 in a second, for delay / (1000 * rate) seconds. Both sides are multiplied out here.
 pub spec fn Cable.compare(self, centimetres: Int, delay: Int, percent: Int) -> Int {
-  2 * centimetres * 1000 * 1000 * @rate.units
+  2 * (@lead.units + centimetres) * 1000 * 1000 * @rate.units
     - 299_792_458 * @velocity.units * percent * max(delay, 0)
 }
 
@@ -75,12 +79,12 @@ fn Cable.scaled(self, delay: Int, percent: Int, rounding: Rounding) -> Metres {
     :nearest => divisor / 2
   }
 
-  Metres.units(Int((travelled + bias) / divisor))
+  Metres.units(Int((travelled + bias) / divisor) - @lead.units)
 }
 
 // The share of the pulse's height that survives the trip to this distance and back.
 pub fn Cable.round_trip_share(self, distance: Metres) -> F64 {
-  decibels = 2.0 * (F64(@loss.units) / 1000.0) * (F64(distance.units) / 100.0)
+  decibels = 2.0 * (F64(@loss.units) / 1000.0) * (F64(@lead.units + distance.units) / 100.0)
   F64(10.0).pow(-decibels / 20.0)
 }
 
@@ -90,8 +94,9 @@ pub fn Cable.fades_at(self, share: F64) -> Metres? {
 
   if @loss == 0 { return none }
   decibels = -20.0 * share.log10()
-  Metres.from_float(decibels / (2.0 * F64(@loss.units) / 1000.0), :down)
+  from_tester = Metres.from_float(decibels / (2.0 * F64(@loss.units) / 1000.0), :down)
     else panic("even the least loss uses up any share within range")
+  from_tester - @lead
 }
 
 pub fn Range.has(self, distance: Metres) -> Bool { @near <= distance <= @far }

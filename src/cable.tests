@@ -17,3 +17,11 @@ test "losing 3 dB each way halves the pulse" {
 
 expect twisted_pair.fades_at(0.5) is none
 expect Cable { ..twisted_pair, loss: 0.3 }.fades_at(0.5) == 10.03
+
+test "a lead is taken off each distance, and still counts for the loss" {
+  wire = Cable { ..twisted_pair, loss: 0.3, lead: 1.5 }
+  expect wire.distance(100) == 8.39
+  expect wire.range(-3, 100) == Range { near: -1.5, far: 8.69 }
+  expect wire.fades_at(0.5) == 8.53
+  expect wire.round_trip_share(8.53).to_fixed(3) == "0.500"
+}

@@ -1,5 +1,5 @@
 // The places where a mechanic can get at the cable. Each line of the list has a distance in metres
-// from the tester, and may go on with a name, as in "2,35 Venstre dør".
+// from the car's plug, and may go on with a name, as in "2,35 Venstre dør".
 import ./cable { Metres }
 
 pub data Connector { distance: Metres, name: Text }

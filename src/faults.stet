@@ -34,6 +34,7 @@ pub type Fault {
   pub readonly range: Range,
   pub readonly access_point: Connector,
   pub readonly is_at_branch: Bool,
+  pub readonly is_at_tester: Bool,
 }
   claim @kind.polarity == @reflection.echo.polarity()
 
@@ -206,5 +207,6 @@ fn describe(reflection: Reflection, blocks: Bool, healthy: Survey, setup: Setup)
     range,
     access_point: connectors.nearest(setup.connectors, distance),
     is_at_branch: healthy.is_at_branch(reflection.echo, setup),
+    is_at_tester: range.near + setup.cable.lead == 0,
   }
 }

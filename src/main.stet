@@ -5,7 +5,7 @@
 import cli
 import io
 import system
-import ./cable { Cable, Loss, Rate, Velocity }
+import ./cable { Cable, Lead, Loss, Rate, Velocity }
 import ./connectors { Connectors }
 import ./input { BadInput, Folder }
 import ./inspection
@@ -21,6 +21,7 @@ data Options {
   rate: Rate,                 // millions of samples a second
   velocity: Velocity = 0.66,  // the pulse's speed, as a share of light's
   loss: Loss = 0,             // decibels that the pulse loses in each metre
+  lead: Lead = 0,             // metres of test lead before the car's plug, where distances start
   threshold: Percent = 5,     // the weakest echo to report, as a percentage of the pulse
   align: Bool,                // undo each capture's delay and gain, as is always done with a folder
 }
@@ -64,7 +65,13 @@ fn refresh(edit captured: Folder, edit reference: Folder) -> Bool {
 }
 
 fn inspect(captured: Folder, reference: Folder, list: Connectors, options: Options) -> Outcome {
-  wire = Cable { rate: options.rate, velocity: options.velocity, loss: options.loss }
+  wire = Cable {
+    rate: options.rate,
+    velocity: options.velocity,
+    loss: options.loss,
+    lead: options.lead,
+  }
+
   threshold = options.threshold.units
   {
     if options.align or not captured.is_lone_file or not reference.is_lone_file {

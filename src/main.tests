@@ -934,3 +934,125 @@ test "it starts over if a capture in a folder is rewritten at any point" with sc
     expect answers.all(answer => answer == refusal("trace/c: {comes_and_goes}"))
   })
 }
+
+// Examines a car whose connectors count from its plug, with each sample 10 cm.
+fn run_on_lead(faulty: Shot, options: Str, healthy: Shot = Shot {}) -> CommandResult {
+  list = "0 OBD-kontakt\n0,1 Gateway\n0,5 Sikringsboks\n2 A-stolpe\n3 Skjøt\n6 C-stolpe\n8 Bakluke\n10,5 Tilhenger\n"
+  (trace, reference) = (faulty.file(), healthy.file())
+  files = [("trace", trace.bytes), ("reference", reference.bytes), ("list", list.bytes)]
+  var answer = CommandResult {}
+  scenarios.run(main, autostart: false, files: files, () => {
+    answer = run_command("trace reference list --rate 1000 --velocity 0.667 {options}")
+  })
+
+  answer
+}
+
+test "the lead's loss counts, and the reach is from the plug" with scenarios {
+  stdout = """
+    No faults found.
+
+    Connectors:
+       0.00 m  healthy         OBD-kontakt
+       0.10 m  healthy         Gateway
+       0.50 m  healthy         Sikringsboks
+       2.00 m  healthy         A-stolpe
+       3.00 m  healthy         Skjøt
+       6.00 m  healthy         C-stolpe
+       8.00 m  out of reach    Bakluke
+      10.50 m  out of reach    Tilhenger
+
+    The test reaches 6.83 m, where the pulse gets too faint.
+
+    """
+  expect run_on_lead(Shot {}, "--lead 1.5 --loss 1.2") == CommandResult { stdout }
+}
+
+test "a fault's distances count from the plug" with scenarios {
+  stdout = """
+    Fault 1: full break
+      Distance      5.57 to 6.43 m, most likely 6.00 m
+      Access point  C-stolpe, at 6.00 m
+      Echo          upright, 90.0% of the pulse, at sample 80
+
+    Connectors:
+       0.00 m  healthy         OBD-kontakt
+       0.10 m  healthy         Gateway
+       0.50 m  healthy         Sikringsboks
+       2.00 m  healthy         A-stolpe
+       3.00 m  healthy         Skjøt
+       6.00 m  suspect         C-stolpe
+       8.00 m  not tested      Bakluke
+      10.50 m  not tested      Tilhenger
+
+    Nothing beyond the full break was tested. Repair it, and test again.
+
+    """
+  expect run_on_lead(Shot { planted: [(75, 900)] }, "--lead 1.5")
+    == CommandResult { exit_code: 1, stdout }
+}
+
+test "a fault whose range just reaches the plug is listed" with scenarios {
+  stdout = """
+    Fault 1: poor connector
+      Distance      0.00 to 0.00 m, most likely 0.00 m
+      Access point  OBD-kontakt, at 0.00 m
+      Echo          upright, 12.0% of the pulse, at sample 18
+
+    Connectors:
+       0.00 m  suspect         OBD-kontakt
+       0.10 m  behind a fault  Gateway
+       0.50 m  behind a fault  Sikringsboks
+       2.00 m  behind a fault  A-stolpe
+       3.00 m  behind a fault  Skjøt
+       6.00 m  behind a fault  C-stolpe
+       8.00 m  behind a fault  Bakluke
+      10.50 m  behind a fault  Tilhenger
+
+    A fault can hide others behind it, so test again after the repair.
+    The test reaches 9.99 m, where the capture ends.
+
+    """
+  expect run_on_lead(Shot { planted: [(13, 120)] }, "--lead 1.55")
+    == CommandResult { exit_code: 1, stdout }
+}
+
+test "too near goes by the distance from the tester" with scenarios {
+  stdout = """
+    Lined up 2 captures: delays 0.00 to 2.00 samples, gains 100 to 100%.
+
+    No faults found.
+
+    Connectors:
+       0.00 m  too near        OBD-kontakt
+       0.10 m  too near        Gateway
+       0.50 m  healthy         Sikringsboks
+       2.00 m  healthy         A-stolpe
+       3.00 m  healthy         Skjøt
+       6.00 m  healthy         C-stolpe
+       8.00 m  healthy         Bakluke
+      10.50 m  healthy         Tilhenger
+
+    The test reaches 11.04 m, where the capture ends.
+
+    """
+  expect run_on_lead(Shot { late: 2 }, "--lead 0.3 --align") == CommandResult { stdout }
+}
+
+test "so does the caution about a fault at the tester" with scenarios {
+  delay = each(2, 3)
+  stdout = run_on_lead(Shot { planted: [(delay, 200)] }, "--lead 0.3").stdout
+  expect stdout.contains("Distance      0.00 to")
+  expect stdout.contains("Check the settings.") == (delay == 2)
+}
+
+test "a reach that ends in the lead is given as zero" with scenarios {
+  stdout = run_on_lead(Shot {}, "--lead 100").stdout
+  expect stdout.count("out of reach") == 8
+  expect stdout.ends_with("The test reaches 0.00 m, where the capture ends.\n")
+}
+
+test "a lead is from 0 to 100 m, with at most two decimals" with scenarios {
+  result = run_on_lead(Shot {}, "--lead {each("100.01", "-0.01", "1.555", "long")}")
+  expect result.exit_code == 2 and result.stdout == "" and result.stderr.contains("--lead")
+}

@@ -1,5 +1,6 @@
 // Writes an inspection out for the mechanic.
 import printf
+import ./cable { Metres }
 import ./connectors { Connector }
 import ./faults { Fault }
 import ./fit { Fit }
@@ -41,14 +42,18 @@ pub fn text(inspection: Inspection) -> Text {
 fn describe(fault: Fault) -> Text {
   echo = fault.reflection.echo
   percent = Percent.units(fault.reflection.strength)
+  (near, far, likely) = (in_car(fault.range.near), in_car(fault.range.far), in_car(fault.distance))
   """
     {fault.kind.label}
-      Distance      {fault.range.near} to {fault.range.far} m, most likely {fault.distance} m
+      Distance      {near} to {far} m, most likely {likely} m
       Access point  {name(fault.access_point)}, at {fault.access_point.distance} m
       Echo          {echo.polarity().name}, {percent}% of the pulse, at sample {echo.at}
 
     """
 }
+
+// A place in the test lead is given as the plug.
+fn in_car(distance: Metres) -> Metres { max(distance, 0) }
 
 fn cautions(inspection: Inspection) -> List<Text> {
   var found = List<Text>()
@@ -60,7 +65,7 @@ fn cautions(inspection: Inspection) -> List<Text> {
     found.push("a fault's echo overlaps the far end's, so its kind is unsure. Terminate that end.")
   }
 
-  if inspection.faults.first() is some(first) and first.range.near == 0 {
+  if inspection.faults.first() is some(first) and first.is_at_tester {
     found.push("a changed trigger or gain can pass for a fault at the tester. Check the settings.")
   }
 
@@ -82,7 +87,8 @@ fn conclusion(inspection: Inspection) -> Text {
     return "Nothing beyond the {fault.kind.label} was tested. Repair it, and test again."
   }
 
-  reach = "The test reaches {inspection.reach.distance} m, where {inspection.reach.limit.label}."
+  distance = in_car(inspection.reach.distance)
+  reach = "The test reaches {distance} m, where {inspection.reach.limit.label}."
   if inspection.faults.is_empty() { return reach }
   "A fault can hide others behind it, so test again after the repair.\n{reach}"
 }
