@@ -79,7 +79,17 @@ pub fn Setup.round_trip_share(self, reflection: Reflection) -> F64 {
   @cable.round_trip_share(@distance(reflection))
 }
 
-// Returns the faults in order of distance, as far as the first that blocks the cable. What comes
+// An echo with this delay comes from before the plug, even if the pulse is 3% fast.
+pub spec fn Setup.is_in_lead(self, at: Int) -> Bool {
+  @cable.compare(0, at - @pulse.start, 103) > 0
+}
+
+pub data Diagnosis {
+  faults: List<Fault>,  // Those to list, which leaves out the test lead's wear.
+  worn: Size,           // How many of the changes, from the first, are down to that wear.
+}
+
+// Finds the faults in order of distance, as far as the first that blocks the cable. What comes
 // back after that is the pulse bouncing, or the lack of an echo that the reference had.
 //
 // `changes` are the reflections in the difference, and `healthy` has the reference's own.
@@ -90,23 +100,24 @@ pub fn diagnose(
   heard: [Reflection],
   setup: Setup,
   threshold: Threshold,
-) -> List<Fault> {
-  claim result.is_empty() == changes.is_empty()
-  claim every fault in result {
+) -> Diagnosis {
+  claim result.worn <= changes.size, result.faults.is_empty() == (result.worn == changes.size)
+  claim if result.worn > 0 { setup.is_in_lead(changes[0].latest) }
+  claim every fault in result.faults {
     fault.access_point == connectors.nearest(setup.connectors, fault.distance)
   }
 
-  claim every fault in result { setup.places(fault) }
-  claim every fault in result {
+  claim every fault in result.faults { setup.places(fault) }
+  claim every fault in result.faults {
     changes.has(fault.reflection) and setup.covers(fault.range, fault.reflection)
   }
 
   branches = healthy.branches_among(heard)
-  var found = List<Fault>()
+  var found = List<Fault>(), listed = List<Fault>(), worn = changes.size
   var passing = 1.0  // The share of an echo that gets through the faults so far, out and back.
   var lost = List<Echo>()  // The splices that a listed fault cancels,
   var maybe_lost = List<Echo>()  // and those that any change does, even one taken for a shadow.
-  for change in changes {
+  for index, change in changes {
     // A splice that only may be lost explains no more growth than the faults would let by.
     is_past_end = healthy.end is some(end) and change.earliest > end.latest
     is_explained = not found.is_empty()
@@ -123,6 +134,11 @@ pub fn diagnose(
     share = returned_share(change, passing, lost, healthy, setup)
     fault = describe(change, share >= blocking_share, healthy, setup)
     found.push(fault)
+    if fault.range.far >= 0 or may_block(change, passing, lost, healthy, setup) {
+      if listed.is_empty() { worn = index }
+      listed.push(fault)
+    }
+
     if fault.kind.blocks { break }
     if cancelled is some(splice) {
       lost.push(splice)
@@ -131,7 +147,23 @@ pub fn diagnose(
     }
   }
 
-  found
+  Diagnosis { faults: listed, worn }
+}
+
+// Whether a change is a full break or short, or could be one that reads as less. One at an echo of
+// the reference's takes that echo's place, and one just behind it is dimmed by it.
+fn may_block(
+  change: Reflection,
+  passing: F64,
+  lost: [Echo],
+  healthy: Survey,
+  setup: Setup,
+) -> Bool {
+  beside = healthy.reflections.filter(
+    original => reflections.are_close(change.echo, original.echo, setup.pulse.width)
+  )
+  at_most = Reflection { ..change, strength: change.strength + beside.sum(one => one.strength) }
+  returned_share(at_most, passing, lost, healthy, setup) >= blocking_share
 }
 
 // How much of the pulse that reached this place came back from it.

@@ -15,7 +15,7 @@ fn at(metres: Size, strength: Int) -> Reflection {
 }
 
 fn kinds(changes: [Reflection], healthy: [Reflection] = [], setup: Setup = car()) -> List<Kind> {
-  diagnose(changes, Survey(healthy, setup), healthy, setup, 50).map(fault => fault.kind)
+  diagnose(changes, Survey(healthy, setup), healthy, setup, 50).faults.map(fault => fault.kind)
 }
 
 expect kinds([at(2, 500)]) == [:full_break]
@@ -25,7 +25,7 @@ expect kinds([at(2, -500)]) == [:full_short]
 expect kinds([at(2, -499)]) == [:partial_short]
 
 test "a fault has a distance, a range and an access point" {
-  fault = diagnose([at(5, 900)], Survey([], car()), [], car(), 50)[0]
+  fault = diagnose([at(5, 900)], Survey([], car()), [], car(), 50).faults[0]
   expect fault.distance == 5
   expect fault.range == Range { near: 4.65, far: 5.36 }
   expect fault.access_point.name == "seat"

@@ -110,21 +110,23 @@ pub fn inspect(
   }
 
   // Say that the difference matches the pulse at the threshold somewhere. Then there's a fault, and
-  // no connector is called healthy from a pulse's length after that place on.
+  // no connector is called healthy from a pulse's length after that place on. That's unless the
+  // test lead has an echo.
   claim if succeeds and reads_agree() {
     last search returned findings
-      and is_alert(
-        result,
-        changes_in(trace, reference, findings.sent),
-        findings.sent,
-        cable,
-        threshold,
-      )
+      and (findings.has_echo_in_lead(cable)
+        or is_alert(
+          result,
+          changes_in(trace, reference, findings.sent),
+          findings.sent,
+          cable,
+          threshold,
+        ))
   }
 
   findings = search(trace, reference, threshold)
   found = conclude(findings, connectors, cable, threshold)
-  proof if reads_agree() {
+  proof if reads_agree() and not findings.has_echo_in_lead(cable) {
     echoes_alert(found, changes_in(trace, reference, findings.sent), findings, cable, threshold)
   }
 
@@ -153,6 +155,12 @@ data Findings {
   changed: List<Echo>,  // and those in the difference.
   noise: Int?,
   lead_in: Level,  // The difference at the last sample before the pulse.
+}
+
+// The difference has an echo from before the plug, even if the pulse is 3% fast. With no lead, it
+// never has.
+spec fn Findings.has_echo_in_lead(self, cable: Cable) -> Bool {
+  any echo in @changed { cable.compare(0, echo.at - @sent.start, 103) > 0 }
 }
 
 // The echoes that the plain version finds in the reference, or none if they have too much energy.
@@ -216,9 +224,11 @@ fn conclude(
 ) -> Inspection {
   claim if findings.changed.is_empty() { succeeds and result.faults.is_empty() }
 
-  // Any echo means a fault, and a healthy connector is nearer than all of them, listed or not.
-  claim if succeeds and result.faults.is_empty() { findings.changed.is_empty() }
-  claim if succeeds {
+  // Unless the test lead has an echo, any echo means a fault, and a healthy connector is nearer
+  // than all of them, listed or not.
+  spec is_lead_quiet = not findings.has_echo_in_lead(cable)
+  claim if succeeds and is_lead_quiet and result.faults.is_empty() { findings.changed.is_empty() }
+  claim if succeeds and is_lead_quiet {
     every echo in findings.changed { result.is_wary_of(echo.at - findings.sent.start, cable) }
   }
 
@@ -269,16 +279,23 @@ fn conclude(
   horizon = findings.size - 2 * sent.shape.size
   if changes.first() is some(first) {
     if is_misaligned(first.echo, sent, findings.lead_in) { fail Refusal.misaligned }
+  }
+
+  // The lead's wear doesn't excuse a change that would be refused on a good lead.
+  diagnosis = faults.diagnose(changes, healthy, heard, setup, threshold)
+  unexplained = changes[diagnosis.worn..]
+  for first in changes.first_items(1) + unexplained.first_items(1) {
     if first.echo.at > horizon { fail Refusal.echo_cut_off }
     if end_refusal(first, heard, healthy, sent) is some(refusal) { fail refusal }
   }
 
-  readable = changes.filter(change => change.echo.at <= horizon)
-  found = faults.diagnose(readable, healthy, heard, setup, threshold)
+  found = diagnosis.faults.filter(fault => fault.reflection.echo.at <= horizon)
   reach = find_reach(horizon, healthy, setup, threshold)
-  ranges = changes.map(change => setup.range(change))
-  prove every echo in findings.changed {
-    any range in ranges { cable.covers(range, echo.at - sent.start) }
+  ranges = unexplained.map(change => setup.range(change))
+  prove if is_lead_quiet {
+    every echo in findings.changed {
+      any range in ranges { cable.covers(range, echo.at - sent.start) }
+    }
   }
 
   checks = setup.connectors.map(connector => Check {
@@ -348,8 +365,8 @@ fn Reach.shorten(edit self, distance: Metres, limit: Limit) {
 
 // Even a lesser fault dims and muddles the echoes behind it, so nothing there is called healthy.
 //
-// `ranges` are those of all the changes. One that isn't listed starts after the first fault, but a
-// scrap can stretch its range to before that fault's.
+// `ranges` are those of all the changes that aren't down to the test lead's wear. One that isn't
+// listed starts after the first fault, but a scrap can stretch its range to before that fault's.
 fn judge(distance: Metres, found: [Fault], ranges: [Range], reach: Metres) -> Verdict {
   claim (result is :healthy)
     == (distance < reach

@@ -373,3 +373,42 @@ test "the search of two traces, with their real bounds, matches the plain versio
   (trace, reference) = (captures.of(captured[0]), captures.of(captured[1], 100 + rng.below(2000)))
   expect search(trace, reference, threshold) == plain_search(captured[0], captured[1], threshold)
 }
+
+// Like `run`, with the car's plug 20 samples from the tester.
+fn run_on_lead(
+  faulty: [(Int, Int)],
+  healthy: [(Int, Int)] = [],
+  threshold: Threshold = 50,
+) -> Inspection {
+  wire = Cable { rate: 1000, velocity: 0.667, loss: 0, lead: 2 }
+  inspect(capture(faulty), capture(healthy), connectors.parse("0\n2\n6"), wire, threshold)
+}
+
+fn kinds(inspection: Inspection) -> List<Kind> { inspection.faults.map(fault => fault.kind) }
+
+test "a fault in the lead is left out unless it returns half" {
+  (sign, kind) = each((1, Kind.full_break), (-1, Kind.full_short))
+  expect kinds(run_on_lead([(10, sign * 49)], threshold: 10)) == []
+  expect kinds(run_on_lead([(10, sign * 50)])) == [kind]
+}
+
+test "wear dims a break behind it, in the lead or in the car" {
+  expect kinds(run_on_lead([(5, 30), (each(12, 60), 25)])) == [:full_break]
+  expect kinds(run_on_lead([(5, 30), (60, 24)])) == [:damaged_wire]
+}
+
+// Each reads as a lesser fault. One takes an echo's place, and one is dimmed by an echo just ahead.
+test "a break at one of the lead's own echoes is listed" {
+  (own, faulty) = each((20, [(10, 30), (10, 30)]), (-33, [(10, -33), (12, 44)]))
+  found = run_on_lead(faulty, [(10, own)])
+  expect kinds(found) == [:damaged_wire]
+  expect verdicts(found) == [:behind_fault, :behind_fault, :behind_fault]
+}
+
+test "wear at one of the lead's own echoes is left out" {
+  expect verdicts(run_on_lead([(10, 20)], [(10, 12)])) == [:healthy, :healthy, :healthy]
+}
+
+test "a worn lead doesn't excuse an echo that's cut off" {
+  expect run_on_lead([(10, 8), (135, 80)]) fails Refusal.echo_cut_off
+}

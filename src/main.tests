@@ -1056,3 +1056,101 @@ test "a lead is from 0 to 100 m, with at most two decimals" with scenarios {
   result = run_on_lead(Shot {}, "--lead {each("100.01", "-0.01", "1.555", "long")}")
   expect result.exit_code == 2 and result.stdout == "" and result.stderr.contains("--lead")
 }
+
+test "a sound car on a worn lead is healthy" with scenarios {
+  stdout = """
+    No faults found.
+
+    Connectors:
+       0.00 m  healthy         OBD-kontakt
+       0.10 m  healthy         Gateway
+       0.50 m  healthy         Sikringsboks
+       2.00 m  healthy         A-stolpe
+       3.00 m  healthy         Skjøt
+       6.00 m  healthy         C-stolpe
+       8.00 m  healthy         Bakluke
+      10.50 m  out of reach    Tilhenger
+
+    The test reaches 10.04 m, where the capture ends.
+
+    """
+  expect run_on_lead(Shot { planted: [(6, 80)] }, "--lead 1.5") == CommandResult { stdout }
+}
+
+test "the car's faults are numbered without the lead's" with scenarios {
+  stdout = """
+    Fault 1: poor connector
+      Distance      1.70 to 2.32 m, most likely 2.00 m
+      Access point  A-stolpe, at 2.00 m
+      Echo          upright, 20.0% of the pulse, at sample 40
+
+    Connectors:
+       0.00 m  healthy         OBD-kontakt
+       0.10 m  healthy         Gateway
+       0.50 m  healthy         Sikringsboks
+       2.00 m  suspect         A-stolpe
+       3.00 m  behind a fault  Skjøt
+       6.00 m  behind a fault  C-stolpe
+       8.00 m  behind a fault  Bakluke
+      10.50 m  behind a fault  Tilhenger
+
+    A fault can hide others behind it, so test again after the repair.
+    The test reaches 10.04 m, where the capture ends.
+
+    """
+  expect run_on_lead(Shot { planted: [(4, -70), (35, 200)] }, "--lead 1.5")
+    == CommandResult { exit_code: 1, stdout }
+}
+
+test "a fault whose range ends just before the plug is left out" with scenarios {
+  stdout = """
+    No faults found.
+
+    Connectors:
+       0.00 m  healthy         OBD-kontakt
+       0.10 m  healthy         Gateway
+       0.50 m  healthy         Sikringsboks
+       2.00 m  healthy         A-stolpe
+       3.00 m  healthy         Skjøt
+       6.00 m  healthy         C-stolpe
+       8.00 m  healthy         Bakluke
+      10.50 m  out of reach    Tilhenger
+
+    The test reaches 9.98 m, where the capture ends.
+
+    """
+  expect run_on_lead(Shot { planted: [(13, 120)] }, "--lead 1.56") == CommandResult { stdout }
+}
+
+test "a full break in the lead is listed, and nothing in the car is healthy" with scenarios {
+  stdout = """
+    Fault 1: full break
+      Distance      0.00 to 0.00 m, most likely 0.00 m
+      Access point  OBD-kontakt, at 0.00 m
+      Echo          upright, 90.0% of the pulse, at sample 13
+
+    Caution: fault 1 is in the test lead, and not in the car. Replace the lead.
+
+    Connectors:
+       0.00 m  not tested      OBD-kontakt
+       0.10 m  not tested      Gateway
+       0.50 m  not tested      Sikringsboks
+       2.00 m  not tested      A-stolpe
+       3.00 m  not tested      Skjøt
+       6.00 m  not tested      C-stolpe
+       8.00 m  not tested      Bakluke
+      10.50 m  not tested      Tilhenger
+
+    Nothing beyond the full break was tested. Repair it, and test again.
+
+    """
+  expect run_on_lead(Shot { planted: [(8, 900)] }, "--lead 1.5")
+    == CommandResult { exit_code: 1, stdout }
+}
+
+test "a fault at the tester only has its caution if it's listed" with scenarios {
+  strength = each(-100, -900)
+  stdout = run_on_lead(Shot { planted: [(0, strength)] }, "--lead 1.5").stdout
+  expect stdout.starts_with("Fault 1: full short") == (strength == -900)
+  expect stdout.contains("Check the settings.") == (strength == -900)
+}

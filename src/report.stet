@@ -77,6 +77,12 @@ fn cautions(inspection: Inspection) -> List<Text> {
     }
   }
 
+  for index, fault in inspection.faults {
+    if fault.range.far < 0 {
+      found.push("fault {index + 1} is in the test lead, and not in the car. Replace the lead.")
+    }
+  }
+
   found
 }
 
