@@ -118,11 +118,17 @@ pub fn diagnose(
   var lost = List<Echo>()  // The splices that a listed fault cancels,
   var maybe_lost = List<Echo>()  // and those that any change does, even one taken for a shadow.
   for index, change in changes {
+    is_dimming = if listed.is_empty() {
+      is_shadow_of_wear(change, passing, healthy, setup.pulse, threshold)
+    } else {
+      is_shadow(change, found, healthy, setup.pulse, threshold)
+    }
+
     // A splice that only may be lost explains no more growth than the faults would let by.
     is_past_end = healthy.end is some(end) and change.earliest > end.latest
     is_explained = not found.is_empty()
       and (is_past_end
-        or is_shadow(change, found, healthy, setup.pulse, threshold)
+        or is_dimming
         or is_growth(change, lost, 1.0, healthy, setup, threshold)
         or is_growth(change, maybe_lost, passing, healthy, setup, threshold))
 
@@ -212,6 +218,30 @@ fn is_shadow(
       and original.strength - change.strength
         >= if healthy.end == original { 0 } else { least_left(original, before, threshold) }
   )
+}
+
+// The connectors behind wear are called healthy, so its shadows get too little leeway to hide a
+// break in. The end gets more, since what's left of its echo shows that the pulse got through.
+fn is_shadow_of_wear(
+  change: Reflection,
+  passing: F64,
+  healthy: Survey,
+  pulse: Pulse,
+  threshold: Threshold,
+) -> Bool {
+  healthy.reflections.any(original => {
+    left = original.strength - change.strength
+    expected = (passing * F64(original.strength)).round().to_int() else panic("it's no stronger")
+    least = if healthy.end == original {
+      dimmed(expected, threshold)
+    } else {
+      max(expected - threshold + 1, 0)
+    }
+
+    reflections.are_close(change.echo, original.echo, pulse.width)
+      and change.echo.polarity() != original.echo.polarity()
+      and left >= least
+  })
 }
 
 // The least that these faults can leave of a healthy echo behind them, along with one more that's

@@ -412,3 +412,30 @@ test "wear at one of the lead's own echoes is left out" {
 test "a worn lead doesn't excuse an echo that's cut off" {
   expect run_on_lead([(10, 8), (135, 80)]) fails Refusal.echo_cut_off
 }
+
+// Wear of 10% leaves 81% of each echo, and a wave that the end returns bounces off it.
+test "the echoes that wear dims, and its bounces, leave a sound car healthy" {
+  found = run_on_lead([(10, 10), (30, -27), (50, 36), (90, 6)], [(30, -33), (50, 44)])
+  expect found.faults.is_empty()
+  expect verdicts(found) == [:healthy, :healthy, :out_of_reach]
+}
+
+// The cut leaves the branch to carry the pulse on, so it just cancels the splice's echo.
+test "a cut at a faint splice isn't taken for the shadow of wear" {
+  found = run_on_lead([(10, 8), (30, -28)], [(30, -33), (50, -15)])
+  expect found.faults.map(fault => fault.distance) == [3]
+  expect verdicts(found) == [:healthy, :healthy, :behind_fault]
+}
+
+// Wear of 20% leaves 16% of the splice's 25%.
+test "behind wear, a splice is listed if it's a threshold fainter than it should be" {
+  expect run_on_lead([(10, 20), (30, -12)], [(30, -25)], 41).faults.is_empty()
+  expect run_on_lead([(10, 20), (30, -12)], [(30, -25)], 40).faults.size == 1
+}
+
+// Wear of 10% leaves 81%, and one more fault at the threshold leaves 71.3% of the pulse.
+test "a worn lead doesn't excuse an end that's gone, or fainter than it explains" {
+  expect run_on_lead([(10, 10), (100, 72)], [(100, 100)]).faults.is_empty()
+  expect run_on_lead([(10, 10), (100, 71)], [(100, 100)]) fails Refusal.end_fainter
+  expect run_on_lead([(10, 10)], [(100, 100)]) fails Refusal.end_lost
+}

@@ -2,7 +2,7 @@
 // and come with noise. The simulation works from the physics, and calls none of the program's code.
 import random
 import ./captures
-import ./cable { Cable, Metres }
+import ./cable { Cable, Lead, Metres }
 import ./connectors { Connector }
 import ./inspection { Inspection }
 import ./lines { Sample }
@@ -79,12 +79,14 @@ fn to_metres(metres: F64) -> Metres {
   Metres.from_float(metres, :half_up) else panic("it's a small number")
 }
 
-// The splices are in the reference too, and those that are lost are only there.
+// The splices are in the reference too, and those that are lost are only there. Each defect's
+// metres are from the tester, and each connector's from the end of the lead.
 fn examine(
   added: [Defect],
   edit rng: random.Rng,
   splices: [Defect] = [],
   lost: [Defect] = [],
+  lead: Lead = 0,
 ) -> Inspection {
   var rig = any_rig(edit rng)
   rig.healthy.extend(splices)
@@ -93,7 +95,7 @@ fn examine(
     rig.capture(added, edit rng),
     rig.capture(lost, edit rng),
     list,
-    stated_cable,
+    Cable { ..stated_cable, lead },
     50,
   )
 }
@@ -180,4 +182,29 @@ test "a branch that has come off doesn't put a fault at the next splice" (seed: 
   found = examine([], edit rng, [next], [lost])
   expect found.faults[0].range.has(to_metres(lost.metres))
   expect not found.faults.any(fault => fault.range.has(to_metres(next.metres)))
+}
+
+// One or two small echoes in a lead of 2.5 m, whose ranges end before the plug.
+fn any_wear(edit rng: random.Rng) -> List<Defect> {
+  List.filled_by(1 + rng.below(2), i => Defect {
+    metres: 0.3 + 1.2 * F64(i) + uniform(edit rng, 0.0, 0.2),
+    share: uniform(edit rng, 0.07, 0.15) * if rng.chance(0.5) { 1.0 } else { -1.0 },
+  })
+}
+
+test "a sound car on a worn lead shows no fault" (seed: Int) {
+  var rng = random.new(seed)
+  splices = List.filled_by(rng.below(2), _ => splice_at(uniform(edit rng, 4.0, 8.0)))
+  found = examine(any_wear(edit rng), edit rng, splices, lead: 2.5)
+  expect found.faults.is_empty()
+  expect found.checks[..4].all(check => check.verdict is :healthy)
+}
+
+test "behind a worn lead, a defect's range from the plug holds it" (damage: Damage, seed: Int) {
+  var rng = random.new(seed)
+  metres = uniform(edit rng, 0.5, 9.5)
+  defect = Defect { metres: 2.5 + metres, share: damage.share }
+  found = examine(any_wear(edit rng) + [defect], edit rng, lead: 2.5)
+  expect damage.kinds.contains(found.faults[0].kind.name)
+  expect found.faults[0].range.has(to_metres(metres))
 }
