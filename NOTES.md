@@ -6,8 +6,9 @@
   - A full break or short in the lead is still listed, with a caution, and the exit code is 1.
   - A worn lead dims the car's echoes, so it can shorten the reach.
   - A change in the car that the lead's dimming doesn't explain is listed or refused, as on a good lead.
-- A break in the lead that returns under half, as on a long lead whose `--loss` is left out, can't be
-  told from wear unless the reference has an echo behind it. Should strong echoes in the lead be listed?
+- Rule 3 can't be kept for a break in the lead that reads as under half, because it overlaps other wear
+  or a long lead's `--loss` is left out. That's the same capture as wear alone, unless the reference has
+  an echo behind it. Should every upright echo of 25% or more in the lead be listed, to narrow the gap?
 - A fault at the tester that's left out gets no caution, so nor does a changed gain that passes for one.
   Should it?
 - A lead's echo that differs between a folder's captures is still refused. Should it be let by?
@@ -97,18 +98,20 @@
   worked out and rounded from the tester, and then has the lead subtracted. One that's below zero is
   printed as 0.00, but a connector at 0.00 m is judged by the real figure.
 - A fault whose range ends before the plug is *wear*, and is left out, unless it may block the cable.
-  It may if it returns half of what reaches it, once any of the reference's echoes within a pulse's
-  width plus a sample are added to it.
+  It may if it returns half of what reaches it, once all other echoes within a pulse's width plus a
+  sample are added to it, whichever way up, from the difference and from the reference.
 - Wear counts as a fault before the others, for their kinds and for which of them are listed.
 - Behind wear alone, one of the reference's echoes may be fainter than the wear should leave it by less
   than the threshold. Its open or shorted end may be fainter by what one more fault at the threshold
-  would take. Such changes, and any past that end, make no connector suspect.
+  would take. Such a change has to start within a quarter of the pulse's width plus a sample of that
+  echo, and have no more scraps of the other polarity than it has. These changes, and any past that
+  end, make no connector suspect.
 - The first change that wear doesn't explain is refused as a first echo is: if it's too near the
   capture's end, or the far end is gone or fainter.
 - Wear shortens the reach only if a connector would otherwise be called healthy where it could hide a
   break. That's where too little of the pulse is left, with the threshold divided by what the wear lets
-  through and rounded up. It's also from any of the reference's upright echoes that, in the trace,
-  returns half of what the wear lets reach it.
+  through and rounded up. It's also from any of the reference's upright echoes behind the wear that,
+  in the trace and with the threshold added, returns half of what the wear lets reach it.
 
 ### Lining up and averaging
 - A folder's captures are its regular files and the links to them, in byte order of name. A link that

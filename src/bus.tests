@@ -3,7 +3,7 @@
 // model calls none of the program's code.
 import random
 import ./captures
-import ./cable { Cable, Loss }
+import ./cable { Cable, Lead, Loss }
 import ./echoes { Threshold }
 import ./inspection { Inspection }
 import ./lines { Sample }
@@ -46,9 +46,9 @@ fn Bus.capture(self) -> Trace {
 }
 
 // There's a connector every half metre.
-fn Bus.examine(self, faulty: Bus, is_loss_given: Bool = true) -> Inspection {
+fn Bus.examine(self, faulty: Bus, is_loss_given: Bool = true, lead: Lead = 0) -> Inspection {
   list = connectors.parse(List.filled_by(36, i => "{i / 2}.{i % 2 * 5}\n").join(""))
-  wire = Cable { rate: 1000, velocity: 0.667, loss: if is_loss_given { @loss } else { 0 } }
+  wire = Cable { rate: 1000, velocity: 0.667, loss: if is_loss_given { @loss } else { 0 }, lead }
   inspection.inspect(faulty.capture(), @capture(), list, wire, @threshold)
 }
 
@@ -294,5 +294,48 @@ test "a far end that grows, or turns over, is still a fault" (seed: Int) {
   if bus.is_heard(Joint { ..end, share: changed.share - end.share }, bus.threshold) {
     expect bus.plus(end).examine(bus.plus(changed)).faults.map(one => one.distance.units)
       == [10 * end.delay]
+  }
+}
+
+// The same bus at the end of a lead of 2 m.
+fn Bus.on_lead(self) -> Bus {
+  Bus { ..self, joints: @joints.map(joint => Joint { ..joint, delay: joint.delay + 20 }) }
+}
+
+// Adds one to three lesser faults to the lead, of those that reach the threshold.
+fn Bus.worn(self, edit rng: random.Rng) -> Bus {
+  var bus = self
+  for i in 0..1 + rng.below(3) {
+    size = rng.float() * if rng.chance(0.5) { 0.15 } else { 0.48 }
+    wear = Joint { delay: 4 + 6 * i, share: if rng.chance(0.5) { -size } else { size } }
+    if bus.is_heard(wear, @threshold) { bus = bus.plus(wear) }
+  }
+
+  bus
+}
+
+test "a sound car on a worn lead has no fault, and no connector is suspect" (seed: Int) {
+  var rng = random.new(seed)
+  bus = any_bus(edit rng).on_lead()
+  found = bus.examine(bus.worn(edit rng), lead: 2)
+  expect found.faults.is_empty()
+  expect found.checks.all(check => check.verdict is :healthy | :out_of_reach)
+}
+
+// The break may lie in the lead too. It hides what's behind it, and replaces what's at it.
+test "on a worn lead, nothing beyond a break is healthy" {
+  var rng = random.new(each(0..1000))
+  bus = any_bus(edit rng).on_lead()
+  delay = 1 + rng.below(bus.further_on(edit rng) + 40)
+  before = bus.worn(edit rng).joints.filter(joint => joint.delay < delay)
+  cut = Joint { delay, share: each(1.0, 0.6) }
+  faulty = Bus { ..bus, joints: before + [cut] }
+
+  // Echoes that overlap can add up to just what wear alone would give, as README.md says.
+  is_faint = not faulty.is_heard(cut, 2 * bus.threshold)
+  if before.any(joint => delay - joint.delay <= 2 and (joint.delay < 20 or is_faint)) { return }
+
+  for check in bus.examine(faulty, lead: 2).checks {
+    if check.connector.distance.units + 200 >= 10 * delay { expect check.verdict != :healthy }
   }
 }

@@ -5,6 +5,7 @@ import ./echoes { Echo, Polarity, Threshold }
 import ./pulse { Pulse }
 import ./reflections { Reflection }
 import ./survey { Survey }
+import ./wear { Wear }
 
 // An upright echo means that the impedance rises, and an inverted one that it falls. A fault blocks
 // the cable if too little of the pulse gets past it to test the rest.
@@ -87,6 +88,7 @@ pub spec fn Setup.is_in_lead(self, at: Int) -> Bool {
 pub data Diagnosis {
   faults: List<Fault>,  // Those to list, which leaves out the test lead's wear.
   worn: Size,           // How many of the changes, from the first, are down to that wear.
+  wear: Wear?,
 }
 
 // Finds the faults in order of distance, as far as the first that blocks the cable. What comes
@@ -114,6 +116,7 @@ pub fn diagnose(
 
   branches = healthy.branches_among(heard)
   var found = List<Fault>(), listed = List<Fault>(), worn = changes.size
+  var worn_lead: Wear? = none
   var passing = 1.0  // The share of an echo that gets through the faults so far, out and back.
   var lost = List<Echo>()  // The splices that a listed fault cancels,
   var maybe_lost = List<Echo>()  // and those that any change does, even one taken for a shadow.
@@ -140,7 +143,7 @@ pub fn diagnose(
     share = returned_share(change, passing, lost, healthy, setup)
     fault = describe(change, share >= blocking_share, healthy, setup)
     found.push(fault)
-    if fault.range.far >= 0 or may_block(change, passing, lost, healthy, setup) {
+    if fault.range.far >= 0 or may_block(change, changes, passing, lost, healthy, setup) {
       if listed.is_empty() { worn = index }
       listed.push(fault)
     }
@@ -151,25 +154,27 @@ pub fn diagnose(
     } else {
       passing *= (1.0 - share) * (1.0 - share)
     }
+
+    if listed.is_empty() { worn_lead = Wear { last: change.echo, passing } }
   }
 
-  Diagnosis { faults: listed, worn }
+  Diagnosis { faults: listed, worn, wear: worn_lead }
 }
 
-// Whether a change is a full break or short, or could be one that reads as less. One at an echo of
-// the reference's takes that echo's place, and one just behind it is dimmed by it.
+// Whether a change is a full break or short, or could be one that reads as less. An echo that's
+// close to it, in the reference or among the changes, may have cancelled or dimmed a part of it.
 fn may_block(
   change: Reflection,
+  changes: [Reflection],
   passing: F64,
   lost: [Echo],
   healthy: Survey,
   setup: Setup,
 ) -> Bool {
-  beside = healthy.reflections.filter(
-    original => reflections.are_close(change.echo, original.echo, setup.pulse.width)
-  )
-  at_most = Reflection { ..change, strength: change.strength + beside.sum(one => one.strength) }
-  returned_share(at_most, passing, lost, healthy, setup) >= blocking_share
+  strength = (changes + healthy.reflections)
+    .filter(one => reflections.are_close(change.echo, one.echo, setup.pulse.width))
+    .sum(one => one.strength + one.opposed)
+  returned_share(Reflection { ..change, strength }, passing, lost, healthy, setup) >= blocking_share
 }
 
 // How much of the pulse that reached this place came back from it.
@@ -238,9 +243,7 @@ fn is_shadow_of_wear(
       max(expected - threshold + 1, 0)
     }
 
-    reflections.are_close(change.echo, original.echo, pulse.width)
-      and change.echo.polarity() != original.echo.polarity()
-      and left >= least
+    change.opposes(original, pulse.width) and change.opposed <= original.opposed and left >= least
   })
 }
 

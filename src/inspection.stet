@@ -290,12 +290,22 @@ fn conclude(
   }
 
   found = diagnosis.faults.filter(fault => fault.reflection.echo.at <= horizon)
-  reach = find_reach(horizon, healthy, setup, threshold)
   ranges = unexplained.map(change => setup.range(change))
   prove if is_lead_quiet {
     every echo in findings.changed {
       any range in ranges { cable.covers(range, echo.at - sent.start) }
     }
+  }
+
+  // Wear leaves the reach as it is, unless that would make a connector beyond a break healthy.
+  var reach = find_reach(horizon, healthy, setup, threshold)
+  if diagnosis.wear is some(wear)
+      and wear.hides_break_from(changes, healthy, setup, threshold) is some(limit)
+      and connectors.any(
+        one => one.distance >= limit
+          and judge(one.distance, found, ranges, reach.distance) is :healthy
+      ) {
+    reach.shorten(limit, :pulse_fades)
   }
 
   checks = setup.connectors.map(connector => Check {

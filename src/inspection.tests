@@ -439,3 +439,43 @@ test "a worn lead doesn't excuse an end that's gone, or fainter than it explains
   expect run_on_lead([(10, 10), (100, 71)], [(100, 100)]) fails Refusal.end_fainter
   expect run_on_lead([(10, 10)], [(100, 100)]) fails Refusal.end_lost
 }
+
+// The splice leaves 449 thousandths, and wear of 20% leaves 287 of those.
+test "wear shortens the reach if it could put a break under the threshold" {
+  (faulty, healthy) = ([(10, 20), (50, -21)], [(50, -33)])
+  expect verdicts(run_on_lead(faulty, healthy, 140)) == [:healthy, :healthy, :healthy]
+  found = run_on_lead(faulty, healthy, 144)
+  expect found.reach == Reach { distance: 2.65, limit: :pulse_fades }
+  expect verdicts(found) == [:healthy, :healthy, :out_of_reach]
+}
+
+test "wear can leave the whole car out of reach" {
+  expect verdicts(run_on_lead([(10, 45)], threshold: 200)).all(verdict => verdict is :out_of_reach)
+}
+
+test "wear leaves the reach as it is if no healthy connector is beyond where it would end" {
+  (faulty, healthy) = ([(10, 20), (90, -21)], [(90, -33)])
+  expect run_on_lead(faulty, healthy, 144).reach == Reach { distance: 10.60, limit: :capture_ends }
+}
+
+// Wear of 30% leaves 49%, so the echo of 30% should be 15%. A break that returns 61% makes it 30%.
+test "a dimmed break can't pass for the healthy echo whose place it takes" {
+  expect verdicts(run_on_lead([(10, 30), (50, 15)], [(50, 30)])) == [:healthy, :healthy, :healthy]
+  expect verdicts(run_on_lead([(10, 30), (50, 30)], [(50, 30)]))
+    == [:healthy, :healthy, :out_of_reach]
+}
+
+// Wear of 13% leaves 45% of a break that returns 60%, and then joins it as a scrap.
+test "a break just behind wear of the other polarity is listed" {
+  expect kinds(run_on_lead([(8, -13), (12, 45)])) == [:damaged_wire]
+}
+
+// The splice's own shadow is under the threshold.
+test "a break just behind a splice isn't taken for its shadow" {
+  found = run_on_lead([(10, 14), (40, -18), (44, 11)], [(40, -24)], 66)
+  expect found.faults.map(fault => fault.distance) == [2.4]
+}
+
+test "nor is one that joins a stronger shadow" {
+  expect run_on_lead([(10, 45), (40, -9), (44, 6)], [(40, -30)]).faults.size == 1
+}

@@ -8,6 +8,7 @@ pub data Reflection {
   strength: Int,  // The size of that echo and its scraps of the same polarity, in thousandths.
   earliest: Int,  // The samples between which it may really start.
   latest: Int,
+  opposed: Int = 0,  // The size of its scraps of the other polarity.
 }
 
 pub spec fn Reflection.covers(self, at: Int) -> Bool { @earliest <= at <= @latest }
@@ -75,7 +76,12 @@ fn is_scrap_of(echo: Echo, main: Echo, pulse_width: Size) -> Bool {
 
 // A scrap could be a second fault close by, so the reflection grows to cover it.
 fn Reflection.absorb(edit self, scrap: Echo) {
-  if scrap.polarity() == @echo.polarity() { @strength += scrap.strength.abs() }
+  if scrap.polarity() == @echo.polarity() {
+    @strength += scrap.strength.abs()
+  } else {
+    @opposed += scrap.strength.abs()
+  }
+
   @earliest = min(@earliest, scrap.at)
   @latest = max(@latest, scrap.at)
 }

@@ -6,7 +6,7 @@ expect gather([main_echo], 4)
 test "scraps widen a reflection, and those of its polarity add to it" {
   scraps = [Echo { at: 105, strength: 300 }, Echo { at: 96, strength: -200 }]
   expect gather([main_echo] + scraps, 4)
-    == [Reflection { echo: main_echo, strength: 900, earliest: 96, latest: 105 }]
+    == [Reflection { echo: main_echo, strength: 900, earliest: 96, latest: 105, opposed: 200 }]
 }
 
 test "a strong echo of the other polarity stays apart, however close it is" {

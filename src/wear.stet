@@ -1,0 +1,50 @@
+// The test lead's wear isn't listed, but it dims the car's echoes, and so could hide a break.
+import ./cable { Metres }
+import ./echoes { Echo, Threshold }
+import ./faults { Setup }
+import ./reflections { Reflection }
+import ./survey { Survey }
+
+pub data Wear {
+  last: Echo,    // The furthest fault that was left out.
+  passing: F64,  // The share of an echo that gets through all of them, out and back.
+}
+
+// The first distance at which a full break could go unseen, or none if there's no such place.
+pub fn Wear.hides_break_from(
+  self,
+  changes: [Reflection],
+  healthy: Survey,
+  setup: Setup,
+  threshold: Threshold,
+) -> Metres? {
+  // Echoes that are dimmed are found just as they would be at a higher threshold.
+  raised = (F64(threshold) / @passing).ceil().to_int(threshold, echoes.max_threshold)
+    else return Metres.units(0)
+
+  var limits = healthy.reflections
+    .filter(original => @could_be_break(original, changes, healthy, setup, threshold))
+    .map(original => setup.range(original).near)
+  if healthy.fades_at(raised, setup) is some(faded) { limits.push(faded) }
+  limits.min()
+}
+
+// A dimmed break in the place of an upright echo can be within the threshold of what that echo is
+// in the reference, and then it's no change at all.
+fn Wear.could_be_break(
+  self,
+  original: Reflection,
+  changes: [Reflection],
+  healthy: Survey,
+  setup: Setup,
+  threshold: Threshold,
+) -> Bool {
+  is_behind = original.echo.at > @last.at + setup.pulse.width + 1
+  if not is_behind or original.echo.polarity() is :inverted { return false }
+
+  changed = changes
+    .filter(change => reflections.are_close(change.echo, original.echo, setup.pulse.width))
+    .sum(change => change.echo.strength.sign() * change.strength)
+  reaching = @passing * healthy.strength_at(original.echo, setup) * setup.round_trip_share(original)
+  F64(original.strength + changed + threshold) >= faults.blocking_share * reaching
+}
