@@ -102,12 +102,12 @@
   sample are added to it, whichever way up, from the difference and from the reference.
 - Wear counts as a fault before the others, for their kinds and for which of them are listed.
 - Behind wear alone, one of the reference's echoes may be fainter than the wear should leave it by less
-  than the threshold. Its open or shorted end may be fainter by what one more fault at the threshold
-  would take. Such a change has to start within a quarter of the pulse's width plus a sample of that
+  than the threshold. Its open or shorted end only has to keep over a quarter of what the wear should
+  leave. Such a change has to start within a quarter of the pulse's width plus a sample of that
   echo, and have no more scraps of the other polarity than it has. These changes, and any past that
   end, make no connector suspect.
 - The first change that wear doesn't explain is refused as a first echo is: if it's too near the
-  capture's end, or the far end is gone or fainter.
+  capture's end, or it takes away the far end's echo.
 - Wear shortens the reach only if a connector would otherwise be called healthy where it could hide a
   break. That's where too little of the pulse is left, with the threshold divided by what the wear lets
   through and rounded up. It's also from any of the reference's upright echoes behind the wear that,

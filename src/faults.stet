@@ -226,7 +226,7 @@ fn is_shadow(
 }
 
 // The connectors behind wear are called healthy, so its shadows get too little leeway to hide a
-// break in. The end gets more, since what's left of its echo shows that the pulse got through.
+// break in. The end gets more, since a full break would leave at most a quarter of its echo.
 fn is_shadow_of_wear(
   change: Reflection,
   passing: F64,
@@ -238,7 +238,7 @@ fn is_shadow_of_wear(
     left = original.strength - change.strength
     expected = (passing * F64(original.strength)).round().to_int() else panic("it's no stronger")
     least = if healthy.end == original {
-      dimmed(expected, threshold)
+      expected / 4 + 1
     } else {
       max(expected - threshold + 1, 0)
     }

@@ -433,11 +433,10 @@ test "behind wear, a splice is listed if it's a threshold fainter than it should
   expect run_on_lead([(10, 20), (30, -12)], [(30, -25)], 40).faults.size == 1
 }
 
-// Wear of 10% leaves 81%, and one more fault at the threshold leaves 71.3% of the pulse.
-test "a worn lead doesn't excuse an end that's gone, or fainter than it explains" {
-  expect run_on_lead([(10, 10), (100, 72)], [(100, 100)]).faults.is_empty()
-  expect run_on_lead([(10, 10), (100, 71)], [(100, 100)]) fails Refusal.end_fainter
-  expect run_on_lead([(10, 10)], [(100, 100)]) fails Refusal.end_lost
+// Wear of 10% leaves 81% of the end's echo, and a break would leave a quarter of that.
+test "a worn lead excuses a fainter end, but not one that's gone" {
+  expect run_on_lead([(10, 10), (100, each(81, 21))], [(100, 100)]).faults.is_empty()
+  expect run_on_lead([(10, 10), (100, each(20, 0))], [(100, 100)]) fails Refusal.end_lost
 }
 
 // The splice leaves 449 thousandths, and wear of 20% leaves 287 of those.
