@@ -2,8 +2,9 @@
 
 ## Open questions
 - Leaving out every fault in the lead would break rule 3. Is it right to keep that rule in these ways,
-  which are given in full under "The test lead"?
+  which are given in full below?
   - A full break or short in the lead is still listed, with a caution, and the exit code is 1.
+  - Wear beside the tester is refused if it could be a break that lining up has dimmed.
   - A worn lead dims the car's echoes, so it can shorten the reach.
   - A change in the car that the lead's dimming doesn't explain is listed or refused, as on a good lead.
 - Rule 3 can't be kept for a break in the lead that reads as under half, because it overlaps other wear
@@ -140,5 +141,7 @@
   means give no fault.
 - A lined-up trace doesn't match the reference if an upright echo of 25% plus the noise starts in the
   pulse or at the next sample, and the means give no fault whose range begins in the pulse.
+- Nor does it match if upright wear starts there, and the trace's gain times the pulse and that echo
+  together is 116% or more. That's a break of 45% at a gain of 80%.
 - Of several captures that can't be read or don't match, the first is named, with traces first.
 - `too near` goes by the width of the mean reference's pulse, and the distance from the tester.

@@ -6,7 +6,9 @@ import ./spline { Step, steps }
 import ./trace { Level, Trace }
 
 // A percentage. A break or a short at the tester can pass for gain, so only a drift is allowed for.
-pub type Gain = Int where 80 <= it <= 120
+pub type Gain = Int where min_gain <= it <= 120
+
+pub const min_gain = 80
 
 pub data Fit {
   delay: Int,  // In hundredths of a sample, and positive if the capture is late.

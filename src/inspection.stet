@@ -43,6 +43,8 @@ pub type Inspection {
   pub readonly noise: Int?,
   // Where the range of the reference's open or shorted end begins. The reach may stop before it.
   pub readonly far_end: Metres?,
+  // The changes that were put down to the test lead's wear.
+  pub readonly worn: List<Reflection>,
 }
   // This doesn't depend on a fault's kind, so it holds for a break that was taken for less.
   claim every check in @checks {
@@ -319,6 +321,7 @@ fn conclude(
     checks,
     noise: findings.noise,
     far_end: healthy.end.map(end => setup.range(end).near),
+    worn: copy changes[..diagnosis.worn],
   }
 }
 

@@ -53,21 +53,31 @@ pub fn inspect(
   var found =
     inspection.inspect(mean_trace.trace, mean_reference.trace, connectors, cable, threshold)
   setup = Setup { cable, pulse: mean_pulse, connectors }
-  check_each_alone(mean_trace, mean_reference, Listed { faults: found.faults, setup, threshold })
+  listed = Listed { faults: found.faults, worn: found.worn, setup, threshold }
+  check_each_alone(mean_trace, mean_reference, listed)
   found.mark_too_near(cable.distance(mean_pulse.width + 1))
   Outcome { inspection: found, fits: examined.map(one => one.fit) + healthy.map(one => one.fit) }
 }
 
 fn check_each_alone(traces: Mean, references: Mean, listed: Listed) {
   if traces.captures.size > 1 {
-    traces.refuse_any(:comes_and_goes, one => listed.misses_passing_break(one, references.trace))
+    traces.refuse_any(
+      :comes_and_goes,
+      (one, _) => listed.misses_passing_break(one, references.trace),
+    )
   }
 
   if references.captures.size > 1 {
-    references.refuse_any(:comes_and_goes, one => listed.misses_passing_break(traces.trace, one))
+    references.refuse_any(
+      :comes_and_goes,
+      (one, _) => listed.misses_passing_break(traces.trace, one),
+    )
   }
 
-  traces.refuse_any(:mismatch, one => listed.misses_dimmed_break(one, references.trace))
+  traces.refuse_any(
+    :mismatch,
+    (one, gain) => listed.misses_dimmed_break(one, gain, references.trace),
+  )
 }
 
 // The mean of a folder's lined-up captures.
@@ -112,9 +122,9 @@ fn Mean.strays(self, sent: Pulse, threshold: Threshold) -> List<Stray> {
   found
 }
 
-fn Mean.refuse_any(self, problem: Problem, has_problem: fn(Trace) -> Bool fails io.Error) {
+fn Mean.refuse_any(self, problem: Problem, has_problem: fn(Trace, Int) -> Bool fails io.Error) {
   for one in @captures {
-    if has_problem(trace.of_levels(one.levels(@levels.size))) {
+    if has_problem(trace.of_levels(one.levels(@levels.size)), one.fit.gain) {
       fail problem.about(one.capture.name)
     }
   }

@@ -29,8 +29,10 @@ fn examine(
   traces: [List<Sample>],
   references: [List<Sample>],
   threshold: Threshold = 50,
+  lead: cable.Lead = 0,
 ) -> Outcome {
-  inspect(folder("trace", traces), folder("reference", references), list, wire, threshold)
+  on_lead = Cable { ..wire, lead }
+  inspect(folder("trace", traces), folder("reference", references), list, on_lead, threshold)
 }
 
 // The complaint about a capture, if there is one.
@@ -157,6 +159,32 @@ test "unless the gain has fallen, nothing beyond a break at or beside the tester
   }
 
   expect found.checks.all(check => check.verdict != :healthy)
+}
+
+// Whether any connector is called healthy, for a trace whose gain is off.
+fn passes(planted: [(Int, Int)], gain: Int, lead: cable.Lead) -> Bool {
+  trace = shot(planted).map(sample => Sample(sample * gain / 100))
+  found = examine([trace], [shot([])], lead: lead).inspection catch _ { return false }
+  found.checks.any(check => check.verdict is :healthy)
+}
+
+test "a break that lining up has dimmed isn't taken for the lead's wear" {
+  (delay, strength, gain) = (each(0..5), each(520, 600, 1000), each(80, 85, 100, 120))
+  expect passes([(delay, strength)], gain, 1.5) == passes([(delay, strength)], gain, 0)
+}
+
+test "wear is left out of lined-up captures if it's faint, inverted or clear of the pulse" {
+  (wear, gain) = each(((2, 80), 100), ((2, -200), 120), ((6, 300), 120))
+  expect passes([wear], gain, 1.5)
+}
+
+test "a break in the lead, in one capture of two, isn't averaged into wear" {
+  var refused: BadInput? = none
+  _ = examine([shot([(8, 450)]), shot([(8, 530)])], [shot([])], lead: 1.5) catch BadInput(bad) {
+    refused = bad
+  }
+
+  expect refused == differs("trace/1")
 }
 
 // A bell and its echoes, each as a delay in samples and a share. The scope's trigger, gain,

@@ -2,15 +2,18 @@
 import io
 import ./echoes { Threshold, TooMuchEnergy }
 import ./faults { Fault, Setup }
+import ./fit
 import ./inspection { Refusal }
 import ./noise
 import ./pulse
+import ./reflections { Reflection }
 import ./signal { Difference }
 import ./template { Template }
 import ./trace { Trace }
 
-// The faults that were found in the means, and what they were found with.
-pub data Listed { faults: [Fault], setup: Setup, threshold: Threshold }
+// The faults that were found in the means, the changes that were put down to the test lead's wear,
+// and what they were found with.
+pub data Listed { faults: [Fault], worn: [Reflection], setup: Setup, threshold: Threshold }
 
 // A break of under twice the threshold, in one of two captures, reaches the threshold neither in
 // their mean nor in a difference from it. One of these traces is a capture, in place of its mean.
@@ -35,11 +38,12 @@ pub fn Listed.misses_passing_break(self, trace: Trace, reference: Trace) -> Bool
 const dimmed_break: Threshold = 250
 
 // The fit takes a part of any echo that overlaps the pulse for gain. So a break there is dimmed,
-// and a high threshold can miss what's left.
-pub fn Listed.misses_dimmed_break(self, trace: Trace, reference: Trace) -> Bool {
+// and what's left can be under a high threshold, or pass for the lead's wear.
+pub fn Listed.misses_dimmed_break(self, trace: Trace, gain: Int, reference: Trace) -> Bool {
   sent = @setup.pulse
   end = sent.start + sent.shape.size
   if @faults.any(fault => fault.reflection.earliest < end) { return false }
+  if @worn.any(change => change.echo.at <= end and could_be_break(change, gain)) { return true }
 
   changed = echoes.find(
     Difference { trace, reference },
@@ -52,6 +56,16 @@ pub fn Listed.misses_dimmed_break(self, trace: Trace, reference: Trace) -> Bool 
   // An echo that's found just behind the pulse may begin a part of a sample sooner.
   least = dimmed_break + @noise(trace, reference)
   changed.any(echo => sent.start <= echo.at <= end and echo.strength >= least)
+}
+
+// The pulse and the least that a break returns, less a little that the fit's delay can take up.
+const pulse_and_break = 1450
+
+// Whether the fit's gain and what it leaves would add up to a break, if the real gain were the
+// least.
+fn could_be_break(change: Reflection, gain: Int) -> Bool {
+  change.echo.polarity() is :upright
+    and gain * (echoes.full_strength + change.strength) >= fit.min_gain * pulse_and_break
 }
 
 fn Listed.covers(self, other: Fault) -> Bool {
