@@ -80,9 +80,23 @@ pub fn Setup.round_trip_share(self, reflection: Reflection) -> F64 {
   @cable.round_trip_share(@distance(reflection))
 }
 
-// An echo with this delay comes from before the plug, even if the pulse is 3% fast.
+// An echo that starts at this sample comes from before the plug, even if the pulse is 3% fast.
 pub spec fn Setup.is_in_lead(self, at: Int) -> Bool {
   @cable.compare(0, at - @pulse.start, 103) > 0
+}
+
+// All of a change is in the lead, or else it's at one of the reference's echoes or past its end,
+// which is where the lead's wear can show.
+pub spec fn Setup.may_be_worn(self, change: Reflection, healthy: Survey) -> Bool {
+  @is_in_lead(change.latest)
+    or is_at_own_echo(change, healthy, @pulse)
+    or (healthy.end is some(end) and change.earliest > end.latest)
+}
+
+spec fn is_at_own_echo(change: Reflection, healthy: Survey, pulse: Pulse) -> Bool {
+  any original in healthy.reflections {
+    (change.echo.at - original.echo.at).abs() <= pulse.width + 1
+  }
 }
 
 pub data Diagnosis {
@@ -104,7 +118,9 @@ pub fn diagnose(
   threshold: Threshold,
 ) -> Diagnosis {
   claim result.worn <= changes.size, result.faults.is_empty() == (result.worn == changes.size)
+  claim if result.worn < changes.size { result.faults[0].reflection == changes[result.worn] }
   claim if result.worn > 0 { setup.is_in_lead(changes[0].latest) }
+  claim every change in changes[..result.worn] { setup.may_be_worn(change, healthy) }
   claim every fault in result.faults {
     fault.access_point == connectors.nearest(setup.connectors, fault.distance)
   }
@@ -118,32 +134,42 @@ pub fn diagnose(
   var found = List<Fault>(), listed = List<Fault>(), worn = changes.size
   var worn_lead: Wear? = none
   var passing = 1.0  // The share of an echo that gets through the faults so far, out and back.
-  var lost = List<Echo>()  // The splices that a listed fault cancels,
+  var lost = List<Echo>()  // The splices that a fault cancels,
   var maybe_lost = List<Echo>()  // and those that any change does, even one taken for a shadow.
   for index, change in changes {
-    is_dimming = if listed.is_empty() {
-      is_shadow_of_wear(change, passing, healthy, setup.pulse, threshold)
+    invariant if listed.is_empty() {
+      worn == changes.size
     } else {
-      is_shadow(change, found, healthy, setup.pulse, threshold)
+      worn < index and listed[0].reflection == changes[worn]
     }
+
+    invariant index == 0 or worn == 0 or setup.is_in_lead(changes[0].latest)
+    invariant every i in 0..min(index, worn) { setup.may_be_worn(changes[i], healthy) }
 
     // A splice that only may be lost explains no more growth than the faults would let by.
     is_past_end = healthy.end is some(end) and change.earliest > end.latest
     is_explained = not found.is_empty()
       and (is_past_end
-        or is_dimming
+        or (listed.is_empty()
+          and is_shadow_of_wear(change, passing, healthy, setup.pulse, threshold))
+        or (not listed.is_empty() and is_shadow(change, found, healthy, setup.pulse, threshold))
         or is_growth(change, lost, 1.0, healthy, setup, threshold)
         or is_growth(change, maybe_lost, passing, healthy, setup, threshold))
 
     // A branch that has come off just cancels its splice's echo.
     cancelled = branches.first_where(branch => change.cancels(branch, setup.pulse.width))?.echo
     if cancelled is some(splice) { maybe_lost.push(splice) }
+    prove if is_explained and listed.is_empty() { setup.may_be_worn(change, healthy) }
     if is_explained { continue }
 
     share = returned_share(change, passing, lost, healthy, setup)
     fault = describe(change, share >= blocking_share, healthy, setup)
     found.push(fault)
-    if fault.range.far >= 0 or may_block(change, changes, passing, lost, healthy, setup) {
+    is_wear = fault.range.far < 0
+      and not fault.kind.blocks
+      and not may_block(change, changes, passing, lost, healthy, setup)
+    prove if is_wear { setup.is_in_lead(change.latest) }
+    if not is_wear {
       if listed.is_empty() { worn = index }
       listed.push(fault)
     }
@@ -161,7 +187,7 @@ pub fn diagnose(
   Diagnosis { faults: listed, worn, wear: worn_lead }
 }
 
-// Whether a change is a full break or short, or could be one that reads as less. An echo that's
+// Whether a lesser fault could be a full break or short that reads as less. An echo that's
 // close to it, in the reference or among the changes, may have cancelled or dimmed a part of it.
 fn may_block(
   change: Reflection,
@@ -199,6 +225,8 @@ fn is_growth(
   setup: Setup,
   threshold: Threshold,
 ) -> Bool {
+  claim if result { is_at_own_echo(change, healthy, setup.pulse) }
+
   not lost.is_empty()
     and healthy.reflections.any(
       original => reflections.are_close(change.echo, original.echo, setup.pulse.width)
@@ -234,6 +262,8 @@ fn is_shadow_of_wear(
   pulse: Pulse,
   threshold: Threshold,
 ) -> Bool {
+  claim if result { is_at_own_echo(change, healthy, pulse) }
+
   healthy.reflections.any(original => {
     left = original.strength - change.strength
     expected = (passing * F64(original.strength)).round().to_int() else panic("it's no stronger")

@@ -234,8 +234,22 @@ fn conclude(
     every echo in findings.changed { result.is_wary_of(echo.at - findings.sent.start, cable) }
   }
 
-  // A connector is only called healthy where a full break would have shown.
+  // If it has one, that still goes for every echo that its wear can't account for.
   spec given = Setup { cable, pulse: findings.sent, connectors }
+  claim if succeeds {
+    every echo in findings.changed {
+      (any change in result.worn { change.covers(echo.at) })
+        or (not result.faults.is_empty()
+          and result.is_wary_of(echo.at - findings.sent.start, cable))
+    }
+  }
+
+  claim if succeeds {
+    surveyed = Survey(reflections.gather(findings.own, findings.sent.width), given)
+    every change in result.worn { given.may_be_worn(change, surveyed) }
+  }
+
+  // A connector is only called healthy where a full break would have shown.
   claim if succeeds {
     surveyed = Survey(reflections.gather(findings.own, findings.sent.width), given)
     last_start = findings.size - 2 * findings.sent.shape.size
@@ -293,10 +307,14 @@ fn conclude(
 
   found = diagnosis.faults.filter(fault => fault.reflection.echo.at <= horizon)
   ranges = unexplained.map(change => setup.range(change))
-  prove if is_lead_quiet {
-    every echo in findings.changed {
-      any range in ranges { cable.covers(range, echo.at - sent.start) }
-    }
+  prove if is_lead_quiet { diagnosis.worn == 0 }
+  prove every i, change in changes {
+    i < diagnosis.worn or setup.covers(ranges[i - diagnosis.worn], change)
+  }
+
+  prove every echo in findings.changed {
+    (any change in changes[..diagnosis.worn] { change.covers(echo.at) })
+      or (any range in ranges { cable.covers(range, echo.at - sent.start) })
   }
 
   // Wear leaves the reach as it is, unless that would make a connector beyond a break healthy.
