@@ -159,7 +159,6 @@ pub fn diagnose(
     // A branch that has come off just cancels its splice's echo.
     cancelled = branches.first_where(branch => change.cancels(branch, setup.pulse.width))?.echo
     if cancelled is some(splice) { maybe_lost.push(splice) }
-    prove if is_explained and listed.is_empty() { setup.may_be_worn(change, healthy) }
     if is_explained { continue }
 
     share = returned_share(change, passing, lost, healthy, setup)

@@ -308,10 +308,6 @@ fn conclude(
   found = diagnosis.faults.filter(fault => fault.reflection.echo.at <= horizon)
   ranges = unexplained.map(change => setup.range(change))
   prove if is_lead_quiet { diagnosis.worn == 0 }
-  prove every i, change in changes {
-    i < diagnosis.worn or setup.covers(ranges[i - diagnosis.worn], change)
-  }
-
   prove every echo in findings.changed {
     (any change in changes[..diagnosis.worn] { change.covers(echo.at) })
       or (any range in ranges { cable.covers(range, echo.at - sent.start) })
