@@ -31,6 +31,17 @@ for height in 1500 30000; do
   grep Echo out | diff expected -
 done
 
+# The longest lead's wear is left out, and a break behind it counts from the plug.
+capture 30000 '200:0.1 900:-0.1 1500050:0.4' > trace
+cat > expected <<'END'
+Fault 1: full break
+  Distance      143844.77 to 152749.80 m, most likely 148297.27 m
+END
+code=0
+"$PROGRAM" trace reference connectors --rate 1000 --lead 100 > out || code=$?
+[ "$code" = 1 ] || { echo "expected exit code 1, but got $code"; exit 1; }
+grep -E '^Fault|Distance' out | diff expected -
+
 # Behind a splice, a reference has 14,000 echoes of over 2%, too many for the energy limit.
 ripples() {
   awk '{ print (NR > 500000 && NR <= 1900000 && NR % 100 < 19) ? 500 : $1 }'
