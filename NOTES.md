@@ -7,9 +7,11 @@
   - Wear beside the tester is refused if it could be a break that lining up has dimmed.
   - A worn lead dims the car's echoes, so it can shorten the reach.
   - A change in the car that the lead's dimming doesn't explain is listed or refused, as on a good lead.
-- Rule 3 can't be kept for a break in the lead that reads as under half, because it overlaps other wear
-  or a long lead's `--loss` is left out. That's the same capture as wear alone, unless the reference has
-  an echo behind it. Should every upright echo of 25% or more in the lead be listed, to narrow the gap?
+- Rule 3 can't be kept for a break in the lead that reads as under half, because it returns barely half,
+  overlaps other wear, or a long lead's `--loss` is left out. That looks like wear alone, unless the
+  reference has an echo behind it. Should every upright echo of 25% or more in the lead be listed, to
+  narrow the gap? Nor is it kept for a break of under twice the threshold that overlaps the echo of a
+  splice that wear has dimmed.
 - A fault at the tester that's left out gets no caution, so nor does a changed gain that passes for one.
   Should it?
 - A lead's echo that differs between a folder's captures is still refused. Should it be let by?
@@ -70,8 +72,8 @@
   shorted end growing fainter isn't a fault, and nor is anything past that end. Nor is another of its
   echoes growing fainter, by no more than the faults before it and one more at the threshold could
   cause, whatever the cable's loss.
-- An echo that joins a fault that isn't listed still makes the connectors from there on suspect, if
-  they're before the first listed fault's range.
+- An echo that joins an unlisted fault behind a listed one still makes the connectors from there on
+  suspect, if they're before the first listed fault's range.
 - The test's reach ends at the first of: two pulse lengths before the end of the capture, an open or
   shorted end in the reference, and where the reference's echoes and `--loss` together leave less than
   twice the threshold, rounded down to the centimetre. Each echo counts from its range's near end.
@@ -101,7 +103,7 @@
 - A fault whose range ends before the plug is *wear*, and is left out, unless it may block the cable.
   It may if it returns half of what reaches it, once all other echoes within a pulse's width plus a
   sample are added to it, whichever way up, from the difference and from the reference.
-- Wear counts as a fault before the others, for their kinds and for which of them are listed.
+- Wear counts as a listed fault does for the kinds of those behind it, and for which of them are listed.
 - Behind wear alone, one of the reference's echoes may be fainter than the wear should leave it by less
   than the threshold. Its open or shorted end only has to keep over a quarter of what the wear should
   leave. Such a change has to start within a quarter of the pulse's width plus a sample of that
