@@ -938,7 +938,10 @@ test "it starts over if a capture in a folder is rewritten at any point" with sc
 // Examines a car whose connectors count from its plug, with each sample 10 cm.
 fn run_on_lead(faulty: Shot, options: Str, healthy: Shot = Shot {}) -> CommandResult {
   list = "0 OBD-kontakt\n0,1 Gateway\n0,5 Sikringsboks\n2 A-stolpe\n3 Skjøt\n6 C-stolpe\n8 Bakluke\n10,5 Tilhenger\n"
-  (trace, reference) = (faulty.file(), healthy.file())
+  run_with(faulty.file(), healthy.file(), list, options)
+}
+
+fn run_with(trace: Str, reference: Str, list: Str, options: Str) -> CommandResult {
   files = [("trace", trace.bytes), ("reference", reference.bytes), ("list", list.bytes)]
   var answer = CommandResult {}
   scenarios.run(main, autostart: false, files: files, () => {
@@ -1153,4 +1156,70 @@ test "a fault at the tester only has its caution if it's listed" with scenarios 
   stdout = run_on_lead(Shot { planted: [(0, strength)] }, "--lead 1.5").stdout
   expect stdout.starts_with("Fault 1: full short") == (strength == -900)
   expect stdout.contains("Check the settings.") == (strength == -900)
+}
+
+// A pulse of 1000 at sample 5, and its echoes, each as its first sample and its height.
+fn car_capture(planted: [(Int, Int)]) -> Text {
+  var samples = List.filled(200, 0)
+  for (at, height) in [(5, 1000)] + planted {
+    side = height.mul_div(1, 2, :half_even) else panic("it's a small number")
+    for k, level in [side, height, side] { samples[at + k] += level }
+  }
+
+  lines_of(samples)
+}
+
+// Examines a car with a connector every 2 m. Each sample is 10 cm.
+fn run_on_car(trace: Str, reference: Str, options: Str = "--lead 3") -> CommandResult {
+  list = "0 Plug\n2 Dash\n4 Seat\n6 Pillar\n8 Boot\n"
+  run_with(trace, reference, list, options)
+}
+
+test "light wear doesn't hide a cut behind a junction that returns half" with scenarios {
+  stdout = """
+    Fault 1: damaged wire
+      Distance      4.56 to 5.45 m, most likely 5.00 m
+      Access point  Seat, at 4.00 m
+      Echo          upright, 22.0% of the pulse, at sample 85
+
+    Caution: a fault's echo overlaps the far end's, so its kind is unsure. Terminate that end.
+
+    Connectors:
+       0.00 m  healthy         Plug
+       2.00 m  out of reach    Dash
+       4.00 m  out of reach    Seat
+       6.00 m  behind a fault  Pillar
+       8.00 m  behind a fault  Boot
+
+    A fault can hide others behind it, so test again after the repair.
+    The test reaches 1.65 m, where the reference has an open or shorted end.
+
+    """
+  expect run_on_car(car_capture([(15, 60), (55, -442), (85, 221)]), car_capture([(55, -500)]))
+    == CommandResult { exit_code: 1, stdout }
+}
+
+test "light wear doesn't hide a leak that dims an open end" with scenarios {
+  healthy = car_capture([(125, 1000)])
+  found = run_on_car(car_capture([(15, 60), (125, 600)]), healthy)
+  expect found.exit_code == 2 and found.stderr.contains("fainter")
+  expect found == run_on_car(car_capture([(125, 600)]), healthy)
+}
+
+test "an open end's bounce off the lead's wear isn't a fault" with scenarios {
+  stdout = """
+    No faults found.
+
+    Connectors:
+       0.00 m  healthy         Plug
+       2.00 m  healthy         Dash
+       4.00 m  out of reach    Seat
+       6.00 m  out of reach    Pillar
+       8.00 m  out of reach    Boot
+
+    The test reaches 3.59 m, where the reference has an open or shorted end.
+
+    """
+  expect run_on_car(car_capture([(15, 240), (75, 578), (135, 138)]), car_capture([(75, 1000)]))
+    == CommandResult { stdout }
 }
