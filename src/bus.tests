@@ -339,3 +339,44 @@ test "on a worn lead, nothing beyond a break is healthy" {
     if check.connector.distance.units + 200 >= 10 * delay { expect check.verdict != :healthy }
   }
 }
+
+// The share of the pulse that the tester hears from all of the lead's wear.
+fn Bus.wear(self) -> F64 {
+  @joints.filter(joint => joint.delay < 20).sum(joint => @echo(joint).abs())
+}
+
+// A junction that returns half is the reference's end, but passes enough to show what's behind it.
+test "past the end, wear only hides a fault that's as faint as a bounce" {
+  var rng = random.new(each(0..150))
+  spliced = any_bus(edit rng).on_lead()
+  junction = Joint { delay: spliced.further_on(edit rng), share: each(0.55, -0.55) }
+  bus = spliced.plus(junction)
+  fault = Joint { delay: bus.further_on(edit rng), share: 2.0 * rng.float() - 1.0 }
+  faulty = bus.worn(edit rng).plus(fault)
+  if not faulty.is_heard(fault, bus.threshold) { return }
+
+  bounce = faulty.wear() * bus.echo(junction).abs()
+  excess = faulty.echo(fault).abs() - bounce
+  listed = bus.examine(faulty, lead: 2).faults.map(one => one.distance.units + 200)
+
+  // Each echo is measured in whole thousandths.
+  if excess > 0.002 { expect listed == [10 * fault.delay] }
+  if excess < -0.003 { expect listed.is_empty() }
+}
+
+// A leak absorbs a part of the end's echo, and returns none of its own.
+test "on a worn lead, a leak is refused if it takes a quarter of the end's echo" {
+  var rng = random.new(each(0..150))
+  spliced = any_bus(edit rng).on_lead()
+  end = Joint { delay: spliced.further_on(edit rng), share: each(1.0, -1.0) }
+  dimmed = Joint { ..end, share: end.share * rng.float() }
+  (bus, faulty) = (spliced.plus(end), spliced.worn(edit rng).plus(dimmed))
+  taken = (bus.echo(end) - faulty.echo(dimmed)).abs()
+  if faulty.wear() == 0.0 or 1000.0 * taken < F64(bus.threshold + 1) { return }
+
+  excess = faulty.echo(dimmed).abs() - 0.75 * faulty.echo(end).abs()
+  if excess > 0.005 { expect bus.examine(faulty, lead: 2).faults.is_empty() }
+  if excess < -0.003 {
+    expect bus.examine(faulty, lead: 2) fails inspection.Refusal(:end_fainter | :end_lost)
+  }
+}

@@ -85,12 +85,24 @@ pub spec fn Setup.is_in_lead(self, at: Int) -> Bool {
   @cable.compare(0, at - @pulse.start, 103) > 0
 }
 
-// All of a change is in the lead, or else it's at one of the reference's echoes or past its end,
-// which is where the lead's wear can show.
-pub spec fn Setup.may_be_worn(self, change: Reflection, healthy: Survey) -> Bool {
+// The strengths of those of these changes that are in the lead, added up.
+pub spec fn Setup.lead_strength(self, changes: [Reflection]) -> Int {
+  changes.sum(change => if @is_in_lead(change.latest) { change.strength.abs() } else { 0 })
+}
+
+// All of a change is in the lead, or else it's where the lead's wear can show. That's at one of the
+// reference's echoes, or past its end and no stronger than that end's bounce off the lead.
+pub spec fn Setup.may_be_worn(
+  self,
+  change: Reflection,
+  lead_strength: Int,
+  healthy: Survey,
+) -> Bool {
   @is_in_lead(change.latest)
     or is_at_own_echo(change, healthy, @pulse)
-    or (healthy.end is some(end) and change.earliest > end.latest)
+    or (healthy.end is some(end)
+      and change.earliest > end.latest
+      and 1000 * change.strength <= lead_strength * end.strength.abs())
 }
 
 spec fn is_at_own_echo(change: Reflection, healthy: Survey, pulse: Pulse) -> Bool {
@@ -120,7 +132,8 @@ pub fn diagnose(
   claim result.worn <= changes.size, result.faults.is_empty() == (result.worn == changes.size)
   claim if result.worn < changes.size { result.faults[0].reflection == changes[result.worn] }
   claim if result.worn > 0 { setup.is_in_lead(changes[0].latest) }
-  claim every change in changes[..result.worn] { setup.may_be_worn(change, healthy) }
+  spec in_lead = setup.lead_strength(changes)
+  claim every change in changes[..result.worn] { setup.may_be_worn(change, in_lead, healthy) }
   claim every fault in result.faults {
     fault.access_point == connectors.nearest(setup.connectors, fault.distance)
   }
@@ -144,7 +157,7 @@ pub fn diagnose(
     }
 
     invariant index == 0 or worn == 0 or setup.is_in_lead(changes[0].latest)
-    invariant every i in 0..min(index, worn) { setup.may_be_worn(changes[i], healthy) }
+    invariant every i in 0..min(index, worn) { setup.may_be_worn(changes[i], in_lead, healthy) }
 
     // A splice that only may be lost explains no more growth than the faults would let by.
     is_past_end = healthy.end is some(end) and change.earliest > end.latest

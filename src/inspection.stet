@@ -246,7 +246,8 @@ fn conclude(
 
   claim if succeeds {
     surveyed = Survey(reflections.gather(findings.own, findings.sent.width), given)
-    every change in result.worn { given.may_be_worn(change, surveyed) }
+    in_lead = given.lead_strength(reflections.gather(findings.changed, findings.sent.width))
+    every change in result.worn { given.may_be_worn(change, in_lead, surveyed) }
   }
 
   // A connector is only called healthy where a full break would have shown.
