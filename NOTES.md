@@ -68,7 +68,7 @@
   it, without any cancelled splice's dimming.
 - The reference's open or shorted end is the first of its echoes to return half of what reaches it,
   allowing for the same dimming and `--loss`.
-- No fault is listed behind a full break or short. Behind a lesser fault, the reference's open or
+- No fault is listed behind a full break or short. Behind a listed lesser fault, the reference's open or
   shorted end growing fainter isn't a fault, and nor is anything past that end. Nor is another of its
   echoes growing fainter, by no more than the faults before it and one more at the threshold could
   cause, whatever the cable's loss.
@@ -103,12 +103,14 @@
 - A fault whose range ends before the plug is *wear*, and is left out, unless it may block the cable.
   It may if it returns half of what reaches it, once all other echoes within a pulse's width plus a
   sample are added to it, whichever way up, from the difference and from the reference.
-- Wear counts as a listed fault does for the kinds of those behind it, and for which of them are listed.
+- Wear counts as a listed fault does for the kinds of those behind it, and for an echo's growth.
 - Behind wear alone, one of the reference's echoes may be fainter than the wear should leave it by less
-  than the threshold. Its open or shorted end only has to keep over a quarter of what the wear should
+  than the threshold. Its open or shorted end has to keep over three quarters of what the wear should
   leave. Such a change has to start within a quarter of the pulse's width plus a sample of that
-  echo, and have no more scraps of the other polarity than it has. These changes, and any past that
-  end, make no connector suspect.
+  echo, and have no more scraps of the other polarity than it has.
+- Behind wear alone, a change is only excused for being past that end if it's no stronger than the
+  wear's percentages, added up, of the end's echo. A change that wear explains makes no connector
+  suspect.
 - The first change that wear doesn't explain is refused as a first echo is: if it's too near the
   capture's end, or it takes away the far end's echo.
 - Wear shortens the reach only if a connector would otherwise be called healthy where it could hide a

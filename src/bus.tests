@@ -340,6 +340,9 @@ test "on a worn lead, nothing beyond a break is healthy" {
   }
 }
 
+// Like `further_on`, but clear of the lead even if there's no joint.
+fn Bus.further_in_car(self, edit rng: random.Rng) -> Size { max(@further_on(edit rng), 25) }
+
 // The share of the pulse that the tester hears from all of the lead's wear.
 fn Bus.wear(self) -> F64 {
   @joints.filter(joint => joint.delay < 20).sum(joint => @echo(joint).abs())
@@ -349,7 +352,7 @@ fn Bus.wear(self) -> F64 {
 test "past the end, wear only hides a fault that's as faint as a bounce" {
   var rng = random.new(each(0..150))
   spliced = any_bus(edit rng).on_lead()
-  junction = Joint { delay: spliced.further_on(edit rng), share: each(0.55, -0.55) }
+  junction = Joint { delay: spliced.further_in_car(edit rng), share: each(0.55, -0.55) }
   bus = spliced.plus(junction)
   fault = Joint { delay: bus.further_on(edit rng), share: 2.0 * rng.float() - 1.0 }
   faulty = bus.worn(edit rng).plus(fault)
@@ -368,7 +371,7 @@ test "past the end, wear only hides a fault that's as faint as a bounce" {
 test "on a worn lead, a leak is refused if it takes a quarter of the end's echo" {
   var rng = random.new(each(0..150))
   spliced = any_bus(edit rng).on_lead()
-  end = Joint { delay: spliced.further_on(edit rng), share: each(1.0, -1.0) }
+  end = Joint { delay: spliced.further_in_car(edit rng), share: each(1.0, -1.0) }
   dimmed = Joint { ..end, share: end.share * rng.float() }
   (bus, faulty) = (spliced.plus(end), spliced.worn(edit rng).plus(dimmed))
   taken = (bus.echo(end) - faulty.echo(dimmed)).abs()

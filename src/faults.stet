@@ -87,7 +87,7 @@ pub spec fn Setup.is_in_lead(self, at: Int) -> Bool {
 
 // The strengths of those of these changes that are in the lead, added up.
 pub spec fn Setup.lead_strength(self, changes: [Reflection]) -> Int {
-  changes.sum(change => if @is_in_lead(change.latest) { change.strength.abs() } else { 0 })
+  changes.sum(change => if @is_in_lead(change.latest) { change.strength } else { 0 })
 }
 
 // All of a change is in the lead, or else it's where the lead's wear can show. That's at one of the
@@ -102,7 +102,7 @@ pub spec fn Setup.may_be_worn(
     or is_at_own_echo(change, healthy, @pulse)
     or (healthy.end is some(end)
       and change.earliest > end.latest
-      and 1000 * change.strength <= lead_strength * end.strength.abs())
+      and 1000 * change.strength <= lead_strength * end.strength)
 }
 
 spec fn is_at_own_echo(change: Reflection, healthy: Survey, pulse: Pulse) -> Bool {
@@ -146,6 +146,7 @@ pub fn diagnose(
   branches = healthy.branches_among(heard)
   var found = List<Fault>(), listed = List<Fault>(), worn = changes.size
   var worn_lead: Wear? = none
+  var wear_strength = 0  // That of the wear's echoes, added up.
   var passing = 1.0  // The share of an echo that gets through the faults so far, out and back.
   var lost = List<Echo>()  // The splices that a fault cancels,
   var maybe_lost = List<Echo>()  // and those that any change does, even one taken for a shadow.
@@ -157,15 +158,19 @@ pub fn diagnose(
     }
 
     invariant index == 0 or worn == 0 or setup.is_in_lead(changes[0].latest)
+    invariant wear_strength <= setup.lead_strength(changes[..index])
     invariant every i in 0..min(index, worn) { setup.may_be_worn(changes[i], in_lead, healthy) }
 
+    is_side_effect = if listed.is_empty() {
+      is_bounce_off_wear(change, wear_strength, healthy)
+        or is_shadow_of_wear(change, passing, healthy, setup.pulse, threshold)
+    } else {
+      healthy.is_past_end(change) or is_shadow(change, found, healthy, setup.pulse, threshold)
+    }
+
     // A splice that only may be lost explains no more growth than the faults would let by.
-    is_past_end = healthy.end is some(end) and change.earliest > end.latest
     is_explained = not found.is_empty()
-      and (is_past_end
-        or (listed.is_empty()
-          and is_shadow_of_wear(change, passing, healthy, setup.pulse, threshold))
-        or (not listed.is_empty() and is_shadow(change, found, healthy, setup.pulse, threshold))
+      and (is_side_effect
         or is_growth(change, lost, 1.0, healthy, setup, threshold)
         or is_growth(change, maybe_lost, passing, healthy, setup, threshold))
 
@@ -181,7 +186,9 @@ pub fn diagnose(
       and not fault.kind.blocks
       and not may_block(change, changes, passing, lost, healthy, setup)
     prove if is_wear { setup.is_in_lead(change.latest) }
-    if not is_wear {
+    if is_wear {
+      wear_strength += change.strength
+    } else {
       if listed.is_empty() { worn = index }
       listed.push(fault)
     }
@@ -265,8 +272,15 @@ fn is_shadow(
   )
 }
 
+// The wear sends a part of the end's echo out again, and what comes back shows past that end.
+fn is_bounce_off_wear(change: Reflection, wear_strength: Int, healthy: Survey) -> Bool {
+  end = healthy.end else return false
+  healthy.is_past_end(change)
+    and echoes.full_strength * change.strength <= wear_strength * end.strength
+}
+
 // The connectors behind wear are called healthy, so its shadows get too little leeway to hide a
-// break in. The end gets more, since a full break would leave at most a quarter of its echo.
+// break in. The end gets a quarter, since wear that's under the threshold dims it too.
 fn is_shadow_of_wear(
   change: Reflection,
   passing: F64,
@@ -280,7 +294,7 @@ fn is_shadow_of_wear(
     left = original.strength - change.strength
     expected = (passing * F64(original.strength)).round().to_int() else panic("it's no stronger")
     least = if healthy.end == original {
-      expected / 4 + 1
+      3 * expected / 4 + 1
     } else {
       max(expected - threshold + 1, 0)
     }

@@ -415,7 +415,7 @@ test "a worn lead doesn't excuse an echo that's cut off" {
 
 // Wear of 10% leaves 81% of each echo, and a wave that the end returns bounces off it.
 test "the echoes that wear dims, and its bounces, leave a sound car healthy" {
-  found = run_on_lead([(10, 10), (30, -27), (50, 36), (90, 6)], [(30, -33), (50, 44)])
+  found = run_on_lead([(10, 10), (30, -27), (50, 36), (90, 4)], [(30, -33), (50, 44)])
   expect found.faults.is_empty()
   expect verdicts(found) == [:healthy, :healthy, :out_of_reach]
 }
@@ -433,10 +433,18 @@ test "behind wear, a splice is listed if it's a threshold fainter than it should
   expect run_on_lead([(10, 20), (30, -12)], [(30, -25)], 40).faults.size == 1
 }
 
-// Wear of 10% leaves 81% of the end's echo, and a break would leave a quarter of that.
-test "a worn lead excuses a fainter end, but not one that's gone" {
-  expect run_on_lead([(10, 10), (100, each(81, 21))], [(100, 100)]).faults.is_empty()
-  expect run_on_lead([(10, 10), (100, each(20, 0))], [(100, 100)]) fails Refusal.end_lost
+// Wear of 20% leaves 64% of the end's echo.
+test "behind wear, the end has to keep over three quarters of what it should" {
+  expect run_on_lead([(10, 20), (100, each(64, 49))], [(100, 100)]).faults.is_empty()
+  expect run_on_lead([(10, 20), (100, each(48, 26))], [(100, 100)]) fails Refusal.end_fainter
+  expect run_on_lead([(10, 20), (100, each(25, 0))], [(100, 100)]) fails Refusal.end_lost
+}
+
+// The two spots add up to 20%, whichever way up they are.
+test "wear excuses its percentages of the end's echo past that end, and no more" {
+  (worn, sign) = ([(5, 12), (12, -8), (50, -31)], each(1, -1))
+  expect run_on_lead(worn + [(90, sign * 10)], [(50, -50)]).faults.is_empty()
+  expect run_on_lead(worn + [(90, sign * 11)], [(50, -50)]).faults.size == 1
 }
 
 // The splice leaves 449 thousandths, and wear of 20% leaves 287 of those.

@@ -4,9 +4,9 @@ import ./echoes { Echo }
 
 // What came back from one place in the cable.
 pub data Reflection {
-  echo: Echo,     // The first to be subtracted, which gives the position and the polarity.
-  strength: Int,  // The size of that echo and its scraps of the same polarity, in thousandths.
-  earliest: Int,  // The samples between which it may really start.
+  echo: Echo,      // The first to be subtracted, which gives the position and the polarity.
+  strength: Size,  // The size of that echo and its scraps of the same polarity, in thousandths.
+  earliest: Int,   // The samples between which it may really start.
   latest: Int,
   opposed: Int = 0,  // The size of its scraps of the other polarity.
 }

@@ -94,6 +94,11 @@ pub fn Survey.undimmed(self, original: Reflection, lost: [Echo], setup: Setup) -
   strength
 }
 
+// Whether all of a reflection lies behind the open or shorted end.
+pub fn Survey.is_past_end(self, one: Reflection) -> Bool {
+  @end is some(end) and one.earliest > end.latest
+}
+
 // Those of these reflections that come from a splice that has a branch.
 pub fn Survey.branches_among(self, own: [Reflection]) -> List<Reflection> {
   branches = @splices.filter(splice => splice.has_branch())
