@@ -2,6 +2,7 @@
 import sim
 import tasks
 import server/scenarios { CommandResult, run_command, start_command, write_file }
+import ./noisy
 
 // A pulse at sample 10, and its echoes, each as a delay in samples and a percentage.
 fn capture(planted: [(Int, Int)]) -> Text {
@@ -1221,5 +1222,23 @@ test "an open end's bounce off the lead's wear isn't a fault" with scenarios {
 
     """
   expect run_on_car(car_capture([(15, 240), (75, 578), (135, 138)]), car_capture([(75, 1000)]))
+    == CommandResult { stdout }
+}
+
+test "noise doesn't make the connectors beyond an open end healthy" with scenarios {
+  stdout = """
+    No faults found.
+
+    Connectors:
+       0.00 m  healthy         Plug
+       2.00 m  healthy         Dash
+       4.00 m  out of reach    Seat
+       6.00 m  out of reach    Pillar
+       8.00 m  out of reach    Boot
+
+    The test reaches 3.78 m, where the reference has an open or shorted end.
+
+    """
+  expect run_on_car(noisy.trace.replace(" ", "\n"), noisy.reference.replace(" ", "\n"), "")
     == CommandResult { stdout }
 }
