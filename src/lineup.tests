@@ -275,3 +275,29 @@ test "averaging noisy captures of an unsteady fault matches the plain version" {
   answer = report.text(examine(traces, references).inspection) catch BadInput(bad) { bad.message }
   expect answer == plain_answer([("trace", lined[0]), ("reference", lined[1])], 50)
 }
+
+// A bell that's 20 samples wide, with the full echo of an open end this many samples on.
+fn noisy_bell(delay: F64, noise: F64, edit rng: random.Rng) -> List<Sample> {
+  List.filled_by(400, at => {
+    var level = noise * rng.normal()
+    for centre in [100.0, 100.0 + delay] {
+      level += F64(0.5).pow(((F64(at) - centre) / 10.0).powi(2))
+    }
+
+    Sample((1000.0 * level).round().to_int() else panic("it's a small number"))
+  })
+}
+
+test "with noise of up to 5%, a cut is found and nothing beyond an open end is healthy" {
+  var rng = random.new(each(0..8))
+  (noise, count) = each((0.03, 1), (0.04, 4), (0.05, 4))
+  [references, sound, cut] = [65.0, 65.0, 40.0].map(
+    delay => List.filled_by(count, _ => noisy_bell(delay, noise, edit rng))
+  ) else panic("there are three")
+
+  found = examine(sound, references).inspection
+  expect found.faults.is_empty()
+  expect found.checks.map(check => check.verdict) == [:healthy, :out_of_reach]
+  expect examine(cut, references).inspection.faults.map(one => (one.kind.name, one.range.has(4)))
+    == [("full_break", true)]
+}

@@ -1,3 +1,4 @@
+import math { pi }
 import random
 import ./captures
 import ./lines { Sample }
@@ -65,4 +66,50 @@ test "a pulse across the edge of a window matches the plain version" (seed: Int)
   }
 
   expect find(captures.of(samples)) == expected
+}
+
+type Form = square | arch | triangle | ringing
+
+// Its height at a share of the way through it.
+fn Form.level(self, x: F64) -> F64 {
+  if not (0.0 < x < 1.0) { return 0.0 }
+  match self {
+    :square => 1.0
+    :arch => (pi * x).sin()
+    :triangle => 1.0 - (2.0 * x - 1.0).abs()
+    :ringing => (3.0 * pi * x).sin()
+  }
+}
+
+// A pulse of `size` samples at `start`, and an open end's echo twice as many samples after its
+// last.
+fn Form.reference(self, start: Size, size: Size, noise: F64, edit rng: random.Rng) -> List<Sample> {
+  height = rng.choice([100.0, -1000.0, 20_000.0]) else panic("there's a choice")
+  List.filled_by(start + 6 * size + 200, at => {
+    x = (F64(at - start) + 0.5) / F64(size)
+    level = @level(x) + @level(x - 3.0) + noise * rng.normal()
+    Sample((height * level).round().to_int() else panic("it's a small number"))
+  })
+}
+
+test "noise of up to 5% isn't taken for more of the pulse, and takes away none that's tall" {
+  var rng = random.new(each(0..100))
+  form = each(Form.all)
+  (start, size) = (10 + rng.below(100), 12 + rng.below(70))
+  pulse = find(captures.of(form.reference(start, size, 0.01 * F64(1 + rng.below(5)), edit rng)))
+  end = pulse.start + pulse.shape.size
+
+  // A few loud samples that touch the pulse can't be told from it.
+  expect start - 8 <= pulse.start and end <= start + size + 8
+  for k in 0..size {
+    if form.level((F64(k) + 0.5) / F64(size)).abs() >= 0.5 { expect pulse.start <= start + k < end }
+  }
+}
+
+// Ending the pulse at its first gap would pass the test above.
+test "without noise, a pulse keeps its faint lobes, however early it is and whatever follows" {
+  shape: List<Sample> = [5, 6, 0, -40, -70, -100, -70, 0, 20, 0, -10, 0, 5]
+  echoes = List.filled_by(each(0, 20, 60), k => Sample([0, 60, -60][k % 3]))
+  reference = List.filled(each(1, 9), Sample(0)) + shape + List.filled(9, Sample(0)) + echoes
+  expect find(then_quiet(reference)).shape == shape.map(sample => Level(sample))
 }
