@@ -36,6 +36,9 @@
 - The pulse is cut out of the reference. It's the first thing there to reach half of the greatest
   height, out to where it stays under 5% for longer than a sample plus a quarter of the way from where
   it first reached half. It may point either way, and "upright" means the same way as the pulse.
+- Behind a sample that's under 5%, the pulse only goes on from one that's *clear of the noise*. That
+  takes a quarter of the height, or eight times the lower quartile of the sizes of the second
+  differences in the reference's last 4,096 samples, whichever is less.
 - A pulse may last for at most 65,536 samples, which keeps the search's sums within 64 bits.
 - If a trace's file changes while the program is using it, the program reads it again and starts over.
   One that's under 128 KB, or that's replaced by renaming, is used as it was when it was opened.

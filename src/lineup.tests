@@ -297,7 +297,8 @@ test "with noise of up to 5%, a cut is found and nothing beyond an open end is h
 
   found = examine(sound, references).inspection
   expect found.faults.is_empty()
-  expect found.checks.map(check => check.verdict) == [:healthy, :out_of_reach]
+  expect found.reach.limit is :reference_ends and 4 < found.reach.distance < 6.5
+  expect found.checks[1].verdict is :out_of_reach
   expect examine(cut, references).inspection.faults.map(one => (one.kind.name, one.range.has(4)))
     == [("full_break", true)]
 }

@@ -47,10 +47,11 @@ pub fn sent(reference: [Level]) -> Pulse {
 }
 
 fn edge(reference: [Level], from: Int, step: Int, height: Int) -> Int {
+  clear = min(8 * quartile_bend(reference.last_items(4096)), height / 4)
   var last_loud = from, at = from + step
   while reference.get(at) is some(level) {
     if 20 * Int(level).abs() >= height {
-      last_loud = at
+      if (at - last_loud).abs() == 1 or Int(level).abs() >= clear { last_loud = at }
     } else if (at - last_loud).abs() > 1 + (last_loud - from).abs() / 4 {
       break
     }
@@ -59,6 +60,18 @@ fn edge(reference: [Level], from: Int, step: Int, height: Int) -> Int {
   }
 
   last_loud
+}
+
+// The size of the second difference that's a quarter of the way up from the least.
+fn quartile_bend(levels: [Level]) -> Int {
+  bends = steps(steps(levels.map(level => Int(level)))).map(bend => bend.abs()).sorted()
+  if bends.is_empty() { 0 } else { bends[bends.size / 4] }
+}
+
+fn steps(levels: [Int]) -> List<Int> {
+  var found = List<Int>()
+  for at in 1..levels.size { found.push(levels[at] - levels[at - 1]) }
+  found
 }
 
 // The height at a place that's given in hundredths of a sample, times two million.

@@ -9,6 +9,9 @@ const max_size = slide.max_weights
 // A sample is quiet if it's under 1/20 of the tallest one.
 const quiet_ratio = 20
 
+// How many of the reference's last samples its noise is measured in.
+const noise_samples = 4096
+
 pub type Shape = List<Level> where 1 <= it.size <= max_size and it.any(level => level != 0)
 
 pub proof fn has_energy(shape: Shape) { claim exact.energy(shape, 0, shape.size) > 0 }
@@ -34,8 +37,9 @@ pub fn find(reference: Trace) -> Pulse {
 
   var window = Window { first: 0, levels: [] }
   rise = first_tall(reference, edit window, height) else fail reference.changed()
-  start = edge(reference, edit window, rise, -1, height)
-  end = edge(reference, edit window, rise, 1, height) + 1
+  clear = clear_of_noise(reference, height)
+  start = edge(reference, edit window, rise, -1, height, clear)
+  end = edge(reference, edit window, rise, 1, height, clear) + 1
   if start == 0 { fail Missing.cut_off }
   if end - start > max_size { fail Missing.too_long }
   if reference.size - end <= end - start { fail Missing.no_room }
@@ -64,13 +68,32 @@ pub fn Pulse.is_quiet_difference(self, difference: Level) -> Bool {
 
 fn is_tall(level: Level, height: Int) -> Bool { 2 * Int(level).abs() >= height }
 
+// About six standard deviations of the reference's noise, or a quarter of the height if that's
+// less. Noise bends a trace at every sample and echoes only at some, so it's measured by the lower
+// quartile of the bends, at the end of the capture, where the echoes have died away.
+fn clear_of_noise(reference: Trace, height: Int) -> Int {
+  tail = reference.levels(max(reference.size - noise_samples, 0), reference.size)
+  if tail.size < 3 { return 0 }
+
+  bends = List.filled_by(tail.size - 2, i => (Int(tail[i]) - 2 * tail[i + 1] + tail[i + 2]).abs())
+  min(8 * bends.sorted()[bends.size / 4], height / 4)
+}
+
 // Walks from a tall sample in one direction, and returns the pulse's last loud sample. A pulse that
 // rings is quiet each time it crosses zero, so a gap that's short for the pulse doesn't end it.
-fn edge(reference: Trace, edit window: Window, from: Int, step: Int, height: Int) -> Int {
+// Noise has such gaps too, so behind one the pulse only goes on from a sample that reaches `clear`.
+fn edge(
+  reference: Trace,
+  edit window: Window,
+  from: Int,
+  step: Int,
+  height: Int,
+  clear: Int,
+) -> Int {
   var last_loud = from, at = from + step
   while window.get(reference, at) is some(level) {
     if quiet_ratio * Int(level).abs() >= height {
-      last_loud = at
+      if at == last_loud + step or Int(level).abs() >= clear { last_loud = at }
     } else if (at - last_loud).abs() > 1 + (last_loud - from).abs() / 4 {
       break
     }

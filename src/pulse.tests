@@ -113,3 +113,12 @@ test "without noise, a pulse keeps its faint lobes, however early it is and what
   reference = List.filled(each(1, 9), Sample(0)) + shape + List.filled(9, Sample(0)) + echoes
   expect find(then_quiet(reference)).shape == shape.map(sample => Level(sample))
 }
+
+// Each bend of this noise is four times its size, and 0 is its median.
+test "behind a gap, a sample has to reach eight bends of the noise, or a quarter of the height" {
+  (noise, clear) = each((3, 96), (20, 250))
+  hiss = List.filled_by(100, i => Sample(if i % 2 == 0 { noise } else { -noise }))
+  lobe = Sample(clear - each(0, 1))
+  sent: List<Sample> = [0, 0, 50, 1000, 50, 0, -60, -lobe, -60, 0, 0, 0, 0]
+  expect find(captures.of(sent + hiss)).shape.size == if lobe == clear { 7 } else { 3 }
+}
