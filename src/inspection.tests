@@ -203,6 +203,19 @@ test "a lead-in is only refused if it differs by a tenth, and an echo overlaps t
   }
 }
 
+// Two captures with such noise often differ by a tenth at one sample.
+test "noise of 5% in the lead-in doesn't get a cut that overlaps the pulse refused" {
+  var rng = random.new(each(0..40))
+  [broken, healthy] = [1000, 0].map(echo => {
+    samples = square_capture(300, 40, [(20, 1000), (25 + rng.below(35), echo)])
+    captures.of(samples.map(sample => {
+      Sample(sample + ((50.0 * rng.normal()).round().to_int() else panic("it's a small number")))
+    }))
+  }) else panic("there are two")
+
+  expect kinds(run(broken, healthy)) == [:full_break]
+}
+
 // Inspects a trace of square pulses, against a reference with one of 10,000 at `start`. Both get
 // noise of up to 0.5%.
 fn run_squares(
