@@ -90,7 +90,7 @@
   be a real fault there. A stronger one is a fault.
 - The traces differ before the pulse if the first echo is at sample 0, or starts over a quarter of the
   pulse's width before it. They also do if that echo overlaps the pulse, and the last sample before the
-  pulse differs by a tenth of its height or more.
+  pulse differs by a tenth of its height or more, and by enough to be clear of the noise.
 - The report's cautions come in this order, each with a blank line after it:
   1. The noise before the pulse could reach the threshold.
   2. A fault's range overlaps the reference's open or shorted end, or lies beyond it.

@@ -216,6 +216,18 @@ test "noise of 5% in the lead-in doesn't get a cut that overlaps the pulse refus
   expect kinds(run(broken, healthy)) == [:full_break]
 }
 
+test "however noisy it is, a lead-in is refused if it differs by a quarter" {
+  var healthy = square_capture(150, 20, [(10, 1000)])
+  for at in 40..150 { healthy[at] = Sample([40, -40, 0, 0][at % 4]) }
+
+  var broken = copy healthy
+  broken[15..35].copy_from(healthy[15..35].map(sample => Sample(sample + 900)))
+  broken[9] = 249
+  expect kinds(run(captures.of(broken), captures.of(healthy))) == [:full_break]
+  broken[9] = 250
+  expect run(captures.of(broken), captures.of(healthy)) fails Refusal.misaligned
+}
+
 // Inspects a trace of square pulses, against a reference with one of 10,000 at `start`. Both get
 // noise of up to 0.5%.
 fn run_squares(

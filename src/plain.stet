@@ -36,18 +36,18 @@ pub fn sent(reference: [Level]) -> Pulse {
   if height == 0 { fail Missing.flat }
 
   rise = reference.find_where(level => 2 * Int(level).abs() >= height) else panic("the tallest is")
-  start = edge(reference, rise, -1, height)
-  end = edge(reference, rise, 1, height) + 1
+  clear = min(8 * quartile_bend(reference.last_items(4096)), height / 4)
+  start = edge(reference, rise, -1, height, clear)
+  end = edge(reference, rise, 1, height, clear) + 1
   if start == 0 { fail Missing.cut_off }
   if end - start > 65_536 { fail Missing.too_long }
   if reference.size - end <= end - start { fail Missing.no_room }
 
   shape = reference[start..end]
-  Pulse { start, shape, width: shape.count(level => 2 * Int(level).abs() >= height) }
+  Pulse { start, shape, width: shape.count(level => 2 * Int(level).abs() >= height), clear }
 }
 
-fn edge(reference: [Level], from: Int, step: Int, height: Int) -> Int {
-  clear = min(8 * quartile_bend(reference.last_items(4096)), height / 4)
+fn edge(reference: [Level], from: Int, step: Int, height: Int, clear: Int) -> Int {
   var last_loud = from, at = from + step
   while reference.get(at) is some(level) {
     if 20 * Int(level).abs() >= height {

@@ -19,7 +19,8 @@ pub proof fn has_energy(shape: Shape) { claim exact.energy(shape, 0, shape.size)
 pub data Pulse {
   start: Size,  // The sample at which the pulse is sent.
   shape: Shape,
-  width: Size,  // How many of its samples reach half of its height.
+  width: Size,     // How many of its samples reach half of its height.
+  clear: Int = 0,  // The level from which a sample stands clear of the reference's noise.
 }
 
 pub table Missing | message: LogLine {
@@ -45,7 +46,7 @@ pub fn find(reference: Trace) -> Pulse {
   if reference.size - end <= end - start { fail Missing.no_room }
 
   shape = Shape.of(reference.levels(start, end)) else fail reference.changed()
-  Pulse { start, shape, width: shape.count(level => is_tall(level, height)) }
+  Pulse { start, shape, width: shape.count(level => is_tall(level, height)), clear }
 }
 
 // A capture's first sample to reach half of this pulse's height, either way up.
@@ -61,9 +62,10 @@ fn first_tall(capture: Trace, edit window: Window, height: Int) -> Size? {
   at
 }
 
-// Whether two samples that differ by this much could both be quiet.
+// Whether two samples that differ by this much could both be quiet, apart from noise.
 pub fn Pulse.is_quiet_difference(self, difference: Level) -> Bool {
-  @shape.any(level => quiet_ratio * Int(difference).abs() < 2 * Int(level).abs())
+  size = Int(difference).abs()
+  size < @clear or @shape.any(level => quiet_ratio * size < 2 * Int(level).abs())
 }
 
 fn is_tall(level: Level, height: Int) -> Bool { 2 * Int(level).abs() >= height }
