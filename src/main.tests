@@ -1242,3 +1242,58 @@ test "noise doesn't make the connectors beyond an open end healthy" with scenari
   expect run_on_car(noisy.trace.replace(" ", "\n"), noisy.reference.replace(" ", "\n"), "")
     == CommandResult { stdout }
 }
+
+test "a short in the lead that returns a third isn't taken for wear" with scenarios {
+  stdout = """
+    Fault 1: partial short
+      Distance      0.00 to 0.00 m, most likely 0.00 m
+      Access point  Plug, at 0.00 m
+      Echo          inverted, 33.0% of the pulse, at sample 15
+
+    Caution: fault 1 is in the test lead, and not in the car. Replace the lead.
+
+    Connectors:
+       0.00 m  behind a fault  Plug
+       2.00 m  behind a fault  Dash
+       4.00 m  behind a fault  Seat
+       6.00 m  behind a fault  Pillar
+       8.00 m  behind a fault  Boot
+
+    A fault can hide others behind it, so test again after the repair.
+    The test reaches 15.32 m, where the capture ends.
+
+    """
+  expect run_on_car(car_capture([(15, -330)]), car_capture([]))
+    == CommandResult { exit_code: 1, stdout }
+}
+
+test "two close echoes in the lead that add up to a quarter are both listed" with scenarios {
+  stdout = """
+    Fault 1: damaged wire
+      Distance      0.00 to 0.00 m, most likely 0.00 m
+      Access point  Plug, at 0.00 m
+      Echo          upright, 14.0% of the pulse, at sample 15
+
+    Fault 2: partial short
+      Distance      0.00 to 0.00 m, most likely 0.00 m
+      Access point  Plug, at 0.00 m
+      Echo          inverted, 11.0% of the pulse, at sample 18
+
+    Caution: fault 1 is in the test lead, and not in the car. Replace the lead.
+
+    Caution: fault 2 is in the test lead, and not in the car. Replace the lead.
+
+    Connectors:
+       0.00 m  behind a fault  Plug
+       2.00 m  behind a fault  Dash
+       4.00 m  behind a fault  Seat
+       6.00 m  behind a fault  Pillar
+       8.00 m  behind a fault  Boot
+
+    A fault can hide others behind it, so test again after the repair.
+    The test reaches 15.32 m, where the capture ends.
+
+    """
+  expect run_on_car(car_capture([(15, 140), (18, -110)]), car_capture([]))
+    == CommandResult { exit_code: 1, stdout }
+}
