@@ -383,3 +383,31 @@ test "on a worn lead, a leak is refused if it takes a quarter of the end's echo"
     expect bus.examine(faulty, lead: 2) fails inspection.Refusal(:end_fainter | :end_lost)
   }
 }
+
+test "a fault in the lead is listed just if it returns a quarter of what reaches it" {
+  var rng = random.new(each(0..200))
+  bus = any_bus(edit rng).on_lead()
+  fault = Joint { delay: 4 + 6 * rng.below(3), share: each(0.6, -0.6) * rng.float() }
+  worn = bus.worn(edit rng)
+  faulty = worn.without(worn.joints.filter(joint => joint.delay == fault.delay)).plus(fault)
+
+  // Rounding could put a share that's about a quarter on either side of it.
+  if not faulty.is_heard(fault, bus.threshold) or 0.245 < fault.share.abs() < 0.255 { return }
+
+  found = bus.examine(faulty, lead: 2)
+  if fault.share.abs() < 0.25 {
+    expect found.faults.is_empty()
+  } else {
+    expect found.faults.map(one => one.distance.units + 200) == [10 * fault.delay]
+    expect found.checks.all(check => check.verdict != :healthy)
+    expect report.text(found).contains("fault 1 is in the test lead")
+  }
+}
+
+test "nothing is healthy behind a cut or a dead short just behind a worn spot" {
+  bus = Bus { joints: [], loss: 0, threshold: 50 }
+  spot = Joint { delay: 8, share: 0.04 * F64(each(-8..9)) }
+  fault = Joint { delay: 8 + each(1..6), share: each(1.0, 0.6, -0.6, -1.0) }
+  found = bus.examine(bus.plus(spot).plus(fault), lead: 2)
+  expect found.checks.all(check => check.verdict != :healthy)
+}
