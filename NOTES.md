@@ -31,6 +31,7 @@
    limits that README.md gives.
 9. A break that stands clear of the noise in any one capture is never averaged away.
 10. Without `--lead`, or with 0, no fault is left out as the lead's, and distances are from the tester.
+11. A fault found in the lead that returns a quarter or more of what reaches it is never left out.
 
 ## Other rules
 - The pulse is cut out of the reference. It's the first thing there to reach half of the greatest
@@ -103,9 +104,9 @@
 - `--lead` is from 0 to 100 m, with at most two decimals. Each range, likely distance and reach is
   worked out and rounded from the tester, and then has the lead subtracted. One that's below zero is
   printed as 0.00, but a connector at 0.00 m is judged by the real figure.
-- A fault whose range ends before the plug is *wear*, and is left out, unless it may block the cable.
-  It may if it returns half of what reaches it, once all other echoes within a pulse's width plus a
-  sample are added to it, whichever way up, from the difference and from the reference.
+- A fault whose range ends before the plug is *wear*, and is left out, unless it returns a quarter or
+  more of what reaches it. For that, all other echoes within a pulse's width plus a sample are added to
+  it, whichever way up, from the difference and from the reference. Its kind doesn't count them.
 - Wear counts as a listed fault does for the kinds of those behind it, and for an echo's growth.
 - Behind wear alone, one of the reference's echoes may be fainter than the wear should leave it by less
   than the threshold. Its open or shorted end has to keep over three quarters of what the wear should

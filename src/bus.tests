@@ -302,11 +302,11 @@ fn Bus.on_lead(self) -> Bus {
   Bus { ..self, joints: @joints.map(joint => Joint { ..joint, delay: joint.delay + 20 }) }
 }
 
-// Adds one to three lesser faults to the lead, of those that reach the threshold.
+// Adds one to three worn spots to the lead, of those that reach the threshold.
 fn Bus.worn(self, edit rng: random.Rng) -> Bus {
   var bus = self
   for i in 0..1 + rng.below(3) {
-    size = rng.float() * if rng.chance(0.5) { 0.15 } else { 0.48 }
+    size = rng.float() * if rng.chance(0.5) { 0.15 } else { 0.245 }
     wear = Joint { delay: 4 + 6 * i, share: if rng.chance(0.5) { -size } else { size } }
     if bus.is_heard(wear, @threshold) { bus = bus.plus(wear) }
   }

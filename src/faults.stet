@@ -28,6 +28,10 @@ table likely_kind(polarity: Polarity, blocks: Bool, is_at_connector: Bool) -> Ki
 // A fault blocks the cable if it returns this share of what reaches it.
 pub const blocking_share = 0.5
 
+// A fault in the test lead is only wear if it returns less than a quarter. The small margin keeps
+// rounding from letting by one that returns just that.
+const wear_share = 0.25 - 1e-9
+
 pub type Fault {
   pub readonly kind: Kind,
   pub readonly reflection: Reflection,
@@ -182,9 +186,7 @@ pub fn diagnose(
     share = returned_share(change, passing, lost, healthy, setup)
     fault = describe(change, share >= blocking_share, healthy, setup)
     found.push(fault)
-    is_wear = fault.range.far < 0
-      and not fault.kind.blocks
-      and not may_block(change, changes, passing, lost, healthy, setup)
+    is_wear = fault.range.far < 0 and not may_block(change, changes, passing, lost, healthy, setup)
     prove if is_wear { setup.is_in_lead(change.latest) }
     if is_wear {
       wear_strength += change.strength
@@ -206,8 +208,9 @@ pub fn diagnose(
   Diagnosis { faults: listed, worn, wear: worn_lead }
 }
 
-// Whether a lesser fault could be a full break or short that reads as less. An echo that's
-// close to it, in the reference or among the changes, may have cancelled or dimmed a part of it.
+// Whether a fault in the lead could be a full break or short, even if it reads as less. An echo
+// that's close to it, in the reference or among the changes, may have cancelled or dimmed a part of
+// it.
 fn may_block(
   change: Reflection,
   changes: [Reflection],
@@ -219,7 +222,7 @@ fn may_block(
   strength = (changes + healthy.reflections)
     .filter(one => reflections.are_close(change.echo, one.echo, setup.pulse.width))
     .sum(one => one.strength + one.opposed)
-  returned_share(Reflection { ..change, strength }, passing, lost, healthy, setup) >= blocking_share
+  returned_share(Reflection { ..change, strength }, passing, lost, healthy, setup) >= wear_share
 }
 
 // How much of the pulse that reached this place came back from it.

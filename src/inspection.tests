@@ -411,15 +411,26 @@ fn run_on_lead(
 
 fn kinds(inspection: Inspection) -> List<Kind> { inspection.faults.map(fault => fault.kind) }
 
-test "a fault in the lead is left out unless it returns half" {
-  (sign, kind) = each((1, Kind.full_break), (-1, Kind.full_short))
-  expect kinds(run_on_lead([(10, sign * 49)], threshold: 10)) == []
-  expect kinds(run_on_lead([(10, sign * 50)])) == [kind]
+test "a fault in the lead is left out unless it returns a quarter, and then has its usual kind" {
+  (sign, lesser, full) =
+    each((1, Kind.damaged_wire, Kind.full_break), (-1, Kind.partial_short, Kind.full_short))
+  expect kinds(run_on_lead([(10, sign * 24)], threshold: 10)) == []
+  expect kinds(run_on_lead([(10, sign * each(25, 49))])) == [lesser]
+  expect kinds(run_on_lead([(10, sign * 50)])) == [full]
 }
 
+// Wear of 20% leaves 64%.
+test "that quarter is of what the wear before it leaves" {
+  expect kinds(run_on_lead([(5, 20), (12, 15)])) == []
+  expect kinds(run_on_lead([(5, 20), (12, 16)])) == [:damaged_wire]
+}
+
+// Two worn spots, which leave 44% of an echo.
+const heavy_wear: List<(Int, Int)> = [(1, 20), (6, 11)]
+
 test "wear dims a break behind it, in the lead or in the car" {
-  expect kinds(run_on_lead([(5, 30), (each(12, 60), 25)])) == [:full_break]
-  expect kinds(run_on_lead([(5, 30), (60, 24)])) == [:damaged_wire]
+  expect kinds(run_on_lead(heavy_wear + [(each(12, 60), 22)])) == [:full_break]
+  expect kinds(run_on_lead(heavy_wear + [(60, 21)])) == [:damaged_wire]
 }
 
 // Each reads as a lesser fault. One takes an echo's place, and one is dimmed by an echo just ahead.
@@ -482,7 +493,10 @@ test "wear shortens the reach if it could put a break under the threshold" {
 }
 
 test "wear can leave the whole car out of reach" {
-  expect verdicts(run_on_lead([(10, 45)], threshold: 200)).all(verdict => verdict is :out_of_reach)
+  healthy = [(12, -20)]
+  expect verdicts(run_on_lead(healthy, healthy, 200)).all(verdict => verdict is :healthy)
+  expect verdicts(run_on_lead([(5, 24), (12, -12)], healthy, 200))
+    .all(verdict => verdict is :out_of_reach)
 }
 
 test "wear leaves the reach as it is if no healthy connector is beyond where it would end" {
@@ -490,10 +504,11 @@ test "wear leaves the reach as it is if no healthy connector is beyond where it 
   expect run_on_lead(faulty, healthy, 144).reach == Reach { distance: 10.60, limit: :capture_ends }
 }
 
-// Wear of 30% leaves 49%, so the echo of 30% should be 15%. A break that returns 61% makes it 30%.
+// The wear should leave 13% of the echo of 30%. A break that returns 68% makes it 30% again.
 test "a dimmed break can't pass for the healthy echo whose place it takes" {
-  expect verdicts(run_on_lead([(10, 30), (50, 15)], [(50, 30)])) == [:healthy, :healthy, :healthy]
-  expect verdicts(run_on_lead([(10, 30), (50, 30)], [(50, 30)]))
+  expect verdicts(run_on_lead(heavy_wear + [(50, 13)], [(50, 30)]))
+    == [:healthy, :healthy, :healthy]
+  expect verdicts(run_on_lead(heavy_wear + [(50, 30)], [(50, 30)]))
     == [:healthy, :healthy, :out_of_reach]
 }
 
@@ -509,5 +524,6 @@ test "a break just behind a splice isn't taken for its shadow" {
 }
 
 test "nor is one that joins a stronger shadow" {
-  expect run_on_lead([(10, 45), (40, -9), (44, 6)], [(40, -30)]).faults.size == 1
+  found = run_on_lead(heavy_wear + [(40, -18), (44, 6)], [(40, -40)])
+  expect found.faults.map(fault => fault.distance) == [2]
 }

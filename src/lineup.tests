@@ -174,17 +174,13 @@ test "a break that lining up has dimmed isn't taken for the lead's wear" {
 }
 
 test "wear is left out of lined-up captures if it's faint, inverted or clear of the pulse" {
-  (wear, gain) = each(((2, 80), 100), ((2, -200), 120), ((6, 300), 120))
+  (wear, gain) = each(((2, 80), 100), ((2, -200), 120), ((6, 240), 120))
   expect passes([wear], gain, 1.5)
 }
 
 test "a break in the lead, in one capture of two, isn't averaged into wear" {
-  var refused: BadInput? = none
-  _ = examine([shot([(8, 450)]), shot([(8, 530)])], [shot([])], lead: 1.5) catch BadInput(bad) {
-    refused = bad
-  }
-
-  expect refused == differs("trace/1")
+  found = examine([shot([(8, 450)]), shot([(8, 530)])], [shot([])], lead: 1.5).inspection
+  expect found.faults.size == 1 and found.checks.all(check => check.verdict is :behind_fault)
 }
 
 // A bell and its echoes, each as a delay in samples and a share. The scope's trigger, gain,

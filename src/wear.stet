@@ -20,7 +20,7 @@ pub fn Wear.hides_break_from(
 ) -> Metres? {
   // Echoes that are dimmed are found just as they would be at a higher threshold.
   raised = (F64(threshold) / @passing).ceil().to_int(threshold, echoes.max_threshold)
-    else return Metres.units(0)
+    else panic("wear reaches the threshold, and lets through over twice what it returns")
 
   var limits = healthy.reflections
     .filter(original => @could_be_break(original, changes, healthy, setup, threshold))
