@@ -183,6 +183,17 @@ test "a break in the lead, in one capture of two, isn't averaged into wear" {
   expect found.faults.size == 1 and found.checks.all(check => check.verdict is :behind_fault)
 }
 
+test "nor is a fault there that returns a quarter in just one capture" {
+  sign = each(1, -1)
+  [worn, more_worn, faulty] =
+    [200, 245, 280].map(strength => shot([(8, sign * strength)])) else panic("there are three")
+  expect examine([worn, more_worn], [shot([])], lead: 1.5).inspection.faults.is_empty()
+
+  var refused: BadInput? = none
+  _ = examine([worn, faulty], [shot([])], lead: 1.5) catch BadInput(bad) { refused = bad }
+  expect refused == differs("trace/1")
+}
+
 // A bell and its echoes, each as a delay in samples and a share. The scope's trigger, gain,
 // baseline and length all wander, and `noise` is a share of the pulse too.
 fn drifted(planted: [(F64, F64)], noise: F64, edit rng: random.Rng) -> List<Sample> {
