@@ -144,9 +144,9 @@
   difference reaches the threshold, plus what the difference's noise could pass for. The strongest of
   all such captures is named. Of equals it's the first, with traces before references.
 - Each capture is then examined in place of its folder's mean, with the threshold raised by the noise.
-  It's refused in the same words if that finds a full break that's neither in the range of a fault
-  that the means give, nor behind a full one. So it is if it finds the far end's echo gone, and the
-  means give no fault.
+  It's refused in the same words if that lists a full break, or a fault in the lead, that's neither in
+  the range of a fault that the means give, nor behind a full one. So it is if it finds the far end's
+  echo gone, and the means give no fault.
 - A lined-up trace doesn't match the reference if an upright echo of 25% plus the noise starts in the
   pulse or at the next sample, and the means give no fault whose range begins in the pulse.
 - Nor does it match if upright wear starts there, and the trace's gain times the pulse and that echo

@@ -43,6 +43,9 @@ pub type Fault {
 }
   claim @kind.polarity == @reflection.echo.polarity()
 
+// Whether its whole range lies before the car's plug.
+pub fn Fault.is_in_lead(self) -> Bool { @range.far < 0 }
+
 pub proof fn opposite_echoes_never_share_a_diagnosis(a: Fault, b: Fault) {
   claim if a.reflection.echo.strength > 0 and b.reflection.echo.strength < 0 {
     a.kind.label != b.kind.label
@@ -186,7 +189,7 @@ pub fn diagnose(
     share = returned_share(change, passing, lost, healthy, setup)
     fault = describe(change, share >= blocking_share, healthy, setup)
     found.push(fault)
-    is_wear = fault.range.far < 0 and not may_block(change, changes, passing, lost, healthy, setup)
+    is_wear = fault.is_in_lead() and not may_block(change, changes, passing, lost, healthy, setup)
     prove if is_wear { setup.is_in_lead(change.latest) }
     if is_wear {
       wear_strength += change.strength

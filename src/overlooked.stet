@@ -29,8 +29,11 @@ pub fn Listed.misses_passing_break(self, trace: Trace, reference: Trace) -> Bool
     }
   }
 
+  // A fault in the lead is only listed if it could be a break or a short.
   alone.faults.any(
-    fault => fault.kind is :full_break and fault.reflection.strength >= least and not @covers(fault)
+    fault => (fault.kind is :full_break or fault.is_in_lead())
+      and fault.reflection.strength >= least
+      and not @covers(fault)
   )
 }
 

@@ -78,7 +78,7 @@ fn cautions(inspection: Inspection) -> List<Text> {
   }
 
   for index, fault in inspection.faults {
-    if fault.range.far < 0 {
+    if fault.is_in_lead() {
       found.push("fault {index + 1} is in the test lead, and not in the car. Replace the lead.")
     }
   }
