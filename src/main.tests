@@ -1297,3 +1297,23 @@ test "two close echoes in the lead that add up to a quarter are both listed" wit
   expect run_on_car(car_capture([(15, 140), (18, -110)]), car_capture([]))
     == CommandResult { exit_code: 1, stdout }
 }
+
+test "nothing is healthy beyond a weak break at one of the reference's upright echoes"
+    with scenarios {
+  stdout = """
+    No faults found.
+
+    Connectors:
+       0.00 m  healthy         Plug
+       2.00 m  healthy         Dash
+       4.00 m  healthy         Seat
+       6.00 m  out of reach    Pillar
+       8.00 m  out of reach    Boot
+
+    The test reaches 5.62 m, where the pulse gets too faint.
+
+    """
+  splices = [(25, -333), (45, -148)]
+  expect run_on_car(car_capture(splices + [(65, 103)]), car_capture(splices + [(65, 55)]), "")
+    == CommandResult { stdout }
+}
