@@ -81,6 +81,10 @@
 - The test's reach ends at the first of: two pulse lengths before the end of the capture, an open or
   shorted end in the reference, and where the reference's echoes and `--loss` together leave less than
   twice the threshold, rounded down to the centimetre. Each echo counts from its range's near end.
+- If a connector from there on would otherwise be called healthy, the reach also ends at any of the
+  reference's upright echoes, from the pulse's start on, that could be a break. It could if, in the trace
+  and with the threshold added, it returns half of what reaches it, allowing for any wear before it. Its
+  strength in the trace is the reference's, plus the changes found within a pulse's width plus a sample.
 - Connectors that are out of reach or too near don't change the exit code.
 - Connector distances are rounded to the centimetre, and the list can't be empty. Of two connectors
   that are equally near a fault, the one on the tester's side is its access point.
@@ -119,8 +123,7 @@
   capture's end, or it takes away the far end's echo.
 - Wear shortens the reach only if a connector would otherwise be called healthy where it could hide a
   break. That's where too little of the pulse is left, with the threshold divided by what the wear lets
-  through and rounded up. It's also from any of the reference's upright echoes behind the wear that,
-  in the trace and with the threshold added, returns half of what the wear lets reach it.
+  through and rounded up.
 
 ### Lining up and averaging
 - A folder's captures are its regular files and the links to them, in byte order of name. A link that

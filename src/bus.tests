@@ -416,14 +416,14 @@ test "nothing is healthy behind a cut or a dead short just behind a worn spot" {
 test "nothing is healthy beyond a break that differs little from the joint that it replaces" {
   var rng = random.new(each(0..150))
   spliced = any_bus(edit rng).on_lead()
-  delay = each(4, 10, spliced.further_in_car(edit rng))
+  delay = each(5, 10, spliced.further_in_car(edit rng))
   (joint, cut) = (Joint { delay, share: 0.49 - 0.1 * rng.float() }, Joint { delay, share: 0.51 })
   bus = spliced.plus(joint)
   if not bus.is_heard(joint, min(bus.threshold, 20)) { return }
 
   (lead, is_worn) = each((0, false), (2, false), (2, true))
   others = if is_worn { spliced.worn(edit rng) } else { spliced }
-  faulty = others.without(others.joints.filter(other => other.delay == delay)).plus(cut)
+  faulty = others.without(others.joints.filter(other => (other.delay - delay).abs() <= 1)).plus(cut)
   for check in bus.examine(faulty, lead: Lead.units(100 * lead)).checks {
     if check.connector.distance.units + 100 * lead >= 10 * delay {
       expect check.verdict != :healthy

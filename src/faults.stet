@@ -5,7 +5,7 @@ import ./echoes { Echo, Polarity, Threshold }
 import ./pulse { Pulse }
 import ./reflections { Reflection }
 import ./survey { Survey }
-import ./wear { Wear }
+import ./wear { Spot, Wear }
 
 // An upright echo means that the impedance rises, and an inverted one that it falls. A fault blocks
 // the cable if too little of the pulse gets past it to test the rest.
@@ -121,7 +121,7 @@ spec fn is_at_own_echo(change: Reflection, healthy: Survey, pulse: Pulse) -> Boo
 pub data Diagnosis {
   faults: List<Fault>,  // Those to list, which leaves out the test lead's wear.
   worn: Size,           // How many of the changes, from the first, are down to that wear.
-  wear: Wear?,
+  wear: Wear,
 }
 
 // Finds the faults in order of distance, as far as the first that blocks the cable. What comes
@@ -152,7 +152,7 @@ pub fn diagnose(
 
   branches = healthy.branches_among(heard)
   var found = List<Fault>(), listed = List<Fault>(), worn = changes.size
-  var worn_lead: Wear? = none
+  var worn_lead = Wear {}
   var wear_strength = 0  // That of the wear's echoes, added up.
   var passing = 1.0  // The share of an echo that gets through the faults so far, out and back.
   var lost = List<Echo>()  // The splices that a fault cancels,
@@ -205,7 +205,7 @@ pub fn diagnose(
       passing *= (1.0 - share) * (1.0 - share)
     }
 
-    if listed.is_empty() { worn_lead = Wear { last: change.echo, passing } }
+    if listed.is_empty() { worn_lead.spots.push(Spot { echo: change.echo, passing }) }
   }
 
   Diagnosis { faults: listed, worn, wear: worn_lead }

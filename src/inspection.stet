@@ -314,10 +314,10 @@ fn conclude(
       or (any range in ranges { cable.covers(range, echo.at - sent.start) })
   }
 
-  // Wear leaves the reach as it is, unless that would make a connector beyond a break healthy.
+  // A place where wear or an upright echo could hide a break only ends the reach if a connector
+  // from there on would be called healthy.
   var reach = find_reach(horizon, healthy, setup, threshold)
-  if diagnosis.wear is some(wear)
-      and wear.hides_break_from(changes, healthy, setup, threshold) is some(limit)
+  if diagnosis.wear.hides_break_from(changes, healthy, setup, threshold) is some(limit)
       and connectors.any(
         one => one.distance >= limit
           and judge(one.distance, found, ranges, reach.distance) is :healthy

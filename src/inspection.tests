@@ -527,3 +527,22 @@ test "nor is one that joins a stronger shadow" {
   found = run_on_lead(heavy_wear + [(40, -18), (44, 6)], [(40, -40)])
   expect found.faults.map(fault => fault.distance) == [2]
 }
+
+test "the reach ends at an upright echo that's within the threshold of a break" {
+  trace = capture([(50, each(41, 45, 48))])
+  expect run(trace, capture([(50, 44)])).reach.limit == :capture_ends
+  found = run(trace, capture([(50, 45)]))
+  expect found.faults.is_empty()
+  expect found.reach == Reach { distance: 4.65, limit: :pulse_fades }
+}
+
+test "it doesn't end at one that's inverted, before the pulse or behind every healthy connector" {
+  both = capture([each((50, -47), (-8, 47), (120, 47))])
+  expect run(both, both).reach == Reach { distance: 12.60, limit: :capture_ends }
+}
+
+// The first spot leaves 64%, so the echo of 30% should be 19%.
+test "a break can't pass for one of the lead's own echoes between two worn spots" {
+  found = run_on_lead([(2, 20), (8, 32), (14, 5)], [(8, 30)])
+  expect verdicts(found) == [:out_of_reach, :out_of_reach, :out_of_reach]
+}

@@ -5,12 +5,16 @@ import ./faults { Setup }
 import ./reflections { Reflection }
 import ./survey { Survey }
 
-pub data Wear {
-  last: Echo,    // The furthest fault that was left out.
-  passing: F64,  // The share of an echo that gets through all of them, out and back.
+// The faults that were left out, in order of distance. A good lead has none.
+pub data Wear { spots: List<Spot> = [] }
+
+pub data Spot {
+  echo: Echo,
+  passing: F64,  // The share of an echo that gets through it and those before it, out and back.
 }
 
-// The first distance at which a full break could go unseen, or none if there's no such place.
+// The first distance at which a full break could go unseen, or none if there's no such place. There
+// can be one on a good lead too.
 pub fn Wear.hides_break_from(
   self,
   changes: [Reflection],
@@ -19,7 +23,8 @@ pub fn Wear.hides_break_from(
   threshold: Threshold,
 ) -> Metres? {
   // Echoes that are dimmed are found just as they would be at a higher threshold.
-  raised = (F64(threshold) / @passing).ceil().to_int(threshold, echoes.max_threshold)
+  passing = @spots.last()?.passing else 1.0
+  raised = (F64(threshold) / passing).ceil().to_int(threshold, echoes.max_threshold)
     else panic("wear reaches the threshold, and lets through over twice what it returns")
 
   var limits = healthy.reflections
@@ -29,8 +34,8 @@ pub fn Wear.hides_break_from(
   limits.min()
 }
 
-// A dimmed break in the place of an upright echo can be within the threshold of what that echo is
-// in the reference, and then it's no change at all.
+// A weak or dimmed break in the place of an upright echo can be within the threshold of what that
+// echo is in the reference, and then it's no change at all.
 fn Wear.could_be_break(
   self,
   original: Reflection,
@@ -39,12 +44,14 @@ fn Wear.could_be_break(
   setup: Setup,
   threshold: Threshold,
 ) -> Bool {
-  is_behind = original.echo.at > @last.at + setup.pulse.width + 1
-  if not is_behind or original.echo.polarity() is :inverted { return false }
+  is_on_cable = original.echo.at >= setup.pulse.start and not healthy.is_past_end(original)
+  if not is_on_cable or original.echo.polarity() is :inverted { return false }
 
   changed = changes
     .filter(change => reflections.are_close(change.echo, original.echo, setup.pulse.width))
     .sum(change => change.echo.strength.sign() * change.strength)
-  reaching = @passing * healthy.strength_at(original.echo, setup) * setup.round_trip_share(original)
+  before = @spots.last_where(spot => original.echo.at > spot.echo.at + setup.pulse.width + 1)
+  passing = before?.passing else 1.0
+  reaching = passing * healthy.strength_at(original.echo, setup) * setup.round_trip_share(original)
   F64(original.strength + changed + threshold) >= faults.blocking_share * reaching
 }
