@@ -1317,3 +1317,29 @@ test "nothing is healthy beyond a weak break at one of the reference's upright e
   expect run_on_car(car_capture(splices + [(65, 103)]), car_capture(splices + [(65, 55)]), "")
     == CommandResult { stdout }
 }
+
+test "a splice that wear under the threshold has dimmed is listed with a caution" with scenarios {
+  stdout = """
+    Fault 1: poor connector
+      Distance      1.65 to 2.36 m, most likely 2.00 m
+      Access point  Dash, at 2.00 m
+      Echo          upright, 5.6% of the pulse, at sample 55
+
+    Caution: fault 1 is at a splice, so its kind is unsure, and any fault behind it may be false.
+
+    Caution: a worn lead can pass for fault 1. Test again on a good lead.
+
+    Connectors:
+       0.00 m  healthy         Plug
+       2.00 m  suspect         Dash
+       4.00 m  behind a fault  Seat
+       6.00 m  behind a fault  Pillar
+       8.00 m  behind a fault  Boot
+
+    A fault can hide others behind it, so test again after the repair.
+    The test reaches 15.32 m, where the capture ends.
+
+    """
+  expect run_on_car(car_capture([(15, 45), (25, 41), (55, -277)]), car_capture([(55, -333)]))
+    == CommandResult { exit_code: 1, stdout }
+}
