@@ -430,3 +430,35 @@ test "nothing is healthy beyond a break that differs little from the joint that 
     }
   }
 }
+
+fn blames_lead(found: Inspection) -> Bool {
+  caution = "Caution: a worn lead can pass for fault 1. Test again on a good lead."
+  report.text(found).contains("{caution}\n\nConnectors:")
+}
+
+// The spots may be under the threshold, or so close that their echoes cancel.
+test "if wear that's misread gives a sound car a fault, there's a caution about the lead" {
+  var rng = random.new(each(0..400))
+  bus = any_bus(edit rng).on_lead()
+  var worn = copy bus, delay = 0
+  for _ in 0..1 + rng.below(4) {
+    delay += 1 + rng.below(4)
+    worn = worn.plus(Joint { delay, share: 0.24 * rng.float() - 0.12 })
+  }
+
+  found = bus.examine(worn, lead: 2)
+  if found.faults.first() is some(first) and first.distance > 0 { expect blames_lead(found) }
+}
+
+// A caution on every fault would pass the test above.
+test "the lead is only blamed if there is one, and the first fault is an echo that's fainter" {
+  var rng = random.new(each(0..60))
+  bus = any_bus(edit rng).on_lead()
+  joint = rng.choice(bus.joints) else return
+  (kept, lead) = (each(-0.6, 0.0, 0.15, 0.35, 0.7, 1.5), each(0, 2))
+  changed = Joint { ..joint, share: kept * joint.share }
+  found = bus.examine(bus.without([joint]).plus(changed), lead: Lead.units(100 * lead))
+  if found.faults.first()?.distance.units == 10 * joint.delay - 100 * lead {
+    expect blames_lead(found) == (lead > 0 and 0.25 < kept < 1.0)
+  }
+}
