@@ -103,6 +103,8 @@
      for it.
   4. One for each listed lesser fault whose echo is within a pulse's width plus a sample of a splice's.
   5. One for each listed fault whose whole range is in the lead.
+  6. With a `--lead` over 0, the first listed fault has the place and polarity to just cancel one of the
+     reference's echoes, but is too weak to. Echoes under the threshold are left out, as for a lost splice.
 
 ### The test lead
 - `--lead` is from 0 to 100 m, with at most two decimals. Each range, likely distance and reach is

@@ -45,6 +45,8 @@ pub type Inspection {
   pub readonly far_end: Metres?,
   // The changes that were put down to the test lead's wear.
   pub readonly worn: List<Reflection>,
+  // The first fault could be a healthy echo, dimmed by more wear than was found.
+  pub readonly first_may_be_wear: Bool,
 }
   // This doesn't depend on a fault's kind, so it holds for a break that was taken for less.
   claim every check in @checks {
@@ -330,6 +332,9 @@ fn conclude(
     verdict: judge(connector.distance, found, ranges, reach.distance),
   })
 
+  first_may_be_wear = cable.lead > 0
+    and found.first() is some(fault)
+    and heard.any(original => fault.reflection.weakens(original, sent.width))
   Inspection {
     faults: found,
     reach,
@@ -337,6 +342,7 @@ fn conclude(
     noise: findings.noise,
     far_end: healthy.end.map(end => setup.range(end).near),
     worn: copy changes[..diagnosis.worn],
+    first_may_be_wear,
   }
 }
 
@@ -354,7 +360,7 @@ fn is_misaligned(first: Echo, sent: Pulse, lead_in: Level) -> Bool {
 fn end_refusal(change: Reflection, heard: [Reflection], healthy: Survey, sent: Pulse) -> Refusal? {
   end = try heard.first_where(one => one.echo == healthy.end?.echo)
   if change.cancels(end, sent.width) { return :end_lost }
-  if change.opposes(end, sent.width) and change.strength < end.strength { return :end_fainter }
+  if change.weakens(end, sent.width) { return :end_fainter }
   none
 }
 

@@ -69,6 +69,13 @@ pub fn Reflection.cancels(self, original: Reflection, pulse_width: Size) -> Bool
   @opposes(original, pulse_width) and (@strength - original.strength).abs() <= original.strength / 4
 }
 
+// Whether it has the place and the polarity, but is too weak.
+pub fn Reflection.weakens(self, original: Reflection, pulse_width: Size) -> Bool {
+  @opposes(original, pulse_width)
+    and @strength < original.strength
+    and not @cancels(original, pulse_width)
+}
+
 fn is_scrap_of(echo: Echo, main: Echo, pulse_width: Size) -> Bool {
   is_faint = scrap_ratio * echo.strength.abs() <= main.strength.abs()
   are_close(echo, main, pulse_width) and (is_faint or echo.polarity() == main.polarity())

@@ -83,6 +83,10 @@ fn cautions(inspection: Inspection) -> List<Text> {
     }
   }
 
+  if inspection.first_may_be_wear {
+    found.push("a worn lead can pass for fault 1. Test again on a good lead.")
+  }
+
   found
 }
 
