@@ -189,7 +189,9 @@ pub fn diagnose(
     share = returned_share(change, passing, lost, healthy, setup)
     fault = describe(change, share >= blocking_share, healthy, setup)
     found.push(fault)
-    is_wear = fault.is_in_lead() and not may_block(change, changes, passing, lost, healthy, setup)
+    is_wear = fault.is_in_lead()
+      and not fault.kind.blocks
+      and not may_block(change, changes, passing, lost, healthy, setup)
     prove if is_wear { setup.is_in_lead(change.latest) }
     if is_wear {
       wear_strength += change.strength
