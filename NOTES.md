@@ -1,35 +1,26 @@
 # Notes
 
 ## Open questions
-- Leaving out every fault in the lead would break rule 3. Is it right to keep that rule in these ways,
-  which are given in full below?
-  - A full break or short in the lead is still listed, with a caution, and the exit code is 1.
-  - Wear beside the tester is refused if it could be a break that lining up has dimmed.
-  - A worn lead dims the car's echoes, so it can shorten the reach.
-  - A change in the car that the lead's dimming doesn't explain is listed or refused, as on a good lead.
-- Rule 3 can't be kept for a break in the lead that reads as under half, because it returns barely half,
-  overlaps other wear, or a long lead's `--loss` is left out. That looks like wear alone, unless the
-  reference has an echo behind it. Should every upright echo of 25% or more in the lead be listed, to
-  narrow the gap? Nor is it kept for a break of under twice the threshold that overlaps the echo of a
-  splice that wear has dimmed.
-- A fault at the tester that's left out gets no caution, so nor does a changed gain that passes for one.
-  Should it?
-- A lead's echo that differs between a folder's captures is still refused. Should it be let by?
+- If one capture of a folder has a fault of a quarter or more in the lead, and the mean has only wear
+  there, that capture is refused, to keep rule 11. Would you rather go by the mean?
 
 ## Rules that must always hold
 1. A trace that's identical to the reference yields no faults, lined up or not. It's only refused if a
    file can't be used, the reference has no usable pulse or too much energy in its own echoes, or a
    folder's captures don't agree with each other.
 2. Upright and inverted echoes are never given the same diagnosis.
-3. Nothing beyond a full break is declared healthy, even if the break was taken for a lesser fault.
+3. Nothing beyond a full break is declared healthy, even if the break was taken for a lesser fault,
+   within the limits that README.md gives.
 4. Echo positions in samples match a plain version exactly.
 5. The access point that I'm sent to is the nearest one on my list.
-6. A listed fault in the car lies inside its range, counted from the plug.
+6. A listed fault in the car lies inside its range, counted from the plug, within the limits that
+   README.md gives.
 7. A connector beyond a full break is never called healthy because the reference's counted echoes
    made that break too faint to show.
 8. A healthy splice isn't listed as a fault just because a branch before it has come off, within the
    limits that README.md gives.
-9. A break that stands clear of the noise in any one capture is never averaged away.
+9. A break that stands clear of the noise in any one capture is never averaged away, as far as all the
+   captures reach.
 10. Without `--lead`, or with 0, no fault is left out as the lead's, and distances are from the tester.
 11. A fault found in the lead that returns a quarter or more of what reaches it is never left out.
 
@@ -72,8 +63,8 @@
   it, without any cancelled splice's dimming.
 - The reference's open or shorted end is the first of its echoes to return half of what reaches it,
   allowing for the same dimming and `--loss`.
-- No fault is listed behind a full break or short. Behind a listed lesser fault, the reference's open or
-  shorted end growing fainter isn't a fault, and nor is anything past that end. Nor is another of its
+- No fault is listed behind a full break or short. Behind a listed lesser fault, the reference's open
+  or shorted end growing fainter isn't a fault, and nor is anything past that end. Nor is another of its
   echoes growing fainter, by no more than the faults before it and one more at the threshold could
   cause, whatever the cable's loss.
 - An echo that joins an unlisted fault behind a listed one still makes the connectors from there on
@@ -126,6 +117,7 @@
 - Wear shortens the reach only if a connector would otherwise be called healthy where it could hide a
   break. That's where too little of the pulse is left, with the threshold divided by what the wear lets
   through and rounded up.
+- Wear at the tester gets no caution.
 
 ### Lining up and averaging
 - A folder's captures are its regular files and the links to them, in byte order of name. A link that
