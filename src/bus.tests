@@ -111,13 +111,20 @@ test "nothing beyond a break or a short is healthy, however faint its echo is" (
   }
 }
 
-// A reach of zero would pass the test above.
+// Whether a joint's echo, once it's been rounded, may be within the threshold of a break's.
+fn Bus.is_like_break(self, joint: Joint) -> Bool {
+  shortfall = Joint { ..joint, share: 0.5 - joint.share }
+  joint.share > 0.0 and not @is_heard(shortfall, @threshold + 1)
+}
+
+// A reach of zero would pass the test above. With the fixed seed, the first joint is like a break.
 test "a healthy bus is healthy as far as a break's echo is well over the threshold" (seed: Int) {
-  var rng = random.new(seed)
+  var rng = random.new(each(seed, -22_345_963_726))
   bus = any_bus(edit rng)
   for check in bus.examine(bus).checks {
     // A splice counts from the near end of its range, which is up to 70 cm early.
     cut = Joint { delay: check.connector.distance.units / 10 + 8, share: 1.0 }
+    if bus.joints.any(joint => joint.delay < cut.delay and bus.is_like_break(joint)) { break }
     if bus.is_heard(cut, bus.threshold * 21 / 10) { expect check.verdict == :healthy }
   }
 }
