@@ -56,15 +56,7 @@ test "a pulse across the edge of a window matches the plain version" (seed: Int)
   })
 
   baseline = plain.median(samples)
-  expected = plain.sent(samples.map(sample => Level(sample - baseline))) catch problem {
-    _ = find(captures.of(samples)) catch Missing(found) {
-      expect found == problem
-      return
-    }
-
-    panic("the plain version found no pulse")
-  }
-
+  expected = plain.sent(samples.map(sample => Level(sample - baseline)))
   expect find(captures.of(samples)) == expected
 }
 
