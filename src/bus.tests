@@ -6,7 +6,6 @@ import ./captures
 import ./cable { Cable, Lead, Loss }
 import ./echoes { Threshold }
 import ./inspection { Inspection }
-import ./lines { Sample }
 import ./trace { Trace }
 import ./connectors
 import ./report
@@ -42,7 +41,7 @@ fn Bus.capture(self) -> Trace {
     for k, weight in [0.5, 1.0, 0.5] { levels[5 + delay + k] += echo * weight * height }
   }
 
-  captures.of(levels.map(level => Sample(level.round().to_int() else panic("it's a small number"))))
+  captures.of(levels.map(level => captures.nearest_sample(level)))
 }
 
 // There's a connector every half metre.

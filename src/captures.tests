@@ -1,4 +1,5 @@
-// Helpers for the tests that need a Trace or a Signal.
+// Helpers for the tests that need a Trace or a Signal, or that round a model's numbers.
+import ./cable { Metres }
 import ./lines { Sample }
 import ./plain
 import ./signal { Signal }
@@ -17,6 +18,14 @@ pub fn of(samples: [Sample], piece_bytes: Size = 400) -> Trace {
 pub fn plain_levels(samples: [Sample]) -> List<Level> {
   baseline = plain.median(samples)
   samples.map(sample => Level(sample - baseline))
+}
+
+pub fn nearest_sample(level: F64) -> Sample {
+  Sample(level.round().to_int() else panic("a model's levels fit in a sample"))
+}
+
+pub fn nearest_centimetre(metres: F64) -> Metres {
+  Metres.from_float(metres, :half_up) else panic("a model's cable is a few metres long")
 }
 
 // A signal in memory. Its bound on the norm is `looseness` times the tightest there can be.

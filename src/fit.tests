@@ -106,7 +106,7 @@ fn any_bell(centre: F64, spread: F64, height: F64, edit rng: random.Rng) -> List
   List.filled_by(60, at => {
     x = (F64(at) - centre) / spread
     level = height * ((-x * x / 2.0).exp() + if at > 0 { noise * (rng.float() - 0.5) } else { 0.0 })
-    Sample(level.round().to_int() else panic("it's a small number"))
+    captures.nearest_sample(level)
   })
 }
 

@@ -208,9 +208,9 @@ test "noise of 5% in the lead-in doesn't get a cut that overlaps the pulse refus
   var rng = random.new(each(0..40))
   [broken, healthy] = [1000, 0].map(echo => {
     samples = square_capture(300, 40, [(20, 1000), (25 + rng.below(35), echo)])
-    captures.of(samples.map(sample => {
-      Sample(sample + ((50.0 * rng.normal()).round().to_int() else panic("it's a small number")))
-    }))
+    captures.of(
+      samples.map(sample => Sample(sample + captures.nearest_sample(50.0 * rng.normal())))
+    )
   }) else panic("there are two")
 
   expect kinds(run(broken, healthy)) == [:full_break]

@@ -206,7 +206,7 @@ fn drifted(planted: [(F64, F64)], noise: F64, edit rng: random.Rng) -> List<Samp
       if x.abs() < 5.0 { level += share * (-x * x / 2.0).exp() }
     }
 
-    Sample((baseline + height * level).round().to_int() else panic("it's a small number"))
+    captures.nearest_sample(baseline + height * level)
   })
 }
 
@@ -218,7 +218,7 @@ test "a wandering trigger and gain add no fault, and hide none" (seed: Int) {
   references = List.filled_by(1 + rng.below(3), _ => drifted([splice], 0.004, edit rng))
   traces = List.filled_by(1 + rng.below(3), _ => drifted([splice, (delay, share)], 0.004, edit rng))
   found = examine(traces, references).inspection
-  metres = cable.Metres.from_float(delay / 10.0, :half_up) else panic("it's a small number")
+  metres = captures.nearest_centimetre(delay / 10.0)
   expect found.faults.size == Int(share != 0.0)
   expect found.faults.all(fault => fault.range.has(metres) and fault.kind.blocks == (share > 0.5))
   expect (found.checks[1].verdict is :healthy) == (share == 0.0)
@@ -291,7 +291,7 @@ fn noisy_bell(delay: F64, noise: F64, edit rng: random.Rng) -> List<Sample> {
       level += F64(0.5).pow(((F64(at) - centre) / 10.0).powi(2))
     }
 
-    Sample((1000.0 * level).round().to_int() else panic("it's a small number"))
+    captures.nearest_sample(1000.0 * level)
   })
 }
 

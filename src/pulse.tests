@@ -80,7 +80,7 @@ fn Form.reference(self, start: Size, size: Size, noise: F64, edit rng: random.Rn
   List.filled_by(start + 6 * size + 200, at => {
     x = (F64(at - start) + 0.5) / F64(size)
     level = @level(x) + @level(x - 3.0) + noise * rng.normal()
-    Sample((height * level).round().to_int() else panic("it's a small number"))
+    captures.nearest_sample(height * level)
   })
 }
 

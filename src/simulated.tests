@@ -1,11 +1,10 @@
 // Tests the whole inspection on simulated cables, whose echoes bounce, blur, fall between samples
 // and come with noise. The simulation works from the physics, and calls none of the program's code.
 import random
-import ./captures
-import ./cable { Cable, Lead, Metres }
+import ./captures { nearest_centimetre, nearest_sample }
+import ./cable { Cable, Lead }
 import ./connectors { Connector }
 import ./inspection { Inspection }
-import ./lines { Sample }
 import ./trace { Trace }
 
 // A resistance in the wire, or across the pair. It returns `share` of a wave, and passes the rest.
@@ -71,12 +70,8 @@ fn Rig.capture(self, added: [Defect], edit rng: random.Rng) -> Trace {
       if x.abs() < 5.0 { level += arrival.height / blur * (-x * x / 2.0).exp() }
     }
 
-    Sample((baseline + level * @height).round().to_int() else panic("it's a small number"))
+    nearest_sample(baseline + level * @height)
   }))
-}
-
-fn to_metres(metres: F64) -> Metres {
-  Metres.from_float(metres, :half_up) else panic("it's a small number")
 }
 
 // The splices are in the reference too, and those that are lost are only there. Each defect's
@@ -90,7 +85,8 @@ fn examine(
 ) -> Inspection {
   var rig = any_rig(edit rng)
   rig.healthy.extend(splices)
-  list = connector_metres.map(metres => Connector { distance: to_metres(metres), name: "" })
+  list =
+    connector_metres.map(metres => Connector { distance: nearest_centimetre(metres), name: "" })
   inspection.inspect(
     rig.capture(added, edit rng),
     rig.capture(lost, edit rng),
@@ -121,7 +117,7 @@ test "one defect is one fault of its kind, whose range holds it" (damage: Damage
   found = examine([Defect { metres, share: damage.share }], edit rng)
   expect found.faults.size == 1
   expect damage.kinds.contains(found.faults[0].kind.name)
-  expect found.faults[0].range.has(to_metres(metres))
+  expect found.faults[0].range.has(nearest_centimetre(metres))
 }
 
 test "a break is found behind a lesser fault" (seed: Int) {
@@ -131,7 +127,7 @@ test "a break is found behind a lesser fault" (seed: Int) {
   found = examine([lesser, Defect { metres, share: 1.0 }], edit rng)
   expect found.faults.map(fault => fault.kind.blocks) == [false, true]
   expect found.faults[1].kind == :full_break
-  expect found.faults[1].range.has(to_metres(metres))
+  expect found.faults[1].range.has(nearest_centimetre(metres))
 }
 
 test "whatever else is wrong, nothing beyond a break is healthy" (seed: Int) {
@@ -149,7 +145,7 @@ test "whatever else is wrong, nothing beyond a break is healthy" (seed: Int) {
   found = examine(others + [Defect { metres, share: 1.0 }], edit rng)
   expect not found.faults.is_empty()
   for check in found.checks {
-    if check.connector.distance >= to_metres(metres) { expect check.verdict != :healthy }
+    if check.connector.distance >= nearest_centimetre(metres) { expect check.verdict != :healthy }
   }
 }
 
@@ -163,7 +159,7 @@ test "a cut or a dead short behind a splice is one full fault" (seed: Int) {
   damage = each(Damage.cut, Damage.crushed)
   found = examine([Defect { metres, share: damage.share }], edit rng, [splice])
   expect found.faults.map(fault => fault.kind.name) == [damage.kinds]
-  expect found.faults[0].range.has(to_metres(metres))
+  expect found.faults[0].range.has(nearest_centimetre(metres))
 }
 
 test "however many splices there are, nothing beyond a break is healthy" (seed: Int) {
@@ -171,7 +167,7 @@ test "however many splices there are, nothing beyond a break is healthy" (seed: 
   splices = List.filled_by(rng.below(6), i => splice_at(1.5 * F64(i) + uniform(edit rng, 1.5, 2.0)))
   metres = uniform(edit rng, 1.5 * F64(splices.size) + 1.5, 11.0)
   for check in examine([Defect { metres, share: 1.0 }], edit rng, splices).checks {
-    if check.connector.distance >= to_metres(metres) { expect check.verdict != :healthy }
+    if check.connector.distance >= nearest_centimetre(metres) { expect check.verdict != :healthy }
   }
 }
 
@@ -180,8 +176,8 @@ test "a branch that has come off doesn't put a fault at the next splice" (seed: 
   lost = splice_at(uniform(edit rng, 2.0, 6.0))
   next = splice_at(uniform(edit rng, lost.metres + 2.0, 12.0))
   found = examine([], edit rng, [next], [lost])
-  expect found.faults[0].range.has(to_metres(lost.metres))
-  expect not found.faults.any(fault => fault.range.has(to_metres(next.metres)))
+  expect found.faults[0].range.has(nearest_centimetre(lost.metres))
+  expect not found.faults.any(fault => fault.range.has(nearest_centimetre(next.metres)))
 }
 
 // One or two small echoes in a lead of 2.5 m, whose ranges end before the plug.
@@ -215,5 +211,5 @@ test "behind a worn lead, a defect's range from the plug holds it" (damage: Dama
 
   found = examine(wear + [defect], edit rng, lead: 2.5)
   expect damage.kinds.contains(found.faults[0].kind.name)
-  expect found.faults[0].range.has(to_metres(metres))
+  expect found.faults[0].range.has(nearest_centimetre(metres))
 }
