@@ -5,19 +5,7 @@ import ./faults { Kind }
 import ./lines { Sample }
 import ./plain
 import ./report
-
-// A capture in which each sample is 10 cm, and a pulse is sent at sample 10. Each echo is a
-// distance in samples and a percentage.
-fn capture(planted: [(Int, Int)]) -> Trace {
-  var samples = List.filled(150, Sample(0))
-  for (delay, percent) in [(0, 100)] + planted {
-    for k, weight in [2, 7, 10, 7, 2] {
-      if 10 + delay + k < samples.size { samples[10 + delay + k] += i32(percent * weight) }
-    }
-  }
-
-  captures.of(samples)
-}
+import ./scopes { Scope, bump, square }
 
 fn run(
   trace: Trace,
@@ -28,7 +16,7 @@ fn run(
   list = connectors.parse("2\n4\n6\n11\n20")
   wire = Cable { rate: 1000, velocity: 0.667, loss }
   if reference is some(given) { return inspect(trace, given, list, wire, threshold) }
-  inspect(trace, capture([]), list, wire, threshold)
+  inspect(trace, bump.trace(), list, wire, threshold)
 }
 
 fn verdicts(inspection: Inspection) -> List<Verdict> {
@@ -36,53 +24,44 @@ fn verdicts(inspection: Inspection) -> List<Verdict> {
 }
 
 test "a healthy cable is healthy as far as the capture goes" {
-  inspection = run(capture([(20, 8)]), capture([(20, 8)]))
+  inspection = run(bump.trace([(20, 80)]), bump.trace([(20, 80)]))
   expect inspection.faults.is_empty()
   expect inspection.reach == Reach { distance: 12.60, limit: :capture_ends }
   expect verdicts(inspection) == [:healthy, :healthy, :healthy, :healthy, :out_of_reach]
 }
 
 test "nothing beyond a break or a short is tested" {
-  expect verdicts(run(capture([(40, each(95, -95))])))
+  expect verdicts(run(bump.trace([(40, each(950, -950))])))
     == [:healthy, :suspect, :blocked, :blocked, :blocked]
 }
 
 test "nothing behind a lesser fault is healthy" {
-  expect verdicts(run(capture([(30, 20), (80, 60)])))
+  expect verdicts(run(bump.trace([(30, 200), (80, 600)])))
     == [:healthy, :behind_fault, :behind_fault, :blocked, :blocked]
 }
 
 test "only a healthy connector is too near, up to and at the limit" {
-  var inspection = run(capture([(60, 20)]))
+  var inspection = run(bump.trace([(60, 200)]))
   centimetres = each(399, 400, 3000)
   second: Verdict = if centimetres < 400 { :healthy } else { :too_near }
   inspection.mark_too_near(Metres.units(centimetres))
   expect verdicts(inspection) == [:too_near, second, :suspect, :behind_fault, :behind_fault]
 }
 
-// Like `capture`, with a coded pulse that can tell echoes apart within its own width.
-fn coded_capture(planted: [(Int, Int)]) -> Trace {
-  var samples = List.filled(150, Sample(0))
-  for (delay, percent) in [(0, 100)] + planted {
-    for k, weight in [10, 10, 10, -10, -10, 10, -10] {
-      samples[10 + delay + k] += i32(percent * weight)
-    }
-  }
-
-  captures.of(samples)
-}
+// A pulse that can tell echoes apart within its own width.
+const coded = Scope { ..bump, shape: [1000, 1000, 1000, -1000, -1000, 1000, -1000] }
 
 // The echo at 3.70 m joins the one at 4.50 m, which isn't listed since it's behind the short.
 test "nothing is healthy beyond an echo that joins a fault that isn't listed" {
   list = connectors.parse("3.5\n3.8\n4")
   wire = Cable { rate: 1000, velocity: 0.667, loss: 0 }
-  found = inspect(coded_capture([(37, 55), (44, -60), (45, 70)]), coded_capture([]), list, wire, 50)
+  found = inspect(coded.trace([(37, 550), (44, -600), (45, 700)]), coded.trace(), list, wire, 50)
   expect found.faults.map(fault => (fault.kind.name, fault.range.near)) == [("full_short", 3.87)]
   expect verdicts(found) == [:healthy, :suspect, :suspect]
 }
 
 test "a break that's in the reference too doesn't make what's beyond it healthy" {
-  broken = capture([(50, 95)])
+  broken = bump.trace([(50, 950)])
   inspection = run(broken, broken)
   expect inspection.faults.is_empty()
   expect inspection.reach == Reach { distance: 4.65, limit: :reference_ends }
@@ -90,112 +69,102 @@ test "a break that's in the reference too doesn't make what's beyond it healthy"
 }
 
 test "a break that's too far off to hear doesn't make what's beyond it healthy" {
-  inspection = run(capture([(100, 1)]), loss: 2)
+  inspection = run(bump.trace([(100, 10)]), loss: 2)
   expect inspection.faults.is_empty()
   expect inspection.reach.limit == :pulse_fades
   expect verdicts(inspection) == [:healthy, :healthy, :out_of_reach, :out_of_reach, :out_of_reach]
 }
 
 test "a break that absorbs the pulse isn't taken for a short at the open end" {
-  open_ended = capture([(120, 90)])
-  expect run(capture([]), open_ended) fails Refusal.end_lost
-  expect run(capture([(120, -90)]), open_ended).faults.map(fault => fault.kind) == [:full_short]
+  open_ended = bump.trace([(120, 900)])
+  expect run(bump.trace(), open_ended) fails Refusal.end_lost
+  expect run(bump.trace([(120, -900)]), open_ended).faults.map(fault => fault.kind) == [:full_short]
 }
 
 test "an end is fainter, lost or faulty by how much of its echo the change takes" {
   sign = each(1, -1)
-  ended = capture([(120, sign * 80)])
-  expect run(capture([(120, sign * each(75, 21))]), ended) fails Refusal.end_fainter
-  expect run(capture([(120, sign * each(20, -20))]), ended) fails Refusal.end_lost
-  expect run(capture([(120, sign * each(-21, 85))]), ended).faults.size == 1
+  ended = bump.trace([(120, sign * 800)])
+  expect run(bump.trace([(120, sign * each(750, 210))]), ended) fails Refusal.end_fainter
+  expect run(bump.trace([(120, sign * each(200, -200))]), ended) fails Refusal.end_lost
+  expect run(bump.trace([(120, sign * each(-210, 850))]), ended).faults.size == 1
 }
 
 test "a change is only taken for a fainter end within a quarter of a width and a sample of it" {
-  open_ended = capture([(120, 90)])
-  expect run(capture([(120, 90), (each(119, 121), -20)]), open_ended) fails Refusal.end_fainter
-  expect run(capture([(120, 90), (each(118, 122), -20)]), open_ended).faults.size == 1
+  open_ended = bump.trace([(120, 900)])
+  expect run(bump.trace([(120, 900), (each(119, 121), -200)]), open_ended) fails Refusal.end_fainter
+  expect run(bump.trace([(120, 900), (each(118, 122), -200)]), open_ended).faults.size == 1
 }
 
 test "a fainter end isn't refused behind a fault that's found" {
-  found = run(capture([(20, 10), (120, 73)]), capture([(120, 90)]))
+  found = run(bump.trace([(20, 100), (120, 730)]), bump.trace([(120, 900)]))
   expect found.faults.map(fault => fault.distance) == [2]
 }
 
 test "the reference's echoes count down to 2%, or to a lower threshold" {
-  (percent, threshold, kind) =
-    each((2, 50, "full break"), (1, 50, "poor connector"), (1, 10, "full break"))
-  splices = [(10, percent), (20, percent)]
-  inspection = run(capture(splices + [(60, 49)]), capture(splices), threshold: threshold)
+  (strength, threshold, kind) =
+    each((20, 50, "full break"), (10, 50, "poor connector"), (10, 10, "full break"))
+  splices = [(10, strength), (20, strength)]
+  inspection = run(bump.trace(splices + [(60, 490)]), bump.trace(splices), threshold: threshold)
   expect inspection.faults.map(fault => fault.kind.label) == [kind]
 }
 
 test "an open end behind a splice can be lost too" {
-  expect run(capture([(30, -33)]), capture([(30, -33), (90, 44)])) fails Refusal.end_lost
+  expect run(bump.trace([(30, -330)]), bump.trace([(30, -330), (90, 440)])) fails Refusal.end_lost
 }
 
 test "an end's scraps under the threshold don't hide that it's lost" {
-  blurred = capture([(120, 60), (124, 25)])
-  expect run(capture([]), blurred, threshold: 300) fails Refusal.end_lost
+  blurred = bump.trace([(120, 600), (124, 250)])
+  expect run(bump.trace(), blurred, threshold: 300) fails Refusal.end_lost
 }
 
 test "nor do a splice's" {
-  blurred = capture([(30, -25), (34, -12), (70, -10)])
-  expect run(capture([(70, -25)]), blurred, threshold: 140).faults.size == 1
+  blurred = bump.trace([(30, -250), (34, -120), (70, -100)])
+  expect run(bump.trace([(70, -250)]), blurred, threshold: 140).faults.size == 1
 }
 
 test "an end under the threshold causes no refusal" {
-  inspection = run(capture([(30, -33), (90, -2)]), capture([(30, -33), (90, 44)]), threshold: 450)
+  inspection =
+    run(bump.trace([(30, -330), (90, -20)]), bump.trace([(30, -330), (90, 440)]), threshold: 450)
   expect inspection.faults.size == 1
 }
 
 test "a fault at the tester's own plug is at zero" {
-  inspection = run(capture([(0, each(100, -100))]))
+  inspection = run(bump.trace([(0, each(1000, -1000))]))
   expect inspection.faults.map(fault => fault.distance) == [0]
   expect verdicts(inspection).all(verdict => verdict is :blocked)
 }
 
 expect run(captures.of([0, 0])) fails Refusal.sizes_differ
-expect run(capture([(0, 300)])) fails Refusal.too_different
-expect run(capture([(0, -100), (each(1, 2), 100)])) fails Refusal.misaligned
-expect run(capture([(0, -100), (each(-2, -1), 100)])) fails Refusal.misaligned
-expect run(capture([(each(131..139), 100)])) fails Refusal.echo_cut_off
-
-// A capture of square pulses, each given as its first sample and its height.
-fn square_capture(size: Size, width: Size, planted: [(Int, Int)]) -> List<Sample> {
-  var samples = List.filled(size, Sample(0))
-  for (at, height) in planted {
-    for edit sample in samples[at..at + width] { sample += i32(height) }
-  }
-
-  samples
-}
+expect run(bump.trace([(0, 3000)])) fails Refusal.too_different
+expect run(bump.trace([(0, -1000), (each(1, 2), 1000)])) fails Refusal.misaligned
+expect run(bump.trace([(0, -1000), (each(-2, -1), 1000)])) fails Refusal.misaligned
+expect run(bump.trace([(each(131..139), 1000)])) fails Refusal.echo_cut_off
 
 test "a wide pulse that's sent early isn't taken for a fault" {
-  (early, healthy) = (square_capture(400, 40, [(4, 1000)]), square_capture(400, 40, [(8, 1000)]))
-  expect run(captures.of(early), captures.of(healthy)) fails Refusal.misaligned
+  scope = square(width: 40, height: 1000, start: 8, size: 400)
+  expect run(scope.drifted(late: -4).trace(), scope.trace()) fails Refusal.misaligned
 }
 
 // Its first sample is too low to show in the lead-in.
 test "a sloping pulse that's sent early isn't taken for a fault" {
-  both = [1, 2].map(
-    start => captures.of(square_capture(150, 15, List.filled_by(15, k => (start + k, 100))))
-  )
-  expect run(both[0], both[1]) fails Refusal.misaligned
+  triangle = List.filled_by(29, k => 100 * (15 - (k - 14).abs()))
+  scope = Scope { shape: triangle, start: 2, size: 150 }
+  expect run(scope.drifted(late: -1).trace(), scope.trace()) fails Refusal.misaligned
 }
 
 // The pulse and its echo fill most of the trace, so its median is the echo's height.
 test "a break in a capture that's mostly loud isn't taken for a short" {
-  broken = square_capture(110, 30, [(5, 1000), (39, 950)])
-  healthy = square_capture(110, 30, [(5, 1000)])
-  expect run(captures.of(broken), captures.of(healthy)) fails Refusal.misaligned
+  scope = square(width: 30, height: 1000, start: 5, size: 110)
+  expect run(scope.trace([(34, 950)]), scope.trace()) fails Refusal.misaligned
 }
 
 test "a lead-in is only refused if it differs by a tenth, and an echo overlaps the pulse" {
   (level, delay, is_refused) =
     each((100, 4, true), (-100, 4, true), (99, 4, false), (100, 5, false))
-  var samples = square_capture(150, 5, [(10, 1000), (10 + delay, 900)])
+  scope = square(width: 5, height: 1000, start: 10, size: 150)
+  var samples = scope.samples([(delay, 900)])
   samples[9] = i32(level)
-  (trace, healthy) = (captures.of(samples), captures.of(square_capture(150, 5, [(10, 1000)])))
+  (trace, healthy) = (captures.of(samples), scope.trace())
   if is_refused {
     expect run(trace, healthy) fails Refusal.misaligned
   } else {
@@ -206,8 +175,9 @@ test "a lead-in is only refused if it differs by a tenth, and an echo overlaps t
 // Two captures with such noise often differ by a tenth at one sample.
 test "noise of 5% in the lead-in doesn't get a cut that overlaps the pulse refused" {
   var rng = random.new(each(0..40))
-  [broken, healthy] = [1000, 0].map(echo => {
-    samples = square_capture(300, 40, [(20, 1000), (25 + rng.below(35), echo)])
+  scope = square(width: 40, height: 1000, start: 20, size: 300)
+  [broken, healthy] = [1000, 0].map(strength => {
+    samples = scope.samples([(5 + rng.below(35), strength)])
     captures.of(
       samples.map(sample => Sample(sample + captures.nearest_sample(50.0 * rng.normal())))
     )
@@ -217,7 +187,7 @@ test "noise of 5% in the lead-in doesn't get a cut that overlaps the pulse refus
 }
 
 test "however noisy it is, a lead-in is refused if it differs by a quarter" {
-  var healthy = square_capture(150, 20, [(10, 1000)])
+  var healthy = square(width: 20, height: 1000, start: 10, size: 150).samples()
   for at in 40..150 { healthy[at] = Sample([40, -40, 0, 0][at % 4]) }
 
   var broken = copy healthy
@@ -228,30 +198,23 @@ test "however noisy it is, a lead-in is refused if it differs by a quarter" {
   expect run(captures.of(broken), captures.of(healthy)) fails Refusal.misaligned
 }
 
-// Inspects a trace of square pulses, against a reference with one of 10,000 at `start`. Both get
-// noise of up to 0.5%.
-fn run_squares(
-  size: Size,
-  width: Size,
-  start: Int,
-  planted: [(Int, Int)],
-  edit rng: random.Rng,
-) -> Inspection {
-  both = [square_capture(size, width, planted), square_capture(size, width, [(start, 10_000)])]
-  noisy =
-    both.map(samples => captures.of(samples.map(sample => Sample(sample + rng.below(101) - 50))))
-  run(noisy[0], noisy[1])
+// Both captures get noise of up to 50, which is 0.5% of a pulse of 10,000.
+fn run_with_noise(trace: [Sample], reference: [Sample], edit rng: random.Rng) -> Inspection {
+  run(with_noise(trace, edit rng), with_noise(reference, edit rng))
+}
+
+fn with_noise(samples: [Sample], edit rng: random.Rng) -> Trace {
+  captures.of(samples.map(sample => Sample(sample + rng.below(101) - 50)))
 }
 
 test "a healthy cable has no fault, however early its pulse is sent" (seed: Int) {
   var rng = random.new(seed)
   width = 1 + rng.below(50)
   start = 2 + rng.below(each(1 + width / 4, 2 * width))
-  early = start - 1 - rng.below(min(start - 1, each(1 + width / 4, start)))
-  found = run_squares(300, width, start, [(early, 10_000)], edit rng) catch Refusal(:misaligned) {
-    return
-  }
-
+  early = 1 + rng.below(min(start - 1, each(1 + width / 4, start)))
+  scope = square(width, height: 10_000, start: start, size: 300)
+  trace = scope.drifted(late: -early).samples()
+  found = run_with_noise(trace, scope.samples(), edit rng) catch Refusal(:misaligned) { return }
   expect found.faults.is_empty()
 }
 
@@ -265,17 +228,17 @@ test "a changed gain or a late trigger never gives a fault without a caution" (s
   start = 2 + rng.below(width)
   late = each(0, 1 + rng.below(1 + width / 4), 1 + rng.below(width))
   height = each(10_000, 1000 + rng.below(19_000))
-  found = run_squares(300, width, start, [(start + late, height)], edit rng) catch Refusal(_) {
-    return
-  }
-
+  trace = square(width, height, start + late, size: 300).samples()
+  reference = square(width, height: 10_000, start: start, size: 300).samples()
+  found = run_with_noise(trace, reference, edit rng) catch Refusal(_) { return }
   expect has_settings_caution(found) == not found.faults.is_empty()
 }
 
 // A range allows for two samples here, so it begins at the tester for an echo that's two from it.
 test "a fault that can't be at the tester gets no such caution" {
   delay = each(0..6)
-  expect has_settings_caution(run(capture([(delay, each(20, 90, -20, -90))]))) == (delay <= 2)
+  expect has_settings_caution(run(bump.trace([(delay, each(200, 900, -200, -900))])))
+    == (delay <= 2)
 }
 
 test "a full fault has its own kind, unless a capture that's mostly loud is refused" (seed: Int) {
@@ -284,10 +247,11 @@ test "a full fault has its own kind, unless a capture that's mostly loud is refu
   start = 1 + rng.below(each(1 + width / 4, 2 * width))
   delay = each(0, rng.below(2 * width))
   size = start + delay + 2 * width + 1 + rng.below(2 * width)
-  (height, kind) = each((9000, Kind.full_break), (-9000, Kind.full_short))
-  planted = [(start, 10_000), (start + delay, height)]
-  found = run_squares(size, width, start, planted, edit rng) catch Refusal(:misaligned) {
-    expect 2 * square_capture(size, width, planted).count(sample => sample > 0) >= size
+  (strength, kind) = each((900, Kind.full_break), (-900, Kind.full_short))
+  scope = square(width, height: 10_000, start: start, size: size)
+  trace = scope.samples([(delay, strength)])
+  found = run_with_noise(trace, scope.samples(), edit rng) catch Refusal(:misaligned) {
+    expect 2 * trace.count(sample => sample > 0) >= size
     return
   }
 
@@ -295,12 +259,13 @@ test "a full fault has its own kind, unless a capture that's mostly loud is refu
 }
 
 test "a reference with a train of pulses is refused" {
-  train = capture(List.filled_by(6, i => (20 + 20 * i, 100)))
+  train = bump.trace(List.filled_by(6, i => (20 + 20 * i, 1000)))
   expect run(train, train) fails Refusal.noisy_reference
 }
 
 test "a train of echoes under the threshold isn't refused" {
-  train = capture(List.filled_by(5, i => (10 + 10 * i, if i < 4 { 100 } else { 95 })) + [(60, 40)])
+  train =
+    bump.trace(List.filled_by(5, i => (10 + 10 * i, if i < 4 { 1000 } else { 950 })) + [(60, 400)])
   expect run(train, train, threshold: 410).faults.is_empty()
   expect run(train, train, threshold: 400) fails Refusal.noisy_reference
 }
@@ -349,21 +314,14 @@ fn plain_search(trace: [Sample], reference: [Sample], threshold: Threshold) -> F
   }
 }
 
-// A square pulse of `width` samples at sample 10, and echoes that each have a sample and a
-// strength. The search's first tile has the pulse and is always read, so this has a second.
-fn two_tiles(width: Size, planted: [(Int, Int)]) -> List<Sample> {
-  var samples = List.filled(5000, Sample(0))
-  for (at, strength) in [(10, 1000)] + planted {
-    for edit sample in samples[at..at + width] { sample += i32(10 * strength) }
-  }
-
-  samples
-}
+// The search's first tile has the pulse and is always read, so these captures have a second.
+fn two_tiles(width: Size) -> Scope { square(width, height: 10_000, start: 10, size: 5000) }
 
 // A pulse of one sample has the tightest bound there can be, so any less skips these echoes.
 test "an echo that just reaches the threshold is found, whichever trace it comes from" {
   (in_trace, in_reference) = each((50, 0), (0, -50), (25, -25), (-49, 1), (-1, 49))
-  (trace, reference) = (two_tiles(1, [(4600, in_trace)]), two_tiles(1, [(4600, in_reference)]))
+  trace = two_tiles(1).samples([(4590, in_trace)])
+  reference = two_tiles(1).samples([(4590, in_reference)])
   found = search(captures.of(trace), captures.of(reference), 50)
   expect found.changed == [Echo { at: 4600, strength: in_trace - in_reference }]
   expect found == plain_search(trace, reference, 50)
@@ -371,7 +329,7 @@ test "an echo that just reaches the threshold is found, whichever trace it comes
 
 test "an echo of the reference's own that just counts is found" {
   (strength, threshold) = each((20, 50), (-20, 50), (10, 10))
-  reference = captures.of(two_tiles(1, [(4600, strength)]))
+  reference = two_tiles(1).trace([(4590, strength)])
   expect search(reference, reference, threshold).own == [Echo { at: 4600, strength }]
 }
 
@@ -382,17 +340,19 @@ test "the search of two traces, with their real bounds, matches the plain versio
   threshold: Threshold = 10 + rng.below(60)
   var in_trace = List<(Int, Int)>(), in_reference = List<(Int, Int)>()
   for _ in 0..1 + rng.below(2) {
-    at = if rng.chance(0.3) { 4070 + rng.below(50) } else { 4400 + rng.below(550) }
+    delay = if rng.chance(0.3) { 4060 + rng.below(50) } else { 4390 + rng.below(550) }
     sign = 2 * rng.below(2) - 1
     own = if rng.chance(0.5) { 19 + rng.below(3) } else { rng.below(threshold) }
-    in_reference.push((at, -sign * own))
-    in_trace.push((at, sign * (threshold - own + rng.below(3) - 1)))
+    in_reference.push((delay, -sign * own))
+    in_trace.push((delay, sign * (threshold - own + rng.below(3) - 1)))
   }
 
   noise = rng.below(3)
   captured = [in_trace, in_reference].map(planted => {
     baseline = rng.below(4000) - 2000
-    two_tiles(width, planted).map(sample => Sample(sample + baseline + rng.below(noise + 1)))
+    two_tiles(width)
+      .samples(planted)
+      .map(sample => Sample(sample + baseline + rng.below(noise + 1)))
   })
 
   (trace, reference) = (captures.of(captured[0]), captures.of(captured[1], 100 + rng.below(2000)))
@@ -406,7 +366,7 @@ fn run_on_lead(
   threshold: Threshold = 50,
 ) -> Inspection {
   wire = Cable { rate: 1000, velocity: 0.667, loss: 0, lead: 2 }
-  inspect(capture(faulty), capture(healthy), connectors.parse("0\n2\n6"), wire, threshold)
+  inspect(bump.trace(faulty), bump.trace(healthy), connectors.parse("0\n2\n6"), wire, threshold)
 }
 
 fn kinds(inspection: Inspection) -> List<Kind> { inspection.faults.map(fault => fault.kind) }
@@ -414,78 +374,78 @@ fn kinds(inspection: Inspection) -> List<Kind> { inspection.faults.map(fault => 
 test "a fault in the lead is left out unless it returns a quarter, and then has its usual kind" {
   (sign, lesser, full) =
     each((1, Kind.damaged_wire, Kind.full_break), (-1, Kind.partial_short, Kind.full_short))
-  expect kinds(run_on_lead([(10, sign * 24)], threshold: 10)) == []
-  expect kinds(run_on_lead([(10, sign * each(25, 49))])) == [lesser]
-  expect kinds(run_on_lead([(10, sign * 50)])) == [full]
+  expect kinds(run_on_lead([(10, sign * 240)], threshold: 10)) == []
+  expect kinds(run_on_lead([(10, sign * each(250, 490))])) == [lesser]
+  expect kinds(run_on_lead([(10, sign * 500)])) == [full]
 }
 
 // Wear of 20% leaves 64%.
 test "that quarter is of what the wear before it leaves" {
-  expect kinds(run_on_lead([(5, 20), (12, 15)])) == []
-  expect kinds(run_on_lead([(5, 20), (12, 16)])) == [:damaged_wire]
+  expect kinds(run_on_lead([(5, 200), (12, 150)])) == []
+  expect kinds(run_on_lead([(5, 200), (12, 160)])) == [:damaged_wire]
 }
 
 // Two worn spots, which leave 44% of an echo.
-const heavy_wear: List<(Int, Int)> = [(1, 20), (6, 11)]
+const heavy_wear: List<(Int, Int)> = [(1, 200), (6, 110)]
 
 test "wear dims a break behind it, in the lead or in the car" {
-  expect kinds(run_on_lead(heavy_wear + [(each(12, 60), 22)])) == [:full_break]
-  expect kinds(run_on_lead(heavy_wear + [(60, 21)])) == [:damaged_wire]
+  expect kinds(run_on_lead(heavy_wear + [(each(12, 60), 220)])) == [:full_break]
+  expect kinds(run_on_lead(heavy_wear + [(60, 210)])) == [:damaged_wire]
 }
 
 // Each reads as a lesser fault. One takes an echo's place, and one is dimmed by an echo just ahead.
 test "a break at one of the lead's own echoes is listed" {
-  (own, faulty) = each((20, [(10, 30), (10, 30)]), (-33, [(10, -33), (12, 44)]))
+  (own, faulty) = each((200, [(10, 300), (10, 300)]), (-330, [(10, -330), (12, 440)]))
   found = run_on_lead(faulty, [(10, own)])
   expect kinds(found) == [:damaged_wire]
   expect verdicts(found) == [:behind_fault, :behind_fault, :behind_fault]
 }
 
 test "wear at one of the lead's own echoes is left out" {
-  expect verdicts(run_on_lead([(10, 20)], [(10, 12)])) == [:healthy, :healthy, :healthy]
+  expect verdicts(run_on_lead([(10, 200)], [(10, 120)])) == [:healthy, :healthy, :healthy]
 }
 
 test "a worn lead doesn't excuse an echo that's cut off" {
-  expect run_on_lead([(10, 8), (135, 80)]) fails Refusal.echo_cut_off
+  expect run_on_lead([(10, 80), (135, 800)]) fails Refusal.echo_cut_off
 }
 
 // Wear of 10% leaves 81% of each echo, and a wave that the end returns bounces off it.
 test "the echoes that wear dims, and its bounces, leave a sound car healthy" {
-  found = run_on_lead([(10, 10), (30, -27), (50, 36), (90, 4)], [(30, -33), (50, 44)])
+  found = run_on_lead([(10, 100), (30, -270), (50, 360), (90, 40)], [(30, -330), (50, 440)])
   expect found.faults.is_empty()
   expect verdicts(found) == [:healthy, :healthy, :out_of_reach]
 }
 
 // The cut leaves the branch to carry the pulse on, so it just cancels the splice's echo.
 test "a cut at a faint splice isn't taken for the shadow of wear" {
-  found = run_on_lead([(10, 8), (30, -28)], [(30, -33), (50, -15)])
+  found = run_on_lead([(10, 80), (30, -280)], [(30, -330), (50, -150)])
   expect found.faults.map(fault => fault.distance) == [3]
   expect verdicts(found) == [:healthy, :healthy, :behind_fault]
 }
 
 // Wear of 20% leaves 16% of the splice's 25%.
 test "behind wear, a splice is listed if it's a threshold fainter than it should be" {
-  expect run_on_lead([(10, 20), (30, -12)], [(30, -25)], 41).faults.is_empty()
-  expect run_on_lead([(10, 20), (30, -12)], [(30, -25)], 40).faults.size == 1
+  expect run_on_lead([(10, 200), (30, -120)], [(30, -250)], 41).faults.is_empty()
+  expect run_on_lead([(10, 200), (30, -120)], [(30, -250)], 40).faults.size == 1
 }
 
 // Wear of 20% leaves 64% of the end's echo.
 test "behind wear, the end has to keep over three quarters of what it should" {
-  expect run_on_lead([(10, 20), (100, each(64, 49))], [(100, 100)]).faults.is_empty()
-  expect run_on_lead([(10, 20), (100, each(48, 26))], [(100, 100)]) fails Refusal.end_fainter
-  expect run_on_lead([(10, 20), (100, each(25, 0))], [(100, 100)]) fails Refusal.end_lost
+  expect run_on_lead([(10, 200), (100, each(640, 490))], [(100, 1000)]).faults.is_empty()
+  expect run_on_lead([(10, 200), (100, each(480, 260))], [(100, 1000)]) fails Refusal.end_fainter
+  expect run_on_lead([(10, 200), (100, each(250, 0))], [(100, 1000)]) fails Refusal.end_lost
 }
 
 // The two spots add up to 20%, whichever way up they are.
 test "wear excuses its percentages of the end's echo past that end, and no more" {
-  (worn, sign) = ([(5, 12), (12, -8), (50, -31)], each(1, -1))
-  expect run_on_lead(worn + [(90, sign * 10)], [(50, -50)]).faults.is_empty()
-  expect run_on_lead(worn + [(90, sign * 11)], [(50, -50)]).faults.size == 1
+  (worn, sign) = ([(5, 120), (12, -80), (50, -310)], each(1, -1))
+  expect run_on_lead(worn + [(90, sign * 100)], [(50, -500)]).faults.is_empty()
+  expect run_on_lead(worn + [(90, sign * 110)], [(50, -500)]).faults.size == 1
 }
 
 // The splice leaves 449 thousandths, and wear of 20% leaves 287 of those.
 test "wear shortens the reach if it could put a break under the threshold" {
-  (faulty, healthy) = ([(10, 20), (50, -21)], [(50, -33)])
+  (faulty, healthy) = ([(10, 200), (50, -210)], [(50, -330)])
   expect verdicts(run_on_lead(faulty, healthy, 140)) == [:healthy, :healthy, :healthy]
   found = run_on_lead(faulty, healthy, 144)
   expect found.reach == Reach { distance: 2.65, limit: :pulse_fades }
@@ -493,56 +453,56 @@ test "wear shortens the reach if it could put a break under the threshold" {
 }
 
 test "wear can leave the whole car out of reach" {
-  healthy = [(12, -20)]
+  healthy = [(12, -200)]
   expect verdicts(run_on_lead(healthy, healthy, 200)).all(verdict => verdict is :healthy)
-  expect verdicts(run_on_lead([(5, 24), (12, -12)], healthy, 200))
+  expect verdicts(run_on_lead([(5, 240), (12, -120)], healthy, 200))
     .all(verdict => verdict is :out_of_reach)
 }
 
 test "wear leaves the reach as it is if no healthy connector is beyond where it would end" {
-  (faulty, healthy) = ([(10, 20), (90, -21)], [(90, -33)])
+  (faulty, healthy) = ([(10, 200), (90, -210)], [(90, -330)])
   expect run_on_lead(faulty, healthy, 144).reach == Reach { distance: 10.60, limit: :capture_ends }
 }
 
 // The wear should leave 13% of the echo of 30%. A break that returns 68% makes it 30% again.
 test "a dimmed break can't pass for the healthy echo whose place it takes" {
-  expect verdicts(run_on_lead(heavy_wear + [(50, 13)], [(50, 30)]))
+  expect verdicts(run_on_lead(heavy_wear + [(50, 130)], [(50, 300)]))
     == [:healthy, :healthy, :healthy]
-  expect verdicts(run_on_lead(heavy_wear + [(50, 30)], [(50, 30)]))
+  expect verdicts(run_on_lead(heavy_wear + [(50, 300)], [(50, 300)]))
     == [:healthy, :healthy, :out_of_reach]
 }
 
 // Wear of 13% leaves 45% of a break that returns 60%, and then joins it as a scrap.
 test "a break just behind wear of the other polarity is listed" {
-  expect kinds(run_on_lead([(8, -13), (12, 45)])) == [:damaged_wire]
+  expect kinds(run_on_lead([(8, -130), (12, 450)])) == [:damaged_wire]
 }
 
 // The splice's own shadow is under the threshold.
 test "a break just behind a splice isn't taken for its shadow" {
-  found = run_on_lead([(10, 14), (40, -18), (44, 11)], [(40, -24)], 66)
+  found = run_on_lead([(10, 140), (40, -180), (44, 110)], [(40, -240)], 66)
   expect found.faults.map(fault => fault.distance) == [2.4]
 }
 
 test "nor is one that joins a stronger shadow" {
-  found = run_on_lead(heavy_wear + [(40, -18), (44, 6)], [(40, -40)])
+  found = run_on_lead(heavy_wear + [(40, -180), (44, 60)], [(40, -400)])
   expect found.faults.map(fault => fault.distance) == [2]
 }
 
 test "the reach ends at an upright echo that's within the threshold of a break" {
-  trace = capture([(50, each(41, 45, 48))])
-  expect run(trace, capture([(50, 44)])).reach.limit == :capture_ends
-  found = run(trace, capture([(50, 45)]))
+  trace = bump.trace([(50, each(410, 450, 480))])
+  expect run(trace, bump.trace([(50, 440)])).reach.limit == :capture_ends
+  found = run(trace, bump.trace([(50, 450)]))
   expect found.faults.is_empty()
   expect found.reach == Reach { distance: 4.65, limit: :pulse_fades }
 }
 
 test "it doesn't end at one that's inverted, before the pulse or behind every healthy connector" {
-  both = capture([each((50, -47), (-8, 47), (120, 47))])
+  both = bump.trace([each((50, -470), (-8, 470), (120, 470))])
   expect run(both, both).reach == Reach { distance: 12.60, limit: :capture_ends }
 }
 
 // The first spot leaves 64%, so the echo of 30% should be 19%.
 test "a break can't pass for one of the lead's own echoes between two worn spots" {
-  found = run_on_lead([(2, 20), (8, 32), (14, 5)], [(8, 30)])
+  found = run_on_lead([(2, 200), (8, 320), (14, 50)], [(8, 300)])
   expect verdicts(found) == [:out_of_reach, :out_of_reach, :out_of_reach]
 }

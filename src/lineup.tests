@@ -4,16 +4,7 @@ import ./connectors { Connector }
 import ./lines { Sample }
 import ./plain
 import ./report
-
-// A pulse at sample 5, and its echoes, each as a delay in samples and a strength in thousandths.
-fn shot(planted: [(Int, Int)]) -> List<Sample> {
-  var samples = List.filled(130, 0)
-  for (delay, strength) in [(0, 1000)] + planted {
-    for k, weight in [1, 2, 1] { samples[5 + delay + k] += strength * weight }
-  }
-
-  samples.map(sample => Sample(sample))
-}
+import ./scopes { spike }
 
 // Its captures are named NAME/0, NAME/1 and so on.
 fn folder(name: Str, all: [List<Sample>]) -> Folder {
@@ -49,29 +40,32 @@ fn differs(name: Str) -> BadInput? { Problem.comes_and_goes.about(name) }
 
 // The mean has a third of the echo.
 test "a difference from the mean has to reach the threshold, either way up" {
-  traces = [shot([]), shot([(60, each(75, -75))]), shot([])]
-  expect complaint(traces, [shot([])], 50) == differs("trace/1")
-  expect complaint(traces, [shot([])], 51) is none
+  traces = [spike.samples(), spike.samples([(60, each(75, -75))]), spike.samples()]
+  expect complaint(traces, [spike.samples()], 50) == differs("trace/1")
+  expect complaint(traces, [spike.samples()], 51) is none
 }
 
 // Each difference begins with five samples of 20, which could pass for an echo of 3.2%.
 test "noise in the difference raises what it has to reach" {
-  var noisy = shot([(60, 164)])
+  var noisy = spike.samples([(60, 164)])
   noisy[..5].fill(40)
-  expect complaint([noisy, shot([])], [shot([])], 50) == differs("trace/0")
-  expect complaint([noisy, shot([])], [shot([])], 51) is none
+  expect complaint([noisy, spike.samples()], [spike.samples()], 50) == differs("trace/0")
+  expect complaint([noisy, spike.samples()], [spike.samples()], 51) is none
 }
 
 test "the strongest is named, then the first, with traces before references" {
-  (quiet, weak, strong) = (shot([]), shot([(60, 300)]), shot([(40, -330)]))
+  (quiet, weak, strong) = (spike.samples(), spike.samples([(60, 300)]), spike.samples([(40, -330)]))
   expect complaint([weak, quiet, strong], [quiet]) == differs("trace/2")
-  expect complaint([quiet, weak, shot([(40, -300)])], [quiet]) == differs("trace/1")
+  expect complaint([quiet, weak, spike.samples([(40, -300)])], [quiet]) == differs("trace/1")
   expect complaint([quiet, quiet, weak], [weak, quiet, quiet]) == differs("trace/2")
   expect complaint([quiet, quiet, weak], [quiet, strong, quiet]) == differs("reference/1")
 }
 
 test "a difference with more energy than any fault has is still named" {
-  expect complaint([shot([]), shot([]), shot([(60, 9000)])], [shot([])]) == differs("trace/2")
+  expect complaint(
+    [spike.samples(), spike.samples(), spike.samples([(60, 9000)])],
+    [spike.samples()],
+  ) == differs("trace/2")
 }
 
 // Each baseline is set by a tail that's cut off. The heights of one run up to 102,500, and those of
@@ -92,26 +86,30 @@ const splices: List<(Int, Int)> = [(10, -333), (30, -148)]
 
 test "a break of under twice the threshold, in one of two captures, is refused" {
   (healthy, broken, threshold) = each(
-    (shot(splices), shot(splices + [(60, 100)]), Threshold(51)),
-    (shot([]), shot([(60, 900)]), Threshold(500)),
+    (spike.samples(splices), spike.samples(splices + [(60, 100)]), Threshold(51)),
+    (spike.samples(), spike.samples([(60, 900)]), Threshold(500)),
   )
   expect complaint([healthy, broken], [healthy], threshold) == differs("trace/1")
   expect complaint([healthy], [healthy, broken], threshold) == differs("reference/1")
 }
 
 test "a lesser fault that's as faint is averaged" {
-  expect examine([shot([]), shot([(60, each(98, -98))])], [shot([])]).inspection.faults.is_empty()
+  expect examine(
+    [spike.samples(), spike.samples([(60, each(98, -98))])],
+    [spike.samples()],
+  ).inspection.faults.is_empty()
 }
 
 test "noise in one capture doesn't hide a break in another" {
-  var noisy = shot(splices)
+  var noisy = spike.samples(splices)
   noisy[..5].copy_from([300, -600, 900, -600, 300])
-  traces = [noisy, shot(splices), shot(splices + [(60, 140)])]
-  expect complaint(traces, [shot(splices)]) == differs("trace/2")
+  traces = [noisy, spike.samples(splices), spike.samples(splices + [(60, 140)])]
+  expect complaint(traces, [spike.samples(splices)]) == differs("trace/2")
 }
 
 test "a fault that's just a break in some captures is still listed" {
-  found = examine([shot([(60, 510)]), shot([(60, 470)])], [shot([])]).inspection
+  found =
+    examine([spike.samples([(60, 510)]), spike.samples([(60, 470)])], [spike.samples()]).inspection
   expect found.faults.map(fault => fault.reflection.strength) == [490]
 }
 
@@ -121,12 +119,12 @@ test "a break in any of the captures is listed or refused, and nothing beyond it
   left = [1000, 444, 198][own.size]
   strength = left / 2 + 1 + rng.below(left / 2)
   threshold = Threshold(min(10 + rng.below(strength - 9), 500))
-  var traces = List.filled(1 + rng.below(3), shot(own + [(60, strength)]))
-  traces.grow_by(rng.below(4), shot(own))
+  var traces = List.filled(1 + rng.below(3), spike.samples(own + [(60, strength)]))
+  traces.grow_by(rng.below(4), spike.samples(own))
   rng.shuffle(edit traces)
 
-  found = examine(traces, [shot(own)], threshold).inspection catch BadInput(bad) {
-    expect bad.message.ends_with(Problem.comes_and_goes.message) and traces.has(shot(own))
+  found = examine(traces, [spike.samples(own)], threshold).inspection catch BadInput(bad) {
+    expect bad.message.ends_with(Problem.comes_and_goes.message) and traces.has(spike.samples(own))
     return
   }
 
@@ -137,22 +135,23 @@ test "a break in any of the captures is listed or refused, and nothing beyond it
 // The fit takes it for more gain, which leaves under half of the pulse. The last is between
 // samples.
 test "a break beside the tester that lining up dims to under the threshold is refused" {
-  broken = each(shot([(2, 500)]), shot([(2, 600)]), shot([(2, 300), (3, 300)]))
-  expect complaint([broken], [shot([])], 500) == Problem.mismatch.about("trace/0")
-  found = examine([broken], [shot([])], 200).inspection
+  broken =
+    each(spike.samples([(2, 500)]), spike.samples([(2, 600)]), spike.samples([(2, 300), (3, 300)]))
+  expect complaint([broken], [spike.samples()], 500) == Problem.mismatch.about("trace/0")
+  found = examine([broken], [spike.samples()], 200).inspection
   expect found.faults.size == 1 and found.checks.all(check => check.verdict != :healthy)
 }
 
 test "an echo under the threshold is let by if it's faint, inverted or clear of the pulse" {
-  trace = shot([each((2, 250), (2, -400), (4, 490))])
-  expect examine([trace], [shot([])], 500).inspection.faults.is_empty()
+  trace = spike.samples([each((2, 250), (2, -400), (4, 490))])
+  expect examine([trace], [spike.samples()], 500).inspection.faults.is_empty()
 }
 
 test "unless the gain has fallen, nothing beyond a break at or beside the tester is healthy" {
   (delay, strength, gain) = (each(0..5), each(520, 700, 1000), each(100, 110, 120))
-  broken = shot([(delay, strength)]).map(sample => Sample(sample * gain / 100))
+  broken = spike.drifted(gain: gain).samples([(delay, strength)])
   threshold = Threshold(each(10, 50, 250, 400, 500))
-  found = examine([broken], [shot([])], threshold).inspection catch e {
+  found = examine([broken], [spike.samples()], threshold).inspection catch e {
     expect e is inspection.Refusal(:misaligned)
       or (e is BadInput(bad) and bad == Problem.mismatch.about("trace/0"))
     return
@@ -163,8 +162,8 @@ test "unless the gain has fallen, nothing beyond a break at or beside the tester
 
 // Whether any connector is called healthy, for a trace whose gain is off.
 fn passes(planted: [(Int, Int)], gain: Int, lead: cable.Lead) -> Bool {
-  trace = shot(planted).map(sample => Sample(sample * gain / 100))
-  found = examine([trace], [shot([])], lead: lead).inspection catch _ { return false }
+  trace = spike.drifted(gain: gain).samples(planted)
+  found = examine([trace], [spike.samples()], lead: lead).inspection catch _ { return false }
   found.checks.any(check => check.verdict is :healthy)
 }
 
@@ -179,24 +178,28 @@ test "wear is left out of lined-up captures if it's faint, inverted or clear of 
 }
 
 test "a break in the lead, in one capture of two, isn't averaged into wear" {
-  found = examine([shot([(8, 450)]), shot([(8, 530)])], [shot([])], lead: 1.5).inspection
+  found = examine(
+    [spike.samples([(8, 450)]), spike.samples([(8, 530)])],
+    [spike.samples()],
+    lead: 1.5,
+  ).inspection
   expect found.faults.size == 1 and found.checks.all(check => check.verdict is :behind_fault)
 }
 
 test "nor is a fault there that returns a quarter in just one capture" {
   sign = each(1, -1)
-  [worn, more_worn, faulty] =
-    [200, 245, 280].map(strength => shot([(8, sign * strength)])) else panic("there are three")
-  expect examine([worn, more_worn], [shot([])], lead: 1.5).inspection.faults.is_empty()
+  [worn, more_worn, faulty] = [200, 245, 280].map(strength => spike.samples([(8, sign * strength)]))
+    else panic("there are three")
+  expect examine([worn, more_worn], [spike.samples()], lead: 1.5).inspection.faults.is_empty()
 
   var refused: BadInput? = none
-  _ = examine([worn, faulty], [shot([])], lead: 1.5) catch BadInput(bad) { refused = bad }
+  _ = examine([worn, faulty], [spike.samples()], lead: 1.5) catch BadInput(bad) { refused = bad }
   expect refused == differs("trace/1")
 }
 
 // A bell and its echoes, each as a delay in samples and a share. The scope's trigger, gain,
 // baseline and length all wander, and `noise` is a share of the pulse too.
-fn drifted(planted: [(F64, F64)], noise: F64, edit rng: random.Rng) -> List<Sample> {
+fn drifting_bell(planted: [(F64, F64)], noise: F64, edit rng: random.Rng) -> List<Sample> {
   (centre, height) = (25.0 + 8.0 * rng.float(), 1850.0 + 300.0 * rng.float())
   baseline = F64(rng.below(200))
   List.filled_by(170 + rng.below(30), at => {
@@ -215,8 +218,9 @@ test "a wandering trigger and gain add no fault, and hide none" (seed: Int) {
   splice = (15.0, -0.2)
   delay = 30.0 + 40.0 * rng.float()
   share = each(0.0, 0.1, -0.1, 0.64)
-  references = List.filled_by(1 + rng.below(3), _ => drifted([splice], 0.004, edit rng))
-  traces = List.filled_by(1 + rng.below(3), _ => drifted([splice, (delay, share)], 0.004, edit rng))
+  references = List.filled_by(1 + rng.below(3), _ => drifting_bell([splice], 0.004, edit rng))
+  traces =
+    List.filled_by(1 + rng.below(3), _ => drifting_bell([splice, (delay, share)], 0.004, edit rng))
   found = examine(traces, references).inspection
   metres = captures.nearest_centimetre(delay / 10.0)
   expect found.faults.size == Int(share != 0.0)
@@ -266,7 +270,7 @@ fn plain_answer(folders: [(Text, List<List<Int>>)], threshold: Threshold) -> Tex
 test "averaging noisy captures of an unsteady fault matches the plain version" {
   var rng = random.new(each(0..100))
   draw = List.filled_by(2, _ => List.filled_by(1 + rng.below(4), _ => {
-    drifted([(50.0, 0.16 * rng.float())], 0.01 * rng.float(), edit rng)
+    drifting_bell([(50.0, 0.16 * rng.float())], 0.01 * rng.float(), edit rng)
   }))
 
   (traces, references) = (draw[0], draw[1])
