@@ -6,13 +6,19 @@ import ./signal { Signal }
 import ./source { Source }
 import ./trace { Level, Trace }
 
+// The file that has these samples.
+pub fn text(samples: [Sample]) -> Text {
+  var out = ""
+  for sample in samples { out.add("{sample}\n") }
+  out
+}
+
 // Its pieces have about `piece_bytes` of text.
 pub fn of(samples: [Sample], piece_bytes: Size = 400) -> Trace {
   require not samples.is_empty()
 
-  var text = List<u8>()
-  for sample in samples { text.extend("{sample}\n") }
-  trace.parse(Source.of(text), piece_bytes) catch _ { panic("the text is valid, and in memory") }
+  source = Source.of(text(samples).into_bytes())
+  trace.parse(source, piece_bytes) catch _ { panic("the text is valid, and in memory") }
 }
 
 pub fn plain_levels(samples: [Sample]) -> List<Level> {

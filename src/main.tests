@@ -2,35 +2,71 @@
 import sim
 import tasks
 import server/scenarios { CommandResult, run_command, start_command, write_file }
+import ./captures
+import ./lines { Sample }
 import ./noisy
+import ./scopes { Scope, bump, spike }
 
-// A pulse at sample 10, and its echoes, each as a delay in samples and a percentage.
-fn capture(planted: [(Int, Int)]) -> Text {
-  var samples = List.filled(150, 0)
-  for (delay, percent) in [(0, 100)] + planted {
-    for k, weight in [2, 7, 10, 7, 2] { samples[10 + delay + k] += percent * weight }
-  }
+// Each has a name and a text.
+pub type Files = List<(Text, Text)>
 
-  samples.map(sample => "{sample}\n").join("")
+// A scope, and the car that it's connected to.
+pub data Bench {
+  scope: Scope,
+  connectors: Text,
+  settings: Text = "--rate 1000 --velocity 0.667",  // These make each sample 10 cm.
 }
 
-fn with_tool(scene: fn()) {
-  files: List<(Text, Text)> = [
-    ("good", capture([])),
-    ("broken", capture([(20, 20), (50, 60)])),
-    ("chafed", capture([(35, -12)])),
-    ("open", capture([(90, 95)])),
-    ("cut_near_end", capture([(89, 95)])),
-    ("spliced_open", capture([(30, -20), (90, 60)])),
-    ("spliced_shorted", capture([(30, -20), (90, -60)])),
-    ("noisy", "40\n-40\n".repeat(5) + capture([])["0\n".size * 10..]),
-    ("list", "0,5 Sikringsboks\n2 Venstre dør\n4 Sete\n8 Bakluke\n"),
-    ("flat", "0\n".repeat(150)),
-    ("short", "0\n"),
-    ("words", "door 2\n"),
-    ("escape", "1 a\u{1b}[2Jb\n"),
-  ]
+pub const small_car = Bench {
+  scope: bump,
+  connectors: "0,5 Sikringsboks\n2 Venstre dør\n4 Sete\n8 Bakluke\n",
+  settings: "--rate 1000",
+}
+
+pub const car = Bench {
+  scope: Scope { shape: [500, 1000, 500], start: 5, size: 200 },
+  connectors: "0 Plug\n2 Dash\n4 Seat\n6 Pillar\n8 Boot\n",
+}
+
+pub const bus = Bench {
+  scope: spike,
+  connectors: "0,5 Sikringsboks\n2 A-stolpe\n3 Skjøt\n6 C-stolpe\n8 Bakluke\n10,5 Tilhenger\n",
+}
+
+pub const bus_with_adapter = Bench { ..bus, connectors: "0,4 Adapter\n{bus.connectors}" }
+
+pub const bus_with_plug = Bench {
+  ..bus,
+  connectors: "0 OBD-kontakt\n0,1 Gateway\n{bus.connectors}",
+}
+
+// Examines a trace and a reference with these echoes, which are given as in scopes.tests.
+pub fn Bench.run(
+  self,
+  trace: [(Int, Int)],
+  reference: [(Int, Int)],
+  options: Str = "",
+) -> CommandResult {
+  @run_files([("trace", @scope.text(trace)), ("reference", @scope.text(reference))], options)
+}
+
+// Examines "trace" and "reference" among these files. Either may be a folder.
+pub fn Bench.run_files(self, files: Files, options: Str = "") -> CommandResult {
+  var answer = CommandResult {}
+  with_files(files + [("list", @connectors)], () => {
+    answer = run_command("trace reference list {@settings} {options}")
+  })
+
+  answer
+}
+
+// Plays a scene on a machine that has the command and these files.
+pub fn with_files(files: Files, scene: fn()) {
   scenarios.run(main, autostart: false, files: files.map(file => (file.0[..], file.1.bytes)), scene)
+}
+
+pub fn refusal(message: Str) -> CommandResult {
+  CommandResult { exit_code: 2, stderr: "echofind: {message}\n" }
 }
 
 test "a healthy cable" with scenarios {
@@ -46,9 +82,7 @@ test "a healthy cable" with scenarios {
     The test reaches 12.47 m, where the capture ends.
 
     """
-  with_tool(() => {
-    expect run_command("good good list --rate 1000") == CommandResult { stdout }
-  })
+  expect small_car.run([], []) == CommandResult { stdout }
 }
 
 test "a poor connector, and a break behind it" with scenarios {
@@ -72,41 +106,40 @@ test "a poor connector, and a break behind it" with scenarios {
     Nothing beyond the full break was tested. Repair it, and test again.
 
     """
-  with_tool(() => {
-    expect run_command("broken good list --rate 1000") == CommandResult { exit_code: 1, stdout }
-  })
+  expect small_car.run([(20, 200), (50, 600)], []) == CommandResult { exit_code: 1, stdout }
 }
 
 test "each option changes the result" with scenarios {
-  with_tool(() => {
-    chafed = "chafed good list --rate"
-    expect run_command("{chafed} 1000").stdout.starts_with("Fault 1: partial short\n")
-    expect run_command("{chafed} 1000").stdout.contains("test again after the repair")
-    expect run_command("{chafed} 1000").stdout.contains("most likely 3.46 m")
-    expect run_command("{chafed} 500").stdout.contains("most likely 6.93 m")
-    expect run_command("{chafed} 1000 --velocity 0.8").stdout.contains("most likely 4.20 m")
-    expect run_command("{chafed} 1000 --loss 2").stdout.starts_with("Fault 1: full short\n")
-    expect run_command("{chafed} 1000 --threshold 12").exit_code == 1
-    expect run_command("{chafed} 1000 --threshold 12.1").exit_code == 0
-  })
+  chafed = [(35, -120)]
+  usual = small_car.run(chafed, []).stdout
+  expect usual.starts_with("Fault 1: partial short\n")
+  expect usual.contains("test again after the repair")
+  expect usual.contains("most likely 3.46 m")
+
+  slower = Bench { ..small_car, settings: "--rate 500" }
+  expect slower.run(chafed, []).stdout.contains("most likely 6.93 m")
+  expect small_car.run(chafed, [], "--velocity 0.8").stdout.contains("most likely 4.20 m")
+  expect small_car.run(chafed, [], "--loss 2").stdout.starts_with("Fault 1: full short\n")
+  expect small_car.run(chafed, [], "--threshold 12").exit_code == 1
+  expect small_car.run(chafed, [], "--threshold 12.1").exit_code == 0
 }
 
 test "a doubtful result comes with a caution" with scenarios {
-  with_tool(() => {
-    expect run_command("noisy good list --rate 1000").stdout
-      .contains("Caution: noise could pass for an echo of 11.1%.")
-    expect not run_command("noisy good list --rate 1000 --threshold 12").stdout.contains("Caution")
-    expect run_command("cut_near_end open list --rate 1000").stdout.contains("its kind is unsure")
-    expect not run_command("broken open list --rate 1000").stdout.contains("Caution")
-  })
+  hissing = "40\n-40\n".repeat(5) + captures.text(bump.samples()[10..])
+  files: Files = [("trace", hissing), ("reference", bump.text())]
+  expect small_car.run_files(files).stdout
+    .contains("Caution: noise could pass for an echo of 11.1%.")
+  expect not small_car.run_files(files, "--threshold 12").stdout.contains("Caution")
+
+  open_end = [(90, 950)]
+  expect small_car.run([(89, 950)], open_end).stdout.contains("its kind is unsure")
+  expect not small_car.run([(20, 200), (50, 600)], open_end).stdout.contains("Caution")
 }
 
 test "a fault at the far end has its caution wherever the reach ends" with scenarios {
   options = each("", "--threshold 35", "--threshold 30 --loss 0.1")
-  with_tool(() => {
-    expect run_command("spliced_shorted spliced_open list --rate 1000 {options}").stdout
-      .contains("its kind is unsure")
-  })
+  expect small_car.run([(30, -200), (90, -600)], [(30, -200), (90, 600)], options).stdout
+    .contains("its kind is unsure")
 }
 
 table Unusable | files: Str        | message: Str {
@@ -119,7 +152,14 @@ table Unusable | files: Str        | message: Str {
 
 test "input that can't be used is explained" with scenarios {
   case = each(Unusable.all)
-  with_tool(() => {
+  files: Files = [
+    ("good", bump.text()),
+    ("list", small_car.connectors),
+    ("flat", "0\n".repeat(150)),
+    ("short", "0\n"),
+    ("words", "door 2\n"),
+  ]
+  with_files(files, () => {
     expect run_command("{case.files} --rate 1000")
       == CommandResult { exit_code: 2, stderr: "echofind: {case.message}\n" }
   })
@@ -128,35 +168,26 @@ test "input that can't be used is explained" with scenarios {
 test "options are checked" with scenarios {
   options =
     each("", "--rate 0", "--rate 1 --velocity 66", "--rate 1 --loss -1", "--rate 1 --threshold 0.9")
-  with_tool(() => {
-    result = run_command("good good list {options}")
-    expect result.exit_code == 2 and result.stdout == ""
-  })
+  result = Bench { ..small_car, settings: options }.run([], [])
+  expect result.exit_code == 2 and result.stdout == ""
 }
 
 test "a connector's name can't control the terminal" with scenarios {
-  with_tool(() => {
-    result = run_command("chafed good escape --rate 1000")
-    expect result.exit_code == 1 and not result.stdout.contains("\u{1b}")
-  })
+  result = Bench { ..small_car, connectors: "1 a\u{1b}[2Jb\n" }.run([(35, -120)], [])
+  expect result.exit_code == 1 and not result.stdout.contains("\u{1b}")
 }
 
 test "lost output isn't taken for a verdict" with scenarios {
-  with_tool(() => {
+  with_files([("good", bump.text()), ("list", small_car.connectors)], () => {
     process = start_command("good good list --rate 1000")
     process.close_output()
     expect process.wait_for_exit(1m) == 3
   })
 }
 
-// A capture that's large enough to stay on the disk, with a pulse at sample 10 and a 20%
-// echo at each of `planted`. Any two of these have the same size, and the same lines' edges.
-fn large_capture(planted: [Size]) -> Text {
-  var lines = List<Text>.filled(22_000, "10000\n")
-  lines[10] = "30000\n"
-  for at in planted { lines[at] = "14000\n" }
-  lines.join("")
-}
+// Its captures are large enough to stay on the disk. Each sample has five digits, so any two of
+// them have the same size, and the same lines' edges.
+const deep = Scope { shape: [20_000], start: 10, size: 22_000, baseline: 10_000 }
 
 // Pauses a run before each of its file operations in turn, and rewrites one file meanwhile.
 fn answers_while_rewriting(file: Str, before: Str, after: Str) -> List<CommandResult> {
@@ -183,14 +214,12 @@ fn answers_while_rewriting(file: Str, before: Str, after: Str) -> List<CommandRe
 test "it starts over if a trace is rewritten at any point" with scenarios {
   set_time_limit(120s)
   (changing, steady) = each(("trace", "reference"), ("reference", "trace"))
-  (after, expected) = each((large_capture([19_000]), "at sample 19000"), ("", "no samples"))
-  healthy = large_capture([])
-  files = [(steady, healthy.bytes), (changing, after.bytes), ("list", "1".bytes)]
-  scenarios.run(main, autostart: false, files: files, () => {
+  (after, expected) = each((deep.text([(18_990, 200)]), "at sample 19000"), ("", "no samples"))
+  with_files([(steady, deep.text()), (changing, after), ("list", "1")], () => {
     fresh = run_command("trace reference list --rate 1000")
     expect (fresh.stdout + fresh.stderr).contains(expected)
 
-    var answers = answers_while_rewriting(changing, large_capture([9000]), after)
+    var answers = answers_while_rewriting(changing, deep.text([(8990, 200)]), after)
 
     // The last operation looks at the reference, and the trace was still the old one just before.
     if changing == "trace" {
@@ -199,38 +228,6 @@ test "it starts over if a trace is rewritten at any point" with scenarios {
 
     expect answers.size > 50 and answers.all(answer => answer == fresh)
   })
-}
-
-// A pulse at sample 5, and its echoes, each as a delay in samples and a strength in thousandths.
-fn bus_capture(planted: [(Int, Int)]) -> Text {
-  var samples = List.filled(130, 0)
-  for (delay, strength) in [(0, 1000)] + planted {
-    for k, weight in [1, 2, 1] { samples[5 + delay + k] += strength * weight }
-  }
-
-  samples.map(sample => "{sample}\n").join("")
-}
-
-// Examines a car's bus, on which each sample is 10 cm.
-fn expect_on_bus(
-  faulty: [(Int, Int)],
-  healthy: [(Int, Int)],
-  expected: CommandResult,
-  options: Str = "",
-) {
-  files: List<(Text, Text)> = [
-    ("trace", bus_capture(faulty)),
-    ("reference", bus_capture(healthy)),
-    ("list", "0,5 Sikringsboks\n2 A-stolpe\n3 Skjøt\n6 C-stolpe\n8 Bakluke\n10,5 Tilhenger\n"),
-  ]
-  scenarios.run(
-    main,
-    autostart: false,
-    files: files.map(file => (file.0[..], file.1.bytes)),
-    () => {
-      expect run_command("trace reference list --rate 1000 --velocity 0.667 {options}") == expected
-    },
-  )
 }
 
 test "a cut behind a splice is one full break" with scenarios {
@@ -251,10 +248,8 @@ test "a cut behind a splice is one full break" with scenarios {
     Nothing beyond the full break was tested. Repair it, and test again.
 
     """
-  expect_on_bus([(30, -333), (60, 444), (90, -148)], [(30, -333)], CommandResult {
-    exit_code: 1,
-    stdout,
-  })
+  expect bus.run([(30, -333), (60, 444), (90, -148)], [(30, -333)])
+    == CommandResult { exit_code: 1, stdout }
 }
 
 test "an open end behind a splice ends the reach" with scenarios {
@@ -272,7 +267,7 @@ test "an open end behind a splice ends the reach" with scenarios {
     The test reaches 8.53 m, where the reference has an open or shorted end.
 
     """
-  expect_on_bus([(30, -333), (90, 444)], [(30, -333), (90, 444)], CommandResult { stdout })
+  expect bus.run([(30, -333), (90, 444)], [(30, -333), (90, 444)]) == CommandResult { stdout }
 }
 
 test "a dead short behind a splice is one full short" with scenarios {
@@ -293,10 +288,8 @@ test "a dead short behind a splice is one full short" with scenarios {
     Nothing beyond the full short was tested. Repair it, and test again.
 
     """
-  expect_on_bus([(30, -333), (60, -444), (90, -148)], [(30, -333)], CommandResult {
-    exit_code: 1,
-    stdout,
-  })
+  expect bus.run([(30, -333), (60, -444), (90, -148)], [(30, -333)])
+    == CommandResult { exit_code: 1, stdout }
 }
 
 test "a poor connector behind a splice is still a poor connector" with scenarios {
@@ -318,7 +311,7 @@ test "a poor connector behind a splice is still a poor connector" with scenarios
     The test reaches 11.54 m, where the capture ends.
 
     """
-  expect_on_bus([(30, -333), (60, 130)], [(30, -333)], CommandResult { exit_code: 1, stdout })
+  expect bus.run([(30, -333), (60, 130)], [(30, -333)]) == CommandResult { exit_code: 1, stdout }
 }
 
 test "a fault at a splice isn't dimmed by it" with scenarios {
@@ -342,7 +335,7 @@ test "a fault at a splice isn't dimmed by it" with scenarios {
     The test reaches 11.54 m, where the capture ends.
 
     """
-  expect_on_bus([(30, 67)], [(30, -333)], CommandResult { exit_code: 1, stdout })
+  expect bus.run([(30, 67)], [(30, -333)]) == CommandResult { exit_code: 1, stdout }
 }
 
 test "a break that four splices hide leaves what's beyond it out of reach" with scenarios {
@@ -360,11 +353,10 @@ test "a break that four splices hide leaves what's beyond it out of reach" with 
     The test reaches 3.39 m, where the pulse gets too faint.
 
     """
-  expect_on_bus(
+  expect bus.run(
     [(10, -333), (22, -148), (37, -66), (50, -29), (70, 39)],
     [(10, -333), (22, -148), (37, -66), (50, -29)],
-    CommandResult { stdout },
-  )
+  ) == CommandResult { stdout }
 }
 
 test "splices and the cable's loss end the reach together" with scenarios {
@@ -382,12 +374,8 @@ test "splices and the cable's loss end the reach together" with scenarios {
     The test reaches 7.38 m, where the pulse gets too faint.
 
     """
-  expect_on_bus(
-    [(10, -304), (22, -121)],
-    [(10, -304), (22, -121)],
-    CommandResult { stdout },
-    "--loss 0.4",
-  )
+  expect bus.run([(10, -304), (22, -121)], [(10, -304), (22, -121)], "--loss 0.4")
+    == CommandResult { stdout }
 }
 
 test "at a high threshold, one splice ends the reach" with scenarios {
@@ -405,7 +393,8 @@ test "at a high threshold, one splice ends the reach" with scenarios {
     The test reaches 2.71 m, where the pulse gets too faint.
 
     """
-  expect_on_bus([(30, -333), (60, 444)], [(30, -333)], CommandResult { stdout }, "--threshold 45")
+  expect bus.run([(30, -333), (60, 444)], [(30, -333)], "--threshold 45")
+    == CommandResult { stdout }
 }
 
 // The cut leaves the branch to carry the pulse on, so it just cancels the splice's echo.
@@ -435,7 +424,7 @@ test "a cut at a splice is listed behind a slightly poor connector" with scenari
     The test reaches 11.54 m, where the capture ends.
 
     """
-  expect_on_bus([(20, 60)], [(60, -333)], CommandResult { exit_code: 1, stdout })
+  expect bus.run([(20, 60)], [(60, -333)]) == CommandResult { exit_code: 1, stdout }
 }
 
 test "a cut just behind a splice comes with a caution" with scenarios {
@@ -459,7 +448,7 @@ test "a cut just behind a splice comes with a caution" with scenarios {
     The test reaches 11.54 m, where the capture ends.
 
     """
-  expect_on_bus([(30, -333), (32, 444)], [(30, -333)], CommandResult { exit_code: 1, stdout })
+  expect bus.run([(30, -333), (32, 444)], [(30, -333)]) == CommandResult { exit_code: 1, stdout }
 }
 
 test "an echo of under a tenth isn't a splice, and gets no caution" with scenarios {
@@ -488,10 +477,8 @@ test "an echo of under a tenth isn't a splice, and gets no caution" with scenari
     The test reaches 11.54 m, where the capture ends.
 
     """
-  expect_on_bus([(20, 30), (60, 18)], [(20, -80), (60, -282)], CommandResult {
-    exit_code: 1,
-    stdout,
-  })
+  expect bus.run([(20, 30), (60, 18)], [(20, -80), (60, -282)])
+    == CommandResult { exit_code: 1, stdout }
 }
 
 test "a branch that has come off doesn't make the next splice a short" with scenarios {
@@ -515,7 +502,7 @@ test "a branch that has come off doesn't make the next splice a short" with scen
     The test reaches 11.54 m, where the capture ends.
 
     """
-  expect_on_bus([(60, -333)], [(30, -333), (60, -148)], CommandResult { exit_code: 1, stdout })
+  expect bus.run([(60, -333)], [(30, -333), (60, -148)]) == CommandResult { exit_code: 1, stdout }
 }
 
 test "a fault behind a branch that has come off is listed" with scenarios {
@@ -544,10 +531,8 @@ test "a fault behind a branch that has come off is listed" with scenarios {
     The test reaches 11.54 m, where the capture ends.
 
     """
-  expect_on_bus([(60, -333), (80, 133)], [(30, -333), (60, -148)], CommandResult {
-    exit_code: 1,
-    stdout,
-  })
+  expect bus.run([(60, -333), (80, 133)], [(30, -333), (60, -148)])
+    == CommandResult { exit_code: 1, stdout }
 }
 
 test "a real short at the next splice is still listed" with scenarios {
@@ -575,7 +560,7 @@ test "a real short at the next splice is still listed" with scenarios {
     Nothing beyond the full short was tested. Repair it, and test again.
 
     """
-  expect_on_bus([(60, -1000)], [(30, -333), (60, -148)], CommandResult { exit_code: 1, stdout })
+  expect bus.run([(60, -1000)], [(30, -333), (60, -148)]) == CommandResult { exit_code: 1, stdout }
 }
 
 test "an open end that has grown fainter is refused" with scenarios {
@@ -583,7 +568,7 @@ test "an open end that has grown fainter is refused" with scenarios {
     echofind: the echo of the reference's far end has grown fainter, so terminate that end and capture both again
 
     """
-  expect_on_bus([(20, 40), (90, 922)], [(90, 1000)], CommandResult { exit_code: 2, stderr })
+  expect bus.run([(20, 40), (90, 922)], [(90, 1000)]) == CommandResult { exit_code: 2, stderr }
 }
 
 test "a dead short at an open end is still a fault" with scenarios {
@@ -606,7 +591,7 @@ test "a dead short at an open end is still a fault" with scenarios {
     Nothing beyond the full short was tested. Repair it, and test again.
 
     """
-  expect_on_bus([(90, -1000)], [(90, 1000)], CommandResult { exit_code: 1, stdout })
+  expect bus.run([(90, -1000)], [(90, 1000)]) == CommandResult { exit_code: 1, stdout }
 }
 
 // The cable is healthy, and the gain has dropped by a tenth.
@@ -631,60 +616,24 @@ test "a fault at the tester comes with a caution" with scenarios {
     The test reaches 11.54 m, where the capture ends.
 
     """
-  expect_on_bus([(0, -100)], [], CommandResult { exit_code: 1, stdout })
+  expect bus.run([(0, -100)], []) == CommandResult { exit_code: 1, stdout }
 }
 
 test "cautions go from noise to the far end, the tester and then the splices" with scenarios {
-  healthy = bus_capture([(20, -120), (40, -300), (90, 300)])
-  faulty = bus_capture([(0, 60), (20, -200), (40, -360), (90, 500)])
-  noisy = "200\n-200\n200\n0\n0\n" + faulty["0\n".size * 5..]
-  files = [("trace", noisy.bytes), ("reference", healthy.bytes), ("list", "1".bytes)]
-  scenarios.run(main, autostart: false, files: files, () => {
-    paragraphs = run_command("trace reference list --rate 1000").stdout.split_text("\n\n").list()
-    expect paragraphs.filter_map(one => one.strip_prefix("Caution: ")?.first_bytes(17)) == [
-      "noise could pass ",
-      "a fault's echo ov",
-      "a changed trigger",
-      "fault 2 is at a s",
-      "fault 3 is at a s",
-    ]
-  })
-}
-
-// A capture like `bus_capture`'s, from a scope whose trigger and gain have drifted.
-data Shot {
-  late: Int = 0,
-  gain: Int = 100,
-  planted: List<(Int, Int)> = [],
-  baseline: Int = 0,
-  size: Size = 130,
-}
-
-fn Shot.file(self) -> Text {
-  var samples = List.filled(@size, @baseline)
-  for (delay, strength) in [(0, 1000)] + @planted {
-    for k, weight in [1, 2, 1] {
-      samples[5 + @late + delay + k] += strength * weight * @gain / 100
-    }
-  }
-
-  lines_of(samples)
-}
-
-fn lines_of(samples: [Int]) -> Text { samples.map(sample => "{sample}\n").join("") }
-
-// Examines "trace" and "reference" among these files, with each sample 10 cm.
-fn expect_of(captured: [(Text, Text)], options: Str, expected: CommandResult) {
-  list =
-    "0,4 Adapter\n0,5 Sikringsboks\n2 A-stolpe\n3 Skjøt\n6 C-stolpe\n8 Bakluke\n10,5 Tilhenger\n"
-  files = captured.map(file => (file.0[..], file.1.bytes)) + [("list", list.bytes)]
-  scenarios.run(main, autostart: false, files: files, () => {
-    expect run_command("trace reference list --rate 1000 --velocity 0.667 {options}") == expected
-  })
-}
-
-fn refusal(message: Str) -> CommandResult {
-  CommandResult { exit_code: 2, stderr: "echofind: {message}\n" }
+  faulty = spike.samples([(0, 60), (20, -200), (40, -360), (90, 500)])
+  files: Files = [
+    ("trace", "200\n-200\n200\n0\n0\n" + captures.text(faulty[5..])),
+    ("reference", spike.text([(20, -120), (40, -300), (90, 300)])),
+  ]
+  stdout = Bench { ..small_car, connectors: "1" }.run_files(files).stdout
+  paragraphs = stdout.split_text("\n\n").list()
+  expect paragraphs.filter_map(one => one.strip_prefix("Caution: ")?.first_bytes(17)) == [
+    "noise could pass ",
+    "a fault's echo ov",
+    "a changed trigger",
+    "fault 2 is at a s",
+    "fault 3 is at a s",
+  ]
 }
 
 const mismatch = "its pulse doesn't match the reference's, so check the gain and the tester's plug"
@@ -707,12 +656,9 @@ test "a late trigger and a lower gain are undone" with scenarios {
     The test reaches 11.24 m, where the capture ends.
 
     """
-  drifted = Shot { late: 3, gain: 90, planted: [(30, -200)], baseline: 500 }
-  expect_of(
-    [("trace", drifted.file()), ("reference", Shot { planted: [(30, -200)] }.file())],
-    "--align",
-    CommandResult { stdout },
-  )
+  drifted = spike.drifted(late: 3, gain: 90, baseline: 500).text([(30, -200)])
+  files: Files = [("trace", drifted), ("reference", spike.text([(30, -200)]))]
+  expect bus_with_adapter.run_files(files, "--align") == CommandResult { stdout }
 }
 
 test "a delay may fall between samples, and the captures may differ in length" with scenarios {
@@ -736,15 +682,19 @@ test "a delay may fall between samples, and the captures may differ in length" w
     Nothing beyond the full break was tested. Repair it, and test again.
 
     """
-  sent = [2, 9, 43, 153, 427, 928, 1568, 2065, 2117, 1691, 1051, 509, 192, 56, 13, 2]
-  echo = [1, 8, 39, 138, 385, 835, 1412, 1858, 1906, 1522, 946, 458, 173, 51, 12, 2]
-  bell = [1, 4, 22, 88, 271, 649, 1213, 1765, 2000, 1765, 1213, 649, 271, 88, 22, 4, 1]
-  faulty = "0\n".repeat(3) + lines_of(sent) + "0\n".repeat(44) + lines_of(echo) + "0\n".repeat(41)
-  healthy = "0\n".repeat(4) + lines_of(bell) + "0\n".repeat(109)
-  expect_of([("trace", faulty), ("reference", healthy)], "--align", CommandResult {
-    exit_code: 1,
-    stdout,
-  })
+  sent: List<Sample> = [2, 9, 43, 153, 427, 928, 1568, 2065, 2117, 1691, 1051, 509, 192, 56, 13, 2]
+  echo: List<Sample> = [1, 8, 39, 138, 385, 835, 1412, 1858, 1906, 1522, 946, 458, 173, 51, 12, 2]
+  bell: List<Sample> = [
+    1, 4, 22, 88, 271, 649, 1213, 1765, 2000, 1765, 1213, 649, 271, 88, 22, 4, 1,
+  ]
+  faulty = "0\n".repeat(3)
+    + captures.text(sent)
+    + "0\n".repeat(44)
+    + captures.text(echo)
+    + "0\n".repeat(41)
+  healthy = "0\n".repeat(4) + captures.text(bell) + "0\n".repeat(109)
+  files: Files = [("trace", faulty), ("reference", healthy)]
+  expect bus_with_adapter.run_files(files, "--align") == CommandResult { exit_code: 1, stdout }
 }
 
 test "a fault in an early, weak capture has the reference's sample and scale" with scenarios {
@@ -769,20 +719,15 @@ test "a fault in an early, weak capture has the reference's sample and scale" wi
     The test reaches 11.54 m, where the capture ends.
 
     """
-  drifted = Shot { late: -2, gain: 80, planted: [(20, 200)] }
-  expect_of([("trace", drifted.file()), ("reference", Shot {}.file())], "--align", CommandResult {
-    exit_code: 1,
-    stdout,
-  })
+  drifted = spike.drifted(late: -2, gain: 80).text([(20, 200)])
+  files: Files = [("trace", drifted), ("reference", spike.text())]
+  expect bus_with_adapter.run_files(files, "--align") == CommandResult { exit_code: 1, stdout }
 }
 
 test "a capture with too much gain, too little or no rise is refused" with scenarios {
-  drifted = Shot { gain: each(121, 79, 49, 0, -100) }
-  expect_of(
-    [("trace", drifted.file()), ("reference", Shot {}.file())],
-    "--align",
-    refusal("trace: {mismatch}"),
-  )
+  drifted = spike.drifted(gain: each(121, 79, 49, 0, -100)).text()
+  files: Files = [("trace", drifted), ("reference", spike.text())]
+  expect bus_with_adapter.run_files(files, "--align") == refusal("trace: {mismatch}")
 }
 
 const too_wide = "once it's lined up, it spans more than a file's samples may, so lower the gain"
@@ -790,14 +735,11 @@ const too_wide = "once it's lined up, it spans more than a file's samples may, s
 // The trace's gain is 80%, so its heights run from 50,000 down to -48,304.
 test "lined-up heights may span no more than a file's samples" with scenarios {
   (start, end) = ("10000\n".repeat(5), "10000\n".repeat(60))
-  expect_of(
-    [
-      ("trace", "{start}50000\n{end}-28643\n{end}"),
-      ("reference", "{start}60000\n{end}10000\n{end}"),
-    ],
-    "--align",
-    refusal("trace: {too_wide}"),
-  )
+  files: Files = [
+    ("trace", "{start}50000\n{end}-28643\n{end}"),
+    ("reference", "{start}60000\n{end}10000\n{end}"),
+  ]
+  expect bus_with_adapter.run_files(files, "--align") == refusal("trace: {too_wide}")
 }
 
 test "a folder of traces is averaged" with scenarios {
@@ -822,18 +764,16 @@ test "a folder of traces is averaged" with scenarios {
     The test reaches 11.34 m, where the capture ends.
 
     """
-  files: List<(Text, Text)> = [
-    ("trace/a.txt", Shot { late: 2, gain: 120, planted: [(60, 180)] }.file()),
-    ("trace/b.txt", Shot { late: -1, gain: 90, planted: [(60, 200)], baseline: 100 }.file()),
-    ("trace/c.txt", Shot { planted: [(60, 220)], size: 140 }.file()),
+  files: Files = [
+    ("trace/a.txt", spike.drifted(late: 2, gain: 120).text([(60, 180)])),
+    ("trace/b.txt", spike.drifted(late: -1, gain: 90, baseline: 100).text([(60, 200)])),
+    ("trace/c.txt", Scope { ..spike, size: 140 }.text([(60, 220)])),
     ("trace/.notes", "not a capture\n"),
-    ("reference", Shot {}.file()),
+    ("reference", spike.text()),
   ]
-  expect_of(files, "", CommandResult { exit_code: 1, stdout })
-  expect_of(files + [("trace/old/d.txt", "not directly in it")], "--align", CommandResult {
-    exit_code: 1,
-    stdout,
-  })
+  expect bus_with_adapter.run_files(files) == CommandResult { exit_code: 1, stdout }
+  expect bus_with_adapter.run_files(files + [("trace/old/d.txt", "not directly in it")], "--align")
+    == CommandResult { exit_code: 1, stdout }
 }
 
 // In byte order, a capital comes first, and 10 is before 9.
@@ -859,45 +799,41 @@ test "a folder of references is averaged, and the first of them sets the samples
 
     """
   (first, second) = each(("1.txt", "2.txt"), ("Z", "a"), ("10", "9"), ("z", "ø"))
-  files: List<(Text, Text)> = [
-    ("trace", Shot { late: 1, planted: [(30, -200), (80, 640)] }.file()),
-    ("reference/{second}", Shot { late: 4, gain: 110, planted: [(30, -180)] }.file()),
-    ("reference/{first}", Shot { planted: [(30, -220)] }.file()),
+  files: Files = [
+    ("trace", spike.drifted(late: 1).text([(30, -200), (80, 640)])),
+    ("reference/{second}", spike.drifted(late: 4, gain: 110).text([(30, -180)])),
+    ("reference/{first}", spike.text([(30, -220)])),
   ]
-  expect_of(files, "", CommandResult { exit_code: 1, stdout })
+  expect bus_with_adapter.run_files(files) == CommandResult { exit_code: 1, stdout }
 }
 
 test "a folder with no captures is refused" with scenarios {
   (empty, other) = each(("trace", "reference"), ("reference", "trace"))
   inside = each(".notes", "old/a.txt")
-  files: List<(Text, Text)> = [("{empty}/{inside}", Shot {}.file()), (other, Shot {}.file())]
-  expect_of(files, "", refusal("{empty}: no captures"))
+  files: Files = [("{empty}/{inside}", spike.text()), (other, spike.text())]
+  expect bus_with_adapter.run_files(files) == refusal("{empty}: no captures")
 }
 
 test "a complaint about a capture in a folder gives its path" with scenarios {
   (name, text, problem) = each(
     ("trace/b", "1\nx\n", "line 2: expected a whole number from -32768 to 65535"),
-    ("trace/b", Shot { gain: 121 }.file(), mismatch),
-    ("reference/b", Shot { gain: 79 }.file(), mismatch),
+    ("trace/b", spike.drifted(gain: 121).text(), mismatch),
+    ("reference/b", spike.drifted(gain: 79).text(), mismatch),
     ("reference/A", "0\n0\n", "there's no pulse, just a flat line"),
   )
-  files: List<(Text, Text)> = [
-    ("trace/a", Shot {}.file()),
-    ("reference/a", Shot {}.file()),
-    (name, text),
-  ]
-  expect_of(files, "", refusal("{name}: {problem}"))
+  files: Files = [("trace/a", spike.text()), ("reference/a", spike.text()), (name, text)]
+  expect bus_with_adapter.run_files(files) == refusal("{name}: {problem}")
 }
 
 // Each spans 98,303. Their means are 49,152.5 and -49,150.5, which are rounded apart.
 test "a mean may span no more than a file's samples" with scenarios {
   quiet = "16383\n".repeat(30)
-  files: List<(Text, Text)> = [
+  files: Files = [
     ("trace/a", "{quiet}65535\n{quiet}-32768\n{quiet}"),
     ("trace/b", "{quiet}65535\n{quiet}-32768\n{quiet}".replace("16383", "16382")),
     ("reference", "{quiet}65535\n{quiet}16383\n{quiet}"),
   ]
-  expect_of(files, "", refusal("trace: {too_wide}"))
+  expect bus_with_adapter.run_files(files) == refusal("trace: {too_wide}")
 }
 
 const comes_and_goes =
@@ -905,51 +841,35 @@ const comes_and_goes =
 
 test "a fault in one capture of four isn't averaged away" with scenarios {
   (folder, other) = each(("trace", "reference"), ("reference", "trace"))
-  files: List<(Text, Text)> = [
-    ("{folder}/a.txt", Shot {}.file()),
-    ("{folder}/b.txt", Shot { late: 1 }.file()),
-    ("{folder}/c.txt", Shot { late: 2, planted: [(60, 120)] }.file()),
-    ("{folder}/d.txt", Shot { gain: 95 }.file()),
-    (other, Shot {}.file()),
+  files: Files = [
+    ("{folder}/a.txt", spike.text()),
+    ("{folder}/b.txt", spike.drifted(late: 1).text()),
+    ("{folder}/c.txt", spike.drifted(late: 2).text([(60, 120)])),
+    ("{folder}/d.txt", spike.drifted(gain: 95).text()),
+    (other, spike.text()),
   ]
-  expect_of(files, "", refusal("{folder}/c.txt: {comes_and_goes}"))
+  expect bus_with_adapter.run_files(files) == refusal("{folder}/c.txt: {comes_and_goes}")
 }
 
 // A comment makes one capture large enough to stay on the disk. Its echo then moves.
 test "it starts over if a capture in a folder is rewritten at any point" with scenarios {
   set_time_limit(120s)
-  short = large_capture([])[..600]
+  short = Scope { ..deep, size: 100 }
   padding = "#".repeat(131_072)
-  (before, after) = (large_capture([50])[..600], large_capture([70])[..600])
+  (before, after) = (short.text([(40, 200)]), short.text([(60, 200)]))
   (stale, fresh) = (before + padding, after + padding)
-  files = [
-    ("trace/a", before.bytes),
-    ("trace/b", before.bytes),
-    ("trace/c", stale.bytes),
-    ("reference", short.bytes),
-    ("list", "1".bytes),
+  files: Files = [
+    ("trace/a", before),
+    ("trace/b", before),
+    ("trace/c", stale),
+    ("reference", short.text()),
+    ("list", "1"),
   ]
-  scenarios.run(main, autostart: false, files: files, () => {
+  with_files(files, () => {
     answers = answers_while_rewriting("trace/c", stale, fresh)
     expect answers.size > 20
     expect answers.all(answer => answer == refusal("trace/c: {comes_and_goes}"))
   })
-}
-
-// Examines a car whose connectors count from its plug, with each sample 10 cm.
-fn run_on_lead(faulty: Shot, options: Str, healthy: Shot = Shot {}) -> CommandResult {
-  list = "0 OBD-kontakt\n0,1 Gateway\n0,5 Sikringsboks\n2 A-stolpe\n3 Skjøt\n6 C-stolpe\n8 Bakluke\n10,5 Tilhenger\n"
-  run_with(faulty.file(), healthy.file(), list, options)
-}
-
-fn run_with(trace: Str, reference: Str, list: Str, options: Str) -> CommandResult {
-  files = [("trace", trace.bytes), ("reference", reference.bytes), ("list", list.bytes)]
-  var answer = CommandResult {}
-  scenarios.run(main, autostart: false, files: files, () => {
-    answer = run_command("trace reference list --rate 1000 --velocity 0.667 {options}")
-  })
-
-  answer
 }
 
 test "the lead's loss counts, and the reach is from the plug" with scenarios {
@@ -969,7 +889,7 @@ test "the lead's loss counts, and the reach is from the plug" with scenarios {
     The test reaches 6.83 m, where the pulse gets too faint.
 
     """
-  expect run_on_lead(Shot {}, "--lead 1.5 --loss 1.2") == CommandResult { stdout }
+  expect bus_with_plug.run([], [], "--lead 1.5 --loss 1.2") == CommandResult { stdout }
 }
 
 test "a fault's distances count from the plug" with scenarios {
@@ -992,8 +912,7 @@ test "a fault's distances count from the plug" with scenarios {
     Nothing beyond the full break was tested. Repair it, and test again.
 
     """
-  expect run_on_lead(Shot { planted: [(75, 900)] }, "--lead 1.5")
-    == CommandResult { exit_code: 1, stdout }
+  expect bus_with_plug.run([(75, 900)], [], "--lead 1.5") == CommandResult { exit_code: 1, stdout }
 }
 
 test "a fault whose range just reaches the plug is listed" with scenarios {
@@ -1017,8 +936,7 @@ test "a fault whose range just reaches the plug is listed" with scenarios {
     The test reaches 9.99 m, where the capture ends.
 
     """
-  expect run_on_lead(Shot { planted: [(13, 120)] }, "--lead 1.55")
-    == CommandResult { exit_code: 1, stdout }
+  expect bus_with_plug.run([(13, 120)], [], "--lead 1.55") == CommandResult { exit_code: 1, stdout }
 }
 
 test "too near goes by the distance from the tester" with scenarios {
@@ -1040,24 +958,25 @@ test "too near goes by the distance from the tester" with scenarios {
     The test reaches 11.04 m, where the capture ends.
 
     """
-  expect run_on_lead(Shot { late: 2 }, "--lead 0.3 --align") == CommandResult { stdout }
+  files: Files = [("trace", spike.drifted(late: 2).text()), ("reference", spike.text())]
+  expect bus_with_plug.run_files(files, "--lead 0.3 --align") == CommandResult { stdout }
 }
 
 test "so does the caution about a fault at the tester" with scenarios {
   delay = each(2, 3)
-  stdout = run_on_lead(Shot { planted: [(delay, 200)] }, "--lead 0.3").stdout
+  stdout = bus_with_plug.run([(delay, 200)], [], "--lead 0.3").stdout
   expect stdout.contains("Distance      0.00 to")
   expect stdout.contains("Check the settings.") == (delay == 2)
 }
 
 test "a reach that ends in the lead is given as zero" with scenarios {
-  stdout = run_on_lead(Shot {}, "--lead 100").stdout
+  stdout = bus_with_plug.run([], [], "--lead 100").stdout
   expect stdout.count("out of reach") == 8
   expect stdout.ends_with("The test reaches 0.00 m, where the capture ends.\n")
 }
 
 test "a lead is from 0 to 100 m, with at most two decimals" with scenarios {
-  result = run_on_lead(Shot {}, "--lead {each("100.01", "-0.01", "1.555", "long")}")
+  result = bus_with_plug.run([], [], "--lead {each("100.01", "-0.01", "1.555", "long")}")
   expect result.exit_code == 2 and result.stdout == "" and result.stderr.contains("--lead")
 }
 
@@ -1078,7 +997,7 @@ test "a sound car on a worn lead is healthy" with scenarios {
     The test reaches 10.04 m, where the capture ends.
 
     """
-  expect run_on_lead(Shot { planted: [(6, 80)] }, "--lead 1.5") == CommandResult { stdout }
+  expect bus_with_plug.run([(6, 80)], [], "--lead 1.5") == CommandResult { stdout }
 }
 
 test "the car's faults are numbered without the lead's" with scenarios {
@@ -1102,7 +1021,7 @@ test "the car's faults are numbered without the lead's" with scenarios {
     The test reaches 10.04 m, where the capture ends.
 
     """
-  expect run_on_lead(Shot { planted: [(4, -70), (35, 200)] }, "--lead 1.5")
+  expect bus_with_plug.run([(4, -70), (35, 200)], [], "--lead 1.5")
     == CommandResult { exit_code: 1, stdout }
 }
 
@@ -1123,7 +1042,7 @@ test "a fault whose range ends just before the plug is left out" with scenarios 
     The test reaches 9.98 m, where the capture ends.
 
     """
-  expect run_on_lead(Shot { planted: [(13, 120)] }, "--lead 1.56") == CommandResult { stdout }
+  expect bus_with_plug.run([(13, 120)], [], "--lead 1.56") == CommandResult { stdout }
 }
 
 test "a full break in the lead is listed, and nothing in the car is healthy" with scenarios {
@@ -1148,32 +1067,14 @@ test "a full break in the lead is listed, and nothing in the car is healthy" wit
     Nothing beyond the full break was tested. Repair it, and test again.
 
     """
-  expect run_on_lead(Shot { planted: [(8, 900)] }, "--lead 1.5")
-    == CommandResult { exit_code: 1, stdout }
+  expect bus_with_plug.run([(8, 900)], [], "--lead 1.5") == CommandResult { exit_code: 1, stdout }
 }
 
 test "a fault at the tester only has its caution if it's listed" with scenarios {
   strength = each(-100, -900)
-  stdout = run_on_lead(Shot { planted: [(0, strength)] }, "--lead 1.5").stdout
+  stdout = bus_with_plug.run([(0, strength)], [], "--lead 1.5").stdout
   expect stdout.starts_with("Fault 1: full short") == (strength == -900)
   expect stdout.contains("Check the settings.") == (strength == -900)
-}
-
-// A pulse of 1000 at sample 5, and its echoes, each as its first sample and its height.
-fn car_capture(planted: [(Int, Int)]) -> Text {
-  var samples = List.filled(200, 0)
-  for (at, height) in [(5, 1000)] + planted {
-    side = height.mul_div(1, 2, :half_even) else panic("it's a small number")
-    for k, level in [side, height, side] { samples[at + k] += level }
-  }
-
-  lines_of(samples)
-}
-
-// Examines a car with a connector every 2 m. Each sample is 10 cm.
-fn run_on_car(trace: Str, reference: Str, options: Str = "--lead 3") -> CommandResult {
-  list = "0 Plug\n2 Dash\n4 Seat\n6 Pillar\n8 Boot\n"
-  run_with(trace, reference, list, options)
 }
 
 test "light wear doesn't hide a cut behind a junction that returns half" with scenarios {
@@ -1196,15 +1097,15 @@ test "light wear doesn't hide a cut behind a junction that returns half" with sc
     The test reaches 1.65 m, where the reference has an open or shorted end.
 
     """
-  expect run_on_car(car_capture([(15, 60), (55, -442), (85, 221)]), car_capture([(55, -500)]))
+  expect car.run([(10, 60), (50, -442), (80, 221)], [(50, -500)], "--lead 3")
     == CommandResult { exit_code: 1, stdout }
 }
 
 test "light wear doesn't hide a leak that dims an open end" with scenarios {
-  healthy = car_capture([(125, 1000)])
-  found = run_on_car(car_capture([(15, 60), (125, 600)]), healthy)
+  healthy = [(120, 1000)]
+  found = car.run([(10, 60), (120, 600)], healthy, "--lead 3")
   expect found.exit_code == 2 and found.stderr.contains("fainter")
-  expect found == run_on_car(car_capture([(125, 600)]), healthy)
+  expect found == car.run([(120, 600)], healthy, "--lead 3")
 }
 
 test "an open end's bounce off the lead's wear isn't a fault" with scenarios {
@@ -1221,7 +1122,7 @@ test "an open end's bounce off the lead's wear isn't a fault" with scenarios {
     The test reaches 3.59 m, where the reference has an open or shorted end.
 
     """
-  expect run_on_car(car_capture([(15, 240), (75, 578), (135, 138)]), car_capture([(75, 1000)]))
+  expect car.run([(10, 240), (70, 578), (130, 138)], [(70, 1000)], "--lead 3")
     == CommandResult { stdout }
 }
 
@@ -1239,8 +1140,11 @@ test "noise doesn't make the connectors beyond an open end healthy" with scenari
     The test reaches 3.78 m, where the reference has an open or shorted end.
 
     """
-  expect run_on_car(noisy.trace.replace(" ", "\n"), noisy.reference.replace(" ", "\n"), "")
-    == CommandResult { stdout }
+  files: Files = [
+    ("trace", noisy.trace.replace(" ", "\n")),
+    ("reference", noisy.reference.replace(" ", "\n")),
+  ]
+  expect car.run_files(files) == CommandResult { stdout }
 }
 
 test "a short in the lead that returns a third isn't taken for wear" with scenarios {
@@ -1263,8 +1167,7 @@ test "a short in the lead that returns a third isn't taken for wear" with scenar
     The test reaches 15.32 m, where the capture ends.
 
     """
-  expect run_on_car(car_capture([(15, -330)]), car_capture([]))
-    == CommandResult { exit_code: 1, stdout }
+  expect car.run([(10, -330)], [], "--lead 3") == CommandResult { exit_code: 1, stdout }
 }
 
 test "two close echoes in the lead that add up to a quarter are both listed" with scenarios {
@@ -1294,8 +1197,7 @@ test "two close echoes in the lead that add up to a quarter are both listed" wit
     The test reaches 15.32 m, where the capture ends.
 
     """
-  expect run_on_car(car_capture([(15, 140), (18, -110)]), car_capture([]))
-    == CommandResult { exit_code: 1, stdout }
+  expect car.run([(10, 140), (13, -110)], [], "--lead 3") == CommandResult { exit_code: 1, stdout }
 }
 
 test "nothing is healthy beyond a weak break at one of the reference's upright echoes"
@@ -1313,9 +1215,8 @@ test "nothing is healthy beyond a weak break at one of the reference's upright e
     The test reaches 5.62 m, where the pulse gets too faint.
 
     """
-  splices = [(25, -333), (45, -148)]
-  expect run_on_car(car_capture(splices + [(65, 103)]), car_capture(splices + [(65, 55)]), "")
-    == CommandResult { stdout }
+  splices = [(20, -333), (40, -148)]
+  expect car.run(splices + [(60, 103)], splices + [(60, 55)]) == CommandResult { stdout }
 }
 
 test "a splice that wear under the threshold has dimmed is listed with a caution" with scenarios {
@@ -1340,6 +1241,6 @@ test "a splice that wear under the threshold has dimmed is listed with a caution
     The test reaches 15.32 m, where the capture ends.
 
     """
-  expect run_on_car(car_capture([(15, 45), (25, 41), (55, -277)]), car_capture([(55, -333)]))
+  expect car.run([(10, 45), (20, 41), (50, -277)], [(50, -333)], "--lead 3")
     == CommandResult { exit_code: 1, stdout }
 }

@@ -38,6 +38,8 @@ pub fn Scope.samples(self, planted: [(Int, Int)] = []) -> List<Sample> {
   levels.map(level => Sample(level))
 }
 
+pub fn Scope.text(self, planted: [(Int, Int)] = []) -> Text { captures.text(@samples(planted)) }
+
 pub fn Scope.trace(self, planted: [(Int, Int)] = []) -> Trace { captures.of(@samples(planted)) }
 
 test "echoes are added to the pulse, with its gain, as far as the capture goes" {
