@@ -2,7 +2,7 @@
 import server/scenarios { CommandResult }
 import /src/captures
 import /src/lines { Sample }
-import /src/main { Files, bus_with_adapter, refusal }
+import /src/main { Files, bus_with_adapter, car, refusal }
 import /src/scopes { Scope, spike }
 
 const mismatch = "its pulse doesn't match the reference's, so check the gain and the tester's plug"
@@ -101,6 +101,14 @@ test "a capture with too much gain, too little or no rise is refused" with scena
   drifted = spike.drifted(gain: each(121, 79, 49, 0, -100)).text()
   files: Files = [("trace", drifted), ("reference", spike.text())]
   expect bus_with_adapter.run_files(files, "--align") == refusal("trace: {mismatch}")
+}
+
+test "wear and gain that could add up to a break are refused" with scenarios {
+  files: Files = [
+    ("trace", car.scope.drifted(gain: 108).text([(3, 80)])),
+    ("reference", car.scope.text()),
+  ]
+  expect car.run_files(files, "--lead 3 --align") == refusal("trace: {mismatch}")
 }
 
 // The trace's gain is 80%, so its heights run from 50,000 down to -48,304.
@@ -217,4 +225,14 @@ test "a fault in one capture of four isn't averaged away" with scenarios {
     (other, spike.text()),
   ]
   expect bus_with_adapter.run_files(files) == refusal("{folder}/c.txt: {comes_and_goes}")
+}
+
+test "a fault in the lead that returns a quarter, in one capture of two, is refused"
+    with scenarios {
+  files: Files = [
+    ("trace/a.txt", car.scope.text([(10, 200)])),
+    ("trace/b.txt", car.scope.text([(10, 280)])),
+    ("reference", car.scope.text()),
+  ]
+  expect car.run_files(files, "--lead 3") == refusal("trace/b.txt: {comes_and_goes}")
 }

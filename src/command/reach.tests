@@ -153,3 +153,38 @@ test "nothing is healthy beyond a weak break at one of the reference's upright e
   splices = [(20, -333), (40, -148)]
   expect car.run(splices + [(60, 103)], splices + [(60, 55)]) == CommandResult { stdout }
 }
+
+test "an upright echo at the plug can put the whole car out of reach" with scenarios {
+  stdout = """
+    No faults found.
+
+    Connectors:
+       0.00 m  out of reach    Plug
+       2.00 m  out of reach    Dash
+       4.00 m  out of reach    Seat
+       6.00 m  out of reach    Pillar
+       8.00 m  out of reach    Boot
+
+    The test reaches 0.00 m, where the pulse gets too faint.
+
+    """
+  expect car.run([(30, 410)], [(30, 410)], "--lead 3 --threshold 9") == CommandResult { stdout }
+}
+
+test "wear shortens the reach" with scenarios {
+  stdout = """
+    No faults found.
+
+    Connectors:
+       0.00 m  healthy         Plug
+       2.00 m  healthy         Dash
+       4.00 m  out of reach    Seat
+       6.00 m  out of reach    Pillar
+       8.00 m  out of reach    Boot
+
+    The test reaches 2.62 m, where the pulse gets too faint.
+
+    """
+  expect car.run([(10, 200), (60, -212)], [(60, -330)], "--lead 3 --threshold 14.4")
+    == CommandResult { stdout }
+}

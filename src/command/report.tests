@@ -1,6 +1,7 @@
 // What the command prints, and how it exits.
 import server/scenarios { CommandResult, start_command }
-import /src/main { Bench, small_car, with_files }
+import /src/captures
+import /src/main { Bench, Files, car, small_car, with_files }
 import /src/scopes { bump }
 
 test "a healthy cable" with scenarios {
@@ -41,6 +42,30 @@ test "a poor connector, and a break behind it" with scenarios {
 
     """
   expect small_car.run([(20, 200), (50, 600)], []) == CommandResult { exit_code: 1, stdout }
+}
+
+test "a report with noise, unnamed connectors and a tie for the access point" with scenarios {
+  stdout = """
+    Fault 1: damaged wire
+      Distance      2.71 to 3.30 m, most likely 3.00 m
+      Access point  connector 2, at 2.00 m
+      Echo          upright, 20.0% of the pulse, at sample 35
+
+    Caution: noise could pass for an echo of 11.6%. Average more captures.
+
+    Connectors:
+       0.50 m  healthy         Fuse box
+       2.00 m  healthy         connector 2
+       4.00 m  behind a fault  connector 1
+
+    A fault can hide others behind it, so test again after the repair.
+    The test reaches 18.32 m, where the capture ends.
+
+    """
+  hissing = "40\n-40\n".repeat(2) + captures.text(car.scope.samples([(30, 200)])[4..])
+  files: Files = [("trace", hissing), ("reference", car.scope.text())]
+  expect Bench { ..car, connectors: "4\n2\n0,5 Fuse box\n" }.run_files(files)
+    == CommandResult { exit_code: 1, stdout }
 }
 
 test "a connector's name can't control the terminal" with scenarios {

@@ -1,6 +1,6 @@
 // Faults at and behind splices, and branches that have come off.
 import server/scenarios { CommandResult }
-import /src/main { bus }
+import /src/main { bus, car }
 
 test "a cut behind a splice is one full break" with scenarios {
   stdout = """
@@ -144,6 +144,30 @@ test "a branch that has come off doesn't make the next splice a short" with scen
 
     """
   expect bus.run([(60, -333)], [(30, -333), (60, -148)]) == CommandResult { exit_code: 1, stdout }
+}
+
+test "a second branch that has come off stays unlisted" with scenarios {
+  stdout = """
+    Fault 1: damaged wire
+      Distance      0.77 to 1.24 m, most likely 1.00 m
+      Access point  Plug, at 0.00 m
+      Echo          upright, 33.2% of the pulse, at sample 15
+
+    Caution: fault 1 is at a splice, so its kind is unsure, and any fault behind it may be false.
+
+    Connectors:
+       0.00 m  healthy         Plug
+       2.00 m  behind a fault  Dash
+       4.00 m  behind a fault  Seat
+       6.00 m  behind a fault  Pillar
+       8.00 m  behind a fault  Boot
+
+    A fault can hide others behind it, so test again after the repair.
+    The test reaches 5.62 m, where the pulse gets too faint.
+
+    """
+  expect car.run([(60, -333)], [(10, -333), (30, -148), (60, -66)])
+    == CommandResult { exit_code: 1, stdout }
 }
 
 test "a fault behind a branch that has come off is listed" with scenarios {

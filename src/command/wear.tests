@@ -1,6 +1,6 @@
 // Which faults in the test lead are left out as wear, and what else that wear explains.
 import server/scenarios { CommandResult }
-import /src/main { bus_with_plug, car }
+import /src/main { bus_with_plug, car, refusal }
 
 test "a sound car on a worn lead is healthy" with scenarios {
   stdout = """
@@ -216,4 +216,15 @@ test "light wear doesn't hide a leak that dims an open end" with scenarios {
   found = car.run([(10, 60), (120, 600)], healthy, "--lead 3")
   expect found.exit_code == 2 and found.stderr.contains("fainter")
   expect found == car.run([(120, 600)], healthy, "--lead 3")
+}
+
+test "behind wear, a far end that's gone is refused" with scenarios {
+  expect car.run([(10, 100)], [(120, 1000)], "--lead 3") == refusal(
+    "the echo of the reference's far end is gone, so check for a terminator or a leak that absorbs the pulse"
+  )
+}
+
+test "behind wear, an echo that's too near the capture's end is refused" with scenarios {
+  expect car.run([(10, 80), (191, 800)], [], "--lead 3")
+    == refusal("there's an echo too near the end of the capture to read, so capture for longer")
 }
