@@ -241,7 +241,7 @@ test "when branches come off, nothing that's healthy is listed" (seed: Int) {
 }
 
 // The fault can be strong enough to hide that the branch is gone.
-test "nor is it when a branch comes off behind a lesser fault" (seed: Int) {
+test "when a branch comes off behind a lesser fault, nothing that's healthy is listed" (seed: Int) {
   var rng = random.new(seed)
   bus = any_bus(edit rng)
   gone = rng.choice(bus.joints.filter(joint => bus.is_branch(joint))) else return

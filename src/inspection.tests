@@ -108,7 +108,7 @@ test "the reference's echoes count down to 2%, or to a lower threshold" {
   expect inspection.faults.map(fault => fault.kind.label) == [kind]
 }
 
-test "an open end behind a splice can be lost too" {
+test "an open end that's lost behind a splice is refused" {
   expect run(bump.trace([(30, -330)]), bump.trace([(30, -330), (90, 440)])) fails Refusal.end_lost
 }
 
@@ -117,7 +117,7 @@ test "an end's scraps under the threshold don't hide that it's lost" {
   expect run(bump.trace(), blurred, threshold: 300) fails Refusal.end_lost
 }
 
-test "nor do a splice's" {
+test "a splice's scraps under the threshold don't hide that it's lost" {
   blurred = bump.trace([(30, -250), (34, -120), (70, -100)])
   expect run(bump.trace([(70, -250)]), blurred, threshold: 140).faults.size == 1
 }
@@ -235,7 +235,7 @@ test "a changed gain or a late trigger never gives a fault without a caution" (s
 }
 
 // A range allows for two samples here, so it begins at the tester for an echo that's two from it.
-test "a fault that can't be at the tester gets no such caution" {
+test "only a fault that can be at the tester gets the caution about the settings" {
   delay = each(0..6)
   expect has_settings_caution(run(bump.trace([(delay, each(200, 900, -200, -900))])))
     == (delay <= 2)
@@ -380,7 +380,7 @@ test "a fault in the lead is left out unless it returns a quarter, and then has 
 }
 
 // Wear of 20% leaves 64%.
-test "that quarter is of what the wear before it leaves" {
+test "a fault in the lead is listed at a quarter of what the wear before it leaves" {
   expect kinds(run_on_lead([(5, 200), (12, 150)])) == []
   expect kinds(run_on_lead([(5, 200), (12, 160)])) == [:damaged_wire]
 }
@@ -478,12 +478,12 @@ test "a break just behind wear of the other polarity is listed" {
 }
 
 // The splice's own shadow is under the threshold.
-test "a break just behind a splice isn't taken for its shadow" {
+test "behind wear, a break just behind a splice isn't taken for that splice's shadow" {
   found = run_on_lead([(10, 140), (40, -180), (44, 110)], [(40, -240)], 66)
   expect found.faults.map(fault => fault.distance) == [2.4]
 }
 
-test "nor is one that joins a stronger shadow" {
+test "behind wear, a break that joins a splice's stronger shadow is listed" {
   found = run_on_lead(heavy_wear + [(40, -180), (44, 60)], [(40, -400)])
   expect found.faults.map(fault => fault.distance) == [2]
 }
@@ -496,7 +496,7 @@ test "the reach ends at an upright echo that's within the threshold of a break" 
   expect found.reach == Reach { distance: 4.65, limit: :pulse_fades }
 }
 
-test "it doesn't end at one that's inverted, before the pulse or behind every healthy connector" {
+test "the reach goes past an echo that's inverted, before the pulse or behind all that's healthy" {
   both = bump.trace([each((50, -470), (-8, 470), (120, 470))])
   expect run(both, both).reach == Reach { distance: 12.60, limit: :capture_ends }
 }

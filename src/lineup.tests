@@ -46,14 +46,14 @@ test "a difference from the mean has to reach the threshold, either way up" {
 }
 
 // Each difference begins with five samples of 20, which could pass for an echo of 3.2%.
-test "noise in the difference raises what it has to reach" {
+test "noise raises what a difference from the mean has to reach" {
   var noisy = spike.samples([(60, 164)])
   noisy[..5].fill(40)
   expect complaint([noisy, spike.samples()], [spike.samples()], 50) == differs("trace/0")
   expect complaint([noisy, spike.samples()], [spike.samples()], 51) is none
 }
 
-test "the strongest is named, then the first, with traces before references" {
+test "the capture that differs most is named, then the first, with traces before references" {
   (quiet, weak, strong) = (spike.samples(), spike.samples([(60, 300)]), spike.samples([(40, -330)]))
   expect complaint([weak, quiet, strong], [quiet]) == differs("trace/2")
   expect complaint([quiet, weak, spike.samples([(40, -300)])], [quiet]) == differs("trace/1")
@@ -93,7 +93,7 @@ test "a break of under twice the threshold, in one of two captures, is refused" 
   expect complaint([healthy], [healthy, broken], threshold) == differs("reference/1")
 }
 
-test "a lesser fault that's as faint is averaged" {
+test "a lesser fault of under twice the threshold, in one of two captures, is averaged" {
   expect examine(
     [spike.samples(), spike.samples([(60, each(98, -98))])],
     [spike.samples()],
@@ -186,7 +186,7 @@ test "a break in the lead, in one capture of two, isn't averaged into wear" {
   expect found.faults.size == 1 and found.checks.all(check => check.verdict is :behind_fault)
 }
 
-test "nor is a fault there that returns a quarter in just one capture" {
+test "a fault in the lead that returns a quarter in just one capture isn't averaged into wear" {
   sign = each(1, -1)
   [worn, more_worn, faulty] = [200, 245, 280].map(strength => spike.samples([(8, sign * strength)]))
     else panic("there are three")

@@ -62,7 +62,7 @@ test "spaced weights match plain ones with zeros between them" (seed: Int) {
   expect spaced_scores(signal, weights, spacing) == plain.scores(signal, spread)
 }
 
-test "one sample that's too tall for a narrow lane" {
+test "the scores are exact if one sample is too tall for a narrow lane" {
   var signal = List.filled(200, Level(1))
   signal[each(0, 77, 199)] = each(32_768, -32_769, 65_536, -65_534)
   expect scores(signal, [1]) == signal.map(level => Int(level))

@@ -41,7 +41,8 @@ test "a fault at the tester comes with a caution" with scenarios {
   expect bus.run([(0, -100)], []) == CommandResult { exit_code: 1, stdout }
 }
 
-test "so does the caution about a fault at the tester" with scenarios {
+test "on a lead, the caution about the settings goes by the distance from the tester"
+    with scenarios {
   delay = each(2, 3)
   stdout = bus_with_plug.run([(delay, 200)], [], "--lead 0.3").stdout
   expect stdout.contains("Distance      0.00 to")

@@ -4,7 +4,7 @@ import /src/captures
 import /src/main { Bench, Files, car, small_car, with_files }
 import /src/scopes { bump }
 
-test "a healthy cable" with scenarios {
+test "a sound cable's report has no faults, and every connector is healthy" with scenarios {
   stdout = """
     No faults found.
 
@@ -20,7 +20,7 @@ test "a healthy cable" with scenarios {
   expect small_car.run([], []) == CommandResult { stdout }
 }
 
-test "a poor connector, and a break behind it" with scenarios {
+test "a report lists a poor connector and the break behind it" with scenarios {
   stdout = """
     Fault 1: poor connector
       Distance      1.72 to 2.25 m, most likely 1.98 m
@@ -44,7 +44,8 @@ test "a poor connector, and a break behind it" with scenarios {
   expect small_car.run([(20, 200), (50, 600)], []) == CommandResult { exit_code: 1, stdout }
 }
 
-test "a report with noise, unnamed connectors and a tie for the access point" with scenarios {
+test "a report warns of noise, numbers unnamed connectors and settles a tie between them"
+    with scenarios {
   stdout = """
     Fault 1: damaged wire
       Distance      2.71 to 3.30 m, most likely 3.00 m

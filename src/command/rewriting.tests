@@ -32,7 +32,7 @@ fn answers_while_rewriting(file: Str, before: Str, after: Str) -> List<CommandRe
 
 // If the echo moves to a stretch that was quiet, a run that mixed the two versions would find no
 // fault, which is true of neither. If the file is emptied, reading it again fails.
-test "it starts over if a trace is rewritten at any point" with scenarios {
+test "the command starts over if a trace is rewritten at any point" with scenarios {
   set_time_limit(120s)
   (changing, steady) = each(("trace", "reference"), ("reference", "trace"))
   (after, expected) = each((deep.text([(18_990, 200)]), "at sample 19000"), ("", "no samples"))
@@ -52,7 +52,7 @@ test "it starts over if a trace is rewritten at any point" with scenarios {
 }
 
 // A comment makes one capture large enough to stay on the disk. Its echo then moves.
-test "it starts over if a capture in a folder is rewritten at any point" with scenarios {
+test "the command starts over if a capture in a folder is rewritten at any point" with scenarios {
   set_time_limit(120s)
   short = Scope { ..deep, size: 100 }
   padding = "#".repeat(131_072)

@@ -200,7 +200,7 @@ test "a fault behind a branch that has come off is listed" with scenarios {
     == CommandResult { exit_code: 1, stdout }
 }
 
-test "a real short at the next splice is still listed" with scenarios {
+test "behind a branch that has come off, a real short at the next splice is listed" with scenarios {
   stdout = """
     Fault 1: poor connector
       Distance      2.71 to 3.30 m, most likely 3.00 m
