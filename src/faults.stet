@@ -38,7 +38,7 @@ pub type Fault {
   pub readonly distance: Metres,
   pub readonly range: Range,
   pub readonly access_point: Connector,
-  pub readonly is_at_branch: Bool,
+  pub readonly is_at_splice: Bool,
   pub readonly is_at_tester: Bool,
 }
   claim @kind.polarity == @reflection.echo.polarity()
@@ -103,17 +103,17 @@ pub spec fn Setup.may_be_worn(
   self,
   change: Reflection,
   lead_strength: Int,
-  healthy: Survey,
+  survey: Survey,
 ) -> Bool {
   @is_in_lead(change.latest)
-    or is_at_own_echo(change, healthy, @pulse)
-    or (healthy.end is some(end)
+    or is_at_own_echo(change, survey, @pulse)
+    or (survey.end is some(end)
       and change.earliest > end.latest
       and 1000 * change.strength <= lead_strength * end.strength)
 }
 
-spec fn is_at_own_echo(change: Reflection, healthy: Survey, pulse: Pulse) -> Bool {
-  any original in healthy.reflections {
+spec fn is_at_own_echo(change: Reflection, survey: Survey, pulse: Pulse) -> Bool {
+  any original in survey.reflections {
     (change.echo.at - original.echo.at).abs() <= pulse.width + 1
   }
 }
@@ -127,11 +127,11 @@ pub data Diagnosis {
 // Finds the faults in order of distance, as far as the first that blocks the cable. What comes
 // back after that is the pulse bouncing, or the lack of an echo that the reference had.
 //
-// `changes` are the reflections in the difference, and `healthy` has the reference's own.
+// `changes` are the reflections in the difference, and `survey` has the reference's own.
 // `heard` has those too, measured as the changes are, without any echo under the threshold.
 pub fn diagnose(
   changes: [Reflection],
-  healthy: Survey,
+  survey: Survey,
   heard: [Reflection],
   setup: Setup,
   threshold: Threshold,
@@ -140,7 +140,7 @@ pub fn diagnose(
   claim if result.worn < changes.size { result.faults[0].reflection == changes[result.worn] }
   claim if result.worn > 0 { setup.is_in_lead(changes[0].latest) }
   spec in_lead = setup.lead_strength(changes)
-  claim every change in changes[..result.worn] { setup.may_be_worn(change, in_lead, healthy) }
+  claim every change in changes[..result.worn] { setup.may_be_worn(change, in_lead, survey) }
   claim every fault in result.faults {
     fault.access_point == connectors.nearest(setup.connectors, fault.distance)
   }
@@ -150,7 +150,7 @@ pub fn diagnose(
     changes.has(fault.reflection) and setup.covers(fault.range, fault.reflection)
   }
 
-  branches = healthy.branches_among(heard)
+  splices = survey.splices_among(heard)
   var found = List<Fault>(), listed = List<Fault>(), worn = changes.size
   var worn_lead = Wear {}
   var wear_strength = 0  // That of the wear's echoes, added up.
@@ -166,32 +166,32 @@ pub fn diagnose(
 
     invariant index == 0 or worn == 0 or setup.is_in_lead(changes[0].latest)
     invariant wear_strength <= setup.lead_strength(changes[..index])
-    invariant every i in 0..min(index, worn) { setup.may_be_worn(changes[i], in_lead, healthy) }
+    invariant every i in 0..min(index, worn) { setup.may_be_worn(changes[i], in_lead, survey) }
 
     is_side_effect = if listed.is_empty() {
-      is_bounce_off_wear(change, wear_strength, healthy)
-        or is_shadow_of_wear(change, passing, healthy, setup.pulse, threshold)
+      is_bounce_off_wear(change, wear_strength, survey)
+        or is_shadow_of_wear(change, passing, survey, setup.pulse, threshold)
     } else {
-      healthy.is_past_end(change) or is_shadow(change, found, healthy, setup.pulse, threshold)
+      survey.is_past_end(change) or is_shadow(change, found, survey, setup.pulse, threshold)
     }
 
     // A splice that only may be lost explains no more growth than the faults would let by.
     is_explained = not found.is_empty()
       and (is_side_effect
-        or is_growth(change, lost, 1.0, healthy, setup, threshold)
-        or is_growth(change, maybe_lost, passing, healthy, setup, threshold))
+        or is_growth(change, lost, 1.0, survey, setup, threshold)
+        or is_growth(change, maybe_lost, passing, survey, setup, threshold))
 
     // A branch that has come off just cancels its splice's echo.
-    cancelled = branches.first_where(branch => change.cancels(branch, setup.pulse.width))?.echo
+    cancelled = splices.first_where(splice => change.cancels(splice, setup.pulse.width))?.echo
     if cancelled is some(splice) { maybe_lost.push(splice) }
     if is_explained { continue }
 
-    share = returned_share(change, passing, lost, healthy, setup)
-    fault = describe(change, share >= blocking_share, healthy, setup)
+    share = returned_share(change, passing, lost, survey, setup)
+    fault = describe(change, share >= blocking_share, survey, setup)
     found.push(fault)
     is_wear = fault.is_in_lead()
       and not fault.kind.blocks
-      and not may_block(change, changes, passing, lost, healthy, setup)
+      and not returns_a_quarter(change, changes, passing, lost, survey, setup)
     prove if is_wear { setup.is_in_lead(change.latest) }
     if is_wear {
       wear_strength += change.strength
@@ -213,21 +213,20 @@ pub fn diagnose(
   Diagnosis { faults: listed, worn, wear: worn_lead }
 }
 
-// Whether a fault in the lead could be a full break or short, even if it reads as less. An echo
-// that's close to it, in the reference or among the changes, may have cancelled or dimmed a part of
-// it.
-fn may_block(
+// Whether a fault returns a quarter of what reaches it, with the echoes that are close to it added.
+// Those may have cancelled or dimmed a part of it.
+fn returns_a_quarter(
   change: Reflection,
   changes: [Reflection],
   passing: F64,
   lost: [Echo],
-  healthy: Survey,
+  survey: Survey,
   setup: Setup,
 ) -> Bool {
-  strength = (changes + healthy.reflections)
+  strength = (changes + survey.reflections)
     .filter(one => reflections.are_close(change.echo, one.echo, setup.pulse.width))
     .sum(one => one.strength + one.opposed)
-  returned_share(Reflection { ..change, strength }, passing, lost, healthy, setup) >= wear_share
+  returned_share(Reflection { ..change, strength }, passing, lost, survey, setup) >= wear_share
 }
 
 // How much of the pulse that reached this place came back from it.
@@ -235,55 +234,56 @@ fn returned_share(
   change: Reflection,
   passing: F64,
   lost: [Echo],
-  healthy: Survey,
+  survey: Survey,
   setup: Setup,
 ) -> F64 {
-  of_what_splices_leave = F64(change.strength) / healthy.strength_at(change.echo, setup, lost)
+  of_what_splices_leave = F64(change.strength) / survey.strength_at(change.echo, setup, lost)
   of_what_splices_leave / (passing * setup.round_trip_share(change))
 }
 
-// A lost splice no longer dims the healthy echoes behind it, and each then shows in the difference,
-// the same way up. `passing` is the share of such an echo that's taken to get through the faults.
+// A lost splice no longer dims the reference's echoes behind it, and each then shows in the
+// difference, the same way up. `passing` is the share of such an echo that's taken to get through
+// the faults.
 fn is_growth(
   change: Reflection,
   lost: [Echo],
   passing: F64,
-  healthy: Survey,
+  survey: Survey,
   setup: Setup,
   threshold: Threshold,
 ) -> Bool {
-  claim if result { is_at_own_echo(change, healthy, setup.pulse) }
+  claim if result { is_at_own_echo(change, survey, setup.pulse) }
 
   not lost.is_empty()
-    and healthy.reflections.any(
+    and survey.reflections.any(
       original => reflections.are_close(change.echo, original.echo, setup.pulse.width)
         and change.echo.polarity() == original.echo.polarity()
-        and healthy.undimmed(original, lost, setup) is some(grown)
+        and survey.undimmed(original, lost, setup) is some(grown)
         and F64(original.strength + change.strength - threshold) <= passing * grown
     )
 }
 
-// A fault dims the healthy echoes behind it, and each then shows in the difference, upside down.
-// The end may lose any amount, since what absorbs its echo needn't be at the end.
+// A fault dims the reference's echoes behind it, and each then shows in the difference, upside
+// down. The end may lose any amount, since what absorbs its echo needn't be at the end.
 fn is_shadow(
   change: Reflection,
   before: [Fault],
-  healthy: Survey,
+  survey: Survey,
   pulse: Pulse,
   threshold: Threshold,
 ) -> Bool {
-  healthy.reflections.any(
+  survey.reflections.any(
     original => reflections.are_close(change.echo, original.echo, pulse.width)
       and change.echo.polarity() != original.echo.polarity()
       and original.strength - change.strength
-        >= if healthy.end == original { 0 } else { least_left(original, before, threshold) }
+        >= if survey.end == original { 0 } else { least_left(original, before, threshold) }
   )
 }
 
 // The wear sends a part of the end's echo out again, and what comes back shows past that end.
-fn is_bounce_off_wear(change: Reflection, wear_strength: Int, healthy: Survey) -> Bool {
-  end = healthy.end else return false
-  healthy.is_past_end(change)
+fn is_bounce_off_wear(change: Reflection, wear_strength: Int, survey: Survey) -> Bool {
+  end = survey.end else return false
+  survey.is_past_end(change)
     and echoes.full_strength * change.strength <= wear_strength * end.strength
 }
 
@@ -292,16 +292,16 @@ fn is_bounce_off_wear(change: Reflection, wear_strength: Int, healthy: Survey) -
 fn is_shadow_of_wear(
   change: Reflection,
   passing: F64,
-  healthy: Survey,
+  survey: Survey,
   pulse: Pulse,
   threshold: Threshold,
 ) -> Bool {
-  claim if result { is_at_own_echo(change, healthy, pulse) }
+  claim if result { is_at_own_echo(change, survey, pulse) }
 
-  healthy.reflections.any(original => {
+  survey.reflections.any(original => {
     left = original.strength - change.strength
     expected = (passing * F64(original.strength)).round().to_int() else panic("it's no stronger")
-    least = if healthy.end == original {
+    least = if survey.end == original {
       3 * expected / 4 + 1
     } else {
       max(expected - threshold + 1, 0)
@@ -311,7 +311,7 @@ fn is_shadow_of_wear(
   })
 }
 
-// The least that these faults can leave of a healthy echo behind them, along with one more that's
+// The least that these faults can leave of an echo behind them, along with one more that's
 // just too faint to be found. Whatever the cable's real loss, a full break in a fault's place would
 // be as strong as the echo that passes it, and that limits the fault's share.
 fn least_left(original: Reflection, before: [Fault], threshold: Threshold) -> Int {
@@ -325,7 +325,7 @@ fn dimmed(strength: Int, returned: Int) -> Int {
   if returned < strength { (strength - returned).pow(2) / strength } else { 0 }
 }
 
-fn describe(reflection: Reflection, blocks: Bool, healthy: Survey, setup: Setup) -> Fault {
+fn describe(reflection: Reflection, blocks: Bool, survey: Survey, setup: Setup) -> Fault {
   distance = setup.distance(reflection)
   range = setup.range(reflection)
   is_at_connector = setup.connectors.any(connector => range.has(connector.distance))
@@ -335,7 +335,7 @@ fn describe(reflection: Reflection, blocks: Bool, healthy: Survey, setup: Setup)
     distance,
     range,
     access_point: connectors.nearest(setup.connectors, distance),
-    is_at_branch: healthy.is_at_branch(reflection.echo, setup),
+    is_at_splice: survey.is_at_splice(reflection.echo, setup),
     is_at_tester: range.near + setup.cable.lead == 0,
   }
 }

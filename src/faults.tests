@@ -14,8 +14,8 @@ fn at(metres: Size, strength: Int) -> Reflection {
   Reflection(Echo { at: 10 + 10 * metres, strength }, 3)
 }
 
-fn kinds(changes: [Reflection], healthy: [Reflection] = [], setup: Setup = car()) -> List<Kind> {
-  diagnose(changes, Survey(healthy, setup), healthy, setup, 50).faults.map(fault => fault.kind)
+fn kinds(changes: [Reflection], own: [Reflection] = [], setup: Setup = car()) -> List<Kind> {
+  diagnose(changes, Survey(own, setup), own, setup, 50).faults.map(fault => fault.kind)
 }
 
 expect kinds([at(2, 500)]) == [:full_break]
@@ -94,16 +94,16 @@ test "an echo of under a tenth isn't lost" {
 // Without the first splice, the echo of 128 would be 200.
 test "an echo that a lost splice dimmed may grow back, and by the threshold more" {
   sign = each(1, -1)
-  healthy = [at(3, -200), at(6, sign * 128)]
-  expect kinds([at(3, 200), at(6, sign * 122)], healthy).size == 1
-  expect kinds([at(3, 200), at(6, sign * 123)], healthy).size == 2
+  own = [at(3, -200), at(6, sign * 128)]
+  expect kinds([at(3, 200), at(6, sign * 122)], own).size == 1
+  expect kinds([at(3, 200), at(6, sign * 123)], own).size == 2
 }
 
 // Without both splices, the echo of 81 would be 204.
 test "an echo may grow back from every lost splice" {
-  healthy = [at(1, -100), at(3, -243), at(6, -81)]
-  expect kinds([at(1, 100), at(3, 243), at(6, -173)], healthy).size == 2
-  expect kinds([at(1, 100), at(3, 243), at(6, -174)], healthy).size == 3
+  own = [at(1, -100), at(3, -243), at(6, -81)]
+  expect kinds([at(1, 100), at(3, 243), at(6, -173)], own).size == 2
+  expect kinds([at(1, 100), at(3, 243), at(6, -174)], own).size == 3
 }
 
 test "an echo that's too close to a lost splice to be dimmed by it may not grow" {
@@ -113,16 +113,16 @@ test "an echo that's too close to a lost splice to be dimmed by it may not grow"
 
 // The first fault is strong enough to explain why the second splice's echo is gone.
 test "a healthy splice isn't listed behind two branches that have come off" {
-  healthy = [at(1, -333), at(3, -148), at(6, -66)]
-  expect kinds([at(1, 333), at(3, 148), at(6, -267)], healthy) == [:damaged_wire]
-  expect kinds([at(1, 333), at(3, 148), at(6, -934)], healthy) == [:damaged_wire, :full_short]
+  own = [at(1, -333), at(3, -148), at(6, -66)]
+  expect kinds([at(1, 333), at(3, 148), at(6, -267)], own) == [:damaged_wire]
+  expect kinds([at(1, 333), at(3, 148), at(6, -934)], own) == [:damaged_wire, :full_short]
 }
 
 // Without the splice, the echo of 148 would be 333, and the fault of 200 would leave 213 of that.
 test "a splice whose loss isn't listed only explains the growth that the faults would let by" {
-  healthy = [at(3, -333), at(6, -148)]
-  expect kinds([at(2, 200), at(3, 333), at(6, -114)], healthy).size == 1
-  expect kinds([at(2, 200), at(3, 333), at(6, -116)], healthy).size == 2
+  own = [at(3, -333), at(6, -148)]
+  expect kinds([at(2, 200), at(3, 333), at(6, -114)], own).size == 1
+  expect kinds([at(2, 200), at(3, 333), at(6, -116)], own).size == 2
 }
 
 test "a splice whose loss isn't listed still counts for a fault's kind" {

@@ -45,7 +45,7 @@ pub type Inspection {
   pub readonly far_end: Metres?,
   // The changes that were put down to the test lead's wear.
   pub readonly worn: List<Reflection>,
-  // The first fault could be a healthy echo, dimmed by more wear than was found.
+  // The first fault could be one of the reference's echoes, dimmed by more wear than was found.
   pub readonly first_may_be_wear: Bool,
 }
   // This doesn't depend on a fault's kind, so it holds for a break that was taken for less.
@@ -215,7 +215,7 @@ fn search(trace: Trace, reference: Trace, threshold: Threshold) -> Findings {
     fail Refusal.too_different
   }
 
-  faked = noise.strength(difference, sent.start, sought, threshold)
+  faked = noise.strength_if_reported(difference, sent.start, sought, threshold)
   lead_in = difference.levels(sent.start - 1, sent.start)[0]
   Findings { size: reference.size, sent, own, changed, noise: faked, lead_in }
 }
@@ -284,7 +284,7 @@ fn conclude(
 
   sent = findings.sent
   setup = Setup { cable, pulse: sent, connectors }
-  healthy = Survey(reflections.gather(findings.own, sent.width), setup)
+  survey = Survey(reflections.gather(findings.own, sent.width), setup)
   changes = reflections.gather(findings.changed, sent.width)
 
   // A change has no scraps under the threshold, so what it may cancel is measured without them too.
@@ -301,11 +301,11 @@ fn conclude(
   }
 
   // The lead's wear doesn't excuse a change that would be refused on a good lead.
-  diagnosis = faults.diagnose(changes, healthy, heard, setup, threshold)
+  diagnosis = faults.diagnose(changes, survey, heard, setup, threshold)
   unexplained = changes[diagnosis.worn..]
   for first in changes.first_items(1) + unexplained.first_items(1) {
     if first.echo.at > horizon { fail Refusal.echo_cut_off }
-    if end_refusal(first, heard, healthy, sent) is some(refusal) { fail refusal }
+    if end_refusal(first, heard, survey, sent) is some(refusal) { fail refusal }
   }
 
   found = diagnosis.faults.filter(fault => fault.reflection.echo.at <= horizon)
@@ -318,8 +318,8 @@ fn conclude(
 
   // A place where wear or an upright echo could hide a break only ends the reach if a connector
   // from there on would be called healthy.
-  var reach = find_reach(horizon, healthy, setup, threshold)
-  if diagnosis.wear.hides_break_from(changes, healthy, setup, threshold) is some(limit)
+  var reach = find_reach(horizon, survey, setup, threshold)
+  if diagnosis.wear.hides_break_from(changes, survey, setup, threshold) is some(limit)
       and connectors.any(
         one => one.distance >= limit
           and judge(one.distance, found, ranges, reach.distance) is :healthy
@@ -340,7 +340,7 @@ fn conclude(
     reach,
     checks,
     noise: findings.noise,
-    far_end: healthy.end.map(end => setup.range(end).near),
+    far_end: survey.end.map(end => setup.range(end).near),
     worn: copy changes[..diagnosis.worn],
     first_may_be_wear,
   }
@@ -357,8 +357,8 @@ fn is_misaligned(first: Echo, sent: Pulse, lead_in: Level) -> Bool {
 
 // Refuses a change that takes away the echo of the reference's far end, or a part of it. Something
 // now absorbs or dims the pulse unseen, and that could be anywhere along the cable.
-fn end_refusal(change: Reflection, heard: [Reflection], healthy: Survey, sent: Pulse) -> Refusal? {
-  end = try heard.first_where(one => one.echo == healthy.end?.echo)
+fn end_refusal(change: Reflection, heard: [Reflection], survey: Survey, sent: Pulse) -> Refusal? {
+  end = try heard.first_where(one => one.echo == survey.end?.echo)
   if change.cancels(end, sent.width) { return :end_lost }
   if change.weakens(end, sent.width) { return :end_fainter }
   none
@@ -369,26 +369,26 @@ fn end_refusal(change: Reflection, heard: [Reflection], healthy: Survey, sent: P
 spec fn is_in_reach(
   place: Metres,
   horizon: Int,
-  healthy: Survey,
+  survey: Survey,
   setup: Setup,
   threshold: Threshold,
 ) -> Bool {
   setup.cable.compare(place.units, horizon - setup.pulse.start, 97) < 0
-    and (if healthy.end is some(end) {
+    and (if survey.end is some(end) {
       setup.cable.compare(place.units, end.earliest - setup.pulse.start, 97) < 0
     })
-    and healthy.shows_break(place, threshold, setup)
+    and survey.shows_break(place, threshold, setup)
 }
 
-fn find_reach(horizon: Int, healthy: Survey, setup: Setup, threshold: Threshold) -> Reach {
+fn find_reach(horizon: Int, survey: Survey, setup: Setup, threshold: Threshold) -> Reach {
   claim every place: Metres {
-    if place < result.distance { is_in_reach(place, horizon, healthy, setup, threshold) }
+    if place < result.distance { is_in_reach(place, horizon, survey, setup, threshold) }
   }
 
   delay = horizon - setup.pulse.start
   var reach = Reach { distance: setup.cable.range(delay, delay).near, limit: :capture_ends }
-  if healthy.end is some(end) { reach.shorten(setup.range(end).near, :reference_ends) }
-  if healthy.fades_at(threshold, setup) is some(distance) { reach.shorten(distance, :pulse_fades) }
+  if survey.end is some(end) { reach.shorten(setup.range(end).near, :reference_ends) }
+  if survey.fades_at(threshold, setup) is some(distance) { reach.shorten(distance, :pulse_fades) }
 
   reach
 }

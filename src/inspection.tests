@@ -164,11 +164,11 @@ test "a lead-in is only refused if it differs by a tenth, and an echo overlaps t
   scope = square(width: 5, height: 1000, start: 10, size: 150)
   var samples = scope.samples([(delay, 900)])
   samples[9] = i32(level)
-  (trace, healthy) = (captures.of(samples), scope.trace())
+  (trace, reference) = (captures.of(samples), scope.trace())
   if is_refused {
-    expect run(trace, healthy) fails Refusal.misaligned
+    expect run(trace, reference) fails Refusal.misaligned
   } else {
-    expect run(trace, healthy).faults.map(fault => fault.kind) == [:full_break]
+    expect run(trace, reference).faults.map(fault => fault.kind) == [:full_break]
   }
 }
 
@@ -176,26 +176,26 @@ test "a lead-in is only refused if it differs by a tenth, and an echo overlaps t
 test "noise of 5% in the lead-in doesn't get a cut that overlaps the pulse refused" {
   var rng = random.new(each(0..40))
   scope = square(width: 40, height: 1000, start: 20, size: 300)
-  [broken, healthy] = [1000, 0].map(strength => {
+  [broken, reference] = [1000, 0].map(strength => {
     samples = scope.samples([(5 + rng.below(35), strength)])
     captures.of(
       samples.map(sample => Sample(sample + captures.nearest_sample(50.0 * rng.normal())))
     )
   }) else panic("there are two")
 
-  expect kinds(run(broken, healthy)) == [:full_break]
+  expect kinds(run(broken, reference)) == [:full_break]
 }
 
 test "however noisy it is, a lead-in is refused if it differs by a quarter" {
-  var healthy = square(width: 20, height: 1000, start: 10, size: 150).samples()
-  for at in 40..150 { healthy[at] = Sample([40, -40, 0, 0][at % 4]) }
+  var reference = square(width: 20, height: 1000, start: 10, size: 150).samples()
+  for at in 40..150 { reference[at] = Sample([40, -40, 0, 0][at % 4]) }
 
-  var broken = copy healthy
-  broken[15..35].copy_from(healthy[15..35].map(sample => Sample(sample + 900)))
+  var broken = copy reference
+  broken[15..35].copy_from(reference[15..35].map(sample => Sample(sample + 900)))
   broken[9] = 249
-  expect kinds(run(captures.of(broken), captures.of(healthy))) == [:full_break]
+  expect kinds(run(captures.of(broken), captures.of(reference))) == [:full_break]
   broken[9] = 250
-  expect run(captures.of(broken), captures.of(healthy)) fails Refusal.misaligned
+  expect run(captures.of(broken), captures.of(reference)) fails Refusal.misaligned
 }
 
 // Both captures get noise of up to 50, which is 0.5% of a pulse of 10,000.
@@ -297,11 +297,11 @@ test "a trace that's identical to the reference has no faults" (
 }
 
 fn plain_search(trace: [Sample], reference: [Sample], threshold: Threshold) -> Findings {
-  healthy = plain_levels(reference)
-  sent = plain.sent(healthy)
-  var remains = copy healthy, difference = plain_levels(trace)
+  levels = plain_levels(reference)
+  sent = plain.sent(levels)
+  var remains = copy levels, difference = plain_levels(trace)
   remains[sent.start..sent.start + sent.shape.size].fill(0)
-  for i, level in healthy { difference[i] -= level }
+  for i, level in levels { difference[i] -= level }
 
   faked = plain.noise(difference[..sent.start], sent.shape)
   Findings {
@@ -362,11 +362,11 @@ test "the search of two traces, with their real bounds, matches the plain versio
 // Like `run`, with the car's plug 20 samples from the tester.
 fn run_on_lead(
   faulty: [(Int, Int)],
-  healthy: [(Int, Int)] = [],
+  reference: [(Int, Int)] = [],
   threshold: Threshold = 50,
 ) -> Inspection {
   wire = Cable { rate: 1000, velocity: 0.667, loss: 0, lead: 2 }
-  inspect(bump.trace(faulty), bump.trace(healthy), connectors.parse("0\n2\n6"), wire, threshold)
+  inspect(bump.trace(faulty), bump.trace(reference), connectors.parse("0\n2\n6"), wire, threshold)
 }
 
 fn kinds(inspection: Inspection) -> List<Kind> { inspection.faults.map(fault => fault.kind) }
@@ -445,23 +445,24 @@ test "wear excuses its percentages of the end's echo past that end, and no more"
 
 // The splice leaves 449 thousandths, and wear of 20% leaves 287 of those.
 test "wear shortens the reach if it could put a break under the threshold" {
-  (faulty, healthy) = ([(10, 200), (50, -210)], [(50, -330)])
-  expect verdicts(run_on_lead(faulty, healthy, 140)) == [:healthy, :healthy, :healthy]
-  found = run_on_lead(faulty, healthy, 144)
+  (faulty, reference) = ([(10, 200), (50, -210)], [(50, -330)])
+  expect verdicts(run_on_lead(faulty, reference, 140)) == [:healthy, :healthy, :healthy]
+  found = run_on_lead(faulty, reference, 144)
   expect found.reach == Reach { distance: 2.65, limit: :pulse_fades }
   expect verdicts(found) == [:healthy, :healthy, :out_of_reach]
 }
 
 test "wear can leave the whole car out of reach" {
-  healthy = [(12, -200)]
-  expect verdicts(run_on_lead(healthy, healthy, 200)).all(verdict => verdict is :healthy)
-  expect verdicts(run_on_lead([(5, 240), (12, -120)], healthy, 200))
+  reference = [(12, -200)]
+  expect verdicts(run_on_lead(reference, reference, 200)).all(verdict => verdict is :healthy)
+  expect verdicts(run_on_lead([(5, 240), (12, -120)], reference, 200))
     .all(verdict => verdict is :out_of_reach)
 }
 
 test "wear leaves the reach as it is if no healthy connector is beyond where it would end" {
-  (faulty, healthy) = ([(10, 200), (90, -210)], [(90, -330)])
-  expect run_on_lead(faulty, healthy, 144).reach == Reach { distance: 10.60, limit: :capture_ends }
+  (faulty, reference) = ([(10, 200), (90, -210)], [(90, -330)])
+  expect run_on_lead(faulty, reference, 144).reach
+    == Reach { distance: 10.60, limit: :capture_ends }
 }
 
 // The wear should leave 13% of the echo of 30%. A break that returns 68% makes it 30% again.

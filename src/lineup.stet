@@ -38,12 +38,13 @@ pub fn inspect(
   }
 
   rise = sent.rise_in(first.trace) else fail first.trace.changed()
-  (examined, healthy) = (fit_all(traces, sent, rise), fit_all(references, sent, rise))
-  size = min(common_size(examined), common_size(healthy))
+  fitted_traces = fit_all(traces, sent, rise)
+  fitted_references = fit_all(references, sent, rise)
+  size = min(common_size(fitted_traces), common_size(fitted_references))
   if size <= 0 { fail pulse.Missing.no_room }
 
   (mean_trace, mean_reference) =
-    (Mean(traces.name, examined, size), Mean(references.name, healthy, size))
+    (Mean(traces.name, fitted_traces, size), Mean(references.name, fitted_references, size))
   mean_pulse = pulse.find(mean_reference.trace)
   strays = mean_trace.strays(mean_pulse, threshold) + mean_reference.strays(mean_pulse, threshold)
   if strays.max_by(stray => stray.strength) is some(worst) {
@@ -56,21 +57,21 @@ pub fn inspect(
   listed = Listed { faults: found.faults, worn: found.worn, setup, threshold }
   check_each_alone(mean_trace, mean_reference, listed)
   found.mark_too_near(cable.distance(mean_pulse.width + 1))
-  Outcome { inspection: found, fits: examined.map(one => one.fit) + healthy.map(one => one.fit) }
+  Outcome { inspection: found, fits: (fitted_traces + fitted_references).map(one => one.fit) }
 }
 
 fn check_each_alone(traces: Mean, references: Mean, listed: Listed) {
   if traces.captures.size > 1 {
     traces.refuse_any(
       :comes_and_goes,
-      (one, _) => listed.misses_passing_break(one, references.trace),
+      (one, _) => listed.misses_break_or_lead_fault(one, references.trace),
     )
   }
 
   if references.captures.size > 1 {
     references.refuse_any(
       :comes_and_goes,
-      (one, _) => listed.misses_passing_break(traces.trace, one),
+      (one, _) => listed.misses_break_or_lead_fault(traces.trace, one),
     )
   }
 
@@ -113,7 +114,7 @@ fn Mean.strays(self, sent: Pulse, threshold: Threshold) -> List<Stray> {
     alone = trace.of_exact_levels(one.levels(@levels.size))
       else fail Problem.too_wide.about(one.capture.name)
     difference = Difference { trace: alone, reference: mean }
-    least = threshold + noise.measure(difference, sent.start, sought)
+    least = threshold + noise.strength(difference, sent.start, sought)
     if echoes.strongest(difference, sought, least) is some(echo) {
       found.push(Stray { name: one.capture.name, strength: echo.strength.abs() })
     }

@@ -85,12 +85,12 @@ test "a capture that's further from its baseline than a file's samples can be is
 const splices: List<(Int, Int)> = [(10, -333), (30, -148)]
 
 test "a break of under twice the threshold, in one of two captures, is refused" {
-  (healthy, broken, threshold) = each(
+  (sound, broken, threshold) = each(
     (spike.samples(splices), spike.samples(splices + [(60, 100)]), Threshold(51)),
     (spike.samples(), spike.samples([(60, 900)]), Threshold(500)),
   )
-  expect complaint([healthy, broken], [healthy], threshold) == differs("trace/1")
-  expect complaint([healthy], [healthy, broken], threshold) == differs("reference/1")
+  expect complaint([sound, broken], [sound], threshold) == differs("trace/1")
+  expect complaint([sound], [sound, broken], threshold) == differs("reference/1")
 }
 
 test "a lesser fault of under twice the threshold, in one of two captures, is averaged" {

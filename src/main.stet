@@ -78,8 +78,8 @@ fn inspect(captured: Folder, reference: Folder, list: Connectors, options: Optio
       return lineup.inspect(captured, reference, list, wire, threshold)
     }
 
-    (examined, healthy) = (captured.captures[0].trace, reference.captures[0].trace)
-    found = inspection.inspect(examined, healthy, list, wire, threshold)
+    (lone_trace, lone_reference) = (captured.captures[0].trace, reference.captures[0].trace)
+    found = inspection.inspect(lone_trace, lone_reference, list, wire, threshold)
     Outcome { inspection: found, fits: [] }
   } catch e {
     fail match e {

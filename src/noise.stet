@@ -6,25 +6,8 @@ import ./template { Template }
 // How many samples are read at a time.
 const stretch_size = 4096
 
-// Returns the strength of an echo that the first `size` levels could fake, if that's enough to be
-// reported.
-pub fn strength<S: Signal>(
-  difference: S,
-  size: Size,
-  pulse: Template,
-  threshold: Threshold,
-) -> Int? {
-  require size > 0
-
-  // One thousandth is far more than rounding can add.
-  if is_under(difference, 0, size, pulse, threshold - 1) { return none }
-
-  found = measure(difference, size, pulse)
-  if found >= threshold { found } else { none }
-}
-
-// Returns that strength, however small it is.
-pub fn measure<S: Signal>(difference: S, size: Size, pulse: Template) -> Int {
+// The strength of an echo that the noise in the first `size` levels could fake. It reads them all.
+pub fn strength<S: Signal>(difference: S, size: Size, pulse: Template) -> Int {
   require size > 0
 
   var energy = 0.0
@@ -35,6 +18,23 @@ pub fn measure<S: Signal>(difference: S, size: Size, pulse: Template) -> Int {
   }
 
   fake_strength(energy, size, pulse).to_int() else panic("a pulse has energy, and a lead-in")
+}
+
+// Returns `strength`, or none if that's under the threshold. That case is far quicker, since quiet
+// stretches needn't be read.
+pub fn strength_if_reported<S: Signal>(
+  difference: S,
+  size: Size,
+  pulse: Template,
+  threshold: Threshold,
+) -> Int? {
+  require size > 0
+
+  // One thousandth is far more than rounding can add.
+  if is_under(difference, 0, size, pulse, threshold - 1) { return none }
+
+  found = strength(difference, size, pulse)
+  if found >= threshold { found } else { none }
 }
 
 // If this is true, the noise in the stretch is under the limit. It's only read where it may be

@@ -13,10 +13,10 @@ test "noise is reported just when the plain version's reaches the threshold" (se
   loud_from = rng.below(2 * size)
   all = List.filled_by(size, i => Level(rng.below(if i < loud_from { 20 } else { 60 })))
   expected = plain.noise(all, bump)
-  expect measure(Held { all }, size, Template(bump)) == expected
+  expect strength(Held { all }, size, Template(bump)) == expected
   for threshold in [expected - 1, expected, expected + 1, expected + 2, 2 * expected] {
     if Threshold.of(threshold) is some(least) {
-      expect strength(Held { all }, size, Template(bump), least)
+      expect strength_if_reported(Held { all }, size, Template(bump), least)
         == if expected >= least { some(expected) } else { none }
     }
   }

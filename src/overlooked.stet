@@ -1,4 +1,4 @@
-// Looks in one lined-up capture for a break that the faults of the two means leave out.
+// Looks in one lined-up capture for a break, or a fault in the lead, that the two means don't show.
 import io
 import ./echoes { Threshold, TooMuchEnergy }
 import ./faults { Fault, Setup }
@@ -16,8 +16,9 @@ import ./trace { Trace }
 pub data Listed { faults: [Fault], worn: [Reflection], setup: Setup, threshold: Threshold }
 
 // A break of under twice the threshold, in one of two captures, reaches the threshold neither in
-// their mean nor in a difference from it. One of these traces is a capture, in place of its mean.
-pub fn Listed.misses_passing_break(self, trace: Trace, reference: Trace) -> Bool {
+// their mean nor in a difference from it. Likewise, a fault in the lead can be averaged into wear.
+// One of these traces is a capture, in place of its mean.
+pub fn Listed.misses_break_or_lead_fault(self, trace: Trace, reference: Trace) -> Bool {
   least = @threshold + @noise(trace, reference)
   raised = Threshold(min(least, echoes.max_threshold))
   alone = inspection.inspect(trace, reference, @setup.connectors, @setup.cable, raised) catch e {
@@ -29,7 +30,7 @@ pub fn Listed.misses_passing_break(self, trace: Trace, reference: Trace) -> Bool
     }
   }
 
-  // A fault in the lead is only listed if it could be a break or a short.
+  // A listed fault in the lead is more than wear, so it counts whatever its kind is.
   alone.faults.any(
     fault => (fault.kind is :full_break or fault.is_in_lead())
       and fault.reflection.strength >= least
@@ -46,7 +47,7 @@ pub fn Listed.misses_dimmed_break(self, trace: Trace, gain: Int, reference: Trac
   sent = @setup.pulse
   end = sent.start + sent.shape.size
   if @faults.any(fault => fault.reflection.earliest < end) { return false }
-  if @worn.any(change => change.echo.at <= end and could_be_break(change, gain)) { return true }
+  if @worn.any(change => change.echo.at <= end and adds_up_to_break(change, gain)) { return true }
 
   changed = echoes.find(
     Difference { trace, reference },
@@ -66,7 +67,7 @@ const pulse_and_break = 1450
 
 // Whether the fit's gain and what it leaves would add up to a break, if the real gain were the
 // least.
-fn could_be_break(change: Reflection, gain: Int) -> Bool {
+fn adds_up_to_break(change: Reflection, gain: Int) -> Bool {
   change.echo.polarity() is :upright
     and gain * (echoes.full_strength + change.strength) >= fit.min_gain * pulse_and_break
 }
@@ -79,5 +80,5 @@ fn Listed.covers(self, other: Fault) -> Bool {
 }
 
 fn Listed.noise(self, trace: Trace, reference: Trace) -> Int {
-  noise.measure(Difference { trace, reference }, @setup.pulse.start, Template(@setup.pulse.shape))
+  noise.strength(Difference { trace, reference }, @setup.pulse.start, Template(@setup.pulse.shape))
 }

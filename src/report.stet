@@ -70,7 +70,7 @@ fn cautions(inspection: Inspection) -> List<Text> {
   }
 
   for index, fault in inspection.faults {
-    if fault.is_at_branch and not fault.kind.blocks {
+    if fault.is_at_splice and not fault.kind.blocks {
       found.push(
         "fault {index + 1} is at a splice, so its kind is unsure, and any fault behind it may be false."
       )

@@ -16,7 +16,7 @@ data Rig {
   metres_per_sample: F64,
   spread: F64,  // The pulse's standard deviation, in samples.
   height: F64,
-  healthy: List<Defect>,
+  own: List<Defect>,
 }
 
 const stated_cable = Cable { rate: 1000, velocity: 0.66, loss: 0 }
@@ -27,17 +27,17 @@ fn uniform(edit rng: random.Rng, low: F64, high: F64) -> F64 { low + (high - low
 
 // The real velocity is up to 2% off, the pulse may point down, and the far end may be left open.
 fn any_rig(edit rng: random.Rng) -> Rig {
-  var healthy = List<Defect>()
+  var own = List<Defect>()
   for metres in connector_metres {
-    healthy.push(Defect { metres, share: uniform(edit rng, 0.0, 0.01) })
+    own.push(Defect { metres, share: uniform(edit rng, 0.0, 0.01) })
   }
 
-  if rng.chance(0.5) { healthy.push(Defect { metres: end_metres, share: 1.0 }) }
+  if rng.chance(0.5) { own.push(Defect { metres: end_metres, share: 1.0 }) }
   Rig {
     metres_per_sample: 0.299_792_458 * 0.66 / 2.0 * uniform(edit rng, 0.98, 1.02),
     spread: uniform(edit rng, 0.9, 2.5),
     height: rng.choice([1500.0, -1500.0, 14_000.0]) else panic("there's a choice"),
-    healthy,
+    own,
   }
 }
 
@@ -57,7 +57,7 @@ fn follow(defects: [Defect], at: Int, step: Int, path: F64, height: F64, edit ou
 }
 
 fn Rig.capture(self, added: [Defect], edit rng: random.Rng) -> Trace {
-  defects = (@healthy + added).sorted_by(defect => defect.metres)
+  defects = (@own + added).sorted_by(defect => defect.metres)
   var arrivals: List<Arrival> = [Arrival { metres: 0.0, height: 1.0 }]
   follow(defects, 0, 1, defects[0].metres, 1.0, edit arrivals)
 
@@ -84,7 +84,7 @@ fn examine(
   lead: Lead = 0,
 ) -> Inspection {
   var rig = any_rig(edit rng)
-  rig.healthy.extend(splices)
+  rig.own.extend(splices)
   list =
     connector_metres.map(metres => Connector { distance: nearest_centimetre(metres), name: "" })
   inspection.inspect(

@@ -73,6 +73,10 @@ pub fn fits_in_file(levels: [Level]) -> Bool {
 }
 
 // The trace of a file with these heights. Like any other, it's measured from its own median.
+//
+// A Trace keeps text and not samples, and its baseline and its pieces' summaries only come from
+// scanning that text. So the heights are written out, which saves a second kind of Trace, with its
+// own scan to prove.
 pub fn of_levels(levels: [Level]) -> Trace {
   zero = baseline_for(levels)
   var text = ""

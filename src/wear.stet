@@ -18,7 +18,7 @@ pub data Spot {
 pub fn Wear.hides_break_from(
   self,
   changes: [Reflection],
-  healthy: Survey,
+  survey: Survey,
   setup: Setup,
   threshold: Threshold,
 ) -> Metres? {
@@ -27,24 +27,24 @@ pub fn Wear.hides_break_from(
   raised = (F64(threshold) / passing).ceil().to_int(threshold, echoes.max_threshold)
     else panic("wear reaches the threshold, and lets through over twice what it returns")
 
-  var limits = healthy.reflections
-    .filter(original => @could_be_break(original, changes, healthy, setup, threshold))
+  var limits = survey.reflections
+    .filter(original => @could_mask_break(original, changes, survey, setup, threshold))
     .map(original => setup.range(original).near)
-  if healthy.fades_at(raised, setup) is some(faded) { limits.push(faded) }
+  if survey.fades_at(raised, setup) is some(faded) { limits.push(faded) }
   limits.min()
 }
 
 // A weak or dimmed break in the place of an upright echo can be within the threshold of what that
 // echo is in the reference, and then it's no change at all.
-fn Wear.could_be_break(
+fn Wear.could_mask_break(
   self,
   original: Reflection,
   changes: [Reflection],
-  healthy: Survey,
+  survey: Survey,
   setup: Setup,
   threshold: Threshold,
 ) -> Bool {
-  is_on_cable = original.echo.at >= setup.pulse.start and not healthy.is_past_end(original)
+  is_on_cable = original.echo.at >= setup.pulse.start and not survey.is_past_end(original)
   if not is_on_cable or original.echo.polarity() is :inverted { return false }
 
   changed = changes
@@ -52,6 +52,6 @@ fn Wear.could_be_break(
     .sum(change => change.echo.strength.sign() * change.strength)
   before = @spots.last_where(spot => original.echo.at > spot.echo.at + setup.pulse.width + 1)
   passing = before?.passing else 1.0
-  reaching = passing * healthy.strength_at(original.echo, setup) * setup.round_trip_share(original)
+  reaching = passing * survey.strength_at(original.echo, setup) * setup.round_trip_share(original)
   F64(original.strength + changed + threshold) >= faults.blocking_share * reaching
 }

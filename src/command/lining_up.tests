@@ -65,8 +65,8 @@ test "a delay may fall between samples, and the captures may differ in length" w
     + "0\n".repeat(44)
     + captures.text(echo)
     + "0\n".repeat(41)
-  healthy = "0\n".repeat(4) + captures.text(bell) + "0\n".repeat(109)
-  files: Files = [("trace", faulty), ("reference", healthy)]
+  reference = "0\n".repeat(4) + captures.text(bell) + "0\n".repeat(109)
+  files: Files = [("trace", faulty), ("reference", reference)]
   expect bus_with_adapter.run_files(files, "--align") == CommandResult { exit_code: 1, stdout }
 }
 

@@ -212,10 +212,10 @@ test "light wear doesn't hide a cut behind a junction that returns half" with sc
 }
 
 test "light wear doesn't hide a leak that dims an open end" with scenarios {
-  healthy = [(120, 1000)]
-  found = car.run([(10, 60), (120, 600)], healthy, "--lead 3")
+  reference = [(120, 1000)]
+  found = car.run([(10, 60), (120, 600)], reference, "--lead 3")
   expect found.exit_code == 2 and found.stderr.contains("fainter")
-  expect found == car.run([(120, 600)], healthy, "--lead 3")
+  expect found == car.run([(120, 600)], reference, "--lead 3")
 }
 
 test "behind wear, a far end that's gone is refused" with scenarios {

@@ -1,10 +1,10 @@
-// Why going through the splices in the order of their ranges allows for all that are before a
-// place.
+// Why going through the counted echoes in the order of their ranges allows for all that are before
+// a place.
 part of survey
 
-proof fn between_splices(
+proof fn between_echoes(
   survey: Survey,
-  in_order: [Splice],
+  in_order: [CountedEcho],
   count: Int,
   threshold: Threshold,
   setup: Setup,
@@ -22,7 +22,7 @@ proof fn between_splices(
   }
 }
 
-proof fn filter_takes_front(all: [Splice], count: Int, keeps: fn(Splice) -> Bool) {
+proof fn filter_takes_front(all: [CountedEcho], count: Int, keeps: fn(CountedEcho) -> Bool) {
   require 0 <= count <= all.size, every i, one in all { keeps(one) == (i < count) }
   claim identical(all.filter(keeps), all[..count])
 
