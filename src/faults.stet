@@ -1,9 +1,11 @@
 // Says what each reflection most likely is, and where.
-import ./cable { Cable, Metres, Range }
-import ./connectors { Connector, Connectors }
+import ./cable { Metres, Range }
+import ./connectors { Connector }
 import ./echoes { Echo, Polarity, Threshold }
+import ./evidence { Evidence }
 import ./pulse { Pulse }
-import ./reflections { Reflection }
+import ./reflections { Reflection, blocking_share }
+import ./setup { Setup }
 import ./survey { Survey }
 import ./wear { Spot, Wear }
 
@@ -24,9 +26,6 @@ table likely_kind(polarity: Polarity, blocks: Bool, is_at_connector: Bool) -> Ki
   :inverted | true  | _     => :full_short
   :inverted | false | _     => :partial_short
 }
-
-// A fault blocks the cable if it returns this share of what reaches it.
-pub const blocking_share = 0.5
 
 // A fault in the test lead is only wear if it returns less than a quarter. The small margin keeps
 // rounding from letting by one that returns just that.
@@ -52,64 +51,29 @@ pub proof fn opposite_echoes_never_share_a_diagnosis(a: Fault, b: Fault) {
   }
 }
 
-// All that's known about the cable, apart from its reflections.
-pub data Setup { cable: Cable, pulse: Pulse, connectors: Connectors }
-
-pub fn Setup.distance(self, reflection: Reflection) -> Metres {
-  @cable.distance(reflection.echo.at - @pulse.start)
-}
-
-// The fault's likely distance is its echo's, to the centimetre, and its access point is the nearest
-// to that on the list.
-pub spec fn Setup.places(self, fault: Fault) -> Bool {
-  (likely, delay) = (fault.distance.units, fault.reflection.echo.at - @pulse.start)
-  gap = (fault.access_point.distance.units - likely).abs()
-  @cable.compare(likely - 1, delay, 100) < 0 < @cable.compare(likely + 1, delay, 100)
-    and @connectors.has(fault.access_point)
-    and every other in @connectors { gap <= (other.distance.units - likely).abs() }
-}
-
-// An echo that starts anywhere that the reflection allows for comes from within the range.
-pub spec fn Setup.covers(self, range: Range, reflection: Reflection) -> Bool {
-  every at in reflection.earliest..=reflection.latest { @cable.covers(range, at - @pulse.start) }
-}
-
-pub fn Setup.range(self, reflection: Reflection) -> Range {
-  claim @covers(result, reflection)
-  claim @cable.is_before(result.near, reflection.earliest - @pulse.start)
-  claim @cable.compare(result.near.units + 1, reflection.earliest - @pulse.start, 97) > 0
-
-  @cable.range(reflection.earliest - @pulse.start, reflection.latest - @pulse.start)
-}
-
-// The share of a reflection's echo that the cable's own loss leaves.
-pub fn Setup.round_trip_share(self, reflection: Reflection) -> F64 {
-  @cable.round_trip_share(@distance(reflection))
-}
-
-// An echo that starts at this sample comes from before the plug, even if the pulse is 3% fast.
-pub spec fn Setup.is_in_lead(self, at: Int) -> Bool {
-  @cable.compare(0, at - @pulse.start, 103) > 0
+// Its likely distance is its echo's, to the centimetre, and its access point is the nearest to that
+// on the list.
+pub spec fn Fault.is_placed_by(self, setup: Setup) -> Bool {
+  (likely, delay) = (@distance.units, @reflection.echo.at - setup.pulse.start)
+  gap = (@access_point.distance.units - likely).abs()
+  setup.cable.compare(likely - 1, delay, 100) < 0 < setup.cable.compare(likely + 1, delay, 100)
+    and setup.connectors.has(@access_point)
+    and every other in setup.connectors { gap <= (other.distance.units - likely).abs() }
 }
 
 // The strengths of those of these changes that are in the lead, added up.
-pub spec fn Setup.lead_strength(self, changes: [Reflection]) -> Int {
-  changes.sum(change => if @is_in_lead(change.latest) { change.strength } else { 0 })
+pub spec fn lead_strength(changes: [Reflection], setup: Setup) -> Int {
+  changes.sum(change => if setup.is_in_lead(change.latest) { change.strength } else { 0 })
 }
 
 // All of a change is in the lead, or else it's where the lead's wear can show. That's at one of the
 // reference's echoes, or past its end and no stronger than that end's bounce off the lead.
-pub spec fn Setup.may_be_worn(
-  self,
-  change: Reflection,
-  lead_strength: Int,
-  survey: Survey,
-) -> Bool {
-  @is_in_lead(change.latest)
-    or is_at_own_echo(change, survey, @pulse)
+pub spec fn may_be_worn(change: Reflection, in_lead: Int, survey: Survey, setup: Setup) -> Bool {
+  setup.is_in_lead(change.latest)
+    or is_at_own_echo(change, survey, setup.pulse)
     or (survey.end is some(end)
       and change.earliest > end.latest
-      and 1000 * change.strength <= lead_strength * end.strength)
+      and 1000 * change.strength <= in_lead * end.strength)
 }
 
 spec fn is_at_own_echo(change: Reflection, survey: Survey, pulse: Pulse) -> Bool {
@@ -126,31 +90,29 @@ pub data Diagnosis {
 
 // Finds the faults in order of distance, as far as the first that blocks the cable. What comes
 // back after that is the pulse bouncing, or the lack of an echo that the reference had.
-//
-// `changes` are the reflections in the difference, and `survey` has the reference's own.
-// `heard` has those too, measured as the changes are, without any echo under the threshold.
-pub fn diagnose(
-  changes: [Reflection],
-  survey: Survey,
-  heard: [Reflection],
-  setup: Setup,
-  threshold: Threshold,
-) -> Diagnosis {
-  claim result.worn <= changes.size, result.faults.is_empty() == (result.worn == changes.size)
-  claim if result.worn < changes.size { result.faults[0].reflection == changes[result.worn] }
-  claim if result.worn > 0 { setup.is_in_lead(changes[0].latest) }
-  spec in_lead = setup.lead_strength(changes)
-  claim every change in changes[..result.worn] { setup.may_be_worn(change, in_lead, survey) }
-  claim every fault in result.faults {
-    fault.access_point == connectors.nearest(setup.connectors, fault.distance)
+pub fn diagnose(evidence: Evidence) -> Diagnosis {
+  claim result.worn <= evidence.changes.size,
+    result.faults.is_empty() == (result.worn == evidence.changes.size)
+  claim if result.worn < evidence.changes.size {
+    result.faults[0].reflection == evidence.changes[result.worn]
   }
 
-  claim every fault in result.faults { setup.places(fault) }
-  claim every fault in result.faults {
-    changes.has(fault.reflection) and setup.covers(fault.range, fault.reflection)
+  claim if result.worn > 0 { evidence.setup.is_in_lead(evidence.changes[0].latest) }
+  spec in_lead = lead_strength(evidence.changes, evidence.setup)
+  claim every change in evidence.changes[..result.worn] {
+    may_be_worn(change, in_lead, evidence.survey, evidence.setup)
   }
 
-  splices = survey.splices_among(heard)
+  claim every fault in result.faults {
+    fault.access_point == connectors.nearest(evidence.setup.connectors, fault.distance)
+  }
+
+  claim every fault in result.faults { fault.is_placed_by(evidence.setup) }
+  claim every fault in result.faults {
+    evidence.changes.has(fault.reflection) and evidence.setup.covers(fault.range, fault.reflection)
+  }
+
+  Evidence { changes, survey, setup, threshold, .. } = evidence
   var found = List<Fault>(), listed = List<Fault>(), worn = changes.size
   var worn_lead = Wear {}
   var wear_strength = 0  // That of the wear's echoes, added up.
@@ -165,8 +127,8 @@ pub fn diagnose(
     }
 
     invariant index == 0 or worn == 0 or setup.is_in_lead(changes[0].latest)
-    invariant wear_strength <= setup.lead_strength(changes[..index])
-    invariant every i in 0..min(index, worn) { setup.may_be_worn(changes[i], in_lead, survey) }
+    invariant wear_strength <= lead_strength(changes[..index], setup)
+    invariant every i in 0..min(index, worn) { may_be_worn(changes[i], in_lead, survey, setup) }
 
     is_side_effect = if listed.is_empty() {
       is_bounce_off_wear(change, wear_strength, survey)
@@ -181,8 +143,7 @@ pub fn diagnose(
         or is_growth(change, lost, 1.0, survey, setup, threshold)
         or is_growth(change, maybe_lost, passing, survey, setup, threshold))
 
-    // A branch that has come off just cancels its splice's echo.
-    cancelled = splices.first_where(splice => change.cancels(splice, setup.pulse.width))?.echo
+    cancelled = evidence.splice_cancelled_by(change)
     if cancelled is some(splice) { maybe_lost.push(splice) }
     if is_explained { continue }
 

@@ -1,21 +1,28 @@
-import ./cable { Loss }
 import ./echoes { Echo }
-
-// Each sample is just about 10 cm, and the pulse is sent at sample 10.
-fn car(loss: Loss = 0) -> Setup {
-  Setup {
-    cable: Cable { rate: 1000, velocity: 0.667, loss },
-    pulse: Pulse { start: 10, shape: [50, 100, 50], width: 3 },
-    connectors: connectors.parse("2 door\n6 seat") catch _ { panic("the list is valid") },
-  }
-}
+import ./setup { car }
 
 fn at(metres: Size, strength: Int) -> Reflection {
   Reflection(Echo { at: 10 + 10 * metres, strength }, 3)
 }
 
+fn diagnosed(changes: [Reflection], own: [Reflection], setup: Setup) -> List<Fault> {
+  survey = Survey(own, setup)
+  splices = survey.splices_among(own)
+  evidence = Evidence {
+    setup,
+    threshold: 50,
+    horizon: 200,
+    changes,
+    survey,
+    comparable: own,
+    splices,
+  }
+
+  diagnose(evidence).faults
+}
+
 fn kinds(changes: [Reflection], own: [Reflection] = [], setup: Setup = car()) -> List<Kind> {
-  diagnose(changes, Survey(own, setup), own, setup, 50).faults.map(fault => fault.kind)
+  diagnosed(changes, own, setup).map(fault => fault.kind)
 }
 
 expect kinds([at(2, 500)]) == [:full_break]
@@ -25,7 +32,7 @@ expect kinds([at(2, -500)]) == [:full_short]
 expect kinds([at(2, -499)]) == [:partial_short]
 
 test "a fault has a distance, a range and an access point" {
-  fault = diagnose([at(5, 900)], Survey([], car()), [], car(), 50).faults[0]
+  fault = diagnosed([at(5, 900)], [], car())[0]
   expect fault.distance == 5
   expect fault.range == Range { near: 4.65, far: 5.36 }
   expect fault.access_point.name == "seat"

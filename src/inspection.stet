@@ -5,11 +5,13 @@ import io
 import ./cable { Cable, Metres, Range }
 import ./connectors { Connector, Connectors }
 import ./echoes { Echo, Threshold, TooMuchEnergy }
-import ./faults { Fault, Setup }
+import ./evidence { Evidence }
+import ./faults { Fault }
 import ./noise
 import ./pulse { Pulse }
 import ./pursuit { Residue }
 import ./reflections { Reflection }
+import ./setup { Setup }
 import ./signal { Difference, OwnEchoes }
 import ./survey { Survey }
 import ./template { Template }
@@ -248,8 +250,8 @@ fn conclude(
 
   claim if succeeds {
     surveyed = Survey(reflections.gather(findings.own, findings.sent.width), given)
-    in_lead = given.lead_strength(reflections.gather(findings.changed, findings.sent.width))
-    every change in result.worn { given.may_be_worn(change, in_lead, surveyed) }
+    in_lead = faults.lead_strength(reflections.gather(findings.changed, findings.sent.width), given)
+    every change in result.worn { faults.may_be_worn(change, in_lead, surveyed, given) }
   }
 
   // A connector is only called healthy where a full break would have shown.
@@ -277,35 +279,24 @@ fn conclude(
 
   // Each fault has its echo's distance and the nearest access point, and each connector a verdict.
   claim if succeeds {
-    every fault in result.faults { given.places(fault) }
+    every fault in result.faults { fault.is_placed_by(given) }
   }
 
   claim if succeeds { result.checks.map(check => check.connector) == connectors }
 
+  evidence = findings.evidence(connectors, cable, threshold)
+  Evidence { setup, horizon, changes, survey, .. } = evidence
   sent = findings.sent
-  setup = Setup { cable, pulse: sent, connectors }
-  survey = Survey(reflections.gather(findings.own, sent.width), setup)
-  changes = reflections.gather(findings.changed, sent.width)
-
-  // A change has no scraps under the threshold, so what it may cancel is measured without them too.
-  heard = if changes.is_empty() {
-    List<Reflection>()
-  } else {
-    reflections.gather(findings.own.filter(echo => echo.strength.abs() >= threshold), sent.width)
-  }
-
-  // An echo that runs off the end is misread, and leaves scraps up to a pulse's size before it.
-  horizon = findings.size - 2 * sent.shape.size
   if changes.first() is some(first) {
     if is_misaligned(first.echo, sent, findings.lead_in) { fail Refusal.misaligned }
   }
 
   // The lead's wear doesn't excuse a change that would be refused on a good lead.
-  diagnosis = faults.diagnose(changes, survey, heard, setup, threshold)
+  diagnosis = faults.diagnose(evidence)
   unexplained = changes[diagnosis.worn..]
   for first in changes.first_items(1) + unexplained.first_items(1) {
     if first.echo.at > horizon { fail Refusal.echo_cut_off }
-    if end_refusal(first, heard, survey, sent) is some(refusal) { fail refusal }
+    if end_refusal(first, evidence) is some(refusal) { fail refusal }
   }
 
   found = diagnosis.faults.filter(fault => fault.reflection.echo.at <= horizon)
@@ -319,7 +310,7 @@ fn conclude(
   // A place where wear or an upright echo could hide a break only ends the reach if a connector
   // from there on would be called healthy.
   var reach = find_reach(horizon, survey, setup, threshold)
-  if diagnosis.wear.hides_break_from(changes, survey, setup, threshold) is some(limit)
+  if diagnosis.wear.hides_break_from(evidence) is some(limit)
       and connectors.any(
         one => one.distance >= limit
           and judge(one.distance, found, ranges, reach.distance) is :healthy
@@ -334,7 +325,7 @@ fn conclude(
 
   first_may_be_wear = cable.lead > 0
     and found.first() is some(fault)
-    and heard.any(original => fault.reflection.weakens(original, sent.width))
+    and evidence.comparable.any(original => fault.reflection.weakens(original, sent.width))
   Inspection {
     faults: found,
     reach,
@@ -344,6 +335,26 @@ fn conclude(
     worn: copy changes[..diagnosis.worn],
     first_may_be_wear,
   }
+}
+
+fn Findings.evidence(self, connectors: Connectors, cable: Cable, threshold: Threshold) -> Evidence {
+  setup = Setup { cable, pulse: @sent, connectors }
+  survey = Survey(reflections.gather(@own, @sent.width), setup)
+  changes = reflections.gather(@changed, @sent.width)
+
+  // An echo that runs off the end is misread, and leaves scraps up to a pulse's size before it.
+  horizon = @size - 2 * @sent.shape.size
+
+  // Gathering many echoes is slow, so it's skipped if there's no change to compare them with.
+  loud = @own.filter(echo => echo.strength.abs() >= threshold)
+  comparable = if changes.is_empty() {
+    List<Reflection>()
+  } else {
+    reflections.gather(loud, @sent.width)
+  }
+
+  splices = survey.splices_among(comparable)
+  Evidence { setup, threshold, horizon, changes, survey, comparable, splices }
 }
 
 // Whether the first change began before the pulse was sent. Noise can move an echo from the
@@ -357,10 +368,10 @@ fn is_misaligned(first: Echo, sent: Pulse, lead_in: Level) -> Bool {
 
 // Refuses a change that takes away the echo of the reference's far end, or a part of it. Something
 // now absorbs or dims the pulse unseen, and that could be anywhere along the cable.
-fn end_refusal(change: Reflection, heard: [Reflection], survey: Survey, sent: Pulse) -> Refusal? {
-  end = try heard.first_where(one => one.echo == survey.end?.echo)
-  if change.cancels(end, sent.width) { return :end_lost }
-  if change.weakens(end, sent.width) { return :end_fainter }
+fn end_refusal(change: Reflection, evidence: Evidence) -> Refusal? {
+  end = try evidence.comparable.first_where(one => one.echo == evidence.survey.end?.echo)
+  if change.cancels(end, evidence.setup.pulse.width) { return :end_lost }
+  if change.weakens(end, evidence.setup.pulse.width) { return :end_fainter }
   none
 }
 

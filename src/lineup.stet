@@ -3,13 +3,13 @@ import io
 import ./cable { Cable }
 import ./connectors { Connectors }
 import ./echoes { Threshold }
-import ./faults { Setup }
 import ./fit { Fit }
 import ./input { BadInput, Capture, Folder }
 import ./inspection { Inspection }
 import ./noise
 import ./overlooked { Listed }
 import ./pulse { Pulse }
+import ./setup { Setup }
 import ./signal { Difference }
 import ./template { Template }
 import ./trace { Level, Trace }

@@ -1,12 +1,13 @@
 // Looks in one lined-up capture for a break, or a fault in the lead, that the two means don't show.
 import io
 import ./echoes { Threshold, TooMuchEnergy }
-import ./faults { Fault, Setup }
+import ./faults { Fault }
 import ./fit
 import ./inspection { Refusal }
 import ./noise
 import ./pulse
 import ./reflections { Reflection }
+import ./setup { Setup }
 import ./signal { Difference }
 import ./template { Template }
 import ./trace { Trace }

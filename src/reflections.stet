@@ -11,6 +11,9 @@ pub data Reflection {
   opposed: Int = 0,  // The size of its scraps of the other polarity.
 }
 
+// A place blocks the cable if it returns this share of what reaches it.
+pub const blocking_share = 0.5
+
 pub spec fn Reflection.covers(self, at: Int) -> Bool { @earliest <= at <= @latest }
 
 // It allows for its echo to be off by half of the pulse's width and a sample, either way.

@@ -4,8 +4,8 @@ part proofs/survey
 
 import ./cable { Metres }
 import ./echoes { Echo, Threshold }
-import ./faults { Setup }
-import ./reflections { Reflection }
+import ./reflections { Reflection, blocking_share }
+import ./setup { Setup }
 
 pub type Survey {
   pub readonly reflections: List<Reflection>,  // All of the reference's own, in order of time.
@@ -54,7 +54,7 @@ pub fn Survey.new(own: [Reflection], setup: Setup) -> Survey {
   var survey = Survey { reflections: own, end: none, counted: [] }
   for reflection in own {
     full_echo = survey.strength_at(reflection.echo, setup) * setup.round_trip_share(reflection)
-    if F64(reflection.strength) / full_echo >= faults.blocking_share {
+    if F64(reflection.strength) / full_echo >= blocking_share {
       survey.end = reflection
       break
     }
@@ -146,7 +146,7 @@ pub fn Survey.fades_at(self, threshold: Threshold, setup: Setup) -> Metres? {
     }
   }
 
-  needed = F64(threshold) / faults.blocking_share
+  needed = F64(threshold) / blocking_share
   var strength = F64(echoes.full_strength)
   var distance = setup.cable.fades_at(needed / strength)
   in_order = @nearest_first()

@@ -1,15 +1,4 @@
-import ./cable { Cable, Loss }
-import ./pulse { Pulse }
-import ./connectors
-
-// Each sample is just about 10 cm, and the pulse is sent at sample 10.
-fn car(loss: Loss = 0) -> Setup {
-  Setup {
-    cable: Cable { rate: 1000, velocity: 0.667, loss },
-    pulse: Pulse { start: 10, shape: [50, 100, 50], width: 3 },
-    connectors: connectors.parse("2 door") catch _ { panic("the list is valid") },
-  }
-}
+import ./setup { car }
 
 // Each echo is a sample and a strength.
 fn survey_of(planted: [(Size, Int)], setup: Setup = car()) -> Survey {
