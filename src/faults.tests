@@ -1,12 +1,13 @@
 import ./echoes { Echo }
 import ./setup { car }
+import ./survey
 
 fn at(metres: Size, strength: Int) -> Reflection {
   Reflection(Echo { at: 10 + 10 * metres, strength }, 3)
 }
 
 fn diagnosed(changes: [Reflection], own: [Reflection], setup: Setup) -> List<Fault> {
-  survey = Survey(own, setup)
+  survey = survey.Survey(own, setup)
   splices = survey.splices_among(own)
   evidence = Evidence {
     setup,
@@ -18,7 +19,7 @@ fn diagnosed(changes: [Reflection], own: [Reflection], setup: Setup) -> List<Fau
     splices,
   }
 
-  diagnose(evidence).faults
+  diagnose(evidence, wear.find(evidence))
 }
 
 fn kinds(changes: [Reflection], own: [Reflection] = [], setup: Setup = car()) -> List<Kind> {

@@ -16,6 +16,7 @@ import ./signal { Difference, OwnEchoes }
 import ./survey { Survey }
 import ./template { Template }
 import ./trace { Level, Trace, reads_agree }
+import ./wear { Wear }
 
 pub table Verdict | label: Str {
   healthy         | "healthy"
@@ -45,8 +46,7 @@ pub type Inspection {
   pub readonly noise: Int?,
   // Where the range of the reference's open or shorted end begins. The reach may stop before it.
   pub readonly far_end: Metres?,
-  // The changes that were put down to the test lead's wear.
-  pub readonly worn: List<Reflection>,
+  pub readonly wear: Wear,
   // The first fault could be one of the reference's echoes, dimmed by more wear than was found.
   pub readonly first_may_be_wear: Bool,
 }
@@ -242,7 +242,7 @@ fn conclude(
   spec given = Setup { cable, pulse: findings.sent, connectors }
   claim if succeeds {
     every echo in findings.changed {
-      (any change in result.worn { change.covers(echo.at) })
+      (any change in result.wear.changes { change.covers(echo.at) })
         or (not result.faults.is_empty()
           and result.is_wary_of(echo.at - findings.sent.start, cable))
     }
@@ -250,8 +250,8 @@ fn conclude(
 
   claim if succeeds {
     surveyed = Survey(reflections.gather(findings.own, findings.sent.width), given)
-    in_lead = faults.lead_strength(reflections.gather(findings.changed, findings.sent.width), given)
-    every change in result.worn { faults.may_be_worn(change, in_lead, surveyed, given) }
+    in_lead = wear.lead_strength(reflections.gather(findings.changed, findings.sent.width), given)
+    every change in result.wear.changes { wear.may_be_worn(change, in_lead, surveyed, given) }
   }
 
   // A connector is only called healthy where a full break would have shown.
@@ -292,25 +292,25 @@ fn conclude(
   }
 
   // The lead's wear doesn't excuse a change that would be refused on a good lead.
-  diagnosis = faults.diagnose(evidence)
-  unexplained = changes[diagnosis.worn..]
+  lead_wear = wear.find(evidence)
+  unexplained = lead_wear.unexplained(evidence)
   for first in changes.first_items(1) + unexplained.first_items(1) {
     if first.echo.at > horizon { fail Refusal.echo_cut_off }
     if end_refusal(first, evidence) is some(refusal) { fail refusal }
   }
 
-  found = diagnosis.faults.filter(fault => fault.reflection.echo.at <= horizon)
+  found = faults.diagnose(evidence, lead_wear)
   ranges = unexplained.map(change => setup.range(change))
-  prove if is_lead_quiet { diagnosis.worn == 0 }
+  prove if is_lead_quiet { lead_wear.changes.is_empty() }
   prove every echo in findings.changed {
-    (any change in changes[..diagnosis.worn] { change.covers(echo.at) })
+    (any change in lead_wear.changes { change.covers(echo.at) })
       or (any range in ranges { cable.covers(range, echo.at - sent.start) })
   }
 
   // A place where wear or an upright echo could hide a break only ends the reach if a connector
   // from there on would be called healthy.
   var reach = find_reach(horizon, survey, setup, threshold)
-  if diagnosis.wear.hides_break_from(evidence) is some(limit)
+  if lead_wear.hides_break_from(evidence) is some(limit)
       and connectors.any(
         one => one.distance >= limit
           and judge(one.distance, found, ranges, reach.distance) is :healthy
@@ -323,16 +323,15 @@ fn conclude(
     verdict: judge(connector.distance, found, ranges, reach.distance),
   })
 
-  first_may_be_wear = cable.lead > 0
-    and found.first() is some(fault)
-    and evidence.comparable.any(original => fault.reflection.weakens(original, sent.width))
+  first_may_be_wear =
+    found.first() is some(fault) and wear.could_be_missed_wear(fault.reflection, evidence)
   Inspection {
     faults: found,
     reach,
     checks,
     noise: findings.noise,
     far_end: survey.end.map(end => setup.range(end).near),
-    worn: copy changes[..diagnosis.worn],
+    wear: lead_wear,
     first_may_be_wear,
   }
 }

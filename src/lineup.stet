@@ -54,7 +54,7 @@ pub fn inspect(
   var found =
     inspection.inspect(mean_trace.trace, mean_reference.trace, connectors, cable, threshold)
   setup = Setup { cable, pulse: mean_pulse, connectors }
-  listed = Listed { faults: found.faults, worn: found.worn, setup, threshold }
+  listed = Listed { faults: found.faults, wear: found.wear, setup, threshold }
   check_each_alone(mean_trace, mean_reference, listed)
   found.mark_too_near(cable.distance(mean_pulse.width + 1))
   Outcome { inspection: found, fits: (fitted_traces + fitted_references).map(one => one.fit) }

@@ -2,19 +2,17 @@
 import io
 import ./echoes { Threshold, TooMuchEnergy }
 import ./faults { Fault }
-import ./fit
 import ./inspection { Refusal }
 import ./noise
 import ./pulse
-import ./reflections { Reflection }
 import ./setup { Setup }
 import ./signal { Difference }
 import ./template { Template }
 import ./trace { Trace }
+import ./wear { Wear }
 
-// The faults that were found in the means, the changes that were put down to the test lead's wear,
-// and what they were found with.
-pub data Listed { faults: [Fault], worn: [Reflection], setup: Setup, threshold: Threshold }
+// The faults and the wear that were found in the means, and what they were found with.
+pub data Listed { faults: [Fault], wear: read Wear, setup: Setup, threshold: Threshold }
 
 // A break of under twice the threshold, in one of two captures, reaches the threshold neither in
 // their mean nor in a difference from it. Likewise, a fault in the lead can be averaged into wear.
@@ -48,7 +46,7 @@ pub fn Listed.misses_dimmed_break(self, trace: Trace, gain: Int, reference: Trac
   sent = @setup.pulse
   end = sent.start + sent.shape.size
   if @faults.any(fault => fault.reflection.earliest < end) { return false }
-  if @worn.any(change => change.echo.at <= end and adds_up_to_break(change, gain)) { return true }
+  if @wear.could_be_rest_of_break(sent, gain) { return true }
 
   changed = echoes.find(
     Difference { trace, reference },
@@ -61,16 +59,6 @@ pub fn Listed.misses_dimmed_break(self, trace: Trace, gain: Int, reference: Trac
   // An echo that's found just behind the pulse may begin a part of a sample sooner.
   least = dimmed_break + @noise(trace, reference)
   changed.any(echo => sent.start <= echo.at <= end and echo.strength >= least)
-}
-
-// The pulse and the least that a break returns, less a little that the fit's delay can take up.
-const pulse_and_break = 1450
-
-// Whether the fit's gain and what it leaves would add up to a break, if the real gain were the
-// least.
-fn adds_up_to_break(change: Reflection, gain: Int) -> Bool {
-  change.echo.polarity() is :upright
-    and gain * (echoes.full_strength + change.strength) >= fit.min_gain * pulse_and_break
 }
 
 fn Listed.covers(self, other: Fault) -> Bool {

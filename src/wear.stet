@@ -1,15 +1,142 @@
-// The test lead's wear isn't listed, but it dims the car's echoes, and so could hide a break.
+// A slight fault in the test lead is wear. It isn't listed, but it dims the car's echoes. These are
+// the rules on what counts as wear, which other changes it explains, and what it could hide.
 import ./cable { Metres }
-import ./echoes { Echo }
+import ./dimming { Dimming }
+import ./echoes { Threshold }
 import ./evidence { Evidence }
+import ./fit
+import ./pulse { Pulse }
 import ./reflections { Reflection, blocking_share }
+import ./setup { Setup }
+import ./survey { Survey }
 
-// The faults that were left out, in order of distance. A good lead has none.
-pub data Wear { spots: List<Spot> = [] }
+// All that comes before the first listed fault. On a good lead, that's nothing.
+pub data Wear {
+  changes: List<Reflection> = [],  // The first of the changes: worn spots, and their side effects.
+  dimming: Dimming = Dimming {},   // What those leave of the pulse.
+}
 
-pub data Spot {
-  echo: Echo,
-  passing: F64,  // The share of an echo that gets through it and those before it, out and back.
+pub fn find(evidence: Evidence) -> Wear {
+  spec changes = evidence.changes
+  spec setup = evidence.setup
+  claim result.changes.size <= changes.size, result.changes == changes[..result.changes.size]
+  claim if not result.changes.is_empty() { setup.is_in_lead(changes[0].latest) }
+  spec in_lead = lead_strength(changes, setup)
+  claim every change in result.changes { may_be_worn(change, in_lead, evidence.survey, setup) }
+
+  var wear = Wear {}
+  for change in evidence.changes {
+    if wear.explains(change, evidence) {
+      wear.dimming.add_side_effect(change, evidence)
+    } else if is_worn_spot(change, wear.dimming, evidence) {
+      wear.dimming.add_fault(change, evidence)
+    } else {
+      break
+    }
+
+    wear.changes.push(change)
+  }
+
+  wear
+}
+
+// The rest of the changes, of which the first is a fault to list.
+pub fn Wear.unexplained(self, evidence: Evidence) -> [Reflection] {
+  evidence.changes[@changes.size..]
+}
+
+// The strengths of those of these changes that are in the lead, added up.
+pub spec fn lead_strength(changes: [Reflection], setup: Setup) -> Int {
+  changes.sum(change => if setup.is_in_lead(change.latest) { change.strength } else { 0 })
+}
+
+// All of a change is in the lead, or else it's where the lead's wear can show. That's at one of the
+// reference's echoes, or past its end and no stronger than that end's bounce off the lead.
+pub spec fn may_be_worn(change: Reflection, in_lead: Int, survey: Survey, setup: Setup) -> Bool {
+  setup.is_in_lead(change.latest)
+    or is_at_own_echo(change, survey, setup.pulse)
+    or (survey.end is some(end)
+      and change.earliest > end.latest
+      and 1000 * change.strength <= in_lead * end.strength)
+}
+
+spec fn is_at_own_echo(change: Reflection, survey: Survey, pulse: Pulse) -> Bool {
+  any original in survey.reflections {
+    (change.echo.at - original.echo.at).abs() <= pulse.width + 1
+  }
+}
+
+// A fault in the test lead is only wear if it returns less than a quarter. The small margin keeps
+// rounding from letting by one that returns just that.
+const wear_share = 0.25 - 1e-9
+
+// The echoes that are close to a fault are added to it, since they may have cancelled or dimmed a
+// part of it.
+pub fn is_worn_spot(change: Reflection, before: Dimming, evidence: Evidence) -> Bool {
+  if evidence.setup.range(change).far >= 0 { return false }
+  strength = (evidence.changes + evidence.survey.reflections)
+    .filter(one => evidence.are_close(change, one))
+    .sum(one => one.strength + one.opposed)
+  before.returned_share(Reflection { ..change, strength }, evidence) < wear_share
+}
+
+fn Wear.explains(self, change: Reflection, evidence: Evidence) -> Bool {
+  not @changes.is_empty()
+    and (@explains_bounce(change, evidence.survey)
+      or @explains_shadow(change, evidence)
+      or @dimming.explains_growth(change, evidence))
+}
+
+// The wear sends a part of the end's echo out again, and what comes back shows past that end.
+fn Wear.explains_bounce(self, change: Reflection, survey: Survey) -> Bool {
+  end = survey.end else return false
+  survey.is_past_end(change)
+    and echoes.full_strength * change.strength <= @strength() * end.strength
+}
+
+fn Wear.strength(self) -> Int { @dimming.spots.sum(spot => spot.reflection.strength) }
+
+// The connectors behind wear are called healthy, so its shadows get too little leeway to hide a
+// break in. The end gets a quarter, since wear that's under the threshold dims it too.
+fn Wear.explains_shadow(self, change: Reflection, evidence: Evidence) -> Bool {
+  Evidence { survey, setup, threshold, .. } = evidence
+  survey.reflections.any(original => {
+    if not change.opposes(original, setup.pulse.width) { return false }
+    expected =
+      (@dimming.passing() * F64(original.strength)).round().to_int() else panic("it's no stronger")
+    least = if survey.end == original {
+      3 * expected / 4 + 1
+    } else {
+      max(expected - threshold + 1, 0)
+    }
+
+    change.opposed <= original.opposed and original.strength - change.strength >= least
+  })
+}
+
+// Echoes that the wear dims are found just as they would be on a good lead at this threshold.
+pub fn Wear.raised(self, threshold: Threshold) -> Threshold {
+  (F64(threshold) / @dimming.passing()).ceil().to_int(threshold, echoes.max_threshold)
+    else panic("wear reaches the threshold, and lets through over twice what it returns")
+}
+
+// Whether a change could be one of the reference's echoes, dimmed by more wear than was found.
+pub fn could_be_missed_wear(change: Reflection, evidence: Evidence) -> Bool {
+  evidence.setup.cable.lead > 0
+    and evidence.comparable.any(original => change.weakens(original, evidence.setup.pulse.width))
+}
+
+// The pulse and the least that a break returns, less a little that the fit's delay can take up.
+const pulse_and_break = 1450
+
+// Lining up takes a part of any echo that overlaps the pulse for gain. Upright wear there could be
+// the rest of a break, if it and the fitted `gain` add up to one at the least gain that's allowed.
+pub fn Wear.could_be_rest_of_break(self, sent: Pulse, gain: Int) -> Bool {
+  @changes.any(
+    change => change.echo.at <= sent.start + sent.shape.size
+      and change.echo.polarity() is :upright
+      and gain * (echoes.full_strength + change.strength) >= fit.min_gain * pulse_and_break
+  )
 }
 
 // The first distance at which a full break could go unseen, or none if there's no such place. There
@@ -17,15 +144,10 @@ pub data Spot {
 pub fn Wear.hides_break_from(self, evidence: Evidence) -> Metres? {
   Evidence { survey, setup, threshold, .. } = evidence
 
-  // Echoes that are dimmed are found just as they would be at a higher threshold.
-  passing = @spots.last()?.passing else 1.0
-  raised = (F64(threshold) / passing).ceil().to_int(threshold, echoes.max_threshold)
-    else panic("wear reaches the threshold, and lets through over twice what it returns")
-
   var limits = survey.reflections
     .filter(original => @could_mask_break(original, evidence))
     .map(original => setup.range(original).near)
-  if survey.fades_at(raised, setup) is some(faded) { limits.push(faded) }
+  if survey.fades_at(@raised(threshold), setup) is some(faded) { limits.push(faded) }
   limits.min()
 }
 
@@ -39,8 +161,7 @@ fn Wear.could_mask_break(self, original: Reflection, evidence: Evidence) -> Bool
   changed = changes
     .filter(change => evidence.are_close(change, original))
     .sum(change => change.echo.strength.sign() * change.strength)
-  before = @spots.last_where(spot => original.echo.at > spot.echo.at + setup.pulse.width + 1)
-  passing = before?.passing else 1.0
+  passing = @dimming.passing_before(original, setup.pulse.width)
   reaching = passing * survey.strength_at(original.echo, setup) * setup.round_trip_share(original)
   F64(original.strength + changed + threshold) >= blocking_share * reaching
 }
