@@ -10,6 +10,7 @@ import ./faults { Fault }
 import ./noise
 import ./pulse { Pulse }
 import ./pursuit { Residue }
+import ./reach { Reach }
 import ./reflections { Reflection }
 import ./setup { Setup }
 import ./signal { Difference, OwnEchoes }
@@ -25,15 +26,6 @@ pub table Verdict | label: Str {
   blocked         | "not tested"
   out_of_reach    | "out of reach"
   too_near        | "too near"
-}
-
-// How far a full break would have shown, and what sets that limit.
-pub data Reach { distance: Metres, limit: Limit }
-
-pub table Limit  | label: Str {
-  capture_ends   | "the capture ends"
-  reference_ends | "the reference has an open or shorted end"
-  pulse_fades    | "the pulse gets too faint"
 }
 
 pub data Check { connector: Connector, verdict: Verdict }
@@ -260,7 +252,7 @@ fn conclude(
     last_start = findings.size - 2 * findings.sent.shape.size
     every check in result.checks {
       if check.verdict is :healthy {
-        is_in_reach(check.connector.distance, last_start, surveyed, given, threshold)
+        reach.is_in_reach(check.connector.distance, last_start, surveyed, given, threshold)
       }
     }
   }
@@ -307,27 +299,17 @@ fn conclude(
       or (any range in ranges { cable.covers(range, echo.at - sent.start) })
   }
 
-  // A place where wear or an upright echo could hide a break only ends the reach if a connector
-  // from there on would be called healthy.
-  var reach = find_reach(horizon, survey, setup, threshold)
-  if lead_wear.hides_break_from(evidence) is some(limit)
-      and connectors.any(
-        one => one.distance >= limit
-          and judge(one.distance, found, ranges, reach.distance) is :healthy
-      ) {
-    reach.shorten(limit, :pulse_fades)
-  }
-
+  reached = reach.find(evidence, lead_wear, distance => doubt(distance, found, ranges) is none)
   checks = setup.connectors.map(connector => Check {
     connector,
-    verdict: judge(connector.distance, found, ranges, reach.distance),
+    verdict: judge(connector.distance, found, ranges, reached),
   })
 
   first_may_be_wear =
     found.first() is some(fault) and wear.could_be_missed_wear(fault.reflection, evidence)
   Inspection {
     faults: found,
-    reach,
+    reach: reached,
     checks,
     noise: findings.noise,
     far_end: survey.end.map(end => setup.range(end).near),
@@ -374,52 +356,25 @@ fn end_refusal(change: Reflection, evidence: Evidence) -> Refusal? {
   none
 }
 
-// A full break here would start by the horizon and before the reference's end, and wouldn't be too
-// faint to show.
-spec fn is_in_reach(
-  place: Metres,
-  horizon: Int,
-  survey: Survey,
-  setup: Setup,
-  threshold: Threshold,
-) -> Bool {
-  setup.cable.compare(place.units, horizon - setup.pulse.start, 97) < 0
-    and (if survey.end is some(end) {
-      setup.cable.compare(place.units, end.earliest - setup.pulse.start, 97) < 0
-    })
-    and survey.shows_break(place, threshold, setup)
-}
-
-fn find_reach(horizon: Int, survey: Survey, setup: Setup, threshold: Threshold) -> Reach {
-  claim every place: Metres {
-    if place < result.distance { is_in_reach(place, horizon, survey, setup, threshold) }
-  }
-
-  delay = horizon - setup.pulse.start
-  var reach = Reach { distance: setup.cable.range(delay, delay).near, limit: :capture_ends }
-  if survey.end is some(end) { reach.shorten(setup.range(end).near, :reference_ends) }
-  if survey.fades_at(threshold, setup) is some(distance) { reach.shorten(distance, :pulse_fades) }
-
-  reach
-}
-
-fn Reach.shorten(edit self, distance: Metres, limit: Limit) {
-  if distance < @distance { self = Reach { distance, limit } }
-}
-
-// Even a lesser fault dims and muddles the echoes behind it, so nothing there is called healthy.
-//
-// `ranges` are those of all the changes that aren't down to the test lead's wear. One that isn't
-// listed starts after the first fault, but a scrap can stretch its range to before that fault's.
-fn judge(distance: Metres, found: [Fault], ranges: [Range], reach: Metres) -> Verdict {
+fn judge(distance: Metres, found: [Fault], ranges: [Range], reached: Reach) -> Verdict {
   claim (result is :healthy)
-    == (distance < reach
+    == (distance < reached.distance
       and (every fault in found { distance < fault.range.near })
       and every range in ranges { distance < range.near })
 
+  if doubt(distance, found, ranges) is some(verdict) { return verdict }
+  if distance < reached.distance { :healthy } else { :out_of_reach }
+}
+
+// The verdict on a connector that's at or behind a change, or none if it's before them all. Even a
+// lesser fault dims and muddles the echoes behind it, so nothing there is called healthy.
+//
+// `ranges` are those of all the changes that aren't down to the test lead's wear. One that isn't
+// listed starts after the first fault, but a scrap can stretch its range to before that fault's.
+fn doubt(distance: Metres, found: [Fault], ranges: [Range]) -> Verdict? {
   if found.any(fault => fault.range.has(distance)) { return :suspect }
   if found.any(fault => fault.kind.blocks and fault.range.near <= distance) { return :blocked }
   if found.any(fault => fault.range.near <= distance) { return :behind_fault }
   if ranges.any(range => range.near <= distance) { return :suspect }
-  if distance < reach { :healthy } else { :out_of_reach }
+  none
 }

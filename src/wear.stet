@@ -1,12 +1,11 @@
 // A slight fault in the test lead is wear. It isn't listed, but it dims the car's echoes. These are
 // the rules on what counts as wear, which other changes it explains, and what it could hide.
-import ./cable { Metres }
 import ./dimming { Dimming }
 import ./echoes { Threshold }
 import ./evidence { Evidence }
 import ./fit
 import ./pulse { Pulse }
-import ./reflections { Reflection, blocking_share }
+import ./reflections { Reflection }
 import ./setup { Setup }
 import ./survey { Survey }
 
@@ -137,31 +136,4 @@ pub fn Wear.could_be_rest_of_break(self, sent: Pulse, gain: Int) -> Bool {
       and change.echo.polarity() is :upright
       and gain * (echoes.full_strength + change.strength) >= fit.min_gain * pulse_and_break
   )
-}
-
-// The first distance at which a full break could go unseen, or none if there's no such place. There
-// can be one on a good lead too.
-pub fn Wear.hides_break_from(self, evidence: Evidence) -> Metres? {
-  Evidence { survey, setup, threshold, .. } = evidence
-
-  var limits = survey.reflections
-    .filter(original => @could_mask_break(original, evidence))
-    .map(original => setup.range(original).near)
-  if survey.fades_at(@raised(threshold), setup) is some(faded) { limits.push(faded) }
-  limits.min()
-}
-
-// A weak or dimmed break in the place of an upright echo can be within the threshold of what that
-// echo is in the reference, and then it's no change at all.
-fn Wear.could_mask_break(self, original: Reflection, evidence: Evidence) -> Bool {
-  Evidence { changes, survey, setup, threshold, .. } = evidence
-  is_on_cable = original.echo.at >= setup.pulse.start and not survey.is_past_end(original)
-  if not is_on_cable or original.echo.polarity() is :inverted { return false }
-
-  changed = changes
-    .filter(change => evidence.are_close(change, original))
-    .sum(change => change.echo.strength.sign() * change.strength)
-  passing = @dimming.passing_before(original, setup.pulse.width)
-  reaching = passing * survey.strength_at(original.echo, setup) * setup.round_trip_share(original)
-  F64(original.strength + changed + threshold) >= blocking_share * reaching
 }
