@@ -220,101 +220,85 @@ fn conclude(
   cable: Cable,
   threshold: Threshold,
 ) -> Inspection {
-  claim if findings.changed.is_empty() { succeeds and result.faults.is_empty() }
-
-  // Unless the test lead has an echo, any echo means a fault, and a healthy connector is nearer
-  // than all of them, listed or not.
-  spec is_lead_quiet = not findings.has_echo_in_lead(cable)
-  claim if succeeds and is_lead_quiet and result.faults.is_empty() { findings.changed.is_empty() }
-  claim if succeeds and is_lead_quiet {
-    every echo in findings.changed { result.is_wary_of(echo.at - findings.sent.start, cable) }
-  }
-
-  // If it has one, that still goes for every echo that its wear can't account for.
   spec given = Setup { cable, pulse: findings.sent, connectors }
-  claim if succeeds {
-    every echo in findings.changed {
-      (any change in result.wear.changes { change.covers(echo.at) })
-        or (not result.faults.is_empty()
-          and result.is_wary_of(echo.at - findings.sent.start, cable))
-    }
-  }
-
-  claim if succeeds {
-    surveyed = Survey(reflections.gather(findings.own, findings.sent.width), given)
-    in_lead = wear.lead_strength(reflections.gather(findings.changed, findings.sent.width), given)
-    every change in result.wear.changes { wear.may_be_worn(change, in_lead, surveyed, given) }
-  }
-
-  // A connector is only called healthy where a full break would have shown.
-  claim if succeeds {
-    surveyed = Survey(reflections.gather(findings.own, findings.sent.width), given)
-    last_start = findings.size - 2 * findings.sent.shape.size
-    every check in result.checks {
-      if check.verdict is :healthy {
-        reach.is_in_reach(check.connector.distance, last_start, surveyed, given, threshold)
-      }
-    }
-  }
-
-  // Each fault is an echo that was found. It's inside its range, even if it really starts half of
-  // the pulse's width and a sample from there, and the velocity is 3% off.
-  spec margin = findings.sent.width / 2 + 1
-  claim if succeeds {
-    every fault in result.faults {
-      echo = fault.reflection.echo
-      findings.changed.has(echo) and every at in echo.at - margin..=echo.at + margin {
-        cable.covers(fault.range, at - findings.sent.start)
-      }
-    }
-  }
-
-  // Each fault has its echo's distance and the nearest access point, and each connector a verdict.
-  claim if succeeds {
-    every fault in result.faults { fault.is_placed_by(given) }
-  }
-
+  claim if findings.changed.is_empty() { succeeds and result.faults.is_empty() }
+  claim if succeeds { result.accounts_for(findings.changed, given) }
+  claim if succeeds and not findings.has_echo_in_lead(cable) { result.wear.changes.is_empty() }
+  claim if succeeds { result.locates_faults(findings.changed, given) }
   claim if succeeds { result.checks.map(check => check.connector) == connectors }
+  claim if succeeds {
+    survey = Survey(reflections.gather(findings.own, findings.sent.width), given)
+    changes = reflections.gather(findings.changed, findings.sent.width)
+    result.wear.is_plausible(changes, survey, given)
+      and result.stays_in_reach(findings.size, survey, given, threshold)
+  }
 
   evidence = findings.evidence(connectors, cable, threshold)
-  Evidence { setup, horizon, changes, survey, .. } = evidence
-  sent = findings.sent
-  if changes.first() is some(first) {
-    if is_misaligned(first.echo, sent, findings.lead_in) { fail Refusal.misaligned }
-  }
-
-  // The lead's wear doesn't excuse a change that would be refused on a good lead.
   lead_wear = wear.find(evidence)
-  unexplained = lead_wear.unexplained(evidence)
-  for first in changes.first_items(1) + unexplained.first_items(1) {
-    if first.echo.at > horizon { fail Refusal.echo_cut_off }
-    if end_refusal(first, evidence) is some(refusal) { fail refusal }
-  }
+  if refusal(evidence, lead_wear, findings.lead_in) is some(why) { fail why }
 
   found = faults.diagnose(evidence, lead_wear)
-  ranges = unexplained.map(change => setup.range(change))
-  prove if is_lead_quiet { lead_wear.changes.is_empty() }
+  ranges = lead_wear.unexplained(evidence).map(change => evidence.setup.range(change))
   prove every echo in findings.changed {
     (any change in lead_wear.changes { change.covers(echo.at) })
-      or (any range in ranges { cable.covers(range, echo.at - sent.start) })
+      or (any range in ranges { cable.covers(range, echo.at - findings.sent.start) })
   }
 
   reached = reach.find(evidence, lead_wear, distance => doubt(distance, found, ranges) is none)
-  checks = setup.connectors.map(connector => Check {
+  checks = connectors.map(connector => Check {
     connector,
     verdict: judge(connector.distance, found, ranges, reached),
   })
 
-  first_may_be_wear =
-    found.first() is some(fault) and wear.could_be_missed_wear(fault.reflection, evidence)
   Inspection {
+    first_may_be_wear: found.first() is some(first)
+      and wear.could_be_missed_wear(first.reflection, evidence),
     faults: found,
     reach: reached,
     checks,
     noise: findings.noise,
-    far_end: survey.end.map(end => setup.range(end).near),
+    far_end: evidence.survey.end.map(end => evidence.setup.range(end).near),
     wear: lead_wear,
-    first_may_be_wear,
+  }
+}
+
+// Any echo that isn't put down to wear means a fault, and a healthy connector is nearer than all
+// such echoes, listed or not.
+spec fn Inspection.accounts_for(self, changed: [Echo], setup: Setup) -> Bool {
+  every echo in changed {
+    (any change in @wear.changes { change.covers(echo.at) })
+      or (not @faults.is_empty() and @is_wary_of(echo.at - setup.pulse.start, setup.cable))
+  }
+}
+
+// Each fault is an echo that was found, with that echo's distance and the nearest access point.
+// It's inside its range, even if it really starts half of the pulse's width and a sample from
+// there, and the velocity is 3% off.
+spec fn Inspection.locates_faults(self, changed: [Echo], setup: Setup) -> Bool {
+  margin = setup.pulse.width / 2 + 1
+  every fault in @faults {
+    echo = fault.reflection.echo
+    changed.has(echo)
+      and fault.is_placed_by(setup)
+      and every at in echo.at - margin..=echo.at + margin {
+        setup.cable.covers(fault.range, at - setup.pulse.start)
+      }
+  }
+}
+
+// A connector is only called healthy where a full break would have shown in `size` samples.
+spec fn Inspection.stays_in_reach(
+  self,
+  size: Int,
+  survey: Survey,
+  setup: Setup,
+  threshold: Threshold,
+) -> Bool {
+  last_start = size - 2 * setup.pulse.shape.size
+  every check in @checks {
+    if check.verdict is :healthy {
+      reach.is_in_reach(check.connector.distance, last_start, survey, setup, threshold)
+    }
   }
 }
 
@@ -338,6 +322,17 @@ fn Findings.evidence(self, connectors: Connectors, cable: Cable, threshold: Thre
   Evidence { setup, threshold, horizon, changes, survey, comparable, splices }
 }
 
+// The first change decides whether the traces are refused. So does the first behind any wear, since
+// wear doesn't excuse a change that would be refused on a good lead.
+fn refusal(evidence: Evidence, lead_wear: Wear, lead_in: Level) -> Refusal? {
+  first = try evidence.changes.first()
+  if is_misaligned(first.echo, evidence.setup.pulse, lead_in) { return :misaligned }
+  if refusal_of(first, evidence) is some(why) { return why }
+
+  behind_wear = try lead_wear.unexplained(evidence).first()
+  refusal_of(behind_wear, evidence)
+}
+
 // Whether the first change began before the pulse was sent. Noise can move an echo from the
 // tester's own plug a little, so one that overlaps the pulse is told by the lead-in. One at the
 // capture's first sample may have begun at any time before that.
@@ -347,9 +342,10 @@ fn is_misaligned(first: Echo, sent: Pulse, lead_in: Level) -> Bool {
     or (first.at < sent.start + sent.shape.size and not sent.is_quiet_difference(lead_in))
 }
 
-// Refuses a change that takes away the echo of the reference's far end, or a part of it. Something
-// now absorbs or dims the pulse unseen, and that could be anywhere along the cable.
-fn end_refusal(change: Reflection, evidence: Evidence) -> Refusal? {
+// Refuses a change that's past the horizon, or that takes away some or all of the far end's echo.
+// Something then absorbs or dims the pulse unseen, and that could be anywhere along the cable.
+fn refusal_of(change: Reflection, evidence: Evidence) -> Refusal? {
+  if change.echo.at > evidence.horizon { return :echo_cut_off }
   end = try evidence.comparable.first_where(one => one.echo == evidence.survey.end?.echo)
   if change.cancels(end, evidence.setup.pulse.width) { return :end_lost }
   if change.weakens(end, evidence.setup.pulse.width) { return :end_fainter }

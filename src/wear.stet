@@ -17,11 +17,9 @@ pub data Wear {
 
 pub fn find(evidence: Evidence) -> Wear {
   spec changes = evidence.changes
-  spec setup = evidence.setup
   claim result.changes.size <= changes.size, result.changes == changes[..result.changes.size]
-  claim if not result.changes.is_empty() { setup.is_in_lead(changes[0].latest) }
-  spec in_lead = lead_strength(changes, setup)
-  claim every change in result.changes { may_be_worn(change, in_lead, evidence.survey, setup) }
+  claim if not result.changes.is_empty() { evidence.setup.is_in_lead(changes[0].latest) }
+  claim result.is_plausible(changes, evidence.survey, evidence.setup)
 
   var wear = Wear {}
   for change in evidence.changes {
@@ -44,14 +42,21 @@ pub fn Wear.unexplained(self, evidence: Evidence) -> [Reflection] {
   evidence.changes[@changes.size..]
 }
 
+// Each change that's put down to wear is one that wear could cause. `all` are all the changes.
+pub spec fn Wear.is_plausible(self, all: [Reflection], survey: Survey, setup: Setup) -> Bool {
+  every change in @changes {
+    may_be_worn(change, lead_strength(all, setup), survey, setup)
+  }
+}
+
 // The strengths of those of these changes that are in the lead, added up.
-pub spec fn lead_strength(changes: [Reflection], setup: Setup) -> Int {
+spec fn lead_strength(changes: [Reflection], setup: Setup) -> Int {
   changes.sum(change => if setup.is_in_lead(change.latest) { change.strength } else { 0 })
 }
 
 // All of a change is in the lead, or else it's where the lead's wear can show. That's at one of the
 // reference's echoes, or past its end and no stronger than that end's bounce off the lead.
-pub spec fn may_be_worn(change: Reflection, in_lead: Int, survey: Survey, setup: Setup) -> Bool {
+spec fn may_be_worn(change: Reflection, in_lead: Int, survey: Survey, setup: Setup) -> Bool {
   setup.is_in_lead(change.latest)
     or is_at_own_echo(change, survey, setup.pulse)
     or (survey.end is some(end)
