@@ -24,6 +24,9 @@ pub fn Dimming.passing_before(self, one: Reflection, pulse_width: Size) -> F64 {
   last?.passing else 1.0
 }
 
+// The strengths of the faults' echoes, added up.
+pub fn Dimming.strength(self) -> Int { @spots.sum(spot => spot.reflection.strength) }
+
 // How much of the pulse that reaches the next change comes back from it.
 pub fn Dimming.returned_share(self, change: Reflection, evidence: Evidence) -> F64 {
   Evidence { survey, setup, .. } = evidence
@@ -53,6 +56,8 @@ pub fn Dimming.add_side_effect(edit self, change: Reflection, evidence: Evidence
 // A lost splice no longer dims the reference's echoes behind it, and each then shows in the
 // difference, the same way up.
 pub fn Dimming.explains_growth(self, change: Reflection, evidence: Evidence) -> Bool {
+  claim if result { evidence.survey.has_echo_at(change, evidence.setup) }
+
   not @cancelled.is_empty()
     and evidence.survey.reflections.any(
       original => evidence.are_close(change, original)

@@ -96,6 +96,13 @@ pub fn Survey.is_past_end(self, one: Reflection) -> Bool {
   @end is some(end) and one.earliest > end.latest
 }
 
+// A change is close to one of the reference's own echoes.
+pub spec fn Survey.has_echo_at(self, change: Reflection, setup: Setup) -> Bool {
+  any original in @reflections {
+    (change.echo.at - original.echo.at).abs() <= setup.pulse.width + 1
+  }
+}
+
 // Those of these reflections that come from a splice.
 pub fn Survey.splices_among(self, own: [Reflection]) -> List<Reflection> {
   splices = @counted.filter(one => one.is_splice())

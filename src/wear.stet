@@ -22,7 +22,12 @@ pub fn find(evidence: Evidence) -> Wear {
   claim result.is_plausible(changes, evidence.survey, evidence.setup)
 
   var wear = Wear {}
-  for change in evidence.changes {
+  for index, change in evidence.changes {
+    invariant wear.changes == changes[..index]
+    invariant wear.dimming.spots.sum(spot => spot.reflection.strength)
+      <= lead_strength(changes[..index], evidence.setup)
+    invariant wear.is_plausible(changes, evidence.survey, evidence.setup)
+
     if wear.explains(change, evidence) {
       wear.dimming.add_side_effect(change, evidence)
     } else if is_worn_spot(change, wear.dimming, evidence) {
@@ -58,16 +63,10 @@ spec fn lead_strength(changes: [Reflection], setup: Setup) -> Int {
 // reference's echoes, or past its end and no stronger than that end's bounce off the lead.
 spec fn may_be_worn(change: Reflection, in_lead: Int, survey: Survey, setup: Setup) -> Bool {
   setup.is_in_lead(change.latest)
-    or is_at_own_echo(change, survey, setup.pulse)
+    or survey.has_echo_at(change, setup)
     or (survey.end is some(end)
       and change.earliest > end.latest
       and 1000 * change.strength <= in_lead * end.strength)
-}
-
-spec fn is_at_own_echo(change: Reflection, survey: Survey, pulse: Pulse) -> Bool {
-  any original in survey.reflections {
-    (change.echo.at - original.echo.at).abs() <= pulse.width + 1
-  }
 }
 
 // A fault in the test lead is only wear if it returns less than a quarter. The small margin keeps
@@ -77,6 +76,8 @@ const wear_share = 0.25 - 1e-9
 // The echoes that are close to a fault are added to it, since they may have cancelled or dimmed a
 // part of it.
 pub fn is_worn_spot(change: Reflection, before: Dimming, evidence: Evidence) -> Bool {
+  claim if result { evidence.setup.is_in_lead(change.latest) }
+
   if evidence.setup.range(change).far >= 0 { return false }
   strength = (evidence.changes + evidence.survey.reflections)
     .filter(one => evidence.are_close(change, one))
@@ -95,14 +96,14 @@ fn Wear.explains(self, change: Reflection, evidence: Evidence) -> Bool {
 fn Wear.explains_bounce(self, change: Reflection, survey: Survey) -> Bool {
   end = survey.end else return false
   survey.is_past_end(change)
-    and echoes.full_strength * change.strength <= @strength() * end.strength
+    and echoes.full_strength * change.strength <= @dimming.strength() * end.strength
 }
-
-fn Wear.strength(self) -> Int { @dimming.spots.sum(spot => spot.reflection.strength) }
 
 // The connectors behind wear are called healthy, so its shadows get too little leeway to hide a
 // break in. The end gets a quarter, since wear that's under the threshold dims it too.
 fn Wear.explains_shadow(self, change: Reflection, evidence: Evidence) -> Bool {
+  claim if result { evidence.survey.has_echo_at(change, evidence.setup) }
+
   Evidence { survey, setup, threshold, .. } = evidence
   survey.reflections.any(original => {
     if not change.opposes(original, setup.pulse.width) { return false }
