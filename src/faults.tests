@@ -1,13 +1,13 @@
 import ./echoes { Echo }
 import ./setup { car }
-import ./survey
+import ./survey { Survey }
 
 fn at(metres: Size, strength: Int) -> Reflection {
   Reflection(Echo { at: 10 + 10 * metres, strength }, 3)
 }
 
 fn diagnosed(changes: [Reflection], own: [Reflection], setup: Setup) -> List<Fault> {
-  survey = survey.Survey(own, setup)
+  survey = Survey(own, setup)
   splices = survey.splices_among(own)
   evidence = Evidence {
     setup,

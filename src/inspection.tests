@@ -7,7 +7,7 @@ import ./plain
 import ./report
 import ./scopes { Scope, bump, square }
 
-fn run(
+pub fn run(
   trace: Trace,
   reference: read Trace? = none,
   loss: Loss = 0,
@@ -19,9 +19,27 @@ fn run(
   inspect(trace, bump.trace(), list, wire, threshold)
 }
 
-fn verdicts(inspection: Inspection) -> List<Verdict> {
+pub fn verdicts(inspection: Inspection) -> List<Verdict> {
   inspection.checks.map(check => check.verdict)
 }
+
+pub fn kinds(inspection: Inspection) -> List<Kind> { inspection.faults.map(fault => fault.kind) }
+
+// Both captures get noise of up to 50, which is 0.5% of a pulse of 10,000.
+fn run_with_noise(trace: [Sample], reference: [Sample], edit rng: random.Rng) -> Inspection {
+  run(with_noise(trace, edit rng), with_noise(reference, edit rng))
+}
+
+fn with_noise(samples: [Sample], edit rng: random.Rng) -> Trace {
+  captures.of(samples.map(sample => Sample(sample + rng.below(101) - 50)))
+}
+
+fn has_settings_caution(found: Inspection) -> Bool {
+  report.text(found).contains("Check the settings.")
+}
+
+// A pulse that can tell echoes apart within its own width.
+const coded = Scope { ..bump, shape: [1000, 1000, 1000, -1000, -1000, 1000, -1000] }
 
 test "a healthy cable is healthy as far as the capture goes" {
   inspection = run(bump.trace([(20, 80)]), bump.trace([(20, 80)]))
@@ -48,9 +66,6 @@ test "only a healthy connector is too near, up to and at the limit" {
   expect verdicts(inspection) == [:too_near, second, :suspect, :behind_fault, :behind_fault]
 }
 
-// A pulse that can tell echoes apart within its own width.
-const coded = Scope { ..bump, shape: [1000, 1000, 1000, -1000, -1000, 1000, -1000] }
-
 // The echo at 3.70 m joins the one at 4.50 m, which isn't listed since it's behind the short.
 test "nothing is healthy beyond an echo that joins a fault that isn't listed" {
   list = connectors.parse("3.5\n3.8\n4")
@@ -60,19 +75,23 @@ test "nothing is healthy beyond an echo that joins a fault that isn't listed" {
   expect verdicts(found) == [:healthy, :suspect, :suspect]
 }
 
-test "a break that's in the reference too doesn't make what's beyond it healthy" {
-  broken = bump.trace([(50, 950)])
-  inspection = run(broken, broken)
-  expect inspection.faults.is_empty()
-  expect inspection.reach == Reach { distance: 4.65, limit: :reference_ends }
-  expect verdicts(inspection) == [:healthy, :healthy, :out_of_reach, :out_of_reach, :out_of_reach]
+test "a fault at the tester's own plug is at zero" {
+  inspection = run(bump.trace([(0, each(1000, -1000))]))
+  expect inspection.faults.map(fault => fault.distance) == [0]
+  expect verdicts(inspection).all(verdict => verdict is :blocked)
 }
 
-test "a break that's too far off to hear doesn't make what's beyond it healthy" {
-  inspection = run(bump.trace([(100, 10)]), loss: 2)
-  expect inspection.faults.is_empty()
-  expect inspection.reach.limit == :pulse_fades
-  expect verdicts(inspection) == [:healthy, :healthy, :out_of_reach, :out_of_reach, :out_of_reach]
+test "the reference's echoes count down to 2%, or to a lower threshold" {
+  (strength, threshold, kind) =
+    each((20, 50, "full break"), (10, 50, "poor connector"), (10, 10, "full break"))
+  splices = [(10, strength), (20, strength)]
+  inspection = run(bump.trace(splices + [(60, 490)]), bump.trace(splices), threshold: threshold)
+  expect inspection.faults.map(fault => fault.kind.label) == [kind]
+}
+
+test "a splice's scraps under the threshold don't hide that it's lost" {
+  blurred = bump.trace([(30, -250), (34, -120), (70, -100)])
+  expect run(bump.trace([(70, -250)]), blurred, threshold: 140).faults.size == 1
 }
 
 test "a break that absorbs the pulse isn't taken for a short at the open end" {
@@ -100,14 +119,6 @@ test "a fainter end isn't refused behind a fault that's found" {
   expect found.faults.map(fault => fault.distance) == [2]
 }
 
-test "the reference's echoes count down to 2%, or to a lower threshold" {
-  (strength, threshold, kind) =
-    each((20, 50, "full break"), (10, 50, "poor connector"), (10, 10, "full break"))
-  splices = [(10, strength), (20, strength)]
-  inspection = run(bump.trace(splices + [(60, 490)]), bump.trace(splices), threshold: threshold)
-  expect inspection.faults.map(fault => fault.kind.label) == [kind]
-}
-
 test "an open end that's lost behind a splice is refused" {
   expect run(bump.trace([(30, -330)]), bump.trace([(30, -330), (90, 440)])) fails Refusal.end_lost
 }
@@ -117,21 +128,10 @@ test "an end's scraps under the threshold don't hide that it's lost" {
   expect run(bump.trace(), blurred, threshold: 300) fails Refusal.end_lost
 }
 
-test "a splice's scraps under the threshold don't hide that it's lost" {
-  blurred = bump.trace([(30, -250), (34, -120), (70, -100)])
-  expect run(bump.trace([(70, -250)]), blurred, threshold: 140).faults.size == 1
-}
-
 test "an end under the threshold causes no refusal" {
   inspection =
     run(bump.trace([(30, -330), (90, -20)]), bump.trace([(30, -330), (90, 440)]), threshold: 450)
   expect inspection.faults.size == 1
-}
-
-test "a fault at the tester's own plug is at zero" {
-  inspection = run(bump.trace([(0, each(1000, -1000))]))
-  expect inspection.faults.map(fault => fault.distance) == [0]
-  expect verdicts(inspection).all(verdict => verdict is :blocked)
 }
 
 expect run(captures.of([0, 0])) fails Refusal.sizes_differ
@@ -198,15 +198,6 @@ test "however noisy it is, a lead-in is refused if it differs by a quarter" {
   expect run(captures.of(broken), captures.of(reference)) fails Refusal.misaligned
 }
 
-// Both captures get noise of up to 50, which is 0.5% of a pulse of 10,000.
-fn run_with_noise(trace: [Sample], reference: [Sample], edit rng: random.Rng) -> Inspection {
-  run(with_noise(trace, edit rng), with_noise(reference, edit rng))
-}
-
-fn with_noise(samples: [Sample], edit rng: random.Rng) -> Trace {
-  captures.of(samples.map(sample => Sample(sample + rng.below(101) - 50)))
-}
-
 test "a healthy cable has no fault, however early its pulse is sent" (seed: Int) {
   var rng = random.new(seed)
   width = 1 + rng.below(50)
@@ -216,10 +207,6 @@ test "a healthy cable has no fault, however early its pulse is sent" (seed: Int)
   trace = scope.drifted(late: -early).samples()
   found = run_with_noise(trace, scope.samples(), edit rng) catch Refusal(:misaligned) { return }
   expect found.faults.is_empty()
-}
-
-fn has_settings_caution(found: Inspection) -> Bool {
-  report.text(found).contains("Check the settings.")
 }
 
 test "a changed gain or a late trigger never gives a fault without a caution" (seed: Int) {
@@ -357,153 +344,4 @@ test "the search of two traces, with their real bounds, matches the plain versio
 
   (trace, reference) = (captures.of(captured[0]), captures.of(captured[1], 100 + rng.below(2000)))
   expect search(trace, reference, threshold) == plain_search(captured[0], captured[1], threshold)
-}
-
-// Like `run`, with the car's plug 20 samples from the tester.
-fn run_on_lead(
-  faulty: [(Int, Int)],
-  reference: [(Int, Int)] = [],
-  threshold: Threshold = 50,
-) -> Inspection {
-  wire = Cable { rate: 1000, velocity: 0.667, loss: 0, lead: 2 }
-  inspect(bump.trace(faulty), bump.trace(reference), connectors.parse("0\n2\n6"), wire, threshold)
-}
-
-fn kinds(inspection: Inspection) -> List<Kind> { inspection.faults.map(fault => fault.kind) }
-
-test "a fault in the lead is left out unless it returns a quarter, and then has its usual kind" {
-  (sign, lesser, full) =
-    each((1, Kind.damaged_wire, Kind.full_break), (-1, Kind.partial_short, Kind.full_short))
-  expect kinds(run_on_lead([(10, sign * 240)], threshold: 10)) == []
-  expect kinds(run_on_lead([(10, sign * each(250, 490))])) == [lesser]
-  expect kinds(run_on_lead([(10, sign * 500)])) == [full]
-}
-
-// Wear of 20% leaves 64%.
-test "a fault in the lead is listed at a quarter of what the wear before it leaves" {
-  expect kinds(run_on_lead([(5, 200), (12, 150)])) == []
-  expect kinds(run_on_lead([(5, 200), (12, 160)])) == [:damaged_wire]
-}
-
-// Two worn spots, which leave 44% of an echo.
-const heavy_wear: List<(Int, Int)> = [(1, 200), (6, 110)]
-
-test "wear dims a break behind it, in the lead or in the car" {
-  expect kinds(run_on_lead(heavy_wear + [(each(12, 60), 220)])) == [:full_break]
-  expect kinds(run_on_lead(heavy_wear + [(60, 210)])) == [:damaged_wire]
-}
-
-// Each reads as a lesser fault. One takes an echo's place, and one is dimmed by an echo just ahead.
-test "a break at one of the lead's own echoes is listed" {
-  (own, faulty) = each((200, [(10, 300), (10, 300)]), (-330, [(10, -330), (12, 440)]))
-  found = run_on_lead(faulty, [(10, own)])
-  expect kinds(found) == [:damaged_wire]
-  expect verdicts(found) == [:behind_fault, :behind_fault, :behind_fault]
-}
-
-test "wear at one of the lead's own echoes is left out" {
-  expect verdicts(run_on_lead([(10, 200)], [(10, 120)])) == [:healthy, :healthy, :healthy]
-}
-
-test "a worn lead doesn't excuse an echo that's cut off" {
-  expect run_on_lead([(10, 80), (135, 800)]) fails Refusal.echo_cut_off
-}
-
-// Wear of 10% leaves 81% of each echo, and a wave that the end returns bounces off it.
-test "the echoes that wear dims, and its bounces, leave a sound car healthy" {
-  found = run_on_lead([(10, 100), (30, -270), (50, 360), (90, 40)], [(30, -330), (50, 440)])
-  expect found.faults.is_empty()
-  expect verdicts(found) == [:healthy, :healthy, :out_of_reach]
-}
-
-// The cut leaves the branch to carry the pulse on, so it just cancels the splice's echo.
-test "a cut at a faint splice isn't taken for the shadow of wear" {
-  found = run_on_lead([(10, 80), (30, -280)], [(30, -330), (50, -150)])
-  expect found.faults.map(fault => fault.distance) == [3]
-  expect verdicts(found) == [:healthy, :healthy, :behind_fault]
-}
-
-// Wear of 20% leaves 16% of the splice's 25%.
-test "behind wear, a splice is listed if it's a threshold fainter than it should be" {
-  expect run_on_lead([(10, 200), (30, -120)], [(30, -250)], 41).faults.is_empty()
-  expect run_on_lead([(10, 200), (30, -120)], [(30, -250)], 40).faults.size == 1
-}
-
-// Wear of 20% leaves 64% of the end's echo.
-test "behind wear, the end has to keep over three quarters of what it should" {
-  expect run_on_lead([(10, 200), (100, each(640, 490))], [(100, 1000)]).faults.is_empty()
-  expect run_on_lead([(10, 200), (100, each(480, 260))], [(100, 1000)]) fails Refusal.end_fainter
-  expect run_on_lead([(10, 200), (100, each(250, 0))], [(100, 1000)]) fails Refusal.end_lost
-}
-
-// The two spots add up to 20%, whichever way up they are.
-test "wear excuses its percentages of the end's echo past that end, and no more" {
-  (worn, sign) = ([(5, 120), (12, -80), (50, -310)], each(1, -1))
-  expect run_on_lead(worn + [(90, sign * 100)], [(50, -500)]).faults.is_empty()
-  expect run_on_lead(worn + [(90, sign * 110)], [(50, -500)]).faults.size == 1
-}
-
-// The splice leaves 449 thousandths, and wear of 20% leaves 287 of those.
-test "wear shortens the reach if it could put a break under the threshold" {
-  (faulty, reference) = ([(10, 200), (50, -210)], [(50, -330)])
-  expect verdicts(run_on_lead(faulty, reference, 140)) == [:healthy, :healthy, :healthy]
-  found = run_on_lead(faulty, reference, 144)
-  expect found.reach == Reach { distance: 2.65, limit: :pulse_fades }
-  expect verdicts(found) == [:healthy, :healthy, :out_of_reach]
-}
-
-test "wear can leave the whole car out of reach" {
-  reference = [(12, -200)]
-  expect verdicts(run_on_lead(reference, reference, 200)).all(verdict => verdict is :healthy)
-  expect verdicts(run_on_lead([(5, 240), (12, -120)], reference, 200))
-    .all(verdict => verdict is :out_of_reach)
-}
-
-test "wear leaves the reach as it is if no healthy connector is beyond where it would end" {
-  (faulty, reference) = ([(10, 200), (90, -210)], [(90, -330)])
-  expect run_on_lead(faulty, reference, 144).reach
-    == Reach { distance: 10.60, limit: :capture_ends }
-}
-
-// The wear should leave 13% of the echo of 30%. A break that returns 68% makes it 30% again.
-test "a dimmed break can't pass for the healthy echo whose place it takes" {
-  expect verdicts(run_on_lead(heavy_wear + [(50, 130)], [(50, 300)]))
-    == [:healthy, :healthy, :healthy]
-  expect verdicts(run_on_lead(heavy_wear + [(50, 300)], [(50, 300)]))
-    == [:healthy, :healthy, :out_of_reach]
-}
-
-// Wear of 13% leaves 45% of a break that returns 60%, and then joins it as a scrap.
-test "a break just behind wear of the other polarity is listed" {
-  expect kinds(run_on_lead([(8, -130), (12, 450)])) == [:damaged_wire]
-}
-
-// The splice's own shadow is under the threshold.
-test "behind wear, a break just behind a splice isn't taken for that splice's shadow" {
-  found = run_on_lead([(10, 140), (40, -180), (44, 110)], [(40, -240)], 66)
-  expect found.faults.map(fault => fault.distance) == [2.4]
-}
-
-test "behind wear, a break that joins a splice's stronger shadow is listed" {
-  found = run_on_lead(heavy_wear + [(40, -180), (44, 60)], [(40, -400)])
-  expect found.faults.map(fault => fault.distance) == [2]
-}
-
-test "the reach ends at an upright echo that's within the threshold of a break" {
-  trace = bump.trace([(50, each(410, 450, 480))])
-  expect run(trace, bump.trace([(50, 440)])).reach.limit == :capture_ends
-  found = run(trace, bump.trace([(50, 450)]))
-  expect found.faults.is_empty()
-  expect found.reach == Reach { distance: 4.65, limit: :pulse_fades }
-}
-
-test "the reach goes past an echo that's inverted, before the pulse or behind all that's healthy" {
-  both = bump.trace([each((50, -470), (-8, 470), (120, 470))])
-  expect run(both, both).reach == Reach { distance: 12.60, limit: :capture_ends }
-}
-
-// The first spot leaves 64%, so the echo of 30% should be 19%.
-test "a break can't pass for one of the lead's own echoes between two worn spots" {
-  found = run_on_lead([(2, 200), (8, 320), (14, 50)], [(8, 300)])
-  expect verdicts(found) == [:out_of_reach, :out_of_reach, :out_of_reach]
 }
