@@ -19,7 +19,8 @@
 9. A fault found in the lead that returns a quarter or more of what reaches it is never left out.
 
 ## Other rules
-These use the terms that README.md explains.
+These use the terms that README.md explains. A *change* is an echo in the difference between the trace
+and the reference.
 
 ### Input
 - If a trace's file changes while the program is using it, the program reads it again and starts over.
@@ -48,8 +49,8 @@ These use the terms that README.md explains.
   quarter of the pulse's width plus a sample of it. It *cancels* the echo if it also has its strength
   to within a quarter, and *weakens* it if it has less. For those two, the reference's echoes that are
   under the threshold are left out.
-- The reference's echoes *count* down to 2% of the pulse, or to the threshold if that's lower. Those
-  under the threshold never cause a refusal. If they would use up the energy limit, the rest go uncounted.
+- The reference's echoes that are allowed for are *counted*. Those under the threshold never cause a
+  refusal. If they would use up the energy limit, the rest go uncounted.
 - Each counted echo, from the pulse's start up to but not including the reference's open or shorted
   end, dims the echoes behind it that aren't close to it. One that returns a share s of what reaches it
   leaves (1 − s)². It's a splice if s is a tenth or more.
@@ -57,7 +58,6 @@ These use the terms that README.md explains.
   same dimming and `--loss`.
 
 ### Faults
-- A range allows for half of the pulse's width plus a sample, and for a velocity that's 3% off.
 - Of two connectors that are equally near a fault, the one on the tester's side is its access point.
 - A fault's kind allows for the reference's dimming, for `--loss` and for the faults and wear before it.
 - No fault is listed behind a full break or short, or within two pulse lengths of the capture's end.
@@ -105,8 +105,7 @@ These use the terms that README.md explains.
 
 ### The test lead
 - Each range, likely distance and reach is worked out and rounded from the tester, and then has the lead
-  subtracted. One that's below zero is printed as 0.00, but a connector at 0.00 m is judged by the real
-  figure.
+  subtracted. A connector at 0.00 m is judged by that figure, even if it's below zero.
 - In deciding whether a fault in the lead returns a quarter, all the echoes that are close to it are
   added to it, whichever way up, from the difference and from the reference. Its kind doesn't count them.
 - Before the first listed fault, wear explains these changes, which then make no connector suspect:
