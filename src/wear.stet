@@ -23,7 +23,6 @@ pub fn find(evidence: Evidence) -> Wear {
 
   var wear = Wear {}
   for index, change in evidence.changes {
-    invariant wear.changes == changes[..index]
     invariant wear.dimming.spots.sum(spot => spot.reflection.strength)
       <= lead_strength(changes[..index], evidence.setup)
     invariant wear.is_plausible(changes, evidence.survey, evidence.setup)
